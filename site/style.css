@@ -25,3 +25,6 @@ fieldset[name=code] { display: contents }
   font-size: 2rem; font-weight: 600; color: var(--primary-text);
 }
 .wordmark svg { width: 1em; height: 1em }
+
+.columns { align-items: start }
+.brand span { overflow: hidden; text-overflow: ellipsis; white-space: nowrap }

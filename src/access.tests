@@ -4,16 +4,13 @@ import server/two_worlds
 import ./account { joined, signed_in }
 import ./main { play }
 import ./people { invited }
+import ./panel
 
-// This fails if a user can see or change what's another's, or use what's only for the chair. It
-// finds each export by itself, so whatever the panel is meant to share has to be listed here.
-test "each route keeps users apart" with scenarios {
+// The panel shares the plan, so this tests the roles. It finds each export by itself, and fails if
+// one lets in someone who is `refused` below.
+test "each route refuses those who may not use it" with scenarios {
   set_time_limit(5m)
-  access_test.run(play, set_up_users, [
-    :shared("/_calls/account/join"),
-    :shared("/_calls/reset/*"),
-    :shared("/_calls/books/list"),
-  ])
+  access_test.run(play, set_up_users, [:shared("/*")])
 }
 
 // The test above lets a `:shared` route send anything. This one plays a scene twice, changing only
@@ -37,17 +34,35 @@ const needs_account = """
   /_calls/sign_out
   """
 
-// This is called for each of two users, on one server.
+const needs_seat =
+  "/_calls/* except /_calls/account/* /_calls/reset/* /_calls/session /_calls/sign_out"
+
+const needs_chair = """
+  /_calls/people/* /_calls/panel/* /_calls/books/* except /_calls/books/list
+  """
+
+// This is called for each of two names, on one server.
 fn set_up_users(name: Str) -> Customer {
-  (user, signed_out, chair) = (joined(name), joined("old-{name}"), signed_in("chair"))
+  (chair, (judge, _)) = (signed_in("chair"), invited(name))
+  (newcomer, signed_out) = (joined("new-{name}"), joined("old-{name}"))
   expect signed_out.post("/_calls/sign_out", "").status() == 204
+
+  (former_judge, former_id) = invited("former-{name}")
+  chair.send(Server.panel.unseat(former_id))
+
   (leaver, leaver_id) = invited("left-{name}")
   chair.send(Server.people.set_role(leaver_id, :chair))
   chair.send(Server.people.set_disabled(leaver_id, true))
+
   Customer {
-    people: [user],
-    staff: [copy chair],
-    staff_only: ["/_calls/people/*", "/_calls/books/add"],
-    refused: [(signed_out, needs_account), (leaver, needs_account)],
+    people: [copy judge],
+    staff: [chair],
+    refused: [
+      (signed_out, needs_account),
+      (leaver, needs_account),
+      (newcomer, needs_seat),
+      (former_judge, needs_seat),
+      (judge, needs_chair),
+    ],
   }
 }

@@ -1,18 +1,31 @@
 // Joining, signing in, and a user's own account.
-import calls
+import calls { Edit }
 import server/backend { Password, Session, User }
 import ../share/joining { anyone_may_join }
 import ./account_mail
 import ./access
-import ./state { database, State }
+import ./state { database, PrizeName, State }
 
 pub type UserName = state.UserName
 
-pub fn name_of(db: State, user_id: Str) -> Text { db.names.get(user_id) else "" }
+// `prize_name` is none for someone who may not see the plan.
+pub data Me { id: Text, name: UserName, is_chair: Bool, is_judge: Bool, prize_name: PrizeName? }
 
-export query my_name(user: User, db: State) -> Text { name_of(db, user.id) }
+export query me(user: User, db: State) -> Me {
+  Me {
+    id: user.id,
+    name: db.names.get(user.id) else panic("every account has a name"),
+    is_chair: access.is_chair(user),
+    is_judge: access.is_judge(db, user),
+    prize_name: if access.may_see_plan(db, user) { db.prize_name } else { none },
+  }
+}
 
-export query is_chair(user: User) -> Bool { access.is_chair(user) }
+export mutation rename(user: User, edit db: State, name: Edit<UserName>) -> UserName {
+  new_name = name.over(db.names.get(user.id) else panic("every account has a name"))
+  db.names.put(user.id, new_name)
+  new_name
+}
 
 // The page calls this twice: the first call mails a code, and the second brings it. Without that, a
 // stranger could take someone's address, and be given their records by a chair who goes by it. The

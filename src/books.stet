@@ -2,6 +2,7 @@
 import calls
 import fields
 import server/backend { Staff, Tx, User }
+import ./access
 import ./book { Book, Details }
 import ./state { State }
 
@@ -9,8 +10,8 @@ pub data ListedBook { key id: Text, title: Text, author: Text, pages: Int, reade
 
 pub ListedBook is fields.Fields
 
-export query list(_user: User, db: State) -> List<ListedBook> {
-  db.books.all().values().map(entry => {
+export query list(user: User, db: State) -> List<ListedBook> {
+  access.plan_for(db, user).books.map(entry => {
     Details { title, author, pages, readers_needed } = entry.details
     ListedBook { id: entry.id, title, author, pages, readers_needed }
   })

@@ -6,9 +6,9 @@
 import server/backend { After, Staff, Tx }
 import server/members
 import server/password_reset
-import ./account
 import ./account { UserName }
 import ./account_mail
+import ./panel
 import ./roles
 import ./roles { Role }
 import ./state { database, State }
@@ -30,6 +30,7 @@ pub data Person {
   name: Text,
   email: Text,
   role: Role,
+  is_judge: Bool,
   is_invited: Bool,
   is_disabled: Bool,
   may_change: Bool,
@@ -38,16 +39,17 @@ pub data Person {
 export query list(staff: Staff) -> List<Person> {
   database.members().list().items.map(member => Person {
     id: member.id,
-    name: account.name_of(database.state(), member.id),
+    name: database.state().name_of(member.id),
     email: member.name,
     role: roles.with_rank(member.role),
+    is_judge: database.state().seats.has(member.id),
     is_invited: member.invited,
     is_disabled: member.disabled,
     may_change: member.id != staff.id,
   })
 }
 
-// Adds a member, and mails them a link. Until they've used it, inviting them again sends a new one.
+// Adds a judge, and mails them a link. Until they've used it, inviting them again sends a new one.
 // Checking the mail settings needs a port, which a transaction can't use. So this returns `After`,
 // and Invitation's `save` is the transaction.
 export mutation invite(_: Staff, name: UserName, email: Text) -> After<Invitation, ()> {
@@ -61,12 +63,14 @@ Invitation is backend.Change {
   fn save(self, staff: Staff, edit db: State, edit tx: Tx) {
     member = password_reset.invite(edit tx, @email, members.as_staff(staff), database)
     db.names.put(member.id, @name)
+    panel.add_judge(edit db, member.id, tx.now)
   }
 }
 
 // Removes someone who hasn't accepted, which ends their link and frees their address.
 export mutation withdraw(staff: Staff, edit db: State, edit tx: Tx, id: Text) {
   members.withdraw_invitation(edit tx, id, members.as_staff(staff), database)
+  panel.remove_judge(edit db, id)
   db.names.remove(id)
 }
 
@@ -74,16 +78,17 @@ export mutation set_role(staff: Staff, edit _db: State, edit tx: Tx, id: Text, r
   members.set_role(edit tx, id, role.rank(), members.as_staff(staff), database)
 }
 
-// For someone who has left. They're signed out and can't sign in, and their rows stay.
+// For someone who has left. They're signed out and can't sign in, and they lose their seat.
 export mutation set_disabled(
   staff: Staff,
-  edit _db: State,
+  edit db: State,
   edit tx: Tx,
   id: Text,
   is_disabled: Bool,
 ) {
   if is_disabled {
     members.disable(edit tx, id, members.as_staff(staff), database)
+    panel.remove_judge(edit db, id)
   } else {
     members.enable(edit tx, id, members.as_staff(staff), database)
   }

@@ -5,7 +5,7 @@ import ./main { play }
 import ./people
 import ./reset
 
-// Returns someone whom the chair has invited, and their account's id.
+// Returns a judge whom the chair has invited, and their account's id.
 pub fn invited(name: Str) -> (TestClient, Text) {
   (chair, since) = (signed_in("chair"), checkpoint())
   chair.send(Server.people.invite(name, "{name}@example.com"))
@@ -29,11 +29,15 @@ test "the chair invites someone, promotes and demotes them, and disables them"
     anonymous().send(Server.reset.set_password(mailed_code("ann", since), "a-password"))
 
     ann = signed_in("ann")
-    office.click("Make ann@example.com chair")
+    office.click("More for ann@example.com")
+    office.click("Make chair")
     expect ann.send(Server.people.list()).size == 2
-    office.click("Make ann@example.com member")
+    office.click("More for ann@example.com")
+    office.click("Stand down as chair")
     expect ann.send(Server.people.list()) fails e and e.kind is :forbidden
-    office.click("Disable ann@example.com")
+    office.click("More for ann@example.com")
+    office.click("Disable account")
+    office.click("Disable")
     expect ann.send(Server.people.list()) fails e and e.kind is :signed_out
   })
 }

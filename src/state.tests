@@ -2,10 +2,13 @@
 // rule were weakened or removed.
 import ./books { entry }
 
+const seat = Seat { since: Moment.epoch() }
+
 fn salt() -> Book { Book { id: "salt", details: entry("Salt") } }
 
 fn example() -> State {
   var example = State {}
+  for id in ["ann", "bo", "cy"] { example.seats.insert(id, seat) }
   example.books.insert("salt", salt())
   example
 }
@@ -30,4 +33,11 @@ test "only the chair can enter or edit a book" {
   edited = Book { ..salt(), id, details: entry("Salt", pages: 200) }
   expect is_allowed("chair", db => db.books.put(id, edited))
   expect not is_allowed("ann", db => db.books.put(id, edited))
+}
+
+test "only the chair can name the prize or change the panel" {
+  user: Text = each("chair", "ann")
+  expect is_allowed(user, db => db.prize_name = "The Ann Prize") == (user == "chair")
+  expect is_allowed(user, db => db.seats.put("eve", seat)) == (user == "chair")
+  expect is_allowed(user, db => db.seats.remove("cy")) == (user == "chair")
 }

@@ -8,7 +8,7 @@ import ./layout { Shell }
 
 view BooksScreen() at "/" in Shell {
   live entries = await Server.books.list()
-  live is_chair = await Server.account.is_chair()
+  live me = await Server.account.me()
   var is_adding = false
 
   live columns = [
@@ -24,7 +24,7 @@ view BooksScreen() at "/" in Shell {
       <h1>"Books"</h1>
       <p>{@entries.size.with_noun("entry", "entries")}</p>
     </hgroup>
-    if @is_chair {
+    if @me.is_chair {
       <button class="primary" on.click={@is_adding = true}>
         <Icon name={icons.plus}/>"Add a book"
       </button>

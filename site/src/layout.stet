@@ -34,23 +34,24 @@ pub view Doorway(children: view()) in Layout {
 
 // Goes around the screens that need an account.
 pub view Shell(children: view()) in Layout {
-  live name = await Server.account.my_name()
-  live is_chair = await Server.account.is_chair()
+  live me = await Server.account.me()
 
   // Shows what the rest of the panel has done meanwhile.
   task live { await Server.follow_changes() }
 
   <div class="shell">
     <header>
-      <a class="brand" href="/"><Icon name={icons.library_big}/>"Reading Piles"</a>
+      <a class="brand" href="/">
+        <Icon name={icons.library_big}/><span>{@me.prize_name else "Reading Piles"}</span>
+      </a>
       <nav>
         <a href="/" aria-current={current("")}><Icon name={icons.book_open}/>"Books"</a>
-        if @is_chair {
+        if @me.is_chair {
           <a href="/people" aria-current={current("people")}><Icon name={icons.users}/>"People"</a>
         }
       </nav>
       <div class="row">
-        <a class="me" href="/account" aria-label="Your account"><Avatar name={@name}/></a>
+        <a class="me" href="/account" aria-label="Your account"><Avatar name={@me.name}/></a>
         // This waits for unfinished saves itself, and holds even if the tab is closed meanwhile.
         <button class="ghost small" on.click={Server.sign_out("/")}>"Sign out"</button>
       </div>

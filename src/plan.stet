@@ -1,0 +1,5 @@
+// The reading plan, as a plain value.
+import ./book { Book }
+
+// `judges` has the ids of those on the panel, in the order that they were seated.
+pub data Plan { judges: List<Text>, books: List<Book> }
