@@ -2,21 +2,56 @@
 // themselves. An export that's only for the chair takes `Staff`.
 import calls
 import server/backend { User }
+import server/private_rows { Private }
+import ./book { Book }
 import ./plan { Plan }
 import ./roles
-import ./state { State }
+import ./state { Reason, State }
 
 pub fn is_chair(user: User) -> Bool { roles.with_rank(user.role) is :chair }
 pub fn is_judge(db: State, user: User) -> Bool { db.seats.has(user.id) }
 pub fn may_see_plan(db: State, user: User) -> Bool { is_chair(user) or is_judge(db, user) }
 
 // The chair and the judges see the whole plan, and nobody else sees any of it.
-pub fn plan_for(db: State, user: User) -> Plan {
+pub fn check_may_see_plan(db: State, user: User) {
   claim succeeds == (user.role >= roles.Role.chair.rank() or db.seats.row(user.id) is not none)
 
   if not may_see_plan(db, user) {
     fail calls.forbidden("You don't have a seat on the panel yet. The chair can give you one.")
   }
+}
 
+pub fn plan_for(db: State, user: User) -> Plan {
+  check_may_see_plan(db, user)
   db.plan()
+}
+
+// A judge may change their own pile, and the chair may change any judge's.
+pub fn book_for_pile(db: State, user: User, book_id: Str, judge_id: Str) -> Book {
+  check_may_see_plan(db, user)
+  if judge_id != user.id and not is_chair(user) {
+    fail calls.forbidden("Only the chair can change another judge's pile.")
+  }
+
+  if not db.seats.has(judge_id) { fail calls.invalid("Only a judge on the panel has a pile.") }
+  db.book(book_id)
+}
+
+// For what only a judge can say of a book, and only for themselves.
+pub fn book_to_judge(db: State, user: User, book_id: Str) -> Book {
+  if not is_judge(db, user) {
+    fail calls.forbidden("Only a judge on the panel can do that.")
+  }
+
+  db.book(book_id)
+}
+
+// A judge may read their own reasons for stepping back, and the chair may read everyone's.
+pub fn reason_for(user: User, stored: Private<Reason>) -> Reason? {
+  claim if result is not none {
+    stored.owner == user.id or user.role >= roles.Role.chair.rank()
+  }
+
+  reader = private_rows.read_as(if is_chair(user) { stored.owner } else { user.id })
+  copy stored.read(reader)
 }

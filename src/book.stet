@@ -1,4 +1,7 @@
-// An entry for the prize.
+// An entry for the prize, with those who read it and those who must not.
+must only panic explicitly
+
+import fields
 import unicode
 
 // A form shows the message that follows each `where`.
@@ -14,9 +17,59 @@ pub type ReaderCount = Int where 1 <= it <= 99, "Enter a number of readers from 
 // What the chair enters.
 pub data Details { title: Title, author: Author, pages: Pages, readers_needed: ReaderCount = 2 }
 
+pub Details is fields.Fields
+
 // Two entries that have the same key are the same book, however they were typed.
 pub fn Details.entry_key(self) -> (Text, Text) {
   (unicode.name_key(@title), unicode.name_key(@author))
 }
 
-pub data Book { id: Text, details: Details }
+// The sets hold judges' ids. A Book that breaks the `where` can't be made, so it can't be saved.
+pub data Book { details: Details, readers: Set<Text> = Set(), stepped_back: Set<Text> = Set() }
+  where readers.size <= details.readers_needed and readers.all(judge => not stepped_back.has(judge))
+
+pub fn Book.places_left(self) -> Int { @details.readers_needed - @readers.size }
+
+// What can keep a judge from taking a book.
+pub type Obstacle = stepped_back | already_reading | no_place_left
+
+pub fn Book.obstacle_for(self, judge: Str) -> Obstacle? {
+  claim (result is none)
+    == (not @stepped_back.has(judge)
+      and not @readers.has(judge)
+      and @readers.size < @details.readers_needed)
+
+  if @stepped_back.has(judge) { return :stepped_back }
+  if @readers.has(judge) { return :already_reading }
+  if @places_left() == 0 { :no_place_left } else { none }
+}
+
+pub fn Book.with_reader(self, judge: Str) -> Book {
+  proved require @obstacle_for(judge) is none
+
+  Book { ..self, readers: adding(@readers, judge) }
+}
+
+pub fn Book.without_reader(self, judge: Str) -> Book {
+  Book { ..self, readers: without(@readers, judge) }
+}
+
+pub fn Book.with_step_back(self, judge: Str) -> Book {
+  claim result.stepped_back.has(judge) and not result.readers.has(judge)
+
+  Book { ..@without_reader(judge), stepped_back: adding(@stepped_back, judge) }
+}
+
+pub fn Book.without_step_back(self, judge: Str) -> Book {
+  Book { ..self, stepped_back: without(@stepped_back, judge) }
+}
+
+fn adding(take judges: Set<Text>, judge: Str) -> Set<Text> {
+  judges.add(judge)
+  judges
+}
+
+fn without(take judges: Set<Text>, judge: Str) -> Set<Text> {
+  judges.swap_remove(judge)
+  judges
+}

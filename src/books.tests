@@ -1,14 +1,10 @@
 import test_tabs { css }
 import server/scenarios { anonymous, kill, start }
 import ./account { joined, signed_in }
-import ./book { Pages, ReaderCount, Title }
+import ./helpers { entry }
 import ./main { play }
 
 with scenarios
-
-pub fn entry(title: Title, pages: Pages = 100, readers: ReaderCount = 2) -> Details {
-  Details { title, author: "A. Writer", pages, readers_needed: readers }
-}
 
 test "the chair enters a book, and is told of a mistake" with test_tabs {
   play(() => {

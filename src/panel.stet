@@ -1,6 +1,8 @@
 // The prize's name, and who judges it.
 import calls { Edit }
 import server/backend { Staff, Tx }
+import server/store
+import ./book { Book }
 import ./state { PrizeName, State }
 
 export mutation rename_prize(_chair: Staff, edit db: State, name: Edit<PrizeName>) -> PrizeName {
@@ -23,4 +25,31 @@ pub fn add_judge(edit db: State, id: Str, now: Moment) {
   if not db.seats.has(id) { db.seats.insert(id, state.Seat { since: now }) }
 }
 
-pub fn remove_judge(edit db: State, id: Str) { db.seats.remove(id) }
+// Their step backs stay, in case they return.
+pub fn remove_judge(edit db: State, id: Str) {
+  clear_pile(edit db.books, id)
+  db.seats.remove(id)
+}
+
+fn clear_pile(edit books: store.Table<Text, Book>, judge: Str) {
+  claim every id: Text { is_kept(old books.row(id), books.row(id)) }
+  claim every id: Text { books.row(id)?.readers.has(judge) != true }
+
+  ids = books.all().keys()
+  for done, book_id in ids {
+    invariant every id: Text { is_kept(old books.row(id), books.row(id)) }
+    invariant every i in 0..done { books.row(ids[i])?.readers.has(judge) != true }
+
+    entry = books.get(book_id) else continue
+    if entry.readers.has(judge) { books.put(book_id, entry.without_reader(judge)) }
+  }
+}
+
+// Whether a book has at most lost readers.
+spec fn is_kept(was: Book?, now: Book?) -> Bool {
+  match (was, now) {
+    (some(a), some(b)) => identical(b.stepped_back, a.stepped_back)
+      and every judge in b.readers { a.readers.has(judge) }
+    else => was is none and now is none
+  }
+}

@@ -6,7 +6,9 @@ import ./account_mail
 import ./books
 import ./panel
 import ./people
+import ./piles
 import ./reset
+import ./step_backs
 import ./state { database }
 
 // To keep one user from filling the server, add `calls_per_tenant` (`stet doc OVERLOAD`).
@@ -22,7 +24,9 @@ pub fn add(edit router: backend.Router) {
   books.add_routes(edit router)
   panel.add_routes(edit router)
   people.add_routes(edit router)
+  piles.add_routes(edit router)
   reset.add_routes(edit router)
+  step_backs.add_routes(edit router)
   backend.add_sign_out(edit router, database)
   router.background(() => account_mail.send_codes(database))
   router.background(() => account_mail.send_links(database))

@@ -1,11 +1,14 @@
-// What the server saves, and the rules that it follows. Rows are held in memory, and each change is
-// synced to a log on disk before the reply is sent.
+// What the server saves. Rows are held in memory, and each change is synced to a log on disk before
+// the reply is sent.
+import calls
 import server/members
+import server/private_rows { Private }
 import server/saved_state
 import server/store
 import ./book { Book }
 import ./plan { Plan }
 import ./roles { Role }
+import ./rules
 
 // A form shows the message that follows each `where`.
 pub type UserName = Text
@@ -14,10 +17,11 @@ pub type UserName = Text
 pub type PrizeName = Text
   where not it.is_blank() and it.char_count() <= 80, "Enter a name of up to 80 characters."
 
+pub type Reason = Text where it.char_count() <= 500, "Keep the reason to 500 characters."
+
 // Someone is a judge for as long as they have one of these.
 pub data Seat { since: Moment }
 
-// Everyone on the panel may see all of these rows.
 pub type State {
   pub prize_name: PrizeName = "The book prize",
 
@@ -25,15 +29,22 @@ pub type State {
   pub names: store.Table<Text, UserName> = store.Table(),
   pub seats: store.Table<Text, Seat> = store.Table(),  // by user id
   pub books: store.Table<Text, Book> = store.Table(),  // by id
+
+  // Why a judge stepped back, by the book's id and then the judge's.
+  pub reasons: store.Table<(Text, Text), Private<Reason>> = store.Table(),
 }
 
 pub State is store.Tables
 
 pub fn State.name_of(self, user_id: Str) -> Text { @names.get(user_id) else "" }
 
+pub fn State.book(self, id: Str) -> Book {
+  @books.get(id) else fail calls.not_found("That book isn't in the running.")
+}
+
 pub fn State.plan(self) -> Plan {
   seated = @seats.all().to_list().sorted_by(((_, seat)) => seat.since)
-  Plan { judges: seated.map(((id, _)) => copy id), books: @books.all().values() }
+  Plan { judges: seated.map(((id, _)) => copy id), books: @books.all().to_map() }
 }
 
 pub const database = saved_state.Database<State>.new()
@@ -53,23 +64,55 @@ pub State is saved_state.Stored {
   keeps_jobs = true
   staff_role = Role.chair.rank()  // The lowest rank for an export that takes `Staff`.
 
-  // This runs after every change, whichever mutation, job or sign-up made it. If a rule is broken,
-  // nothing is saved.
+  // These run after every change, whichever mutation, job or sign-up made it. If a rule is broken,
+  // nothing is saved. Each `proved require` has `stet prove` show that no mutation breaks its rule.
   fn rules(before: State, after: State, edit tx: saved_state.Tx) {
-    State { prize_name, names, seats, books } = after
+    // A new table won't compile until it's listed here.
+    State { prize_name: _, names: _, seats: _, books: _, reasons: _ } = after
+
+    change = rules.Change { before, after, by: tx.user_id }
     is_chair = tx.role >= Role.chair.rank()
 
-    only_own_name = names.all_changes(before.names, (member_id, _, _) => member_id == tx.user_id)
-    tx.guard_rule("only the chair can set someone else's name", only_own_name or is_chair)
+    kept_names = tx.keeps_rule(
+      "only the chair can set someone else's name",
+      is_chair or change.sets_only_own_name(),
+    )
+    proved require kept_names
 
-    same_panel =
-      prize_name == before.prize_name and seats.all_changes(before.seats, (_, _, _) => false)
-    tx.guard_rule("only the chair can name the prize or change the panel", same_panel or is_chair)
+    kept_panel = tx.keeps_rule(
+      "only the chair can name the prize or change the panel",
+      is_chair or change.keeps_panel(),
+    )
+    proved require kept_panel
 
-    same_entries = books.all_changes(before.books, (_, old_book, new_book) => {
-      old_book?.details == new_book?.details
-    })
+    kept_entries =
+      tx.keeps_rule("only the chair can enter or edit a book", is_chair or change.keeps_entries())
+    proved require kept_entries
 
-    tx.guard_rule("only the chair can enter or edit a book", same_entries or is_chair)
+    kept_piles = tx.keeps_rule(
+      "a pile is changed only by its judge or the chair",
+      is_chair or change.changes_only_own_pile(),
+    )
+    proved require kept_piles
+
+    kept_step_backs = tx.keeps_rule(
+      "nobody can step back for a judge, or undo it for them",
+      change.changes_only_own_step_backs(),
+    )
+    proved require kept_step_backs
+
+    kept_reasons = tx.keeps_rule(
+      "only a judge can give or change their reason",
+      change.changes_only_own_reasons(),
+    )
+    proved require kept_reasons
+  }
+
+  fn invariants(before: State, after: State, edit checks: saved_state.Checks) {
+    kept_places = checks.keeps_rule(
+      "only judges on the panel hold places",
+      rules.readers_are_seated(before, after),
+    )
+    proved require kept_places
   }
 }

@@ -1,10 +1,12 @@
 // These tests break each rule on purpose. The mutations never do, so nothing else would notice if a
 // rule were weakened or removed.
-import ./books { entry }
+import ./helpers { entry }
 
 const seat = Seat { since: Moment.epoch() }
 
-fn salt() -> Book { Book { id: "salt", details: entry("Salt") } }
+fn salt() -> Book {
+  Book { details: entry("Salt"), readers: Set.of(["ann"]), stepped_back: Set.of(["cy"]) }
+}
 
 fn example() -> State {
   var example = State {}
@@ -29,10 +31,11 @@ test "only the chair can set someone else's name" {
 }
 
 test "only the chair can enter or edit a book" {
-  id: Text = each("salt", "new")
-  edited = Book { ..salt(), id, details: entry("Salt", pages: 200) }
-  expect is_allowed("chair", db => db.books.put(id, edited))
-  expect not is_allowed("ann", db => db.books.put(id, edited))
+  edited = Book { ..salt(), details: entry("Salt", pages: 200) }
+  user: Text = each("chair", "ann")
+  expect is_allowed(user, db => db.books.put("salt", edited)) == (user == "chair")
+  expect is_allowed(user, db => db.books.put("new", Book { details: entry("New") }))
+    == (user == "chair")
 }
 
 test "only the chair can name the prize or change the panel" {
@@ -40,4 +43,30 @@ test "only the chair can name the prize or change the panel" {
   expect is_allowed(user, db => db.prize_name = "The Ann Prize") == (user == "chair")
   expect is_allowed(user, db => db.seats.put("eve", seat)) == (user == "chair")
   expect is_allowed(user, db => db.seats.remove("cy")) == (user == "chair")
+}
+
+test "a pile is changed only by its judge or the chair" {
+  user: Text = each("chair", "ann", "bo", "cy")
+  (taken, put_back) =
+    (Book { ..salt(), readers: Set.of(["ann", "bo"]) }, Book { ..salt(), readers: Set() })
+  expect is_allowed(user, db => db.books.put("salt", taken)) == (user is "bo" | "chair")
+  expect is_allowed(user, db => db.books.put("salt", put_back)) == (user is "ann" | "chair")
+}
+
+test "nobody can step back for a judge, or undo it for them" {
+  user: Text = each("chair", "bo", "cy")
+  expect is_allowed(user, db => db.books.put("salt", salt().with_step_back("bo"))) == (user == "bo")
+  expect is_allowed(user, db => db.books.put("salt", salt().without_step_back("cy")))
+    == (user == "cy")
+  expect is_allowed(user, db => db.reasons.put(("salt", "cy"), Private("cy", ""))) == (user == "cy")
+  expect not is_allowed("chair", db => db.books.remove("salt"))
+}
+
+test "only judges on the panel hold places" {
+  expect not is_allowed("chair", db => db.books.put("salt", Book {
+    ..salt(),
+    readers: Set.of(["eve"]),
+  }))
+
+  expect not is_allowed("chair", db => db.seats.remove("ann"))
 }

@@ -12,11 +12,11 @@ view BooksScreen() at "/" in Shell {
   var is_adding = false
 
   live columns = [
-    data_table.column("title", "Book", cell_class: "wrap", also_shows: ["author"]),
-    data_table.column("pages", "Pages", cell_class: "pages"),
-    data_table.column("readers_needed", "Readers"),
+    data_table.column("details.title", "Book", cell_class: "wrap", also_shows: ["details.author"]),
+    data_table.column("details.pages", "Pages", cell_class: "pages"),
   ]
-  live table = data_table.table(@entries, entry => entry.id, @columns, default_sort: "title")
+  live table =
+    data_table.table(@entries, entry => entry.id, @columns, default_sort: "details.title")
 
   <title>"Books"</title>
   <header>
@@ -33,8 +33,8 @@ view BooksScreen() at "/" in Shell {
   <data_table.DataTable table={@table} label="Books" empty="No books have been entered yet.">
     view cell(entry, field) {
       match field {
-        "title" => <div>
-          <span class="book-title">{entry.title}</span><small>{entry.author}</small>
+        "details.title" => <div>
+          <span class="book-title">{entry.details.title}</span><small>{entry.details.author}</small>
         </div>
         else => "{@table.cell_text(entry, field)}"
       }

@@ -1,0 +1,30 @@
+// Putting books on piles, and taking them off. A judge builds their own, and the chair may help.
+import calls
+import server/backend { User }
+import ./access
+import ./book { Obstacle }
+import ./state { State }
+
+// Changes take effect one at a time, so of two calls for a last place, the second finds it taken.
+export mutation add(user: User, edit db: State, book_id: Text, judge_id: Text) {
+  entry = access.book_for_pile(db, user, book_id, judge_id)
+  if entry.readers.has(judge_id) { return }
+  if entry.obstacle_for(judge_id) is some(obstacle) {
+    who = if judge_id == user.id { "You have" } else { "{db.name_of(judge_id)} has" }
+    fail calls.invalid(explain(obstacle, who, entry.details.title))
+  }
+
+  db.books.put(book_id, entry.with_reader(judge_id))
+}
+
+table explain(obstacle: Obstacle, who: Str, title: Str) -> Text {
+  :stepped_back    | _ | _ => "{who} stepped back from “{title}”."
+  :already_reading | _ | _ => "{who} a place on “{title}” already."
+  :no_place_left   | _ | _ => "The last place on “{title}” has just been taken."
+}
+
+export mutation remove(user: User, edit db: State, book_id: Text, judge_id: Text) {
+  entry = access.book_for_pile(db, user, book_id, judge_id)
+  if not entry.readers.has(judge_id) { return }
+  db.books.put(book_id, entry.without_reader(judge_id))
+}
