@@ -28,3 +28,28 @@ fieldset[name=code] { display: contents }
 
 .columns { align-items: start }
 .brand span { overflow: hidden; text-overflow: ellipsis; white-space: nowrap }
+
+/* Books */
+.cloth-0 { --cloth: #8a2b3a }
+.cloth-1 { --cloth: #2f5d62 }
+.cloth-2 { --cloth: #9a5b1e }
+.cloth-3 { --cloth: #37477a }
+.cloth-4 { --cloth: #566b34 }
+.cloth-5 { --cloth: #6b3f6e }
+.cloth-6 { --cloth: #a8452f }
+.cloth-7 { --cloth: #4a5560 }
+
+.book-link { display: flex; gap: .75rem; align-items: center; min-width: 0; overflow-wrap: anywhere }
+.book-link a { color: inherit; text-decoration: none }
+.book-link a:hover { text-decoration: underline }
+.cover {
+  flex: none; width: 1.6rem; height: 2.3rem; border-radius: 1px 3px 3px 1px;
+  background: linear-gradient(90deg, #0004 0 12%, #fff3 12% 18%, transparent 18%), var(--cloth);
+}
+
+.places { display: inline-flex; gap: .6rem; align-items: center }
+.places .count { color: var(--muted-foreground); font-size: .875em; white-space: nowrap }
+.faces { display: inline-flex; flex-wrap: wrap; gap: 2px }
+.faces > * { width: 1.75rem; height: 1.75rem }
+.free-place { box-sizing: border-box; border: 1.5px dashed var(--input); border-radius: 50% }
+.pile-buttons { display: flex; gap: .25rem; justify-content: end }

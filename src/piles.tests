@@ -1,5 +1,6 @@
 import tasks
-import server/scenarios { kill, start }
+import test_tabs { css }
+import server/scenarios { becomes_true, kill, start, wait }
 import ./account { signed_in }
 import ./helpers { new_book, new_judge, readers_of }
 import ./main { play }
@@ -104,5 +105,73 @@ test "a judge who leaves the panel gives up their places, and their step backs w
     expect ann.take_book(salt) fails e and e.kind is :forbidden
     chair.send(Server.panel.seat(ann.id))
     expect ann.take_book(fen) fails e and e.message.contains("stepped back")
+  })
+}
+
+// ## Through the page
+
+test "the table shows each book's readers, and how it stands for this judge" with test_tabs {
+  play(() => {
+    (ann, bo) = (new_judge("ann"), new_judge("bo"))
+    _ = new_book("Salt", pages: 1_200, readers: 3, read_by: [copy ann, copy bo])
+    _ = new_book("Fen", pages: 90, readers: 1, read_by: [copy bo])
+    _ = new_book("Moth", pages: 300, read_by: [bo])
+    ann.step_back(new_book("Ash", pages: 45))
+
+    tab = ann.client.open_tab("/")
+    expect tab.is_visible("4 entries, 1,635 pages, 4 reading places left")
+    expect tab.texts(css("tbody .book-title")) == ["Ash", "Fen", "Moth", "Salt"]
+    expect tab.texts(css("tbody .count")) == ["0 of 2", "1 of 1", "1 of 2", "2 of 3"]
+    expect tab.texts(css("tbody .status"))
+      == ["You stepped back", "Has its readers", "Needs readers", "On your pile"]
+    expect tab.is_visible("Take Moth")
+    expect not tab.is_visible("Take Ash")
+      and not tab.is_visible("Take Fen")
+      and not tab.is_visible("Take Salt")
+  })
+}
+
+test "a judge takes a book, puts it back, steps back from it and undoes that" with test_tabs {
+  play(() => {
+    (tab, salt) = (new_judge("ann").client.open_tab("/"), new_book("Salt"))
+    tab.reload()
+    tab.click("Take Salt")
+    expect readers_of(salt) == ["ann"]
+    tab.click("Put back Salt")
+    expect readers_of(salt).is_empty()
+
+    tab.click("Step back from Salt")
+    tab.click(css("dialog button", text: "Step back"))
+    expect tab.texts(css("tbody .status")) == ["You stepped back"]
+    tab.click("Undo step back from Salt")
+    tab.click("Yes, I am")
+    expect tab.is_visible("Take Salt")
+  })
+}
+
+test "of two judges who both see a last place, the slower is told that it's gone" with test_tabs {
+  play(() => {
+    salt = new_book("Salt", readers: 1)
+    (ann, bo) = (new_judge("ann").client.open_tab("/"), new_judge("bo").client.open_tab("/"))
+    bo.set_network(:late_request(2s))
+    bo.click("Take Salt")
+    ann.click("Take Salt")
+    expect becomes_true(
+      5s,
+      () => bo.has_text(css("body"), "The last place on “Salt” has just been taken."),
+    )
+    expect readers_of(salt) == ["ann"]
+  })
+}
+
+test "a book is taken once, whatever the network does" with test_tabs {
+  play(() => {
+    salt = new_book("Salt", readers: 1)
+    tab = new_judge("ann").client.open_tab("/")
+    tab.set_network(each(:lost_request(1), :lost_reply(1), :repeat(5s)))
+    tab.click("Take Salt")
+    wait(45s)
+    expect readers_of(salt) == ["ann"] and tab.texts(css("tbody .status")) == ["On your pile"]
+    expect not tab.has_text(css("body"), "has just been taken")
   })
 }

@@ -1,29 +1,22 @@
-// Every entry, in a table to search and sort.
+// Every entry, in a table where a judge picks their books.
 import icons { Icon }
-import extra/data_table
-import ../../src/account
-import ../../src/books
+import extra/data_table { Column, FilterOption }
+import ../../src/account { Me }
+import ../../src/books { ListedBook, Standing }
 import ./book_forms { NewBookDialog }
+import ./book_parts { BookLink, PileButtons, Places }
 import ./layout { Shell }
 
 view BooksScreen() at "/" in Shell {
   live entries = await Server.books.list()
   live me = await Server.account.me()
   var is_adding = false
-
-  live columns = [
-    data_table.column("details.title", "Book", cell_class: "wrap", also_shows: ["details.author"]),
-    data_table.column("details.pages", "Pages", cell_class: "pages"),
-  ]
-  live table =
-    data_table.table(@entries, entry => entry.id, @columns, default_sort: "details.title")
+  live columns = book_columns(@me)
+  live table = data_table.table(@entries, book => book.id, @columns, default_sort: "details.title")
 
   <title>"Books"</title>
   <header>
-    <hgroup>
-      <h1>"Books"</h1>
-      <p>{@entries.size.with_noun("entry", "entries")}</p>
-    </hgroup>
+    <hgroup><h1>"Books"</h1><p>{summary(@entries)}</p></hgroup>
     if @me.is_chair {
       <button class="primary" on.click={@is_adding = true}>
         <Icon name={icons.plus}/>"Add a book"
@@ -31,14 +24,49 @@ view BooksScreen() at "/" in Shell {
     }
   </header>
   <data_table.DataTable table={@table} label="Books" empty="No books have been entered yet.">
-    view cell(entry, field) {
+    view cell(book, field) {
       match field {
-        "details.title" => <div>
-          <span class="book-title">{entry.details.title}</span><small>{entry.details.author}</small>
-        </div>
-        else => "{@table.cell_text(entry, field)}"
+        "details.title" => <BookLink book={book}/>
+        "places_left" => <Places book={book}/>
+        "standing" => <span class="status {tone(book.standing)}">{label(book.standing)}</span>
+        "actions" => <PileButtons book={book} my_id={@me.id}/>
+        else => "{@table.cell_text(book, field)}"
       }
     }
   </data_table.DataTable>
   if @is_adding { <NewBookDialog on.close={@is_adding = false}/> }
+}
+
+fn summary(entries: [ListedBook]) -> Text {
+  pages = entries.sum(book => Int(book.details.pages))
+  places = entries.sum(book => book.places_left)
+  "{entries.size.with_noun("entry", "entries")}, {pages.with_noun("page", "pages")}, {places.with_noun("reading place", "reading places")} left"
+}
+
+fn book_columns(me: Me) -> List<Column> {
+  standings =
+    Standing.all.map(standing => FilterOption { value: standing.name, label: label(standing) })
+  var columns: List<Column> = [
+    data_table.column("details.title", "Book", cell_class: "wrap", also_shows: ["details.author"]),
+    data_table.column("details.pages", "Pages", cell_class: "pages"),
+    data_table.column("places_left", "Readers", searchable: false),
+    data_table.column("standing", "Status", options: standings, searchable: false),
+  ]
+
+  if me.is_judge { columns.push(data_table.actions_column("Your choices", 210)) }
+  columns
+}
+
+table label(standing: Standing) -> Str {
+  :on_my_pile    => "On your pile"
+  :needs_readers => "Needs readers"
+  :covered       => "Has its readers"
+  :stepped_back  => "You stepped back"
+}
+
+table tone(standing: Standing) -> Literal {
+  :on_my_pile    => "primary"
+  :needs_readers => "warning"
+  :covered       => "success"
+  :stepped_back  => "muted"
 }
