@@ -53,3 +53,20 @@ fieldset[name=code] { display: contents }
 .faces > * { width: 1.75rem; height: 1.75rem }
 .free-place { box-sizing: border-box; border: 1.5px dashed var(--input); border-radius: 50% }
 .pile-buttons { display: flex; gap: .25rem; justify-content: end }
+
+.book-page { display: grid; grid-template-columns: 12rem minmax(0, 46rem); gap: 2.5rem; align-items: start }
+.book-page h1 { overflow-wrap: anywhere }
+.jacket {
+  display: flex; flex-direction: column; justify-content: space-between; box-sizing: border-box;
+  aspect-ratio: 2 / 3; padding: 2rem 1rem 1.25rem 1.75rem; overflow: hidden; overflow-wrap: anywhere;
+  border-radius: 2px 6px 6px 2px; color: #fdf6e7; font-family: var(--font-heading); text-align: center;
+  background: linear-gradient(90deg, #0004 0 5%, #fff2 5% 7%, transparent 7%), var(--cloth);
+  box-shadow: 0 8px 20px -8px #0007;
+}
+.jacket strong { font-size: 1.3rem; line-height: 1.25 }
+.reason { display: block; font-style: italic; overflow-wrap: anywhere }
+
+@media (max-width: 44rem) {
+  .book-page { display: block }
+  .jacket { display: none }
+}

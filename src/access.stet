@@ -2,7 +2,7 @@
 // themselves. An export that's only for the chair takes `Staff`.
 import calls
 import server/backend { User }
-import server/private_rows { Private }
+import server/private_rows
 import ./book { Book }
 import ./plan { Plan }
 import ./roles
@@ -47,11 +47,11 @@ pub fn book_to_judge(db: State, user: User, book_id: Str) -> Book {
 }
 
 // A judge may read their own reasons for stepping back, and the chair may read everyone's.
-pub fn reason_for(user: User, stored: Private<Reason>) -> Reason? {
+pub fn reason_for(db: State, user: User, book_id: Str, judge_id: Str) -> Reason? {
   claim if result is not none {
-    stored.owner == user.id or user.role >= roles.Role.chair.rank()
+    db.reasons.row((book_id, judge_id))?.owner == user.id or user.role >= roles.Role.chair.rank()
   }
 
-  reader = private_rows.read_as(if is_chair(user) { stored.owner } else { user.id })
-  copy stored.read(reader)
+  stored = try db.reasons.get((book_id, judge_id))
+  copy stored.read(private_rows.read_as(if is_chair(user) { stored.owner } else { user.id }))
 }

@@ -2,9 +2,12 @@ import server/access_test { Customer }
 import server/scenarios { anonymous }
 import server/two_worlds
 import ./account { joined, signed_in }
+import ./helpers { new_book, new_judge }
 import ./main { play }
 import ./people { invited }
 import ./panel
+import ./step_backs
+import ./piles
 
 // The panel shares the plan, so this tests the roles. It finds each export by itself, and fails if
 // one lets in someone who is `refused` below.
@@ -28,6 +31,19 @@ test "only the chair can tell what a member's email address is" with scenarios {
   })
 }
 
+test "another judge can't tell why someone stepped back" with scenarios {
+  set_time_limit(5m)
+  two_worlds.run(play, worlds => {
+    (ann, bo, salt) = (new_judge("ann"), new_judge("bo"), new_book("Salt"))
+    _ = worlds.secretly_either(
+      owner: ann.client,
+      outsiders: [copy bo.client, joined("eve"), anonymous()],
+      () => ann.client.post_call(Server.step_backs.declare(salt, "I edited it.")),
+      () => ann.client.post_call(Server.step_backs.declare(salt, "The author is my sister.")),
+    )
+  })
+}
+
 // What someone may use is listed after `except`, so that a route that's added later is refused too.
 const needs_account = """
   /_calls/* except /_calls/account/join /_calls/account/sign_in /_calls/reset/* /_calls/session
@@ -37,13 +53,11 @@ const needs_account = """
 const needs_seat =
   "/_calls/* except /_calls/account/* /_calls/reset/* /_calls/session /_calls/sign_out"
 
-const needs_chair = """
-  /_calls/people/* /_calls/panel/* /_calls/books/* except /_calls/books/list
-  """
+const needs_chair = "/_calls/people/* /_calls/panel/* /_calls/entries/*"
 
 // This is called for each of two names, on one server.
 fn set_up_users(name: Str) -> Customer {
-  (chair, (judge, _)) = (signed_in("chair"), invited(name))
+  (chair, (judge, judge_id)) = (signed_in("chair"), invited(name))
   (newcomer, signed_out) = (joined("new-{name}"), joined("old-{name}"))
   expect signed_out.post("/_calls/sign_out", "").status() == 204
 
@@ -53,6 +67,10 @@ fn set_up_users(name: Str) -> Customer {
   (leaver, leaver_id) = invited("left-{name}")
   chair.send(Server.people.set_role(leaver_id, :chair))
   chair.send(Server.people.set_disabled(leaver_id, true))
+
+  book_id = new_book(name)
+  chair.send(Server.piles.add(book_id, judge_id))
+  chair.send(Server.piles.remove(book_id, judge_id))
 
   Customer {
     people: [copy judge],

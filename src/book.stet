@@ -25,8 +25,12 @@ pub fn Details.entry_key(self) -> (Text, Text) {
 }
 
 // The sets hold judges' ids. A Book that breaks the `where` can't be made, so it can't be saved.
-pub data Book { details: Details, readers: Set<Text> = Set(), stepped_back: Set<Text> = Set() }
-  where readers.size <= details.readers_needed and readers.all(judge => not stepped_back.has(judge))
+pub data Book {
+  details: Details,
+  readers: Set<Text> = Set(),
+  stepped_back: Set<Text> = Set(),
+  is_withdrawn: Bool = false,  // The row stays, so that its step backs aren't lost.
+} where readers.size <= details.readers_needed and readers.all(judge => not stepped_back.has(judge))
 
 pub fn Book.places_left(self) -> Int { @details.readers_needed - @readers.size }
 

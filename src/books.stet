@@ -1,16 +1,16 @@
-// The list of entries, which the chair keeps.
-import calls
+// The books, as the panel sees them.
 import fields
-import server/backend { Staff, Tx, User }
+import server/backend { User }
 import ./access
 import ./book { Book, Details }
-import ./state { State }
+import ./state { Reason, State }
 
 pub data Judge { key id: Text, name: Text }
 
-// How a book stands for the person who is looking at it.
-pub type Standing = on_my_pile | needs_readers | covered | stepped_back
+// How a book stands for one judge.
+pub type Standing = on_pile | needs_readers | covered | stepped_back
 
+// `standing` is for the person who is looking at it.
 pub data ListedBook {
   key id: Text,
   details: Details,
@@ -22,34 +22,49 @@ pub data ListedBook {
 pub ListedBook is fields.Fields
 pub Judge is fields.Fields
 
+// `reason` is only there for someone who may read it.
+pub data PanelRow { judge: Judge, load: Int, standing: Standing, reason: Reason? }
+
+pub data BookPage { book: ListedBook, panel: List<PanelRow> }
+
 export query list(user: User, db: State) -> List<ListedBook> {
-  access.plan_for(db, user).books.map((id, entry) => listed(db, user, id, entry))
+  access.plan_for(db, user).books.map((id, entry) => listed(db, user.id, id, entry))
+}
+
+// Its readers come first, and then those who could take it, with the lightest load first.
+export query one(user: User, db: State, id: Text) -> BookPage {
+  plan = access.plan_for(db, user)
+  entry = db.book(id)
+  panel = plan.judges.map(judge_id => PanelRow {
+    judge: judge(db, judge_id),
+    load: plan.load(judge_id),
+    standing: standing(entry, judge_id),
+    reason: access.reason_for(db, user, id, judge_id),
+  })
+
+  BookPage {
+    book: listed(db, user.id, id, entry),
+    panel: panel.sorted_by(row => (Int(row.standing), row.load)),
+  }
 }
 
 pub fn judge(db: State, id: Str) -> Judge { Judge { id, name: db.name_of(id) } }
 
-pub fn listed(db: State, user: User, id: Str, entry: Book) -> ListedBook {
+pub fn listed(db: State, viewer_id: Str, id: Str, entry: Book) -> ListedBook {
   ListedBook {
     id,
     details: entry.details,
     readers: entry.readers.map(reader => judge(db, reader)),
     places_left: entry.places_left(),
-    standing: match entry.obstacle_for(user.id) {
-      some(:stepped_back) => :stepped_back
-      some(:already_reading) => :on_my_pile
-      some(:no_place_left) => :covered
-      none => :needs_readers
-    },
+    standing: standing(entry, viewer_id),
   }
 }
 
-export mutation add(_chair: Staff, edit db: State, edit tx: Tx, details: Details) -> Text {
-  entry_key = details.entry_key()
-  if db.books.all().values().any(entry => entry.details.entry_key() == entry_key) {
-    fail calls.invalid("“{details.title}” has been entered already.", field: "title")
+fn standing(entry: Book, judge_id: Str) -> Standing {
+  match entry.obstacle_for(judge_id) {
+    some(:stepped_back) => :stepped_back
+    some(:already_reading) => :on_pile
+    some(:no_place_left) => :covered
+    none => :needs_readers
   }
-
-  id = tx.new_id()
-  db.books.insert(id, Book { details })
-  id
 }

@@ -1,55 +1,46 @@
 import test_tabs { css }
-import server/scenarios { anonymous, kill, start }
-import ./account { joined, signed_in }
-import ./helpers { entry }
+import server/scenarios
+import ./account { signed_in }
+import ./helpers { new_book, new_judge, readers_of }
 import ./main { play }
+import ./step_backs
 
-with scenarios
+with scenarios, test_tabs
 
-test "the chair enters a book, and is told of a mistake" with test_tabs {
+test "the chair assigns a book from a list that puts the lightest load first" {
   play(() => {
-    tab = signed_in("chair").open_tab("/")
-    tab.click("Add a book")
-    tab.type("Title", "Salt")
-    tab.type("Author", "Ida Marsh")
-    tab.type("Pages", "0")
-    tab.click("Add to the list")
-    expect tab.is_visible("Enter a page count from 1 to 10,000.")
-    tab.type("Pages", "320")
-    tab.type("Readers needed", "3")
-    tab.click("Add to the list")
-    expect tab.value("Title") == "" and tab.value("Readers needed") == "3"
-    tab.click("Done")
-    expect tab.texts(css("tbody .book-title")) == ["Salt"]
-    expect tab.texts(css("tbody .pages")) == ["320"]
+    (ann, bo, cy, di) = (new_judge("ann"), new_judge("bo"), new_judge("cy"), new_judge("di"))
+    _ = new_book("Fen", pages: 250, read_by: [copy bo, copy di])
+    salt = new_book("Salt", pages: 100, read_by: [di])
+    ann.step_back(salt)
+
+    tab = signed_in("chair").open_tab("/books/{salt}")
+    expect tab.texts(css(".panel .name")) == ["di", "cy", "bo", "ann"]
+    expect tab.texts(css(".panel small")) == [350, 0, 250, 0].map(n => "{n} pages on their pile")
+    expect not tab.is_visible("Assign to ann")
+    tab.click("Assign to cy")
+    expect not tab.is_visible("Assign to bo")
+    tab.click("Take di off")
+    expect readers_of(salt) == ["cy"]
+    expect not cy.client.open_tab("/books/{salt}").is_visible("Assign to bo")
   })
 }
 
-test "a book can't be entered twice, however it's typed" {
+test "the panel sees who stepped back, and only that judge and the chair see why" {
   play(() => {
-    chair = signed_in("chair")
-    _ = chair.send(Server.books.add(entry("Salt")))
-    expect chair.send(Server.books.add(entry(" SALT "))) fails e
-      and e.message.contains("has been entered already")
-    _ = chair.send(Server.books.add(Details { ..entry("Salt"), author: "Another Writer" }))
-  })
-}
+    (ann, bo, salt) = (new_judge("ann"), new_judge("bo"), new_book("Salt"))
+    anns = ann.client.open_tab("/books/{salt}")
+    anns.click("Step back from Salt")
+    anns.type("Reason (optional)", "I edited it.")
+    anns.click(css("dialog button", text: "Step back"))
 
-test "only the chair can enter a book" {
-  play(() => {
-    expect joined("ann").send(Server.books.add(entry("Salt"))) fails e and e.kind is :forbidden
-    expect anonymous().send(Server.books.add(entry("Salt"))) fails e and e.kind is :signed_out
-  })
-}
+    (chairs, bos) =
+      (signed_in("chair").open_tab("/books/{salt}"), bo.client.open_tab("/books/{salt}"))
+    expect anns.is_visible("I edited it.") and chairs.is_visible("I edited it.")
+    expect bos.is_visible("Stepped back") and not bos.received_text().contains("edited")
 
-test "a book is entered once, even if it's sent again after the server is killed" {
-  play(() => {
-    chair = signed_in("chair")
-    same_call = chair.with_header("idempotency-key", "k1")
-    id = same_call.send(Server.books.add(entry("Salt")))
-    kill()
-    start([])
-    expect same_call.send(Server.books.add(entry("Salt"))) == id
-    expect chair.send(Server.books.list()).size == 1
+    ann.client.send(Server.step_backs.undo(salt))
+    chairs.reload()
+    expect not chairs.is_visible("I edited it.")
   })
 }

@@ -3,6 +3,7 @@ import server/scenarios { TestClient }
 import ./account { signed_in }
 import ./book { Details, Pages, ReaderCount, Title }
 import ./books
+import ./entries
 import ./people { invited }
 import ./piles
 import ./step_backs
@@ -25,7 +26,7 @@ pub fn new_book(
   readers: ReaderCount = 2,
   read_by: [TestJudge] = [],
 ) -> Text {
-  id = signed_in("chair").send(Server.books.add(entry(title, pages, readers)))
+  id = signed_in("chair").send(Server.entries.add(entry(title, pages, readers)))
   for judge in read_by { judge.take_book(id) }
   id
 }

@@ -1,7 +1,6 @@
 // The prize's name, and who judges it.
 import calls { Edit }
 import server/backend { Staff, Tx }
-import server/store
 import ./book { Book }
 import ./state { PrizeName, State }
 
@@ -31,7 +30,7 @@ pub fn remove_judge(edit db: State, id: Str) {
   db.seats.remove(id)
 }
 
-fn clear_pile(edit books: store.Table<Text, Book>, judge: Str) {
+fn clear_pile(edit books: state.Books, judge: Str) {
   claim every id: Text { is_kept(old books.row(id), books.row(id)) }
   claim every id: Text { books.row(id)?.readers.has(judge) != true }
 

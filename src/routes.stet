@@ -4,6 +4,7 @@ import server/http
 import ./account
 import ./account_mail
 import ./books
+import ./entries
 import ./panel
 import ./people
 import ./piles
@@ -22,6 +23,7 @@ pub fn config() -> http.Config {
 pub fn add(edit router: backend.Router) {
   account.add_routes(edit router)
   books.add_routes(edit router)
+  entries.add_routes(edit router)
   panel.add_routes(edit router)
   people.add_routes(edit router)
   piles.add_routes(edit router)

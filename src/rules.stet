@@ -16,7 +16,9 @@ pub fn Change.keeps_panel(self) -> Bool {
 }
 
 pub fn Change.keeps_entries(self) -> Bool {
-  @after.books.all_changes(@before.books, (_, was, now) => was?.details == now?.details)
+  @after.books.all_changes(@before.books, (_, was, now) => {
+    was?.details == now?.details and was?.is_withdrawn == now?.is_withdrawn
+  })
 }
 
 pub fn Change.changes_only_own_pile(self) -> Bool {

@@ -22,13 +22,23 @@ pub type Reason = Text where it.char_count() <= 500, "Keep the reason to 500 cha
 // Someone is a judge for as long as they have one of these.
 pub data Seat { since: Moment }
 
+pub type Books = store.Table<Text, Book, store.InMemory, BookIndexes>
+pub data BookIndexes { entry_key: store.Index<(Text, Text)> }
+
+// A second entry for a book would be a way around its step backs.
+pub BookIndexes is store.Indexes<Text, Book> {
+  fn add_keys(edit self, _id: Text, entry: Book) {
+    @entry_key.add_unique(entry.details.entry_key())
+  }
+}
+
 pub type State {
   pub prize_name: PrizeName = "The book prize",
 
   // By user id. Show these to others, and not email addresses.
   pub names: store.Table<Text, UserName> = store.Table(),
   pub seats: store.Table<Text, Seat> = store.Table(),  // by user id
-  pub books: store.Table<Text, Book> = store.Table(),  // by id
+  pub books: Books = store.Table(),                    // by id
 
   // Why a judge stepped back, by the book's id and then the judge's.
   pub reasons: store.Table<(Text, Text), Private<Reason>> = store.Table(),
@@ -39,12 +49,16 @@ pub State is store.Tables
 pub fn State.name_of(self, user_id: Str) -> Text { @names.get(user_id) else "" }
 
 pub fn State.book(self, id: Str) -> Book {
-  @books.get(id) else fail calls.not_found("That book isn't in the running.")
+  if @books.get(id) is some(entry) and not entry.is_withdrawn { return entry }
+  fail calls.not_found("That book isn't in the running.")
 }
 
 pub fn State.plan(self) -> Plan {
   seated = @seats.all().to_list().sorted_by(((_, seat)) => seat.since)
-  Plan { judges: seated.map(((id, _)) => copy id), books: @books.all().to_map() }
+  Plan {
+    judges: seated.map(((id, _)) => copy id),
+    books: @books.all().to_map().filter((_, entry) => not entry.is_withdrawn),
+  }
 }
 
 pub const database = saved_state.Database<State>.new()
@@ -85,8 +99,10 @@ pub State is saved_state.Stored {
     )
     proved require kept_panel
 
-    kept_entries =
-      tx.keeps_rule("only the chair can enter or edit a book", is_chair or change.keeps_entries())
+    kept_entries = tx.keeps_rule(
+      "only the chair can enter, edit or withdraw a book",
+      is_chair or change.keeps_entries(),
+    )
     proved require kept_entries
 
     kept_piles = tx.keeps_rule(

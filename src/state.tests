@@ -30,10 +30,12 @@ test "only the chair can set someone else's name" {
   expect not is_allowed("bo", db => db.names.put("ann", "Ann"))
 }
 
-test "only the chair can enter or edit a book" {
+test "only the chair can enter, edit or withdraw a book" {
   edited = Book { ..salt(), details: entry("Salt", pages: 200) }
   user: Text = each("chair", "ann")
   expect is_allowed(user, db => db.books.put("salt", edited)) == (user == "chair")
+  expect is_allowed(user, db => db.books.put("salt", Book { ..salt(), is_withdrawn: true }))
+    == (user == "chair")
   expect is_allowed(user, db => db.books.put("new", Book { details: entry("New") }))
     == (user == "chair")
 }

@@ -3,7 +3,8 @@ import editing { Draft }
 import widgets/dialog
 import widgets/toasts
 import ../../src/book { Details }
-import ../../src/books
+import ../../src/books { ListedBook }
+import ../../src/entries
 import ./layout { Field }
 
 // This stays open after each book and keeps its number of readers, since books come in batches.
@@ -11,7 +12,7 @@ pub view NewBookDialog(on.close) {
   var draft = Draft<Details>.blank()
 
   fn add(details: Details) {
-    _ = await Server.books.add(details)
+    _ = await Server.entries.add(details)
     toasts.show("Added “{details.title}”.", kind: :success)
     @draft = Draft<Details>.blank()
     @draft.readers_needed.set(details.readers_needed)
@@ -25,6 +26,28 @@ pub view NewBookDialog(on.close) {
       <footer>
         <button type="button" on.click={on.close()}>"Done"</button>
         <button class="primary">"Add to the list"</button>
+      </footer>
+    </form>
+  </dialog.Dialog>
+}
+
+pub view EditBookDialog(book: ListedBook, on.close) {
+  var draft = Draft.of(book.details)
+
+  <dialog.Dialog aria-label="Edit book" on.close={on.close()}>
+    <h2>"Edit book"</h2>
+    <form
+      edits={edit @draft}
+      key={book.id}
+      on.submit={
+        await Server.entries.update(book.id, form)
+        on.close()
+      }
+    >
+      <DetailsFields details={edit @draft}/>
+      <footer>
+        <button type="button" on.click={on.close()}>"Cancel"</button>
+        <button class="primary">"Save"</button>
       </footer>
     </form>
   </dialog.Dialog>

@@ -46,7 +46,7 @@ pub view PileButtons(book: ListedBook, my_id: Str) {
       >
         <Icon name={icons.plus}/>"Take"
       </button>
-      :on_my_pile => <button
+      :on_pile => <button
         class="small ghost"
         aria-label="Put back {@title}"
         on.click={await Server.piles.remove(book.id, my_id)}
@@ -100,7 +100,7 @@ view StepBackDialog(book: ListedBook, on.close) {
       }
     >
       <p>
-        if book.standing is :on_my_pile { "It will leave your pile. " }
+        if book.standing is :on_pile { "It will leave your pile. " }
         "It will never be assigned or offered to you. The panel will see that you've stepped back, but only the chair can read why."
       </p>
       <label>"Reason (optional)" <textarea name="reason" autofocus></textarea></label>

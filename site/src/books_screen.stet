@@ -58,14 +58,14 @@ fn book_columns(me: Me) -> List<Column> {
 }
 
 table label(standing: Standing) -> Str {
-  :on_my_pile    => "On your pile"
+  :on_pile       => "On your pile"
   :needs_readers => "Needs readers"
   :covered       => "Has its readers"
   :stepped_back  => "You stepped back"
 }
 
 table tone(standing: Standing) -> Literal {
-  :on_my_pile    => "primary"
+  :on_pile       => "primary"
   :needs_readers => "warning"
   :covered       => "success"
   :stepped_back  => "muted"

@@ -1,0 +1,56 @@
+// The chair enters, edits and withdraws books.
+import calls { Edit, Seen }
+import server/backend { Staff, Tx }
+import ./book { Book, Details }
+import ./books
+import ./books { ListedBook }
+import ./state { State }
+
+// A withdrawn book that's entered again comes back with its step backs.
+export mutation add(_chair: Staff, edit db: State, edit tx: Tx, details: Details) -> Text {
+  id = find_entry(db, details) else tx.new_id()
+  earlier = db.books.get(id)
+  if earlier?.is_withdrawn == false {
+    fail calls.invalid("“{details.title}” has been entered already.", field: "title")
+  }
+
+  db.books.put(id, Book { details, stepped_back: earlier?.stepped_back else Set() })
+  id
+}
+
+export mutation update(_chair: Staff, edit db: State, id: Text, change: Edit<Details>) -> Details {
+  entry = db.book(id)
+  details = change.over(entry.details)
+  if find_entry(db, details) is some(other_id) and other_id != id {
+    fail calls.invalid(
+      "Another entry has that title and author, or had them before it was withdrawn.",
+      field: "title",
+    )
+  }
+
+  if details.readers_needed < entry.readers.size {
+    fail calls.invalid(
+      "It has {entry.readers.size} readers. Take one off before you ask for fewer.",
+      field: "readers_needed",
+    )
+  }
+
+  db.books.put(id, Book { ..entry, details })
+  details
+}
+
+// `seen` has the book's readers, so the chair can't take it from someone unawares.
+export mutation withdraw(chair: Staff, edit db: State, seen: Seen<ListedBook>) {
+  id = seen.value.id
+  entry = db.book(id)
+  seen.check_unchanged(books.listed(db, chair.id, id, entry))
+  db.books.put(id, Book {
+    details: entry.details,
+    stepped_back: entry.stepped_back,
+    is_withdrawn: true,
+  })
+}
+
+fn find_entry(db: State, details: Details) -> Text? {
+  db.books.find(it => it.entry_key, details.entry_key())?.0
+}

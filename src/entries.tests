@@ -1,0 +1,109 @@
+import test_tabs { css }
+import server/scenarios { anonymous, kill, start }
+import ./account { joined, signed_in }
+import ./helpers { entry, new_book, new_judge, readers_of }
+import ./main { play }
+
+with scenarios
+
+test "the chair enters a book, and is told of a mistake" with test_tabs {
+  play(() => {
+    tab = signed_in("chair").open_tab("/")
+    tab.click("Add a book")
+    tab.type("Title", "Salt")
+    tab.type("Author", "Ida Marsh")
+    tab.type("Pages", "0")
+    tab.click("Add to the list")
+    expect tab.is_visible("Enter a page count from 1 to 10,000.")
+    tab.type("Pages", "320")
+    tab.type("Readers needed", "3")
+    tab.click("Add to the list")
+    expect tab.value("Title") == "" and tab.value("Readers needed") == "3"
+    tab.click("Done")
+    expect tab.texts(css("tbody .book-title")) == ["Salt"]
+    expect tab.texts(css("tbody .pages")) == ["320"]
+  })
+}
+
+test "a book can't be entered twice, however it's typed" {
+  play(() => {
+    chair = signed_in("chair")
+    _ = chair.send(Server.entries.add(entry("Salt")))
+    expect chair.send(Server.entries.add(entry(" SALT "))) fails e
+      and e.message.contains("has been entered already")
+    _ = chair.send(Server.entries.add(Details { ..entry("Salt"), author: "Another Writer" }))
+  })
+}
+
+test "only the chair can enter a book" {
+  play(() => {
+    expect joined("ann").send(Server.entries.add(entry("Salt"))) fails e and e.kind is :forbidden
+    expect anonymous().send(Server.entries.add(entry("Salt"))) fails e and e.kind is :signed_out
+  })
+}
+
+test "a book is entered once, even if it's sent again after the server is killed" {
+  play(() => {
+    chair = signed_in("chair")
+    same_call = chair.with_header("idempotency-key", "k1")
+    id = same_call.send(Server.entries.add(entry("Salt")))
+    kill()
+    start([])
+    expect same_call.send(Server.entries.add(entry("Salt"))) == id
+    expect chair.send(Server.books.list()).size == 1
+  })
+}
+
+test "the chair can't ask for fewer readers than a book has" with test_tabs {
+  play(() => {
+    salt = new_book("Salt", read_by: [new_judge("ann"), new_judge("bo")])
+    tab = signed_in("chair").open_tab("/books/{salt}")
+    tab.click("Edit")
+    tab.type("Readers needed", "1")
+    tab.click("Save")
+    expect tab.is_visible("It has 2 readers. Take one off before you ask for fewer.")
+    tab.type("Readers needed", "3")
+    tab.type("Pages", "412")
+    tab.click("Save")
+    expect tab.is_visible("A. Writer · 412 pages") and tab.is_visible("2 of 3")
+  })
+}
+
+test "an edit can't overwrite a newer one, or turn a book into another entry" {
+  play(() => {
+    (chair, salt, _) = (signed_in("chair"), new_book("Salt"), new_book("Fen"))
+    _ = chair.send(Server.entries.update(salt, Edit.of(entry("Salt"), entry("Salt", pages: 7))))
+    expect chair.send(
+      Server.entries.update(salt, Edit.of(entry("Salt"), entry("Salt", pages: 8)))
+    ) fails e and e.code == "changed_elsewhere"
+    expect chair.send(
+      Server.entries.update(salt, Edit.of(entry("Salt", pages: 7), entry("fen")))
+    ) fails e and e.message.contains("Another entry")
+  })
+}
+
+test "a withdrawn book leaves every pile, and brings its step backs if it returns" with test_tabs {
+  play(() => {
+    (ann, bo) = (new_judge("ann"), new_judge("bo"))
+    salt = new_book("Salt", read_by: [copy ann])
+    bo.step_back(salt)
+    tab = signed_in("chair").open_tab("/books/{salt}")
+    tab.click("Withdraw")
+    tab.click("Withdraw it")
+    expect tab.is_visible("No books have been entered yet.")
+    expect ann.take_book(salt) fails e and e.message == "That book isn't in the running."
+
+    again = new_book("salt")
+    expect readers_of(again).is_empty()
+    expect bo.take_book(again) fails e and e.message.contains("stepped back")
+  })
+}
+
+test "a book isn't withdrawn from a judge who took it after the chair looked" {
+  play(() => {
+    (chair, salt) = (signed_in("chair"), new_book("Salt"))
+    seen = Seen.of(chair.send(Server.books.one(salt)).book)
+    new_judge("ann").take_book(salt)
+    expect chair.send(Server.entries.withdraw(seen)) fails e and e.code == "changed_elsewhere"
+  })
+}
