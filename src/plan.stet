@@ -1,13 +1,105 @@
-// The reading plan, as a plain value.
+// The reading plan as a plain value: its loads, its circles, and whether it's complete.
 import ./book { Book }
 
-// `judges` has the ids of those on the panel, in the order that they were seated. `books` is
-// by id.
+// `judges` has the ids of those on the panel, in the order that they were seated. `books` is by id.
 pub data Plan { judges: List<Text>, books: Map<Text, Book> }
+
+pub fn Plan.pile(self, judge: Str) -> Map<Text, Book> {
+  @books.filter((_, entry) => entry.readers.has(judge))
+}
 
 // The pages on a judge's pile.
 pub fn Plan.load(self, judge: Str) -> Int {
   @books
     .map((_, entry) => if entry.readers.has(judge) { Int(entry.details.pages) } else { 0 })
     .sum()
+}
+
+// A group reads apart if no book has one reader inside it and another outside.
+pub spec fn Plan.reads_apart(self, group: Set<Text>) -> Bool {
+  every _, entry in @books {
+    every one in entry.readers {
+      every other in entry.readers { group.has(one) == group.has(other) }
+    }
+  }
+}
+
+// A group holds together if any group that reads apart has all of its members or none.
+pub spec fn Plan.holds_together(self, members: Set<Text>) -> Bool {
+  every group: Set<Text> {
+    if @reads_apart(group) {
+      every one in members {
+        every other in members { group.has(one) == group.has(other) }
+      }
+    }
+  }
+}
+
+// A judge, and everyone whom a chain of shared books leads to.
+pub fn Plan.circle_of(self, judge: Str) -> Set<Text> {
+  claim result.has(judge) and @reads_apart(result) and @holds_together(result)
+
+  var circle = Set<Text>()
+  circle.add(judge)
+  while @book_leading_out(circle) is some(entry) {
+    invariant circle.has(judge) and @holds_together(circle)
+
+    circle.add_all(entry.readers)
+  }
+
+  circle
+}
+
+fn Plan.book_leading_out(self, circle: Set<Text>) -> read Book? {
+  from self
+
+  for _, entry in @books {
+    if circle.has_any(entry.readers) and not circle.has_all(entry.readers) { return entry }
+  }
+
+  none
+}
+
+// A judge who shares no book is a circle of one.
+pub fn Plan.circles(self) -> List<Set<Text>> {
+  claim every judge in @judges {
+    any circle in result { circle.has(judge) }
+  }
+
+  claim every circle in result { @reads_apart(circle) and @holds_together(circle) }
+
+  var circles = List<Set<Text>>()
+  for judge in @judges {
+    if not circles.any(circle => circle.has(judge)) { circles.push(@circle_of(judge)) }
+  }
+
+  circles
+}
+
+// Whether any group that has some of the judges but not all reads apart from the rest.
+pub spec fn Plan.is_split(self) -> Bool {
+  any group: Set<Text> {
+    @reads_apart(group)
+      and @judges.any(judge => group.has(judge))
+      and @judges.any(judge => not group.has(judge))
+  }
+}
+
+pub fn Plan.is_connected(self) -> Bool {
+  claim result == not @is_split()
+
+  first = @judges.first() else return true
+  circle = @circle_of(first)
+  @judges.all(judge => circle.has(judge))
+}
+
+// A prize that has no books yet has no plan to call complete.
+pub fn Plan.is_complete(self) -> Bool {
+  spec has_all_readers = every _, entry in @books {
+    entry.readers.size == entry.details.readers_needed
+  }
+
+  claim result == (@books.size > 0 and has_all_readers and not @is_split())
+
+  not @books.is_empty() and @books.all((_, entry) => entry.places_left() == 0) and @is_connected()
 }
