@@ -70,3 +70,28 @@ fieldset[name=code] { display: contents }
   .book-page { display: block }
   .jacket { display: none }
 }
+
+/* The plan */
+.tint-0 { --tint: light-dark(#9c3445, #e58d99) }
+.tint-1 { --tint: light-dark(#1f6f78, #6cc3cc) }
+.tint-2 { --tint: light-dark(#9a6410, #e2b15c) }
+.tint-3 { --tint: light-dark(#4553a4, #9ba7ee) }
+.tint-4 { --tint: light-dark(#52752a, #a3c878) }
+.tint-5 { --tint: light-dark(#84449a, #cf9be0) }
+.tint-6 { --tint: light-dark(#b14e1e, #f09d74) }
+.tint-7 { --tint: light-dark(#566270, #aab6c4) }
+
+.conditions { display: grid; grid-template-columns: repeat(auto-fit, minmax(min(20rem, 100%), 1fr)); gap: 1rem; padding: 0; list-style: none }
+.conditions li { display: flex; gap: .75rem; margin: 0 }
+.conditions li > svg { flex: none; width: 1.6rem; height: 1.6rem; color: var(--warning-mark) }
+.conditions .met > svg { color: var(--success-mark) }
+.conditions p { color: var(--muted-foreground) }
+
+.loads { display: grid; gap: .9rem; padding: 0; list-style: none }
+.loads li { display: grid; grid-template-columns: 1fr auto; gap: .3rem .75rem; margin: 0; align-items: baseline }
+.loads .name { color: inherit; font-weight: 500; text-decoration: none; overflow-wrap: anywhere }
+.loads .name:hover { text-decoration: underline }
+.loads .figures, .loads small { color: var(--muted-foreground); font-size: .875em; font-variant-numeric: tabular-nums }
+.track { position: relative; grid-column: 1 / -1; height: .55rem; border-radius: 3px; background: var(--muted) }
+.track .bar { height: 100%; border-radius: inherit; background: var(--tint); transition: width .4s }
+.track .share { position: absolute; inset-block: -3px; width: 2px; margin-inline-start: -1px; background: var(--foreground) }

@@ -8,7 +8,7 @@ with scenarios
 
 test "the chair enters a book, and is told of a mistake" with test_tabs {
   play(() => {
-    tab = signed_in("chair").open_tab("/")
+    tab = signed_in("chair").open_tab("/books")
     tab.click("Add a book")
     tab.type("Title", "Salt")
     tab.type("Author", "Ida Marsh")

@@ -118,7 +118,7 @@ test "the table shows each book's readers, and how it stands for this judge" wit
     _ = new_book("Moth", pages: 300, read_by: [bo])
     ann.step_back(new_book("Ash", pages: 45))
 
-    tab = ann.client.open_tab("/")
+    tab = ann.client.open_tab("/books")
     expect tab.is_visible("4 entries, 1,635 pages, 4 reading places left")
     expect tab.texts(css("tbody .book-title")) == ["Ash", "Fen", "Moth", "Salt"]
     expect tab.texts(css("tbody .count")) == ["0 of 2", "1 of 1", "1 of 2", "2 of 3"]
@@ -133,7 +133,7 @@ test "the table shows each book's readers, and how it stands for this judge" wit
 
 test "a judge takes a book, puts it back, steps back from it and undoes that" with test_tabs {
   play(() => {
-    (tab, salt) = (new_judge("ann").client.open_tab("/"), new_book("Salt"))
+    (tab, salt) = (new_judge("ann").client.open_tab("/books"), new_book("Salt"))
     tab.reload()
     tab.click("Take Salt")
     expect readers_of(salt) == ["ann"]
@@ -152,7 +152,8 @@ test "a judge takes a book, puts it back, steps back from it and undoes that" wi
 test "of two judges who both see a last place, the slower is told that it's gone" with test_tabs {
   play(() => {
     salt = new_book("Salt", readers: 1)
-    (ann, bo) = (new_judge("ann").client.open_tab("/"), new_judge("bo").client.open_tab("/"))
+    (ann, bo) =
+      (new_judge("ann").client.open_tab("/books"), new_judge("bo").client.open_tab("/books"))
     bo.set_network(:late_request(2s))
     bo.click("Take Salt")
     ann.click("Take Salt")
@@ -167,7 +168,7 @@ test "of two judges who both see a last place, the slower is told that it's gone
 test "a book is taken once, whatever the network does" with test_tabs {
   play(() => {
     salt = new_book("Salt", readers: 1)
-    tab = new_judge("ann").client.open_tab("/")
+    tab = new_judge("ann").client.open_tab("/books")
     tab.set_network(each(:lost_request(1), :lost_reply(1), :repeat(5s)))
     tab.click("Take Salt")
     wait(45s)

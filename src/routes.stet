@@ -5,6 +5,7 @@ import ./account
 import ./account_mail
 import ./books
 import ./entries
+import ./overview
 import ./panel
 import ./people
 import ./piles
@@ -24,6 +25,7 @@ pub fn add(edit router: backend.Router) {
   account.add_routes(edit router)
   books.add_routes(edit router)
   entries.add_routes(edit router)
+  overview.add_routes(edit router)
   panel.add_routes(edit router)
   people.add_routes(edit router)
   piles.add_routes(edit router)

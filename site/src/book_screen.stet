@@ -62,7 +62,7 @@ view ChairButtons(book: ListedBook) {
           is_destructive: true,
         ) {
           await Server.entries.withdraw(@decision.seen)
-          router.replace("/")
+          router.replace("/books")
         }
       }
     >

@@ -1,18 +1,40 @@
 // Every entry, in a table where a judge picks their books.
 import icons { Icon }
-import extra/data_table { Column, FilterOption }
+import extra/data_table { Column, FilterOption, Query }
 import ../../src/account { Me }
 import ../../src/books { ListedBook, Standing }
 import ./book_forms { NewBookDialog }
 import ./book_parts { BookLink, PileButtons, Places }
 import ./layout { Shell }
 
-view BooksScreen() at "/" in Shell {
+// The table's search, filter and order are kept in the address, so Back returns to the same rows.
+view BooksScreen(
+  edit search: Text = "",
+  edit filter: Text = "",
+  edit sort: Text = "",
+  edit page: Int = 1,
+  edit page_size: Int = 50,
+) at "/books" in Shell {
   live entries = await Server.books.list()
   live me = await Server.account.me()
   var is_adding = false
   live columns = book_columns(@me)
-  live table = data_table.table(@entries, book => book.id, @columns, default_sort: "details.title")
+  live query = Query {
+    search: @search,
+    filter: @filter,
+    sort: @sort,
+    page: @page,
+    page_size: @page_size,
+  }
+
+  live table = data_table.table(
+    @entries,
+    book => book.id,
+    @columns,
+    @query,
+    default_sort: "details.title",
+    on.query: (@search, @filter, @sort, @page, @page_size) = value.parts(),
+  )
 
   <title>"Books"</title>
   <header>

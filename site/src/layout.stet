@@ -47,7 +47,8 @@ pub view Shell(children: view()) in Layout {
         <Icon name={icons.library_big}/><span>{@me.prize_name else "Reading Piles"}</span>
       </a>
       <nav>
-        <a href="/" aria-current={current("")}><Icon name={icons.book_open}/>"Books"</a>
+        <a href="/" aria-current={current("")}><Icon name={icons.waypoints}/>"Plan"</a>
+        <a href="/books" aria-current={current("books")}><Icon name={icons.book_open}/>"Books"</a>
         if @me.is_chair {
           <a href="/people" aria-current={current("people")}><Icon name={icons.users}/>"People"</a>
         }

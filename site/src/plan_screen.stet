@@ -1,0 +1,97 @@
+// The first screen: whether the plan is complete, and what stands in its way.
+import icons { Icon }
+import ../../src/account
+import ../../src/overview { Overview }
+import ./layout { Shell }
+import ./loads { Loads }
+
+view PlanScreen() at "/" in Shell {
+  live plan = await Server.overview.show()
+  live me = await Server.account.me()
+
+  <title>"The plan"</title>
+  if @plan.book_count == 0 or @plan.judges.is_empty() {
+    <GettingStarted plan={@plan} is_chair={@me.is_chair}/>
+  } else {
+    <header>
+      <h1>
+        if @plan.is_complete { "The plan is complete" } else { "The plan isn't complete yet" }
+      </h1>
+    </header>
+    <Conditions plan={@plan}/>
+    <Unfillable plan={@plan}/>
+    <Loads judges={@plan.judges} even_share={@plan.even_share} my_id={@me.id}/>
+  }
+}
+
+view GettingStarted(plan: Overview, is_chair: Bool) {
+  <hgroup>
+    <h1>"A new reading plan"</h1>
+    <p>
+      "Each judge reads only some of the entries. Their piles have to overlap, so that their opinions can be compared."
+    </p>
+  </hgroup>
+  if is_chair {
+    <ul class="conditions">
+      <Condition is_met={plan.book_count > 0} title="Enter the books">
+        "Give each its page count and its number of readers. "
+        <a href="/books">"Go to the books"</a>
+      </Condition>
+      <Condition is_met={not plan.judges.is_empty()} title="Seat the judges">
+        "They'll build their own piles. " <a href="/people">"Invite them"</a>
+      </Condition>
+    </ul>
+  } else {
+    <p class="empty">"The chair hasn't entered any books yet. They'll appear here."</p>
+  }
+}
+
+view Conditions(plan: Overview) {
+  <ul class="conditions">
+    if plan.places_left == 0 {
+      <Condition is_met={true} title="Every book has its readers">
+        "{plan.book_count.with_noun("book", "books")}, with no places left."
+      </Condition>
+    } else {
+      <Condition
+        is_met={false}
+        title="{plan.books_lacking_readers.with_noun("book needs", "books need")} readers"
+      >
+        "{plan.places_left.with_noun("place is", "places are")} still open. "
+        <a href="/books?filter=standing:needs_readers">"Fill one"</a>
+      </Condition>
+    }
+    if plan.circle_count == 1 {
+      <Condition is_met={true} title="Shared books connect all the judges">
+        "No circle reads apart from the rest."
+      </Condition>
+    } else {
+      <Condition is_met={false} title="The judges are in {plan.circle_count} separate circles">
+        "No book is shared between them."
+      </Condition>
+    }
+  </ul>
+}
+
+view Condition(is_met: Bool, title: Str, children: view()) {
+  <li class="card" class.met={is_met}>
+    <Icon name={if is_met { icons.circle_check } else { icons.circle_dashed }}/>
+    <div><h2>{title}</h2><p>children()</p></div>
+  </li>
+}
+
+view Unfillable(plan: Overview) {
+  if not plan.unfillable.is_empty() {
+    <p class="alert warning unfillable">
+      <span>
+        "Too few judges are free to read "
+        for i, book in plan.unfillable.first_items(5) {
+          if i > 0 { ", " }
+          <a href="/books/{book.id}">{book.details.title}</a>
+        }
+        if plan.unfillable.size > 5 { " and {plan.unfillable.size - 5} more" }
+        ". The chair can ask for fewer readers, or seat another judge."
+      </span>
+    </p>
+  }
+}

@@ -1,0 +1,63 @@
+// The plan at a glance: what it lacks, and everyone's load.
+import server/backend { User }
+import ./access
+import ./book { Book }
+import ./books
+import ./books { ListedBook }
+import ./plan { Plan }
+import ./state { State }
+
+// Circles are numbered from 1, in the order of their first judges.
+pub data JudgeLoad { key id: Text, name: Text, circle: Int, book_count: Int, pages: Int }
+
+pub data Overview {
+  is_complete: Bool,
+  book_count: Int,
+  books_lacking_readers: Int,
+  places_left: Int,
+  circle_count: Int,
+  judges: List<JudgeLoad>,
+  even_share: Int,  // Each judge's pages, if every place were filled and the loads were equal.
+  unfillable: List<ListedBook>,  // Too few judges are free to read these.
+}
+
+export query show(user: User, db: State) -> Overview {
+  plan = access.plan_for(db, user)
+  circles = plan.circles()
+  unfillable = plan.books.filter((_, entry) => lacks_judges(plan, entry))
+  Overview {
+    is_complete: plan.is_complete(),
+    book_count: plan.books.size,
+    books_lacking_readers: plan.books.count((_, entry) => entry.places_left() > 0),
+    places_left: plan.books.map((_, entry) => entry.places_left()).sum(),
+    circle_count: circles.size,
+    judges: plan.judges.map(id => judge_load(db, plan, circles, id)),
+    even_share: even_share(plan),
+    unfillable: unfillable.map((id, entry) => books.listed(db, user.id, id, entry)),
+  }
+}
+
+pub fn circle_number(circles: [Set<Text>], judge: Str) -> Int {
+  position = circles.find_where(circle => circle.has(judge)) else panic("each judge is in a circle")
+  position + 1
+}
+
+fn judge_load(db: State, plan: Plan, circles: [Set<Text>], id: Str) -> JudgeLoad {
+  JudgeLoad {
+    id,
+    name: db.name_of(id),
+    circle: circle_number(circles, id),
+    book_count: plan.pile(id).size,
+    pages: plan.load(id),
+  }
+}
+
+pub fn even_share(plan: Plan) -> Int {
+  if plan.judges.is_empty() { return 0 }
+  pages = plan.books.map((_, entry) => Int(entry.details.pages) * entry.details.readers_needed)
+  pages.sum().ceil_div(plan.judges.size)
+}
+
+fn lacks_judges(plan: Plan, entry: Book) -> Bool {
+  plan.judges.count(judge => entry.obstacle_for(judge) is none) < entry.places_left()
+}
