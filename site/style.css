@@ -95,3 +95,21 @@ fieldset[name=code] { display: contents }
 .track { position: relative; grid-column: 1 / -1; height: .55rem; border-radius: 3px; background: var(--muted) }
 .track .bar { height: 100%; border-radius: inherit; background: var(--tint); transition: width .4s }
 .track .share { position: absolute; inset-block: -3px; width: 2px; margin-inline-start: -1px; background: var(--foreground) }
+
+.plan-columns { display: grid; grid-template-columns: minmax(0, 3fr) minmax(0, 2fr); gap: 1rem; align-items: start }
+@media (max-width: 56rem) { .plan-columns { grid-template-columns: minmax(0, 1fr) } }
+
+/* The map */
+.map { width: 100%; max-width: 46rem; height: auto; margin-inline: auto; overflow: visible }
+.map text { text-anchor: middle; dominant-baseline: central }
+.island { fill: var(--tint); fill-opacity: .09 }
+.tie { transition: opacity .2s }
+.tie line { stroke: var(--tint); stroke-opacity: .55 }
+.tie:hover line { stroke-opacity: 1 }
+.tie circle { fill: var(--card); stroke: var(--tint) }
+.tie text { fill: var(--foreground); font-size: 11px; font-weight: 600; cursor: default }
+.tie.faint { opacity: .15 }
+.dot { text-decoration: none }
+.dot circle { fill: var(--tint); stroke: var(--card); stroke-width: 3 }
+.dot .initials { fill: var(--card); font-size: 14px; font-weight: 600 }
+.dot .name { fill: var(--foreground); font-size: 13px; font-weight: 500 }

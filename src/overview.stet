@@ -1,14 +1,17 @@
-// The plan at a glance: what it lacks, and everyone's load.
+// The plan at a glance: what it lacks, everyone's load, and the links between judges.
 import server/backend { User }
 import ./access
 import ./book { Book }
 import ./books
-import ./books { ListedBook }
+import ./books { Judge, ListedBook }
 import ./plan { Plan }
 import ./state { State }
 
 // Circles are numbered from 1, in the order of their first judges.
 pub data JudgeLoad { key id: Text, name: Text, circle: Int, book_count: Int, pages: Int }
+
+// Two judges, and the books that they share.
+pub data Link { one: Judge, other: Judge, circle: Int, titles: List<Text> }
 
 pub data Overview {
   is_complete: Bool,
@@ -17,6 +20,7 @@ pub data Overview {
   places_left: Int,
   circle_count: Int,
   judges: List<JudgeLoad>,
+  links: List<Link>,
   even_share: Int,  // Each judge's pages, if every place were filled and the loads were equal.
   unfillable: List<ListedBook>,  // Too few judges are free to read these.
 }
@@ -32,6 +36,7 @@ export query show(user: User, db: State) -> Overview {
     places_left: plan.books.map((_, entry) => entry.places_left()).sum(),
     circle_count: circles.size,
     judges: plan.judges.map(id => judge_load(db, plan, circles, id)),
+    links: links(db, plan, circles),
     even_share: even_share(plan),
     unfillable: unfillable.map((id, entry) => books.listed(db, user.id, id, entry)),
   }
@@ -50,6 +55,28 @@ fn judge_load(db: State, plan: Plan, circles: [Set<Text>], id: Str) -> JudgeLoad
     book_count: plan.pile(id).size,
     pages: plan.load(id),
   }
+}
+
+fn links(db: State, plan: Plan, circles: [Set<Text>]) -> List<Link> {
+  var links = List<Link>()
+  for i, one in plan.judges {
+    (pile, circle) = (plan.pile(one), circle_number(circles, one))
+    for other in plan.judges[i + 1..] {
+      titles = titles_read_by(pile, other)
+      if titles.is_empty() { continue }
+      links.push(Link { one: books.judge(db, one), other: books.judge(db, other), circle, titles })
+    }
+  }
+
+  links
+}
+
+pub fn titles_read_by(pile: Map<Text, Book>, judge: Str) -> List<Text> {
+  pile.filter_map((_, entry) => if entry.readers.has(judge) {
+    Text(entry.details.title)
+  } else {
+    none
+  })
 }
 
 pub fn even_share(plan: Plan) -> Int {

@@ -78,3 +78,35 @@ test "a link leads from the plan to the books that the judge could take" {
     expect tab.texts(css("tbody .book-title")) == ["Fen"]
   })
 }
+
+test "the map has an island for each circle, and a line for each two judges who share a book" {
+  play(() => {
+    (ann, bo, cy) = (new_judge("ann"), new_judge("bo"), new_judge("cy"))
+    (di, ed, _) = (new_judge("di"), new_judge("ed"), new_judge("flo"))
+    _ = new_book("Salt", read_by: [copy ann, copy cy])
+    _ = new_book("Fen", readers: 3, read_by: [ed, copy cy, copy ann])
+    ann.step_back(new_book("Moth", read_by: [bo, di]))
+
+    tab = ann.client.open_tab("/")
+    expect tab.count(css(".island")) == 3
+    expect tab.texts(css(".tie text")) == ["2", "1", "1", "1"]
+    for name in ["ann, in circle 1", "bo, in circle 2", "ed, in circle 1", "flo, in circle 3"] {
+      expect tab.is_visible(name)
+    }
+
+    for (one, other, titles) in [
+      ("ann", "cy", "Salt, Fen"), ("ann", "ed", "Fen"), ("bo", "di", "Moth"), ("cy", "ed", "Fen"),
+    ] {
+      line = css("[aria-label='{one} and {other} share {titles}'] line")
+      expect tab.attribute(line, "x1") == tab.attribute(dot(one), "cx")
+      expect tab.attribute(line, "y1") == tab.attribute(dot(one), "cy")
+      expect tab.attribute(line, "x2") == tab.attribute(dot(other), "cx")
+      expect tab.attribute(line, "y2") == tab.attribute(dot(other), "cy")
+    }
+
+    tab.hover("ed, in circle 1")
+    expect tab.count(css(".tie.faint")) == 2
+  })
+}
+
+fn dot(name: Str) -> Text { css(".dot[aria-label^='{name},'] circle") }

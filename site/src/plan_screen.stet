@@ -2,6 +2,7 @@
 import icons { Icon }
 import ../../src/account
 import ../../src/overview { Overview }
+import ./circle_map { CircleMap }
 import ./layout { Shell }
 import ./loads { Loads }
 
@@ -20,7 +21,16 @@ view PlanScreen() at "/" in Shell {
     </header>
     <Conditions plan={@plan}/>
     <Unfillable plan={@plan}/>
-    <Loads judges={@plan.judges} even_share={@plan.even_share} my_id={@me.id}/>
+    <div class="plan-columns">
+      <div class="card stack">
+        <hgroup>
+          <h2>"Who reads with whom"</h2>
+          <p>"A line joins two judges who share a book. Point at it to see which."</p>
+        </hgroup>
+        <CircleMap judges={@plan.judges} links={@plan.links}/>
+      </div>
+      <Loads judges={@plan.judges} even_share={@plan.even_share} my_id={@me.id}/>
+    </div>
   }
 }
 

@@ -1,0 +1,133 @@
+// A drawing of the judges, with a line between each two who share a book.
+import unicode
+import ../../src/overview { JudgeLoad, Link }
+import ./loads { tint }
+import ./map_layout { Point }
+
+// With more links than this, their counts would crowd the map, so they show only for one judge.
+const most_labeled_links = 12
+
+var is_narrow = on_a_phone()
+
+fn on_a_phone() -> Bool { Window.size().0 < 600 }
+
+task follow_width {
+  loop {
+    await Window.wait_for(["resize"])
+    @is_narrow = on_a_phone()
+  }
+}
+
+pub view CircleMap(judges: List<JudgeLoad>, links: List<Link>) {
+  var pointed_at: Text? = none
+  live circles = judges.group_by(judge => judge.circle).values()
+  live layout =
+    map_layout.lay_out(@circles.map(it => Int(it.size)), if @is_narrow { 340.0 } else { 620.0 })
+  live seats = seats_by_id(@circles, @layout)
+
+  <svg
+    class="map"
+    viewBox="0 0 {@layout.width} {@layout.height}"
+    role="group"
+    aria-label="Judges, linked by the books they share"
+  >
+    for i, island in @layout.islands key i {
+      <circle
+        class="island tint-{tint(i + 1)}"
+        cx={island.center.x}
+        cy={island.center.y}
+        r={island.radius}
+      />
+    }
+    for link in links key "{link.one.id} {link.other.id}" {
+      is_pointed_at = @pointed_at == link.one.id or @pointed_at == link.other.id
+      <LinkLine
+        link={link}
+        from={@seats[link.one.id]}
+        to={@seats[link.other.id]}
+        is_faint={@pointed_at is not none and not is_pointed_at}
+        shows_count={is_pointed_at or links.size <= most_labeled_links}
+      />
+    }
+    for judge in judges {
+      <JudgeDot
+        judge={judge}
+        seat={@seats[judge.id]}
+        island_center={@layout.islands[judge.circle - 1].center}
+        on.point={@pointed_at = value}
+      />
+    }
+  </svg>
+}
+
+fn seats_by_id(circles: [List<JudgeLoad>], layout: map_layout.MapLayout) -> Map<Text, Point> {
+  var seats = Map<Text, Point>()
+  for i, circle in circles {
+    for j, judge in circle { seats[judge.id] = layout.islands[i].seats[j] }
+  }
+
+  seats
+}
+
+view LinkLine(link: Link, from: Point, to: Point, is_faint: Bool, shows_count: Bool) {
+  // This is off center, where two lines that cross would both have their counts.
+  live label = from.toward(to, 0.42)
+  live words = describe(link)
+
+  <g
+    class="tie tint-{tint(link.circle)}"
+    class.faint={is_faint}
+    role="img"
+    aria-label={@words}
+    data-tip={@words}
+  >
+    <line x1={from.x} y1={from.y} x2={to.x} y2={to.y} stroke-width={1 + min(link.titles.size, 7)}/>
+    if shows_count {
+      <circle cx={@label.x} cy={@label.y} r="10"/>
+      <text x={@label.x} y={@label.y}>"{link.titles.size}"</text>
+    }
+  </g>
+}
+
+fn describe(link: Link) -> Text {
+  more = if link.titles.size > 4 { " and {link.titles.size - 4} more" } else { "" }
+  "{link.one.name} and {link.other.name} share {link.titles.first_items(4).join(", ")}{more}"
+}
+
+// A name goes on the side of its dot that faces away from the links.
+view JudgeDot(judge: JudgeLoad, seat: Point, island_center: Point, on.point: Text?) {
+  live name_y = if seat.y < island_center.y - 1.0 { seat.y - 32.0 } else { seat.y + 33.0 }
+
+  <a
+    class="dot tint-{tint(judge.circle)}"
+    href="/judges/{judge.id}"
+    aria-label="{judge.name}, in circle {judge.circle}"
+    on.pointerenter={on.point(judge.id)}
+    on.pointerleave={on.point(none)}
+    on.focus={on.point(judge.id)}
+    on.blur={on.point(none)}
+  >
+    <circle cx={seat.x} cy={seat.y} r="20"/>
+    <text class="initials" x={seat.x} y={seat.y}>{initials(judge.name)}</text>
+    <text class="name" x={seat.x} y={@name_y}>{shortened(judge.name)}</text>
+  </a>
+}
+
+fn initials(name: Str) -> Text {
+  var letters = ""
+  for word in name.words().list().first_items(2) { letters.add(first_letters(word, 1)) }
+  unicode.upper(letters)
+}
+
+fn shortened(name: Str) -> Text {
+  if name.char_count() <= 15 { name } else { "{first_letters(name, 14).trim()}…" }
+}
+
+fn first_letters(text: Str, count: Int) -> Text {
+  var letters = ""
+  for letter in text.chars {
+    if letters.char_count() < count { letters.push_char(letter) }
+  }
+
+  letters
+}
