@@ -11,7 +11,7 @@ The brief is silent on these, so each has an answer for now.
 ## Rules that must always hold
 ### Who may see and do what
 - A **visitor**, or someone who has joined and has **no seat** yet, sees nothing of the books, the judges or the plan.
-- A **judge** sees the books, everyone's pile and load, the links and the exchanges. They take and put back books, step back from books, and answer the exchanges that involve them.
+- A **judge** sees the books, everyone's pile and load, the links and the exchanges. They take and drop books, step back from books, and answer the exchanges that involve them.
 - The **chair** sees all of that. Only the chair enters, edits and withdraws books, sets how many readers each needs, gives and takes away seats, and settles the plan.
 - Only a judge and the chair can read why that judge stepped back. Only the chair sees email addresses.
 

@@ -47,12 +47,13 @@ fieldset[name=code] { display: contents }
   background: linear-gradient(90deg, #0004 0 12%, #fff3 12% 18%, transparent 18%), var(--cloth);
 }
 
-.places { display: inline-flex; gap: .6rem; align-items: center }
+.places { display: inline-flex; vertical-align: middle; gap: .6rem; align-items: center }
 .places .count { color: var(--muted-foreground); font-size: .875em; white-space: nowrap }
 .faces { display: inline-flex; flex-wrap: wrap; gap: 2px }
 .faces > * { width: 1.75rem; height: 1.75rem }
 .free-place { box-sizing: border-box; border: 1.5px dashed var(--input); border-radius: 50% }
 .pile-buttons { display: flex; gap: .25rem; justify-content: end }
+.pile-buttons .ghost { color: var(--muted-foreground) }
 
 .book-page { display: grid; grid-template-columns: 12rem minmax(0, 46rem); gap: 2.5rem; align-items: start }
 .book-page h1 { overflow-wrap: anywhere }

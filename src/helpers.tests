@@ -32,7 +32,7 @@ pub fn new_book(
 }
 
 pub fn TestJudge.take_book(self, book_id: Str) { @client.send(Server.piles.add(book_id, @id)) }
-pub fn TestJudge.put_back(self, book_id: Str) { @client.send(Server.piles.remove(book_id, @id)) }
+pub fn TestJudge.drop_book(self, book_id: Str) { @client.send(Server.piles.remove(book_id, @id)) }
 
 pub fn TestJudge.step_back(self, book_id: Str) {
   @client.send(Server.step_backs.declare(book_id, "I know the author."))

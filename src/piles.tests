@@ -25,12 +25,12 @@ test "five judges race for a book's last place, and exactly one gets it" {
   })
 }
 
-test "a judge who takes a book twice holds one place, which is free again once they put it back" {
+test "a judge who takes a book twice holds one place, which is free again once they drop it" {
   play(() => {
     (ann, bo) = (new_judge("ann"), new_judge("bo"))
     salt = new_book("Salt", readers: 1, read_by: [copy ann, copy ann])
     expect readers_of(salt) == ["ann"]
-    ann.put_back(salt)
+    ann.drop_book(salt)
     bo.take_book(salt)
     expect readers_of(salt) == ["bo"]
   })
@@ -131,13 +131,13 @@ test "the table shows each book's readers, and how it stands for this judge" wit
   })
 }
 
-test "a judge takes a book, puts it back, steps back from it and undoes that" with test_tabs {
+test "a judge takes a book, drops it, steps back from it and undoes that" with test_tabs {
   play(() => {
     (tab, salt) = (new_judge("ann").client.open_tab("/books"), new_book("Salt"))
     tab.reload()
     tab.click("Take Salt")
     expect readers_of(salt) == ["ann"]
-    tab.click("Put back Salt")
+    tab.click("Drop Salt")
     expect readers_of(salt).is_empty()
 
     tab.click("Step back from Salt")

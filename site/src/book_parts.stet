@@ -47,11 +47,11 @@ pub view PileButtons(book: ListedBook, my_id: Str) {
         <Icon name={icons.plus}/>"Take"
       </button>
       :on_pile => <button
-        class="small ghost"
-        aria-label="Put back {@title}"
+        class="small"
+        aria-label="Drop {@title}"
         on.click={await Server.piles.remove(book.id, my_id)}
       >
-        "Put back"
+        <Icon name={icons.minus}/>"Drop"
       </button>
       :covered | :stepped_back => {}
     }

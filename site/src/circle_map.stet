@@ -98,19 +98,22 @@ fn describe(link: Link) -> Text {
 view JudgeDot(judge: JudgeLoad, seat: Point, island_center: Point, on.point: Text?) {
   live name_y = if seat.y < island_center.y - 1.0 { seat.y - 32.0 } else { seat.y + 33.0 }
 
-  <a
-    class="dot tint-{tint(judge.circle)}"
-    href="/judges/{judge.id}"
-    aria-label="{judge.name}, in circle {judge.circle}"
-    on.pointerenter={on.point(judge.id)}
-    on.pointerleave={on.point(none)}
-    on.focus={on.point(judge.id)}
-    on.blur={on.point(none)}
-  >
-    <circle cx={seat.x} cy={seat.y} r="20"/>
-    <text class="initials" x={seat.x} y={seat.y}>{initials(judge.name)}</text>
-    <text class="name" x={seat.x} y={@name_y}>{shortened(judge.name)}</text>
-  </a>
+  // Without the group, the link would be made as HTML, which an SVG doesn't draw.
+  <g>
+    <a
+      class="dot tint-{tint(judge.circle)}"
+      href="/judges/{judge.id}"
+      aria-label="{judge.name}, in circle {judge.circle}"
+      on.pointerenter={on.point(judge.id)}
+      on.pointerleave={on.point(none)}
+      on.focus={on.point(judge.id)}
+      on.blur={on.point(none)}
+    >
+      <circle cx={seat.x} cy={seat.y} r="20"/>
+      <text class="initials" x={seat.x} y={seat.y}>{initials(judge.name)}</text>
+      <text class="name" x={seat.x} y={@name_y}>{shortened(judge.name)}</text>
+    </a>
+  </g>
 }
 
 fn initials(name: Str) -> Text {
