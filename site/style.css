@@ -114,3 +114,27 @@ fieldset[name=code] { display: contents }
 .dot circle { fill: var(--tint); stroke: var(--card); stroke-width: 3 }
 .dot .initials { fill: var(--card); font-size: 14px; font-weight: 600 }
 .dot .name { fill: var(--foreground); font-size: 13px; font-weight: 500 }
+
+/* A pile */
+.pile-columns { display: grid; grid-template-columns: minmax(0, 1fr) 20rem; gap: 2.5rem; align-items: start; padding-top: 1rem }
+.pile-columns h2:not(:first-child), .pile-columns .row:has(h2) { margin-top: 1.25rem }
+@media (max-width: 56rem) { .pile-columns { grid-template-columns: minmax(0, 1fr) } }
+
+.book-row { flex-wrap: wrap; align-items: center; column-gap: 1.25rem }
+.book-row .book-link { flex: 1 1 14rem }
+.book-row > :is(.places, .pile-buttons, .finished, .badge) { flex: none; align-self: center }
+.book-row .places { min-width: 8.5rem; justify-content: end }
+.book-row .pile-buttons { min-width: 10rem }
+.partners small { white-space: normal }
+.partners a { color: inherit; text-decoration: none }
+
+.spines { display: flex; flex-direction: column; align-items: center; gap: 1px; padding-top: .75rem; border-bottom: 6px solid var(--accent) }
+.spine {
+  display: flex; align-items: center; justify-content: center; box-sizing: border-box; padding-inline: 1.75rem;
+  border-radius: 3px; color: #fdf6e7; font: 600 .8rem var(--font-heading);
+  background:
+    linear-gradient(90deg, transparent 12px, #e9cf8f99 12px 14px, transparent 14px calc(100% - 14px), #e9cf8f99 calc(100% - 14px) calc(100% - 12px), transparent 0),
+    linear-gradient(#fff2, transparent 35%, #0003), var(--cloth);
+}
+.spine span { overflow: hidden; text-overflow: ellipsis; white-space: nowrap }
+.spine.is-finished span::before { content: "✓ " }

@@ -26,10 +26,12 @@ pub fn plan_for(db: State, user: User) -> Plan {
   db.plan()
 }
 
+pub fn owns_pile(user: User, judge_id: Str) -> Bool { judge_id == user.id }
+
 // A judge may change their own pile, and the chair may change any judge's.
 pub fn book_for_pile(db: State, user: User, book_id: Str, judge_id: Str) -> Book {
   check_may_see_plan(db, user)
-  if judge_id != user.id and not is_chair(user) {
+  if not owns_pile(user, judge_id) and not is_chair(user) {
     fail calls.forbidden("Only the chair can change another judge's pile.")
   }
 

@@ -8,6 +8,8 @@ import ./people { invited }
 import ./panel
 import ./step_backs
 import ./piles
+import ./entries
+import ./books
 
 // The panel shares the plan, so this tests the roles. It finds each export by itself, and fails if
 // one lets in someone who is `refused` below.
@@ -35,12 +37,15 @@ test "another judge can't tell why someone stepped back" with scenarios {
   set_time_limit(5m)
   two_worlds.run(play, worlds => {
     (ann, bo, salt) = (new_judge("ann"), new_judge("bo"), new_book("Salt"))
+    bo.take_book(salt)
     _ = worlds.secretly_either(
       owner: ann.client,
       outsiders: [copy bo.client, joined("eve"), anonymous()],
       () => ann.client.post_call(Server.step_backs.declare(salt, "I edited it.")),
       () => ann.client.post_call(Server.step_backs.declare(salt, "The author is my sister.")),
     )
+
+    bo.client.send(Server.piles.set_finished(salt, true))
   })
 }
 
@@ -71,6 +76,14 @@ fn set_up_users(name: Str) -> Customer {
   book_id = new_book(name)
   chair.send(Server.piles.add(book_id, judge_id))
   chair.send(Server.piles.remove(book_id, judge_id))
+  judge.send(Server.piles.add(book_id, judge_id))
+  judge.send(Server.piles.set_finished(book_id, true))
+
+  chair.send(
+    Server.entries.withdraw(
+      calls.Seen.of(chair.send(Server.books.one(new_book("old-{name}"))).book)
+    )
+  )
 
   Customer {
     people: [copy judge],

@@ -28,9 +28,13 @@ pub fn Details.entry_key(self) -> (Text, Text) {
 pub data Book {
   details: Details,
   readers: Set<Text> = Set(),
+  finished: Set<Text> = Set(),
   stepped_back: Set<Text> = Set(),
   is_withdrawn: Bool = false,  // The row stays, so that its step backs aren't lost.
-} where readers.size <= details.readers_needed and readers.all(judge => not stepped_back.has(judge))
+}
+  where readers.size <= details.readers_needed
+    and readers.all(judge => not stepped_back.has(judge))
+    and finished.all(judge => readers.has(judge))
 
 pub fn Book.places_left(self) -> Int { @details.readers_needed - @readers.size }
 
@@ -55,7 +59,14 @@ pub fn Book.with_reader(self, judge: Str) -> Book {
 }
 
 pub fn Book.without_reader(self, judge: Str) -> Book {
-  Book { ..self, readers: without(@readers, judge) }
+  Book { ..self, readers: without(@readers, judge), finished: without(@finished, judge) }
+}
+
+pub fn Book.with_finished(self, judge: Str, is_finished: Bool) -> Book {
+  proved require @readers.has(judge)
+
+  finished = if is_finished { adding(@finished, judge) } else { without(@finished, judge) }
+  Book { ..self, finished }
 }
 
 pub fn Book.with_step_back(self, judge: Str) -> Book {

@@ -28,3 +28,12 @@ export mutation remove(user: User, edit db: State, book_id: Text, judge_id: Text
   if not entry.readers.has(judge_id) { return }
   db.books.put(book_id, entry.without_reader(judge_id))
 }
+
+export mutation set_finished(user: User, edit db: State, book_id: Text, is_finished: Bool) {
+  entry = access.book_to_judge(db, user, book_id)
+  if not entry.readers.has(user.id) {
+    fail calls.invalid("“{entry.details.title}” isn't on your pile.")
+  }
+
+  db.books.put(book_id, entry.with_finished(user.id, is_finished))
+}

@@ -5,6 +5,7 @@ import ./account
 import ./account_mail
 import ./books
 import ./entries
+import ./judges
 import ./overview
 import ./panel
 import ./people
@@ -25,6 +26,7 @@ pub fn add(edit router: backend.Router) {
   account.add_routes(edit router)
   books.add_routes(edit router)
   entries.add_routes(edit router)
+  judges.add_routes(edit router)
   overview.add_routes(edit router)
   panel.add_routes(edit router)
   people.add_routes(edit router)

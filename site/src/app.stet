@@ -6,6 +6,7 @@ import ./account_screen
 import ./book_screen
 import ./books_screen
 import ./people_screen
+import ./pile_screen
 import ./plan_screen
 import ./reset_screens
 import ./sign_in { SignInForm }

@@ -9,12 +9,16 @@ import ../../src/step_backs
 // A book's cloth keeps its color from screen to screen.
 pub fn cloth(title: Str) -> Int { title.bytes.sum(byte => Int(byte)) % 8 }
 
-pub view BookLink(book: ListedBook) {
+pub view BookLink(book: ListedBook, shows_pages: Bool = false) {
   <div class="book-link">
     <span class="cover cloth-{cloth(book.details.title)}"></span>
     <div>
       <a class="book-title" href="/books/{book.id}">{book.details.title}</a>
-      <small>{book.details.author}</small>
+      <small>
+        {book.details.author} if shows_pages {
+          " · {book.details.pages.with_noun("page", "pages")}"
+        }
+      </small>
     </div>
   </div>
 }

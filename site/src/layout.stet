@@ -48,6 +48,14 @@ pub view Shell(children: view()) in Layout {
       </a>
       <nav>
         <a href="/" aria-current={current("")}><Icon name={icons.waypoints}/>"Plan"</a>
+        if @me.is_judge {
+          <a
+            href="/judges/{@me.id}"
+            aria-current={if router.segments() == ["judges", @me.id] { "page" }}
+          >
+            <Icon name={icons.layers}/>"My pile"
+          </a>
+        }
         <a href="/books" aria-current={current("books")}><Icon name={icons.book_open}/>"Books"</a>
         if @me.is_chair {
           <a href="/people" aria-current={current("people")}><Icon name={icons.users}/>"People"</a>
