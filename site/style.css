@@ -110,7 +110,7 @@ fieldset[name=code] { display: contents }
 .tie circle { fill: var(--card); stroke: var(--tint) }
 .tie text { fill: var(--foreground); font-size: 11px; font-weight: 600; cursor: default }
 .tie.faint { opacity: .15 }
-.dot { text-decoration: none }
+.dot { cursor: pointer }
 .dot circle { fill: var(--tint); stroke: var(--card); stroke-width: 3 }
 .dot .initials { fill: var(--card); font-size: 14px; font-weight: 600 }
 .dot .name { fill: var(--foreground); font-size: 13px; font-weight: 500 }

@@ -106,6 +106,8 @@ test "the map has an island for each circle, and a line for each two judges who 
 
     tab.hover("ed, in circle 1")
     expect tab.count(css(".tie.faint")) == 2
+    tab.click("ed, in circle 1")
+    expect tab.is_visible("ed's pile")
   })
 }
 

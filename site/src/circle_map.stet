@@ -1,4 +1,5 @@
 // A drawing of the judges, with a line between each two who share a book.
+import router
 import unicode
 import ../../src/overview { JudgeLoad, Link }
 import ./loads { tint }
@@ -96,23 +97,24 @@ fn describe(link: Link) -> Text {
 
 // A name goes on the side of its dot that faces away from the links.
 view JudgeDot(judge: JudgeLoad, seat: Point, island_center: Point, on.point: Text?) {
+  live name_x = island_center.toward(seat, 1.12).x
   live name_y = if seat.y < island_center.y - 1.0 { seat.y - 32.0 } else { seat.y + 33.0 }
 
-  // Without the group, the link would be made as HTML, which an SVG doesn't draw.
-  <g>
-    <a
-      class="dot tint-{tint(judge.circle)}"
-      href="/judges/{judge.id}"
-      aria-label="{judge.name}, in circle {judge.circle}"
-      on.pointerenter={on.point(judge.id)}
-      on.pointerleave={on.point(none)}
-      on.focus={on.point(judge.id)}
-      on.blur={on.point(none)}
-    >
-      <circle cx={seat.x} cy={seat.y} r="20"/>
-      <text class="initials" x={seat.x} y={seat.y}>{initials(judge.name)}</text>
-      <text class="name" x={seat.x} y={@name_y}>{shortened(judge.name)}</text>
-    </a>
+  <g
+    class="dot tint-{tint(judge.circle)}"
+    role="link"
+    tabindex="0"
+    aria-label="{judge.name}, in circle {judge.circle}"
+    on.click={router.push("/judges/{judge.id}")}
+    on.keydown.enter={router.push("/judges/{judge.id}")}
+    on.pointerenter={on.point(judge.id)}
+    on.pointerleave={on.point(none)}
+    on.focus={on.point(judge.id)}
+    on.blur={on.point(none)}
+  >
+    <circle cx={seat.x} cy={seat.y} r="20"/>
+    <text class="initials" x={seat.x} y={seat.y}>{initials(judge.name)}</text>
+    <text class="name" x={@name_x} y={@name_y}>{shortened(judge.name)}</text>
   </g>
 }
 
@@ -123,7 +125,9 @@ fn initials(name: Str) -> Text {
 }
 
 fn shortened(name: Str) -> Text {
-  if name.char_count() <= 15 { name } else { "{first_letters(name, 14).trim()}…" }
+  if name.char_count() <= 9 { return name }
+  first_word = name.trim().cut(' ').0
+  if first_word.char_count() <= 12 { first_word } else { "{first_letters(first_word, 11)}…" }
 }
 
 fn first_letters(text: Str, count: Int) -> Text {

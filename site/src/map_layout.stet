@@ -54,11 +54,11 @@ fn rows(sizes: [Int], width: F64) -> List<List<Int>> {
   rows
 }
 
-// The first judge is at the top, and the rest follow clockwise.
+// The judges go clockwise, and the first two are either side of the top.
 fn island(center: Point, size: Int) -> Island {
   ring = ring_radius(size)
   seats = List.filled_by(size, i => {
-    angle = full_turn * F64(i) / F64(size)
+    angle = full_turn * (F64(i) - 0.5) / F64(size)
     Point { x: center.x + ring * angle.sin(), y: center.y - ring * angle.cos() }
   })
 
