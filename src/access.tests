@@ -23,13 +23,16 @@ test "each route refuses those who may not use it" with scenarios {
 test "only the chair can tell what a member's email address is" with scenarios {
   set_time_limit(5m)
   two_worlds.run(play, worlds => {
-    (chair, (bo, _)) = (signed_in("chair"), invited("bo"))
+    (chair, bo) = (signed_in("chair"), new_judge("bo"))
+    salt = new_book("Salt", read_by: [copy bo])
     _ = worlds.secretly_either(
       owner: chair,
-      outsiders: [bo, anonymous()],
+      outsiders: [copy bo.client, anonymous()],
       () => chair.post_call(Server.people.invite("Ann", "ann@example.com")),
       () => chair.post_call(Server.people.invite("Ann", "amy@example.com")),
     )
+
+    bo.client.send(Server.piles.set_finished(salt, true))
   })
 }
 
@@ -37,15 +40,18 @@ test "another judge can't tell why someone stepped back" with scenarios {
   set_time_limit(5m)
   two_worlds.run(play, worlds => {
     (ann, bo, salt) = (new_judge("ann"), new_judge("bo"), new_book("Salt"))
+    outsiders = [copy bo.client, joined("eve"), anonymous()]
     bo.take_book(salt)
     _ = worlds.secretly_either(
       owner: ann.client,
-      outsiders: [copy bo.client, joined("eve"), anonymous()],
+      outsiders: outsiders,
       () => ann.client.post_call(Server.step_backs.declare(salt, "I edited it.")),
       () => ann.client.post_call(Server.step_backs.declare(salt, "The author is my sister.")),
     )
 
-    bo.client.send(Server.piles.set_finished(salt, true))
+    for outsider in outsiders {
+      _ = outsider.post_call(Server.piles.set_finished(salt, true))
+    }
   })
 }
 

@@ -1,0 +1,135 @@
+// The search for exchanges that would join two circles.
+//
+// A judge always joins two circles by filling a free place on a book that the other one reads.
+// Otherwise someone has to give a book up, which could split their own circle. So at least one book
+// in the exchange has to be *spare*: its giver stays connected to its other readers without it.
+import ./exchange { Exchange }
+import ./plan { Plan }
+
+// A lower cost is better. Filling a free place comes first, since the plan needs that anyway. Next
+// is whatever leaves the loads most even, which is measured by the sum of their squares.
+data Candidate { exchange: Exchange, cost: Cost }
+data Cost { moves_a_reader: Bool, strain: Int }
+
+Cost is Ordered
+
+// Returns up to `limit` exchanges, leaving out any whose key is in `known`. Up to half are for
+// `favored` if there are any, and those come first.
+pub fn suggest(plan: Plan, known: Set<Text>, favored: Str, limit: Size) -> List<Exchange> {
+  claim every exchange in result { exchange.respects_step_backs(plan) }
+
+  ranked = candidates(plan, known).sorted_by(it => it.cost).map(it => copy it.exchange)
+  own = ranked.filter(it => it.parties().has(favored)).first_items(limit / 2).list()
+  shown = own + ranked.filter(it => not own.has(it))
+
+  // The search isn't proved, so each of its answers is checked.
+  shown.first_items(limit).filter(it => it.joins_circles(plan))
+}
+
+// The best free place for each judge, and the best trade for each two who are in different circles.
+fn candidates(plan: Plan, known: Set<Text>) -> List<Candidate> {
+  circles = plan.circles()
+  if circles.size <= 1 { return [] }
+
+  traders =
+    circles.map(circle => plan.judges.filter(id => circle.has(id)).map(id => Trader(plan, id)))
+  var found = List<Candidate?>()
+  for i, circle in circles {
+    outsiders = traders[i + 1..].flatten()
+    for one in traders[i] {
+      found.push(best_free_place(plan, one, circle, known))
+      for other in outsiders { found.push(best_trade(plan, one, other, known)) }
+    }
+  }
+
+  found.filter_map(it => copy it)
+}
+
+// A judge, with the books that they could give up.
+data Trader { id: Text, load: Int, books: List<Tradable> }
+data Tradable { id: Text, pages: Int, is_spare: Bool }
+
+fn Trader.new(plan: Plan, id: Str) -> Trader {
+  spare = spare_books(plan, id)
+  unfinished = plan.pile(id).filter((_, entry) => not entry.finished.has(id))
+  books = unfinished.map((book_id, entry) => Tradable {
+    id: book_id,
+    pages: entry.details.pages,
+    is_spare: spare.has(book_id),
+  })
+
+  Trader { id, load: plan.load(id), books }
+}
+
+// Imagine the judge gone. A book of theirs is spare if another of them leads to the same circle.
+fn spare_books(plan: Plan, judge: Str) -> List<Text> {
+  pile = plan.pile(judge)
+  var rest = copy plan
+  for id, entry in pile { rest.books[id] = entry.without_reader(judge) }
+
+  rest.circles().flat_map(circle => {
+    leading_there = pile.keys().filter(id => circle.has_any(rest.books[id].readers))
+    if leading_there.size >= 2 { leading_there } else { [] }
+  })
+}
+
+fn Trader.books_for(self, plan: Plan, taker: Str) -> List<Tradable> {
+  @books.filter(it => not plan.books[it.id].stepped_back.has(taker))
+}
+
+// What it adds to the sum of the loads' squares, if this judge's load changes by `pages`.
+fn Trader.strain(self, pages: Int) -> Int { pages * (2 * @load + pages) }
+
+fn best_free_place(plan: Plan, taker: Trader, circle: Set<Text>, known: Set<Text>) -> Candidate? {
+  var best: Candidate? = none
+  for id, entry in plan.books {
+    if circle.has_all(entry.readers) or entry.obstacle_for(taker.id) is not none { continue }
+    cost = Cost { moves_a_reader: false, strain: taker.strain(entry.details.pages) }
+    consider(edit best, cost, known, () => :free_place(id, taker.id))
+  }
+
+  best
+}
+
+fn best_trade(plan: Plan, one: Trader, other: Trader, known: Set<Text>) -> Candidate? {
+  (ones, others) = (one.books_for(plan, other.id), other.books_for(plan, one.id))
+  var best: Candidate? = none
+  for given in ones.filter(it => it.is_spare) {
+    consider(
+      edit best,
+      trade_cost(one, other, given.pages),
+      known,
+      () => :hand_over(given.id, one.id, other.id),
+    )
+  }
+
+  for given in others.filter(it => it.is_spare) {
+    consider(
+      edit best,
+      trade_cost(other, one, given.pages),
+      known,
+      () => :hand_over(given.id, other.id, one.id),
+    )
+  }
+
+  for given in ones {
+    for returned in others {
+      if not given.is_spare and not returned.is_spare { continue }
+      cost = trade_cost(one, other, given.pages - returned.pages)
+      consider(edit best, cost, known, () => :swap(given.id, one.id, other.id, returned.id))
+    }
+  }
+
+  best
+}
+
+fn trade_cost(giver: Trader, taker: Trader, pages: Int) -> Cost {
+  Cost { moves_a_reader: true, strain: giver.strain(-pages) + taker.strain(pages) }
+}
+
+// There can be millions of swaps, so an exchange is only built once its cost is the best so far.
+fn consider(edit best: Candidate?, cost: Cost, known: Set<Text>, build: fn() -> Exchange) {
+  if best is some(so_far) and so_far.cost <= cost { return }
+  exchange = build()
+  if not known.has(exchange.key()) { best = Candidate { exchange, cost } }
+}

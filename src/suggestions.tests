@@ -1,0 +1,98 @@
+import ./book { Book }
+import ./plan { DrawnBook, drawn_plan, test_book, test_plan }
+
+fn best(plan: Plan) -> Exchange? { copy suggest(plan, Set(), "", 1).first() }
+
+test "a free place on another circle's book comes first, for the judge with the lightest load" {
+  plan = test_plan("abcd", [
+    test_book("ab", needed: 3),
+    test_book("cd"),
+    test_book("cd"),
+    test_book("c", needed: 1),
+  ])
+  expect best(plan) == some(:free_place("0", "d"))
+}
+
+test "a judge who has no books is handed one that the giver can spare" {
+  // Only "b" links to "c", so "b" can spare just what they share with "a".
+  plan = test_plan("abcd", [
+    test_book("bc", pages: 400),
+    test_book("ab", pages: 300),
+    test_book("ab", pages: 50),
+  ])
+  expect best(plan) == some(:hand_over("1", "b", "d"))
+}
+
+test "judges whose loads are even are offered a swap of books of about the same length" {
+  plan = test_plan("abcd", [
+    test_book("ab", pages: 500),
+    test_book("ab", pages: 200),
+    test_book("cd", pages: 490),
+    test_book("cd", pages: 210),
+  ])
+
+  expect best(plan) == some(:swap("0", "a", "c", "2"))
+}
+
+test "a swap that would only make two other circles isn't suggested" {
+  expect best(test_plan("abcd", [test_book("ab"), test_book("cd")])) is none
+}
+
+test "nobody is offered a book that they've stepped back from, or asked for one they've finished" {
+  expect best(test_plan("abc", [test_book("ab"), test_book("ab")])) is not none
+  finished = Book { ..test_book("ab"), finished: Set.of(["a", "b"]) }
+  expect best(test_plan("abc", [test_book("ab", needed: 3, stepped_back: "c"), finished])) is none
+}
+
+test "a judge's own exchanges come first, even if they aren't the best" {
+  plan = test_plan("abcd", [test_book("ab", needed: 3), test_book("c", needed: 1)])
+  expect suggest(plan, Set(), "c", 2) == [:free_place("0", "c"), :free_place("0", "d")]
+}
+
+test "a swap has one key, whichever side it's written from" {
+  expect Exchange.swap("0", "a", "b", "1").key() == Exchange.swap("1", "b", "a", "0").key()
+  expect Exchange.swap("0", "a", "b", "1").key() != Exchange.swap("1", "a", "b", "0").key()
+}
+
+// Tries every exchange that could be written down.
+fn every_joining_key(plan: Plan) -> Set<Text> {
+  var all = List<Exchange>()
+  for id, entry in plan.books {
+    for taker in plan.judges {
+      all.push(:free_place(id, taker))
+      for giver in entry.readers {
+        all.push(:hand_over(id, giver, taker))
+        for returned_id in plan.pile(taker).keys() {
+          all.push(:swap(id, giver, taker, returned_id))
+        }
+      }
+    }
+  }
+
+  Set.of(all.filter(it => it.joins_circles(plan)).map(it => it.key()))
+}
+
+test "turning down each suggestion in turn brings up just the exchanges that join circles" (
+  drawn: List<DrawnBook>,
+) {
+  plan = drawn_plan(drawn)
+  var known = Set<Text>()
+  loop {
+    found = candidates(plan, known)
+    if found.is_empty() { break }
+    for candidate in found { expect known.add(candidate.exchange.key()) }
+  }
+
+  expect known == every_joining_key(plan)
+}
+
+test "a suggestion takes no reader from a book, and parts no judges who were connected" (
+  drawn: List<DrawnBook>,
+) {
+  plan = drawn_plan(drawn)
+  for exchange in suggest(plan, Set(), "a", 6) {
+    afterward = exchange.made_on(plan) else panic("it can be made")
+    expect plan.books.all((id, entry) => afterward.books[id].readers.size >= entry.readers.size)
+    expect plan.circles().all(circle => afterward.circles().any(joined => joined.has_all(circle)))
+  }
+}
