@@ -4,9 +4,10 @@ import calls
 import server/backend { User }
 import server/private_rows
 import ./book { Book }
+import ./exchange { Exchange }
 import ./plan { Plan }
 import ./roles
-import ./state { Reason, State }
+import ./state { Offer, Reason, State }
 
 pub fn is_chair(user: User) -> Bool { roles.with_rank(user.role) is :chair }
 pub fn is_judge(db: State, user: User) -> Bool { db.seats.has(user.id) }
@@ -56,4 +57,19 @@ pub fn reason_for(db: State, user: User, book_id: Str, judge_id: Str) -> Reason?
 
   stored = try db.reasons.get((book_id, judge_id))
   copy stored.read(private_rows.read_as(if is_chair(user) { stored.owner } else { user.id }))
+}
+
+pub fn is_party(user: User, exchange: Exchange) -> Bool { exchange.parties().has(user.id) }
+
+pub fn check_is_party(db: State, user: User, exchange: Exchange) {
+  check_may_see_plan(db, user)
+  if not is_party(user, exchange) {
+    fail calls.forbidden("Only the judges in an exchange can answer it.")
+  }
+}
+
+// Only the judge who declined can take that back. An offer is its proposer's or the chair's.
+pub fn may_take_back(user: User, offer: Offer) -> Bool {
+  if offer.declined_by is some(judge) { return judge == user.id }
+  offer.proposer_id == user.id or is_chair(user)
 }

@@ -1,8 +1,9 @@
 import server/access_test { Customer }
-import server/scenarios { anonymous }
+import server/scenarios { TestClient, anonymous }
 import server/two_worlds
 import ./account { joined, signed_in }
-import ./helpers { new_book, new_judge }
+import ./exchange { Exchange }
+import ./helpers { TestJudge, new_book, new_judge }
 import ./main { play }
 import ./people { invited }
 import ./panel
@@ -10,6 +11,7 @@ import ./step_backs
 import ./piles
 import ./entries
 import ./books
+import ./offers
 
 // The panel shares the plan, so this tests the roles. It finds each export by itself, and fails if
 // one lets in someone who is `refused` below.
@@ -64,7 +66,9 @@ const needs_account = """
 const needs_seat =
   "/_calls/* except /_calls/account/* /_calls/reset/* /_calls/session /_calls/sign_out"
 
-const needs_chair = "/_calls/people/* /_calls/panel/* /_calls/entries/*"
+const needs_chair = """
+  /_calls/people/* /_calls/panel/* /_calls/entries/* /_calls/offers/propose /_calls/offers/make_now
+  """
 
 // This is called for each of two names, on one server.
 fn set_up_users(name: Str) -> Customer {
@@ -79,18 +83,7 @@ fn set_up_users(name: Str) -> Customer {
   chair.send(Server.people.set_role(leaver_id, :chair))
   chair.send(Server.people.set_disabled(leaver_id, true))
 
-  book_id = new_book(name)
-  chair.send(Server.piles.add(book_id, judge_id))
-  chair.send(Server.piles.remove(book_id, judge_id))
-  judge.send(Server.piles.add(book_id, judge_id))
-  judge.send(Server.piles.set_finished(book_id, true))
-
-  chair.send(
-    Server.entries.withdraw(
-      calls.Seen.of(chair.send(Server.books.one(new_book("old-{name}"))).book)
-    )
-  )
-
+  use_the_plan(name, chair, TestJudge { client: judge, id: judge_id })
   Customer {
     people: [copy judge],
     staff: [chair],
@@ -102,4 +95,22 @@ fn set_up_users(name: Str) -> Customer {
       (judge, needs_chair),
     ],
   }
+}
+
+// The test can't make up these calls by itself, so it's shown one of each that works.
+fn use_the_plan(name: Str, chair: TestClient, judge: TestJudge) {
+  withdrawn = chair.send(Server.books.one(new_book("old-{name}"))).book
+  chair.send(Server.entries.withdraw(calls.Seen.of(withdrawn)))
+
+  book_id = new_book(name, read_by: [new_judge("other-{name}")])
+  exchange = Exchange.free_place(book_id, judge.id)
+  judge.client.send(Server.offers.decline(exchange))
+  judge.client.send(Server.offers.take_back(exchange))
+  chair.send(Server.offers.propose(exchange))
+  _ = judge.client.send(Server.offers.agree(exchange))
+  judge.drop_book(book_id)
+  chair.send(Server.offers.make_now(exchange))
+  judge.client.send(Server.piles.set_finished(book_id, true))
+  judge.drop_book(book_id)
+  judge.take_book(new_book("new-{name}"))
 }

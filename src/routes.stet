@@ -6,6 +6,7 @@ import ./account_mail
 import ./books
 import ./entries
 import ./judges
+import ./offers
 import ./overview
 import ./panel
 import ./people
@@ -27,6 +28,7 @@ pub fn add(edit router: backend.Router) {
   books.add_routes(edit router)
   entries.add_routes(edit router)
   judges.add_routes(edit router)
+  offers.add_routes(edit router)
   overview.add_routes(edit router)
   panel.add_routes(edit router)
   people.add_routes(edit router)

@@ -21,9 +21,32 @@ pub fn Change.keeps_entries(self) -> Bool {
   })
 }
 
-pub fn Change.changes_only_own_pile(self) -> Bool {
-  @after.books.all_changes(@before.books, (_, was, now) => {
-    differ_only_in(readers(was), readers(now), judge => judge == @by)
+pub fn Change.changes_piles_by_consent(self) -> Bool {
+  @after.books.all_changes(@before.books, (id, was, now) => {
+    differ_only_in(
+      readers(was),
+      readers(now),
+      judge => judge == @by or has_agreed(@before, judge, id),
+    )
+  })
+}
+
+fn has_agreed(db: State, judge: Str, book_id: Str) -> Bool {
+  db.offers.all().values().any(offer => {
+    offer.agreed.has(judge) and offer.exchange.moves().any(move => move.book_id == book_id)
+  })
+}
+
+// An agreement also counts as new if it's carried over to a different exchange.
+pub fn Change.adds_only_own_agreement(self) -> Bool {
+  @after.offers.all_changes(@before.offers, (_, was, now) => {
+    offer = now else return true
+    offer.agreed.all(
+      judge => judge == @by
+        or (was is some(earlier)
+          and earlier.exchange == offer.exchange
+          and earlier.agreed.has(judge))
+    )
   })
 }
 
@@ -50,6 +73,12 @@ pub fn readers_are_seated(before: State, after: State) -> Bool {
   })
 
   new_readers_are_seated and leavers_hold_nothing
+}
+
+pub fn offers_respect_step_backs(db: State) -> Bool {
+  db.offers.all().values().all(offer => {
+    offer.exchange.moves().all(move => not stepped_back(db.books.get(move.book_id)).has(move.taker))
+  })
 }
 
 fn readers(entry: Book?) -> Set<Text> { entry?.readers else Set() }

@@ -6,6 +6,8 @@ import server/private_rows { Private }
 import server/saved_state
 import server/store
 import ./book { Book }
+import ./exchange { Exchange }
+import ./offers
 import ./plan { Plan }
 import ./roles { Role }
 import ./rules
@@ -22,6 +24,14 @@ pub type Reason = Text where it.char_count() <= 500, "Keep the reason to 500 cha
 // Someone is a judge for as long as they have one of these.
 pub data Seat { since: Moment }
 
+// An exchange that has been put to its judges, or that one of them has turned down.
+pub data Offer {
+  exchange: Exchange,
+  proposer_id: Text,
+  agreed: Set<Text> = Set(),
+  declined_by: Text? = none,
+}
+
 pub type Books = store.Table<Text, Book, store.InMemory, BookIndexes>
 pub data BookIndexes { entry_key: store.Index<(Text, Text)> }
 
@@ -37,8 +47,9 @@ pub type State {
 
   // By user id. Show these to others, and not email addresses.
   pub names: store.Table<Text, UserName> = store.Table(),
-  pub seats: store.Table<Text, Seat> = store.Table(),  // by user id
-  pub books: Books = store.Table(),                    // by id
+  pub seats: store.Table<Text, Seat> = store.Table(),    // by user id
+  pub books: Books = store.Table(),                      // by id
+  pub offers: store.Table<Text, Offer> = store.Table(),  // by the exchange's key
 
   // Why a judge stepped back, by the book's id and then the judge's.
   pub reasons: store.Table<(Text, Text), Private<Reason>> = store.Table(),
@@ -78,11 +89,15 @@ pub State is saved_state.Stored {
   keeps_jobs = true
   staff_role = Role.chair.rank()  // The lowest rank for an export that takes `Staff`.
 
+  fn add_to_change(_before: State, edit after: State, edit _tx: saved_state.Tx) {
+    offers.drop_lapsed(edit after)
+  }
+
   // These run after every change, whichever mutation, job or sign-up made it. If a rule is broken,
   // nothing is saved. Each `proved require` has `stet prove` show that no mutation breaks its rule.
   fn rules(before: State, after: State, edit tx: saved_state.Tx) {
     // A new table won't compile until it's listed here.
-    State { prize_name: _, names: _, seats: _, books: _, reasons: _ } = after
+    State { prize_name: _, names: _, seats: _, books: _, offers: _, reasons: _ } = after
 
     change = rules.Change { before, after, by: tx.user_id }
     is_chair = tx.role >= Role.chair.rank()
@@ -106,10 +121,16 @@ pub State is saved_state.Stored {
     proved require kept_entries
 
     kept_piles = tx.keeps_rule(
-      "a pile is changed only by its judge or the chair",
-      is_chair or change.changes_only_own_pile(),
+      "a pile is changed only by its judge, the chair, or an exchange that its judge agreed to",
+      is_chair or change.changes_piles_by_consent(),
     )
     proved require kept_piles
+
+    kept_answers = tx.keeps_rule(
+      "nobody can agree to an exchange for another judge",
+      change.adds_only_own_agreement(),
+    )
+    proved require kept_answers
 
     kept_step_backs = tx.keeps_rule(
       "nobody can step back for a judge, or undo it for them",
@@ -130,5 +151,11 @@ pub State is saved_state.Stored {
       rules.readers_are_seated(before, after),
     )
     proved require kept_places
+
+    kept_offers = checks.keeps_rule(
+      "nobody is offered a book that they've stepped back from",
+      rules.offers_respect_step_backs(after),
+    )
+    proved require kept_offers
   }
 }

@@ -72,3 +72,34 @@ test "only judges on the panel hold places" {
 
   expect not is_allowed("chair", db => db.seats.remove("ann"))
 }
+
+test "an exchange can only move the books that its judges agreed to" {
+  handed_over = Book { ..salt(), readers: Set.of(["bo"]) }
+  expect not is_allowed("bo", db => db.books.put("salt", handed_over))
+
+  var before = example()
+  before.offers.put("1", Offer {
+    exchange: :hand_over("salt", "ann", "bo"),
+    proposer_id: "ann",
+    agreed: Set.of(["ann"]),
+  })
+
+  before.books.put("fen", Book { ..salt(), details: entry("Fen") })
+  var after = copy before
+  id: Text = each("salt", "fen")
+  after.books.put(id, handed_over)
+  expect rules.Change { before, after, by: "bo" }.changes_piles_by_consent() == (id == "salt")
+}
+
+test "nobody can agree to an exchange for another judge" {
+  user: Text = each("chair", "ann", "bo")
+  offer = Offer { exchange: :free_place("salt", "bo"), proposer_id: "bo", agreed: Set.of(["bo"]) }
+  expect is_allowed(user, db => db.offers.put("1", offer)) == (user == "bo")
+}
+
+test "nobody is offered a book that they've stepped back from" {
+  var db = example()
+  taker: Text = each("bo", "cy")
+  db.offers.put("1", Offer { exchange: :hand_over("salt", "ann", taker), proposer_id: "chair" })
+  expect rules.offers_respect_step_backs(db) == (taker == "bo")
+}

@@ -1,0 +1,150 @@
+import tasks
+import server/scenarios { kill, start }
+import ./account { signed_in }
+import ./helpers { TestJudge, new_book, new_judge, readers_of }
+import ./main { play }
+import ./panel
+import ./piles
+import ./step_backs
+import ./overview
+
+with scenarios
+
+// Ann and Bo read Salt and Fen, and Cy and Di read Moth and Ash.
+pub data TwoCircles {
+  ann: TestJudge,
+  bo: TestJudge,
+  cy: TestJudge,
+  di: TestJudge,
+  salt: Text,
+  fen: Text,
+  moth: Text,
+  ash: Text,
+}
+
+pub fn two_circles() -> TwoCircles {
+  (ann, bo, cy, di) = (new_judge("ann"), new_judge("bo"), new_judge("cy"), new_judge("di"))
+  salt = new_book("Salt", pages: 500, read_by: [copy ann, copy bo])
+  fen = new_book("Fen", pages: 200, read_by: [copy ann, copy bo])
+  moth = new_book("Moth", pages: 480, read_by: [copy cy, copy di])
+  ash = new_book("Ash", pages: 220, read_by: [copy cy, copy di])
+  TwoCircles { ann, bo, cy, di, salt, fen, moth, ash }
+}
+
+// Ann's Salt for Cy's Moth.
+pub fn TwoCircles.swap(self) -> Exchange { :swap(@salt, @ann.id, @cy.id, @moth) }
+
+fn TwoCircles.is_unchanged(self) -> Bool {
+  readers_of(@salt) == ["ann", "bo"] and readers_of(@moth) == ["cy", "di"]
+}
+
+fn TwoCircles.is_swapped(self) -> Bool {
+  readers_of(@salt) == ["bo", "cy"] and readers_of(@moth) == ["di", "ann"]
+}
+
+fn TestJudge.agree(self, exchange: Exchange) -> Outcome {
+  @client.send(Server.offers.agree(exchange))
+}
+
+test "a swap is made once both judges agree, even across a restart" {
+  play(() => {
+    it = two_circles()
+    expect it.ann.agree(it.swap()) is :waiting and it.ann.agree(it.swap()) is :waiting
+    expect it.is_unchanged()
+    kill()
+    start([])
+    expect it.cy.agree(:swap(it.moth, it.cy.id, it.ann.id, it.salt)) is :made
+    expect it.is_swapped()
+  })
+}
+
+test "nobody answers for another judge, and the chair's proposal is no answer" {
+  play(() => {
+    (it, chair) = (two_circles(), signed_in("chair"))
+    chair.send(Server.offers.propose(it.swap()))
+    for outsider in [copy it.bo.client, chair] {
+      expect outsider.send(Server.offers.agree(it.swap())) fails e and e.kind is :forbidden
+      expect outsider.send(Server.offers.decline(it.swap())) fails e and e.kind is :forbidden
+    }
+
+    expect it.ann.client.send(Server.offers.take_back(it.swap())) fails e and e.kind is :forbidden
+    expect it.ann.agree(it.swap()) is :waiting and it.is_unchanged()
+  })
+}
+
+test "a declined exchange stays declined until that judge takes it back" {
+  play(() => {
+    (it, chair) = (two_circles(), signed_in("chair"))
+    _ = it.ann.agree(it.swap())
+    it.cy.client.send(Server.offers.decline(it.swap()))
+    expect it.ann.agree(it.swap()) fails e and e.message == "cy has declined that exchange."
+    expect chair.send(Server.offers.make_now(it.swap())) fails e and e.message.contains("declined")
+    for other in [copy it.ann.client, chair] {
+      expect other.send(Server.offers.take_back(it.swap())) fails e and e.kind is :forbidden
+    }
+
+    it.cy.client.send(Server.offers.take_back(it.swap()))
+    expect it.cy.agree(it.swap()) is :waiting
+  })
+}
+
+test "an offer that's been taken back no longer counts as agreement" {
+  play(() => {
+    it = two_circles()
+    _ = it.ann.agree(it.swap())
+    it.ann.client.send(Server.offers.take_back(it.swap()))
+    expect it.cy.agree(it.swap()) is :waiting and it.is_unchanged()
+  })
+}
+
+test "stepping back ends an offer of that book, and undoing it doesn't revive the offer" {
+  play(() => {
+    (it, chair) = (two_circles(), signed_in("chair"))
+    _ = it.ann.agree(it.swap())
+    it.ann.step_back(it.moth)
+    expect it.cy.agree(it.swap()) fails e and e.message.contains("no longer applies")
+    expect chair.send(Server.offers.propose(it.swap())) fails e
+      and e.message.contains("no longer applies")
+    expect chair.send(Server.offers.make_now(it.swap())) fails e
+      and e.message.contains("no longer applies")
+    it.ann.client.send(Server.step_backs.undo(it.moth))
+    expect it.cy.agree(it.swap()) is :waiting and it.is_unchanged()
+  })
+}
+
+test "an offer lapses if its book is finished, its judge leaves, or the circles are joined" {
+  play(() => {
+    (it, chair) = (two_circles(), signed_in("chair"))
+    _ = it.ann.agree(it.swap())
+    match each(0, 1, 2) {
+      0 => it.ann.client.send(Server.piles.set_finished(it.salt, true))
+      1 => chair.send(Server.panel.unseat(it.ann.id))
+      else => _ = new_book("Bridge", read_by: [copy it.bo, copy it.di])
+    }
+
+    expect it.cy.agree(it.swap()) fails e and e.message.contains("no longer applies")
+    expect readers_of(it.moth) == ["cy", "di"]
+  })
+}
+
+test "two swaps that are accepted at once don't both happen" {
+  play(() => {
+    simulate(only: [], () => {
+      it = two_circles()
+      swaps = [it.swap(), Exchange.swap(it.fen, it.bo.id, it.di.id, it.ash)]
+      _ = (it.ann.agree(swaps[0]), it.bo.agree(swaps[1]))
+      accepters = [copy it.cy.client, copy it.di.client]
+      replies = tasks.map_index(2, i => accepters[i].post_call(Server.offers.agree(swaps[i])))
+      expect replies.count(reply => reply.status() == 200) == 1
+      expect it.ann.client.send(Server.overview.show()).is_complete
+    })
+  })
+}
+
+test "the chair can make an exchange without waiting" {
+  play(() => {
+    it = two_circles()
+    signed_in("chair").send(Server.offers.make_now(it.swap()))
+    expect it.is_swapped()
+  })
+}
