@@ -110,6 +110,7 @@ fieldset[name=code] { display: contents }
 .tie circle { fill: var(--card); stroke: var(--tint) }
 .tie text { fill: var(--foreground); font-size: 11px; font-weight: 600; cursor: default }
 .tie.faint { opacity: .15 }
+.new-tie { fill: none; stroke: var(--foreground); stroke-width: 2.5; stroke-dasharray: 2 7; stroke-linecap: round }
 .dot { cursor: pointer }
 .dot circle { fill: var(--tint); stroke: var(--card); stroke-width: 3 }
 .dot .initials { fill: var(--card); font-size: 14px; font-weight: 600 }
@@ -138,3 +139,19 @@ fieldset[name=code] { display: contents }
 }
 .spine span { overflow: hidden; text-overflow: ellipsis; white-space: nowrap }
 .spine.is-finished span::before { content: "✓ " }
+
+/* Exchanges */
+.exchange-columns { display: grid; grid-template-columns: minmax(0, 1fr) minmax(0, 1fr); gap: 1.5rem; align-items: start; padding-top: .5rem }
+.exchange-columns figure { position: sticky; top: 4.5rem; margin: 0; text-align: center }
+@media (max-width: 56rem) {
+  .exchange-columns { grid-template-columns: minmax(0, 1fr) }
+  .exchange-columns figure { position: static }
+}
+
+.proposal.previewed { border-color: var(--primary); box-shadow: 0 0 0 1px var(--primary) }
+.move { display: grid; grid-template-columns: repeat(auto-fit, minmax(13rem, 1fr)); gap: .25rem 1rem; align-items: center }
+.move p { color: var(--muted-foreground) }
+.move strong { color: var(--foreground); font-weight: 500 }
+.parties { display: grid; gap: .25rem; margin: 0; padding: .75rem 0 0; border-top: 1px solid var(--border); list-style: none; font-size: .9em }
+.parties li { display: flex; gap: .5rem; align-items: center; margin: 0 }
+.parties li::before { content: ""; flex: none; width: .6rem; height: .6rem; border-radius: 50%; background: var(--tint) }

@@ -5,6 +5,7 @@ import ./account
 import ./account_mail
 import ./books
 import ./entries
+import ./exchanges
 import ./judges
 import ./offers
 import ./overview
@@ -27,6 +28,7 @@ pub fn add(edit router: backend.Router) {
   account.add_routes(edit router)
   books.add_routes(edit router)
   entries.add_routes(edit router)
+  exchanges.add_routes(edit router)
   judges.add_routes(edit router)
   offers.add_routes(edit router)
   overview.add_routes(edit router)

@@ -26,6 +26,19 @@ pub fn suggest(plan: Plan, known: Set<Text>, favored: Str, limit: Size) -> List<
   shown.first_items(limit).filter(it => it.joins_circles(plan))
 }
 
+// For when no exchange can join two circles: the shortest book that would, if judges from both read
+// it. One that nobody has taken comes first, since a full one needs the chair to add a place.
+pub fn book_to_bridge(plan: Plan) -> Text? {
+  circles = plan.circles()
+  bridges = plan.books.filter((_, entry) => {
+    is_unread = entry.readers.is_empty() and entry.places_left() >= 2
+    free_circles = circles.count(circle => not entry.stepped_back.has_all(circle))
+    (is_unread or entry.places_left() == 0) and free_circles >= 2
+  })
+
+  copy bridges.keys().min_by(id => (not bridges[id].readers.is_empty(), bridges[id].details.pages))
+}
+
 // The best free place for each judge, and the best trade for each two who are in different circles.
 fn candidates(plan: Plan, known: Set<Text>) -> List<Candidate> {
   circles = plan.circles()

@@ -5,6 +5,7 @@ import ./layout { Doorway }
 import ./account_screen
 import ./book_screen
 import ./books_screen
+import ./exchanges_screen
 import ./people_screen
 import ./pile_screen
 import ./plan_screen

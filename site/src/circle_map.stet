@@ -19,11 +19,13 @@ task follow_width {
   }
 }
 
-pub view CircleMap(judges: List<JudgeLoad>, links: List<Link>) {
+// `new_links` has the ids of the judges whom an exchange would link.
+pub view CircleMap(judges: List<JudgeLoad>, links: List<Link>, new_links: List<(Text, Text)> = []) {
   var pointed_at: Text? = none
   live circles = judges.group_by(judge => judge.circle).values()
   live layout =
     map_layout.lay_out(@circles.map(it => Int(it.size)), if @is_narrow { 340.0 } else { 620.0 })
+  live names = Map.of(judges, judge => (copy judge.id, copy judge.name))
   live seats = seats_by_id(@circles, @layout)
 
   <svg
@@ -50,6 +52,16 @@ pub view CircleMap(judges: List<JudgeLoad>, links: List<Link>) {
         shows_count={is_pointed_at or links.size <= most_labeled_links}
       />
     }
+    for (one, other) in new_links key "{one} {other}" {
+      // These come from another query, which may not have caught up with a change to the panel.
+      (some(from), some(to)) = (@seats.get(one), @seats.get(other)) else continue
+      <path
+        class="new-tie"
+        role="img"
+        aria-label="Would link {@names[one]} and {@names[other]}"
+        d={arc(from, to)}
+      />
+    }
     for judge in judges {
       <JudgeDot
         judge={judge}
@@ -68,6 +80,13 @@ fn seats_by_id(circles: [List<JudgeLoad>], layout: map_layout.MapLayout) -> Map<
   }
 
   seats
+}
+
+// A straight line might run through a third judge, and look like two links.
+fn arc(from: Point, to: Point) -> Text {
+  middle = from.toward(to, 0.5)
+  bend = Point { x: middle.x + (to.y - from.y) / 4.0, y: middle.y - (to.x - from.x) / 4.0 }
+  "M {from.x} {from.y} Q {bend.x} {bend.y} {to.x} {to.y}"
 }
 
 view LinkLine(link: Link, from: Point, to: Point, is_faint: Bool, shows_count: Bool) {

@@ -6,6 +6,7 @@ import widgets/dialog
 import widgets/toasts
 import widgets/tooltips
 import ../../src/account
+import ../../src/exchanges
 import ./sign_in { SignInAgain }
 
 // Goes around every screen.
@@ -37,6 +38,7 @@ pub view Doorway(children: view()) in Layout {
 // Goes around the screens that need an account.
 pub view Shell(children: view()) in Layout {
   live me = await Server.account.me()
+  live awaiting_me = Server.exchanges.awaiting_me()
 
   // Shows what the rest of the panel has done meanwhile.
   task live { await Server.follow_changes() }
@@ -57,6 +59,12 @@ pub view Shell(children: view()) in Layout {
           </a>
         }
         <a href="/books" aria-current={current("books")}><Icon name={icons.book_open}/>"Books"</a>
+        <a href="/exchanges" aria-current={current("exchanges")}>
+          <Icon name={icons.arrow_left_right}/>"Exchanges"
+          if @awaiting_me is some(count) and count > 0 {
+            <span class="badge primary" title="Waiting for your answer">"{count}"</span>
+          }
+        </a>
         if @me.is_chair {
           <a href="/people" aria-current={current("people")}><Icon name={icons.users}/>"People"</a>
         }

@@ -77,7 +77,7 @@ view Conditions(plan: Overview) {
       </Condition>
     } else {
       <Condition is_met={false} title="The judges are in {plan.circle_count} separate circles">
-        "No book is shared between them."
+        "No book is shared between them. " <a href="/exchanges">"See what would join them"</a>
       </Condition>
     }
   </ul>

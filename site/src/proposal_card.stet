@@ -1,0 +1,107 @@
+// One exchange: what would move, what it would do to each load, and the viewer's buttons.
+import icons { Icon }
+import widgets/dialog
+import widgets/toasts
+import ../../src/exchange { Exchange }
+import ../../src/exchanges { Choice, Party, Proposal, ShownMove, Stage }
+import ../../src/offers
+import ./book_parts { BookLink }
+import ./loads { tint }
+
+pub view ProposalCard(proposal: Proposal, is_previewed: Bool, on.point) {
+  <article
+    class="card stack proposal"
+    class.previewed={is_previewed}
+    tabindex="-1"
+    on.pointerenter={on.point()}
+    on.focusin={on.point()}
+  >
+    <div class="row">
+      <h3>{headline(proposal)}</h3>
+      match proposal.stage {
+        :suggested => {}
+        :offered(by) => <span class="badge warning end">"Proposed by {by}"</span>
+        :declined(by) => <span class="badge end">"Declined by {by}"</span>
+      }
+    </div>
+    for move in proposal.moves key move.book.id { <MoveRow move={move}/> }
+    <ul class="parties">
+      for party in proposal.parties key party.judge.id { <PartyLoad party={party}/> }
+    </ul>
+    if not proposal.choices.is_empty() {
+      <div class="row">
+        for choice in proposal.choices key label(choice, proposal.stage) {
+          <button
+            class="small"
+            class.primary={choice is :agree(_) | :propose and is_previewed}
+            class.ghost={choice is :decline | :make_now | :take_back}
+            on.click={await choose(choice, proposal.exchange)}
+          >
+            {label(choice, proposal.stage)}
+          </button>
+        }
+      </div>
+    }
+  </article>
+}
+
+fn headline(proposal: Proposal) -> Text {
+  names = proposal.parties.map(party => copy party.judge.name)
+  match proposal.exchange {
+    :free_place(_, _) => "{names[0]} takes a free place"
+    :hand_over(_, _, _) => "{names[0]} hands a book to {names[1]}"
+    :swap(_, _, _, _) => "{names[0]} and {names[1]} swap books"
+  }
+}
+
+view MoveRow(move: ShownMove) {
+  <div class="move">
+    <BookLink book={move.book} shows_pages={true}/>
+    <p>
+      "Goes to " <strong>{move.taker.name}</strong>
+      if not move.partners.is_empty() {
+        ", to read with {move.partners.map(partner => copy partner.name).join(" and ")}"
+      }
+    </p>
+  </div>
+}
+
+view PartyLoad(party: Party) {
+  <li class="tint-{tint(party.circle)}">
+    <span class="load-change">
+      "{party.judge.name}: {party.pages_now.with_commas()} → {party.pages_after.with_commas()} pages"
+    </span>
+    if party.has_agreed {
+      <span class="badge success"><Icon name={icons.check}/>"Agreed"</span>
+    }
+  </li>
+}
+
+table label(choice: Choice, stage: Stage) -> Str {
+  :agree(true)  | :suggested   => "Take it"
+  :agree(false) | :suggested   => "Propose"
+  :agree(_)     | _            => "Agree"
+  :decline      | _            => "Decline"
+  :propose      | _            => "Put it to them"
+  :make_now     | _            => "Make it now"
+  :take_back    | :declined(_) => "Reconsider"
+  :take_back    | _            => "Withdraw"
+}
+
+fn choose(choice: Choice, exchange: Exchange) {
+  match choice {
+    :agree(_) => match await Server.offers.agree(exchange) {
+      :made => toasts.show("That's done, and two circles are joined.", kind: :success)
+      :waiting => toasts.show("You've agreed. It now waits for the other judge.")
+    }
+    :decline => await Server.offers.decline(exchange)
+    :propose => await Server.offers.propose(exchange)
+    :make_now => {
+      detail = "The piles will change without waiting for the judges to agree."
+      if await dialog.confirm("Make this exchange now?", detail, accept: "Make it") {
+        await Server.offers.make_now(exchange)
+      }
+    }
+    :take_back => await Server.offers.take_back(exchange)
+  }
+}

@@ -1,0 +1,125 @@
+// The exchanges as the panel sees them: those on offer, those suggested and those declined.
+import server/backend { User }
+import ./access
+import ./books
+import ./books { Judge, ListedBook }
+import ./exchange { Exchange, Move }
+import ./overview
+import ./plan { Plan }
+import ./state { Offer, State }
+import ./suggestions
+
+// `partners` would share the book with its taker.
+pub data ShownMove { book: ListedBook, giver: Judge?, taker: Judge, partners: List<Judge> }
+
+pub data Party { judge: Judge, circle: Int, pages_now: Int, pages_after: Int, has_agreed: Bool }
+pub type Stage = suggested | offered(by: Text) | declined(by: Text)
+
+// What the viewer may do about an exchange. An `agree` that `is_last` would make it.
+pub type Choice = agree(is_last: Bool) | decline | propose | make_now | take_back
+
+pub data Proposal {
+  key id: Text,
+  exchange: Exchange,
+  stage: Stage,
+  moves: List<ShownMove>,
+  parties: List<Party>,
+  choices: List<Choice>,
+}
+
+// What would help when no exchange can.
+pub type Advice = share_unread(ListedBook) | add_a_place(ListedBook)
+
+pub data Exchanges {
+  offered: List<Proposal>,
+  suggested: List<Proposal>,
+  declined: List<Proposal>,
+  advice: Advice?,
+}
+
+const suggestions_shown = 6
+
+export query list(user: User, db: State) -> Exchanges {
+  plan = access.plan_for(db, user)
+  offers = db.offers.all().to_map()
+  saved = offers.map((_, offer) => proposal(db, user, plan, offer.exchange, offer))
+  offered = saved.filter(it => it.stage is :offered(_))
+  found = suggestions.suggest(plan, Set.of(offers.keys()), user.id, suggestions_shown)
+  Exchanges {
+    advice: if found.is_empty() and offered.is_empty() { advice(db, user, plan) } else { none },
+    offered: offered.sorted_by(it => not it.choices.any(choice => choice is :agree(_))),
+    suggested: found.map(exchange => proposal(db, user, plan, exchange, none)),
+    declined: saved.filter(it => it.stage is :declined(_)),
+  }
+}
+
+// How many offers are waiting for this user's answer.
+export query awaiting_me(user: User, db: State) -> Int {
+  access.check_may_see_plan(db, user)
+  db.offers.all().values().count(offer => {
+    access.is_party(user, offer.exchange)
+      and offer.declined_by is none
+      and not offer.agreed.has(user.id)
+  })
+}
+
+fn proposal(db: State, user: User, plan: Plan, exchange: Exchange, offer: Offer?) -> Proposal {
+  afterward = exchange.made_on(plan) else panic("an exchange that can't be made has lapsed")
+  circles = plan.circles()
+  Proposal {
+    id: exchange.key(),
+    exchange,
+    stage: stage(db, offer),
+    moves: exchange.moves().map(move => shown_move(db, user, plan, move)),
+    parties: exchange.parties().map(id => Party {
+      judge: books.judge(db, id),
+      circle: overview.circle_number(circles, id),
+      pages_now: plan.load(id),
+      pages_after: afterward.load(id),
+      has_agreed: offer?.agreed.has(id) == true,
+    }),
+    choices: choices(user, exchange, offer),
+  }
+}
+
+fn stage(db: State, offer: Offer?) -> Stage {
+  saved = offer else return :suggested
+  if saved.declined_by is some(judge) { return :declined(db.name_of(judge)) }
+  :offered(db.name_of(saved.proposer_id))
+}
+
+fn shown_move(db: State, user: User, plan: Plan, move: Move) -> ShownMove {
+  entry = plan.books[move.book_id]
+  ShownMove {
+    book: books.listed(db, user.id, move.book_id, entry),
+    giver: move.giver.map(id => books.judge(db, id)),
+    taker: books.judge(db, move.taker),
+    partners: entry.readers.filter(id => move.giver != id).map(id => books.judge(db, id)),
+  }
+}
+
+fn choices(user: User, exchange: Exchange, offer: Offer?) -> List<Choice> {
+  may_take_back = offer is some(saved) and access.may_take_back(user, saved)
+  if offer?.declined_by is not none {
+    return if may_take_back { [:take_back] } else { [] }
+  }
+
+  var choices = List<Choice>()
+  yet_to_agree = exchange.parties().filter(id => offer?.agreed.has(id) != true)
+  if yet_to_agree.has(user.id) { choices.push(:agree(yet_to_agree.size == 1)) }
+  if access.is_party(user, exchange) {
+    if yet_to_agree.has(user.id) or not may_take_back { choices.push(:decline) }
+  } else if access.is_chair(user) and offer is none {
+    choices.push(:propose)
+  }
+
+  if access.is_chair(user) and yet_to_agree != [user.id] { choices.push(:make_now) }
+  if may_take_back { choices.push(:take_back) }
+  choices
+}
+
+fn advice(db: State, user: User, plan: Plan) -> Advice? {
+  id = try suggestions.book_to_bridge(plan)
+  listed = books.listed(db, user.id, id, plan.books[id])
+  if listed.readers.is_empty() { :share_unread(listed) } else { :add_a_place(listed) }
+}
