@@ -17,6 +17,7 @@ pub data ListedBook {
   readers: List<Judge>,
   places_left: Int,
   standing: Standing,
+  is_settled: Bool,
 }
 
 pub ListedBook is fields.Fields
@@ -57,6 +58,7 @@ pub fn listed(db: State, viewer_id: Str, id: Str, entry: Book) -> ListedBook {
     readers: entry.readers.map(reader => judge(db, reader)),
     places_left: entry.places_left(),
     standing: standing(entry, viewer_id),
+    is_settled: db.is_settled,
   }
 }
 

@@ -15,6 +15,7 @@ pub data Link { one: Judge, other: Judge, circle: Int, titles: List<Text> }
 
 pub data Overview {
   is_complete: Bool,
+  is_settled: Bool,
   book_count: Int,
   books_lacking_readers: Int,
   places_left: Int,
@@ -31,11 +32,12 @@ export query show(user: User, db: State) -> Overview {
   unfillable = plan.books.filter((_, entry) => lacks_judges(plan, entry))
   Overview {
     is_complete: plan.is_complete(),
+    is_settled: db.is_settled,
     book_count: plan.books.size,
     books_lacking_readers: plan.books.count((_, entry) => entry.places_left() > 0),
     places_left: plan.books.map((_, entry) => entry.places_left()).sum(),
     circle_count: circles.size,
-    judges: plan.judges.map(id => judge_load(db, plan, circles, id)),
+    judges: loads(db, plan),
     links: links(db, plan, circles),
     even_share: even_share(plan),
     unfillable: unfillable.map((id, entry) => books.listed(db, user.id, id, entry)),
@@ -47,14 +49,15 @@ pub fn circle_number(circles: [Set<Text>], judge: Str) -> Int {
   position + 1
 }
 
-fn judge_load(db: State, plan: Plan, circles: [Set<Text>], id: Str) -> JudgeLoad {
-  JudgeLoad {
+pub fn loads(db: State, plan: Plan) -> List<JudgeLoad> {
+  circles = plan.circles()
+  plan.judges.map(id => JudgeLoad {
     id,
     name: db.name_of(id),
     circle: circle_number(circles, id),
     book_count: plan.pile(id).size,
     pages: plan.load(id),
-  }
+  })
 }
 
 fn links(db: State, plan: Plan, circles: [Set<Text>]) -> List<Link> {

@@ -26,6 +26,10 @@ table explain(obstacle: Obstacle, who: Str, title: Str) -> Text {
 export mutation remove(user: User, edit db: State, book_id: Text, judge_id: Text) {
   entry = access.book_for_pile(db, user, book_id, judge_id)
   if not entry.readers.has(judge_id) { return }
+  if db.is_settled {
+    fail calls.invalid("The plan is settled. The chair has to reopen it before a book is dropped.")
+  }
+
   db.books.put(book_id, entry.without_reader(judge_id))
 }
 

@@ -13,6 +13,7 @@ import ./panel
 import ./people
 import ./piles
 import ./reset
+import ./settling
 import ./step_backs
 import ./state { database }
 
@@ -36,6 +37,7 @@ pub fn add(edit router: backend.Router) {
   people.add_routes(edit router)
   piles.add_routes(edit router)
   reset.add_routes(edit router)
+  settling.add_routes(edit router)
   step_backs.add_routes(edit router)
   backend.add_sign_out(edit router, database)
   router.background(() => account_mail.send_codes(database))

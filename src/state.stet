@@ -11,6 +11,7 @@ import ./offers
 import ./plan { Plan }
 import ./roles { Role }
 import ./rules
+import ./settling
 
 // A form shows the message that follows each `where`.
 pub type UserName = Text
@@ -44,6 +45,7 @@ pub BookIndexes is store.Indexes<Text, Book> {
 
 pub type State {
   pub prize_name: PrizeName = "The book prize",
+  pub is_settled: Bool = false,
 
   // By user id. Show these to others, and not email addresses.
   pub names: store.Table<Text, UserName> = store.Table(),
@@ -91,13 +93,15 @@ pub State is saved_state.Stored {
 
   fn add_to_change(_before: State, edit after: State, edit _tx: saved_state.Tx) {
     offers.drop_lapsed(edit after)
+    settling.reopen_if_incomplete(edit after)
   }
 
   // These run after every change, whichever mutation, job or sign-up made it. If a rule is broken,
   // nothing is saved. Each `proved require` has `stet prove` show that no mutation breaks its rule.
   fn rules(before: State, after: State, edit tx: saved_state.Tx) {
     // A new table won't compile until it's listed here.
-    State { prize_name: _, names: _, seats: _, books: _, offers: _, reasons: _ } = after
+    State { prize_name: _, is_settled: _, names: _, seats: _, books: _, offers: _, reasons: _ } =
+      after
 
     change = rules.Change { before, after, by: tx.user_id }
     is_chair = tx.role >= Role.chair.rank()
@@ -119,6 +123,12 @@ pub State is saved_state.Stored {
       is_chair or change.keeps_entries(),
     )
     proved require kept_entries
+
+    kept_settling = tx.keeps_rule(
+      "only the chair can settle the plan",
+      is_chair or before.is_settled or not after.is_settled,
+    )
+    proved require kept_settling
 
     kept_piles = tx.keeps_rule(
       "a pile is changed only by its judge, the chair, or an exchange that its judge agreed to",
@@ -157,5 +167,11 @@ pub State is saved_state.Stored {
       rules.offers_respect_step_backs(after),
     )
     proved require kept_offers
+
+    kept_complete = checks.keeps_rule(
+      "a plan that isn't complete is never settled",
+      not after.is_settled or after.plan().is_complete(),
+    )
+    proved require kept_complete
   }
 }

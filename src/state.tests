@@ -103,3 +103,15 @@ test "nobody is offered a book that they've stepped back from" {
   db.offers.put("1", Offer { exchange: :hand_over("salt", "ann", taker), proposer_id: "chair" })
   expect rules.offers_respect_step_backs(db) == (taker == "bo")
 }
+
+test "only the chair can settle a complete plan" {
+  var before = State {}
+  before.seats.insert("ann", seat)
+  before.books.insert("fen", Book { details: entry("Fen", readers: 1), readers: Set.of(["ann"]) })
+  role: Role = each(:chair, :member)
+
+  var after = State { ..copy before, is_settled: true }
+  var tx = saved_state.fake_tx("ann", Moment.epoch(), role.rank())
+  saved_state.run_rules(before, after, edit tx)
+  expect (tx.broken_rule is none) == (role is :chair)
+}

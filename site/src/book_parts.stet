@@ -50,14 +50,14 @@ pub view PileButtons(book: ListedBook, my_id: Str) {
       >
         <Icon name={icons.plus}/>"Take"
       </button>
-      :on_pile => <button
+      :on_pile if not book.is_settled => <button
         class="small"
         aria-label="Drop {@title}"
         on.click={await Server.piles.remove(book.id, my_id)}
       >
         <Icon name={icons.minus}/>"Drop"
       </button>
-      :covered | :stepped_back => {}
+      else => {}
     }
     if book.standing is :stepped_back {
       <button

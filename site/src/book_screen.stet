@@ -38,7 +38,7 @@ view BookScreen(id: Text) at "/books/{id}" in Shell {
       if @found.panel.is_empty() { <p class="empty">"There are no judges yet."</p> }
       <ul class="list panel">
         for row in @found.panel key row.judge.id {
-          <JudgeRow row={row} book_id={id} may_assign={@me.is_chair}/>
+          <JudgeRow row={row} book_id={id} may_assign={@me.is_chair and not @book.is_settled}/>
         }
       </ul>
     </div>

@@ -1,7 +1,9 @@
 // The first screen: whether the plan is complete, and what stands in its way.
+import calls
 import icons { Icon }
 import ../../src/account
 import ../../src/overview { Overview }
+import ../../src/settling
 import ./circle_map { CircleMap }
 import ./layout { Shell }
 import ./loads { Loads }
@@ -14,11 +16,7 @@ view PlanScreen() at "/" in Shell {
   if @plan.book_count == 0 or @plan.judges.is_empty() {
     <GettingStarted plan={@plan} is_chair={@me.is_chair}/>
   } else {
-    <header>
-      <h1>
-        if @plan.is_complete { "The plan is complete" } else { "The plan isn't complete yet" }
-      </h1>
-    </header>
+    <Verdict plan={@plan} is_chair={@me.is_chair}/>
     <Conditions plan={@plan}/>
     <Unfillable plan={@plan}/>
     <div class="plan-columns">
@@ -54,6 +52,38 @@ view GettingStarted(plan: Overview, is_chair: Bool) {
   } else {
     <p class="empty">"The chair hasn't entered any books yet. They'll appear here."</p>
   }
+}
+
+view Verdict(plan: Overview, is_chair: Bool) {
+  live decision = calls.deciding_on(plan.judges)
+
+  <header>
+    <hgroup>
+      if plan.is_settled {
+        <h1>"The plan is settled"</h1>
+        <p>
+          "No book can be dropped now. A judge can still step back from one, which reopens the plan."
+        </p>
+      } else if plan.is_complete {
+        <h1>"The plan is complete"</h1>
+        <p>"The piles can still change until the chair settles it."</p>
+      } else {
+        <h1>"The plan isn't complete yet"</h1>
+        <p>
+          "It will be when every book has its readers, and shared books connect all the judges."
+        </p>
+      }
+    </hgroup>
+    if is_chair and plan.is_settled {
+      <button on.click={await Server.settling.reopen()}>
+        <Icon name={icons.lock_open}/>"Reopen"
+      </button>
+    } else if is_chair and plan.is_complete {
+      <button class="primary" on.click={await Server.settling.settle(@decision.seen)}>
+        <Icon name={icons.lock}/>"Settle the plan"
+      </button>
+    }
+  </header>
 }
 
 view Conditions(plan: Overview) {
