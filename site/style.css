@@ -100,6 +100,9 @@ fieldset[name=code] { display: contents }
 .plan-columns { display: grid; grid-template-columns: minmax(0, 3fr) minmax(0, 2fr); gap: 1rem; align-items: start }
 @media (max-width: 56rem) { .plan-columns { grid-template-columns: minmax(0, 1fr) } }
 
+.events p { flex: 1; overflow-wrap: anywhere }
+.events time { flex: none; font-size: .875em }
+
 /* The map */
 .map { width: 100%; max-width: 46rem; height: auto; margin-inline: auto; overflow: visible }
 .map text { text-anchor: middle; dominant-baseline: central }

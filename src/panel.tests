@@ -13,7 +13,7 @@ test "a newcomer sees nothing until the chair gives them a seat" with test_tabs 
     expect newcomer.has_text(css("h1"), "You don't have a seat on the panel yet.")
 
     office = signed_in("chair").open_tab("/people")
-    expect office.texts(css(".others .name")) == ["The chair", "ann"]
+    expect office.texts(css(".others .name")) == ["Chair", "ann"]
     office.click("Give ann@example.com a seat")
     expect office.texts(css(".judges .name")) == ["ann"]
     expect becomes_true(30s, () => newcomer.is_visible("The book prize"))

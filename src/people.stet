@@ -21,7 +21,7 @@ pub fn add_first_chair() {
     "ADMIN_PASSWORD",
     database,
     Role.chair.rank(),
-    (draft, chair) => { draft.state.names.insert(chair.id, "The chair") },
+    (draft, chair) => { draft.state.names.insert(chair.id, "Chair") },
   )
 }
 

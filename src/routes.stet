@@ -6,6 +6,7 @@ import ./account_mail
 import ./books
 import ./entries
 import ./exchanges
+import ./history
 import ./judges
 import ./offers
 import ./overview
@@ -30,6 +31,7 @@ pub fn add(edit router: backend.Router) {
   books.add_routes(edit router)
   entries.add_routes(edit router)
   exchanges.add_routes(edit router)
+  history.add_routes(edit router)
   judges.add_routes(edit router)
   offers.add_routes(edit router)
   overview.add_routes(edit router)

@@ -7,6 +7,7 @@ import server/saved_state
 import server/store
 import ./book { Book }
 import ./exchange { Exchange }
+import ./history
 import ./offers
 import ./plan { Plan }
 import ./roles { Role }
@@ -33,6 +34,8 @@ pub data Offer {
   declined_by: Text? = none,
 }
 
+pub data Event { at: Moment, text: Text }
+
 pub type Books = store.Table<Text, Book, store.InMemory, BookIndexes>
 pub data BookIndexes { entry_key: store.Index<(Text, Text)> }
 
@@ -52,6 +55,7 @@ pub type State {
   pub seats: store.Table<Text, Seat> = store.Table(),    // by user id
   pub books: Books = store.Table(),                      // by id
   pub offers: store.Table<Text, Offer> = store.Table(),  // by the exchange's key
+  pub events: store.Table<Text, Event> = store.Table(),  // by id, so the oldest come first
 
   // Why a judge stepped back, by the book's id and then the judge's.
   pub reasons: store.Table<(Text, Text), Private<Reason>> = store.Table(),
@@ -91,17 +95,26 @@ pub State is saved_state.Stored {
   keeps_jobs = true
   staff_role = Role.chair.rank()  // The lowest rank for an export that takes `Staff`.
 
-  fn add_to_change(_before: State, edit after: State, edit _tx: saved_state.Tx) {
+  fn add_to_change(before: State, edit after: State, edit tx: saved_state.Tx) {
     offers.drop_lapsed(edit after)
     settling.reopen_if_incomplete(edit after)
+    history.record(before, edit after, edit tx)
   }
 
   // These run after every change, whichever mutation, job or sign-up made it. If a rule is broken,
   // nothing is saved. Each `proved require` has `stet prove` show that no mutation breaks its rule.
   fn rules(before: State, after: State, edit tx: saved_state.Tx) {
     // A new table won't compile until it's listed here.
-    State { prize_name: _, is_settled: _, names: _, seats: _, books: _, offers: _, reasons: _ } =
-      after
+    State {
+      prize_name: _,
+      is_settled: _,
+      names: _,
+      seats: _,
+      books: _,
+      offers: _,
+      events: _,
+      reasons: _,
+    } = after
 
     change = rules.Change { before, after, by: tx.user_id }
     is_chair = tx.role >= Role.chair.rank()

@@ -6,6 +6,7 @@ import ./account_screen
 import ./book_screen
 import ./books_screen
 import ./exchanges_screen
+import ./history_screen
 import ./people_screen
 import ./pile_screen
 import ./plan_screen

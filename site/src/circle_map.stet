@@ -144,7 +144,6 @@ fn initials(name: Str) -> Text {
 }
 
 fn shortened(name: Str) -> Text {
-  if name.char_count() <= 9 { return name }
   first_word = name.trim().cut(' ').0
   if first_word.char_count() <= 12 { first_word } else { "{first_letters(first_word, 11)}…" }
 }

@@ -2,14 +2,17 @@
 import calls
 import icons { Icon }
 import ../../src/account
+import ../../src/history
 import ../../src/overview { Overview }
 import ../../src/settling
 import ./circle_map { CircleMap }
+import ./history_screen { Events }
 import ./layout { Shell }
 import ./loads { Loads }
 
 view PlanScreen() at "/" in Shell {
   live plan = await Server.overview.show()
+  live recent = await Server.history.recent()
   live me = await Server.account.me()
 
   <title>"The plan"</title>
@@ -28,6 +31,12 @@ view PlanScreen() at "/" in Shell {
         <CircleMap judges={@plan.judges} links={@plan.links}/>
       </div>
       <Loads judges={@plan.judges} even_share={@plan.even_share} my_id={@me.id}/>
+    </div>
+    <div class="card stack">
+      <div class="row">
+        <h2>"Latest changes"</h2><a class="end" href="/history">"Whole history"</a>
+      </div>
+      <Events events={@recent.events}/>
     </div>
   }
 }
