@@ -18,6 +18,9 @@ fieldset[name=code] { display: contents }
 .me { display: flex; text-decoration: none }
 .side-by-side { display: grid; grid-template-columns: 1fr 1fr; gap: 1rem }
 
+dialog.roomy { width: 40rem }
+dialog.roomy textarea { min-height: 10rem; max-height: 40vh }
+
 .doorway { padding-top: 10vh }
 .doorway > hgroup { text-align: center }
 .doorway .wordmark {

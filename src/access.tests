@@ -100,6 +100,7 @@ fn set_up_users(name: Str) -> Customer {
 
 // The test can't make up these calls by itself, so it's shown one of each that works.
 fn use_the_plan(name: Str, chair: TestClient, judge: TestJudge) {
+  _ = chair.send(Server.entries.add_list("listed-{name}, A. Writer, 100", 1))
   withdrawn = chair.send(Server.books.one(new_book("old-{name}"))).book
   chair.send(Server.entries.withdraw(calls.Seen.of(withdrawn)))
 

@@ -1,17 +1,36 @@
 // The chair enters, edits and withdraws books.
 import calls { Edit, Seen }
 import server/backend { Staff, Tx }
-import ./book { Book, Details }
+import ./book { Book, Details, ReaderCount }
+import ./book_list
 import ./books
 import ./books { ListedBook }
 import ./state { State }
 
-// A withdrawn book that's entered again comes back with its step backs.
 export mutation add(_chair: Staff, edit db: State, edit tx: Tx, details: Details) -> Text {
+  enter(edit db, edit tx, details, "title")
+}
+
+// Enters all of the books or none, and returns how many there were.
+export mutation add_list(
+  _chair: Staff,
+  edit db: State,
+  edit tx: Tx,
+  list: Text,
+  readers: ReaderCount,
+) -> Int {
+  listed = book_list.read(list, readers)
+  for details in listed { _ = enter(edit db, edit tx, details, "list") }
+  listed.size
+}
+
+// A withdrawn book that's entered again comes back with its step backs. `field` is where the form
+// shows a refusal.
+fn enter(edit db: State, edit tx: Tx, details: Details, field: Str) -> Text {
   id = find_entry(db, details) else tx.new_id()
   earlier = db.books.get(id)
   if earlier?.is_withdrawn == false {
-    fail calls.invalid("“{details.title}” has been entered already.", field: "title")
+    fail calls.invalid("“{details.title}” has been entered already.", field: field)
   }
 
   db.books.put(id, Book { details, stepped_back: earlier?.stepped_back else Set() })

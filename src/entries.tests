@@ -3,6 +3,7 @@ import server/scenarios { anonymous, kill, start }
 import ./account { joined, signed_in }
 import ./helpers { entry, new_book, new_judge, readers_of }
 import ./main { play }
+import ./history
 
 with scenarios
 
@@ -105,5 +106,23 @@ test "a book isn't withdrawn from a judge who took it after the chair looked" {
     seen = Seen.of(chair.send(Server.books.one(salt)).book)
     new_judge("ann").take_book(salt)
     expect chair.send(Server.entries.withdraw(seen)) fails e and e.code == "changed_elsewhere"
+  })
+}
+
+test "a pasted list is entered whole, or not at all" with test_tabs {
+  play(() => {
+    chair = signed_in("chair")
+    tab = chair.open_tab("/books")
+    tab.click("Paste a list")
+    tab.type("Your list", "Salt, Ida Marsh, 412\nFen, Rosa Quill, 90, 1\nsalt, Ida Marsh, 412")
+    tab.type("Readers for each", "3")
+    tab.click("Add them all")
+    expect tab.is_visible("“salt” has been entered already.")
+    expect chair.send(Server.books.list()).is_empty()
+
+    tab.type("Your list", "Salt, Ida Marsh, 412\nFen, Rosa Quill, 90, 1")
+    tab.click("Add them all")
+    expect tab.texts(css("tbody .count")) == ["0 of 1", "0 of 3"]
+    expect chair.send(Server.history.recent()).events[0].text == "Chair entered 2 books."
   })
 }

@@ -31,6 +31,39 @@ pub view NewBookDialog(on.close) {
   </dialog.Dialog>
 }
 
+pub view BookListDialog(on.close) {
+  <dialog.Dialog aria-label="A list of books" class="roomy" on.close={on.close()}>
+    <h2>"A list of books"</h2>
+    <form
+      on.submit={
+        count = await Server.entries.add_list(form)
+        toasts.show("Added {count.with_noun("book", "books")}.", kind: :success)
+        on.close()
+      }
+    >
+      <p class="muted">
+        "Paste rows from a spreadsheet, or type one book to a line: its title, its author and its page count. A fourth column can give it its own number of readers."
+      </p>
+      <div>
+        <label>
+          "Your list"
+          <textarea
+            name="list"
+            placeholder="The Salt Ledger, Ida Marsh, 412"
+            required
+            autofocus
+          ></textarea>
+        </label>
+      </div>
+      <Field label="Readers for each" name="readers" value="2" inputmode="numeric" required/>
+      <footer>
+        <button type="button" on.click={on.close()}>"Cancel"</button>
+        <button class="primary">"Add them all"</button>
+      </footer>
+    </form>
+  </dialog.Dialog>
+}
+
 pub view EditBookDialog(book: ListedBook, on.close) {
   var draft = Draft.of(book.details)
 

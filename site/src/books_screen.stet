@@ -3,7 +3,7 @@ import icons { Icon }
 import extra/data_table { Column, FilterOption, Query }
 import ../../src/account { Me }
 import ../../src/books { ListedBook, Standing }
-import ./book_forms { NewBookDialog }
+import ./book_forms { BookListDialog, NewBookDialog }
 import ./book_parts { BookLink, PileButtons, Places }
 import ./layout { Shell }
 
@@ -18,6 +18,7 @@ view BooksScreen(
   live entries = await Server.books.list()
   live me = await Server.account.me()
   var is_adding = false
+  var is_pasting = false
   live columns = book_columns(@me)
   live query = Query {
     search: @search,
@@ -40,6 +41,9 @@ view BooksScreen(
   <header>
     <hgroup><h1>"Books"</h1><p>{summary(@entries)}</p></hgroup>
     if @me.is_chair {
+      <button on.click={@is_pasting = true}>
+        <Icon name={icons.clipboard_paste}/>"Paste a list"
+      </button>
       <button class="primary" on.click={@is_adding = true}>
         <Icon name={icons.plus}/>"Add a book"
       </button>
@@ -56,6 +60,7 @@ view BooksScreen(
       }
     }
   </data_table.DataTable>
+  if @is_pasting { <BookListDialog on.close={@is_pasting = false}/> }
   if @is_adding { <NewBookDialog on.close={@is_adding = false}/> }
 }
 

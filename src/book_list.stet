@@ -1,0 +1,68 @@
+// Reads a list of books that's pasted from a spreadsheet, or typed with commas.
+import calls
+import csv
+import unicode
+import ./book { Author, Details, Pages, ReaderCount, Title }
+
+// Each line has a title, an author, a page count, and optionally its own number of readers.
+pub fn read(text: Str, usual_readers: ReaderCount) -> List<Details> {
+  var books = List<Details>(), is_first = true
+  for index, line in text.lines() {
+    if line.is_blank() { continue }
+    row = cells(line)
+    is_heading =
+      is_first and unicode.name_key(row[0]) == "title" and (row.get(2) else "").to_int() is none
+    is_first = false
+    if is_heading { continue }
+    books.push(read_row(row, usual_readers) catch problem {
+      fail calls.invalid("Line {index + 1} {problem.words}.", field: "list")
+    })
+  }
+
+  if books.is_empty() {
+    fail calls.invalid("Enter at least one book.", field: "list")
+  }
+
+  books
+}
+
+// A spreadsheet puts tabs between its cells, and leaves a title's quotes and commas as they are.
+fn cells(line: Str) -> List<Text> {
+  untrimmed = if line.has('\t') { split(line, '\t') } else { comma_cells(line) }
+  untrimmed.map(cell => Text(unicode.trim(cell)))
+}
+
+fn comma_cells(line: Str) -> List<Text> {
+  rows = csv.rows(line, ',') catch _ { return split(line, ',') }
+  copy (rows.first() else return [""])
+}
+
+fn split(line: Str, separator: Ascii) -> List<Text> {
+  line.split(separator).list().map(cell => Text(cell))
+}
+
+table Problem | words: Str {
+  shape       | "needs a title, an author and a page count. If a title has a comma, put it in quotes"
+  title       | "needs a title of up to 200 characters"
+  author      | "needs an author of up to 200 characters"
+  pages       | "needs a page count from 1 to 10,000, after the title and the author"
+  readers     | "needs a number of readers from 1 to 99, or none"
+}
+
+fn read_row(row: [Text], usual_readers: ReaderCount) -> Details {
+  if row.size < 3 or row.size > 4 { fail Problem.shape }
+  readers = row.get(3) else ""
+  Details {
+    title: Title.of(row[0]) else fail Problem.title,
+    author: Author.of(row[1]) else fail Problem.author,
+    pages: Pages.of(whole_number(row[2]) else fail Problem.pages) else fail Problem.pages,
+    readers_needed: if readers.is_empty() {
+      usual_readers
+    } else {
+      ReaderCount.of(readers.to_int() else fail Problem.readers) else fail Problem.readers
+    },
+  }
+}
+
+// A spreadsheet may write a long book's pages as 1,024.
+fn whole_number(cell: Str) -> Int? { cell.replace(",", "").to_int() }

@@ -1,0 +1,27 @@
+fn summary(text: Str) -> List<Text> {
+  read(text, 2).map(it => "{it.title}|{it.author}|{it.pages}|{it.readers_needed}")
+}
+
+test "rows from a spreadsheet are read, without their heading or blank lines" {
+  pasted = "Title\tAuthor\tPages\r\n\"Salt\", Again\t Ida Marsh \t1,024\t\r\n\r\nFen\tRosa Quill\t90\t3\r\n"
+  expect summary(pasted) == ["\"Salt\", Again|Ida Marsh|1024|2", "Fen|Rosa Quill|90|3"]
+}
+
+test "lines with commas are read, and a book may be called Title" {
+  expect summary("Title, Ida Marsh, 12\n\"Girl, Fen\",Rosa Quill,90")
+    == ["Title|Ida Marsh|12|2", "Girl, Fen|Rosa Quill|90|2"]
+}
+
+test "a mistake is reported with its line" {
+  expect read("Salt,Ida,10\n\nGirl, Fen, Rosa, 90", 2) fails e
+    and e.message.starts_with("Line 3 needs a page count")
+  expect read("Salt,Ida", 2) fails e and e.message.starts_with("Line 1 needs a title, an author")
+  expect read(" ,Ida,10", 2) fails e and e.message.starts_with("Line 1 needs a title of")
+  expect read("Salt,Ida,10,0", 2) fails e
+    and e.message.starts_with("Line 1 needs a number of readers")
+  expect read(" \n", 2) fails e and e.message == "Enter at least one book."
+}
+
+test "any text is either read or refused" (text: Text) {
+  _ = read(text, 2) catch _ { return }
+}
