@@ -15,6 +15,7 @@ import ./people
 import ./piles
 import ./reset
 import ./settling
+import ./spreadsheet
 import ./step_backs
 import ./state { database }
 
@@ -40,6 +41,7 @@ pub fn add(edit router: backend.Router) {
   piles.add_routes(edit router)
   reset.add_routes(edit router)
   settling.add_routes(edit router)
+  spreadsheet.add_routes(edit router)
   step_backs.add_routes(edit router)
   backend.add_sign_out(edit router, database)
   router.background(() => account_mail.send_codes(database))

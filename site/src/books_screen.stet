@@ -3,6 +3,7 @@ import icons { Icon }
 import extra/data_table { Column, FilterOption, Query }
 import ../../src/account { Me }
 import ../../src/books { ListedBook, Standing }
+import ../../src/spreadsheet
 import ./book_forms { BookListDialog, NewBookDialog }
 import ./book_parts { BookLink, PileButtons, Places }
 import ./layout { Shell }
@@ -40,6 +41,11 @@ view BooksScreen(
   <title>"Books"</title>
   <header>
     <hgroup><h1>"Books"</h1><p>{summary(@entries)}</p></hgroup>
+    if not @entries.is_empty() {
+      <button class="ghost" on.click={await download()}>
+        <Icon name={icons.download}/>"Download"
+      </button>
+    }
     if @me.is_chair {
       <button on.click={@is_pasting = true}>
         <Icon name={icons.clipboard_paste}/>"Paste a list"
@@ -62,6 +68,11 @@ view BooksScreen(
   </data_table.DataTable>
   if @is_pasting { <BookListDialog on.close={@is_pasting = false}/> }
   if @is_adding { <NewBookDialog on.close={@is_adding = false}/> }
+}
+
+fn download() {
+  sheet = await Server.spreadsheet.as_csv()
+  Files.download(Files.from_bytes("reading-plan.csv", "text/csv", sheet))
 }
 
 fn summary(entries: [ListedBook]) -> Text {
