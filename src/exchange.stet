@@ -10,15 +10,24 @@ pub type Exchange =
 // One book's part in an exchange. With no `giver`, the taker fills a free place.
 pub data Move { book_id: Text, giver: Text?, taker: Text }
 
-pub fn Exchange.moves(self) -> List<Move> {
+pub fn Exchange.first_move(self) -> Move {
   match self {
-    :free_place(book_id, taker) => [Move { book_id, giver: none, taker }]
-    :hand_over(book_id, giver, taker) => [Move { book_id, giver, taker }]
-    :swap(book_id, giver, taker, returned_id) => [
-      Move { book_id, giver, taker },
-      Move { book_id: returned_id, giver: taker, taker: giver },
-    ]
+    :free_place(book_id, taker) => Move { book_id, giver: none, taker }
+    :hand_over(book_id, giver, taker) | :swap(book_id, giver, taker, _) => Move {
+      book_id,
+      giver,
+      taker,
+    }
   }
+}
+
+pub fn Exchange.return_move(self) -> Move? {
+  :swap(_, giver, taker, returned_id) = self else return none
+  Move { book_id: returned_id, giver: taker, taker: giver }
+}
+
+pub fn Exchange.moves(self) -> List<Move> {
+  if @return_move() is some(back) { [@first_move(), back] } else { [@first_move()] }
 }
 
 // The judges whose piles it would change.
@@ -36,7 +45,16 @@ pub fn Exchange.key(self) -> Text {
 
 // Returns none if the move can't be made. Nobody is asked to give up a book that they've finished.
 pub fn Move.made_on(self, entry: Book) -> Book? {
-  claim if entry.stepped_back.has(@taker) { result is none }
+  claim if result is some(moved) {
+    not entry.stepped_back.has(@taker) and identical(moved.stepped_back, entry.stepped_back)
+  }
+
+  claim if result is some(moved) {
+    every judge: Text {
+      moved.readers.has(judge)
+        == (judge == @taker or (entry.readers.has(judge) and @giver != judge))
+    }
+  }
 
   var freed = copy entry
   if @giver is some(giver) {
@@ -47,13 +65,15 @@ pub fn Move.made_on(self, entry: Book) -> Book? {
   if freed.obstacle_for(@taker) is none { freed.with_reader(@taker) } else { none }
 }
 
-// The plan as it would be afterward, or none if any of the moves can't be made.
-pub fn Exchange.made_on(self, take plan: Plan) -> Plan? {
-  for move in @moves() {
-    if not plan.judges.has(move.taker) { return none }
-    plan.books[move.book_id] = try move.made_on(try plan.books.get(move.book_id))
-  }
+// The plan as it would be afterward, or none if either move can't be made.
+pub fn Exchange.made_on(self, plan: Plan) -> Plan? {
+  halfway = try after_move(plan, @first_move())
+  if @return_move() is some(back) { after_move(halfway, back) } else { halfway }
+}
 
+fn after_move(take plan: Plan, move: Move) -> Plan? {
+  if not plan.judges.has(move.taker) { return none }
+  plan.books[move.book_id] = try move.made_on(try plan.books.get(move.book_id))
   plan
 }
 

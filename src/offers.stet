@@ -5,7 +5,9 @@ import calls
 import server/backend { Staff, User }
 import ./access
 import ./exchange { Exchange, Move }
-import ./state { Offer, State }
+import ./plan { Plan }
+import ./rules
+import ./state { Offer, Offers, State }
 
 pub type Outcome = made | waiting
 
@@ -15,6 +17,17 @@ export mutation agree(user: User, edit db: State, exchange: Exchange) -> Outcome
   var offer = open_offer(db, exchange, user.id)
   offer.agreed.add(user.id)
   if offer.exchange.parties().all(judge => offer.agreed.has(judge)) {
+    // These steps show the prover where to find the other judge's consent, for `State.rules`.
+    prove every judge in offer.exchange.parties() {
+      judge == user.id or rules.has_agreed(db.offers, judge, offer.exchange.first_move().book_id)
+    }
+
+    prove if offer.exchange.return_move() is some(back) {
+      every judge in offer.exchange.parties() {
+        judge == user.id or rules.has_agreed(db.offers, judge, back.book_id)
+      }
+    }
+
     carry_out(edit db, offer.exchange)
     return :made
   }
@@ -67,18 +80,42 @@ fn open_offer(db: State, exchange: Exchange, user_id: Str) -> Offer {
 }
 
 fn carry_out(edit db: State, exchange: Exchange) {
-  for move in exchange.moves() {
-    moved = move.made_on(db.book(move.book_id)) else panic("open_offer has tried each move")
-    db.books.put(move.book_id, moved)
-  }
+  make_move(edit db, exchange.first_move())
+  if exchange.return_move() is some(back) { make_move(edit db, back) }
+}
+
+fn make_move(edit db: State, move: Move) {
+  if not db.seats.has(move.taker) { panic("open_offer has found each taker on the panel") }
+  moved = move.made_on(db.book(move.book_id)) else panic("open_offer has tried each move")
+  db.books.put(move.book_id, moved)
 }
 
 // This ends every change, so an offer goes as soon as it's made, or can't be, or wouldn't help.
 pub fn drop_lapsed(edit db: State) {
-  if db.offers.size() == 0 { return }
-  plan = db.plan()
-  for key in db.offers.all().keys() {
-    offer = db.offers.get(key) else continue
-    if not offer.exchange.joins_circles(plan) { db.offers.remove(key) }
+  claim rules.offers_respect_step_backs(db.offers, db.books)
+
+  if db.offers.size() > 0 { keep_joining(edit db.offers, db.plan()) }
+}
+
+// This is apart from `drop_lapsed` so that the prover can see that only offers change.
+fn keep_joining(edit offers: Offers, plan: Plan) {
+  claim every key: Text {
+    if offers.row(key) is some(kept) {
+      identical(old offers.row(key), some(kept)) and kept.exchange.respects_step_backs(plan)
+    }
+  }
+
+  keys = offers.all().keys()
+  for done, key in keys {
+    invariant every other: Text {
+      offers.row(other) is none or identical(offers.row(other), old offers.row(other))
+    }
+
+    invariant every i in 0..done {
+      if offers.row(keys[i]) is some(kept) { kept.exchange.respects_step_backs(plan) }
+    }
+
+    offer = offers.get(key) else continue
+    if not offer.exchange.joins_circles(plan) { offers.remove(key) }
   }
 }

@@ -1,7 +1,8 @@
 // What each rule in `State.rules` and `State.invariants` tests. The rules about one book alone are
 // the `where` on Book.
 import ./book { Book }
-import ./state { State }
+import ./exchange { Move }
+import ./state { Books, Offers, State }
 
 // A change to the saved data, and the id of the user who is making it.
 pub data Change { before: read State, after: read State, by: Text }
@@ -26,14 +27,16 @@ pub fn Change.changes_piles_by_consent(self) -> Bool {
     differ_only_in(
       readers(was),
       readers(now),
-      judge => judge == @by or has_agreed(@before, judge, id),
+      judge => judge == @by or has_agreed(@before.offers, judge, id),
     )
   })
 }
 
-fn has_agreed(db: State, judge: Str, book_id: Str) -> Bool {
-  db.offers.all().values().any(offer => {
-    offer.agreed.has(judge) and offer.exchange.moves().any(move => move.book_id == book_id)
+pub fn has_agreed(offers: Offers, judge: Str, book_id: Str) -> Bool {
+  offers.all().values().any(offer => {
+    offer.agreed.has(judge)
+      and (offer.exchange.first_move().book_id == book_id
+        or offer.exchange.return_move()?.book_id == book_id)
   })
 }
 
@@ -75,10 +78,15 @@ pub fn readers_are_seated(before: State, after: State) -> Bool {
   new_readers_are_seated and leavers_hold_nothing
 }
 
-pub fn offers_respect_step_backs(db: State) -> Bool {
-  db.offers.all().values().all(offer => {
-    offer.exchange.moves().all(move => not stepped_back(db.books.get(move.book_id)).has(move.taker))
+pub fn offers_respect_step_backs(offers: Offers, books: Books) -> Bool {
+  offers.all().values().all(offer => {
+    may_take(books, offer.exchange.first_move())
+      and (offer.exchange.return_move().map(back => may_take(books, back)) else true)
   })
+}
+
+fn may_take(books: Books, move: Move) -> Bool {
+  not stepped_back(books.get(move.book_id)).has(move.taker)
 }
 
 fn readers(entry: Book?) -> Set<Text> { entry?.readers else Set() }

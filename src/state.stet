@@ -36,6 +36,7 @@ pub data Offer {
 
 pub data Event { at: Moment, text: Text }
 
+pub type Offers = store.Table<Text, Offer>
 pub type Books = store.Table<Text, Book, store.InMemory, BookIndexes>
 pub data BookIndexes { entry_key: store.Index<(Text, Text)> }
 
@@ -54,7 +55,7 @@ pub type State {
   pub names: store.Table<Text, UserName> = store.Table(),
   pub seats: store.Table<Text, Seat> = store.Table(),    // by user id
   pub books: Books = store.Table(),                      // by id
-  pub offers: store.Table<Text, Offer> = store.Table(),  // by the exchange's key
+  pub offers: Offers = store.Table(),                    // by the exchange's key
   pub events: store.Table<Text, Event> = store.Table(),  // by id, so the oldest come first
 
   // Why a judge stepped back, by the book's id and then the judge's.
@@ -71,6 +72,13 @@ pub fn State.book(self, id: Str) -> Book {
 }
 
 pub fn State.plan(self) -> Plan {
+  claim every id: Text {
+    identical(
+      result.books.get(id),
+      if @books.row(id)?.is_withdrawn == false { @books.row(id) } else { none },
+    )
+  }
+
   seated = @seats.all().to_list().sorted_by(((_, seat)) => seat.since)
   Plan {
     judges: seated.map(((id, _)) => copy id),
@@ -177,7 +185,7 @@ pub State is saved_state.Stored {
 
     kept_offers = checks.keeps_rule(
       "nobody is offered a book that they've stepped back from",
-      rules.offers_respect_step_backs(after),
+      rules.offers_respect_step_backs(after.offers, after.books),
     )
     proved require kept_offers
 

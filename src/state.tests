@@ -101,7 +101,7 @@ test "nobody is offered a book that they've stepped back from" {
   var db = example()
   taker: Text = each("bo", "cy")
   db.offers.put("1", Offer { exchange: :hand_over("salt", "ann", taker), proposer_id: "chair" })
-  expect rules.offers_respect_step_backs(db) == (taker == "bo")
+  expect rules.offers_respect_step_backs(db.offers, db.books) == (taker == "bo")
 }
 
 test "only the chair can settle a complete plan" {
