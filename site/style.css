@@ -21,8 +21,13 @@ fieldset[name=code] { display: contents }
 dialog.roomy { width: 40rem }
 dialog.roomy textarea { min-height: 10rem; max-height: 40vh }
 
+.dead-end { align-items: center; justify-items: center; max-width: 32rem; margin: 12vh auto 0; padding-inline: 1rem; text-align: center }
+.dead-end > svg { width: 3rem; height: 3rem; color: var(--primary-text); stroke-width: 1.5 }
+.dead-end > * { align-self: center }
+@media (max-width: 44rem) { .toasts { --toasts-inset: auto 1rem 4.5rem auto } }
+
 .doorway { padding-top: 10vh }
-.doorway > hgroup { text-align: center }
+.doorway > hgroup { max-width: 24rem; margin: 0 auto 1rem; text-align: center }
 .doorway .wordmark {
   display: flex; gap: .5rem; align-items: center; justify-content: center;
   font-size: 2rem; font-weight: 600; color: var(--primary-text);
@@ -85,7 +90,7 @@ dialog.roomy textarea { min-height: 10rem; max-height: 40vh }
 .tint-6 { --tint: light-dark(#b14e1e, #f09d74) }
 .tint-7 { --tint: light-dark(#566270, #aab6c4) }
 
-.conditions { display: grid; grid-template-columns: repeat(auto-fit, minmax(min(20rem, 100%), 1fr)); gap: 1rem; padding: 0; list-style: none }
+.conditions { display: grid; grid-template-columns: repeat(auto-fit, minmax(min(20rem, 100%), 1fr)); gap: 1rem; margin-bottom: .25rem; padding: 0; list-style: none }
 .conditions li { display: flex; gap: .75rem; margin: 0 }
 .conditions li > svg { flex: none; width: 1.6rem; height: 1.6rem; color: var(--warning-mark) }
 .conditions .met > svg { color: var(--success-mark) }
@@ -100,7 +105,8 @@ dialog.roomy textarea { min-height: 10rem; max-height: 40vh }
 .track .bar { height: 100%; border-radius: inherit; background: var(--tint); transition: width .4s }
 .track .share { position: absolute; inset-block: -3px; width: 2px; margin-inline-start: -1px; background: var(--foreground) }
 
-.plan-columns { display: grid; grid-template-columns: minmax(0, 3fr) minmax(0, 2fr); gap: 1rem; align-items: start }
+.plan-columns { display: grid; grid-template-columns: minmax(0, 3fr) minmax(0, 2fr); gap: 1rem }
+.plan-columns .card { align-content: start }
 @media (max-width: 56rem) { .plan-columns { grid-template-columns: minmax(0, 1fr) } }
 
 .events p { flex: 1; overflow-wrap: anywhere }
@@ -132,6 +138,10 @@ dialog.roomy textarea { min-height: 10rem; max-height: 40vh }
 .book-row > :is(.places, .pile-buttons, .finished, .badge) { flex: none; align-self: center }
 .book-row .places { min-width: 8.5rem; justify-content: end }
 .book-row .pile-buttons { min-width: 10rem }
+@media (max-width: 44rem) {
+  .book-row { column-gap: .75rem }
+  .book-row .places { flex: 1 0 8.5rem; justify-content: start }
+}
 .partners small { white-space: normal }
 .partners a { color: inherit; text-decoration: none }
 

@@ -19,6 +19,7 @@ pub fn check_may_see_plan(db: State, user: User) {
 
   if not may_see_plan(db, user) {
     fail calls.forbidden("You don't have a seat on the panel yet. The chair can give you one.")
+      .with_code("no_seat")
   }
 }
 

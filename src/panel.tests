@@ -12,6 +12,8 @@ test "a newcomer sees nothing until the chair gives them a seat" with test_tabs 
     join_by_form(newcomer, "ann")
     expect newcomer.has_text(css("h1"), "You don't have a seat on the panel yet.")
 
+    expect newcomer.count(css("nav")) == 0
+
     office = signed_in("chair").open_tab("/people")
     expect office.texts(css(".others .name")) == ["Chair", "ann"]
     office.click("Give ann@example.com a seat")

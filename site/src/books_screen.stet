@@ -42,7 +42,7 @@ view BooksScreen(
   <header>
     <hgroup><h1>"Books"</h1><p>{summary(@entries)}</p></hgroup>
     if not @entries.is_empty() {
-      <button class="ghost" on.click={await download()}>
+      <button class="ghost wide-only" on.click={await download()}>
         <Icon name={icons.download}/>"Download"
       </button>
     }

@@ -24,8 +24,8 @@ pub view Layout(children: view()) {
   if Server.session_ended { <title>"Sign in again"</title> }
 }
 
-// Goes around the screens that need no account.
-pub view Doorway(children: view()) in Layout {
+// Goes around the forms for someone who isn't signed in.
+pub view Doorway(children: view()) {
   <main class="flow narrow doorway">
     <hgroup>
       <p class="wordmark"><Icon name={icons.library_big}/>"Reading Piles"</p>
@@ -38,7 +38,6 @@ pub view Doorway(children: view()) in Layout {
 // Goes around the screens that need an account.
 pub view Shell(children: view()) in Layout {
   live me = await Server.account.me()
-  live awaiting_me = Server.exchanges.awaiting_me()
 
   // Shows what the rest of the panel has done meanwhile.
   task live { await Server.follow_changes() }
@@ -48,27 +47,7 @@ pub view Shell(children: view()) in Layout {
       <a class="brand" href="/">
         <Icon name={icons.library_big}/><span>{@me.prize_name else "Reading Piles"}</span>
       </a>
-      <nav>
-        <a href="/" aria-current={current("")}><Icon name={icons.waypoints}/>"Plan"</a>
-        if @me.is_judge {
-          <a
-            href="/judges/{@me.id}"
-            aria-current={if router.segments() == ["judges", @me.id] { "page" }}
-          >
-            <Icon name={icons.layers}/>"My pile"
-          </a>
-        }
-        <a href="/books" aria-current={current("books")}><Icon name={icons.book_open}/>"Books"</a>
-        <a href="/exchanges" aria-current={current("exchanges")}>
-          <Icon name={icons.arrow_left_right}/>"Exchanges"
-          if @awaiting_me is some(count) and count > 0 {
-            <span class="badge primary" title="Waiting for your answer">"{count}"</span>
-          }
-        </a>
-        if @me.is_chair {
-          <a href="/people" aria-current={current("people")}><Icon name={icons.users}/>"People"</a>
-        }
-      </nav>
+      if @me.is_chair or @me.is_judge { <Sections me={@me}/> }
       <div class="row">
         <a class="me" href="/account" aria-label="Your account"><Avatar name={@me.name}/></a>
         // This waits for unfinished saves itself, and holds even if the tab is closed meanwhile.
@@ -79,8 +58,34 @@ pub view Shell(children: view()) in Layout {
   </div>
 }
 
-fn current(section: Str) -> Literal? {
-  if (router.segments().first() else "") == section { "page" } else { none }
+view Sections(me: account.Me) {
+  live awaiting_me = Server.exchanges.awaiting_me()
+
+  <nav>
+    <a href="/" aria-current={current([])}><Icon name={icons.waypoints}/>"Plan"</a>
+    if me.is_judge {
+      <a href="/judges/{me.id}" aria-current={current(["judges", me.id])}>
+        <Icon name={icons.layers}/>"My pile"
+      </a>
+    }
+    <a href="/books" aria-current={current(["books"])}><Icon name={icons.book_open}/>"Books"</a>
+    <a href="/exchanges" aria-current={current(["exchanges"])}>
+      <Icon name={icons.arrow_left_right}/>"Exchanges"
+      if @awaiting_me is some(count) and count > 0 {
+        <span class="badge primary" title="Waiting for your answer">"{count}"</span>
+      }
+    </a>
+    if me.is_chair {
+      <a href="/people" aria-current={current(["people"])}><Icon name={icons.users}/>"People"</a>
+    }
+  </nav>
+}
+
+// Every path begins with the plan's, so that one has to match exactly.
+fn current(section: List<Text>) -> Literal? {
+  path = router.segments()
+  is_open = if section.is_empty() { path.is_empty() } else { path.starts_with(section) }
+  if is_open { "page" } else { none }
 }
 
 // An input and its label. If what's typed is refused, Stet puts the reason after the label, inside

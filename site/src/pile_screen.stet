@@ -92,13 +92,15 @@ view BookRow(book: ListedBook, pile: Pile, children: view()) {
 
 // The books as they'd lie on a table, each as thick as it's long.
 view Spines(books: List<PileBook>) {
+  live pages_per_pixel = max(16, 2 * books.size)  // A tall pile gets thinner books.
+
   <div class="spines" aria-hidden="true">
     for item in books.sorted_by(it => it.book.details.pages) key item.book.id {
       details = item.book.details
       <div
         class="spine cloth-{cloth(details.title)}"
         class.is-finished={item.is_finished}
-        style.height="{18 + min(details.pages, 1_200) / 16}px"
+        style.height="{18 + min(details.pages, 1_200) / @pages_per_pixel}px"
         style.width="{78 + details.title.size * 7 % 17}%"
         style.translate="{details.author.size * 5 % 13 - 6}px"
       >
