@@ -176,3 +176,15 @@ test "a book is taken once, whatever the network does" with test_tabs {
     expect not tab.has_text(css("body"), "has just been taken")
   })
 }
+
+test "a step back can be finished after the book's row has left the list" with test_tabs {
+  play(() => {
+    (ann, bo, salt) = (new_judge("ann"), new_judge("bo"), new_book("Salt", readers: 1))
+    tab = ann.client.open_tab("/judges/{ann.id}")
+    tab.click("Step back from Salt")
+    bo.take_book(salt)
+    expect becomes_true(15s, () => tab.count(css(".could-take")) == 0)
+    tab.click(css("dialog button", text: "Step back"))
+    expect tab.texts(css(".stepped-back .book-title")) == ["Salt"]
+  })
+}

@@ -1,10 +1,9 @@
 // The pieces that show a book, and what a judge can do with it, on any screen.
 import avatar { Avatar }
 import icons { Icon }
-import widgets/dialog
 import ../../src/books { ListedBook }
 import ../../src/piles
-import ../../src/step_backs
+import ./step_back
 
 // A book's cloth keeps its color from screen to screen.
 pub fn cloth(title: Str) -> Int { title.bytes.sum(byte => Int(byte)) % 8 }
@@ -39,7 +38,6 @@ pub view Places(book: ListedBook) {
 // refusal is shown.
 pub view PileButtons(book: ListedBook, my_id: Str) {
   live title = book.details.title
-  var is_stepping_back = false
 
   <div class="pile-buttons">
     match book.standing {
@@ -63,7 +61,7 @@ pub view PileButtons(book: ListedBook, my_id: Str) {
       <button
         class="small ghost"
         aria-label="Undo step back from {@title}"
-        on.click={await undo_step_back(book)}
+        on.click={await step_back.undo(book)}
       >
         "Undo step back"
       </button>
@@ -71,47 +69,10 @@ pub view PileButtons(book: ListedBook, my_id: Str) {
       <button
         class="small ghost"
         aria-label="Step back from {@title}"
-        on.click={@is_stepping_back = true}
+        on.click={step_back.ask(book)}
       >
         "Step back"
       </button>
     }
   </div>
-  if @is_stepping_back {
-    <StepBackDialog book={book} on.close={@is_stepping_back = false}/>
-  }
-}
-
-fn undo_step_back(book: ListedBook) {
-  question = "Are you free to judge “{book.details.title}”?"
-  if await dialog.confirm(
-    question,
-    "It could then be assigned or offered to you.",
-    accept: "Yes, I am",
-  ) {
-    await Server.step_backs.undo(book.id)
-  }
-}
-
-view StepBackDialog(book: ListedBook, on.close) {
-  <dialog.Dialog aria-label="Step back from a book" on.close={on.close()}>
-    <h2>"Step back from “{book.details.title}”?"</h2>
-    <form
-      data-never-store=""
-      on.submit={
-        await Server.step_backs.declare(book.id, form)
-        on.close()
-      }
-    >
-      <p>
-        if book.standing is :on_pile { "It will leave your pile. " }
-        "It will never be assigned or offered to you. The panel will see that you've stepped back, but only the chair can read why."
-      </p>
-      <label>"Reason (optional)" <textarea name="reason" autofocus></textarea></label>
-      <footer>
-        <button type="button" on.click={on.close()}>"Cancel"</button>
-        <button class="primary">"Step back"</button>
-      </footer>
-    </form>
-  </dialog.Dialog>
 }

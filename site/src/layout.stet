@@ -8,6 +8,7 @@ import widgets/tooltips
 import ../../src/account
 import ../../src/exchanges
 import ./sign_in { SignInAgain }
+import ./step_back { StepBackDialog }
 
 // Goes around every screen.
 pub view Layout(children: view()) {
@@ -55,6 +56,7 @@ pub view Shell(children: view()) in Layout {
       </div>
     </header>
     <main class="flow">children()</main>
+    <StepBackDialog/>
   </div>
 }
 
