@@ -1,0 +1,78 @@
+#!/usr/bin/env python3
+# Runs the built server on a far larger prize than most: 1,000 books, and 40 judges in four circles.
+# It makes the suggested exchanges until the plan is complete, and prints each route's slowest call.
+import json
+import os
+import subprocess
+import time
+import urllib.error
+import urllib.request
+import uuid
+
+BOOKS, JUDGES, CIRCLES, READERS = 1000, 40, 4, 3
+URL = os.environ["URL"]
+browser = urllib.request.build_opener(urllib.request.HTTPCookieProcessor())
+slowest = {}
+
+
+def call(route, **arguments):
+    headers = {"Content-Type": "application/json", "Origin": URL, "Idempotency-Key": str(uuid.uuid4())}
+    request = urllib.request.Request(f"{URL}/_calls/{route}", json.dumps(arguments).encode(), headers)
+    began = time.monotonic()
+    try:
+        reply = browser.open(request, timeout=60).read()
+    except urllib.error.HTTPError as refusal:
+        raise SystemExit(f"{route} got {refusal.code}: {refusal.read()}")
+    slowest[route] = max(slowest.get(route, 0), time.monotonic() - began)
+    return json.loads(reply)
+
+
+def wait_for_server():
+    for _ in range(300):
+        try:
+            return urllib.request.urlopen(f"{URL}/healthz")
+        except OSError:
+            time.sleep(0.1)
+    raise SystemExit("the server didn't start")
+
+
+def fill_piles():
+    for number in range(JUDGES):
+        call("people/invite", name=f"Judge {number}", email=f"judge{number}@example.com")
+    lines = [f"Book {number}, A. Writer, {120 + number * 37 % 600}" for number in range(BOOKS)]
+    call("entries/add_list", list="\n".join(lines), readers=READERS)
+
+    judges = [judge["id"] for judge in call("overview/show")["judges"]]
+    for number, book in enumerate(call("books/list")):
+        circle = judges[number % CIRCLES :: CIRCLES]
+        for place in range(READERS):
+            call("piles/add", book_id=book["id"], judge_id=circle[(number // CIRCLES + place) % len(circle)])
+
+
+def join_circles():
+    for circles_left in range(CIRCLES, 1, -1):
+        plan = call("overview/show")
+        assert plan["circle_count"] == circles_left and not plan["is_complete"], circles_left
+        for suggestion in call("exchanges/list")["suggested"]:
+            call("offers/propose", exchange=suggestion["exchange"])
+        call("offers/make_now", exchange=call("exchanges/list")["offered"][0]["exchange"])
+
+    plan = call("overview/show")
+    assert plan["is_complete"]
+    call("judges/pile", id=plan["judges"][0]["id"])
+    call("spreadsheet/as_csv")
+
+
+settings = {"ADMIN_EMAIL": "chair@example.com", "ADMIN_PASSWORD": "a-long-test-password", "SMTP": "log"}
+server = subprocess.Popen([os.environ["PROGRAM"]], env=os.environ | settings, stderr=open("server.log", "w"))
+try:
+    wait_for_server()
+    call("account/sign_in", email=settings["ADMIN_EMAIL"], password=settings["ADMIN_PASSWORD"])
+    fill_piles()
+    join_circles()
+finally:
+    server.terminate()
+    server.wait()
+
+for route, seconds in slowest.items():
+    print(f"{route}: {seconds * 1000:.0f} ms")
