@@ -12,6 +12,8 @@ import ./piles
 import ./entries
 import ./books
 import ./offers
+import ./settling
+import ./overview
 
 // The panel shares the plan, so this tests the roles. It finds each export by itself, and fails if
 // one lets in someone who is `refused` below.
@@ -35,6 +37,10 @@ test "only the chair can tell what a member's email address is" with scenarios {
     )
 
     bo.client.send(Server.piles.set_finished(salt, true))
+    _ = bo.client.post_call(Server.entries.add_list("Fen, A. Writer, 100", 1))
+    _ = bo.client.post_call(
+      Server.settling.settle(calls.Seen.of(bo.client.send(Server.overview.show()).judges))
+    )
   })
 }
 
@@ -51,8 +57,11 @@ test "another judge can't tell why someone stepped back" with scenarios {
       () => ann.client.post_call(Server.step_backs.declare(salt, "The author is my sister.")),
     )
 
+    exchange = Exchange.free_place(salt, new_judge("cy").id)
+    signed_in("chair").send(Server.offers.propose(exchange))
     for outsider in outsiders {
       _ = outsider.post_call(Server.piles.set_finished(salt, true))
+      _ = outsider.post_call(Server.offers.take_back(exchange))
     }
   })
 }
@@ -104,15 +113,32 @@ fn use_the_plan(name: Str, chair: TestClient, judge: TestJudge) {
   withdrawn = chair.send(Server.books.one(new_book("old-{name}"))).book
   chair.send(Server.entries.withdraw(calls.Seen.of(withdrawn)))
 
-  book_id = new_book(name, read_by: [new_judge("other-{name}")])
-  exchange = Exchange.free_place(book_id, judge.id)
-  judge.client.send(Server.offers.decline(exchange))
-  judge.client.send(Server.offers.take_back(exchange))
-  chair.send(Server.offers.propose(exchange))
-  _ = judge.client.send(Server.offers.agree(exchange))
-  judge.drop_book(book_id)
-  chair.send(Server.offers.make_now(exchange))
-  judge.client.send(Server.piles.set_finished(book_id, true))
-  judge.drop_book(book_id)
+  own = new_book("own-{name}", readers: 1, read_by: [copy judge])
+  judge.client.send(Server.piles.set_finished(own, true))
+  judge.client.send(Server.piles.set_finished(own, false))
+
+  (one, two) = (new_judge("one-{name}"), new_judge("two-{name}"))
+  shared = new_book(name, readers: 3, read_by: [copy one, copy two])
+  _ = new_book("spare-{name}", read_by: [copy one, two])
+  exchanges: List<Exchange> = [
+    :free_place(shared, judge.id),
+    :hand_over(shared, one.id, judge.id),
+    :swap(shared, one.id, judge.id, own),
+  ]
+  for exchange in exchanges {
+    judge.client.send(Server.offers.decline(exchange))
+    judge.client.send(Server.offers.take_back(exchange))
+    chair.send(Server.offers.propose(exchange))
+    if exchange is not :free_place(_, _) { _ = judge.client.send(Server.offers.agree(exchange)) }
+  }
+
+  for exchange in exchanges {
+    chair.send(Server.offers.make_now(exchange))
+    judge.drop_book(shared)
+    one.take_book(shared)
+  }
+
+  _ = judge.client.send(Server.offers.agree(exchanges[0]))
+  judge.drop_book(shared)
   judge.take_book(new_book("new-{name}"))
 }
