@@ -33,7 +33,7 @@ test "the chair invites someone, promotes and demotes them, and disables them"
     office.click("Make chair")
     expect ann.send(Server.people.list()).size == 2
     office.click("More for ann@example.com")
-    office.click("Stand down as chair")
+    office.click("Remove as chair")
     expect ann.send(Server.people.list()) fails e and e.kind is :forbidden
     office.click("More for ann@example.com")
     office.click("Disable account")

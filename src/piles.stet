@@ -10,17 +10,19 @@ export mutation add(user: User, edit db: State, book_id: Text, judge_id: Text) {
   entry = access.book_for_pile(db, user, book_id, judge_id)
   if entry.readers.has(judge_id) { return }
   if entry.obstacle_for(judge_id) is some(obstacle) {
-    who = if judge_id == user.id { "You have" } else { "{db.name_of(judge_id)} has" }
-    fail calls.invalid(explain(obstacle, who, entry.details.title))
+    who_has = if judge_id == user.id { "You have" } else { "{db.name_of(judge_id)} has" }
+    fail calls.invalid(explain(obstacle, who_has, entry.details.title))
   }
 
   db.books.put(book_id, entry.with_reader(judge_id))
 }
 
-table explain(obstacle: Obstacle, who: Str, title: Str) -> Text {
-  :stepped_back    | _ | _ => "{who} stepped back from “{title}”."
-  :already_reading | _ | _ => "{who} a place on “{title}” already."
-  :no_place_left   | _ | _ => "The last place on “{title}” has just been taken."
+fn explain(obstacle: Obstacle, who_has: Str, title: Str) -> Text {
+  match obstacle {
+    :stepped_back => "{who_has} stepped back from “{title}”."
+    :already_reading => "{who_has} a place on “{title}” already."
+    :no_place_left => "The last place on “{title}” has just been taken."
+  }
 }
 
 export mutation remove(user: User, edit db: State, book_id: Text, judge_id: Text) {

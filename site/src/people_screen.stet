@@ -105,7 +105,7 @@ view AccountMenu(person: Person) {
     view label() { <Icon name={icons.ellipsis}/> }
     if person.role is :chair {
       <menus.MenuItem on.click={Server.people.set_role(person.id, :member)}>
-        "Stand down as chair"
+        "Remove as chair"
       </menus.MenuItem>
     } else {
       <menus.MenuItem on.click={Server.people.set_role(person.id, :chair)}>
