@@ -6,6 +6,7 @@ The brief is silent on these, so each has an answer for now.
 - **Is a step back secret?** The panel sees who has stepped back from which book, since they need to know whom not to ask about it. The reason is for that judge and the chair alone.
 - **May the chair change a judge's pile?** Yes. The brief speaks of books being "assigned", so the chair can fill a free place, take a reader off, or make an exchange without waiting. The chair can never overrule a step back.
 - **Does the chair read?** Only if they give themselves a seat on the panel.
+- **Must a judge confirm that they have no conflicts before being assigned books?** No. The chair can fill an invited judge's pile at once, and a later step back takes the book off it.
 - **Is one shared book enough to link two judges?** Yes, and a chain of such links connects the judges at its ends.
 
 ## Rules that must always hold
@@ -24,3 +25,17 @@ The brief is silent on these, so each has an answer for now.
 - An exchange happens whole or not at all, and only if it leaves fewer separate circles.
 - The plan is complete only when every book has its readers and shared books connect all the judges.
 - A plan that isn't complete is never settled.
+
+## Other rules
+- A prize with no books isn't complete, and a judge who shares no book is a circle of one.
+- Anyone can create an account. An invited judge has a seat at once, and anyone else waits for one.
+- A judge who loses their seat, or whose account is disabled, gives up their places. Their step backs wait for their return.
+- A title and an author can be entered once, whatever their capitals. A withdrawn book leaves every pile, and brings its step backs if it's entered again.
+- The chair can't ask for fewer readers than a book has, without first taking one off.
+- A pasted list is entered whole or not at all.
+- An even share is the pages of all the reading places, divided among the judges and rounded up. It's a guide and not a limit.
+- An exchange is a free place, a book handed over, or a swap. Free places are suggested first, and then whatever leaves the loads most even. Up to six are shown, beginning with up to three of the viewer's own.
+- No exchange takes a book from a judge who has ticked it as finished. Leaving a book clears that tick.
+- An offer lapses as soon as it can't be made or would no longer join two circles. Until then, a declined exchange isn't suggested again, and not even the chair can make it unless that judge reconsiders.
+- While the plan is settled, no book can be dropped or taken off a pile. Anything that leaves it incomplete reopens it, such as a reader's step back, a late entry or a new judge.
+- The panel can read the plan's history. It has names and titles as they were at the time, and no reasons.
