@@ -94,7 +94,11 @@ fn make_move(edit db: State, move: Move) {
 pub fn drop_lapsed(edit db: State) {
   claim rules.offers_respect_step_backs(db.offers, db.books)
 
-  if db.offers.size() > 0 { keep_joining(edit db.offers, db.plan()) }
+  if db.offers.size() == 0 { return }
+  keep_joining(edit db.offers, db.plan())
+  prove every key: Text {
+    if db.offers.row(key) is some(kept) { rules.may_make(db.books, kept.exchange) }
+  }
 }
 
 // This is apart from `drop_lapsed` so that the prover can see that only offers change.

@@ -1,7 +1,7 @@
 // What each rule in `State.rules` and `State.invariants` tests. The rules about one book alone are
 // the `where` on Book.
 import ./book { Book }
-import ./exchange { Move }
+import ./exchange { Exchange, Move }
 import ./state { Books, Offers, State }
 
 // A change to the saved data, and the id of the user who is making it.
@@ -79,10 +79,12 @@ pub fn readers_are_seated(before: State, after: State) -> Bool {
 }
 
 pub fn offers_respect_step_backs(offers: Offers, books: Books) -> Bool {
-  offers.all().values().all(offer => {
-    may_take(books, offer.exchange.first_move())
-      and (offer.exchange.return_move().map(back => may_take(books, back)) else true)
-  })
+  offers.all().values().all(offer => may_make(books, offer.exchange))
+}
+
+pub fn may_make(books: Books, exchange: Exchange) -> Bool {
+  may_take(books, exchange.first_move())
+    and (exchange.return_move().map(back => may_take(books, back)) else true)
 }
 
 fn may_take(books: Books, move: Move) -> Bool {

@@ -71,6 +71,14 @@ pub fn State.book(self, id: Str) -> Book {
   fail calls.not_found("That book isn't in the running.")
 }
 
+// In the order that they were seated.
+fn State.judge_ids(self) -> List<Text> {
+  claim every id: Text { result.has(id) == (@seats.row(id) is not none) }
+
+  seated = @seats.all().to_list().sorted_by(((_, seat)) => seat.since)
+  seated.map(((id, _)) => copy id)
+}
+
 pub fn State.plan(self) -> Plan {
   claim every id: Text {
     identical(
@@ -79,9 +87,8 @@ pub fn State.plan(self) -> Plan {
     )
   }
 
-  seated = @seats.all().to_list().sorted_by(((_, seat)) => seat.since)
   Plan {
-    judges: seated.map(((id, _)) => copy id),
+    judges: @judge_ids(),
     books: @books.all().to_map().filter((_, entry) => not entry.is_withdrawn),
   }
 }
