@@ -1,4 +1,4 @@
-import test_tabs { css }
+import test_tabs { css, role }
 import server/scenarios { becomes_true, wait }
 import ./account { signed_in }
 import ./helpers { new_book, new_judge, readers_of }
@@ -43,11 +43,22 @@ test "one judge proposes a suggested swap, the other agrees, and the plan is com
   })
 }
 
+test "the map shows the links of whichever exchange is pointed at" {
+  play(() => {
+    tab = two_circles().ann.client.open_tab("/exchanges")
+    tab.hover(css(".proposal h3", text: "bo and di swap books"))
+    expect tab.texts(css(".previewed h3")) == ["bo and di swap books"]
+      and tab.count(css(".new-tie")) == 2
+    expect tab.is_visible(role(:img, "Would link di and ann"))
+      and tab.is_visible(role(:img, "Would link bo and cy"))
+  })
+}
+
 test "a declined swap gives way to the next best, until the judge reconsiders" {
   play(() => {
     tab = two_circles().ann.client.open_tab("/exchanges")
     tab.click(first_card("button", text: "Decline"))
-    expect tab.is_visible("Declined by ann")
+    expect tab.is_visible("Declined by ann") and tab.count(css("nav .badge")) == 0
     expect tab.texts(first_card(".book-title")) == ["Fen", "Ash"]
     tab.click("Reconsider")
     expect tab.texts(first_card(".book-title")) == ["Salt", "Moth"]

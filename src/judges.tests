@@ -43,6 +43,7 @@ test "a judge is offered open books, first those that join circles, and none the
       and tab.is_visible("400 under an even share")
     expect tab.texts(css(".could-take .book-title")) == ["Fen", "Salt"]
     expect tab.count(css(".could-take .badge")) == 1
+    expect signed_in("chair").open_tab("/judges/{ann.id}").count(css(".could-take")) == 0
     tab.click("Take Fen")
     expect tab.texts(css(".partners a")) == ["bo"]
   })
