@@ -30,6 +30,10 @@ pub fn Exchange.moves(self) -> List<Move> {
   if @return_move() is some(back) { [@first_move(), back] } else { [@first_move()] }
 }
 
+pub fn Exchange.moves_book(self, book_id: Str) -> Bool {
+  @first_move().book_id == book_id or @return_move()?.book_id == book_id
+}
+
 // The judges whose piles it would change.
 pub fn Exchange.parties(self) -> List<Text> {
   match self {

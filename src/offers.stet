@@ -17,14 +17,12 @@ export mutation agree(user: User, edit db: State, exchange: Exchange) -> Outcome
   var offer = open_offer(db, exchange, user.id)
   offer.agreed.add(user.id)
   if offer.exchange.parties().all(judge => offer.agreed.has(judge)) {
-    // These steps show the prover where to find the other judge's consent, for `State.rules`.
+    // This shows the prover where to find the other judge's consent, for `State.rules`.
     prove every judge in offer.exchange.parties() {
-      judge == user.id or rules.has_agreed(db.offers, judge, offer.exchange.first_move().book_id)
-    }
-
-    prove if offer.exchange.return_move() is some(back) {
-      every judge in offer.exchange.parties() {
-        judge == user.id or rules.has_agreed(db.offers, judge, back.book_id)
+      every id: Text {
+        if offer.exchange.moves_book(id) {
+          judge == user.id or rules.has_agreed(db.offers, judge, id)
+        }
       }
     }
 
@@ -80,6 +78,16 @@ fn open_offer(db: State, exchange: Exchange, user_id: Str) -> Offer {
 }
 
 fn carry_out(edit db: State, exchange: Exchange) {
+  // It changes only its own judges' places, on its own books.
+  claim every id: Text {
+    every judge: Text {
+      if rules.readers(old db.books.row(id)).has(judge)
+          != rules.readers(db.books.row(id)).has(judge) {
+        exchange.parties().has(judge) and exchange.moves_book(id)
+      }
+    }
+  }
+
   make_move(edit db, exchange.first_move())
   if exchange.return_move() is some(back) { make_move(edit db, back) }
 }

@@ -2,6 +2,7 @@
 import calls { Edit }
 import server/backend { Staff, Tx }
 import ./book { Book }
+import ./rules
 import ./state { PrizeName, State }
 
 export mutation rename_prize(_chair: Staff, edit db: State, name: Edit<PrizeName>) -> PrizeName {
@@ -32,7 +33,7 @@ pub fn remove_judge(edit db: State, id: Str) {
 
 fn clear_pile(edit books: state.Books, judge: Str) {
   claim every id: Text { is_kept(old books.row(id), books.row(id)) }
-  claim every id: Text { books.row(id)?.readers.has(judge) != true }
+  claim rules.holds_no_place(books, judge)
 
   ids = books.all().keys()
   for done, book_id in ids {

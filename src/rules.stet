@@ -33,11 +33,7 @@ pub fn Change.changes_piles_by_consent(self) -> Bool {
 }
 
 pub fn has_agreed(offers: Offers, judge: Str, book_id: Str) -> Bool {
-  offers.all().values().any(offer => {
-    offer.agreed.has(judge)
-      and (offer.exchange.first_move().book_id == book_id
-        or offer.exchange.return_move()?.book_id == book_id)
-  })
+  offers.all().values().any(offer => offer.agreed.has(judge) and offer.exchange.moves_book(book_id))
 }
 
 // An agreement also counts as new if it's carried over to a different exchange.
@@ -72,10 +68,14 @@ pub fn readers_are_seated(before: State, after: State) -> Bool {
   })
 
   leavers_hold_nothing = after.seats.all_changes(before.seats, (judge, _, seat) => {
-    seat is not none or after.books.all().values().all(entry => not entry.readers.has(judge))
+    seat is not none or holds_no_place(after.books, judge)
   })
 
   new_readers_are_seated and leavers_hold_nothing
+}
+
+pub fn holds_no_place(books: Books, judge: Str) -> Bool {
+  books.all().values().all(entry => not entry.readers.has(judge))
 }
 
 pub fn offers_respect_step_backs(offers: Offers, books: Books) -> Bool {
@@ -91,7 +91,7 @@ fn may_take(books: Books, move: Move) -> Bool {
   not stepped_back(books.get(move.book_id)).has(move.taker)
 }
 
-fn readers(entry: Book?) -> Set<Text> { entry?.readers else Set() }
+pub fn readers(entry: Book?) -> Set<Text> { entry?.readers else Set() }
 fn stepped_back(entry: Book?) -> Set<Text> { entry?.stepped_back else Set() }
 
 // Whether each judge who is in just one of the two sets passes `may_differ`.
