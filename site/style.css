@@ -90,7 +90,7 @@ dialog.roomy textarea { min-height: 10rem; max-height: 40vh }
 .tint-6 { --tint: light-dark(#b14e1e, #f09d74) }
 .tint-7 { --tint: light-dark(#566270, #aab6c4) }
 
-.conditions { display: grid; grid-template-columns: repeat(auto-fit, minmax(min(20rem, 100%), 1fr)); gap: 1rem; margin-bottom: .25rem; padding: 0; list-style: none }
+.conditions { display: grid; grid-template-columns: repeat(auto-fit, minmax(min(20rem, 100%), 1fr)); gap: 1rem; margin-bottom: 1rem; padding: 0; list-style: none }
 .conditions li { display: flex; gap: .75rem; margin: 0 }
 .conditions li > svg { flex: none; width: 1.6rem; height: 1.6rem; color: var(--warning-mark) }
 .conditions .met > svg { color: var(--success-mark) }
