@@ -5,6 +5,7 @@ The brief is silent on these, so each has an answer for now.
 
 - **Is a step back secret?** The panel sees who has stepped back from which book, since they need to know whom not to ask about it. The reason is for that judge and the chair alone.
 - **May the chair change a judge's pile?** Yes. The brief speaks of books being "assigned", so the chair can fill a free place, take a reader off, or make an exchange without waiting. The chair can never overrule a step back.
+- **How far does a refusal reach?** It covers that one exchange, while it could still be made. So the chair can't assign a free place that its judge has declined. But taking a giver off a book ends a declined hand-over or swap of it, and the chair can then fill that place. A judge who must never get a book steps back from it.
 - **Does the chair read?** Only if they give themselves a seat on the panel.
 - **Must a judge confirm that they have no conflicts before being assigned books?** No. The chair can fill an invited judge's pile at once, and a later step back takes the book off it.
 - **Is one shared book enough to link two judges?** Yes, and a chain of such links connects the judges at its ends.
@@ -37,5 +38,6 @@ The brief is silent on these, so each has an answer for now.
 - An exchange is a free place, a book handed over, or a swap. Free places are suggested first, and then whatever leaves the loads most even. Up to six are shown, beginning with up to three of the viewer's own.
 - No exchange takes a book from a judge who has ticked it as finished. Leaving a book clears that tick.
 - An offer lapses as soon as it can't be made or would no longer join two circles. Until then, a declined exchange isn't suggested again, and not even the chair can make it unless that judge reconsiders.
+- A judge who has declined a free place still finds that book among those that need readers, and taking it counts as reconsidering.
 - While the plan is settled, no book can be dropped or taken off a pile. Anything that leaves it incomplete reopens it, such as a reader's step back, a late entry or a new judge.
 - The panel can read the plan's history. It has names and titles as they were at the time, and no reasons.

@@ -23,8 +23,13 @@ pub data ListedBook {
 pub ListedBook is fields.Fields
 pub Judge is fields.Fields
 
-// `reason` is only there for someone who may read it.
-pub data PanelRow { judge: Judge, load: Int, standing: Standing, reason: Reason? }
+pub data PanelRow {
+  judge: Judge,
+  load: Int,
+  standing: Standing,
+  has_declined: Bool,  // They've turned down a free place on this book.
+  reason: Reason?,     // This is only there for someone who may read it.
+}
 
 pub data BookPage { book: ListedBook, panel: List<PanelRow> }
 
@@ -40,6 +45,7 @@ export query one(user: User, db: State, id: Text) -> BookPage {
     judge: judge(db, judge_id),
     load: plan.load(judge_id),
     standing: standing(entry, judge_id),
+    has_declined: db.decliner_of(:free_place(id, judge_id)) is not none,
     reason: access.reason_for(db, user, id, judge_id),
   })
 

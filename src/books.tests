@@ -3,6 +3,7 @@ import server/scenarios
 import ./account { signed_in }
 import ./helpers { new_book, new_judge, readers_of }
 import ./main { play }
+import ./offers
 import ./step_backs
 
 with scenarios, test_tabs
@@ -23,6 +24,18 @@ test "the chair assigns a book from a list that puts the lightest load first" {
     tab.click("Take di off")
     expect readers_of(salt) == ["cy"]
     expect not cy.client.open_tab("/books/{salt}").is_visible("Assign to bo")
+  })
+}
+
+test "a judge who has declined a free place is marked, and can't be assigned it" {
+  play(() => {
+    (ann, bo, _) = (new_judge("ann"), new_judge("bo"), new_judge("cy"))
+    salt = new_book("Salt", read_by: [ann])
+    bo.client.send(Server.offers.decline(:free_place(salt, bo.id)))
+
+    tab = signed_in("chair").open_tab("/books/{salt}")
+    expect tab.texts(css(".panel .badge")) == ["Reading", "Declined"]
+    expect tab.is_visible("Assign to cy") and not tab.is_visible("Assign to bo")
   })
 }
 

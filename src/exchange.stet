@@ -42,7 +42,13 @@ pub fn Exchange.parties(self) -> List<Text> {
   }
 }
 
-// A swap can be written from either side, and has the same key both ways.
+// A swap can be written from either side.
+pub fn Exchange.is_same_as(self, other: Exchange) -> Bool {
+  :swap(book_id, giver, taker, returned_id) = self else return self == other
+  self == other or other == :swap(returned_id, taker, giver, book_id)
+}
+
+// A swap has the same key from both sides.
 pub fn Exchange.key(self) -> Text {
   @moves().map(move => "{move.book_id}:{move.giver else ""}>{move.taker}").sorted().join(" ")
 }

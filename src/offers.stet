@@ -69,12 +69,11 @@ fn open_offer(db: State, exchange: Exchange, user_id: Str) -> Offer {
     fail calls.invalid("The piles have changed, and that exchange no longer applies.")
   }
 
-  offer = db.offers.get(exchange.key()) else Offer { exchange, proposer_id: user_id }
-  if offer.declined_by is some(judge) {
+  if db.decliner_of(exchange) is some(judge) {
     fail calls.invalid("{db.name_of(judge)} has declined that exchange.")
   }
 
-  offer
+  db.offers.get(exchange.key()) else Offer { exchange, proposer_id: user_id }
 }
 
 fn carry_out(edit db: State, exchange: Exchange) {

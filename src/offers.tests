@@ -88,6 +88,30 @@ test "a declined exchange stays declined until that judge takes it back" {
   })
 }
 
+test "the chair can't assign a free place that its judge has declined, until they reconsider" {
+  play(() => {
+    (chair, ann, bo, cy) = (signed_in("chair"), new_judge("ann"), new_judge("bo"), new_judge("cy"))
+    (salt, fen) = (new_book("Salt", readers: 3, read_by: [ann]), new_book("Fen"))
+    bo.client.send(Server.offers.decline(:free_place(salt, bo.id)))
+    expect chair.send(Server.piles.add(salt, bo.id)) fails e
+      and e.message == "bo has declined a place on “Salt”."
+
+    // The refusal is about that judge and that book alone.
+    chair.send(Server.piles.add(fen, bo.id))
+    chair.send(Server.piles.add(salt, cy.id))
+    expect readers_of(salt) == ["ann", "cy"]
+
+    if each(true, false) {
+      bo.client.send(Server.offers.take_back(:free_place(salt, bo.id)))
+      chair.send(Server.piles.add(salt, bo.id))
+    } else {
+      bo.take_book(salt)
+    }
+
+    expect readers_of(salt) == ["ann", "cy", "bo"]
+  })
+}
+
 test "an offer that's been taken back no longer counts as agreement" {
   play(() => {
     it = two_circles()

@@ -14,6 +14,12 @@ export mutation add(user: User, edit db: State, book_id: Text, judge_id: Text) {
     fail calls.invalid(explain(obstacle, who_has, entry.details.title))
   }
 
+  // A judge who takes a place that they had declined has reconsidered.
+  if not access.owns_pile(user, judge_id)
+      and db.decliner_of(:free_place(book_id, judge_id)) is not none {
+    fail calls.invalid("{db.name_of(judge_id)} has declined a place on “{entry.details.title}”.")
+  }
+
   db.books.put(book_id, entry.with_reader(judge_id))
 }
 

@@ -71,6 +71,15 @@ pub fn State.book(self, id: Str) -> Book {
   fail calls.not_found("That book isn't in the running.")
 }
 
+// The judge who has declined this exchange, if one has.
+pub fn State.decliner_of(self, exchange: Exchange) -> Text? {
+  for offer in @offers.all().values() {
+    if offer.declined_by is some(judge) and offer.exchange.is_same_as(exchange) { return judge }
+  }
+
+  none
+}
+
 // In the order that they were seated.
 fn State.judge_ids(self) -> List<Text> {
   claim every id: Text { result.has(id) == (@seats.row(id) is not none) }

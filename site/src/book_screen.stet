@@ -97,6 +97,7 @@ view JudgeRow(row: PanelRow, book_id: Str, may_assign: Bool) {
           </button>
         }
       }
+      :needs_readers if row.has_declined => <span class="badge">"Declined"</span>
       :needs_readers => if may_assign {
         <button
           class="small"
