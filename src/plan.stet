@@ -60,6 +60,22 @@ fn Plan.book_leading_out(self, circle: Set<Text>) -> read Book? {
   none
 }
 
+// Whether a chain of shared books leads from one judge to the other.
+pub spec fn Plan.links(self, one: Text, other: Text) -> Bool {
+  every group: Set<Text> {
+    if @reads_apart(group) { group.has(one) == group.has(other) }
+  }
+}
+
+// A circle is counted at its first judge, who is linked to nobody seated earlier.
+pub spec fn Plan.starts_circle(self, at: Int) -> Bool {
+  0 <= at < @judges.size and every earlier in 0..at { not @links(@judges[earlier], @judges[at]) }
+}
+
+pub spec fn Plan.circle_count(self) -> Int {
+  range_list(0, @judges.size).count(at => @starts_circle(at))
+}
+
 // A judge who shares no book is a circle of one.
 pub fn Plan.circles(self) -> List<Set<Text>> {
   claim every judge in @judges {
@@ -68,9 +84,34 @@ pub fn Plan.circles(self) -> List<Set<Text>> {
 
   claim every circle in result { @reads_apart(circle) and @holds_together(circle) }
 
+  // No circle is empty, and nobody is in two.
+  claim every circle in result {
+    any judge in @judges { circle.has(judge) }
+  }
+
+  claim every i in 0..result.size {
+    every j in 0..i { not result[i].has_any(result[j]) }
+  }
+
+  claim result.size == @circle_count()
+  claim (result.size > 1) == @is_split()
+
   var circles = List<Set<Text>>()
-  for judge in @judges {
-    if not circles.any(circle => circle.has(judge)) { circles.push(@circle_of(judge)) }
+  for at, judge in @judges {
+    invariant circles.size == range_list(0, at).count(i => @starts_circle(i))
+    invariant every circle in circles { @reads_apart(circle) and @holds_together(circle) }
+    invariant every circle in circles {
+      any i in 0..at { circle.has(@judges[i]) }
+    }
+
+    invariant every i in 0..at {
+      any circle in circles { circle.has(@judges[i]) }
+    }
+
+    is_counted = circles.any(circle => circle.has(judge))
+    prove if is_counted { not @starts_circle(at) }
+    prove if not is_counted { @starts_circle(at) }
+    if not is_counted { circles.push(@circle_of(judge)) }
   }
 
   circles

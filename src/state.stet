@@ -89,6 +89,12 @@ fn State.judge_ids(self) -> List<Text> {
 }
 
 pub fn State.plan(self) -> Plan {
+  // It has each seated judge once, and nobody else.
+  claim every id: Text { result.judges.has(id) == (@seats.row(id) is not none) }
+  claim every i in 0..result.judges.size {
+    every j in 0..i { result.judges[i] != result.judges[j] }
+  }
+
   claim every id: Text {
     identical(
       result.books.get(id),
