@@ -1,6 +1,6 @@
 // A change to one or two piles that's meant to join two circles.
 import ./book { Book }
-import ./plan { Plan }
+import ./plan { Plan, same_piles_same_count }
 
 pub type Exchange =
   | free_place(book_id: Text, taker: Text)
@@ -30,10 +30,6 @@ pub fn Exchange.moves(self) -> List<Move> {
   if @return_move() is some(back) { [@first_move(), back] } else { [@first_move()] }
 }
 
-pub fn Exchange.moves_book(self, book_id: Str) -> Bool {
-  @first_move().book_id == book_id or @return_move()?.book_id == book_id
-}
-
 // The judges whose piles it would change.
 pub fn Exchange.parties(self) -> List<Text> {
   match self {
@@ -53,10 +49,52 @@ pub fn Exchange.key(self) -> Text {
   @moves().map(move => "{move.book_id}:{move.giver else ""}>{move.taker}").sorted().join(" ")
 }
 
+// The next two say what an exchange means, for the claims and the store's rules. They don't use its
+// moves, so that a slip in those is caught.
+pub fn Exchange.adds(self, judge: Str, id: Str) -> Bool {
+  match self {
+    :free_place(book_id, taker) | :hand_over(book_id, _, taker) => judge == taker and id == book_id
+    :swap(book_id, giver, taker, returned_id) =>
+      (judge == taker and id == book_id) or (judge == giver and id == returned_id)
+  }
+}
+
+pub fn Exchange.removes(self, judge: Str, id: Str) -> Bool {
+  match self {
+    :free_place(_, _) => false
+    :hand_over(book_id, giver, _) => judge == giver and id == book_id
+    :swap(book_id, giver, taker, returned_id) =>
+      (judge == giver and id == book_id) or (judge == taker and id == returned_id)
+  }
+}
+
+// Whether one judge's place on one book changed just as the exchange says.
+pub spec fn Exchange.explains(self, judge: Text, id: Text, had: Bool, has: Bool) -> Bool {
+  (has and not had) == @adds(judge, id) and (had and not has) == @removes(judge, id)
+}
+
+// Whether the piles differ by the whole exchange, and by nothing else.
+pub spec fn Exchange.is_made(self, before: Plan, after: Plan) -> Bool {
+  identical(after.judges, before.judges) and every id: Text {
+    every judge: Text {
+      @explains(judge, id, before.reads(judge, id), after.reads(judge, id))
+    }
+  }
+}
+
 // Returns none if the move can't be made. Nobody is asked to give up a book that they've finished.
 pub fn Move.made_on(self, entry: Book) -> Book? {
+  spec has_place = match @giver {
+    some(giver) => entry.readers.has(giver) and not entry.finished.has(giver)
+    none => entry.readers.size < entry.details.readers_needed
+  }
+
+  claim (result is not none)
+    == (has_place and not entry.stepped_back.has(@taker) and not entry.readers.has(@taker))
+
   claim if result is some(moved) {
-    not entry.stepped_back.has(@taker) and identical(moved.stepped_back, entry.stepped_back)
+    identical(moved, Book { ..entry, readers: moved.readers, finished: moved.finished })
+      and every judge: Text { moved.finished.has(judge) == entry.finished.has(judge) }
   }
 
   claim if result is some(moved) {
@@ -68,7 +106,7 @@ pub fn Move.made_on(self, entry: Book) -> Book? {
 
   var freed = copy entry
   if @giver is some(giver) {
-    if not entry.readers.has(giver) or entry.finished.has(giver) { return none }
+    if giver == @taker or not entry.readers.has(giver) or entry.finished.has(giver) { return none }
     freed = entry.without_reader(giver)
   }
 
@@ -77,8 +115,11 @@ pub fn Move.made_on(self, entry: Book) -> Book? {
 
 // The plan as it would be afterward, or none if either move can't be made.
 pub fn Exchange.made_on(self, plan: Plan) -> Plan? {
+  claim if result is some(afterward) { @is_made(plan, afterward) }
+
   halfway = try after_move(plan, @first_move())
-  if @return_move() is some(back) { after_move(halfway, back) } else { halfway }
+  back = @return_move() else return halfway
+  if back.book_id == @first_move().book_id { none } else { after_move(halfway, back) }
 }
 
 fn after_move(take plan: Plan, move: Move) -> Plan? {
@@ -90,8 +131,23 @@ fn after_move(take plan: Plan, move: Move) -> Plan? {
 // This decides whether an exchange may be suggested, offered or made.
 pub fn Exchange.joins_circles(self, plan: Plan) -> Bool {
   claim if result { @respects_step_backs(plan) }
+  claim result
+    == (@made_on(plan) is some(afterward) and afterward.circle_count() < plan.circle_count())
+
+  // However the exchange is then made, it leaves fewer circles.
+  claim if result {
+    every after: Plan {
+      if @is_made(plan, after) { after.circle_count() < plan.circle_count() }
+    }
+  }
 
   afterward = @made_on(plan) else return false
+  prove every after: Plan {
+    if @is_made(plan, after) { after.circle_count() == afterward.circle_count() }
+  } by {
+    same_piles_same_count(after, afterward)
+  }
+
   afterward.circles().size < plan.circles().size
 }
 

@@ -4,6 +4,7 @@
 import calls
 import server/backend { Staff, User }
 import ./access
+import ./book { Book }
 import ./exchange { Exchange, Move }
 import ./plan { Plan }
 import ./rules
@@ -13,20 +14,33 @@ pub type Outcome = made | waiting
 
 // The first judge to agree to a suggestion proposes it to the other.
 export mutation agree(user: User, edit db: State, exchange: Exchange) -> Outcome {
+  spec is_last = every judge in exchange.parties() {
+    judge == user.id or (old db.offers.row(exchange.key()))?.agreed.has(judge) == true
+  }
+
+  claim if succeeds { (result is :made) == is_last }
+  claim if succeeds {
+    if result is :made {
+      is_carried_out(exchange, old db, db)
+    } else {
+      identical(db.books, old db.books)
+    }
+  }
+
+  // Unless it's a free place of their own, the other judge has agreed to this very exchange.
+  claim if succeeds
+      and result is :made
+      and exchange != :free_place(exchange.first_move().book_id, user.id) {
+    old db.offers.row(exchange.key()) is some(saved)
+      and rules.is_agreed(saved, user.id)
+      and rules.is_made(saved.exchange, old db.books, db.books)
+  }
+
   access.check_is_party(db, user, exchange)
   var offer = open_offer(db, exchange, user.id)
   offer.agreed.add(user.id)
-  if offer.exchange.parties().all(judge => offer.agreed.has(judge)) {
-    // This shows the prover where to find the other judge's consent, for `State.rules`.
-    prove every judge in offer.exchange.parties() {
-      every id: Text {
-        if offer.exchange.moves_book(id) {
-          judge == user.id or rules.has_agreed(db.offers, judge, id)
-        }
-      }
-    }
-
-    carry_out(edit db, offer.exchange)
+  if exchange.parties().all(judge => offer.agreed.has(judge)) {
+    carry_out(edit db, exchange)
     return :made
   }
 
@@ -46,8 +60,10 @@ export mutation propose(chair: Staff, edit db: State, exchange: Exchange) {
 }
 
 // For when the judges have told the chair, and not the app.
-export mutation make_now(chair: Staff, edit db: State, exchange: Exchange) {
-  carry_out(edit db, open_offer(db, exchange, chair.id).exchange)
+export mutation make_now(_chair: Staff, edit db: State, exchange: Exchange) {
+  claim if succeeds { is_carried_out(exchange, old db, db) }
+
+  carry_out(edit db, exchange)
 }
 
 // Takes back an offer or a refusal. The exchange can then be suggested again.
@@ -63,8 +79,7 @@ export mutation take_back(user: User, edit db: State, exchange: Exchange) {
   db.offers.remove(exchange.key())
 }
 
-// Returns the saved offer, or else a new one from `user_id`.
-fn open_offer(db: State, exchange: Exchange, user_id: Str) -> Offer {
+fn check_is_open(db: State, exchange: Exchange) {
   if not exchange.joins_circles(db.plan()) {
     fail calls.invalid("The piles have changed, and that exchange no longer applies.")
   }
@@ -72,28 +87,58 @@ fn open_offer(db: State, exchange: Exchange, user_id: Str) -> Offer {
   if db.decliner_of(exchange) is some(judge) {
     fail calls.invalid("{db.name_of(judge)} has declined that exchange.")
   }
+}
 
-  db.offers.get(exchange.key()) else Offer { exchange, proposer_id: user_id }
+// Returns the saved offer, or else a new one from `user_id`.
+fn open_offer(db: State, exchange: Exchange, user_id: Str) -> Offer {
+  check_is_open(db, exchange)
+  offer = db.offers.get(exchange.key()) else return Offer { exchange, proposer_id: user_id }
+  if not offer.exchange.is_same_as(exchange) { panic("no two exchanges have the same key") }
+  offer
+}
+
+// An exchange happens whole, leaves fewer separate circles, and changes nothing but readers.
+spec fn is_carried_out(exchange: Exchange, before: State, after: State) -> Bool {
+  rules.is_made(exchange, before.books, after.books)
+    and rules.has_fewer_circles(before, after)
+    and identical(after, State { ..before, books: after.books })
+    and after.books.has_same_origin(before.books)
+    and every id: Text {
+      differs_only_in_readers(before.books.row(id), after.books.row(id)) and every judge: Text {
+        if exchange.adds(judge, id) { after.seats.row(judge) is not none }
+      }
+    }
 }
 
 fn carry_out(edit db: State, exchange: Exchange) {
-  // It changes only its own judges' places, on its own books.
-  claim every id: Text {
-    every judge: Text {
-      if rules.readers(old db.books.row(id)).has(judge)
-          != rules.readers(db.books.row(id)).has(judge) {
-        exchange.parties().has(judge) and exchange.moves_book(id)
-      }
-    }
-  }
+  claim if succeeds { is_carried_out(exchange, old db, db) }
 
+  check_is_open(db, exchange)
   make_move(edit db, exchange.first_move())
   if exchange.return_move() is some(back) { make_move(edit db, back) }
+  prove rules.is_made(exchange, old db.books, db.books)
+  prove if (old db).plan() returns was {
+    if db.plan() returns now { identical(now.judges, was.judges) }
+  }
+
+  prove if (old db).plan() returns was {
+    if db.plan() returns now { exchange.is_made(was, now) }
+  }
+}
+
+spec fn differs_only_in_readers(was: Book?, now: Book?) -> Bool {
+  match (was, now) {
+    (some(a), some(b)) => identical(b.details, a.details)
+      and b.is_withdrawn == a.is_withdrawn
+      and identical(b.stepped_back, a.stepped_back)
+      and every judge: Text { b.finished.has(judge) == a.finished.has(judge) }
+    else => was is none and now is none
+  }
 }
 
 fn make_move(edit db: State, move: Move) {
-  if not db.seats.has(move.taker) { panic("open_offer has found each taker on the panel") }
-  moved = move.made_on(db.book(move.book_id)) else panic("open_offer has tried each move")
+  if not db.seats.has(move.taker) { panic("`check_is_open` has found each taker on the panel") }
+  moved = move.made_on(db.book(move.book_id)) else panic("`check_is_open` has tried each move")
   db.books.put(move.book_id, moved)
 }
 

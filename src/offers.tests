@@ -151,6 +151,28 @@ test "an offer lapses if its book is finished, its judge leaves, or the circles 
   })
 }
 
+test "an exchange is refused whole if half of it can't be made, or it joins no circles" {
+  play(() => {
+    (it, chair) = (two_circles(), signed_in("chair"))
+    it.di.step_back(it.salt)
+    (ann, bo, cy, di) = (it.ann.id, it.bo.id, it.cy.id, it.di.id)
+    exchanges: List<Exchange> = [
+      :swap(it.moth, di, ann, it.salt),  // The first half alone would join the circles.
+      :swap(it.salt, ann, cy, it.fen),
+      :swap(it.salt, ann, cy, it.salt),
+      :swap(it.salt, ann, bo, it.fen),
+      :hand_over(it.salt, ann, ann),
+      :hand_over(it.salt, ann, "nobody"),
+      :free_place(it.salt, cy),
+    ]
+    for exchange in exchanges {
+      expect chair.send(Server.offers.make_now(exchange)) fails e
+        and e.message.contains("no longer applies")
+      expect it.is_unchanged()
+    }
+  })
+}
+
 test "two swaps that are accepted at once don't both happen" {
   play(() => {
     simulate(only: [], () => {

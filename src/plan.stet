@@ -15,6 +15,10 @@ pub fn Plan.load(self, judge: Str) -> Int {
     .sum()
 }
 
+pub spec fn Plan.reads(self, judge: Text, book_id: Text) -> Bool {
+  @books.get(book_id) is some(entry) and entry.readers.has(judge)
+}
+
 // A group reads apart if no book has one reader inside it and another outside.
 pub spec fn Plan.reads_apart(self, group: Set<Text>) -> Bool {
   every _, entry in @books {
@@ -74,6 +78,44 @@ pub spec fn Plan.starts_circle(self, at: Int) -> Bool {
 
 pub spec fn Plan.circle_count(self) -> Int {
   range_list(0, @judges.size).count(at => @starts_circle(at))
+}
+
+// The count depends only on who reads what.
+pub proof fn same_piles_same_count(one: Plan, other: Plan) {
+  require identical(one.judges, other.judges)
+  require every id: Text {
+    every judge: Text { one.reads(judge, id) == other.reads(judge, id) }
+  }
+
+  claim one.circle_count() == other.circle_count()
+
+  prove every group: Set<Text> { one.reads_apart(group) == other.reads_apart(group) } by {
+    stays_apart(one, other, group)
+    stays_apart(other, one, group)
+  }
+
+  prove every at: Int { one.starts_circle(at) == other.starts_circle(at) }
+
+  count_same(
+    range_list(0, one.judges.size),
+    at => one.starts_circle(at),
+    at => other.starts_circle(at),
+  )
+}
+
+// A group still reads apart once readers have been taken off books.
+proof fn stays_apart(more: Plan, fewer: Plan, group: Set<Text>) {
+  require every id: Text {
+    every judge: Text {
+      if fewer.reads(judge, id) { more.reads(judge, id) }
+    }
+  }
+
+  claim if more.reads_apart(group) { fewer.reads_apart(group) }
+
+  prove every id, entry in fewer.books {
+    every judge in entry.readers { fewer.reads(judge, id) and more.reads(judge, id) }
+  }
 }
 
 // A judge who shares no book is a circle of one.

@@ -2,7 +2,7 @@
 // the `where` on Book.
 import ./book { Book }
 import ./exchange { Exchange, Move }
-import ./state { Books, Offers, State }
+import ./state { Books, Offer, Offers, State }
 
 // A change to the saved data, and the id of the user who is making it.
 pub data Change { before: read State, after: read State, by: Text }
@@ -22,18 +22,65 @@ pub fn Change.keeps_entries(self) -> Bool {
   })
 }
 
-pub fn Change.changes_piles_by_consent(self) -> Bool {
-  @after.books.all_changes(@before.books, (id, was, now) => {
-    differ_only_in(
-      readers(was),
-      readers(now),
-      judge => judge == @by or has_agreed(@before.offers, judge, id),
-    )
+fn Change.changes_only_own_pile(self) -> Bool {
+  @after.books.all_changes(@before.books, (_, was, now) => {
+    differ_only_in(readers(was), readers(now), judge => judge == @by)
   })
 }
 
-pub fn has_agreed(offers: Offers, judge: Str, book_id: Str) -> Bool {
-  offers.all().values().any(offer => offer.agreed.has(judge) and offer.exchange.moves_book(book_id))
+// A judge agrees to a whole exchange, so their agreement allows neither half of it, nor any more.
+pub fn Change.changes_piles_by_consent(self) -> Bool {
+  @changes_only_own_pile() or @before.offers.all().values().any(offer => {
+    is_agreed(offer, @by) and makes(offer.exchange, @before.books, @after.books)
+  })
+}
+
+// Whether each of its judges has agreed to it, or is the one who is making it.
+pub fn is_agreed(offer: Offer, by: Str) -> Bool {
+  offer.exchange.parties().all(judge => judge == by or offer.agreed.has(judge))
+}
+
+// This can't tell a free place from a book that's simply taken or assigned, so it lets those by.
+pub fn Change.passes_books_only_to_join(self) -> Bool {
+  none_passes = @after.books.all_changes(@before.books, (_, was, now) => {
+    readers(was).has_all(readers(now)) or readers(now).has_all(readers(was))
+  })
+
+  none_passes or @after.plan().circles().size < @before.plan().circles().size
+}
+
+fn makes(exchange: Exchange, before: Books, after: Books) -> Bool {
+  claim if after.has_same_origin(before) { result == is_made(exchange, before, after) }
+
+  is_whole = exchange.moves().all(move => {
+    (was, now) = (readers(before.get(move.book_id)), readers(after.get(move.book_id)))
+    has_left = move.giver.map(giver => was.has(giver) and not now.has(giver)) else true
+    has_left and now.has(move.taker) and not was.has(move.taker)
+  })
+
+  is_whole and after.all_changes(before, (id, was, now) => {
+    readers(was).all(judge => readers(now).has(judge) or exchange.removes(judge, id))
+      and readers(now).all(judge => readers(was).has(judge) or exchange.adds(judge, id))
+  })
+}
+
+// Whether the saved piles differ by the whole exchange, and by nothing else.
+pub spec fn is_made(exchange: Exchange, before: Books, after: Books) -> Bool {
+  every id: Text {
+    every judge: Text {
+      exchange.explains(judge, id, reads(before, judge, id), reads(after, judge, id))
+    }
+  }
+}
+
+pub spec fn has_fewer_circles(before: State, after: State) -> Bool {
+  if before.plan() returns was {
+    if after.plan() returns now { now.circle_count() < was.circle_count() }
+  }
+}
+
+pub spec fn reads(books: Books, judge: Text, id: Text) -> Bool {
+  books.row(id) is some(entry) and entry.readers.has(judge)
 }
 
 // An agreement also counts as new if it's carried over to a different exchange.

@@ -174,10 +174,16 @@ pub State is saved_state.Stored {
     proved require kept_settling
 
     kept_piles = tx.keeps_rule(
-      "a pile is changed only by its judge, the chair, or an exchange that its judge agreed to",
+      "a pile is changed only by its judge, the chair, or a whole exchange that they agreed to",
       is_chair or change.changes_piles_by_consent(),
     )
     proved require kept_piles
+
+    kept_joining = tx.keeps_rule(
+      "a book only passes from one judge to another if that leaves fewer circles",
+      change.passes_books_only_to_join(),
+    )
+    proved require kept_joining
 
     kept_answers = tx.keeps_rule(
       "nobody can agree to an exchange for another judge",

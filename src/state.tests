@@ -1,5 +1,6 @@
 // These tests break each rule on purpose. The mutations never do, so nothing else would notice if a
 // rule were weakened or removed.
+import ./book { Title }
 import ./helpers { entry }
 
 const seat = Seat { since: Moment.epoch() }
@@ -15,14 +16,18 @@ fn example() -> State {
   example
 }
 
-// Returns whether the rules let `user_id` make this edit. The user "chair" has the chair's role.
 fn is_allowed(user_id: Str, make_edit: fn(edit State)) -> Bool {
+  broken_rule(example(), user_id, make_edit) == ""
+}
+
+// Names the rule that keeps `user_id` from making this edit, or returns "". The user "chair" has
+// the chair's role.
+fn broken_rule(before: State, user_id: Str, make_edit: fn(edit State)) -> Text {
   role: Role = if user_id == "chair" { :chair } else { :member }
-  before = example()
   var after = copy before, tx = saved_state.fake_tx(user_id, Moment.epoch(), role.rank())
   make_edit(edit after)
   saved_state.run_rules(before, after, edit tx)
-  tx.broken_rule is none
+  tx.broken_rule.map(rule => "{rule.text()}") else ""
 }
 
 test "only the chair can set someone else's name" {
@@ -114,4 +119,61 @@ test "only the chair can settle a complete plan" {
   var tx = saved_state.fake_tx("ann", Moment.epoch(), role.rank())
   saved_state.run_rules(before, after, edit tx)
   expect (tx.broken_rule is none) == (role is :chair)
+}
+
+// ## Exchanges
+
+// Ann and Bo read Salt and Fen, and Cy and Di read Moth and Ash. Each book has a place left.
+fn two_circles() -> State {
+  var db = State {}
+  for id in ["ann", "bo", "cy", "di"] { db.seats.insert(id, seat) }
+  for id in ["salt", "fen", "moth", "ash"] {
+    db.books.insert(id, Book { details: entry(Title.of(id) else panic("a title"), readers: 3) })
+    db.set_readers(id, if id is "salt" | "fen" { "ann bo" } else { "cy di" })
+  }
+
+  db
+}
+
+fn State.set_readers(edit self, id: Str, names: Str) {
+  was = @books.get(id) else panic("no such book")
+  @books.put(id, Book { ..was, readers: Set.of(names.words().list().map(name => Text(name))) })
+}
+
+fn State.swap_salt_for_moth(edit self) {
+  @set_readers("salt", "cy bo")
+  @set_readers("moth", "ann di")
+}
+
+const salt_for_moth = Exchange.swap("salt", "ann", "cy", "moth")
+
+fn with_offer(offer: Offer) -> State {
+  var db = two_circles()
+  db.offers.put(offer.exchange.key(), offer)
+  db
+}
+
+test "a judge's agreement allows the whole swap, and neither half of it nor any more" {
+  db = with_offer(Offer { exchange: salt_for_moth, proposer_id: "ann", agreed: Set.of(["ann"]) })
+  expect broken_rule(db, "cy", it => it.swap_salt_for_moth()) == ""
+
+  rule = "a whole exchange that they agreed to"
+  expect broken_rule(db, "bo", it => it.swap_salt_for_moth()).ends_with(rule)
+  expect broken_rule(two_circles(), "cy", it => it.swap_salt_for_moth()).ends_with(rule)
+  expect broken_rule(db, "cy", it => it.set_readers("salt", "cy bo")).ends_with(rule)
+  expect broken_rule(db, "cy", it => it.set_readers("moth", "ann di")).ends_with(rule)
+  expect broken_rule(db, "cy", it => it.set_readers("salt", "bo")).ends_with(rule)
+  expect broken_rule(db, "cy", it => {
+    it.swap_salt_for_moth()
+    it.set_readers("fen", each("bo", "ann bo di"))
+  }).ends_with(rule)
+}
+
+test "not even the chair can pass a book between judges unless that leaves fewer circles" {
+  var db = two_circles()
+  expect broken_rule(db, "chair", it => it.swap_salt_for_moth()) == ""
+
+  // With no other books, the swap only makes two other circles.
+  for id in ["fen", "ash"] { db.set_readers(id, "") }
+  expect broken_rule(db, "chair", it => it.swap_salt_for_moth()).ends_with("leaves fewer circles")
 }
