@@ -68,6 +68,36 @@ pub fn Exchange.removes(self, judge: Str, id: Str) -> Bool {
   }
 }
 
+pub proof fn same_changes_same_exchange(one: Exchange, other: Exchange) {
+  require every id: Text {
+    every judge: Text {
+      one.adds(judge, id) == other.adds(judge, id)
+        and one.removes(judge, id) == other.removes(judge, id)
+    }
+  }
+
+  require every id: Text {
+    every judge: Text { not (one.adds(judge, id) and one.removes(judge, id)) }
+  }
+
+  claim one.is_same_as(other)
+
+  prove other.adds(one.first_move().taker, one.first_move().book_id)
+  prove one.adds(other.first_move().taker, other.first_move().book_id)
+  prove if one.first_move().giver is some(giver) { other.removes(giver, one.first_move().book_id) }
+  prove if other.first_move().giver is some(giver) {
+    one.removes(giver, other.first_move().book_id)
+  }
+
+  prove if one.return_move() is some(back) {
+    other.adds(back.taker, back.book_id) and other.removes(one.first_move().taker, back.book_id)
+  }
+
+  prove if other.return_move() is some(back) {
+    one.adds(back.taker, back.book_id) and one.removes(other.first_move().taker, back.book_id)
+  }
+}
+
 // Whether one judge's place on one book changed just as the exchange says.
 pub spec fn Exchange.explains(self, judge: Text, id: Text, had: Bool, has: Bool) -> Bool {
   (has and not had) == @adds(judge, id) and (had and not has) == @removes(judge, id)

@@ -97,10 +97,12 @@ fn open_offer(db: State, exchange: Exchange, user_id: Str) -> Offer {
   offer
 }
 
-// An exchange happens whole, leaves fewer separate circles, and changes nothing but readers.
+// An exchange happens whole, leaves fewer separate circles, isn't one that's been declined, and
+// changes nothing but readers.
 spec fn is_carried_out(exchange: Exchange, before: State, after: State) -> Bool {
   rules.is_made(exchange, before.books, after.books)
     and rules.has_fewer_circles(before, after)
+    and rules.overrules_nobody(before.offers, before.books, after.books)
     and identical(after, State { ..before, books: after.books })
     and after.books.has_same_origin(before.books)
     and every id: Text {
@@ -116,7 +118,7 @@ fn carry_out(edit db: State, exchange: Exchange) {
   check_is_open(db, exchange)
   make_move(edit db, exchange.first_move())
   if exchange.return_move() is some(back) { make_move(edit db, back) }
-  prove rules.is_made(exchange, old db.books, db.books)
+  proof rules.made_only_one(exchange, old db.books, db.books)
   prove if (old db).plan() returns was {
     if db.plan() returns now { identical(now.judges, was.judges) }
   }
@@ -161,6 +163,12 @@ fn keep_joining(edit offers: Offers, plan: Plan) {
     }
   }
 
+  claim every key: Text {
+    if old offers.row(key) is some(was) {
+      (offers.row(key) is not none) == was.exchange.joins_circles(plan)
+    }
+  }
+
   keys = offers.all().keys()
   for done, key in keys {
     invariant every other: Text {
@@ -169,6 +177,16 @@ fn keep_joining(edit offers: Offers, plan: Plan) {
 
     invariant every i in 0..done {
       if offers.row(keys[i]) is some(kept) { kept.exchange.respects_step_backs(plan) }
+    }
+
+    invariant every other: Text {
+      if old offers.row(other) is some(was) and offers.row(other) is none {
+        not was.exchange.joins_circles(plan)
+      }
+    }
+
+    invariant every i in 0..done {
+      if offers.row(keys[i]) is some(kept) { kept.exchange.joins_circles(plan) }
     }
 
     offer = offers.get(key) else continue

@@ -3,6 +3,7 @@ import calls
 import server/backend { User }
 import ./access
 import ./book { Obstacle }
+import ./rules
 import ./state { State }
 
 // Changes take effect one at a time, so of two calls for a last place, the second finds it taken.
@@ -21,6 +22,8 @@ export mutation add(user: User, edit db: State, book_id: Text, judge_id: Text) {
   }
 
   db.books.put(book_id, entry.with_reader(judge_id))
+  proof rules.made_only_one(:free_place(book_id, judge_id), old db.books, db.books)
+  prove judge_id == user.id or rules.overrules_nobody(db.offers, old db.books, db.books)
 }
 
 fn explain(obstacle: Obstacle, who_has: Str, title: Str) -> Text {

@@ -1,7 +1,7 @@
 // What each rule in `State.rules` and `State.invariants` tests. The rules about one book alone are
 // the `where` on Book.
 import ./book { Book }
-import ./exchange { Exchange, Move }
+import ./exchange { Exchange, Move, same_changes_same_exchange }
 import ./state { Books, Offer, Offers, State }
 
 // A change to the saved data, and the id of the user who is making it.
@@ -38,6 +38,25 @@ pub fn Change.changes_piles_by_consent(self) -> Bool {
 // Whether each of its judges has agreed to it, or is the one who is making it.
 pub fn is_agreed(offer: Offer, by: Str) -> Bool {
   offer.exchange.parties().all(judge => judge == by or offer.agreed.has(judge))
+}
+
+// A judge who takes a free place that they had declined overrules nobody.
+pub fn Change.makes_nothing_declined(self) -> Bool {
+  nobody_gains = @after.books.all_changes(@before.books, (_, was, now) => {
+    readers(now).all(judge => readers(was).has(judge))
+  })
+
+  nobody_gains
+    or @changes_only_own_pile()
+    or makes_no_refusal(@before.offers, @before.books, @after.books)
+}
+
+fn makes_no_refusal(offers: Offers, before: Books, after: Books) -> Bool {
+  claim if after.has_same_origin(before) { result == overrules_nobody(offers, before, after) }
+
+  offers.all().values().all(offer => {
+    offer.declined_by is none or not makes(offer.exchange, before, after)
+  })
 }
 
 // This can't tell a free place from a book that's simply taken or assigned, so it lets those by.
@@ -79,6 +98,32 @@ pub spec fn has_fewer_circles(before: State, after: State) -> Bool {
   }
 }
 
+pub spec fn overrules_nobody(offers: Offers, before: Books, after: Books) -> Bool {
+  every key: Text {
+    if offers.row(key) is some(offer) and offer.declined_by is not none {
+      not is_made(offer.exchange, before, after)
+    }
+  }
+}
+
+// The piles show which exchange was made, so a declined one can't be made under another name.
+pub proof fn made_only_one(made: Exchange, before: Books, after: Books) {
+  require is_made(made, before, after)
+
+  claim every other: Exchange {
+    if is_made(other, before, after) { other.is_same_as(made) }
+  } by {
+    prove every id: Text {
+      every judge: Text {
+        other.adds(judge, id) == made.adds(judge, id)
+          and other.removes(judge, id) == made.removes(judge, id)
+      }
+    }
+
+    same_changes_same_exchange(other, made)
+  }
+}
+
 pub spec fn reads(books: Books, judge: Text, id: Text) -> Bool {
   books.row(id) is some(entry) and entry.readers.has(judge)
 }
@@ -93,6 +138,17 @@ pub fn Change.adds_only_own_agreement(self) -> Bool {
           and earlier.exchange == offer.exchange
           and earlier.agreed.has(judge))
     )
+  })
+}
+
+// A refusal also goes when its exchange can't be made, or wouldn't help.
+pub fn Change.changes_only_own_refusals(self) -> Bool {
+  @after.offers.all_changes(@before.offers, (_, was, now) => {
+    if was?.declined_by == now?.declined_by and was?.exchange == now?.exchange { return true }
+    if now?.declined_by is some(judge) and judge != @by { return false }
+    earlier = was else return true
+    decliner = earlier.declined_by else return true
+    decliner == @by or not earlier.exchange.joins_circles(@after.plan())
   })
 }
 

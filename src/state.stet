@@ -71,8 +71,18 @@ pub fn State.book(self, id: Str) -> Book {
   fail calls.not_found("That book isn't in the running.")
 }
 
+pub spec fn State.is_declined(self, exchange: Exchange) -> Bool {
+  any key: Text {
+    @offers.row(key) is some(offer)
+      and offer.declined_by is not none
+      and offer.exchange.is_same_as(exchange)
+  }
+}
+
 // The judge who has declined this exchange, if one has.
 pub fn State.decliner_of(self, exchange: Exchange) -> Text? {
+  claim (result is not none) == @is_declined(exchange)
+
   for offer in @offers.all().values() {
     if offer.declined_by is some(judge) and offer.exchange.is_same_as(exchange) { return judge }
   }
@@ -190,6 +200,18 @@ pub State is saved_state.Stored {
       change.adds_only_own_agreement(),
     )
     proved require kept_answers
+
+    kept_refusals = tx.keeps_rule(
+      "nobody can decline for a judge, or take their refusal back",
+      change.changes_only_own_refusals(),
+    )
+    proved require kept_refusals
+
+    kept_declined = tx.keeps_rule(
+      "not even the chair can make a declined exchange",
+      change.makes_nothing_declined(),
+    )
+    proved require kept_declined
 
     kept_step_backs = tx.keeps_rule(
       "nobody can step back for a judge, or undo it for them",

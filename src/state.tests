@@ -177,3 +177,38 @@ test "not even the chair can pass a book between judges unless that leaves fewer
   for id in ["fen", "ash"] { db.set_readers(id, "") }
   expect broken_rule(db, "chair", it => it.swap_salt_for_moth()).ends_with("leaves fewer circles")
 }
+
+fn declined(exchange: Exchange, judge: Str) -> Offer {
+  Offer { exchange, proposer_id: judge, declined_by: judge }
+}
+
+test "not even the chair can make a declined exchange" {
+  rule = "not even the chair can make a declined exchange"
+  no_place = with_offer(declined(:free_place("salt", "cy"), "cy"))
+  expect broken_rule(no_place, "chair", it => it.set_readers("salt", "ann bo cy")) == rule
+  expect broken_rule(no_place, "cy", it => it.set_readers("salt", "ann bo cy")) == ""
+  expect broken_rule(no_place, "chair", it => it.set_readers("salt", "ann bo di")) == ""
+
+  no_swap = with_offer(declined(each(salt_for_moth, :swap("moth", "cy", "ann", "salt")), "cy"))
+  expect broken_rule(no_swap, "chair", it => it.swap_salt_for_moth()) == rule
+  expect broken_rule(no_swap, "chair", it => it.set_readers("salt", "cy bo")) == ""
+}
+
+test "nobody can decline for a judge, or take their refusal back" {
+  (key, refusal) = (salt_for_moth.key(), declined(salt_for_moth, "cy"))
+  user: Text = each("chair", "ann", "cy")
+  rule = if user == "cy" {
+    ""
+  } else {
+    "nobody can decline for a judge, or take their refusal back"
+  }
+
+  expect broken_rule(two_circles(), user, it => it.offers.put(key, refusal)) == rule
+
+  db = with_offer(refusal)
+  expect broken_rule(db, user, it => it.offers.remove(key)) == rule
+  expect broken_rule(db, user, it => it.offers.put(key, Offer { ..refusal, declined_by: none }))
+    == rule
+  expect broken_rule(db, user, it => it.offers.put(key, declined(:free_place("fen", "cy"), "cy")))
+    == rule
+}
