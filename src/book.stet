@@ -36,6 +36,12 @@ pub data Book {
     and readers.all(judge => not stepped_back.has(judge))
     and finished.all(judge => readers.has(judge))
 
+// The brief's two rules about a book. This fails to prove if the `where` is ever loosened.
+pub proof fn every_book_is_fair(entry: Book, judge: Text) {
+  claim entry.readers.size <= entry.details.readers_needed
+  claim not (entry.readers.has(judge) and entry.stepped_back.has(judge))
+}
+
 pub fn Book.places_left(self) -> Int { @details.readers_needed - @readers.size }
 
 // What can keep a judge from taking a book.

@@ -20,7 +20,17 @@ export mutation add_list(
   readers: ReaderCount,
 ) -> Int {
   listed = book_list.read(list, readers)
-  for details in listed { _ = enter(edit db, edit tx, details, "list") }
+  for details in listed {
+    // The books that are in the running stay as they are, which `State.rules` relies on.
+    invariant every id: Text {
+      if old db.books.row(id)?.is_withdrawn == false {
+        identical(db.books.row(id), old db.books.row(id))
+      }
+    }
+
+    _ = enter(edit db, edit tx, details, "list")
+  }
+
   listed.size
 }
 

@@ -80,7 +80,7 @@ export mutation take_back(user: User, edit db: State, exchange: Exchange) {
 }
 
 fn check_is_open(db: State, exchange: Exchange) {
-  if not exchange.joins_circles(db.plan()) {
+  if db.is_settled or not exchange.joins_circles(db.plan()) {
     fail calls.invalid("The piles have changed, and that exchange no longer applies.")
   }
 
@@ -103,6 +103,7 @@ spec fn is_carried_out(exchange: Exchange, before: State, after: State) -> Bool 
   rules.is_made(exchange, before.books, after.books)
     and rules.has_fewer_circles(before, after)
     and rules.overrules_nobody(before.offers, before.books, after.books)
+    and not before.is_settled
     and identical(after, State { ..before, books: after.books })
     and after.books.has_same_origin(before.books)
     and every id: Text {

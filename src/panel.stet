@@ -32,12 +32,12 @@ pub fn remove_judge(edit db: State, id: Str) {
 }
 
 fn clear_pile(edit books: state.Books, judge: Str) {
-  claim every id: Text { is_kept(old books.row(id), books.row(id)) }
+  claim every id: Text { is_kept(old books.row(id), books.row(id), judge) }
   claim rules.holds_no_place(books, judge)
 
   ids = books.all().keys()
   for done, book_id in ids {
-    invariant every id: Text { is_kept(old books.row(id), books.row(id)) }
+    invariant every id: Text { is_kept(old books.row(id), books.row(id), judge) }
     invariant every i in 0..done { books.row(ids[i])?.readers.has(judge) != true }
 
     entry = books.get(book_id) else continue
@@ -45,11 +45,12 @@ fn clear_pile(edit books: state.Books, judge: Str) {
   }
 }
 
-// Whether a book has at most lost readers.
-spec fn is_kept(was: Book?, now: Book?) -> Bool {
+// Whether a book has at most lost this one reader.
+spec fn is_kept(was: Book?, now: Book?, leaver: Str) -> Bool {
   match (was, now) {
     (some(a), some(b)) => identical(b.stepped_back, a.stepped_back)
-      and every judge in b.readers { a.readers.has(judge) }
+      and (every judge in b.readers { a.readers.has(judge) })
+      and every judge in a.readers { judge == leaver or b.readers.has(judge) }
     else => was is none and now is none
   }
 }

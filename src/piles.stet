@@ -8,6 +8,15 @@ import ./state { State }
 
 // Changes take effect one at a time, so of two calls for a last place, the second finds it taken.
 export mutation add(user: User, edit db: State, book_id: Text, judge_id: Text) {
+  spec is_open = old db.books.row(book_id) is some(was)
+    and not was.is_withdrawn
+    and not was.stepped_back.has(judge_id)
+    and was.readers.size < was.details.readers_needed
+
+  // A judge is never refused an open book.
+  claim if judge_id == user.id and old db.seats.row(user.id) is not none and is_open { succeeds }
+  claim if succeeds { rules.reads(db.books, judge_id, book_id) }
+
   entry = access.book_for_pile(db, user, book_id, judge_id)
   if entry.readers.has(judge_id) { return }
   if entry.obstacle_for(judge_id) is some(obstacle) {
@@ -22,6 +31,8 @@ export mutation add(user: User, edit db: State, book_id: Text, judge_id: Text) {
   }
 
   db.books.put(book_id, entry.with_reader(judge_id))
+
+  // This shows the prover that no other declined exchange is made, for `State.rules`.
   proof rules.made_only_one(:free_place(book_id, judge_id), old db.books, db.books)
   prove judge_id == user.id or rules.overrules_nobody(db.offers, old db.books, db.books)
 }

@@ -128,6 +128,16 @@ pub spec fn reads(books: Books, judge: Text, id: Text) -> Bool {
   books.row(id) is some(entry) and entry.readers.has(judge)
 }
 
+// A reader only leaves a settled plan by stepping back, or when their seat or the book goes.
+pub fn Change.keeps_settled_piles(self) -> Bool {
+  not @before.is_settled or @after.books.all_changes(@before.books, (_, was, now) => {
+    if was?.is_withdrawn == true or now?.is_withdrawn == true { return true }
+    readers(was).all(judge => {
+      readers(now).has(judge) or stepped_back(now).has(judge) or not @after.seats.has(judge)
+    })
+  })
+}
+
 // An agreement also counts as new if it's carried over to a different exchange.
 pub fn Change.adds_only_own_agreement(self) -> Bool {
   @after.offers.all_changes(@before.offers, (_, was, now) => {

@@ -183,6 +183,10 @@ pub State is saved_state.Stored {
     )
     proved require kept_settling
 
+    kept_settled =
+      tx.keeps_rule("no book is dropped from a settled plan", change.keeps_settled_piles())
+    proved require kept_settled
+
     kept_piles = tx.keeps_rule(
       "a pile is changed only by its judge, the chair, or a whole exchange that they agreed to",
       is_chair or change.changes_piles_by_consent(),

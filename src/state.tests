@@ -212,3 +212,18 @@ test "nobody can decline for a judge, or take their refusal back" {
   expect broken_rule(db, user, it => it.offers.put(key, declined(:free_place("fen", "cy"), "cy")))
     == rule
 }
+
+test "a reader only leaves a settled plan by stepping back, or when their seat or the book goes" {
+  db = State { ..example(), is_settled: true }
+  unread = Book { ..salt(), readers: Set() }
+  expect broken_rule(db, each("chair", "ann"), it => it.books.put("salt", unread))
+    == "no book is dropped from a settled plan"
+
+  expect broken_rule(db, "ann", it => it.books.put("salt", salt().with_step_back("ann"))) == ""
+  expect broken_rule(db, "chair", it => it.books.put("salt", Book { ..unread, is_withdrawn: true }))
+    == ""
+  expect broken_rule(db, "chair", it => {
+    it.books.put("salt", unread)
+    it.seats.remove("ann")
+  }) == ""
+}
