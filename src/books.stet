@@ -34,11 +34,28 @@ pub data PanelRow {
 pub data BookPage { book: ListedBook, panel: List<PanelRow> }
 
 export query list(user: User, db: State) -> List<ListedBook> {
+  // The page offers a book to a judge just where it `:needs_readers`.
+  claim if succeeds {
+    every shown in result {
+      (shown.standing is :needs_readers) == db.is_open_to(user.id, shown.id)
+    }
+  }
+
   access.plan_for(db, user).books.map((id, entry) => listed(db, user.id, id, entry))
 }
 
 // Its readers come first, and then those who could take it, with the lightest load first.
 export query one(user: User, db: State, id: Text) -> BookPage {
+  claim if succeeds {
+    (result.book.standing is :needs_readers) == db.is_open_to(user.id, id)
+  }
+
+  claim if succeeds {
+    every row in result.panel {
+      (row.standing is :needs_readers) == db.is_open_to(row.judge.id, id)
+    }
+  }
+
   plan = access.plan_for(db, user)
   entry = db.book(id)
   panel = plan.judges.map(judge_id => PanelRow {
@@ -58,6 +75,9 @@ export query one(user: User, db: State, id: Text) -> BookPage {
 pub fn judge(db: State, id: Str) -> Judge { Judge { id, name: db.name_of(id) } }
 
 pub fn listed(db: State, viewer_id: Str, id: Str, entry: Book) -> ListedBook {
+  claim result.id == id
+  claim (result.standing is :needs_readers) == (entry.obstacle_for(viewer_id) is none)
+
   ListedBook {
     id,
     details: entry.details,

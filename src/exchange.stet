@@ -145,7 +145,7 @@ pub fn Move.made_on(self, entry: Book) -> Book? {
 
 // The plan as it would be afterward, or none if either move can't be made.
 pub fn Exchange.made_on(self, plan: Plan) -> Plan? {
-  claim if result is some(afterward) { @is_made(plan, afterward) }
+  claim if result is some(afterward) { @is_made(plan, afterward) and @respects_step_backs(plan) }
 
   halfway = try after_move(plan, @first_move())
   back = @return_move() else return halfway

@@ -40,16 +40,43 @@ pub data Exchanges {
 const suggestions_shown = 6
 
 export query list(user: User, db: State) -> Exchanges {
+  // No card, in any section, gives a judge a book that they've stepped back from.
+  claim if succeeds {
+    every card in result.offered { card.respects_step_backs(db) }
+  }
+
+  claim if succeeds {
+    every card in result.suggested { card.respects_step_backs(db) }
+  }
+
+  claim if succeeds {
+    every card in result.declined { card.respects_step_backs(db) }
+  }
+
+  // What's on offer, or has been declined, isn't suggested again.
+  claim if succeeds {
+    every card in result.suggested { db.offers.row(card.id) is none }
+  }
+
   plan = access.plan_for(db, user)
   offers = db.offers.all().to_map()
   saved = offers.map((_, offer) => proposal(db, user, plan, offer.exchange, offer))
+  prove every card in saved { card.respects_step_backs(db) }
   offered = saved.filter(it => it.stage is :offered(_))
   found = suggestions.suggest(plan, Set.of(offers.keys()), user.id, suggestions_shown)
+  prove every exchange in found { not offers.has(exchange.key()) }
+  prove every exchange in found { db.offers.row(exchange.key()) is none }
   Exchanges {
     advice: if found.is_empty() and offered.is_empty() { advice(db, user, plan) } else { none },
     offered: offered.sorted_by(it => not it.choices.any(choice => choice is :agree(_))),
     suggested: found.map(exchange => proposal(db, user, plan, exchange, none)),
     declined: saved.filter(it => it.stage is :declined(_)),
+  }
+}
+
+spec fn Proposal.respects_step_backs(self, db: State) -> Bool {
+  every move in @moves {
+    db.books.row(move.book.id) is some(entry) and not entry.stepped_back.has(move.taker.id)
   }
 }
 
@@ -64,6 +91,10 @@ export query awaiting_me(user: User, db: State) -> Int {
 }
 
 fn proposal(db: State, user: User, plan: Plan, exchange: Exchange, offer: Offer?) -> Proposal {
+  proved require every id, entry in plan.books { identical(db.books.row(id), some(entry)) }
+
+  claim result.id == exchange.key() and result.respects_step_backs(db)
+
   afterward = exchange.made_on(plan) else panic("an exchange that can't be made has lapsed")
   circles = plan.circles()
   Proposal {

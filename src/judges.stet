@@ -30,6 +30,15 @@ pub data Pile {
 const open_books_shown = 5
 
 export query pile(user: User, db: State, id: Text) -> Pile {
+  // Nobody is offered a book that they've stepped back from, or one that they couldn't take.
+  claim if succeeds {
+    every open in result.could_take { id == user.id and db.is_open_to(user.id, open.book.id) }
+  }
+
+  claim if succeeds and id == user.id and result.could_take.is_empty() {
+    every book_id: Text { not db.is_open_to(user.id, book_id) }
+  }
+
   plan = access.plan_for(db, user)
   if not plan.judges.has(id) { fail calls.not_found("That judge isn't on the panel.") }
 
@@ -65,6 +74,11 @@ fn partners(db: State, plan: Plan, id: Str) -> List<Partner> {
 
 // Those that would join two circles come first, and then those that lack the most readers.
 fn open_books(db: State, plan: Plan, id: Str) -> List<OpenBook> {
+  claim every shown in result { is_open(plan, id, shown.book.id) }
+  claim if result.is_empty() {
+    every book_id: Text { not is_open(plan, id, book_id) }
+  }
+
   circle = plan.circle_of(id)
   open = plan.books.filter((_, entry) => entry.obstacle_for(id) is none)
   choices = open.map((book_id, entry) => OpenBook {
@@ -72,6 +86,12 @@ fn open_books(db: State, plan: Plan, id: Str) -> List<OpenBook> {
     joins_circles: not circle.has_all(entry.readers),
   })
 
+  prove every shown in choices { is_open(plan, id, shown.book.id) }
   best_first = choices.sorted_by(it => (not it.joins_circles, -it.book.places_left))
+  prove every shown in best_first { is_open(plan, id, shown.book.id) }
   best_first.first_items(open_books_shown).list()
+}
+
+spec fn is_open(plan: Plan, judge: Str, book_id: Str) -> Bool {
+  plan.books.get(book_id) is some(entry) and entry.obstacle_for(judge) is none
 }

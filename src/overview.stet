@@ -27,6 +27,12 @@ pub data Overview {
 }
 
 export query show(user: User, db: State) -> Overview {
+  // The page's verdict and its count of circles are the proved ones.
+  claim if succeeds {
+    result.is_complete == db.plan().is_complete()
+      and result.circle_count == db.plan().circle_count()
+  }
+
   plan = access.plan_for(db, user)
   circles = plan.circles()
   unfillable = plan.books.filter((_, entry) => lacks_judges(plan, entry))

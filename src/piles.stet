@@ -8,13 +8,9 @@ import ./state { State }
 
 // Changes take effect one at a time, so of two calls for a last place, the second finds it taken.
 export mutation add(user: User, edit db: State, book_id: Text, judge_id: Text) {
-  spec is_open = old db.books.row(book_id) is some(was)
-    and not was.is_withdrawn
-    and not was.stepped_back.has(judge_id)
-    and was.readers.size < was.details.readers_needed
-
   // A judge is never refused an open book.
-  claim if judge_id == user.id and old db.seats.row(user.id) is not none and is_open { succeeds }
+  spec is_own = judge_id == user.id and old db.seats.row(user.id) is not none
+  claim if is_own and (old db).is_open_to(user.id, book_id) { succeeds }
   claim if succeeds { rules.reads(db.books, judge_id, book_id) }
 
   entry = access.book_for_pile(db, user, book_id, judge_id)

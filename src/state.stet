@@ -71,6 +71,15 @@ pub fn State.book(self, id: Str) -> Book {
   fail calls.not_found("That book isn't in the running.")
 }
 
+// Whether a book is in the running, and has a place that this judge is free to take.
+pub spec fn State.is_open_to(self, judge: Str, book_id: Str) -> Bool {
+  @books.row(book_id) is some(entry)
+    and not entry.is_withdrawn
+    and not entry.stepped_back.has(judge)
+    and not entry.readers.has(judge)
+    and entry.readers.size < entry.details.readers_needed
+}
+
 pub spec fn State.is_declined(self, exchange: Exchange) -> Bool {
   any key: Text {
     @offers.row(key) is some(offer)

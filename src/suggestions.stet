@@ -17,13 +17,16 @@ Cost is Ordered
 // `favored` if there are any, and those come first.
 pub fn suggest(plan: Plan, known: Set<Text>, favored: Str, limit: Size) -> List<Exchange> {
   claim every exchange in result { exchange.respects_step_backs(plan) }
+  claim every exchange in result {
+    exchange.joins_circles(plan) and not known.has(exchange.key())
+  }
 
   ranked = candidates(plan, known).sorted_by(it => it.cost).map(it => copy it.exchange)
   own = ranked.filter(it => it.parties().has(favored)).first_items(limit / 2).list()
   shown = own + ranked.filter(it => not own.has(it))
 
   // The search isn't proved, so each of its answers is checked.
-  shown.first_items(limit).filter(it => it.joins_circles(plan))
+  shown.first_items(limit).filter(it => it.joins_circles(plan) and not known.has(it.key()))
 }
 
 // For when no exchange can join two circles: the shortest book that would, if judges from both read
