@@ -4,6 +4,7 @@ import server/backend { Password, Session, User }
 import ../share/joining { anyone_may_join }
 import ./account_mail
 import ./access
+import ./roles { Role }
 import ./state { database, PrizeName, State }
 
 pub type UserName = state.UserName
@@ -12,6 +13,10 @@ pub type UserName = state.UserName
 pub data Me { id: Text, name: UserName, is_chair: Bool, is_judge: Bool, prize_name: PrizeName? }
 
 export query me(user: User, db: State) -> Me {
+  claim if succeeds and result.prize_name is not none {
+    db.seats.row(user.id) is not none or user.role >= Role.chair.rank()
+  }
+
   Me {
     id: user.id,
     name: db.names.get(user.id) else panic("every account has a name"),
