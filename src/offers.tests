@@ -112,6 +112,26 @@ test "the chair can't assign a free place that its judge has declined, until the
   })
 }
 
+test "if a judge declines a place just as the chair assigns it, only one of them succeeds" {
+  play(() => {
+    simulate(only: [], () => {
+      (chair, ann, bo) = (signed_in("chair"), new_judge("ann"), new_judge("bo"))
+      salt = new_book("Salt", read_by: [ann])
+      is_accepted = tasks.map_index(2, i => {
+        reply = if i == 0 {
+          chair.post_call(Server.piles.add(salt, bo.id))
+        } else {
+          bo.client.post_call(Server.offers.decline(:free_place(salt, bo.id)))
+        }
+
+        reply.status() == 200
+      })
+
+      expect is_accepted[0] != is_accepted[1] and readers_of(salt).has("bo") == is_accepted[0]
+    })
+  })
+}
+
 test "an offer that's been taken back no longer counts as agreement" {
   play(() => {
     it = two_circles()

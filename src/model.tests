@@ -1,0 +1,217 @@
+// A slow, plain version of the rules in NOTES.md, for the generated sessions in sessions.tests. It
+// calls none of the server's code, so that one slip can't be in both.
+
+pub data ModelBook {
+  needed: Int,
+  readers: Set<Text>,
+  finished: Set<Text> = Set(),
+  away: Set<Text> = Set(),
+  is_withdrawn: Bool = false,
+}
+
+// An exchange is a set of these. `giver` is "" for a free place.
+pub type Pass = (Text, Text, Text)  // The book, the giver and the taker
+
+pub data ModelOffer {
+  passes: Set<Pass>,
+  proposer: Text,
+  agreed: Set<Text> = Set(),
+  decliner: Text? = none,
+}
+
+// Each method that takes a request returns whether it's accepted. The chair's id is "chair".
+pub data Model {
+  judges: Set<Text>,
+  books: Map<Text, ModelBook>,
+  offers: List<ModelOffer> = [],
+  is_settled: Bool = false,
+}
+
+pub fn Model.circle_count(self) -> Int {
+  var circles = @judges.map(judge => Set.of([copy judge]))
+  for _, book in @books {
+    if book.readers.is_empty() { continue }
+    var merged = Set<Text>()
+    for circle in circles {
+      if circle.has_any(book.readers) { merged.add_all(circle) }
+    }
+
+    circles.retain(circle => not circle.has_any(book.readers))
+    circles.push(merged)
+  }
+
+  circles.size
+}
+
+pub fn Model.is_complete(self) -> Bool {
+  running = @books.filter((_, book) => not book.is_withdrawn)
+  running.size > 0
+    and running.all((_, book) => book.readers.size == book.needed)
+    and @circle_count() == 1
+}
+
+pub fn Model.may_judge(self, judge: Str, id: Str) -> Bool {
+  @judges.has(judge) and not @books[id].is_withdrawn
+}
+
+pub fn Model.is_open(self, judge: Str, id: Str) -> Bool {
+  book = @books[id]
+  @may_judge(judge, id)
+    and not book.away.has(judge)
+    and not book.readers.has(judge)
+    and book.readers.size < book.needed
+}
+
+fn Model.free_place(edit self, judge: Str, id: Str) {
+  @books[id].readers.swap_remove(judge)
+  @books[id].finished.swap_remove(judge)
+}
+
+// This follows every request.
+pub fn Model.tidy(edit self) {
+  @offers = @offers.filter(offer => @after(offer.passes) is not none)
+  @is_settled = @is_settled and @is_complete()
+}
+
+// ## Piles
+
+pub fn Model.add(edit self, by: Str, judge: Str, id: Str) -> Bool {
+  if @may_judge(judge, id) and @books[id].readers.has(judge) { return true }
+  is_declined = @offer(Set.of([(Text(id), Text(""), Text(judge))]), by).decliner is not none
+  if not @is_open(judge, id) or (is_declined and by != judge) { return false }
+  @books[id].readers.add(judge)
+  true
+}
+
+pub fn Model.remove(edit self, judge: Str, id: Str) -> Bool {
+  if not @may_judge(judge, id) or (@is_settled and @books[id].readers.has(judge)) { return false }
+  @free_place(judge, id)
+  true
+}
+
+pub fn Model.finish(edit self, judge: Str, id: Str) -> Bool {
+  if not @books[id].readers.has(judge) { return false }
+  @books[id].finished.add(judge)
+  true
+}
+
+pub fn Model.step_back(edit self, judge: Str, id: Str) -> Bool {
+  if not @may_judge(judge, id) { return false }
+  @free_place(judge, id)
+  @books[id].away.add(judge)
+  true
+}
+
+pub fn Model.undo(edit self, judge: Str, id: Str) -> Bool {
+  if not @may_judge(judge, id) { return false }
+  @books[id].away.swap_remove(judge)
+  true
+}
+
+// ## The chair's work
+
+pub fn Model.set_seated(edit self, judge: Str, is_seated: Bool) -> Bool {
+  if is_seated {
+    @judges.add(judge)
+  } else {
+    @judges.swap_remove(judge)
+    for id in @books.keys() { @free_place(judge, id) }
+  }
+
+  true
+}
+
+pub fn Model.set_needed(edit self, id: Str, needed: Int) -> Bool {
+  if @books[id].is_withdrawn or needed < @books[id].readers.size { return false }
+  @books[id].needed = needed
+  true
+}
+
+pub fn Model.set_withdrawn(edit self, id: Str, is_withdrawn: Bool) -> Bool {
+  if @books[id].is_withdrawn == is_withdrawn { return false }
+  @books[id] = ModelBook { ..@books[id], readers: Set(), finished: Set(), is_withdrawn }
+  true
+}
+
+pub fn Model.set_settled(edit self, is_settled: Bool) -> Bool {
+  if is_settled and not @is_complete() { return false }
+  @is_settled = is_settled
+  true
+}
+
+// ## Exchanges
+
+// Returns none if the exchange can't be made, or leaves no fewer circles.
+pub fn Model.after(self, passes: Set<Pass>) -> Model? {
+  var after = copy self
+  for (id, giver, taker) in passes {
+    if giver != "" {
+      if not @books[id].readers.has(giver) or @books[id].finished.has(giver) { return none }
+      after.free_place(giver, id)
+    }
+
+    if not after.is_open(taker, id) { return none }
+    after.books[id].readers.add(taker)
+  }
+
+  if after.circle_count() < @circle_count() { after } else { none }
+}
+
+// The saved offer, or else a new one from `by`.
+fn Model.offer(self, passes: Set<Pass>, by: Str) -> ModelOffer {
+  if @offers.first_where(offer => offer.passes == passes) is some(saved) { return saved }
+  ModelOffer { passes, proposer: by }
+}
+
+fn Model.may_answer(self, passes: Set<Pass>) -> Bool {
+  @after(passes) is not none and @offer(passes, "").decliner is none
+}
+
+fn Model.save(edit self, offer: ModelOffer) -> Bool {
+  @offers.retain(other => other.passes != offer.passes)
+  @offers.push(offer)
+  true
+}
+
+pub fn parties(passes: Set<Pass>) -> Set<Text> {
+  Set.of(
+    passes.keys()
+      .flat_map(((_, giver, taker)) => [copy giver, copy taker])
+      .filter(judge => judge != "")
+  )
+}
+
+pub fn Model.propose(edit self, passes: Set<Pass>) -> Bool {
+  @may_answer(passes) and @save(@offer(passes, "chair"))
+}
+
+pub fn Model.make(edit self, passes: Set<Pass>) -> Bool {
+  if not @may_answer(passes) { return false }
+  @books = @after(passes)?.books else panic("it can be made")
+  true
+}
+
+pub fn Model.agree(edit self, judge: Str, passes: Set<Pass>) -> Bool {
+  if not parties(passes).has(judge) or not @may_answer(passes) { return false }
+  var offer = @offer(passes, judge)
+  offer.agreed.add(judge)
+  if offer.agreed == parties(passes) { @make(passes) } else { @save(offer) }
+}
+
+pub fn Model.decline(edit self, judge: Str, passes: Set<Pass>) -> Bool {
+  parties(passes).has(judge)
+    and @may_answer(passes)
+    and @save(ModelOffer { ..@offer(passes, judge), agreed: Set(), decliner: judge })
+}
+
+pub fn Model.take_back(edit self, by: Str, passes: Set<Pass>) -> Bool {
+  at = @offers.find_where(offer => offer.passes == passes) else return false
+  may = if @offers[at].decliner is some(judge) {
+    by == judge
+  } else {
+    by == "chair" or by == @offers[at].proposer
+  }
+
+  if may { @offers.remove(at) }
+  may
+}
