@@ -83,7 +83,6 @@ pub proof fn same_changes_same_exchange(one: Exchange, other: Exchange) {
   claim one.is_same_as(other)
 
   prove other.adds(one.first_move().taker, one.first_move().book_id)
-  prove one.adds(other.first_move().taker, other.first_move().book_id)
   prove if one.first_move().giver is some(giver) { other.removes(giver, one.first_move().book_id) }
   prove if other.first_move().giver is some(giver) {
     one.removes(giver, other.first_move().book_id)

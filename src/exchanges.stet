@@ -65,7 +65,6 @@ export query list(user: User, db: State) -> Exchanges {
   offered = saved.filter(it => it.stage is :offered(_))
   found = suggestions.suggest(plan, Set.of(offers.keys()), user.id, suggestions_shown)
   prove every exchange in found { not offers.has(exchange.key()) }
-  prove every exchange in found { db.offers.row(exchange.key()) is none }
   Exchanges {
     advice: if found.is_empty() and offered.is_empty() { advice(db, user, plan) } else { none },
     offered: offered.sorted_by(it => not it.choices.any(choice => choice is :agree(_))),

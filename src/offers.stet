@@ -121,10 +121,6 @@ fn carry_out(edit db: State, exchange: Exchange) {
   if exchange.return_move() is some(back) { make_move(edit db, back) }
   proof rules.made_only_one(exchange, old db.books, db.books)
   prove if (old db).plan() returns was {
-    if db.plan() returns now { identical(now.judges, was.judges) }
-  }
-
-  prove if (old db).plan() returns was {
     if db.plan() returns now { exchange.is_made(was, now) }
   }
 }

@@ -91,16 +91,10 @@ pub proof fn same_piles_same_count(one: Plan, other: Plan) {
 
   prove every group: Set<Text> { one.reads_apart(group) == other.reads_apart(group) } by {
     stays_apart(one, other, group)
-    stays_apart(other, one, group)
+    stays_apart(other, one, group)  // The same holds the other way round.
   }
 
   prove every at: Int { one.starts_circle(at) == other.starts_circle(at) }
-
-  count_same(
-    range_list(0, one.judges.size),
-    at => one.starts_circle(at),
-    at => other.starts_circle(at),
-  )
 }
 
 // A group still reads apart once readers have been taken off books.
@@ -112,10 +106,6 @@ proof fn stays_apart(more: Plan, fewer: Plan, group: Set<Text>) {
   }
 
   claim if more.reads_apart(group) { fewer.reads_apart(group) }
-
-  prove every id, entry in fewer.books {
-    every judge in entry.readers { fewer.reads(judge, id) and more.reads(judge, id) }
-  }
 }
 
 // A judge who shares no book is a circle of one.

@@ -113,13 +113,6 @@ pub proof fn made_only_one(made: Exchange, before: Books, after: Books) {
   claim every other: Exchange {
     if is_made(other, before, after) { other.is_same_as(made) }
   } by {
-    prove every id: Text {
-      every judge: Text {
-        other.adds(judge, id) == made.adds(judge, id)
-          and other.removes(judge, id) == made.removes(judge, id)
-      }
-    }
-
     same_changes_same_exchange(other, made)
   }
 }

@@ -102,6 +102,16 @@ test "nobody can agree to an exchange for another judge" {
   expect is_allowed(user, db => db.offers.put("1", offer)) == (user == "bo")
 }
 
+test "a judge's agreement can't be carried over to another exchange" {
+  offer = Offer { exchange: salt_for_moth, proposer_id: "ann", agreed: Set.of(["ann"]) }
+  other = Offer { ..offer, exchange: :hand_over("salt", "ann", "cy") }
+  expect broken_rule(
+    with_offer(offer),
+    each("chair", "cy"),
+    it => it.offers.put(salt_for_moth.key(), other),
+  ) == "nobody can agree to an exchange for another judge"
+}
+
 test "nobody is offered a book that they've stepped back from" {
   var db = example()
   taker: Text = each("bo", "cy")
