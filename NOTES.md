@@ -24,6 +24,7 @@ The brief is silent on these, so each has an answer for now.
 - Only judges on the panel hold places.
 - A judge's pile is changed only by that judge, by the chair, or by an exchange that the judge agreed to.
 - An exchange happens whole or not at all, and only if it leaves fewer separate circles.
+- Nobody can agree or decline for another judge, and nobody can make an exchange while a judge's refusal of it stands.
 - The plan is complete only when every book has its readers and shared books connect all the judges.
 - A plan that isn't complete is never settled.
 

@@ -14,28 +14,50 @@ Open http://127.0.0.1:8081 and sign in with those, as the chair. Enter the books
     stet accept            # records the saved types, after they change
 
 ## What's proved
-For every mutation, including any that's added later (`State.rules` and `State.invariants`, in src/state.stet):
+The proofs are about calls that return, and take the store's library at its word.
+
+### For every mutation, including any that's added later
+These are `State.rules` and `State.invariants`, in src/state.stet.
 - Nobody can step back for a judge, undo it for them, or change their reason.
 - No saved offer gives a judge a book that they've stepped back from.
-- A judge is only added to a book or taken off it by themselves, by the chair, or when they've agreed to an exchange of that book. Nobody can agree for someone else.
+- A judge's pile is changed only by that judge, by the chair, or by an exchange that they agreed to. That exchange is then made whole, and no other pile changes with it.
+- A book only passes from one judge to another if that leaves fewer circles, even for the chair.
+- Nobody can agree or decline for someone else. A refusal stays until its judge takes it back, or the exchange can't be made or wouldn't help.
+- No change makes a declined exchange, so the chair can't assign a declined free place either. A judge may still take it for themselves.
 - Only judges on the panel hold places.
 - Only the chair enters, edits or withdraws a book, changes the panel, or settles the plan.
-- A settled plan is complete.
+- A settled plan is complete, counting every seated judge and every book that's in the running.
+- A reader only leaves a book in a settled plan by stepping back, or when their seat or the book goes.
 
-For the functions that decide (src/book.stet, plan.stet, exchange.stet, suggestions.stet and access.stet):
+These rules see one change at a time, and only what it saves. So they can't tell half of a swap by the chair from a hand-over, or a free place from a book that's simply taken. The claims below cover those for today's routes.
+
+### For the routes that exist today
+- An exchange that the judges agree to, or that the chair makes, happens whole and leaves fewer circles. It takes no book from a judge who has finished it. It's made by the last of its judges to agree, and no sooner.
+- A judge can always step back from a book that's in the running, and is never refused a book that's open to them.
+- "These need readers" has only books that are open to that judge, so none that they've stepped back from. It's empty only if there are none. The table of books and a book's page mark a book as free to take or assign exactly when it's open to that judge.
+- No exchange that's shown gives a judge a book that they've stepped back from.
+- Someone who has no seat and isn't the chair gets the same refusal from each query about the plan, whatever the plan holds. They aren't told the prize's name.
+- Changing a judge's reason changes no reply or refusal from those queries, except to that judge and the chair. Stepping back saves the reason in one place, and just one function can read it there.
+
+The last two cover the queries that src/privacy.stet lists, and say nothing of timing or of a mutation's reply. All of these end at the server's reply, and what the page draws from it is only tested.
+
+### For the functions that decide
+These are in src/book.stet, plan.stet and exchange.stet.
 - A book is open to a judge exactly when they haven't stepped back from it, don't have it already, and it has a place left.
 - A plan is complete exactly when it has books, each has all its readers, and there's no way to split the judges into two groups that share no book.
-- Every judge is in a circle. No book is read both inside a circle and outside it, and no circle could be split in two without parting a book's readers.
-- No suggested exchange gives a judge a book that they've stepped back from. The search isn't proved, so each of its answers is checked on every call.
-- Just one function can read a saved reason, and it only gives that to its owner or the chair.
+- Every judge is in exactly one circle, and no circle is empty. No book is read both inside a circle and outside it, and no circle could be split in two without parting a book's readers. The overview's count of circles is the count of those.
 
 ## What's checked as it runs
-A book can't be saved with more readers than it needs, or with a reader who has stepped back. That's the `where` on its type. Each exchange is checked to leave fewer circles before it's suggested, offered or made.
+- A book can't be saved with more readers than it needs, or with a reader who has stepped back. That's the `where` on its type, and a lemma fails if that's loosened.
+- The search for exchanges isn't proved. So each suggestion is checked on every call: it can be made, it leaves fewer circles, and it isn't already on offer or declined.
+- No two entries have the same title and author. That's a unique index.
+- Rows that another release saved are only checked against `State.invariants`, at a start.
 
 ## What's only tested
-- That the search misses no exchange that would help, by comparing it with trying them all on generated plans. Its ranking is tested by examples.
-- That each route refuses those who may not use it, and that no reply gives away a reason or an email address.
-- Races for a last place, lost replies, screens that are out of date, and restarts.
+- That every other fair request is accepted, such as an exchange that would help. src/sessions.tests compares generated sessions of a whole panel with a plain model of the rules.
+- That the search misses no exchange that would help, by comparing it with trying them all on generated plans, and that an exchange parts no judges who were connected. Its ranking is tested by examples.
+- That each route refuses visitors, and each mutation those who may not use it. That no reply gives away an email address, and no mutation's reply a reason.
+- Races for a last place or against a refusal, lost replies, screens that are out of date, and restarts.
 - Loads, links, the history, pasted lists, the spreadsheet, and everything on the page.
 - A prize of 1,000 books and 40 judges, in test/large_prize.py.
 
