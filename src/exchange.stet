@@ -32,6 +32,13 @@ pub fn Exchange.moves(self) -> List<Move> {
 
 // The judges whose piles it would change.
 pub fn Exchange.parties(self) -> List<Text> {
+  // The rule about consent asks this list, so it mustn't leave anyone out.
+  claim every judge: Text {
+    result.has(judge) == any id: Text { @adds(judge, id) or @removes(judge, id) }
+  }
+
+  prove @adds(@first_move().taker, @first_move().book_id)
+  prove if @first_move().giver is some(giver) { @removes(giver, @first_move().book_id) }
   match self {
     :free_place(_, taker) => [taker]
     :hand_over(_, giver, taker) | :swap(_, giver, taker, _) => [giver, taker]
@@ -68,6 +75,8 @@ pub fn Exchange.removes(self, judge: Str, id: Str) -> Bool {
   }
 }
 
+// Two exchanges that give and take the same places are one, unless a book is passed back to its
+// giver.
 pub proof fn same_changes_same_exchange(one: Exchange, other: Exchange) {
   require every id: Text {
     every judge: Text {

@@ -27,6 +27,11 @@ export mutation agree(user: User, edit db: State, exchange: Exchange) -> Outcome
     }
   }
 
+  // This follows from the claim above, but the proof of `State.invariants` is quicker with it.
+  claim if succeeds {
+    identical(db.seats, old db.seats) and takers_are_seated(old db, db)
+  }
+
   // Unless it's a free place of their own, the other judge has agreed to this very exchange.
   claim if succeeds
       and result is :made
@@ -106,11 +111,18 @@ spec fn is_carried_out(exchange: Exchange, before: State, after: State) -> Bool 
     and not before.is_settled
     and identical(after, State { ..before, books: after.books })
     and after.books.has_same_origin(before.books)
-    and every id: Text {
-      differs_only_in_readers(before.books.row(id), after.books.row(id)) and every judge: Text {
-        if exchange.adds(judge, id) { after.seats.row(judge) is not none }
-      }
+    and (every id: Text {
+      differs_only_in_readers(before.books.row(id), after.books.row(id))
+    })
+    and takers_are_seated(before, after)
+}
+
+spec fn takers_are_seated(before: State, after: State) -> Bool {
+  every id: Text {
+    every judge in rules.readers(after.books.row(id)) {
+      rules.readers(before.books.row(id)).has(judge) or after.seats.row(judge) is not none
     }
+  }
 }
 
 fn carry_out(edit db: State, exchange: Exchange) {
