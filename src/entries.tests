@@ -4,6 +4,8 @@ import ./account { joined, signed_in }
 import ./helpers { entry, new_book, new_judge, readers_of }
 import ./main { play }
 import ./history
+import ./judges
+import ./piles
 
 with scenarios
 
@@ -97,6 +99,20 @@ test "a withdrawn book leaves every pile, and brings its step backs if it return
     again = new_book("salt")
     expect readers_of(again).is_empty()
     expect bo.take_book(again) fails e and e.message.contains("stepped back")
+  })
+}
+
+test "a step back still holds when its book is entered again with a curly apostrophe" {
+  play(() => {
+    (chair, ann, tale) = (signed_in("chair"), new_judge("ann"), new_book("The Miller's Tale"))
+    ann.step_back(tale)
+    chair.send(Server.entries.withdraw(Seen.of(chair.send(Server.books.one(tale)).book)))
+
+    again = new_book("The Miller’s Tale")
+    expect ann.client.send(Server.judges.pile(ann.id)).could_take.is_empty()
+    expect chair.send(Server.piles.add(again, ann.id)) fails e
+      and e.message.contains("stepped back")
+    expect new_book("The  Miller's Tale") fails e and e.message.contains("has been entered already")
   })
 }
 
