@@ -32,7 +32,7 @@ The brief is silent on these, so each has an answer for now.
 - A prize with no books isn't complete, and a judge who shares no book is a circle of one.
 - Anyone can create an account. An invited judge has a seat at once, and anyone else waits for one.
 - A judge who loses their seat, or whose account is disabled, gives up their places. Their step backs wait for their return.
-- A title and an author can be entered once, whatever their capitals. A withdrawn book leaves every pile, and brings its step backs if it's entered again.
+- A title and an author can be entered once, whatever their capitals, spacing and punctuation. A withdrawn book leaves every pile, and brings its step backs if it's entered again.
 - The chair can't ask for fewer readers than a book has, without first taking one off.
 - A pasted list is entered whole or not at all.
 - An even share is the pages of all the reading places, divided among the judges and rounded up. It's a guide and not a limit.

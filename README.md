@@ -50,7 +50,7 @@ These are in src/book.stet, plan.stet and exchange.stet.
 ## What's checked as it runs
 - A book can't be saved with more readers than it needs, or with a reader who has stepped back. That's the `where` on its type, and a lemma fails if that's loosened.
 - The search for exchanges isn't proved. So each suggestion is checked on every call: it can be made, it leaves fewer circles, and it isn't already on offer or declined.
-- No two entries have the same title and author. That's a unique index.
+- No change gives an entry the title and author of another. Which spellings count as the same is only tested.
 - Rows that another release saved are only checked against `State.invariants`, at a start.
 
 ## What's only tested

@@ -20,8 +20,22 @@ pub data Details { title: Title, author: Author, pages: Pages, readers_needed: R
 pub Details is fields.Fields
 
 // Two entries that have the same key are the same book, however they were typed.
-pub fn Details.entry_key(self) -> (Text, Text) {
-  (unicode.name_key(@title), unicode.name_key(@author))
+pub fn Details.entry_key(self) -> (Text, Text) { (plain_words(@title), plain_words(@author)) }
+
+// Leaves out capitals, punctuation, spacing and invisible characters, unless nothing else is there.
+fn plain_words(name: Str) -> Text {
+  visible = unicode.name_key(unicode.split_where(name, unicode.is_default_ignorable).join(""))
+  words = unicode.split_where(visible, is_between_words).filter(word => not word.is_empty())
+  if words.is_empty() { copy visible } else { words.join(" ") }
+}
+
+fn is_between_words(letter: Char) -> Bool {
+  // People type these for an apostrophe, though Unicode doesn't call them punctuation.
+  if letter is 'ʼ' | '´' | '`' { return true }
+
+  // A label begins with P for punctuation, and with Z for a space.
+  category = unicode.category(letter)
+  category is :control or category.label.starts_with("P") or category.label.starts_with("Z")
 }
 
 // The sets hold judges' ids. A Book that breaks the `where` can't be made, so it can't be saved.

@@ -80,6 +80,12 @@ export mutation withdraw(chair: Staff, edit db: State, seen: Seen<ListedBook>) {
   })
 }
 
+// If an earlier release saved several spellings of the book, this prefers the one that was typed.
 fn find_entry(db: State, details: Details) -> Text? {
-  db.books.find(it => it.entry_key, details.entry_key())?.0
+  alike = db.books.all_with_key(it => it.entry_key, details.entry_key()).to_list()
+  closest = alike.min_by(((_, entry)) => {
+    entry.details.title != details.title or entry.details.author != details.author
+  })
+
+  copy closest?.0
 }

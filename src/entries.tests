@@ -38,6 +38,14 @@ test "a book can't be entered twice, however it's typed" {
   })
 }
 
+test "two spellings of a book that are already saved can each still be found" {
+  var db = State {}
+  db.books.insert("1", Book { details: entry("Ann's") })
+  db.books.insert("2", Book { details: entry("Ann’s") })
+  expect find_entry(db, entry("Ann's")) == "1" and find_entry(db, entry("Ann’s")) == "2"
+  expect find_entry(db, entry("ANN`S")) == "1" and find_entry(db, entry("Ann")) is none
+}
+
 test "only the chair can enter a book" {
   play(() => {
     expect joined("ann").send(Server.entries.add(entry("Salt"))) fails e and e.kind is :forbidden

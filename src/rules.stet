@@ -22,6 +22,15 @@ pub fn Change.keeps_entries(self) -> Bool {
   })
 }
 
+// A second entry for a book would be a way around its step backs.
+pub fn Change.enters_no_book_twice(self) -> Bool {
+  @after.books.all_new_values(
+    @before.books,
+    entry => entry.details.entry_key(),
+    key => @after.books.count_by(it => it.entry_key, key) == 1,
+  )
+}
+
 fn Change.changes_only_own_pile(self) -> Bool {
   @after.books.all_changes(@before.books, (_, was, now) => {
     differ_only_in(readers(was), readers(now), judge => judge == @by)

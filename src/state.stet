@@ -40,11 +40,10 @@ pub type Offers = store.Table<Text, Offer>
 pub type Books = store.Table<Text, Book, store.InMemory, BookIndexes>
 pub data BookIndexes { entry_key: store.Index<(Text, Text)> }
 
-// A second entry for a book would be a way around its step backs.
+// `State.rules` refuses a second entry for a book. A unique index would also keep the server from
+// starting, if an earlier release had saved two spellings of one.
 pub BookIndexes is store.Indexes<Text, Book> {
-  fn add_keys(edit self, _id: Text, entry: Book) {
-    @entry_key.add_unique(entry.details.entry_key())
-  }
+  fn add_keys(edit self, _id: Text, entry: Book) { @entry_key.add(entry.details.entry_key()) }
 }
 
 pub type State {
@@ -185,6 +184,8 @@ pub State is saved_state.Stored {
       is_chair or change.keeps_entries(),
     )
     proved require kept_entries
+
+    tx.guard_rule("no book is entered twice", change.enters_no_book_twice())
 
     kept_settling = tx.keeps_rule(
       "only the chair can settle the plan",

@@ -45,6 +45,14 @@ test "only the chair can enter, edit or withdraw a book" {
     == (user == "chair")
 }
 
+test "no book is entered twice, as a new entry or by an edit" {
+  var db = example()
+  db.books.insert("fen", Book { details: entry("Fen") })
+  twin = Book { details: entry("“SALT”") }
+  expect broken_rule(db, "chair", it => it.books.put(each("new", "fen"), twin))
+    == "no book is entered twice"
+}
+
 test "only the chair can name the prize or change the panel" {
   user: Text = each("chair", "ann")
   expect is_allowed(user, db => db.prize_name = "The Ann Prize") == (user == "chair")
