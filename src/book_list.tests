@@ -22,6 +22,20 @@ test "a mistake is reported with its line" {
   expect read(" \n", 2) fails e and e.message == "Enter at least one book."
 }
 
+test "a comma in a page count doesn't turn it into another number" {
+  expect summary(each("Salt, Ida Marsh, 1,024", "Salt\tIda Marsh\t320,0")) fails e
+    and e.message.starts_with("Line 1 needs")
+}
+
+test "the quotes around a cell aren't part of it, even after a space" {
+  expect summary(`Salt, "Ida Marsh", 412`) == ["Salt|Ida Marsh|412|2"]
+  expect summary(`Salt, "Marsh, Ida", 412`) == ["Salt|Marsh, Ida|412|2"]
+}
+
+test "a first line that has a page count isn't dropped as a heading" {
+  expect summary("Title\tIda\t1,024\nFen\tRosa\t90") == ["Title|Ida|1024|2", "Fen|Rosa|90|2"]
+}
+
 test "any text is either read or refused" (text: Text) {
   _ = read(text, 2) catch _ { return }
 }
