@@ -39,3 +39,74 @@ test "a first line that has a page count isn't dropped as a heading" {
 test "any text is either read or refused" (text: Text) {
   _ = read(text, 2) catch _ { return }
 }
+
+// ## Generated lists
+
+table Name | spelling: Str {
+  plain    | "Ida Marsh"
+  heading  | "Title"
+  comma    | "Marsh, Ida"
+  year     | "Paris, 1919"
+  quoted   | "The \"Real\" Thing"
+}
+
+table Style | separator: Str {
+  sheet     | "\t"
+  tight     | ","
+  spaced    | ", "
+  roomy     | " , "
+}
+
+data DrawnLine {
+  title: Name,
+  author: Name,
+  pages: Pages,
+  readers: ReaderCount?,
+  style: Style,
+  always_quotes: Bool,
+  groups_digits: Bool,
+}
+
+fn DrawnLine.cell(self, name: Name) -> Text {
+  if @style is :sheet or not (@always_quotes or name.spelling.has(',')) { return name.spelling }
+  doubled = name.spelling.replace("\"", "\"\"")
+  "\"{doubled}\""
+}
+
+fn DrawnLine.written(self) -> Text {
+  pages: Text = if @groups_digits { @pages.with_commas() } else { "{@pages}" }
+  var row: List<Text> = [@cell(@title), @cell(@author), pages]
+  if @readers is some(count) { row.push("{count}") }
+  row.join(@style.separator)
+}
+
+test "a list is read as it was meant, unless a comma splits a page count" (
+  first: DrawnLine,
+  rest: List<DrawnLine>,
+) {
+  var lines: List<DrawnLine> = [first]
+  lines.extend(rest.first_items(2))
+  pasted = lines.map(line => line.written()).join("\n")
+  if lines.find_where(it => it.groups_digits and it.pages > 999 and it.style != :sheet)
+      is some(at) {
+    expect summary(pasted) fails e and e.message.starts_with("Line {at + 1} needs")
+  } else {
+    expect summary(pasted)
+      == lines.map(it => "{it.title.spelling}|{it.author.spelling}|{it.pages}|{it.readers else 2}")
+  }
+}
+
+test "a comma in a page count is only accepted before its last three digits, and in one cell" {
+  for pages in 10..=10_000 {
+    digits: Text = "{pages}"
+    for at in 1..digits.size {
+      cell: Text = "{digits[..at]},{digits[at..]}"
+      if digits.size - at == 3 {
+        expect summary("Salt\tIda\t{cell}") == ["Salt|Ida|{pages}|2"]
+        expect summary("Salt, Ida, {cell}") fails _
+      } else {
+        expect summary("Salt\tIda\t{cell}") fails _
+      }
+    }
+  }
+}
