@@ -10,8 +10,7 @@ pub fn read(text: Str, usual_readers: ReaderCount) -> List<Details> {
   for index, line in text.lines() {
     if line.is_blank() { continue }
     row = cells(line)
-    is_heading =
-      is_first and unicode.name_key(row[0]) == "title" and (row.get(2) else "").to_int() is none
+    is_heading = is_first and names_columns(row)
     is_first = false
     if is_heading { continue }
     books.push(read_row(row, usual_readers) catch problem {
@@ -26,6 +25,11 @@ pub fn read(text: Str, usual_readers: ReaderCount) -> List<Details> {
   books
 }
 
+// A book may be called Title too, but then it has a page count.
+fn names_columns(row: [Text]) -> Bool {
+  unicode.name_key(row[0]) == "title" and not (row.get(2) else "").bytes.any(it => it.is_digit())
+}
+
 // A spreadsheet puts tabs between its cells, and leaves a title's quotes and commas as they are.
 fn cells(line: Str) -> List<Text> {
   untrimmed = if line.has('\t') { split(line, '\t') } else { comma_cells(line) }
@@ -33,7 +37,8 @@ fn cells(line: Str) -> List<Text> {
 }
 
 fn comma_cells(line: Str) -> List<Text> {
-  rows = csv.rows(line, ',') catch _ { return split(line, ',') }
+  as_people_type = csv.Leniency { quotes: :allow_stray, trim_around_quotes: true }
+  rows = csv.rows(csv.repair(line, ',', as_people_type), ',') catch _ { return split(line, ',') }
   copy (rows.first() else return [""])
 }
 
@@ -46,12 +51,17 @@ table Problem | words: Str {
   title       | "needs a title of up to 200 characters"
   author      | "needs an author of up to 200 characters"
   pages       | "needs a page count from 1 to 10,000, after the title and the author"
+  split_pages | "needs a page count with no comma, and then up to 99 readers or nothing"
   readers     | "needs a number of readers from 1 to 99, or none"
 }
 
 fn read_row(row: [Text], usual_readers: ReaderCount) -> Details {
   if row.size < 3 or row.size > 4 { fail Problem.shape }
   readers = row.get(3) else ""
+
+  // Between commas, 1,024 would be one page for 24 readers.
+  if readers.size == 3 and readers.parse_digits(10) is not none { fail Problem.split_pages }
+
   Details {
     title: Title.of(row[0]) else fail Problem.title,
     author: Author.of(row[1]) else fail Problem.author,
@@ -64,5 +74,8 @@ fn read_row(row: [Text], usual_readers: ReaderCount) -> Details {
   }
 }
 
-// A spreadsheet may write a long book's pages as 1,024.
-fn whole_number(cell: Str) -> Int? { cell.replace(",", "").to_int() }
+// A spreadsheet may write a long book's pages as 1,024. Any other comma could be a decimal one.
+fn whole_number(cell: Str) -> Int? {
+  number = try cell.replace(",", "").to_int()
+  if cell.has(',') and cell != number.with_commas() { none } else { number }
+}
