@@ -112,3 +112,13 @@ test "when no exchange would help, the screen says what would" {
     expect readers_of(moth) == ["cy", "ann"]
   })
 }
+
+test "a judge isn't advised to share a book that they've stepped back from" {
+  play(() => {
+    (ann, bo, _) = (new_judge("ann"), new_judge("bo"), new_judge("cy"))
+    ann.step_back(new_book("Moth", pages: 100))
+    _ = new_book("Fen", pages: 200)
+    expect bo.client.open_tab("/exchanges").has_text(css(".empty"), "Nobody has taken Moth")
+    expect ann.client.open_tab("/exchanges").has_text(css(".empty"), "Nobody has taken Fen")
+  })
+}
