@@ -53,6 +53,11 @@ export query list(user: User, db: State) -> Exchanges {
     every card in result.declined { card.respects_step_backs(db) }
   }
 
+  // Nobody is advised to share a book that they couldn't take.
+  claim if succeeds and result.advice is some(:share_unread(shown)) {
+    db.is_open_to(user.id, shown.id)
+  }
+
   // What's on offer, or has been declined, isn't suggested again.
   claim if succeeds {
     every card in result.suggested { db.offers.row(card.id) is none }
