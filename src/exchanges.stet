@@ -154,7 +154,7 @@ fn choices(user: User, exchange: Exchange, offer: Offer?) -> List<Choice> {
 }
 
 fn advice(db: State, user: User, plan: Plan) -> Advice? {
-  id = try suggestions.book_to_bridge(plan)
+  id = try suggestions.book_to_bridge(plan, user.id)
   listed = books.listed(db, user.id, id, plan.books[id])
   if listed.readers.is_empty() { :share_unread(listed) } else { :add_a_place(listed) }
 }

@@ -30,13 +30,18 @@ pub fn suggest(plan: Plan, known: Set<Text>, favored: Str, limit: Size) -> List<
 }
 
 // For when no exchange can join two circles: the shortest book that would, if judges from both read
-// it. One that nobody has taken comes first, since a full one needs the chair to add a place.
-pub fn book_to_bridge(plan: Plan) -> Text? {
+// it. One that nobody has taken comes first, since a full one needs the chair to add a place. But
+// naming one invites `viewer` to take it, so they have to be free to.
+pub fn book_to_bridge(plan: Plan, viewer: Str) -> Text? {
+  claim if result is some(id) {
+    plan.books.get(id) is some(entry) and if entry.readers.is_empty() { not entry.stepped_back.has(viewer) }
+  }
+
   circles = plan.circles()
   bridges = plan.books.filter((_, entry) => {
-    is_unread = entry.readers.is_empty() and entry.places_left() >= 2
+    could_share = entry.readers.is_empty() and entry.places_left() >= 2 and not entry.stepped_back.has(viewer)
     free_circles = circles.count(circle => not entry.stepped_back.has_all(circle))
-    (is_unread or entry.places_left() == 0) and free_circles >= 2
+    (could_share or entry.places_left() == 0) and free_circles >= 2
   })
 
   copy bridges.keys().min_by(id => (not bridges[id].readers.is_empty(), bridges[id].details.pages))
