@@ -122,3 +122,14 @@ test "a judge isn't advised to share a book that they've stepped back from" {
     expect ann.client.open_tab("/exchanges").has_text(css(".empty"), "Nobody has taken Fen")
   })
 }
+
+test "the screen doesn't say that no exchange would help, if one has only been declined" {
+  play(() => {
+    (ann, bo) = (new_judge("ann"), new_judge("bo"))
+    _ = new_book("Salt", read_by: [ann])
+    tab = bo.client.open_tab("/exchanges")
+    tab.click("Decline")
+    expect tab.texts(css(".empty"))
+      == ["Every exchange that would join these circles has been declined."]
+  })
+}
