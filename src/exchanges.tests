@@ -133,3 +133,22 @@ test "the screen doesn't say that no exchange would help, if one has only been d
       == ["Every exchange that would join these circles has been declined."]
   })
 }
+
+test "the screen says that no exchange would help just when none would, whatever is declined" {
+  play(() => {
+    (ann, bo, cy) = (new_judge("ann"), new_judge("bo"), new_judge("cy"))
+    (has_free_place, has_spare_book) = (each(false, true), each(false, true))
+    _ = new_book("Salt", readers: if has_free_place { 3 } else { 2 }, read_by: [copy ann, copy bo])
+    if has_spare_book { _ = new_book("Fen", read_by: [ann, bo]) }
+    if each(false, true) { _ = new_book("Moth", readers: 1, read_by: [copy cy]) }
+
+    tab = cy.client.open_tab("/exchanges")
+    loop {
+      expect tab.has_text(css("main"), "No exchange would")
+        == not (has_free_place or has_spare_book)
+      decline = first_card("button", text: "Decline")
+      if tab.count(decline) == 0 { break }
+      tab.click(decline)
+    }
+  })
+}
