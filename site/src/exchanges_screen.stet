@@ -1,5 +1,5 @@
 // The exchanges that would join circles, beside a map of the links that each would make.
-import ../../src/exchanges { Advice, Exchanges, Proposal }
+import ../../src/exchanges { Exchanges, Proposal }
 import ../../src/overview
 import ./circle_map { CircleMap }
 import ./layout { Shell }
@@ -20,7 +20,7 @@ view ExchangesScreen() at "/exchanges" in Shell {
   <div class="exchange-columns">
     <div class="stack">
       if @open.is_empty() {
-        <NothingToSuggest circle_count={@plan.circle_count} advice={@found.advice}/>
+        <NothingToSuggest circle_count={@plan.circle_count} found={@found}/>
       }
       for (heading, proposals) in sections(@found) key heading {
         <h2>{heading}</h2>
@@ -60,14 +60,18 @@ fn new_links(proposal: Proposal?) -> List<(Text, Text)> {
   shown.moves.flat_map(move => move.partners.map(partner => (copy move.taker.id, copy partner.id)))
 }
 
-view NothingToSuggest(circle_count: Int, advice: Advice?) {
+view NothingToSuggest(circle_count: Int, found: Exchanges) {
   <p class="empty">
     <span>
       if circle_count <= 1 {
         "No exchange is needed, since no circle reads apart from the rest."
       } else {
-        "No exchange would join these circles as the piles stand. "
-        match advice {
+        if found.declined.is_empty() {
+          "No exchange would join these circles as the piles stand. "
+        } else {
+          "Every exchange that would join these circles has been declined. "
+        }
+        match found.advice {
           some(:share_unread(book)) => {
             "Nobody has taken " <a href="/books/{book.id}">{book.details.title}</a>
             ", so judges from two circles could read that together."
@@ -76,7 +80,9 @@ view NothingToSuggest(circle_count: Int, advice: Advice?) {
             "One would if the chair asked for another reader on "
             <a href="/books/{book.id}">{book.details.title}</a> "."
           }
-          none => "They need a book that judges from two circles are free to read together."
+          none => if found.declined.is_empty() {
+            "They need a book that judges from two circles are free to read together."
+          }
         }
       }
     </span>
