@@ -214,3 +214,28 @@ test "the chair can make an exchange without waiting" {
     expect it.is_swapped()
   })
 }
+
+test "a judge can have 100 offers and refusals standing, and can then still answer others" {
+  set_time_limit(2m)
+  play(() => {
+    (it, chair) = (two_circles(), signed_in("chair"))
+    (ann, cy) = (it.ann, it.cy)
+    anns = List.filled_by(11, i => new_book("Ann {i}", read_by: [copy ann, copy it.bo]))
+    cys = List.filled_by(10, i => new_book("Cy {i}", readers: 3, read_by: [copy cy, copy it.di]))
+    swaps =
+      anns.flat_map(given => cys.map(returned => Exchange.swap(given, ann.id, cy.id, returned)))
+    for swap in swaps[..50] { _ = ann.agree(swap) }
+    for swap in swaps[50..100] { ann.client.send(Server.offers.decline(swap)) }
+
+    expect ann.agree(swaps[100]) fails e and e.message.contains("100 offers and refusals")
+    expect ann.client.send(Server.offers.decline(swaps[100])) fails e and e.kind is :invalid
+    ann.client.send(Server.offers.take_back(swaps[0]))
+    expect ann.agree(swaps[100]) is :waiting
+
+    // Nobody else is held up, and she can answer them or take a free place.
+    chair.send(Server.offers.propose(swaps[101]))
+    expect ann.agree(swaps[101]) is :waiting and cy.agree(swaps[102]) is :waiting
+    ann.client.send(Server.offers.decline(swaps[102]))
+    expect ann.agree(:free_place(cys[0], ann.id)) is :made
+  })
+}
