@@ -164,6 +164,12 @@ pub fn Change.changes_only_own_refusals(self) -> Bool {
   })
 }
 
+pub fn Change.adds_offers_within_limit(self) -> Bool {
+  @after.offers.all_changes(@before.offers, (_, was, now) => {
+    was is not none or now is none or (now?.proposer_id == @by and @before.may_add_offer(@by))
+  })
+}
+
 pub fn Change.changes_only_own_step_backs(self) -> Bool {
   @after.books.all_changes(@before.books, (_, was, now) => {
     differ_only_in(stepped_back(was), stepped_back(now), judge => judge == @by)

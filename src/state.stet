@@ -34,6 +34,9 @@ pub data Offer {
   declined_by: Text? = none,
 }
 
+// Every change rechecks every offer, so one person mustn't be able to pile them up.
+pub const max_offers_each = 100
+
 pub data Event { at: Moment, text: Text }
 
 pub type Offers = store.Table<Text, Offer>
@@ -96,6 +99,12 @@ pub fn State.decliner_of(self, exchange: Exchange) -> Text? {
   }
 
   none
+}
+
+// A refusal counts against its judge and not the proposer, since only they can take it back.
+pub fn State.may_add_offer(self, user_id: Str) -> Bool {
+  standing = @offers.all().values().count(it => (it.declined_by else it.proposer_id) == user_id)
+  standing < max_offers_each
 }
 
 // In the order that they were seated.
@@ -226,6 +235,9 @@ pub State is saved_state.Stored {
       change.makes_nothing_declined(),
     )
     proved require kept_declined
+
+    kept_few_offers = tx.keeps_rule("nobody can pile up offers", change.adds_offers_within_limit())
+    proved require kept_few_offers
 
     kept_step_backs = tx.keeps_rule(
       "nobody can step back for a judge, or undo it for them",

@@ -231,6 +231,17 @@ test "nobody can decline for a judge, or take their refusal back" {
     == rule
 }
 
+test "nobody can add an offer once they have 100, or in someone else's name" {
+  var db = two_circles()
+  offer = Offer { exchange: salt_for_moth, proposer_id: "ann" }
+  for i in 0..99 { db.offers.put("{i}", offer) }
+  expect broken_rule(db, "ann", it => it.offers.put("new", offer)) == ""
+  expect broken_rule(db, "chair", it => it.offers.put("new", offer)) == "nobody can pile up offers"
+
+  db.offers.put("99", Offer { ..offer, proposer_id: "cy", declined_by: "ann" })
+  expect broken_rule(db, "ann", it => it.offers.put("new", offer)) == "nobody can pile up offers"
+}
+
 test "a reader only leaves a settled plan by stepping back, or when their seat or the book goes" {
   db = State { ..example(), is_settled: true }
   unread = Book { ..salt(), readers: Set() }
