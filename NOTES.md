@@ -39,6 +39,7 @@ The brief is silent on these, so each has an answer for now.
 - An exchange is a free place, a book handed over, or a swap. Free places are suggested first, and then whatever leaves the loads most even. Up to six are shown, beginning with up to three of the viewer's own.
 - No exchange takes a book from a judge who has ticked it as finished. Leaving a book clears that tick.
 - An offer lapses as soon as it can't be made or would no longer join two circles. Until then, a declined exchange isn't suggested again, and not even the chair can make it unless that judge reconsiders.
+- Someone who has 100 offers and refusals standing has to take some back before proposing or declining another suggestion. They can still answer an offer, or take a free place.
 - A judge who has declined a free place still finds that book among those that need readers, and taking it counts as reconsidering.
 - While the plan is settled, no book can be dropped or taken off a pile. Anything that leaves it incomplete reopens it, such as a reader's step back, a late entry or a new judge.
 - The panel can read the plan's history. It has names and titles as they were at the time, and no reasons.

@@ -24,6 +24,7 @@ These are `State.rules` and `State.invariants`, in src/state.stet.
 - A book only passes from one judge to another if that leaves fewer circles, even for the chair.
 - Nobody can agree or decline for someone else. A refusal stays until its judge takes it back, or the exchange can't be made or wouldn't help.
 - No change makes a declined exchange, so the chair can't assign a declined free place either. A judge may still take it for themselves.
+- Someone who has 100 offers and refusals standing can't start another.
 - Only judges on the panel hold places.
 - Only the chair enters, edits or withdraws a book, changes the panel, or settles the plan.
 - A settled plan is complete, counting every seated judge and every book that's in the running.

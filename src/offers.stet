@@ -2,13 +2,13 @@
 //
 // Each call names the whole exchange, so nobody can agree to anything but what they were shown.
 import calls
-import server/backend { Staff, User }
+import server/backend { Staff, Tx, User }
 import ./access
 import ./book { Book }
 import ./exchange { Exchange, Move }
 import ./plan { Plan }
 import ./rules
-import ./state { Offer, Offers, State }
+import ./state { Offer, Offers, State, max_offers_each }
 
 pub type Outcome = made | waiting
 
@@ -49,6 +49,7 @@ export mutation agree(user: User, edit db: State, exchange: Exchange) -> Outcome
     return :made
   }
 
+  check_has_room(db, exchange, user.id)
   db.offers.put(exchange.key(), offer)
   :waiting
 }
@@ -57,11 +58,14 @@ export mutation agree(user: User, edit db: State, exchange: Exchange) -> Outcome
 export mutation decline(user: User, edit db: State, exchange: Exchange) {
   access.check_is_party(db, user, exchange)
   offer = open_offer(db, exchange, user.id)
+  check_has_room(db, exchange, user.id)
   db.offers.put(exchange.key(), Offer { ..offer, agreed: Set(), declined_by: user.id })
 }
 
-export mutation propose(chair: Staff, edit db: State, exchange: Exchange) {
-  db.offers.put(exchange.key(), open_offer(db, exchange, chair.id))
+export mutation propose(_chair: Staff, edit db: State, edit tx: Tx, exchange: Exchange) {
+  offer = open_offer(db, exchange, tx.user_id)
+  check_has_room(db, exchange, tx.user_id)
+  db.offers.put(exchange.key(), offer)
 }
 
 // For when the judges have told the chair, and not the app.
@@ -91,6 +95,15 @@ fn check_is_open(db: State, exchange: Exchange) {
 
   if db.decliner_of(exchange) is some(judge) {
     fail calls.invalid("{db.name_of(judge)} has declined that exchange.")
+  }
+}
+
+// Answering an offer that's already saved takes no room.
+fn check_has_room(db: State, exchange: Exchange, user_id: Str) {
+  if not db.offers.has(exchange.key()) and not db.may_add_offer(user_id) {
+    fail calls.invalid(
+      "You have {max_offers_each} offers and refusals standing. Take some back first."
+    )
   }
 }
 

@@ -218,7 +218,7 @@ test "the chair can make an exchange without waiting" {
 test "a judge can have 100 offers and refusals standing, and can then still answer others" {
   set_time_limit(2m)
   play(() => {
-    (it, chair) = (two_circles(), signed_in("chair"))
+    it = two_circles()
     (ann, cy) = (it.ann, it.cy)
     anns = List.filled_by(11, i => new_book("Ann {i}", read_by: [copy ann, copy it.bo]))
     cys = List.filled_by(10, i => new_book("Cy {i}", readers: 3, read_by: [copy cy, copy it.di]))
@@ -233,7 +233,7 @@ test "a judge can have 100 offers and refusals standing, and can then still answ
     expect ann.agree(swaps[100]) is :waiting
 
     // Nobody else is held up, and she can answer them or take a free place.
-    chair.send(Server.offers.propose(swaps[101]))
+    signed_in("chair").send(Server.offers.propose(swaps[101]))
     expect ann.agree(swaps[101]) is :waiting and cy.agree(swaps[102]) is :waiting
     ann.client.send(Server.offers.decline(swaps[102]))
     expect ann.agree(:free_place(cys[0], ann.id)) is :made
