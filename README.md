@@ -19,7 +19,8 @@ The proofs are about calls that return, and take the store's library at its word
 ### For every mutation, including any that's added later
 These are `State.rules` and `State.invariants`, in src/state.stet.
 - Nobody can step back for a judge, undo it for them, or change their reason.
-- No saved offer gives a judge a book that they've stepped back from.
+- No change or saved offer gives a judge a book that they've stepped back from. They have to undo that first.
+- While a judge has a book, only they can tick it as finished or clear the tick.
 - A judge's pile is changed only by that judge, by the chair, or by an exchange that they agreed to. That exchange is then made whole, and no other pile changes with it.
 - A book only passes from one judge to another if that leaves fewer circles, even for the chair.
 - Nobody can agree or decline for someone else. A refusal stays until its judge takes it back, or the exchange can't be made or wouldn't help.

@@ -176,6 +176,20 @@ pub fn Change.changes_only_own_step_backs(self) -> Bool {
   })
 }
 
+// The `where` on Book can't see a step back that's dropped just as the book is given.
+pub fn Change.respects_earlier_step_backs(self) -> Bool {
+  @after.books.all_changes(@before.books, (_, was, now) => {
+    readers(now).all(judge => not stepped_back(was).has(judge))
+  })
+}
+
+// A tick also goes when its judge leaves the book.
+pub fn Change.changes_only_own_ticks(self) -> Bool {
+  @after.books.all_changes(@before.books, (_, was, now) => {
+    readers(now).all(judge => judge == @by or finished(was).has(judge) == finished(now).has(judge))
+  })
+}
+
 pub fn Change.changes_only_own_reasons(self) -> Bool {
   @after.reasons.all_changes(@before.reasons, (key, _, reason) => {
     key.1 == @by and (reason is none or reason?.owner == @by)
@@ -213,6 +227,7 @@ fn may_take(books: Books, move: Move) -> Bool {
 }
 
 pub fn readers(entry: Book?) -> Set<Text> { entry?.readers else Set() }
+fn finished(entry: Book?) -> Set<Text> { entry?.finished else Set() }
 fn stepped_back(entry: Book?) -> Set<Text> { entry?.stepped_back else Set() }
 
 // Whether each judge who is in just one of the two sets passes `may_differ`.

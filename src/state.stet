@@ -245,6 +245,18 @@ pub State is saved_state.Stored {
     )
     proved require kept_step_backs
 
+    kept_away = tx.keeps_rule(
+      "nobody gets a book that they had stepped back from",
+      change.respects_earlier_step_backs(),
+    )
+    proved require kept_away
+
+    kept_ticks = tx.keeps_rule(
+      "only a judge can say whether they've finished a book",
+      change.changes_only_own_ticks(),
+    )
+    proved require kept_ticks
+
     kept_reasons = tx.keeps_rule(
       "only a judge can give or change their reason",
       change.changes_only_own_reasons(),

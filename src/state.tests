@@ -77,6 +77,23 @@ test "nobody can step back for a judge, or undo it for them" {
   expect not is_allowed("chair", db => db.books.remove("salt"))
 }
 
+test "a judge has to undo their step back before they get the book" {
+  taken = salt().without_step_back("cy").with_reader("cy")
+  expect broken_rule(example(), "cy", db => db.books.put("salt", taken))
+    == "nobody gets a book that they had stepped back from"
+}
+
+test "only a judge can say whether they've finished a book" {
+  user: Text = each("chair", "ann", "bo")
+  ticked = salt().with_finished("ann", true)
+  expect is_allowed(user, it => it.books.put("salt", ticked)) == (user == "ann")
+
+  var db = example()
+  db.books.put("salt", ticked)
+  expect (broken_rule(db, user, it => it.books.put("salt", salt())) == "") == (user == "ann")
+  expect broken_rule(db, "chair", it => it.books.put("salt", ticked.without_reader("ann"))) == ""
+}
+
 test "only judges on the panel hold places" {
   expect not is_allowed("chair", db => db.books.put("salt", Book {
     ..salt(),
