@@ -1,11 +1,14 @@
 # Notes
 
 ## Open questions
-The brief is silent on these, so each has an answer for now.
+The brief is silent on these, so each has an answer for now. The first four allow some harm, and need the owner's answer before a release.
 
+- **How far does a refusal reach?** It covers that one exchange, while it could still be made. So other people can end it. The chair can take the giver off the book and then fill that place. The giver can tick the book as finished and clear the tick, which leaves nothing in the history, and the exchange can then be proposed or made again. Only a step back bars a book for good. The alternative is a refusal that lasts until its judge reconsiders, even if the chair later needs that place filled.
+- **Does an agreement outlast an edit to its book?** Yes. A judge who agreed to take 100 pages gets 900, if the chair corrects the count before the other judge agrees. The alternative is to ask them again.
+- **When are two entries the same book?** Only when their titles and authors have the same words today. So a judge can be offered a book that they've stepped back from, if it's entered again with a subtitle, without an accent, or under a title that its first entry no longer has. The alternative is to warn the chair of similar entries and earlier titles.
+- **Should an account's calls be limited?** They aren't, and the history is kept for good. So a judge with a script could slow the server or in time fill it, and anyone who joins could keep it busy. The alternatives are a limit on calls, and joining by invitation only.
 - **Is a step back secret?** The panel sees who has stepped back from which book, since they need to know whom not to ask about it. The reason is for that judge and the chair alone.
 - **May the chair change a judge's pile?** Yes. The brief speaks of books being "assigned", so the chair can fill a free place, take a reader off, or make an exchange without waiting. The chair can never overrule a step back.
-- **How far does a refusal reach?** It covers that one exchange, while it could still be made. So the chair can't assign a free place that its judge has declined. But taking a giver off a book ends a declined hand-over or swap of it, and the chair can then fill that place. A judge who must never get a book steps back from it.
 - **Does the chair read?** Only if they give themselves a seat on the panel.
 - **Must a judge confirm that they have no conflicts before being assigned books?** No. The chair can fill an invited judge's pile at once, and a later step back takes the book off it.
 - **Is one shared book enough to link two judges?** Yes, and a chain of such links connects the judges at its ends.
@@ -34,9 +37,10 @@ The brief is silent on these, so each has an answer for now.
 - A judge who loses their seat, or whose account is disabled, gives up their places. Their step backs wait for their return.
 - A title and an author can be entered once, whatever their capitals, spacing and punctuation. A withdrawn book leaves every pile, and brings its step backs if it's entered again.
 - The chair can't ask for fewer readers than a book has, without first taking one off.
-- A pasted list is entered whole or not at all.
+- A pasted list is entered whole or not at all. A page count such as 1,024 is refused if its comma would split it into two cells.
 - An even share is the pages of all the reading places, divided among the judges and rounded up. It's a guide and not a limit.
 - An exchange is a free place, a book handed over, or a swap. Free places are suggested first, and then whatever leaves the loads most even. Up to six are shown, beginning with up to three of the viewer's own.
+- When no exchange is left to suggest, the screen names a book that could join two circles, if there is one. It only names an unread one to someone who hasn't stepped back from it.
 - No exchange takes a book from a judge who has ticked it as finished. Leaving a book clears that tick.
 - An offer lapses as soon as it can't be made or would no longer join two circles. Until then, a declined exchange isn't suggested again, and not even the chair can make it unless that judge reconsiders.
 - Someone who has 100 offers and refusals standing has to take some back before proposing or declining another suggestion. They can still answer an offer, or take a free place.

@@ -22,8 +22,8 @@ These are `State.rules` and `State.invariants`, in src/state.stet.
 - No change or saved offer gives a judge a book that they've stepped back from. They have to undo that first.
 - While a judge has a book, only they can tick it as finished or clear the tick.
 - A judge's pile is changed only by that judge, by the chair, or by an exchange that they agreed to. That exchange is then made whole, and no other pile changes with it.
-- A book only passes from one judge to another if that leaves fewer circles, even for the chair.
-- Nobody can agree or decline for someone else. A refusal stays until its judge takes it back, or the exchange can't be made or wouldn't help.
+- A book only passes straight from one judge to another if that leaves fewer circles. The chair can still move any book in two steps, by taking its reader off and assigning the place.
+- Nobody can agree or decline for someone else. A refusal stays until its judge takes it back, or the exchange can't be made or wouldn't help. Other people can bring that about, and the refusal doesn't return if they then undo it.
 - No change makes a declined exchange, so the chair can't assign a declined free place either. A judge may still take it for themselves.
 - Someone who has 100 offers and refusals standing can't start another.
 - Only judges on the panel hold places.
@@ -37,7 +37,7 @@ These rules see one change at a time, and only what it saves. So they can't tell
 - An exchange that the judges agree to, or that the chair makes, happens whole and leaves fewer circles. It takes no book from a judge who has finished it. It's made by the last of its judges to agree, and no sooner.
 - A judge can always step back from a book that's in the running, and is never refused a book that's open to them.
 - "These need readers" has only books that are open to that judge, so none that they've stepped back from. It's empty only if there are none. The table of books and a book's page mark a book as free to take or assign exactly when it's open to that judge.
-- No exchange that's shown gives a judge a book that they've stepped back from.
+- No exchange that's shown gives a judge a book that they've stepped back from, and they're never advised to share one.
 - Someone who has no seat and isn't the chair gets the same refusal from each query about the plan, whatever the plan holds. They aren't told the prize's name.
 - Changing a judge's reason changes no reply or refusal from those queries, except to that judge and the chair. Stepping back saves the reason in one place, and just one function can read it there.
 
@@ -60,6 +60,7 @@ These are in src/book.stet, plan.stet and exchange.stet.
 - That the search misses no exchange that would help, by comparing it with trying them all on generated plans, and that an exchange parts no judges who were connected. Its ranking is tested by examples.
 - That each route refuses visitors, and each mutation those who may not use it. That no reply gives away an email address, and no mutation's reply a reason.
 - Races for a last place or against a refusal, lost replies, screens that are out of date, and restarts.
+- That the table of books leaves none out.
 - Loads, links, the history, pasted lists, the spreadsheet, and everything on the page.
 - A prize of 1,000 books and 40 judges, in test/large_prize.py.
 
