@@ -50,6 +50,7 @@ spec fn is_kept(was: Book?, now: Book?, leaver: Str) -> Bool {
   match (was, now) {
     (some(a), some(b)) => identical(b.stepped_back, a.stepped_back)
       and (every judge in b.readers { a.readers.has(judge) })
+      and (every judge in b.readers { b.finished.has(judge) == a.finished.has(judge) })
       and every judge in a.readers { judge == leaver or b.readers.has(judge) }
     else => was is none and now is none
   }
