@@ -34,12 +34,14 @@ pub fn suggest(plan: Plan, known: Set<Text>, favored: Str, limit: Size) -> List<
 // naming one invites `viewer` to take it, so they have to be free to.
 pub fn book_to_bridge(plan: Plan, viewer: Str) -> Text? {
   claim if result is some(id) {
-    plan.books.get(id) is some(entry) and if entry.readers.is_empty() { not entry.stepped_back.has(viewer) }
+    plan.books.get(id) is some(entry)
+      and if entry.readers.is_empty() { not entry.stepped_back.has(viewer) }
   }
 
   circles = plan.circles()
   bridges = plan.books.filter((_, entry) => {
-    could_share = entry.readers.is_empty() and entry.places_left() >= 2 and not entry.stepped_back.has(viewer)
+    could_share =
+      entry.readers.is_empty() and entry.places_left() >= 2 and not entry.stepped_back.has(viewer)
     free_circles = circles.count(circle => not entry.stepped_back.has_all(circle))
     (could_share or entry.places_left() == 0) and free_circles >= 2
   })

@@ -100,8 +100,8 @@ test "a suggestion takes no reader from a book, and parts no judges who were con
 test "a book isn't named as a bridge if only one circle is free to read it" {
   pairs = [test_book("ab", pages: 10, stepped_back: "cd"), test_book("cd", pages: 900)]
   expect book_to_bridge(test_plan("abcd", pairs), "a") == "1"
-  expect book_to_bridge(test_plan("ab", [
-    test_book("", stepped_back: "b"),
-    test_book("", needed: 1),
-  ]), "a") is none
+  expect book_to_bridge(
+    test_plan("ab", [test_book("", stepped_back: "b"), test_book("", needed: 1)]),
+    "a",
+  ) is none
 }
