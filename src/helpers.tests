@@ -1,9 +1,15 @@
 // What the scenes use to set up a prize.
+import calls { Seen }
 import server/scenarios { TestClient }
 import ./account { signed_in }
 import ./book { Details, Pages, ReaderCount, Title }
 import ./books
 import ./entries
+import ./exchange { Exchange }
+import ./exchanges
+import ./offers
+import ./offers { Outcome }
+import ./overview
 import ./people { invited }
 import ./piles
 import ./step_backs
@@ -43,4 +49,55 @@ pub fn readers_of(book_id: Str) -> List<Text> {
   everything = signed_in("chair").send(Server.books.list())
   listed = everything.first_where(it => it.id == book_id) else panic("not listed")
   listed.readers.map(reader => copy reader.name)
+}
+
+// Ann and Ben read Salt and Tide, and Cat and Dev read Moss and Fern.
+pub data Prize {
+  chair: TestClient,
+  ann: TestJudge,
+  ben: TestJudge,
+  cat: TestJudge,
+  dev: TestJudge,
+  salt: Text,
+  tide: Text,
+  moss: Text,
+  fern: Text,
+}
+
+pub fn split_prize() -> Prize {
+  (ann, ben, cat, dev) = (new_judge("ann"), new_judge("ben"), new_judge("cat"), new_judge("dev"))
+  salt = new_book("Salt", pages: 100, read_by: [copy ann, copy ben])
+  tide = new_book("Tide", pages: 200, read_by: [copy ann, copy ben])
+  moss = new_book("Moss", pages: 300, read_by: [copy cat, copy dev])
+  fern = new_book("Fern", pages: 400, read_by: [copy cat, copy dev])
+  Prize { chair: signed_in("chair"), ann, ben, cat, dev, salt, tide, moss, fern }
+}
+
+pub fn Prize.salt_to_cat(self, giver: TestJudge) -> Exchange {
+  :hand_over(@salt, giver.id, @cat.id)
+}
+
+// Ann's, Ben's, Cat's and Dev's.
+pub fn Prize.loads(self) -> List<Int> {
+  @chair.send(Server.overview.show()).judges.sorted_by(it => it.name).map(it => it.pages)
+}
+
+pub fn Prize.withdraw(self, book_id: Str) {
+  @chair.send(Server.entries.withdraw(Seen.of(@chair.send(Server.books.one(book_id)).book)))
+}
+
+pub fn TestJudge.agree(self, exchange: Exchange) -> Outcome {
+  @client.send(Server.offers.agree(exchange))
+}
+
+pub fn TestJudge.decline(self, exchange: Exchange) { @client.send(Server.offers.decline(exchange)) }
+
+pub fn TestJudge.take_back(self, exchange: Exchange) {
+  @client.send(Server.offers.take_back(exchange))
+}
+
+// The refusals that this judge is shown, and may take back.
+pub fn TestJudge.refusals(self) -> List<Exchange> {
+  declined = @client.send(Server.exchanges.list()).declined
+  declined.filter(it => it.choices == [:take_back]).map(it => copy it.exchange)
 }

@@ -42,10 +42,6 @@ fn TwoCircles.is_swapped(self) -> Bool {
   readers_of(@salt) == ["bo", "cy"] and readers_of(@moth) == ["di", "ann"]
 }
 
-fn TestJudge.agree(self, exchange: Exchange) -> Outcome {
-  @client.send(Server.offers.agree(exchange))
-}
-
 test "a swap is made once both judges agree, even across a restart" {
   play(() => {
     it = two_circles()
