@@ -69,7 +69,11 @@ fn Model.free_place(edit self, judge: Str, id: Str) {
 
 // This follows every request.
 pub fn Model.tidy(edit self) {
-  @offers = @offers.filter(offer => @after(offer.passes) is not none)
+  @offers = @offers.filter(offer => match offer.decliner {
+    some(judge) => @judges.has(judge) and offer.passes.all(((id, _, _)) => not @books[id].is_withdrawn)
+    none => @after(offer.passes) is not none
+  })
+
   @is_settled = @is_settled and @is_complete()
 }
 
@@ -89,9 +93,10 @@ pub fn Model.remove(edit self, judge: Str, id: Str) -> Bool {
   true
 }
 
-pub fn Model.finish(edit self, judge: Str, id: Str) -> Bool {
+pub fn Model.set_finished(edit self, judge: Str, id: Str, is_finished: Bool) -> Bool {
   if not @books[id].readers.has(judge) { return false }
-  @books[id].finished.add(judge)
+  @books[id].finished.swap_remove(judge)
+  if is_finished { @books[id].finished.add(judge) }
   true
 }
 

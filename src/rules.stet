@@ -153,14 +153,16 @@ pub fn Change.adds_only_own_agreement(self) -> Bool {
   })
 }
 
-// A refusal also goes when its exchange can't be made, or wouldn't help.
+// A refusal also goes with its judge's seat, or with a book in it. Only the chair can take those away.
 pub fn Change.changes_only_own_refusals(self) -> Bool {
   @after.offers.all_changes(@before.offers, (_, was, now) => {
     if was?.declined_by == now?.declined_by and was?.exchange == now?.exchange { return true }
     if now?.declined_by is some(judge) and judge != @by { return false }
     earlier = was else return true
     decliner = earlier.declined_by else return true
-    decliner == @by or not earlier.exchange.joins_circles(@after.plan())
+    decliner == @by
+      or not @after.seats.has(decliner)
+      or earlier.exchange.moves().any(move => not @after.is_in_running(move.book_id))
   })
 }
 

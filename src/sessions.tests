@@ -33,6 +33,7 @@ type Act =
   | step_back
   | undo
   | finish
+  | unfinish
   | agree
   | decline
   | take_back
@@ -124,7 +125,13 @@ fn Session.act(edit self, step: Step) -> (Int, Bool) {
     :step_back =>
       (client.post_call(Server.step_backs.declare(id, "")), @model.step_back(judge.id, id))
     :undo => (client.post_call(Server.step_backs.undo(id)), @model.undo(judge.id, id))
-    :finish => (client.post_call(Server.piles.set_finished(id, true)), @model.finish(judge.id, id))
+    :finish | :unfinish => {
+      is_finished = step.act is :finish
+      (
+        client.post_call(Server.piles.set_finished(id, is_finished)),
+        @model.set_finished(judge.id, id, is_finished),
+      )
+    }
     :unseat => (chair.post_call(Server.panel.unseat(judge.id)), @model.set_seated(judge.id, false))
     :seat => (chair.post_call(Server.panel.seat(judge.id)), @model.set_seated(judge.id, true))
     :set_needed => {

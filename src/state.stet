@@ -73,6 +73,10 @@ pub fn State.book(self, id: Str) -> Book {
   fail calls.not_found("That book isn't in the running.")
 }
 
+pub fn State.is_in_running(self, book_id: Str) -> Bool {
+  @books.get(book_id)?.is_withdrawn == false
+}
+
 // Whether a book is in the running, and has a place that this judge is free to take.
 pub spec fn State.is_open_to(self, judge: Str, book_id: Str) -> Bool {
   @books.row(book_id) is some(entry)

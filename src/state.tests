@@ -2,6 +2,7 @@
 // rule were weakened or removed.
 import ./book { Title }
 import ./helpers { entry }
+import ./panel
 
 const seat = Seat { since: Moment.epoch() }
 
@@ -246,6 +247,27 @@ test "nobody can decline for a judge, or take their refusal back" {
     == rule
   expect broken_rule(db, user, it => it.offers.put(key, declined(:free_place("fen", "cy"), "cy")))
     == rule
+}
+
+test "a refusal goes with its judge's seat or a book in it, and not when the exchange is blocked" {
+  (key, db) = (salt_for_moth.key(), with_offer(declined(salt_for_moth, "cy")))
+  rule = "nobody can decline for a judge, or take their refusal back"
+  expect broken_rule(db, "ann", it => {
+    it.books.put("salt", (it.books.get("salt") else panic("a book")).with_step_back("ann"))
+    it.offers.remove(key)
+  }) == rule
+
+  leaver: Text = each("ann", "cy")
+  expect broken_rule(db, "chair", it => {
+    panel.remove_judge(edit it, leaver)
+    it.offers.remove(key)
+  }) == if leaver == "cy" { "" } else { rule }
+
+  id: Text = each("salt", "moth", "fen")
+  expect broken_rule(db, "chair", it => {
+    it.books.put(id, Book { details: entry("Gone"), is_withdrawn: true })
+    it.offers.remove(key)
+  }) == if id == "fen" { rule } else { "" }
 }
 
 test "nobody can add an offer once they have 100, or in someone else's name" {
