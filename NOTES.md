@@ -1,9 +1,8 @@
 # Notes
 
 ## Open questions
-The brief is silent on these, so each has an answer for now. The first four allow some harm, and need the owner's answer before a release.
+The brief is silent on these, so each has an answer for now. The first three allow some harm, and need the owner's answer before a release.
 
-- **How far does a refusal reach?** It covers that one exchange, while it could still be made. So other people can end it. The chair can take the giver off the book and then fill that place. The giver can tick the book as finished and clear the tick, which leaves nothing in the history, and the exchange can then be proposed or made again. Only a step back bars a book for good. The alternative is a refusal that lasts until its judge reconsiders, even if the chair later needs that place filled.
 - **Does an agreement outlast an edit to its book?** Yes. A judge who agreed to take 100 pages gets 900, if the chair corrects the count before the other judge agrees. The alternative is to ask them again.
 - **When are two entries the same book?** Only when their titles and authors have the same words today. So a judge can be offered a book that they've stepped back from, if it's entered again with a subtitle, without an accent, or under a title that its first entry no longer has. The alternative is to warn the chair of similar entries and earlier titles.
 - **Should an account's calls be limited?** They aren't, and the history is kept for good. So a judge with a script could slow the server or in time fill it, and anyone who joins could keep it busy. The alternatives are a limit on calls, and joining by invitation only.
@@ -28,6 +27,7 @@ The brief is silent on these, so each has an answer for now. The first four allo
 - A judge's pile is changed only by that judge, by the chair, or by an exchange that the judge agreed to.
 - An exchange happens whole or not at all, and only if it leaves fewer separate circles.
 - Nobody can agree or decline for another judge, and nobody can make an exchange while a judge's refusal of it stands.
+- No judge can end another judge's refusal. It lasts until its judge takes it back or loses their seat, or a book in it is withdrawn.
 - The plan is complete only when every book has its readers and shared books connect all the judges.
 - A plan that isn't complete is never settled.
 
@@ -42,7 +42,8 @@ The brief is silent on these, so each has an answer for now. The first four allo
 - An exchange is a free place, a book handed over, or a swap. Free places are suggested first, and then whatever leaves the loads most even. Up to six are shown, beginning with up to three of the viewer's own.
 - When no exchange is left to suggest, the screen names a book that could join two circles, if there is one. It only names an unread one to someone who hasn't stepped back from it.
 - No exchange takes a book from a judge who has ticked it as finished. Leaving a book clears that tick.
-- An offer lapses as soon as it can't be made or would no longer join two circles. Until then, a declined exchange isn't suggested again, and not even the chair can make it unless that judge reconsiders.
+- An offer lapses as soon as it can't be made or would no longer join two circles. A refusal doesn't, and its exchange isn't suggested again.
+- The Exchanges screen lists every refusal, even in a settled plan, and its judge can take it back there. It shows no loads or links while its exchange can't be made or wouldn't help. Someone whose invitation has been withdrawn appears in it as "Former judge".
 - Someone who has 100 offers and refusals standing has to take some back before proposing or declining another suggestion. They can still answer an offer, or take a free place.
 - A judge who has declined a free place still finds that book among those that need readers, and taking it counts as reconsidering.
 - While the plan is settled, no book can be dropped or taken off a pile. Anything that leaves it incomplete reopens it, such as a reader's step back, a late entry or a new judge.

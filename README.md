@@ -19,11 +19,11 @@ The proofs are about calls that return, and take the store's library at its word
 ### For every mutation, including any that's added later
 These are `State.rules` and `State.invariants`, in src/state.stet.
 - Nobody can step back for a judge, undo it for them, or change their reason.
-- No change or saved offer gives a judge a book that they've stepped back from. They have to undo that first.
+- No change or open offer gives a judge a book that they've stepped back from. They have to undo that first.
 - While a judge has a book, only they can tick it as finished or clear the tick.
 - A judge's pile is changed only by that judge, by the chair, or by an exchange that they agreed to. That exchange is then made whole, and no other pile changes with it.
 - A book only passes straight from one judge to another if that leaves fewer circles. The chair can still move any book in two steps, by taking its reader off and assigning the place.
-- Nobody can agree or decline for someone else. A refusal stays until its judge takes it back, or the exchange can't be made or wouldn't help. Other people can bring that about, and the refusal doesn't return if they then undo it.
+- Nobody can agree or decline for someone else. A refusal stays until its judge takes it back or loses their seat, or a book in it is withdrawn. So no judge can end another's, except by doing one of those as the chair.
 - No change makes a declined exchange, so the chair can't assign a declined free place either. A judge may still take it for themselves.
 - Someone who has 100 offers and refusals standing can't start another.
 - Only judges on the panel hold places.
@@ -37,7 +37,7 @@ These rules see one change at a time, and only what it saves. So they can't tell
 - An exchange that the judges agree to, or that the chair makes, happens whole and leaves fewer circles. It takes no book from a judge who has finished it. It's made by the last of its judges to agree, and no sooner.
 - A judge can always step back from a book that's in the running, and is never refused a book that's open to them.
 - "These need readers" has only books that are open to that judge, so none that they've stepped back from. It's empty only if there are none. The table of books and a book's page mark a book as free to take or assign exactly when it's open to that judge.
-- No exchange that's shown gives a judge a book that they've stepped back from, and they're never advised to share one.
+- No exchange that's suggested or on offer gives a judge a book that they've stepped back from, and they're never advised to share one. A refusal of such an exchange is listed with no loads or links.
 - Someone who has no seat and isn't the chair gets the same refusal from each query about the plan, whatever the plan holds. They aren't told the prize's name.
 - Changing a judge's reason changes no reply or refusal from those queries, except to that judge and the chair. Stepping back saves the reason in one place, and just one function can read it there.
 

@@ -72,7 +72,10 @@ export query one(user: User, db: State, id: Text) -> BookPage {
   }
 }
 
-pub fn judge(db: State, id: Str) -> Judge { Judge { id, name: db.name_of(id) } }
+// A refusal can name someone whose invitation has since been withdrawn.
+pub fn judge(db: State, id: Str) -> Judge {
+  Judge { id, name: db.names.get(id) else "Former judge" }
+}
 
 pub fn listed(db: State, viewer_id: Str, id: Str, entry: Book) -> ListedBook {
   claim result.id == id

@@ -30,6 +30,14 @@ pub fn Exchange.moves(self) -> List<Move> {
   if @return_move() is some(back) { [@first_move(), back] } else { [@first_move()] }
 }
 
+// Whether `test` is true of the id of any book that it would move.
+pub fn Exchange.moves_any(self, test: fn(Str) -> Bool) -> Bool {
+  match self {
+    :free_place(book_id, _) | :hand_over(book_id, _, _) => test(book_id)
+    :swap(book_id, _, _, returned_id) => test(book_id) or test(returned_id)
+  }
+}
+
 // The judges whose piles it would change.
 pub fn Exchange.parties(self) -> List<Text> {
   // The rule about consent asks this list, so it mustn't leave anyone out.

@@ -18,6 +18,8 @@ pub type Stage = suggested | offered(by: Text) | declined(by: Text)
 // What the viewer may do about an exchange. An `agree` that `is_last` would make it.
 pub type Choice = agree(is_last: Bool) | decline | propose | make_now | take_back
 
+// A refusal `is_blocked` while its exchange couldn't be made anyway. It then has no `parties`, and
+// its moves have no `partners`.
 pub data Proposal {
   key id: Text,
   exchange: Exchange,
@@ -25,6 +27,7 @@ pub data Proposal {
   moves: List<ShownMove>,
   parties: List<Party>,
   choices: List<Choice>,
+  is_blocked: Bool = false,
 }
 
 // What would help when no exchange can.
@@ -35,12 +38,13 @@ pub data Exchanges {
   suggested: List<Proposal>,
   declined: List<Proposal>,
   advice: Advice?,
+  is_all_declined: Bool,  // Some exchanges would help, but refusals rule out every one.
 }
 
 const suggestions_shown = 6
 
 export query list(user: User, db: State) -> Exchanges {
-  // No card, in any section, gives a judge a book that they've stepped back from.
+  // No card gives a judge a book that they've stepped back from, unless it's a blocked refusal.
   claim if succeeds {
     every card in result.offered { card.respects_step_backs(db) }
   }
@@ -50,7 +54,9 @@ export query list(user: User, db: State) -> Exchanges {
   }
 
   claim if succeeds {
-    every card in result.declined { card.respects_step_backs(db) }
+    every card in result.declined {
+      if card.is_blocked { card.promises_nothing() } else { card.respects_step_backs(db) }
+    }
   }
 
   // Nobody is advised to share a book that they couldn't take.
@@ -65,16 +71,19 @@ export query list(user: User, db: State) -> Exchanges {
 
   plan = access.plan_for(db, user)
   offers = db.offers.all().to_map()
-  saved = offers.map((_, offer) => proposal(db, user, plan, offer.exchange, offer))
-  prove every card in saved { card.respects_step_backs(db) }
-  offered = saved.filter(it => it.stage is :offered(_))
+  open = offers.values().filter(it => it.declined_by is none)
+  refusals = offers.values().filter(it => it.declined_by is not none)
+  offered = open.map(offer => proposal(db, user, plan, offer.exchange, offer))
+  prove every card in offered { card.respects_step_backs(db) }
   found = suggestions.suggest(plan, Set.of(offers.keys()), user.id, suggestions_shown)
   prove every exchange in found { not offers.has(exchange.key()) }
+  is_stuck = found.is_empty() and offered.is_empty()
   Exchanges {
-    advice: if found.is_empty() and offered.is_empty() { advice(db, user, plan) } else { none },
+    advice: if is_stuck { advice(db, user, plan) } else { none },
+    is_all_declined: is_stuck and not refusals.is_empty() and suggestions.would_any_help(plan),
     offered: offered.sorted_by(it => not it.choices.any(choice => choice is :agree(_))),
     suggested: found.map(exchange => proposal(db, user, plan, exchange, none)),
-    declined: saved.filter(it => it.stage is :declined(_)),
+    declined: refusals.map(refusal => refusal_card(db, user, plan, refusal)),
   }
 }
 
@@ -82,6 +91,10 @@ spec fn Proposal.respects_step_backs(self, db: State) -> Bool {
   every move in @moves {
     db.books.row(move.book.id) is some(entry) and not entry.stepped_back.has(move.taker.id)
   }
+}
+
+spec fn Proposal.promises_nothing(self) -> Bool {
+  @parties.is_empty() and every move in @moves { move.partners.is_empty() }
 }
 
 // How many offers are waiting for this user's answer.
@@ -97,7 +110,7 @@ export query awaiting_me(user: User, db: State) -> Int {
 fn proposal(db: State, user: User, plan: Plan, exchange: Exchange, offer: Offer?) -> Proposal {
   proved require every id, entry in plan.books { identical(db.books.row(id), some(entry)) }
 
-  claim result.id == exchange.key() and result.respects_step_backs(db)
+  claim result.id == exchange.key() and result.respects_step_backs(db) and not result.is_blocked
 
   afterward = exchange.made_on(plan) else panic("an exchange that can't be made has lapsed")
   circles = plan.circles()
@@ -114,6 +127,26 @@ fn proposal(db: State, user: User, plan: Plan, exchange: Exchange, offer: Offer?
       has_agreed: offer?.agreed.has(id) == true,
     }),
     choices: choices(user, exchange, offer),
+  }
+}
+
+fn refusal_card(db: State, user: User, plan: Plan, refusal: Offer) -> Proposal {
+  proved require every id, entry in plan.books { identical(db.books.row(id), some(entry)) }
+
+  claim if result.is_blocked { result.promises_nothing() } else { result.respects_step_backs(db) }
+  claim if not result.is_blocked { refusal.exchange.joins_circles(plan) }
+
+  exchange = refusal.exchange
+  if exchange.joins_circles(plan) { return proposal(db, user, plan, exchange, refusal) }
+  Proposal {
+    id: exchange.key(),
+    exchange,
+    stage: stage(db, refusal),
+    moves: exchange.moves()
+      .map(move => ShownMove { ..shown_move(db, user, plan, move), partners: [] }),
+    parties: [],
+    choices: choices(user, exchange, refusal),
+    is_blocked: true,
   }
 }
 

@@ -70,7 +70,8 @@ fn Model.free_place(edit self, judge: Str, id: Str) {
 // This follows every request.
 pub fn Model.tidy(edit self) {
   @offers = @offers.filter(offer => match offer.decliner {
-    some(judge) => @judges.has(judge) and offer.passes.all(((id, _, _)) => not @books[id].is_withdrawn)
+    some(judge) =>
+      @judges.has(judge) and offer.passes.all(((id, _, _)) => not @books[id].is_withdrawn)
     none => @after(offer.passes) is not none
   })
 

@@ -169,26 +169,37 @@ fn make_move(edit db: State, move: Move) {
 // This ends every change, so an offer goes as soon as it's made, or can't be, or wouldn't help.
 pub fn drop_lapsed(edit db: State) {
   claim rules.offers_respect_step_backs(db.offers, db.books)
+  claim every key: Text {
+    if old db.offers.row(key) is some(was) and was.declined_by is some(judge) {
+      (db.offers.row(key) is none) == rules.has_lost_seat_or_book(db, judge, was.exchange)
+    }
+  }
 
   if db.offers.size() == 0 { return }
-  keep_joining(edit db.offers, db.plan())
+  keep_standing(edit db.offers, db.plan())
   prove every key: Text {
-    if db.offers.row(key) is some(kept) { rules.may_make(db.books, kept.exchange) }
+    if db.offers.row(key) is some(kept) and kept.declined_by is none {
+      rules.may_make(db.books, kept.exchange)
+    }
   }
 }
 
+// A refusal doesn't depend on the piles, since then other judges could end it.
+fn stands(offer: Offer, plan: Plan) -> Bool {
+  claim if result and offer.declined_by is none { offer.exchange.respects_step_backs(plan) }
+
+  judge = offer.declined_by else return offer.exchange.joins_circles(plan)
+  plan.judges.has(judge) and not offer.exchange.moves_any(id => not plan.books.has(id))
+}
+
 // This is apart from `drop_lapsed` so that the prover can see that only offers change.
-fn keep_joining(edit offers: Offers, plan: Plan) {
+fn keep_standing(edit offers: Offers, plan: Plan) {
   claim every key: Text {
-    if offers.row(key) is some(kept) {
-      identical(old offers.row(key), some(kept)) and kept.exchange.respects_step_backs(plan)
-    }
+    if offers.row(key) is some(kept) { identical(old offers.row(key), some(kept)) }
   }
 
   claim every key: Text {
-    if old offers.row(key) is some(was) {
-      (offers.row(key) is not none) == was.exchange.joins_circles(plan)
-    }
+    if old offers.row(key) is some(was) { (offers.row(key) is not none) == stands(was, plan) }
   }
 
   keys = offers.all().keys()
@@ -197,21 +208,15 @@ fn keep_joining(edit offers: Offers, plan: Plan) {
       offers.row(other) is none or identical(offers.row(other), old offers.row(other))
     }
 
-    invariant every i in 0..done {
-      if offers.row(keys[i]) is some(kept) { kept.exchange.respects_step_backs(plan) }
-    }
-
     invariant every other: Text {
-      if old offers.row(other) is some(was) and offers.row(other) is none {
-        not was.exchange.joins_circles(plan)
-      }
+      if old offers.row(other) is some(was) and offers.row(other) is none { not stands(was, plan) }
     }
 
     invariant every i in 0..done {
-      if offers.row(keys[i]) is some(kept) { kept.exchange.joins_circles(plan) }
+      if offers.row(keys[i]) is some(kept) { stands(kept, plan) }
     }
 
     offer = offers.get(key) else continue
-    if not offer.exchange.joins_circles(plan) { offers.remove(key) }
+    if not stands(offer, plan) { offers.remove(key) }
   }
 }

@@ -3,11 +3,13 @@ import calls { Seen }
 import test_tabs { css }
 import server/scenarios { kill, start }
 import ./exchange { Exchange }
-import ./helpers { split_prize }
+import ./exchanges
+import ./helpers { new_book, new_judge, split_prize }
 import ./main { play }
 import ./offers
 import ./overview
 import ./panel
+import ./people
 import ./piles
 import ./settling
 import ./step_backs
@@ -64,5 +66,64 @@ test "a judge can find a refusal in a settled plan, and take it back" {
     expect tab.is_visible("Declined by cat") and tab.count(css(".load-change")) == 0
     tab.click("Reconsider")
     expect it.cat.refusals().is_empty() and it.chair.send(Server.overview.show()).is_settled
+  })
+}
+
+test "a refusal shows loads and links only while its exchange could be made" {
+  play(() => {
+    it = split_prize()
+    it.cat.decline(it.salt_to_cat(it.ann))
+    for is_finished in [true, false] {
+      it.ann.client.send(Server.piles.set_finished(it.salt, is_finished))
+      tab = it.cat.client.open_tab("/exchanges")
+      card = ".proposal:last-of-type"
+      expect tab.texts(css("{card} h3")) == ["ann hands a book to cat"]
+      if is_finished {
+        expect tab.texts(css("{card} .move p")) == ["Would have gone to cat"]
+        expect tab.count(css("{card} .load-change")) == 0
+        expect tab.has_text(css(card), "This exchange can't be made now")
+      } else {
+        expect tab.texts(css("{card} .move p")) == ["Goes to cat, to read with ben"]
+        expect tab.texts(css("{card} .load-change"))
+          == ["ann: 300 → 200 pages", "cat: 700 → 800 pages"]
+      }
+    }
+  })
+}
+
+test "a refusal ends for good when its judge loses their seat, or either book is withdrawn" {
+  play(() => {
+    it = split_prize()
+    it.cat.decline(:swap(it.salt, it.ann.id, it.cat.id, it.moss))
+    match each(0, 1, 2, 3) {
+      0 => it.chair.send(Server.panel.unseat(it.cat.id))
+      1 => it.chair.send(Server.people.set_disabled(it.cat.id, true))
+      2 => it.withdraw(it.salt)
+      else => it.withdraw(it.moss)
+    }
+
+    expect it.chair.send(Server.exchanges.list()).declined.is_empty()
+  })
+}
+
+test "a refusal is still listed once the other judge's invitation is withdrawn" {
+  play(() => {
+    it = split_prize()
+    it.chair.send(Server.people.invite("eve", "eve@example.com"))
+    eve_id = people.id_of(it.chair, "eve")
+    it.ann.decline(:hand_over(it.salt, it.ann.id, eve_id))
+    it.chair.send(Server.people.withdraw(eve_id))
+    tab = it.ann.client.open_tab("/exchanges")
+    expect tab.is_visible("ann hands a book to Former judge") and tab.is_visible("Reconsider")
+  })
+}
+
+test "the screen doesn't blame a refusal when no exchange would help anyway" {
+  play(() => {
+    (ann, ben) = (new_judge("ann"), new_judge("ben"))
+    salt = new_book("Salt", read_by: [copy ann])
+    ben.decline(:free_place(salt, ben.id))
+    ben.step_back(salt)
+    expect ann.client.open_tab("/exchanges").has_text(css(".empty"), "No exchange would join")
   })
 }

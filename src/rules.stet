@@ -153,17 +153,20 @@ pub fn Change.adds_only_own_agreement(self) -> Bool {
   })
 }
 
-// A refusal also goes with its judge's seat, or with a book in it. Only the chair can take those away.
+// A refusal also goes with its judge's seat, or with a book in it. Only the chair can take those
+// away.
 pub fn Change.changes_only_own_refusals(self) -> Bool {
   @after.offers.all_changes(@before.offers, (_, was, now) => {
     if was?.declined_by == now?.declined_by and was?.exchange == now?.exchange { return true }
     if now?.declined_by is some(judge) and judge != @by { return false }
     earlier = was else return true
     decliner = earlier.declined_by else return true
-    decliner == @by
-      or not @after.seats.has(decliner)
-      or earlier.exchange.moves().any(move => not @after.is_in_running(move.book_id))
+    decliner == @by or has_lost_seat_or_book(@after, decliner, earlier.exchange)
   })
+}
+
+pub fn has_lost_seat_or_book(db: State, judge: Str, exchange: Exchange) -> Bool {
+  not db.seats.has(judge) or exchange.moves_any(id => not db.is_in_running(id))
 }
 
 pub fn Change.adds_offers_within_limit(self) -> Bool {
@@ -215,8 +218,11 @@ pub fn holds_no_place(books: Books, judge: Str) -> Bool {
   books.all().values().all(entry => not entry.readers.has(judge))
 }
 
+// A refusal offers nothing, so it outlasts a step back.
 pub fn offers_respect_step_backs(offers: Offers, books: Books) -> Bool {
-  offers.all().values().all(offer => may_make(books, offer.exchange))
+  offers.all()
+    .values()
+    .all(offer => offer.declined_by is not none or may_make(books, offer.exchange))
 }
 
 pub fn may_make(books: Books, exchange: Exchange) -> Bool {

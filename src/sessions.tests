@@ -235,7 +235,13 @@ fn Session.check_exchanges(self) {
   }
 
   for card in found.offered + found.suggested + found.declined {
-    expect card.moves.all(move => not @model.books[move.book.id].away.has(move.taker.id))
+    expect card.is_blocked == (@model.after(passes_of(card.exchange)) is none)
+    if card.is_blocked {
+      expect card.stage is :declined(_) and card.choices.all(choice => choice is :take_back)
+      expect card.parties.is_empty() and card.moves.all(move => move.partners.is_empty())
+    } else {
+      expect card.moves.all(move => not @model.books[move.book.id].away.has(move.taker.id))
+    }
   }
 }
 

@@ -29,6 +29,9 @@ pub fn suggest(plan: Plan, known: Set<Text>, favored: Str, limit: Size) -> List<
   shown.first_items(limit).filter(it => it.joins_circles(plan) and not known.has(it.key()))
 }
 
+// Whether any exchange would join two circles, if nobody had declined anything.
+pub fn would_any_help(plan: Plan) -> Bool { not suggest(plan, Set(), "", 1).is_empty() }
+
 // For when no exchange can join two circles: the shortest book that would, if judges from both read
 // it. One that nobody has taken comes first, since a full one needs the chair to add a place. But
 // naming one invites `viewer` to take it, so they have to be free to.

@@ -66,10 +66,10 @@ view NothingToSuggest(circle_count: Int, found: Exchanges) {
       if circle_count <= 1 {
         "No exchange is needed, since no circle reads apart from the rest."
       } else {
-        if found.declined.is_empty() {
-          "No exchange would join these circles as the piles stand. "
-        } else {
+        if found.is_all_declined {
           "Every exchange that would join these circles has been declined. "
+        } else {
+          "No exchange would join these circles as the piles stand. "
         }
         match found.advice {
           some(:share_unread(book)) => {
@@ -80,7 +80,7 @@ view NothingToSuggest(circle_count: Int, found: Exchanges) {
             "One would if the chair asked for another reader on "
             <a href="/books/{book.id}">{book.details.title}</a> "."
           }
-          none => if found.declined.is_empty() {
+          none => if not found.is_all_declined {
             "They need a book that judges from two circles are free to read together."
           }
         }

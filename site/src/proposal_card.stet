@@ -24,10 +24,16 @@ pub view ProposalCard(proposal: Proposal, is_previewed: Bool, on.point) {
         :declined(by) => <span class="badge end">"Declined by {by}"</span>
       }
     </div>
-    for move in proposal.moves key move.book.id { <MoveRow move={move}/> }
-    <ul class="parties">
-      for party in proposal.parties key party.judge.id { <PartyLoad party={party}/> }
-    </ul>
+    for move in proposal.moves key move.book.id {
+      <MoveRow move={move} is_blocked={proposal.is_blocked}/>
+    }
+    if proposal.is_blocked {
+      <p class="muted">"This exchange can't be made now, but the refusal still stands."</p>
+    } else {
+      <ul class="parties">
+        for party in proposal.parties key party.judge.id { <PartyLoad party={party}/> }
+      </ul>
+    }
     if not proposal.choices.is_empty() {
       <div class="row">
         for choice in proposal.choices key label(choice, proposal.stage) {
@@ -46,19 +52,21 @@ pub view ProposalCard(proposal: Proposal, is_previewed: Bool, on.point) {
 }
 
 fn headline(proposal: Proposal) -> Text {
-  names = proposal.parties.map(party => copy party.judge.name)
-  match proposal.exchange {
-    :free_place(_, _) => "{names[0]} takes a free place"
-    :hand_over(_, _, _) => "{names[0]} hands a book to {names[1]}"
-    :swap(_, _, _, _) => "{names[0]} and {names[1]} swap books"
+  taker = proposal.moves[0].taker
+  giver = proposal.moves[0].giver else return "{taker.name} takes a free place"
+  if proposal.exchange is :swap(_, _, _, _) {
+    "{giver.name} and {taker.name} swap books"
+  } else {
+    "{giver.name} hands a book to {taker.name}"
   }
 }
 
-view MoveRow(move: ShownMove) {
+view MoveRow(move: ShownMove, is_blocked: Bool) {
   <div class="move">
     <BookLink book={move.book} shows_pages={true}/>
     <p>
-      "Goes to " <strong>{move.taker.name}</strong>
+      if is_blocked { "Would have gone to " } else { "Goes to " }
+      <strong>{move.taker.name}</strong>
       if not move.partners.is_empty() {
         ", to read with {move.partners.map(partner => copy partner.name).join(" and ")}"
       }
