@@ -4,7 +4,8 @@ import test_tabs { css }
 import server/scenarios { kill, start }
 import ./exchange { Exchange }
 import ./exchanges
-import ./helpers { new_book, new_judge, split_prize }
+import ./helpers { new_book, new_judge, readers_of, split_prize }
+import ./judges
 import ./main { play }
 import ./offers
 import ./overview
@@ -125,5 +126,65 @@ test "the screen doesn't blame a refusal when no exchange would help anyway" {
     ben.decline(:free_place(salt, ben.id))
     ben.step_back(salt)
     expect ann.client.open_tab("/exchanges").has_text(css(".empty"), "No exchange would join")
+  })
+}
+
+// ## Declining a book
+
+test "a judge who declines a book gets it from nobody else, but can take it" {
+  play(() => {
+    it = split_prize()
+    _ = it.ben.agree(it.salt_to_cat(it.ben))
+    it.cat.decline(it.salt_to_cat(it.ann))
+    for viewer in [copy it.chair, copy it.ann.client, copy it.ben.client, copy it.cat.client] {
+      found = viewer.send(Server.exchanges.list())
+      expect found.offered.is_empty() and not found.suggested.is_empty()
+      expect found.suggested.all(card => not card.exchange.adds(it.cat.id, it.salt))
+    }
+
+    it.chair.send(Server.piles.remove(it.salt, it.ann.id))
+    office = it.chair.open_tab("/books/{it.salt}")
+    expect office.has_text(css(".panel li", text: "cat"), "Declined")
+    expect office.is_visible("Assign to dev") and not office.is_visible("Assign to cat")
+    expect it.chair.send(Server.piles.add(it.salt, it.cat.id)) fails e
+      and e.message == "cat has declined a place on “Salt”."
+
+    cats = it.cat.client.open_tab("/judges/{it.cat.id}")
+    expect cats.texts(css(".could-take .book-title")) == ["Salt"]
+    cats.click("Take Salt")
+    expect readers_of(it.salt) == ["ben", "cat"] and it.cat.refusals().is_empty()
+  })
+}
+
+test "no exchange that gives a judge a book that they've declined is proposed or made" {
+  play(() => {
+    it = split_prize()
+    it.cat.decline(it.salt_to_cat(it.ann))
+    exchange: Exchange = match each(0, 1, 2) {
+      0 => it.salt_to_cat(it.ben)
+      1 => :swap(it.salt, it.ben.id, it.cat.id, it.moss)
+      else => :swap(it.moss, it.cat.id, it.ben.id, it.salt)
+    }
+
+    refusal = "cat has declined a place on “Salt”."
+    expect it.ben.agree(exchange) fails e and e.message == refusal
+    expect it.cat.agree(exchange) fails e and e.message == refusal
+    expect it.chair.send(Server.offers.propose(exchange)) fails e and e.message == refusal
+    expect it.chair.send(Server.offers.make_now(exchange)) fails e and e.message == refusal
+  })
+}
+
+test "a declined book stays declined when its giver leaves, until it's withdrawn" {
+  play(() => {
+    it = split_prize()
+    it.cat.decline(it.salt_to_cat(it.ann))
+    it.chair.send(Server.panel.unseat(it.ann.id))
+    expect it.chair.send(Server.piles.add(it.salt, it.cat.id)) fails e
+      and e.message.contains("has declined")
+    expect it.cat.refusals() == [it.salt_to_cat(it.ann)]
+
+    it.withdraw(it.salt)
+    it.chair.send(Server.piles.add(new_book("Salt"), it.cat.id))
+    expect readers_of(it.salt) == ["cat"]
   })
 }
