@@ -38,6 +38,20 @@ pub fn Exchange.moves_any(self, test: fn(Str) -> Bool) -> Bool {
   }
 }
 
+// A judge's id and a book's.
+pub type Place = (Text, Text)
+
+// One of `places` that it would fill, if there is one.
+pub fn Exchange.fills_one_of(self, places: Set<Place>) -> Place? {
+  claim (result is none) == every place in places { not @adds(place.0, place.1) }
+
+  there: Place = (@first_move().taker, @first_move().book_id)
+  if places.has(there) { return there }
+  move = try @return_move()
+  back: Place = (move.taker, move.book_id)
+  if places.has(back) { back } else { none }
+}
+
 // The judges whose piles it would change.
 pub fn Exchange.parties(self) -> List<Text> {
   // The rule about consent asks this list, so it mustn't leave anyone out.

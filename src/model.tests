@@ -72,7 +72,7 @@ pub fn Model.tidy(edit self) {
   @offers = @offers.filter(offer => match offer.decliner {
     some(judge) =>
       @judges.has(judge) and offer.passes.all(((id, _, _)) => not @books[id].is_withdrawn)
-    none => @after(offer.passes) is not none
+    none => @after(offer.passes) is not none and not @gives_declined(offer.passes)
   })
 
   @is_settled = @is_settled and @is_complete()
@@ -82,8 +82,8 @@ pub fn Model.tidy(edit self) {
 
 pub fn Model.add(edit self, by: Str, judge: Str, id: Str) -> Bool {
   if @may_judge(judge, id) and @books[id].readers.has(judge) { return true }
-  is_declined = @offer(Set.of([(Text(id), Text(""), Text(judge))]), by).decliner is not none
-  if not @is_open(judge, id) or (is_declined and by != judge) { return false }
+  if not @is_open(judge, id) or (@has_declined(judge, id) and by != judge) { return false }
+  @offers.retain(offer => not offer.turns_down(judge, id))
   @books[id].readers.add(judge)
   true
 }
@@ -163,6 +163,19 @@ pub fn Model.after(self, passes: Set<Pass>) -> Model? {
   if after.circle_count() < @circle_count() { after } else { none }
 }
 
+// Whether this judge said no to getting this book, with nothing to give in return.
+fn ModelOffer.turns_down(self, judge: Str, id: Str) -> Bool {
+  @decliner == judge and @passes.size == 1 and @passes.all(pass => pass.0 == id and pass.2 == judge)
+}
+
+pub fn Model.has_declined(self, judge: Str, id: Str) -> Bool {
+  @offers.any(offer => offer.turns_down(judge, id))
+}
+
+pub fn Model.gives_declined(self, passes: Set<Pass>) -> Bool {
+  passes.any(((id, _, taker)) => @has_declined(taker, id))
+}
+
 // The saved offer, or else a new one from `by`.
 fn Model.offer(self, passes: Set<Pass>, by: Str) -> ModelOffer {
   if @offers.first_where(offer => offer.passes == passes) is some(saved) { return saved }
@@ -170,7 +183,7 @@ fn Model.offer(self, passes: Set<Pass>, by: Str) -> ModelOffer {
 }
 
 fn Model.may_answer(self, passes: Set<Pass>) -> Bool {
-  @after(passes) is not none and @offer(passes, "").decliner is none
+  @after(passes) is not none and @offer(passes, "").decliner is none and not @gives_declined(passes)
 }
 
 fn Model.save(edit self, offer: ModelOffer) -> Bool {

@@ -68,6 +68,20 @@ fn makes_no_refusal(offers: Offers, before: Books, after: Books) -> Bool {
   })
 }
 
+pub fn Change.gives_no_declined_book(self) -> Bool {
+  declined = @before.declined_places()
+  @after.books.all_changes(@before.books, (id, was, now) => {
+    readers(now).all(judge => readers(was).has(judge) or judge == @by or not declined.has((judge, id)))
+  })
+}
+
+pub fn offers_no_declined_book(db: State) -> Bool {
+  declined = db.declined_places()
+  db.offers.all().values().all(offer => {
+    offer.declined_by is not none or offer.exchange.fills_one_of(declined) is none
+  })
+}
+
 // This can't tell a free place from a book that's simply taken or assigned, so it lets those by.
 pub fn Change.passes_books_only_to_join(self) -> Bool {
   none_passes = @after.books.all_changes(@before.books, (_, was, now) => {

@@ -82,6 +82,22 @@ test "whatever follows an agreement or a refusal, the server agrees with a plain
   })
 }
 
+// The first suggestion is a swap or a free place, so this starts from a hand-over of Salt to Cy.
+test "whatever follows a declined hand-over, the server agrees with a plain model" {
+  set_time_limit(2m)
+  play(() => {
+    var session = Session()
+    (ann, cy) = (copy session.judges[0], copy session.judges[2])
+    exchange = Exchange.hand_over(session.books[0].id, ann.id, cy.id)
+    decliner = if each(true, false) { copy cy } else { ann }
+    decliner.decline(exchange)
+    expect session.model.decline(decliner.id, passes_of(exchange))
+
+    session.take_step(Step { act: :take_off, judge: 1, book: 0 })
+    session.take_step(Step { act: each(Act.all), judge: 2, book: 0 })
+  })
+}
+
 // `books` has each book as it was last seen in the running.
 data Session { chair: TestClient, judges: List<TestJudge>, books: List<ListedBook>, model: Model }
 
@@ -208,6 +224,10 @@ fn Session.check_plan(edit self) {
 
     // These two are the brief's own rules, whatever the model did.
     expect book.places_left >= 0 and book.readers.all(reader => not expected.away.has(reader.id))
+    for row in @chair.send(Server.books.one(book.id)).panel {
+      expect row.has_declined == @model.has_declined(row.judge.id, book.id)
+    }
+
     for edit last_seen in @books {
       if last_seen.id == book.id { last_seen = book }
     }
@@ -232,6 +252,7 @@ fn Session.check_exchanges(self) {
   for card in found.suggested {
     passes = passes_of(card.exchange)
     expect @model.after(passes) is not none and @model.offers.all(offer => offer.passes != passes)
+    expect not @model.gives_declined(passes)
   }
 
   for card in found.offered + found.suggested + found.declined {

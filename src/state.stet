@@ -6,7 +6,7 @@ import server/private_rows { Private }
 import server/saved_state
 import server/store
 import ./book { Book }
-import ./exchange { Exchange }
+import ./exchange { Exchange, Place }
 import ./history
 import ./offers
 import ./plan { Plan }
@@ -32,6 +32,23 @@ pub data Offer {
   proposer_id: Text,
   agreed: Set<Text> = Set(),
   declined_by: Text? = none,
+}
+
+// A judge who declines a free place, or a book that would be handed to them, has declined that
+// book, whoever it would come from. Any other refusal covers just its exchange.
+pub fn Offer.declined_place(self) -> Place? {
+  claim every place: Place {
+    (result == some(place))
+      == (@declined_by == place.0
+        and @exchange is not :swap(_, _, _, _)
+        and @exchange.adds(place.0, place.1))
+  }
+
+  match @exchange {
+    :free_place(book_id, taker) | :hand_over(book_id, _, taker) if @declined_by == taker =>
+      (taker, book_id)
+    else => none
+  }
 }
 
 // Every change rechecks every offer, so one person mustn't be able to pile them up.
@@ -103,6 +120,18 @@ pub fn State.decliner_of(self, exchange: Exchange) -> Text? {
   }
 
   none
+}
+
+pub spec fn State.has_declined(self, judge: Text, book_id: Text) -> Bool {
+  any key: Text {
+    @offers.row(key) is some(offer) and offer.declined_place() == some((judge, book_id))
+  }
+}
+
+pub fn State.declined_places(self) -> Set<Place> {
+  claim every place: Place { result.has(place) == @has_declined(place.0, place.1) }
+
+  Set.of(@offers.all().values().filter_map(offer => offer.declined_place()))
 }
 
 // A refusal counts against its judge and not the proposer, since only they can take it back.
@@ -239,6 +268,19 @@ pub State is saved_state.Stored {
       change.makes_nothing_declined(),
     )
     proved require kept_declined
+
+    kept_off_pile = tx.keeps_rule(
+      "nobody else can put a book on the pile of a judge who has declined it",
+      change.gives_no_declined_book(),
+    )
+    proved require kept_off_pile
+
+    // This isn't an invariant, since an earlier release may have saved such an offer.
+    kept_unoffered = tx.keeps_rule(
+      "nobody is offered a book that they've declined",
+      rules.offers_no_declined_book(after),
+    )
+    proved require kept_unoffered
 
     kept_few_offers = tx.keeps_rule("nobody can pile up offers", change.adds_offers_within_limit())
     proved require kept_few_offers

@@ -230,6 +230,33 @@ test "not even the chair can make a declined exchange" {
   expect broken_rule(no_swap, "chair", it => it.set_readers("salt", "cy bo")) == ""
 }
 
+test "nobody else can put a book on the pile of a judge who has declined it" {
+  rule = "nobody else can put a book on the pile of a judge who has declined it"
+  from_ann = Exchange.hand_over("salt", "ann", "cy")
+  db = with_offer(declined(from_ann, "cy"))
+  expect broken_rule(db, "chair", it => it.set_readers("salt", each("ann bo cy", "ann cy"))) == rule
+  expect broken_rule(db, "chair", it => it.swap_salt_for_moth()) == rule
+  expect broken_rule(db, "cy", it => it.set_readers("salt", "ann bo cy")) == ""
+  expect broken_rule(db, "chair", it => it.set_readers("fen", "ann bo cy")) == ""
+
+  for narrow in [declined(from_ann, "ann"), declined(salt_for_moth, "cy")] {
+    expect broken_rule(with_offer(narrow), "chair", it => it.set_readers("salt", "ann bo cy")) == ""
+  }
+}
+
+test "nobody is offered a book that they've declined" {
+  var db = with_offer(declined(:free_place("salt", "cy"), "cy"))
+  taker: Text = each("cy", "di")
+  exchange: Exchange = each(
+    :hand_over("salt", "bo", taker),
+    :swap("salt", "bo", taker, "moth"),
+    :swap("moth", taker, "bo", "salt"),
+  )
+
+  db.offers.put(exchange.key(), Offer { exchange, proposer_id: "chair" })
+  expect rules.offers_no_declined_book(db) == (taker == "di")
+}
+
 test "nobody can decline for a judge, or take their refusal back" {
   (key, refusal) = (salt_for_moth.key(), declined(salt_for_moth, "cy"))
   user: Text = each("chair", "ann", "cy")
