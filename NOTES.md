@@ -28,6 +28,7 @@ The brief is silent on these, so each has an answer for now. The first three all
 - An exchange happens whole or not at all, and only if it leaves fewer separate circles.
 - Nobody can agree or decline for another judge, and nobody can make an exchange while a judge's refusal of it stands.
 - No judge can end another judge's refusal. It lasts until its judge takes it back or loses their seat, or a book in it is withdrawn.
+- While a judge has declined a book, nobody else can put it on their pile, and no exchange that gives it to them is suggested, proposed or made.
 - The plan is complete only when every book has its readers and shared books connect all the judges.
 - A plan that isn't complete is never settled.
 
@@ -40,11 +41,12 @@ The brief is silent on these, so each has an answer for now. The first three all
 - A pasted list is entered whole or not at all. A page count such as 1,024 is refused if its comma would split it into two cells.
 - An even share is the pages of all the reading places, divided among the judges and rounded up. It's a guide and not a limit.
 - An exchange is a free place, a book handed over, or a swap. Free places are suggested first, and then whatever leaves the loads most even. Up to six are shown, beginning with up to three of the viewer's own.
-- When no exchange is left to suggest, the screen names a book that could join two circles, if there is one. It only names an unread one to someone who hasn't stepped back from it.
+- When no exchange is left to suggest, the screen names a book that could join two circles, if there is one. It only names an unread one to someone who hasn't stepped back from it or declined it.
 - No exchange takes a book from a judge who has ticked it as finished. Leaving a book clears that tick.
 - An offer lapses as soon as it can't be made or would no longer join two circles. A refusal doesn't, and its exchange isn't suggested again.
 - The Exchanges screen lists every refusal, even in a settled plan, and its judge can take it back there. It shows no loads or links while its exchange can't be made or wouldn't help. Someone whose invitation has been withdrawn appears in it as "Former judge".
 - Someone who has 100 offers and refusals standing has to take some back before proposing or declining another suggestion. They can still answer an offer, or take a free place.
-- A judge who has declined a free place still finds that book among those that need readers, and taking it counts as reconsidering.
+- A judge who declines a free place, or a book that would be handed to them, has declined that book, whoever it would come from. Any offer of it to them lapses, its page marks them "Declined", and the chair can't assign it even as the only way to fill it. Declining a swap, or declining to hand a book over, covers that one exchange.
+- A judge who has declined a book still finds it among those that need readers, and counts as free to read it where the plan says that too few judges are. Taking it ends their refusal of the book, and no refusal of a swap.
 - While the plan is settled, no book can be dropped or taken off a pile. Anything that leaves it incomplete reopens it, such as a reader's step back, a late entry or a new judge.
 - The panel can read the plan's history. It has names and titles as they were at the time, and no reasons.

@@ -24,7 +24,8 @@ These are `State.rules` and `State.invariants`, in src/state.stet.
 - A judge's pile is changed only by that judge, by the chair, or by an exchange that they agreed to. That exchange is then made whole, and no other pile changes with it.
 - A book only passes straight from one judge to another if that leaves fewer circles. The chair can still move any book in two steps, by taking its reader off and assigning the place.
 - Nobody can agree or decline for someone else. A refusal stays until its judge takes it back or loses their seat, or a book in it is withdrawn. So no judge can end another's, except by doing one of those as the chair.
-- No change makes a declined exchange, so the chair can't assign a declined free place either. A judge may still take it for themselves.
+- No change makes a declined exchange, unless it's a judge taking a free place for themselves.
+- While a judge has declined a book, nobody else can put it on their pile, and no change leaves an offer that would.
 - Someone who has 100 offers and refusals standing can't start another.
 - Only judges on the panel hold places.
 - Only the chair enters, edits or withdraws a book, changes the panel, or settles the plan.
@@ -38,6 +39,7 @@ These rules see one change at a time, and only what it saves. So they can't tell
 - A judge can always step back from a book that's in the running, and is never refused a book that's open to them.
 - "These need readers" has only books that are open to that judge, so none that they've stepped back from. It's empty only if there are none. The table of books and a book's page mark a book as free to take or assign exactly when it's open to that judge.
 - No exchange that's suggested or on offer gives a judge a book that they've stepped back from, and they're never advised to share one. A refusal of such an exchange is listed with no loads or links.
+- No suggestion gives a judge a book that they've declined, and they're never advised to share one. A book's page marks a judge as having declined it exactly when they have, and taking the book ends that refusal.
 - Someone who has no seat and isn't the chair gets the same refusal from each query about the plan, whatever the plan holds. They aren't told the prize's name.
 - Changing a judge's reason changes no reply or refusal from those queries, except to that judge and the chair. Stepping back saves the reason in one place, and just one function can read it there.
 
@@ -51,9 +53,9 @@ These are in src/book.stet, plan.stet and exchange.stet.
 
 ## What's checked as it runs
 - A book can't be saved with more readers than it needs, or with a reader who has stepped back. That's the `where` on its type, and a lemma fails if that's loosened.
-- The search for exchanges isn't proved. So each suggestion is checked on every call: it can be made, it leaves fewer circles, and it isn't already on offer or declined.
+- The search for exchanges isn't proved. So each suggestion is checked on every call: it can be made, it leaves fewer circles, it isn't already on offer or declined, and it gives nobody a book that they've declined.
 - No change gives an entry the title and author of another. Which spellings count as the same is only tested.
-- Rows that another release saved are only checked against `State.invariants`, at a start.
+- Rows that another release saved are only checked against `State.invariants`, at a start. A start also drops any offer that has lapsed under today's rules.
 
 ## What's only tested
 - That every other fair request is accepted, such as an exchange that would help. src/sessions.tests compares generated sessions of a whole panel with a plain model of the rules.

@@ -27,7 +27,7 @@ pub data PanelRow {
   judge: Judge,
   load: Int,
   standing: Standing,
-  has_declined: Bool,  // They've turned down a free place on this book.
+  has_declined: Bool,  // They've turned this book down, so it can't be assigned to them.
   reason: Reason?,     // This is only there for someone who may read it.
 }
 
@@ -56,13 +56,17 @@ export query one(user: User, db: State, id: Text) -> BookPage {
     }
   }
 
+  claim if succeeds {
+    every row in result.panel { row.has_declined == db.has_declined(row.judge.id, id) }
+  }
+
   plan = access.plan_for(db, user)
-  entry = db.book(id)
+  (entry, declined) = (db.book(id), db.declined_places())
   panel = plan.judges.map(judge_id => PanelRow {
     judge: judge(db, judge_id),
     load: plan.load(judge_id),
     standing: standing(entry, judge_id),
-    has_declined: db.decliner_of(:free_place(id, judge_id)) is not none,
+    has_declined: declined.has((judge_id, id)),
     reason: access.reason_for(db, user, id, judge_id),
   })
 

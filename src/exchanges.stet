@@ -3,7 +3,7 @@ import server/backend { User }
 import ./access
 import ./books
 import ./books { Judge, ListedBook }
-import ./exchange { Exchange, Move }
+import ./exchange { Exchange, Move, Place }
 import ./overview
 import ./plan { Plan }
 import ./state { Offer, State }
@@ -13,7 +13,9 @@ import ./suggestions
 pub data ShownMove { book: ListedBook, giver: Judge?, taker: Judge, partners: List<Judge> }
 
 pub data Party { judge: Judge, circle: Int, pages_now: Int, pages_after: Int, has_agreed: Bool }
-pub type Stage = suggested | offered(by: Text) | declined(by: Text)
+
+// A refusal that `covers_book` holds whoever the book would come from.
+pub type Stage = suggested | offered(by: Text) | declined(by: Text, covers_book: Bool)
 
 // What the viewer may do about an exchange. An `agree` that `is_last` would make it.
 pub type Choice = agree(is_last: Bool) | decline | propose | make_now | take_back
@@ -59,9 +61,16 @@ export query list(user: User, db: State) -> Exchanges {
     }
   }
 
-  // Nobody is advised to share a book that they couldn't take.
+  // No suggestion gives a judge a book that they've declined.
+  claim if succeeds {
+    every card in result.suggested {
+      every move in card.moves { not db.has_declined(move.taker.id, move.book.id) }
+    }
+  }
+
+  // Nobody is advised to share a book that they couldn't take, or have declined.
   claim if succeeds and result.advice is some(:share_unread(shown)) {
-    db.is_open_to(user.id, shown.id)
+    db.is_open_to(user.id, shown.id) and not db.has_declined(user.id, shown.id)
   }
 
   // What's on offer, or has been declined, isn't suggested again.
@@ -70,20 +79,20 @@ export query list(user: User, db: State) -> Exchanges {
   }
 
   plan = access.plan_for(db, user)
-  offers = db.offers.all().to_map()
+  (offers, declined) = (db.offers.all().to_map(), db.declined_places())
   open = offers.values().filter(it => it.declined_by is none)
   refusals = offers.values().filter(it => it.declined_by is not none)
   offered = open.map(offer => proposal(db, user, plan, offer.exchange, offer))
   prove every card in offered { card.respects_step_backs(db) }
-  found = suggestions.suggest(plan, Set.of(offers.keys()), user.id, suggestions_shown)
+  found = suggestions.suggest(plan, Set.of(offers.keys()), declined, user.id, suggestions_shown)
   prove every exchange in found { not offers.has(exchange.key()) }
   is_stuck = found.is_empty() and offered.is_empty()
   Exchanges {
-    advice: if is_stuck { advice(db, user, plan) } else { none },
+    advice: if is_stuck { advice(db, user, plan, declined) } else { none },
     is_all_declined: is_stuck and not refusals.is_empty() and suggestions.would_any_help(plan),
     offered: offered.sorted_by(it => not it.choices.any(choice => choice is :agree(_))),
     suggested: found.map(exchange => proposal(db, user, plan, exchange, none)),
-    declined: refusals.map(refusal => refusal_card(db, user, plan, refusal)),
+    declined: refusals.map(refusal => refusal_card(db, user, plan, declined, refusal)),
   }
 }
 
@@ -111,6 +120,7 @@ fn proposal(db: State, user: User, plan: Plan, exchange: Exchange, offer: Offer?
   proved require every id, entry in plan.books { identical(db.books.row(id), some(entry)) }
 
   claim result.id == exchange.key() and result.respects_step_backs(db) and not result.is_blocked
+  claim every move in result.moves { exchange.adds(move.taker.id, move.book.id) }
 
   afterward = exchange.made_on(plan) else panic("an exchange that can't be made has lapsed")
   circles = plan.circles()
@@ -130,14 +140,25 @@ fn proposal(db: State, user: User, plan: Plan, exchange: Exchange, offer: Offer?
   }
 }
 
-fn refusal_card(db: State, user: User, plan: Plan, refusal: Offer) -> Proposal {
+fn refusal_card(
+  db: State,
+  user: User,
+  plan: Plan,
+  declined: Set<Place>,
+  refusal: Offer,
+) -> Proposal {
   proved require every id, entry in plan.books { identical(db.books.row(id), some(entry)) }
 
   claim if result.is_blocked { result.promises_nothing() } else { result.respects_step_backs(db) }
   claim if not result.is_blocked { refusal.exchange.joins_circles(plan) }
 
   exchange = refusal.exchange
-  if exchange.joins_circles(plan) { return proposal(db, user, plan, exchange, refusal) }
+  is_ruled_out_anyway =
+    refusal.declined_place() is none and exchange.fills_one_of(declined) is not none
+  if not is_ruled_out_anyway and exchange.joins_circles(plan) {
+    return proposal(db, user, plan, exchange, refusal)
+  }
+
   Proposal {
     id: exchange.key(),
     exchange,
@@ -152,7 +173,10 @@ fn refusal_card(db: State, user: User, plan: Plan, refusal: Offer) -> Proposal {
 
 fn stage(db: State, offer: Offer?) -> Stage {
   saved = offer else return :suggested
-  if saved.declined_by is some(judge) { return :declined(db.name_of(judge)) }
+  if saved.declined_by is some(judge) {
+    return :declined(db.name_of(judge), saved.declined_place() is not none)
+  }
+
   :offered(db.name_of(saved.proposer_id))
 }
 
@@ -186,8 +210,8 @@ fn choices(user: User, exchange: Exchange, offer: Offer?) -> List<Choice> {
   choices
 }
 
-fn advice(db: State, user: User, plan: Plan) -> Advice? {
-  id = try suggestions.book_to_bridge(plan, user.id)
+fn advice(db: State, user: User, plan: Plan, declined: Set<Place>) -> Advice? {
+  id = try suggestions.book_to_bridge(plan, declined, user.id)
   listed = books.listed(db, user.id, id, plan.books[id])
   if listed.readers.is_empty() { :share_unread(listed) } else { :add_a_place(listed) }
 }

@@ -5,7 +5,7 @@ import calls
 import server/backend { Staff, Tx, User }
 import ./access
 import ./book { Book }
-import ./exchange { Exchange, Move }
+import ./exchange { Exchange, Move, Place }
 import ./plan { Plan }
 import ./rules
 import ./state { Offer, Offers, State, max_offers_each }
@@ -54,7 +54,7 @@ export mutation agree(user: User, edit db: State, exchange: Exchange) -> Outcome
   :waiting
 }
 
-// The offer is kept, so that it isn't suggested again.
+// The offer is kept as the refusal. `Offer.declined_place` says how far that reaches.
 export mutation decline(user: User, edit db: State, exchange: Exchange) {
   access.check_is_party(db, user, exchange)
   offer = open_offer(db, exchange, user.id)
@@ -93,6 +93,15 @@ fn check_is_open(db: State, exchange: Exchange) {
     fail calls.invalid("The piles have changed, and that exchange no longer applies.")
   }
 
+  check_not_declined(db, exchange)
+}
+
+pub fn check_not_declined(db: State, exchange: Exchange) {
+  if exchange.fills_one_of(db.declined_places()) is some((judge, book_id)) {
+    title = db.book(book_id).details.title
+    fail calls.invalid("{db.name_of(judge)} has declined a place on “{title}”.")
+  }
+
   if db.decliner_of(exchange) is some(judge) {
     fail calls.invalid("{db.name_of(judge)} has declined that exchange.")
   }
@@ -115,12 +124,13 @@ fn open_offer(db: State, exchange: Exchange, user_id: Str) -> Offer {
   offer
 }
 
-// An exchange happens whole, leaves fewer separate circles, isn't one that's been declined, and
-// changes nothing but readers.
+// An exchange happens whole, leaves fewer separate circles, isn't one that's been declined, gives
+// nobody a book that they've declined, and changes nothing but readers.
 spec fn is_carried_out(exchange: Exchange, before: State, after: State) -> Bool {
   rules.is_made(exchange, before.books, after.books)
     and rules.has_fewer_circles(before, after)
     and rules.overrules_nobody(before.offers, before.books, after.books)
+    and rules.respects_declined_books(before, after.books)
     and not before.is_settled
     and identical(after, State { ..before, books: after.books })
     and after.books.has_same_origin(before.books)
@@ -166,9 +176,24 @@ fn make_move(edit db: State, move: Move) {
   db.books.put(move.book_id, moved)
 }
 
+// An earlier release may have saved several refusals of one book, so this looks at them all.
+pub fn take_back_refusals(edit offers: Offers, place: Place) {
+  claim every key: Text {
+    identical(
+      offers.row(key),
+      if old offers.row(key)?.declined_place() == some(place) { none } else { old offers.row(key) },
+    )
+  }
+
+  for key in offers.all().keys() {
+    if offers.get(key)?.declined_place() == some(place) { offers.remove(key) }
+  }
+}
+
 // This ends every change, so an offer goes as soon as it's made, or can't be, or wouldn't help.
 pub fn drop_lapsed(edit db: State) {
   claim rules.offers_respect_step_backs(db.offers, db.books)
+  claim rules.offers_no_declined_book(db)
   claim every key: Text {
     if old db.offers.row(key) is some(was) and was.declined_by is some(judge) {
       (db.offers.row(key) is none) == rules.has_lost_seat_or_book(db, judge, was.exchange)
@@ -176,7 +201,18 @@ pub fn drop_lapsed(edit db: State) {
   }
 
   if db.offers.size() == 0 { return }
-  keep_standing(edit db.offers, db.plan())
+  declined = db.declined_places()
+  keep_standing(edit db.offers, db.plan(), declined)
+  prove every place: Place {
+    if db.has_declined(place.0, place.1) { declined.has(place) }
+  }
+
+  prove every key: Text {
+    if db.offers.row(key) is some(kept) and kept.declined_by is none {
+      kept.exchange.fills_one_of(declined) is none
+    }
+  }
+
   prove every key: Text {
     if db.offers.row(key) is some(kept) and kept.declined_by is none {
       rules.may_make(db.books, kept.exchange)
@@ -185,21 +221,26 @@ pub fn drop_lapsed(edit db: State) {
 }
 
 // A refusal doesn't depend on the piles, since then other judges could end it.
-fn stands(offer: Offer, plan: Plan) -> Bool {
+fn stands(offer: Offer, plan: Plan, declined: Set<Place>) -> Bool {
   claim if result and offer.declined_by is none { offer.exchange.respects_step_backs(plan) }
 
-  judge = offer.declined_by else return offer.exchange.joins_circles(plan)
-  plan.judges.has(judge) and not offer.exchange.moves_any(id => not plan.books.has(id))
+  match offer.declined_by {
+    some(judge) =>
+      plan.judges.has(judge) and not offer.exchange.moves_any(id => not plan.books.has(id))
+    none => offer.exchange.fills_one_of(declined) is none and offer.exchange.joins_circles(plan)
+  }
 }
 
 // This is apart from `drop_lapsed` so that the prover can see that only offers change.
-fn keep_standing(edit offers: Offers, plan: Plan) {
+fn keep_standing(edit offers: Offers, plan: Plan, declined: Set<Place>) {
   claim every key: Text {
     if offers.row(key) is some(kept) { identical(old offers.row(key), some(kept)) }
   }
 
   claim every key: Text {
-    if old offers.row(key) is some(was) { (offers.row(key) is not none) == stands(was, plan) }
+    if old offers.row(key) is some(was) {
+      (offers.row(key) is not none) == stands(was, plan, declined)
+    }
   }
 
   keys = offers.all().keys()
@@ -209,14 +250,16 @@ fn keep_standing(edit offers: Offers, plan: Plan) {
     }
 
     invariant every other: Text {
-      if old offers.row(other) is some(was) and offers.row(other) is none { not stands(was, plan) }
+      if old offers.row(other) is some(was) and offers.row(other) is none {
+        not stands(was, plan, declined)
+      }
     }
 
     invariant every i in 0..done {
-      if offers.row(keys[i]) is some(kept) { stands(kept, plan) }
+      if offers.row(keys[i]) is some(kept) { stands(kept, plan, declined) }
     }
 
     offer = offers.get(key) else continue
-    if not stands(offer, plan) { offers.remove(key) }
+    if not stands(offer, plan, declined) { offers.remove(key) }
   }
 }

@@ -3,6 +3,7 @@ import calls
 import server/backend { User }
 import ./access
 import ./book { Obstacle }
+import ./offers
 import ./rules
 import ./state { State }
 
@@ -12,6 +13,9 @@ export mutation add(user: User, edit db: State, book_id: Text, judge_id: Text) {
   spec is_own = judge_id == user.id and old db.seats.row(user.id) is not none
   claim if is_own and (old db).is_open_to(user.id, book_id) { succeeds }
   claim if succeeds { rules.reads(db.books, judge_id, book_id) }
+  claim if succeeds and (old db).is_open_to(judge_id, book_id) {
+    not db.has_declined(judge_id, book_id)
+  }
 
   entry = access.book_for_pile(db, user, book_id, judge_id)
   if entry.readers.has(judge_id) { return }
@@ -20,17 +24,18 @@ export mutation add(user: User, edit db: State, book_id: Text, judge_id: Text) {
     fail calls.invalid(explain(obstacle, who_has, entry.details.title))
   }
 
-  // A judge who takes a place that they had declined has reconsidered.
-  if not access.owns_pile(user, judge_id)
-      and db.decliner_of(:free_place(book_id, judge_id)) is not none {
-    fail calls.invalid("{db.name_of(judge_id)} has declined a place on “{entry.details.title}”.")
+  // A judge who takes a book that they had declined has reconsidered.
+  if access.owns_pile(user, judge_id) {
+    offers.take_back_refusals(edit db.offers, (judge_id, book_id))
+  } else {
+    offers.check_not_declined(db, :free_place(book_id, judge_id))
   }
 
   db.books.put(book_id, entry.with_reader(judge_id))
 
   // This shows the prover that no other declined exchange is made, for `State.rules`.
   proof rules.made_only_one(:free_place(book_id, judge_id), old db.books, db.books)
-  prove judge_id == user.id or rules.overrules_nobody(db.offers, old db.books, db.books)
+  prove judge_id == user.id or rules.overrules_nobody(old db.offers, old db.books, db.books)
 }
 
 fn explain(obstacle: Obstacle, who_has: Str, title: Str) -> Text {

@@ -1,11 +1,12 @@
 // A judge has to say no just once.
 import calls { Seen }
+import tasks
 import test_tabs { css }
 import server/scenarios { kill, start }
+import server/store
 import ./exchange { Exchange }
 import ./exchanges
 import ./helpers { new_book, new_judge, readers_of, split_prize }
-import ./judges
 import ./main { play }
 import ./offers
 import ./overview
@@ -13,6 +14,7 @@ import ./panel
 import ./people
 import ./piles
 import ./settling
+import ./state { Offer, Offers }
 import ./step_backs
 
 with scenarios, test_tabs
@@ -142,9 +144,10 @@ test "a judge who declines a book gets it from nobody else, but can take it" {
       expect found.suggested.all(card => not card.exchange.adds(it.cat.id, it.salt))
     }
 
-    it.chair.send(Server.piles.remove(it.salt, it.ann.id))
     office = it.chair.open_tab("/books/{it.salt}")
-    expect office.has_text(css(".panel li", text: "cat"), "Declined")
+    expect office.texts(css(".panel .badge")) == ["Reading", "Reading", "Declined"]
+    office.click("Take ann off")
+    expect office.has_text(css(".panel li", showing: "cat"), "Declined")
     expect office.is_visible("Assign to dev") and not office.is_visible("Assign to cat")
     expect it.chair.send(Server.piles.add(it.salt, it.cat.id)) fails e
       and e.message == "cat has declined a place on “Salt”."
@@ -186,5 +189,62 @@ test "a declined book stays declined when its giver leaves, until it's withdrawn
     it.withdraw(it.salt)
     it.chair.send(Server.piles.add(new_book("Salt"), it.cat.id))
     expect readers_of(it.salt) == ["cat"]
+  })
+}
+
+test "declining a swap covers just that swap, and taking its book doesn't end the refusal" {
+  play(() => {
+    it = split_prize()
+    swap = Exchange.swap(it.salt, it.ann.id, it.cat.id, it.moss)
+    it.cat.decline(swap)
+    it.ben.drop_book(it.salt)
+    taker = if each(true, false) { copy it.chair } else { copy it.cat.client }
+    taker.send(Server.piles.add(it.salt, it.cat.id))
+    expect readers_of(it.salt) == ["ann", "cat"] and it.cat.refusals() == [swap]
+  })
+}
+
+test "a refusal is blocked while its taker has declined the book too" {
+  play(() => {
+    it = split_prize()
+    it.ann.decline(it.salt_to_cat(it.ann))
+    it.cat.decline(it.salt_to_cat(it.ben))
+    tab = it.ann.client.open_tab("/exchanges")
+    expect tab.has_text(css(".proposal", showing: "Declined by ann"), "can't be made now")
+    expect tab.has_text(css(".proposal", showing: "Declined by cat"), "whoever it would come from")
+  })
+}
+
+test "taking a book ends each of its judge's saved refusals of it, and no others" {
+  var saved: Offers = store.Table()
+  for (key, exchange, judge) in [
+    ("from ann", Exchange.hand_over("salt", "ann", "cat"), "cat"),
+    ("from ben", Exchange.hand_over("salt", "ben", "cat"), "cat"),
+    ("giver's", Exchange.hand_over("salt", "dev", "cat"), "dev"),
+    ("tide", Exchange.free_place("tide", "cat"), "cat"),
+  ] {
+    saved.put(key, Offer { exchange, proposer_id: judge, declined_by: judge })
+  }
+
+  offers.take_back_refusals(edit saved, ("cat", "salt"))
+  expect saved.all().keys() == ["giver's", "tide"]
+}
+
+test "if a judge declines a book just as the chair hands it to them, only one of them succeeds" {
+  play(() => {
+    simulate(only: [], () => {
+      it = split_prize()
+      is_accepted = tasks.map_index(2, i => {
+        reply = if i == 0 {
+          it.chair.post_call(Server.offers.make_now(it.salt_to_cat(it.ben)))
+        } else {
+          it.cat.client.post_call(Server.offers.decline(it.salt_to_cat(it.ann)))
+        }
+
+        reply.status() == 200
+      })
+
+      expect is_accepted[0] != is_accepted[1] and readers_of(it.salt).has("cat") == is_accepted[0]
+    })
   })
 }

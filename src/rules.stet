@@ -1,7 +1,7 @@
 // What each rule in `State.rules` and `State.invariants` tests. The rules about one book alone are
 // the `where` on Book.
 import ./book { Book }
-import ./exchange { Exchange, Move, same_changes_same_exchange }
+import ./exchange { Exchange, Move, Place, same_changes_same_exchange }
 import ./state { Books, Offer, Offers, State }
 
 // A change to the saved data, and the id of the user who is making it.
@@ -39,9 +39,19 @@ fn Change.changes_only_own_pile(self) -> Bool {
 
 // A judge agrees to a whole exchange, so their agreement allows neither half of it, nor any more.
 pub fn Change.changes_piles_by_consent(self) -> Bool {
-  @changes_only_own_pile() or @before.offers.all().values().any(offer => {
-    is_agreed(offer, @by) and makes(offer.exchange, @before.books, @after.books)
-  })
+  @changes_only_own_pile() or makes_agreed_offer(@before.offers, @by, @before.books, @after.books)
+}
+
+fn makes_agreed_offer(offers: Offers, by: Str, before: Books, after: Books) -> Bool {
+  claim if after.has_same_origin(before) {
+    result == any key: Text {
+      offers.row(key) is some(offer)
+        and is_agreed(offer, by)
+        and is_made(offer.exchange, before, after)
+    }
+  }
+
+  offers.all().values().any(offer => is_agreed(offer, by) and makes(offer.exchange, before, after))
 }
 
 // Whether each of its judges has agreed to it, or is the one who is making it.
@@ -68,14 +78,39 @@ fn makes_no_refusal(offers: Offers, before: Books, after: Books) -> Bool {
   })
 }
 
+// A judge can still take it for themselves.
 pub fn Change.gives_no_declined_book(self) -> Bool {
-  declined = @before.declined_places()
-  @after.books.all_changes(@before.books, (id, was, now) => {
-    readers(now).all(judge => readers(was).has(judge) or judge == @by or not declined.has((judge, id)))
+  @changes_only_own_pile() or fills_no_declined_place(@before, @after.books)
+}
+
+fn fills_no_declined_place(before: State, after: Books) -> Bool {
+  claim if after.has_same_origin(before.books) { result == respects_declined_books(before, after) }
+
+  declined = before.declined_places()
+  after.all_changes(before.books, (id, was, now) => {
+    readers(now).all(judge => readers(was).has(judge) or not declined.has((judge, id)))
   })
 }
 
+pub spec fn respects_declined_books(before: State, after: Books) -> Bool {
+  every id: Text {
+    every judge: Text {
+      if reads(after, judge, id) and not reads(before.books, judge, id) {
+        not before.has_declined(judge, id)
+      }
+    }
+  }
+}
+
 pub fn offers_no_declined_book(db: State) -> Bool {
+  claim result == every key: Text {
+    if db.offers.row(key) is some(offer) and offer.declined_by is none {
+      every place: Place {
+        if offer.exchange.adds(place.0, place.1) { not db.has_declined(place.0, place.1) }
+      }
+    }
+  }
+
   declined = db.declined_places()
   db.offers.all().values().all(offer => {
     offer.declined_by is not none or offer.exchange.fills_one_of(declined) is none

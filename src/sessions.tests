@@ -256,9 +256,11 @@ fn Session.check_exchanges(self) {
   }
 
   for card in found.offered + found.suggested + found.declined {
-    expect card.is_blocked == (@model.after(passes_of(card.exchange)) is none)
+    passes = passes_of(card.exchange)
+    without_it = Model { ..@model, offers: @model.offers.filter(offer => offer.passes != passes) }
+    expect card.is_blocked == (@model.after(passes) is none or without_it.gives_declined(passes))
     if card.is_blocked {
-      expect card.stage is :declined(_) and card.choices.all(choice => choice is :take_back)
+      expect card.stage is :declined(_, _) and card.choices.all(choice => choice is :take_back)
       expect card.parties.is_empty() and card.moves.all(move => move.partners.is_empty())
     } else {
       expect card.moves.all(move => not @model.books[move.book.id].away.has(move.taker.id))

@@ -257,6 +257,15 @@ test "nobody is offered a book that they've declined" {
   expect rules.offers_no_declined_book(db) == (taker == "di")
 }
 
+test "an earlier release's offer of a declined book lapses, and the refusal stays" {
+  from_ann = Exchange.hand_over("salt", "ann", "cy")
+  var db = with_offer(declined(from_ann, "cy"))
+  db.offers.put("from bo", Offer { exchange: :hand_over("salt", "bo", "cy"), proposer_id: "bo" })
+  expect broken_rule(db, "", it => offers.drop_lapsed(edit it)) == ""
+  offers.drop_lapsed(edit db)
+  expect db.offers.all().keys() == [from_ann.key()]
+}
+
 test "nobody can decline for a judge, or take their refusal back" {
   (key, refusal) = (salt_for_moth.key(), declined(salt_for_moth, "cy"))
   user: Text = each("chair", "ann", "cy")

@@ -3,7 +3,7 @@
 // A judge always joins two circles by filling a free place on a book that the other one reads.
 // Otherwise someone has to give a book up, which could split their own circle. So at least one book
 // in the exchange has to be *spare*: its giver stays connected to its other readers without it.
-import ./exchange { Exchange }
+import ./exchange { Exchange, Place }
 import ./plan { Plan }
 
 // A lower cost is better. Filling a free place comes first, since the plan needs that anyway. Next
@@ -13,52 +13,71 @@ data Cost { moves_a_reader: Bool, strain: Int }
 
 Cost is Ordered
 
-// Returns up to `limit` exchanges, leaving out any whose key is in `known`. Up to half are for
-// `favored` if there are any, and those come first.
-pub fn suggest(plan: Plan, known: Set<Text>, favored: Str, limit: Size) -> List<Exchange> {
+// Returns up to `limit` exchanges, leaving out any whose key is in `known`, or that would fill a
+// `declined` place. Up to half are for `favored` if there are any, and those come first.
+pub fn suggest(
+  plan: Plan,
+  known: Set<Text>,
+  declined: Set<Place>,
+  favored: Str,
+  limit: Size,
+) -> List<Exchange> {
   claim every exchange in result { exchange.respects_step_backs(plan) }
   claim every exchange in result {
-    exchange.joins_circles(plan) and not known.has(exchange.key())
+    exchange.joins_circles(plan)
+      and not known.has(exchange.key())
+      and exchange.fills_one_of(declined) is none
   }
 
-  ranked = candidates(plan, known).sorted_by(it => it.cost).map(it => copy it.exchange)
+  ranked = candidates(plan, known, declined).sorted_by(it => it.cost).map(it => copy it.exchange)
   own = ranked.filter(it => it.parties().has(favored)).first_items(limit / 2).list()
   shown = own + ranked.filter(it => not own.has(it))
 
   // The search isn't proved, so each of its answers is checked.
-  shown.first_items(limit).filter(it => it.joins_circles(plan) and not known.has(it.key()))
+  shown.first_items(limit).filter(it => {
+    it.joins_circles(plan) and not known.has(it.key()) and it.fills_one_of(declined) is none
+  })
 }
 
 // Whether any exchange would join two circles, if nobody had declined anything.
-pub fn would_any_help(plan: Plan) -> Bool { not suggest(plan, Set(), "", 1).is_empty() }
+pub fn would_any_help(plan: Plan) -> Bool { not suggest(plan, Set(), Set(), "", 1).is_empty() }
 
 // For when no exchange can join two circles: the shortest book that would, if judges from both read
 // it. One that nobody has taken comes first, since a full one needs the chair to add a place. But
-// naming one invites `viewer` to take it, so they have to be free to.
-pub fn book_to_bridge(plan: Plan, viewer: Str) -> Text? {
+// naming one invites `viewer` to take it, so they mustn't have stepped back or declined it.
+pub fn book_to_bridge(plan: Plan, declined: Set<Place>, viewer: Text) -> Text? {
   claim if result is some(id) {
     plan.books.get(id) is some(entry)
-      and if entry.readers.is_empty() { not entry.stepped_back.has(viewer) }
+      and if entry.readers.is_empty() {
+        not entry.stepped_back.has(viewer) and not declined.has((viewer, id))
+      }
   }
 
   circles = plan.circles()
-  bridges = plan.books.filter((_, entry) => {
-    could_share =
-      entry.readers.is_empty() and entry.places_left() >= 2 and not entry.stepped_back.has(viewer)
-    free_circles = circles.count(circle => not entry.stepped_back.has_all(circle))
+  bridges = plan.books.filter((id, entry) => {
+    could_share = entry.readers.is_empty()
+      and entry.places_left() >= 2
+      and is_willing(plan, declined, viewer, id)
+    free_circles =
+      circles.count(circle => circle.any(judge => is_willing(plan, declined, judge, id)))
     (could_share or entry.places_left() == 0) and free_circles >= 2
   })
 
   copy bridges.keys().min_by(id => (not bridges[id].readers.is_empty(), bridges[id].details.pages))
 }
 
+fn is_willing(plan: Plan, declined: Set<Place>, judge: Text, book_id: Text) -> Bool {
+  not plan.books[book_id].stepped_back.has(judge) and not declined.has((judge, book_id))
+}
+
 // The best free place for each judge, and the best trade for each two who are in different circles.
-fn candidates(plan: Plan, known: Set<Text>) -> List<Candidate> {
+fn candidates(plan: Plan, known: Set<Text>, declined: Set<Place>) -> List<Candidate> {
   circles = plan.circles()
   if circles.size <= 1 { return [] }
 
-  traders =
-    circles.map(circle => plan.judges.filter(id => circle.has(id)).map(id => Trader(plan, id)))
+  traders = circles.map(
+    circle => plan.judges.filter(id => circle.has(id)).map(id => Trader(plan, declined, id))
+  )
   var found = List<Candidate?>()
   for i, circle in circles {
     outsiders = traders[i + 1..].flatten()
@@ -71,11 +90,11 @@ fn candidates(plan: Plan, known: Set<Text>) -> List<Candidate> {
   found.filter_map(it => copy it)
 }
 
-// A judge, with the books that they could give up.
-data Trader { id: Text, load: Int, books: List<Tradable> }
+// A judge, with the books that they could give up, and the ids of those that they've declined.
+data Trader { id: Text, load: Int, books: List<Tradable>, declined: Set<Text> }
 data Tradable { id: Text, pages: Int, is_spare: Bool }
 
-fn Trader.new(plan: Plan, id: Str) -> Trader {
+fn Trader.new(plan: Plan, declined: Set<Place>, id: Str) -> Trader {
   spare = spare_books(plan, id)
   unfinished = plan.pile(id).filter((_, entry) => not entry.finished.has(id))
   books = unfinished.map((book_id, entry) => Tradable {
@@ -84,7 +103,8 @@ fn Trader.new(plan: Plan, id: Str) -> Trader {
     is_spare: spare.has(book_id),
   })
 
-  Trader { id, load: plan.load(id), books }
+  own = declined.keys().filter(place => place.0 == id)
+  Trader { id, load: plan.load(id), books, declined: Set.of(own.map(place => copy place.1)) }
 }
 
 // Imagine the judge gone. A book of theirs is spare if another of them leads to the same circle.
@@ -99,8 +119,10 @@ fn spare_books(plan: Plan, judge: Str) -> List<Text> {
   })
 }
 
-fn Trader.books_for(self, plan: Plan, taker: Str) -> List<Tradable> {
-  @books.filter(it => not plan.books[it.id].stepped_back.has(taker))
+fn Trader.books_for(self, plan: Plan, taker: Trader) -> List<Tradable> {
+  @books.filter(
+    it => not plan.books[it.id].stepped_back.has(taker.id) and not taker.declined.has(it.id)
+  )
 }
 
 // What it adds to the sum of the loads' squares, if this judge's load changes by `pages`.
@@ -110,6 +132,7 @@ fn best_free_place(plan: Plan, taker: Trader, circle: Set<Text>, known: Set<Text
   var best: Candidate? = none
   for id, entry in plan.books {
     if circle.has_all(entry.readers) or entry.obstacle_for(taker.id) is not none { continue }
+    if taker.declined.has(id) { continue }
     cost = Cost { moves_a_reader: false, strain: taker.strain(entry.details.pages) }
     consider(edit best, cost, known, () => :free_place(id, taker.id))
   }
@@ -118,7 +141,7 @@ fn best_free_place(plan: Plan, taker: Trader, circle: Set<Text>, known: Set<Text
 }
 
 fn best_trade(plan: Plan, one: Trader, other: Trader, known: Set<Text>) -> Candidate? {
-  (ones, others) = (one.books_for(plan, other.id), other.books_for(plan, one.id))
+  (ones, others) = (one.books_for(plan, other), other.books_for(plan, one))
   var best: Candidate? = none
   for given in ones.filter(it => it.is_spare) {
     consider(

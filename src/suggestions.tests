@@ -1,7 +1,7 @@
 import ./book { Book }
-import ./plan { DrawnBook, drawn_plan, test_book, test_plan }
+import ./plan { DrawnBook, DrawnJudge, drawn_plan, test_book, test_plan }
 
-fn best(plan: Plan) -> Exchange? { copy suggest(plan, Set(), "", 1).first() }
+fn best(plan: Plan) -> Exchange? { copy suggest(plan, Set(), Set(), "", 1).first() }
 
 test "a free place on another circle's book comes first, for the judge with the lightest load" {
   plan = test_plan("abcd", [
@@ -46,7 +46,7 @@ test "nobody is offered a book that they've stepped back from, or asked for one 
 
 test "a judge's own exchanges come first, even if they aren't the best" {
   plan = test_plan("abcd", [test_book("ab", needed: 3), test_book("c", needed: 1)])
-  expect suggest(plan, Set(), "c", 2) == [:free_place("0", "c"), :free_place("0", "d")]
+  expect suggest(plan, Set(), Set(), "c", 2) == [:free_place("0", "c"), :free_place("0", "d")]
 }
 
 test "a swap has one key, whichever side it's written from" {
@@ -55,7 +55,7 @@ test "a swap has one key, whichever side it's written from" {
 }
 
 // Tries every exchange that could be written down.
-fn every_joining_key(plan: Plan) -> Set<Text> {
+fn every_joining_key(plan: Plan, declined: Set<Place>) -> Set<Text> {
   var all = List<Exchange>()
   for id, entry in plan.books {
     for taker in plan.judges {
@@ -69,28 +69,32 @@ fn every_joining_key(plan: Plan) -> Set<Text> {
     }
   }
 
+  all.retain(it => declined.all(((judge, id)) => not it.adds(judge, id)))
   Set.of(all.filter(it => it.joins_circles(plan)).map(it => it.key()))
 }
 
 test "turning down each suggestion in turn brings up just the exchanges that join circles" (
   drawn: List<DrawnBook>,
+  refusals: List<(DrawnJudge, u8)>,
 ) {
   plan = drawn_plan(drawn)
+  declined =
+    Set.of(refusals.first_items(8).map(((judge, book)) => (Text(judge.name), "{book % 7}")))
   var known = Set<Text>()
   loop {
-    found = candidates(plan, known)
+    found = candidates(plan, known, declined)
     if found.is_empty() { break }
     for candidate in found { expect known.add(candidate.exchange.key()) }
   }
 
-  expect known == every_joining_key(plan)
+  expect known == every_joining_key(plan, declined)
 }
 
 test "a suggestion takes no reader from a book, and parts no judges who were connected" (
   drawn: List<DrawnBook>,
 ) {
   plan = drawn_plan(drawn)
-  for exchange in suggest(plan, Set(), "a", 6) {
+  for exchange in suggest(plan, Set(), Set(), "a", 6) {
     afterward = exchange.made_on(plan) else panic("it can be made")
     expect plan.books.all((id, entry) => afterward.books[id].readers.size >= entry.readers.size)
     expect plan.circles().all(circle => afterward.circles().any(joined => joined.has_all(circle)))
@@ -99,9 +103,20 @@ test "a suggestion takes no reader from a book, and parts no judges who were con
 
 test "a book isn't named as a bridge if only one circle is free to read it" {
   pairs = [test_book("ab", pages: 10, stepped_back: "cd"), test_book("cd", pages: 900)]
-  expect book_to_bridge(test_plan("abcd", pairs), "a") == "1"
+  expect book_to_bridge(test_plan("abcd", pairs), Set(), "a") == "1"
   expect book_to_bridge(
     test_plan("ab", [test_book("", stepped_back: "b"), test_book("", needed: 1)]),
+    Set(),
     "a",
   ) is none
+}
+
+test "a book isn't named as a bridge to someone who declined it, or if the other circle has" {
+  pairs = test_plan("abcd", [test_book("ab", pages: 10), test_book("cd", pages: 900)])
+  expect book_to_bridge(pairs, Set.of([("c", "0")]), "a") == "0"
+  expect book_to_bridge(pairs, Set.of([("c", "0"), ("d", "0")]), "a") == "1"
+
+  unread = test_plan("abc", [test_book("", pages: 10), test_book("", pages: 900)])
+  expect book_to_bridge(unread, Set.of([("a", "0")]), "a") == "1"
+  expect book_to_bridge(unread, Set.of([("a", "0")]), "b") == "0"
 }

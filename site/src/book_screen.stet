@@ -84,6 +84,7 @@ view JudgeRow(row: PanelRow, book_id: Str, may_assign: Bool) {
       <small>"{row.load.with_noun("page", "pages")} on their pile"</small>
       if row.reason is some(reason) and not reason.is_blank() { <q class="reason">{reason}</q> }
     </div>
+    if row.has_declined { <span class="badge">"Declined"</span> }
     match row.standing {
       :on_pile => {
         <span class="badge success">"Reading"</span>
@@ -97,8 +98,7 @@ view JudgeRow(row: PanelRow, book_id: Str, may_assign: Bool) {
           </button>
         }
       }
-      :needs_readers if row.has_declined => <span class="badge">"Declined"</span>
-      :needs_readers => if may_assign {
+      :needs_readers => if may_assign and not row.has_declined {
         <button
           class="small"
           aria-label="Assign to {@judge.name}"

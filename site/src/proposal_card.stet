@@ -21,11 +21,14 @@ pub view ProposalCard(proposal: Proposal, is_previewed: Bool, on.point) {
       match proposal.stage {
         :suggested => {}
         :offered(by) => <span class="badge warning end">"Proposed by {by}"</span>
-        :declined(by) => <span class="badge end">"Declined by {by}"</span>
+        :declined(by, _) => <span class="badge end">"Declined by {by}"</span>
       }
     </div>
     for move in proposal.moves key move.book.id {
       <MoveRow move={move} is_blocked={proposal.is_blocked}/>
+    }
+    if proposal.stage is :declined(by, true) {
+      <p class="muted">"{by} has declined this book, whoever it would come from."</p>
     }
     if proposal.is_blocked {
       <p class="muted">"This exchange can't be made now, but the refusal still stands."</p>
@@ -86,14 +89,14 @@ view PartyLoad(party: Party) {
 }
 
 table label(choice: Choice, stage: Stage) -> Str {
-  :agree(true)  | :suggested   => "Take it"
-  :agree(false) | :suggested   => "Propose"
-  :agree(_)     | _            => "Agree"
-  :decline      | _            => "Decline"
-  :propose      | _            => "Put it to them"
-  :make_now     | _            => "Make it now"
-  :take_back    | :declined(_) => "Reconsider"
-  :take_back    | _            => "Withdraw"
+  :agree(true)  | :suggested      => "Take it"
+  :agree(false) | :suggested      => "Propose"
+  :agree(_)     | _               => "Agree"
+  :decline      | _               => "Decline"
+  :propose      | _               => "Put it to them"
+  :make_now     | _               => "Make it now"
+  :take_back    | :declined(_, _) => "Reconsider"
+  :take_back    | _               => "Withdraw"
 }
 
 fn choose(choice: Choice, exchange: Exchange) {
