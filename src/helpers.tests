@@ -1,5 +1,5 @@
 // What the scenes use to set up a prize.
-import calls { Seen }
+import calls { Edit, Seen }
 import server/scenarios { TestClient }
 import ./account { signed_in }
 import ./book { Details, Pages, ReaderCount, Title }
@@ -80,6 +80,11 @@ pub fn Prize.salt_to_cat(self, giver: TestJudge) -> Exchange {
 // Ann's, Ben's, Cat's and Dev's.
 pub fn Prize.loads(self) -> List<Int> {
   @chair.send(Server.overview.show()).judges.sorted_by(it => it.name).map(it => it.pages)
+}
+
+pub fn Prize.change(self, book_id: Str, details: Details) {
+  saved = @chair.send(Server.books.one(book_id)).book.details
+  _ = @chair.send(Server.entries.update(book_id, Edit.of(saved, details)))
 }
 
 pub fn Prize.withdraw(self, book_id: Str) {
