@@ -133,6 +133,16 @@ pub fn Model.set_needed(edit self, id: Str, needed: Int) -> Bool {
   true
 }
 
+// The chair changes a book's title, author or pages.
+pub fn Model.alter(edit self, id: Str) -> Bool {
+  if @books[id].is_withdrawn { return false }
+  for edit offer in @offers {
+    if offer.passes.any(pass => pass.0 == id) { offer.agreed = Set() }
+  }
+
+  true
+}
+
 pub fn Model.set_withdrawn(edit self, id: Str, is_withdrawn: Bool) -> Bool {
   if @books[id].is_withdrawn == is_withdrawn { return false }
   @books[id] = ModelBook { ..@books[id], readers: Set(), finished: Set(), is_withdrawn }

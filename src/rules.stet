@@ -202,6 +202,18 @@ pub fn Change.adds_only_own_agreement(self) -> Bool {
   })
 }
 
+pub fn keeps_no_outdated_agreement(offers: Offers, before: Books, after: Books) -> Bool {
+  offers.all().values().all(offer => {
+    offer.agreed.is_empty() or not offer.exchange.moves_any(id => is_altered(before.get(id), after.get(id)))
+  })
+}
+
+fn is_altered(was: Book?, now: Book?) -> Bool {
+  was?.details.title != now?.details.title
+    or was?.details.author != now?.details.author
+    or was?.details.pages != now?.details.pages
+}
+
 // A refusal also goes with its judge's seat, or with a book in it. Only the chair can take those
 // away.
 pub fn Change.changes_only_own_refusals(self) -> Bool {

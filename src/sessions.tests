@@ -3,7 +3,7 @@
 import calls { Edit, Seen }
 import server/scenarios { TestClient, kill, start }
 import ./account { signed_in }
-import ./book { Details, ReaderCount }
+import ./book { Author, Details, Pages, ReaderCount, Title }
 import ./books
 import ./books { ListedBook }
 import ./entries
@@ -44,6 +44,9 @@ type Act =
   | unseat
   | seat
   | set_needed
+  | set_title
+  | set_author
+  | set_pages
   | withdraw
   | enter_again
   | settle
@@ -155,6 +158,10 @@ fn Session.act(edit self, step: Step) -> (Int, Bool) {
       change = Edit.of(book.details, Details { ..book.details, readers_needed })
       (chair.post_call(Server.entries.update(id, change)), @model.set_needed(id, readers_needed))
     }
+    :set_title | :set_author | :set_pages => {
+      change = Edit.of(book.details, altered(book.details, step.act))
+      (chair.post_call(Server.entries.update(id, change)), @model.alter(id))
+    }
     :withdraw =>
       (chair.post_call(Server.entries.withdraw(Seen.of(book))), @model.set_withdrawn(id, true))
     :enter_again =>
@@ -173,6 +180,16 @@ fn Session.act(edit self, step: Step) -> (Int, Bool) {
   }
 
   (reply.status(), is_accepted)
+}
+
+fn altered(take details: Details, act: Act) -> Details {
+  match act {
+    :set_title => details.title = Title.of("{details.title} 2") else panic("a short title")
+    :set_author => details.author = Author.of("{details.author} 2") else panic("a short name")
+    else => details.pages = Pages.of(details.pages + 1) else panic("a short book")
+  }
+
+  details
 }
 
 fn Session.act_on_exchange(edit self, step: Step) -> (Int, Bool) {

@@ -257,6 +257,12 @@ pub State is saved_state.Stored {
     )
     proved require kept_answers
 
+    kept_current = tx.keeps_rule(
+      "no agreement outlasts a change to its book's title, author or pages",
+      rules.keeps_no_outdated_agreement(after.offers, before.books, after.books),
+    )
+    proved require kept_current
+
     kept_refusals = tx.keeps_rule(
       "nobody can decline for a judge, or take their refusal back",
       change.changes_only_own_refusals(),

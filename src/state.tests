@@ -138,6 +138,25 @@ test "a judge's agreement can't be carried over to another exchange" {
   ) == "nobody can agree to an exchange for another judge"
 }
 
+test "no agreement outlasts a change to its book's title, author or pages" {
+  before =
+    with_offer(Offer { exchange: salt_for_moth, proposer_id: "ann", agreed: Set.of(["ann"]) })
+  (id, field): (Text, Text) =
+    (each("salt", "moth", "fen"), each("title", "author", "pages", "readers"))
+  was = before.book(id)
+  var details = copy was.details, after = copy before
+  match field {
+    "title" => details.title = "Another"
+    "author" => details.author = "Another"
+    "pages" => details.pages = 900
+    else => details.readers_needed = 4
+  }
+
+  after.books.put(id, Book { ..was, details })
+  expect rules.keeps_no_outdated_agreement(after.offers, before.books, after.books)
+    == (id == "fen" or field == "readers")
+}
+
 test "nobody is offered a book that they've stepped back from" {
   var db = example()
   taker: Text = each("bo", "cy")
