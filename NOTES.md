@@ -1,9 +1,8 @@
 # Notes
 
 ## Open questions
-The brief is silent on these, so each has an answer for now. The first three allow some harm, and need the owner's answer before a release.
+The brief is silent on these, so each has an answer for now. The first two allow some harm, and need the owner's answer before a release.
 
-- **Does an agreement outlast an edit to its book?** Yes. A judge who agreed to take 100 pages gets 900, if the chair corrects the count before the other judge agrees. The alternative is to ask them again.
 - **When are two entries the same book?** Only when their titles and authors have the same words today. So a judge can be offered a book that they've stepped back from, if it's entered again with a subtitle, without an accent, or under a title that its first entry no longer has. The alternative is to warn the chair of similar entries and earlier titles.
 - **Should an account's calls be limited?** They aren't, and the history is kept for good. So a judge with a script could slow the server or in time fill it, and anyone who joins could keep it busy. The alternatives are a limit on calls, and joining by invitation only.
 - **Is a step back secret?** The panel sees who has stepped back from which book, since they need to know whom not to ask about it. The reason is for that judge and the chair alone.
@@ -29,6 +28,7 @@ The brief is silent on these, so each has an answer for now. The first three all
 - Nobody can agree or decline for another judge, and nobody can make an exchange while a judge's refusal of it stands.
 - No judge can end another judge's refusal. It lasts until its judge takes it back or loses their seat, or a book in it is withdrawn.
 - While a judge has declined a book, nobody else can put it on their pile, and no exchange that gives it to them is suggested, proposed or made.
+- A judge's agreement never counts once a book in that exchange has had its title, author or pages changed.
 - The plan is complete only when every book has its readers and shared books connect all the judges.
 - A plan that isn't complete is never settled.
 
@@ -44,6 +44,7 @@ The brief is silent on these, so each has an answer for now. The first three all
 - When no exchange is left to suggest, the screen names a book that could join two circles, if there is one. It only names an unread one to someone who hasn't stepped back from it or declined it.
 - No exchange takes a book from a judge who has ticked it as finished. Leaving a book clears that tick.
 - An offer lapses as soon as it can't be made or would no longer join two circles. A refusal doesn't, and its exchange isn't suggested again.
+- After an edit to a book's title, author or pages, the offers that would move it stay, and wait for each of their judges again. Changing only its number of readers clears no agreement, and no edit ends a refusal.
 - The Exchanges screen lists every refusal, even in a settled plan, and its judge can take it back there. It shows no loads or links while its exchange can't be made or wouldn't help. Someone whose invitation has been withdrawn appears in it as "Former judge".
 - Someone who has 100 offers and refusals standing has to take some back before proposing or declining another suggestion. They can still answer an offer, or take a free place.
 - A judge who declines a free place, or a book that would be handed to them, has declined that book, whoever it would come from. Any offer of it to them lapses, its page marks them "Declined", and the chair can't assign it even as the only way to fill it. Declining a swap, or declining to hand a book over, covers that one exchange.

@@ -24,6 +24,7 @@ These are `State.rules` and `State.invariants`, in src/state.stet.
 - A judge's pile is changed only by that judge, by the chair, or by an exchange that they agreed to. That exchange is then made whole, and no other pile changes with it.
 - A book only passes straight from one judge to another if that leaves fewer circles. The chair can still move any book in two steps, by taking its reader off and assigning the place.
 - Nobody can agree or decline for someone else. A refusal stays until its judge takes it back or loses their seat, or a book in it is withdrawn. So no judge can end another's, except by doing one of those as the chair.
+- No agreement outlasts a change to the title, author or pages of a book in its exchange.
 - No change makes a declined exchange, unless it's a judge taking a free place for themselves.
 - While a judge has declined a book, nobody else can put it on their pile, and no change leaves an offer that would.
 - Someone who has 100 offers and refusals standing can't start another.

@@ -2,6 +2,7 @@
 import test_tabs { css }
 import server/scenarios
 import ./book { Details }
+import ./exchange { Exchange }
 import ./helpers { entry, split_prize }
 import ./main { play }
 
@@ -29,5 +30,45 @@ test "an agreement outlasts a change to the number of readers, or a save that ch
     _ = it.cat.agree(from_ann)
     it.change(it.salt, entry("Salt", readers: each(3, 2)))
     expect it.ann.agree(from_ann) is :made and it.loads() == [200, 300, 800, 700]
+  })
+}
+
+test "an edit to either book in a swap clears its agreement, and no other offer's" {
+  play(() => {
+    it = split_prize()
+    swap = Exchange.swap(it.salt, it.ann.id, it.cat.id, it.moss)
+    tide_to_dev = Exchange.hand_over(it.tide, it.ben.id, it.dev.id)
+    _ = (it.cat.agree(swap), it.dev.agree(tide_to_dev))
+
+    // Changing it back doesn't bring the agreement back.
+    (id, saved) = if each(true, false) {
+      (it.salt, entry("Salt"))
+    } else {
+      (it.moss, entry("Moss", pages: 300))
+    }
+
+    it.change(
+      id,
+      each(Details { ..saved, title: "Brine" }, Details { ..saved, author: "Ida Marsh" }),
+    )
+    it.change(id, saved)
+    expect it.ann.agree(swap) is :waiting and it.ben.agree(tide_to_dev) is :made
+  })
+}
+
+test "no edit ends a refusal" {
+  play(() => {
+    it = split_prize()
+    it.change(it.salt, entry("Salt", readers: 3))
+    free_place = Exchange.free_place(it.salt, it.cat.id)
+    it.cat.decline(free_place)
+    it.change(it.salt, Details {
+      title: "Brine",
+      author: "Ida Marsh",
+      pages: 900,
+      readers_needed: 2,
+    })
+
+    expect it.cat.refusals() == [free_place]
   })
 }

@@ -19,6 +19,13 @@ pub data Details { title: Title, author: Author, pages: Pages, readers_needed: R
 
 pub Details is fields.Fields
 
+// What a judge agrees to read. It's the same however many others are to read it.
+pub data Edition { title: Title, author: Author, pages: Pages }
+
+pub fn Details.edition(self) -> Edition {
+  Edition { title: @title, author: @author, pages: @pages }
+}
+
 // Two entries that have the same key are the same book, however they were typed.
 pub fn Details.entry_key(self) -> (Text, Text) { (plain_words(@title), plain_words(@author)) }
 

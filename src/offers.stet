@@ -8,7 +8,7 @@ import ./book { Book }
 import ./exchange { Exchange, Move, Place }
 import ./plan { Plan }
 import ./rules
-import ./state { Offer, Offers, State, max_offers_each }
+import ./state { Books, Offer, Offers, State, max_offers_each }
 
 pub type Outcome = made | waiting
 
@@ -188,6 +188,32 @@ pub fn take_back_refusals(edit offers: Offers, place: Place) {
   for key in offers.all().keys() {
     if offers.get(key)?.declined_place() == some(place) { offers.remove(key) }
   }
+}
+
+// This ends every change, so judges are asked again about a book that's been edited.
+pub fn clear_outdated_agreements(edit offers: Offers, before: Books, after: Books) {
+  claim rules.keeps_no_outdated_agreement(offers, before, after)
+  claim every key: Text {
+    identical(
+      offers.row(key),
+      (old offers.row(key)).map(was => brought_up_to_date(was, before, after)),
+    )
+  }
+
+  for (key, offer) in offers.all().to_list() {
+    if is_outdated(offer, before, after) { offers.put(key, Offer { ..offer, agreed: Set() }) }
+  }
+}
+
+spec fn brought_up_to_date(offer: Offer, before: Books, after: Books) -> Offer {
+  if is_outdated(offer, before, after) { Offer { ..offer, agreed: Set() } } else { offer }
+}
+
+fn is_outdated(offer: Offer, before: Books, after: Books) -> Bool {
+  not offer.agreed.is_empty()
+    and offer.exchange.moves_any(
+      id => before.get(id)?.details.edition() != after.get(id)?.details.edition()
+    )
 }
 
 // This ends every change, so an offer goes as soon as it's made, or can't be, or wouldn't help.

@@ -203,8 +203,15 @@ pub fn Change.adds_only_own_agreement(self) -> Bool {
 }
 
 pub fn keeps_no_outdated_agreement(offers: Offers, before: Books, after: Books) -> Bool {
+  claim result == every key: Text {
+    if offers.row(key) is some(offer) and not offer.agreed.is_empty() {
+      not offer.exchange.moves_any(id => is_altered(before.row(id), after.row(id)))
+    }
+  }
+
   offers.all().values().all(offer => {
-    offer.agreed.is_empty() or not offer.exchange.moves_any(id => is_altered(before.get(id), after.get(id)))
+    offer.agreed.is_empty()
+      or not offer.exchange.moves_any(id => is_altered(before.get(id), after.get(id)))
   })
 }
 

@@ -186,6 +186,7 @@ pub State is saved_state.Stored {
   staff_role = Role.chair.rank()  // The lowest rank for an export that takes `Staff`.
 
   fn add_to_change(before: State, edit after: State, edit tx: saved_state.Tx) {
+    offers.clear_outdated_agreements(edit after.offers, before.books, after.books)
     offers.drop_lapsed(edit after)
     settling.reopen_if_incomplete(edit after)
     history.record(before, edit after, edit tx)
