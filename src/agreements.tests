@@ -1,10 +1,11 @@
 // A judge agrees to a book as they saw it.
 import test_tabs { css }
-import server/scenarios
+import server/scenarios { becomes_true, wait }
 import ./book { Details }
 import ./exchange { Exchange }
 import ./helpers { entry, split_prize }
 import ./main { play }
+import ./offers
 
 with scenarios, test_tabs
 
@@ -70,5 +71,25 @@ test "no edit ends a refusal" {
     })
 
     expect it.cat.refusals() == [free_place]
+  })
+}
+
+test "an agreement that arrives after its book was edited doesn't count" {
+  play(() => {
+    it = split_prize()
+    from_ann = it.salt_to_cat(it.ann)
+    it.chair.send(Server.offers.propose(from_ann))
+    cats = it.cat.client.open_tab("/exchanges")
+    cats.set_network(:late_request(2s))
+    cats.click("Agree")
+    it.change(it.salt, entry("Salt", pages: 900))
+    cats.set_network(:ok)
+    wait(10s)
+    expect it.ann.agree(from_ann) is :waiting
+
+    expect becomes_true(15s, () => cats.is_visible("cat: 700 → 1,600 pages"))
+    expect cats.has_text(css("body"), "has been edited since you saw it")
+    cats.click("Agree")
+    expect it.loads() == [200, 1_100, 1_600, 700]
   })
 }
