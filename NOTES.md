@@ -45,6 +45,7 @@ The brief is silent on these, so each has an answer for now. The first two allow
 - No exchange takes a book from a judge who has ticked it as finished. Leaving a book clears that tick.
 - An offer lapses as soon as it can't be made or would no longer join two circles. A refusal doesn't, and its exchange isn't suggested again.
 - After an edit to a book's title, author or pages, the offers that would move it stay, and wait for each of their judges again. Changing only its number of readers clears no agreement, and no edit ends a refusal.
+- An agreement that's sent from a screen that shows a book as it was before such an edit is refused. If the edit reached the judge's open screen, their next press of Agree is stopped once, so that they notice.
 - The Exchanges screen lists every refusal, even in a settled plan, and its judge can take it back there. It shows no loads or links while its exchange can't be made or wouldn't help. Someone whose invitation has been withdrawn appears in it as "Former judge".
 - Someone who has 100 offers and refusals standing has to take some back before proposing or declining another suggestion. They can still answer an offer, or take a free place.
 - A judge who declines a free place, or a book that would be handed to them, has declined that book, whoever it would come from. Any offer of it to them lapses, its page marks them "Declined", and the chair can't assign it even as the only way to fill it. Declining a swap, or declining to hand a book over, covers that one exchange.

@@ -63,6 +63,7 @@ These are in src/book.stet, plan.stet and exchange.stet.
 - That the search misses no exchange that would help, by comparing it with trying them all on generated plans, and that an exchange parts no judges who were connected. Its ranking is tested by examples.
 - That each route refuses visitors, and each mutation those who may not use it. That no reply gives away an email address, and no mutation's reply a reason.
 - Races for a last place or against a refusal, lost replies, screens that are out of date, and restarts.
+- That an agreement is refused if it's sent from a screen that's older than an edit to its book.
 - That the table of books leaves none out.
 - Loads, links, the history, pasted lists, the spreadsheet, and everything on the page.
 - A prize of 1,000 books and 40 judges, in test/large_prize.py.

@@ -3,7 +3,7 @@ import server/scenarios { TestClient, anonymous }
 import server/two_worlds
 import ./account { joined, signed_in }
 import ./exchange { Exchange }
-import ./helpers { TestJudge, new_book, new_judge }
+import ./helpers { TestJudge, as_shown, new_book, new_judge, split_prize }
 import ./main { play }
 import ./people { invited }
 import ./panel
@@ -22,7 +22,31 @@ test "each route refuses those who may not use it" with scenarios {
   access_test.run(play, set_up_users, [:shared("/*")])
 }
 
-// The test above lets a `:shared` route send anything. This one plays a scene twice, changing only
+// The test above can't pair every kind of exchange with its books, and says so in a note.
+test "only its judges can agree to an exchange, of any kind" with scenarios {
+  play(() => {
+    it = split_prize()
+    it.chair.send(Server.piles.remove(it.salt, it.ben.id))
+    it.chair.send(Server.panel.unseat(it.dev.id))
+    listed = it.chair.send(Server.books.list())
+    for taker in [copy it.cat.id, copy it.dev.id] {
+      exchanges: List<Exchange> = [
+        :free_place(it.salt, taker),
+        :hand_over(it.tide, it.ann.id, taker),
+        :swap(it.tide, it.ann.id, taker, it.moss),
+      ]
+      for exchange in exchanges {
+        call = Server.offers.agree(exchange, as_shown(listed, exchange))
+        expect anonymous().post_call(call).status() == 401
+        for outsider in [copy it.ben.client, copy it.dev.client, copy it.chair] {
+          expect outsider.post_call(call).status() == 403
+        }
+      }
+    }
+  })
+}
+
+// The first test lets a `:shared` route send anything. This one plays a scene twice, changing only
 // a secret, and fails if any route then sends an outsider something different.
 test "only the chair can tell what a member's email address is" with scenarios {
   set_time_limit(5m)
@@ -129,7 +153,7 @@ fn use_the_plan(name: Str, chair: TestClient, judge: TestJudge) {
     judge.client.send(Server.offers.decline(exchange))
     judge.client.send(Server.offers.take_back(exchange))
     chair.send(Server.offers.propose(exchange))
-    if exchange is not :free_place(_, _) { _ = judge.client.send(Server.offers.agree(exchange)) }
+    if exchange is not :free_place(_, _) { _ = judge.agree(exchange) }
   }
 
   for exchange in exchanges {
@@ -138,7 +162,7 @@ fn use_the_plan(name: Str, chair: TestClient, judge: TestJudge) {
     one.take_book(shared)
   }
 
-  _ = judge.client.send(Server.offers.agree(exchanges[0]))
+  _ = judge.agree(exchanges[0])
   judge.drop_book(shared)
   judge.take_book(new_book("new-{name}"))
 }

@@ -93,3 +93,22 @@ test "an agreement that arrives after its book was edited doesn't count" {
     expect it.loads() == [200, 1_100, 1_600, 700]
   })
 }
+
+test "a judge whose screen changed under them is stopped once, unless only the readers changed" {
+  play(() => {
+    it = split_prize()
+    _ = it.ann.agree(it.salt_to_cat(it.ann))
+    cats = it.cat.client.open_tab("/exchanges")
+    is_longer = each(true, false)
+    it.change(it.salt, entry("Salt", pages: if is_longer { 900 } else { 100 }, readers: 3))
+    wait(15s)
+    cats.click("Agree")
+    if is_longer {
+      expect not cats.is_visible("Agreed")
+      cats.click("Agree")
+      expect cats.is_visible("Agreed")
+    } else {
+      expect it.loads() == [200, 300, 800, 700]
+    }
+  })
+}

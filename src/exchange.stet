@@ -1,5 +1,5 @@
 // A change to one or two piles that's meant to join two circles.
-import ./book { Book }
+import ./book { Book, Edition }
 import ./plan { Plan, same_piles_same_count }
 
 pub type Exchange =
@@ -28,6 +28,10 @@ pub fn Exchange.return_move(self) -> Move? {
 
 pub fn Exchange.moves(self) -> List<Move> {
   if @return_move() is some(back) { [@first_move(), back] } else { [@first_move()] }
+}
+
+pub fn Exchange.editions(self, plan: Plan) -> List<Edition> {
+  @moves().map(move => plan.books[move.book_id].details.edition())
 }
 
 // Whether `test` is true of the id of any book that it would move.

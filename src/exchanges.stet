@@ -1,6 +1,7 @@
 // The exchanges as the panel sees them: those on offer, those suggested and those declined.
 import server/backend { User }
 import ./access
+import ./book { Edition }
 import ./books
 import ./books { Judge, ListedBook }
 import ./exchange { Exchange, Move, Place }
@@ -27,6 +28,7 @@ pub data Proposal {
   exchange: Exchange,
   stage: Stage,
   moves: List<ShownMove>,
+  editions: List<Edition>,  // What a judge who agrees has seen.
   parties: List<Party>,
   choices: List<Choice>,
   is_blocked: Bool = false,
@@ -129,6 +131,7 @@ fn proposal(db: State, user: User, plan: Plan, exchange: Exchange, offer: Offer?
     exchange,
     stage: stage(db, offer),
     moves: exchange.moves().map(move => shown_move(db, user, plan, move)),
+    editions: exchange.editions(plan),
     parties: exchange.parties().map(id => Party {
       judge: books.judge(db, id),
       circle: overview.circle_number(circles, id),
@@ -165,6 +168,7 @@ fn refusal_card(
     stage: stage(db, refusal),
     moves: exchange.moves()
       .map(move => ShownMove { ..shown_move(db, user, plan, move), partners: [] }),
+    editions: exchange.editions(plan),
     parties: [],
     choices: choices(user, exchange, refusal),
     is_blocked: true,

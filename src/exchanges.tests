@@ -68,7 +68,7 @@ test "a declined swap gives way to the next best, until the judge reconsiders" {
 test "an offer leaves everyone's screen when its taker steps back, and a late answer is refused" {
   play(() => {
     it = two_circles()
-    _ = it.ann.client.send(Server.offers.agree(it.swap()))
+    _ = it.ann.agree(it.swap())
     (anns, cys) = (it.ann.client.open_tab("/exchanges"), it.cy.client.open_tab("/exchanges"))
     cys.set_network(:late_request(2s))
     cys.click("Agree")

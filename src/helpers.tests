@@ -2,8 +2,9 @@
 import calls { Edit, Seen }
 import server/scenarios { TestClient }
 import ./account { signed_in }
-import ./book { Details, Pages, ReaderCount, Title }
+import ./book { Details, Edition, Pages, ReaderCount, Title }
 import ./books
+import ./books { ListedBook }
 import ./entries
 import ./exchange { Exchange }
 import ./exchanges
@@ -92,7 +93,15 @@ pub fn Prize.withdraw(self, book_id: Str) {
 }
 
 pub fn TestJudge.agree(self, exchange: Exchange) -> Outcome {
-  @client.send(Server.offers.agree(exchange))
+  @client.send(Server.offers.agree(exchange, as_shown(@client.send(Server.books.list()), exchange)))
+}
+
+// The books in an exchange, for someone who is agreeing to it.
+pub fn as_shown(listed: [ListedBook], exchange: Exchange) -> Seen<List<Edition>> {
+  Seen.of(exchange.moves().map(move => {
+    shown = listed.first_where(it => it.id == move.book_id) else panic("not listed")
+    shown.details.edition()
+  }))
 }
 
 pub fn TestJudge.decline(self, exchange: Exchange) { @client.send(Server.offers.decline(exchange)) }

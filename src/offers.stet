@@ -1,10 +1,10 @@
 // Offering an exchange, and answering it. It's made once every judge in it has agreed.
 //
 // Each call names the whole exchange, so nobody can agree to anything but what they were shown.
-import calls
+import calls { Seen }
 import server/backend { Staff, Tx, User }
 import ./access
-import ./book { Book }
+import ./book { Book, Edition }
 import ./exchange { Exchange, Move, Place }
 import ./plan { Plan }
 import ./rules
@@ -12,8 +12,14 @@ import ./state { Books, Offer, Offers, State, max_offers_each }
 
 pub type Outcome = made | waiting
 
-// The first judge to agree to a suggestion proposes it to the other.
-export mutation agree(user: User, edit db: State, exchange: Exchange) -> Outcome {
+// The first judge to agree to a suggestion proposes it to the other. `seen` has the book in each
+// move, as they were shown it.
+export mutation agree(
+  user: User,
+  edit db: State,
+  exchange: Exchange,
+  seen: Seen<List<Edition>>,
+) -> Outcome {
   spec is_last = every judge in exchange.parties() {
     judge == user.id or (old db.offers.row(exchange.key()))?.agreed.has(judge) == true
   }
@@ -43,6 +49,7 @@ export mutation agree(user: User, edit db: State, exchange: Exchange) -> Outcome
 
   access.check_is_party(db, user, exchange)
   var offer = open_offer(db, exchange, user.id)
+  check_is_as_seen(db, exchange, seen)
   offer.agreed.add(user.id)
   if exchange.parties().all(judge => offer.agreed.has(judge)) {
     carry_out(edit db, exchange)
@@ -105,6 +112,13 @@ pub fn check_not_declined(db: State, exchange: Exchange) {
   if db.decliner_of(exchange) is some(judge) {
     fail calls.invalid("{db.name_of(judge)} has declined that exchange.")
   }
+}
+
+fn check_is_as_seen(db: State, exchange: Exchange, seen: Seen<List<Edition>>) {
+  seen.check_unchanged(
+    exchange.editions(db.plan()),
+    "A book in that exchange has been edited since you saw it. Have another look.",
+  )
 }
 
 // Answering an offer that's already saved takes no room.

@@ -1,7 +1,8 @@
 import tasks
 import server/scenarios { kill, start }
 import ./account { signed_in }
-import ./helpers { TestJudge, new_book, new_judge, readers_of }
+import ./books
+import ./helpers { TestJudge, as_shown, new_book, new_judge, readers_of }
 import ./main { play }
 import ./panel
 import ./piles
@@ -58,8 +59,9 @@ test "nobody answers for another judge, and the chair's proposal is no answer" {
   play(() => {
     (it, chair) = (two_circles(), signed_in("chair"))
     chair.send(Server.offers.propose(it.swap()))
+    seen = as_shown(chair.send(Server.books.list()), it.swap())
     for outsider in [copy it.bo.client, chair] {
-      expect outsider.send(Server.offers.agree(it.swap())) fails e and e.kind is :forbidden
+      expect outsider.send(Server.offers.agree(it.swap(), seen)) fails e and e.kind is :forbidden
       expect outsider.send(Server.offers.decline(it.swap())) fails e and e.kind is :forbidden
     }
 
@@ -196,7 +198,11 @@ test "two swaps that are accepted at once don't both happen" {
       swaps = [it.swap(), Exchange.swap(it.fen, it.bo.id, it.di.id, it.ash)]
       _ = (it.ann.agree(swaps[0]), it.bo.agree(swaps[1]))
       accepters = [copy it.cy.client, copy it.di.client]
-      replies = tasks.map_index(2, i => accepters[i].post_call(Server.offers.agree(swaps[i])))
+      listed = it.cy.client.send(Server.books.list())
+      replies = tasks.map_index(2, i => {
+        accepters[i].post_call(Server.offers.agree(swaps[i], as_shown(listed, swaps[i])))
+      })
+
       expect replies.count(reply => reply.status() == 200) == 1
       expect it.ann.client.send(Server.overview.show()).is_complete
     })

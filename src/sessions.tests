@@ -9,7 +9,7 @@ import ./books { ListedBook }
 import ./entries
 import ./exchange { Exchange }
 import ./exchanges { Proposal }
-import ./helpers { TestJudge }
+import ./helpers { TestJudge, as_shown }
 import ./judges
 import ./main { play }
 import ./model
@@ -203,7 +203,10 @@ fn Session.act_on_exchange(edit self, step: Step) -> (Int, Bool) {
   judge = copy @judges.sorted_by(it => not model.parties(passes).has(it.id))[step.judge]
   (client, chair) = (judge.client, copy @chair)
   (reply, is_accepted) = match step.act {
-    :agree => (client.post_call(Server.offers.agree(exchange)), @model.agree(judge.id, passes))
+    :agree => (
+      client.post_call(Server.offers.agree(exchange, as_shown(@books, exchange))),
+      @model.agree(judge.id, passes),
+    )
     :decline =>
       (client.post_call(Server.offers.decline(exchange)), @model.decline(judge.id, passes))
     :take_back =>

@@ -1,7 +1,9 @@
 // One exchange: what would move, what it would do to each load, and the viewer's buttons.
+import calls { Seen }
 import icons { Icon }
 import widgets/dialog
 import widgets/toasts
+import ../../src/book { Edition }
 import ../../src/exchange { Exchange }
 import ../../src/exchanges { Choice, Party, Proposal, ShownMove, Stage }
 import ../../src/offers
@@ -9,6 +11,8 @@ import ./book_parts { BookLink }
 import ./loads { tint }
 
 pub view ProposalCard(proposal: Proposal, is_previewed: Bool, on.point) {
+  live decision = calls.deciding_on(proposal.editions)
+
   <article
     class="card stack proposal"
     class.previewed={is_previewed}
@@ -44,7 +48,7 @@ pub view ProposalCard(proposal: Proposal, is_previewed: Bool, on.point) {
             class="small"
             class.primary={choice is :agree(_) | :propose and is_previewed}
             class.ghost={choice is :decline | :make_now | :take_back}
-            on.click={await choose(choice, proposal.exchange)}
+            on.click={await choose(choice, proposal.exchange, @decision.seen)}
           >
             {label(choice, proposal.stage)}
           </button>
@@ -99,9 +103,9 @@ table label(choice: Choice, stage: Stage) -> Str {
   :take_back    | _               => "Withdraw"
 }
 
-fn choose(choice: Choice, exchange: Exchange) {
+fn choose(choice: Choice, exchange: Exchange, seen: Seen<List<Edition>>) {
   match choice {
-    :agree(_) => match await Server.offers.agree(exchange) {
+    :agree(_) => match await Server.offers.agree(exchange, seen) {
       :made => toasts.show("That's done, and two circles are joined.", kind: :success)
       :waiting => toasts.show("You've agreed. It now waits for the other judge.")
     }
