@@ -124,6 +124,35 @@ test "a step back still holds when its book is entered again with a curly apostr
   })
 }
 
+test "a book that's typed, pasted or edited without its accents is the same book" {
+  play(() => {
+    (chair, ann, salt) = (signed_in("chair"), new_judge("ann"), new_book("Salt"))
+    cafe = chair.send(Server.entries.add(Details {
+      title: "Café Nights",
+      author: "Zoë Núñez",
+      pages: 100,
+    }))
+
+    ann.step_back(cafe)
+
+    plain = Details { title: "Cafe Nights", author: "Zoe Nunez", pages: 100 }
+    refusal = "“Cafe Nights” has been entered already."
+    expect chair.send(Server.entries.add(plain)) fails e and e.message == refusal
+    expect chair.send(Server.entries.add_list("Cafe Nights, Zoe Nunez, 100", 2)) fails e
+      and e.message == refusal
+    expect chair.send(Server.entries.update(salt, Edit.of(entry("Salt"), plain))) fails e
+      and e.message.contains("Another entry")
+
+    chair.send(Server.entries.withdraw(Seen.of(chair.send(Server.books.one(cafe)).book)))
+    again = chair.send(Server.entries.add(plain))
+    expect ann.take_book(again) fails e and e.message.contains("stepped back")
+    ann.take_book(chair.send(Server.entries.add(Details {
+      ..plain,
+      title: "Cafe Nights: A Novel",
+    })))
+  })
+}
+
 test "a book isn't withdrawn from a judge who took it after the chair looked" {
   play(() => {
     (chair, salt) = (signed_in("chair"), new_book("Salt"))
