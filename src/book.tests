@@ -1,14 +1,23 @@
-table Word | spelling: Str {
-  salt     | "salt"
-  now      | "now"
-  here     | "here"
-  nowhere  | "nowhere"
-  resume   | "resume"
-  accented | "résumé"
-  initial  | "j"
-  number   | "2"
-  sign     | "+"
-  japanese | "雪"
+table Word  | spelling: Str {
+  salt      | "salt"
+  now       | "now"
+  here      | "here"
+  nowhere   | "nowhere"
+  resume    | "resume"
+  lodz      | "lodz"
+  nesbo     | "nesbo"
+  nguyen    | "nguyen"
+  kapi      | "kapi"
+  my        | "мой"
+  mine      | "мои"
+  persimmon | "かき"
+  key       | "かぎ"
+  when      | "πότε"
+  ever      | "ποτέ"
+  initial   | "j"
+  number    | "2"
+  sign      | "+"
+  japanese  | "雪"
 }
 
 // What a keyboard, a word processor or a web page may put between two words.
@@ -31,14 +40,42 @@ table Gap          | spelling: Str {
   bracket          | " ("
 }
 
-data Typing { gap: Gap, is_in_capitals: Bool, has_soft_hyphens: Bool }
+// Some ways to write each letter. The last of each is a plain letter and then a combining accent.
+table accented(letter: Char) -> Str {
+  'a'  => "á à â ä ã å ā ă ą ǻ a\u{301}"
+  'd'  => "ď đ ḍ d\u{30c}"
+  'e'  => "é è ê ë ē ė ę ě ễ e\u{302}\u{303}"
+  'h'  => "ĥ ħ ḥ h\u{323}"
+  'i'  => "í ì î ï ī į İ ı i\u{308}"
+  'l'  => "ĺ ľ ļ ł ŀ l\u{301}"
+  'n'  => "ñ ń ň ņ n\u{303}"
+  'o'  => "ó ò ô ö õ ő ø ǿ ơ ợ o\u{308}"
+  's'  => "ś š ş ș s\u{327}"
+  't'  => "ť ţ ț ŧ t\u{326}"
+  'u'  => "ú ù û ü ů ű ư u\u{308}"
+  'z'  => "ź ż ž z\u{307}"
+  else => ""
+}
+
+data Typing { gap: Gap, is_in_capitals: Bool, has_soft_hyphens: Bool, accent: u8? }
+
+fn written(letter: Char, typing: Typing) -> Text {
+  forms = accented(letter).words().list()
+  form = if typing.accent is some(n) and not forms.is_empty() {
+    Text(forms[n % forms.size])
+  } else {
+    "{letter}"
+  }
+
+  if typing.is_in_capitals { unicode.upper(form) } else { form }
+}
 
 fn typed(words: [(Word, Typing)]) -> Text {
   var text = "The"
   for (word, typing) in words.first_items(6) {
     text.add(typing.gap.spelling)
     for letter in word.spelling.chars {
-      text.push_char(if typing.is_in_capitals { unicode.upper_char(letter) } else { letter })
+      text.add(written(letter, typing))
       if typing.has_soft_hyphens { text.add("\u{ad}") }
     }
   }
@@ -72,3 +109,17 @@ test "different words are a different book" (
 
 expect key("Now Here", "Ida") != key("Nowhere", "Ida")
 expect key("?", "Ida") != key("!", "Ida")
+expect key("Émile's Café", "Zoë Núñez") == key("Emile's Cafe", "Zoe Nunez")
+
+// Outside the Latin alphabet, a mark still tells two words apart.
+expect key("мой", "Ida") != key("мои", "Ida")
+expect key("かき", "Ida") != key("かぎ", "Ida")
+expect key("πότε", "Ida") != key("ποτέ", "Ida")
+expect key("a = b", "Ida") != key("a ≠ b", "Ida")
+
+test "every accent on a Latin letter is left out" {
+  letter = each("adehilnostuz".chars.list())
+  for form in accented(letter).words() {
+    expect key("x{form}x", unicode.upper(form)) == key("x{letter}x", "{letter}")
+  }
+}
