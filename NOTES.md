@@ -1,9 +1,8 @@
 # Notes
 
 ## Open questions
-The brief is silent on these, so each has an answer for now. The first two allow some harm, and need the owner's answer before a release.
+The brief is silent on these, so each has an answer for now. The first allows some harm, and needs the owner's answer before a release.
 
-- **When are two entries the same book?** Only when their titles and authors have the same words today. So a judge can be offered a book that they've stepped back from, if it's entered again with a subtitle, without an accent, or under a title that its first entry no longer has. The alternative is to warn the chair of similar entries and earlier titles.
 - **Should an account's calls be limited?** They aren't, and the history is kept for good. So a judge with a script could slow the server or in time fill it, and anyone who joins could keep it busy. The alternatives are a limit on calls, and joining by invitation only.
 - **Is a step back secret?** The panel sees who has stepped back from which book, since they need to know whom not to ask about it. The reason is for that judge and the chair alone.
 - **May the chair change a judge's pile?** Yes. The brief speaks of books being "assigned", so the chair can fill a free place, take a reader off, or make an exchange without waiting. The chair can never overrule a step back.
@@ -36,7 +35,7 @@ The brief is silent on these, so each has an answer for now. The first two allow
 - A prize with no books isn't complete, and a judge who shares no book is a circle of one.
 - Anyone can create an account. An invited judge has a seat at once, and anyone else waits for one.
 - A judge who loses their seat, or whose account is disabled, gives up their places. Their step backs wait for their return.
-- A title and an author can be entered once, whatever their capitals, spacing and punctuation. A withdrawn book leaves every pile, and brings its step backs if it's entered again.
+- A title and an author can be entered once, whatever their capitals, spacing, punctuation and accents on Latin letters. A withdrawn book leaves every pile, and brings its step backs if it's entered again.
 - The chair can't ask for fewer readers than a book has, without first taking one off.
 - A pasted list is entered whole or not at all. A page count such as 1,024 is refused if its comma would split it into two cells.
 - An even share is the pages of all the reading places, divided among the judges and rounded up. It's a guide and not a limit.

@@ -2,6 +2,8 @@
 
 A reading plan for a book prize. The chair enters the books and says how many readers each needs. The judges build their own piles, and step back from books that they must stay away from. The app shows everyone's load, draws who reads with whom, and suggests exchanges that would join separate circles of judges, so that all their opinions can be compared. NOTES.md has its rules.
 
+A book is known by its title and author, whatever their capitals, spacing, punctuation and accents on Latin letters, including those of ø, ł and đ. That's as far as matching goes. A subtitle, a book's earlier title, or a spelling such as "ae" for "æ" makes a new entry, with no warning, and the first entry's step backs don't apply to it.
+
 ## Starting it
 It's written in Stet, and needs Node 22.15 or later to run this way or to be tested.
 

@@ -29,11 +29,39 @@ pub fn Details.edition(self) -> Edition {
 // Two entries that have the same key are the same book, however they were typed.
 pub fn Details.entry_key(self) -> (Text, Text) { (plain_words(@title), plain_words(@author)) }
 
-// Leaves out capitals, punctuation, spacing and invisible characters, unless nothing else is there.
+// Leaves out capitals, accents, punctuation, spacing and invisible characters, unless nothing else
+// is there.
 fn plain_words(name: Str) -> Text {
   visible = unicode.name_key(unicode.split_where(name, unicode.is_default_ignorable).join(""))
-  words = unicode.split_where(visible, is_between_words).filter(word => not word.is_empty())
+  unaccented = without_latin_accents(visible)
+  words = unicode.split_where(unaccented, is_between_words).filter(word => not word.is_empty())
   if words.is_empty() { copy visible } else { words.join(" ") }
+}
+
+// In other scripts a mark is often part of the spelling, so it stays.
+fn without_latin_accents(name: Str) -> Text {
+  var plain = "", is_on_latin = false
+  for letter in unicode.nfd(name).chars {
+    if unicode.mark_category(letter) is none {
+      is_on_latin = unicode.script(letter) is :latin
+      plain.push_char(plain_letter(letter))
+    } else if not is_on_latin {
+      plain.push_char(letter)
+    }
+  }
+
+  plain
+}
+
+// Unicode doesn't split these into a letter and a mark, but a list without accents has them plain.
+table plain_letter(letter: Char) -> Char {
+  'đ'        => 'd'
+  'ħ'        => 'h'
+  'ı'        => 'i'
+  'ł' or 'ŀ' => 'l'
+  'ø'        => 'o'
+  'ŧ'        => 't'
+  else       => letter
 }
 
 fn is_between_words(letter: Char) -> Bool {
