@@ -1,4 +1,5 @@
 import test_tabs { css }
+import server/saved_state
 import server/scenarios { anonymous, kill, start }
 import ./account { joined, signed_in }
 import ./helpers { entry, new_book, new_judge, readers_of }
@@ -44,6 +45,31 @@ test "two spellings of a book that are already saved can each still be found" {
   db.books.insert("2", Book { details: entry("Ann’s") })
   expect find_entry(db, entry("Ann's")) == "1" and find_entry(db, entry("Ann’s")) == "2"
   expect find_entry(db, entry("ANN`S")) == "1" and find_entry(db, entry("Ann")) is none
+}
+
+// An earlier release saved both spellings, and the chair has withdrawn the plain one.
+fn with_twins(is_accented_withdrawn: Bool) -> State {
+  var db = State {}
+  db.books.insert("1", Book { details: entry("Cafe"), is_withdrawn: true })
+  db.books.insert("2", Book {
+    details: entry("Café"),
+    stepped_back: Set.of(["ann"]),
+    is_withdrawn: is_accented_withdrawn,
+  })
+
+  db
+}
+
+test "a withdrawn spelling can't come back beside the one that's in the running" {
+  var db = with_twins(false), tx = saved_state.fake_tx("chair", Moment.epoch())
+  expect enter(edit db, edit tx, entry("Cafe"), "title") fails e
+    and e.message.contains("entered already")
+}
+
+test "of two withdrawn spellings, the one with the step backs returns, and can be edited" {
+  var db = with_twins(true), tx = saved_state.fake_tx("chair", Moment.epoch())
+  id = enter(edit db, edit tx, entry("Cafe"), "title")
+  expect db.book(id).stepped_back.has("ann") and find_entry(db, entry("Cafe", pages: 7)) == id
 }
 
 test "only the chair can enter a book" {
