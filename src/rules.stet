@@ -24,11 +24,19 @@ pub fn Change.keeps_entries(self) -> Bool {
 
 // A second entry for a book would be a way around its step backs.
 pub fn Change.enters_no_book_twice(self) -> Bool {
-  @after.books.all_new_values(
+  no_new_twin = @after.books.all_new_values(
     @before.books,
     entry => entry.details.entry_key(),
     key => @after.books.count_by(it => it.entry_key, key) == 1,
   )
+
+  // An earlier release may have saved twins, and one of them mustn't return beside another.
+  no_new_twin and @after.books.all_changes(@before.books, (_, was, now) => {
+    entry = now else return true
+    if was?.is_withdrawn != true or entry.is_withdrawn { return true }
+    alike = @after.books.all_with_key(it => it.entry_key, entry.details.entry_key())
+    alike.values().count(it => not it.is_withdrawn) == 1
+  })
 }
 
 fn Change.changes_only_own_pile(self) -> Bool {

@@ -54,6 +54,15 @@ test "no book is entered twice, as a new entry or by an edit" {
     == "no book is entered twice"
 }
 
+test "twins that are already saved can be edited, but a withdrawn one can't return beside another" {
+  var db = example()
+  twin = Book { details: entry("Sált"), is_withdrawn: each(true, false) }
+  db.books.insert("twin", twin)
+  expect broken_rule(db, "chair", it => it.books.put("twin", Book {
+    details: entry("Sált", pages: 7),
+  })) == if twin.is_withdrawn { "no book is entered twice" } else { "" }
+}
+
 test "only the chair can name the prize or change the panel" {
   user: Text = each("chair", "ann")
   expect is_allowed(user, db => db.prize_name = "The Ann Prize") == (user == "chair")
