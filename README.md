@@ -57,7 +57,7 @@ These are in src/book.stet, plan.stet and exchange.stet.
 ## What's checked as it runs
 - A book can't be saved with more readers than it needs, or with a reader who has stepped back. That's the `where` on its type, and a lemma fails if that's loosened.
 - The search for exchanges isn't proved. So each suggestion is checked on every call: it can be made, it leaves fewer circles, it isn't already on offer or declined, and it gives nobody a book that they've declined.
-- No change gives an entry the title and author of another. Which spellings count as the same is only tested.
+- No change gives an entry the title and author of another, or brings a withdrawn one back beside its twin. Which spellings count as the same is only tested.
 - Rows that another release saved are only checked against `State.invariants`, at a start. A start also drops any offer that has lapsed under today's rules.
 
 ## What's only tested

@@ -37,7 +37,10 @@ export mutation add_list(
 // A withdrawn book that's entered again comes back with its step backs. `field` is where the form
 // shows a refusal.
 fn enter(edit db: State, edit tx: Tx, details: Details, field: Str) -> Text {
-  id = find_entry(db, details) else tx.new_id()
+  // Any spelling that's in the running stands in the way. If none is, the most step backs win.
+  alike = entries_like(db, details)
+  closest = alike.min_by(((_, entry)) => (entry.is_withdrawn, -entry.stepped_back.size))
+  id = copy closest?.0 else tx.new_id()
   earlier = db.books.get(id)
   if earlier?.is_withdrawn == false {
     fail calls.invalid("“{details.title}” has been entered already.", field: field)
@@ -80,12 +83,15 @@ export mutation withdraw(chair: Staff, edit db: State, seen: Seen<ListedBook>) {
   })
 }
 
-// If an earlier release saved several spellings of the book, this prefers the one that was typed.
-fn find_entry(db: State, details: Details) -> Text? {
+// If an earlier release saved several spellings of the book, the one that was typed comes first.
+fn entries_like(db: State, details: Details) -> List<(Text, Book)> {
   alike = db.books.all_with_key(it => it.entry_key, details.entry_key()).to_list()
-  closest = alike.min_by(((_, entry)) => {
-    entry.details.title != details.title or entry.details.author != details.author
+  alike.sorted_by(((_, entry)) => {
+    (
+      entry.details.title != details.title or entry.details.author != details.author,
+      entry.is_withdrawn,
+    )
   })
-
-  copy closest?.0
 }
+
+fn find_entry(db: State, details: Details) -> Text? { copy entries_like(db, details).first()?.0 }
