@@ -1,21 +1,11 @@
 # Notes
 
-## Open questions
-The brief is silent on these, so each has an answer for now. The first allows some harm, and needs the owner's answer before a release.
-
-- **Should an account's calls be limited?** They aren't, and the history is kept for good. So a judge with a script could slow the server or in time fill it, and anyone who joins could keep it busy. The alternatives are a limit on calls, and joining by invitation only.
-- **Is a step back secret?** The panel sees who has stepped back from which book, since they need to know whom not to ask about it. The reason is for that judge and the chair alone.
-- **May the chair change a judge's pile?** Yes. The brief speaks of books being "assigned", so the chair can fill a free place, take a reader off, or make an exchange without waiting. The chair can never overrule a step back.
-- **Does the chair read?** Only if they give themselves a seat on the panel.
-- **Must a judge confirm that they have no conflicts before being assigned books?** No. The chair can fill an invited judge's pile at once, and a later step back takes the book off it.
-- **Is one shared book enough to link two judges?** Yes, and a chain of such links connects the judges at its ends.
-
 ## Rules that must always hold
 ### Who may see and do what
 - A **visitor**, or someone who has joined and has **no seat** yet, sees nothing of the books, the judges or the plan.
 - A **judge** sees the books, everyone's pile and load, the links and the exchanges. They take and drop books, step back from books, and answer the exchanges that involve them.
 - The **chair** sees all of that. Only the chair enters, edits and withdraws books, sets how many readers each needs, gives and takes away seats, and settles the plan.
-- Only a judge and the chair can read why that judge stepped back. Only the chair sees email addresses.
+- The panel sees who has stepped back from which book. Only that judge and the chair can read why. Only the chair sees email addresses.
 
 ### The plan
 - A judge is never assigned or offered a book that they've stepped back from.
@@ -33,8 +23,12 @@ The brief is silent on these, so each has an answer for now. The first allows so
 
 ## Other rules
 - A prize with no books isn't complete, and a judge who shares no book is a circle of one.
+- One shared book is enough to link two judges, and a chain of such links connects the judges at its ends.
+- The chair can fill a free place, take a reader off, or make an exchange without waiting, but can never overrule a step back or a refusal.
+- The chair only reads if they give themselves a seat on the panel.
 - Anyone can create an account. An invited judge has a seat at once, and anyone else waits for one.
-- A judge who loses their seat, or whose account is disabled, gives up their places. Their step backs wait for their return.
+- A judge needn't confirm that they have no conflicts before being assigned books. The chair can fill an invited judge's pile at once, and a later step back takes the book off it.
+- A judge who loses their seat, or whose account is disabled, gives up their places and their refusals. Their step backs wait for their return.
 - A title and an author can be entered once, whatever their capitals, spacing, punctuation and accents on Latin letters. A withdrawn book leaves every pile, and brings its step backs if it's entered again.
 - Two spellings of one book that are already saved stay two books, each with its own step backs. Neither can be entered again while the other is in the running. If both are withdrawn, the one with more step backs returns.
 - The chair can't ask for fewer readers than a book has, without first taking one off.

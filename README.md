@@ -79,6 +79,8 @@ These are in src/book.stet, plan.stet and exchange.stet.
 ## Putting it online
 Stet's pages are experimental.
 
+Anyone who can reach the app can create an account, though they see nothing of the plan until the chair gives them a seat. Calls aren't limited, and the history is kept for good. So anyone who joins could keep the server busy, and a judge with a script could in time fill it.
+
 For a hosting service, run `stet release --verify --target x86_64-linux-gnu` and then `stet deploy docker`, which adds a Dockerfile and out/backup. Ship everything in out/, and give it these settings. `stet doc DEPLOY BACKUPS` has the rest.
 - HOST=0.0.0.0 serves other machines, and PORT is 8080 by default. HOSTS lists the names that people call it by, separated by commas, such as notes.example.com or a router's nas.lan or nas.fritz.box. The server refuses any other, apart from an address or a local name such as localhost.
 - STET_BEHIND_PROXY=https says that a proxy in front of it handles TLS. With no proxy, as on a local network, set it to `none`. Passwords and cookies then travel unencrypted.
