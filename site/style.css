@@ -164,6 +164,7 @@ dialog.roomy textarea { min-height: 10rem; max-height: 40vh }
   .exchange-columns figure { position: static }
 }
 
+.proposal > p { margin: 0; font-size: .9em }
 .proposal.previewed { border-color: var(--primary); box-shadow: 0 0 0 1px var(--primary) }
 .move { display: grid; grid-template-columns: repeat(auto-fit, minmax(13rem, 1fr)); gap: .25rem 1rem; align-items: center }
 .move p { color: var(--muted-foreground) }

@@ -15,7 +15,7 @@ view ExchangesScreen() at "/exchanges" in Shell {
   <title>"Exchanges"</title>
   <hgroup>
     <h1>"Exchanges"</h1>
-    <p>"Each of these would join two circles. It's made once every judge in it has agreed."</p>
+    <p>"An exchange joins two circles. It's made once every judge in it has agreed."</p>
   </hgroup>
   <div class="exchange-columns">
     <div class="stack">
