@@ -81,10 +81,11 @@ export query list(user: User, db: State) -> Exchanges {
   }
 
   plan = access.plan_for(db, user)
+  circles = plan.circles()
   (offers, declined) = (db.offers.all().to_map(), db.declined_places())
   open = offers.values().filter(it => it.declined_by is none)
   refusals = offers.values().filter(it => it.declined_by is not none)
-  offered = open.map(offer => proposal(db, user, plan, offer.exchange, offer))
+  offered = open.map(offer => proposal(db, user, plan, circles, offer.exchange, offer))
   prove every card in offered { card.respects_step_backs(db) }
   found = suggestions.suggest(plan, Set.of(offers.keys()), declined, user.id, suggestions_shown)
   prove every exchange in found { not offers.has(exchange.key()) }
@@ -93,8 +94,8 @@ export query list(user: User, db: State) -> Exchanges {
     advice: if is_stuck { advice(db, user, plan, declined) } else { none },
     is_all_declined: is_stuck and not refusals.is_empty() and suggestions.would_any_help(plan),
     offered: offered.sorted_by(it => not it.choices.any(choice => choice is :agree(_))),
-    suggested: found.map(exchange => proposal(db, user, plan, exchange, none)),
-    declined: refusals.map(refusal => refusal_card(db, user, plan, declined, refusal)),
+    suggested: found.map(exchange => proposal(db, user, plan, circles, exchange, none)),
+    declined: refusals.map(refusal => refusal_card(db, user, plan, circles, declined, refusal)),
   }
 }
 
@@ -118,14 +119,20 @@ export query awaiting_me(user: User, db: State) -> Int {
   })
 }
 
-fn proposal(db: State, user: User, plan: Plan, exchange: Exchange, offer: Offer?) -> Proposal {
+fn proposal(
+  db: State,
+  user: User,
+  plan: Plan,
+  circles: [Set<Text>],
+  exchange: Exchange,
+  offer: Offer?,
+) -> Proposal {
   proved require every id, entry in plan.books { identical(db.books.row(id), some(entry)) }
 
   claim result.id == exchange.key() and result.respects_step_backs(db) and not result.is_blocked
   claim every move in result.moves { exchange.adds(move.taker.id, move.book.id) }
 
   afterward = exchange.made_on(plan) else panic("an exchange that can't be made has lapsed")
-  circles = plan.circles()
   Proposal {
     id: exchange.key(),
     exchange,
@@ -147,19 +154,22 @@ fn refusal_card(
   db: State,
   user: User,
   plan: Plan,
+  circles: [Set<Text>],
   declined: Set<Place>,
   refusal: Offer,
 ) -> Proposal {
   proved require every id, entry in plan.books { identical(db.books.row(id), some(entry)) }
+  proved require circles.size == plan.circle_count()
 
   claim if result.is_blocked { result.promises_nothing() } else { result.respects_step_backs(db) }
-  claim if not result.is_blocked { refusal.exchange.joins_circles(plan) }
+  claim if refusal.exchange.joins_circles(plan) returns helps { helps or result.is_blocked }
 
   exchange = refusal.exchange
   is_ruled_out_anyway =
     refusal.declined_place() is none and exchange.fills_one_of(declined) is not none
-  if not is_ruled_out_anyway and exchange.joins_circles(plan) {
-    return proposal(db, user, plan, exchange, refusal)
+  would_help = exchange.made_on(plan) is some(afterward) and afterward.circles().size < circles.size
+  if would_help and not is_ruled_out_anyway {
+    return proposal(db, user, plan, circles, exchange, refusal)
   }
 
   Proposal {

@@ -10,6 +10,7 @@ import urllib.request
 import uuid
 
 BOOKS, JUDGES, CIRCLES, READERS = 1000, 40, 4, 3
+MOST_REFUSALS = 100
 URL = os.environ["URL"]
 browser = urllib.request.build_opener(urllib.request.HTTPCookieProcessor())
 slowest = {}
@@ -49,6 +50,21 @@ def fill_piles():
             call("piles/add", book_id=book["id"], judge_id=circle[(number // CIRCLES + place) % len(circle)])
 
 
+def decline_the_most():
+    """The chair takes a seat, declines as many books as one judge may, and leaves again."""
+    me = call("account/me")["id"]
+    call("panel/seat", id=me)
+    books = call("books/list")[:MOST_REFUSALS]
+    for book in books:
+        call("offers/decline", exchange={"hand_over": [book["id"], book["readers"][0]["id"], me]})
+
+    call("step_backs/declare", book_id=books[0]["id"], reason="")
+    assert len(call("exchanges/list")["declined"]) == MOST_REFUSALS
+    assert sum(row["has_declined"] for row in call("books/one", id=books[1]["id"])["panel"]) == 1
+    call("panel/unseat", id=me)
+    assert not call("exchanges/list")["declined"]
+
+
 def join_circles():
     for circles_left in range(CIRCLES, 1, -1):
         plan = call("overview/show")
@@ -69,6 +85,7 @@ try:
     wait_for_server()
     call("account/sign_in", email=settings["ADMIN_EMAIL"], password=settings["ADMIN_PASSWORD"])
     fill_piles()
+    decline_the_most()
     join_circles()
 finally:
     server.terminate()
