@@ -40,9 +40,9 @@ These rules see one change at a time, and only what it saves. So they can't tell
 ### For the routes that exist today
 - An exchange that the judges agree to, or that the chair makes, happens whole and leaves fewer circles. It takes no book from a judge who has finished it. It's made by the last of its judges to agree, and no sooner.
 - A judge can always step back from a book that's in the running, and is never refused a book that's open to them.
-- "These need readers" has only books that are open to that judge, so none that they've stepped back from. It's empty only if there are none. The table of books and a book's page mark a book as free to take or assign exactly when it's open to that judge.
-- No exchange that's suggested or on offer gives a judge a book that they've stepped back from, and they're never advised to share one. A refusal of such an exchange is listed with no loads or links.
-- No suggestion gives a judge a book that they've declined, and they're never advised to share one. A book's page marks a judge as having declined it exactly when they have, and taking the book ends that refusal.
+- "These need readers" has only books that are open to that judge, so none that they've stepped back from. It's empty only if there are none. The table of books and a book's page mark a book as free to take exactly when it's open to that judge.
+- No exchange that's suggested or on offer gives a judge a book that they've stepped back from, and they're never advised to share one. A refusal of such an exchange shows no loads or links.
+- No suggestion gives a judge a book that they've declined, and they're never advised to share one. A book's page marks a judge as having declined it exactly when they have. Taking the book ends their refusal of it.
 - Someone who has no seat and isn't the chair gets the same refusal from each query about the plan, whatever the plan holds. They aren't told the prize's name.
 - Changing a judge's reason changes no reply or refusal from those queries, except to that judge and the chair. Stepping back saves the reason in one place, and just one function can read it there.
 
@@ -65,7 +65,8 @@ These are in src/book.stet, plan.stet and exchange.stet.
 - That the search misses no exchange that would help, by comparing it with trying them all on generated plans, and that an exchange parts no judges who were connected. Its ranking is tested by examples.
 - That each route refuses visitors, and each mutation those who may not use it. That no reply gives away an email address, and no mutation's reply a reason.
 - Races for a last place or against a refusal, lost replies, screens that are out of date, and restarts.
-- That an agreement is refused if it's sent from a screen that's older than an edit to its book.
+- That every refusal is listed and can be taken back, and that it shows loads just while its exchange could be made.
+- That an edit leaves its book's offers standing, and clears no other agreement. That an agreement is refused if it's sent from a screen that's older than the edit.
 - That the table of books leaves none out.
 - Loads, links, the history, pasted lists, the spreadsheet, and everything on the page.
 - A prize of 1,000 books and 40 judges, in test/large_prize.py.
