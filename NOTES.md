@@ -3,8 +3,8 @@
 ## Rules that must always hold
 ### Who may see and do what
 - A **visitor**, or someone who has joined and has **no seat** yet, sees nothing of the books, the judges or the plan.
-- A **judge** sees the books, everyone's pile and load, the links and the exchanges. They take and drop books, step back from books, and answer the exchanges that involve them.
-- The **chair** sees all of that. Only the chair enters, edits and withdraws books, sets how many readers each needs, gives and takes away seats, and settles the plan.
+- A **judge** sees the books, everyone's pile, load and limit, the links and the exchanges. They take and drop books, step back from books, and answer the exchanges that involve them.
+- The **chair** sees all of that. Only the chair enters, edits and withdraws books, sets how many readers each needs, gives and takes away seats, and settles the plan. Only the chair sees or accepts a draft.
 - The panel sees who has stepped back from which book. Only that judge and the chair can read why. Only the chair sees email addresses.
 
 ### The plan
@@ -18,31 +18,50 @@
 - No judge can end another judge's refusal. It lasts until its judge takes it back or loses their seat, or a book in it is withdrawn.
 - While a judge has declined a book, nobody else can put it on their pile, and no exchange that gives it to them is suggested, proposed or made.
 - A judge's agreement never counts once a book in that exchange has had its title, author or pages changed.
+- No assignment by the chair, exchange or draft breaks a judge's limit, and only that judge can change it. A change breaks a limit if it raises that judge's load and leaves it above the limit.
+- An accepted draft adds exactly the readers that the chair was shown, and takes no book off any pile.
+- A draft never gives a judge a book that they've stepped back from or declined.
 - The plan is complete only when every book has its readers and shared books connect all the judges.
 - A plan that isn't complete is never settled.
 
 ## Other rules
 - A prize with no books isn't complete, and a judge who shares no book is a circle of one.
 - One shared book is enough to link two judges, and a chain of such links connects the judges at its ends.
-- The chair can fill a free place, take a reader off, or make an exchange without waiting, but can never overrule a step back or a refusal.
+- The chair can fill a free place, take a reader off, or make an exchange without waiting, but can never overrule a step back, a refusal or a limit.
 - The chair only reads if they give themselves a seat on the panel.
 - Anyone can create an account. An invited judge has a seat at once, and anyone else waits for one.
 - A judge needn't confirm that they have no conflicts before being assigned books. The chair can fill an invited judge's pile at once, and a later step back takes the book off it.
-- A judge who loses their seat, or whose account is disabled, gives up their places and their refusals. Their step backs wait for their return.
+- A judge who loses their seat, or whose account is disabled, gives up their places and their refusals. Their step backs and their limit wait for their return.
 - A title and an author can be entered once, whatever their capitals, spacing, punctuation and accents on Latin letters. A withdrawn book leaves every pile, and brings its step backs if it's entered again.
 - Two spellings of one book that are already saved stay two books, each with its own step backs. Neither can be entered again while the other is in the running. If both are withdrawn, the one with more step backs returns.
 - The chair can't ask for fewer readers than a book has, without first taking one off.
 - A pasted list is entered whole or not at all. A page count such as 1,024 is refused if its comma would split it into two cells.
 - An even share is the pages of all the reading places, divided among the judges and rounded up. It's a guide and not a limit.
 - An exchange is a free place, a book handed over, or a swap. Free places are suggested first, and then whatever leaves the loads most even. Up to six are shown, beginning with up to three of the viewer's own.
-- When no exchange is left to suggest, the screen names a book that could join two circles, if there is one. It only names an unread one to someone who hasn't stepped back from it or declined it.
+- When no exchange is left to suggest, the screen names a book that could join two circles, if there is one. It counts only on judges whose limits have room for it, and only names an unread one to someone who has room and hasn't stepped back from it or declined it.
 - No exchange takes a book from a judge who has ticked it as finished. Leaving a book clears that tick.
-- An offer lapses as soon as it can't be made or would no longer join two circles. A refusal doesn't, and its exchange isn't suggested again.
+- An offer lapses as soon as it can't be made, would break a limit, or would no longer join two circles. A refusal doesn't, and its exchange isn't suggested again.
 - After an edit to a book's title, author or pages, the offers that would move it stay, and wait for each of their judges again. Changing only its number of readers clears no agreement, and no edit ends a refusal.
 - An agreement that's sent from a screen that shows a book as it was before such an edit is refused. If the edit reached the judge's open screen, their next press of Agree is stopped once, so that they notice.
-- The Exchanges screen lists every refusal, even in a settled plan, and its judge can take it back there. It shows no loads or links while its exchange can't be made or wouldn't help. Someone whose invitation has been withdrawn appears in it as "Former judge".
+- The Exchanges screen lists every refusal, even in a settled plan, and its judge can take it back there. It shows no loads or links while its exchange can't be made, would break a limit or wouldn't help. Someone whose invitation has been withdrawn appears in it as "Former judge".
 - Someone who has 100 offers and refusals standing has to take some back before proposing or declining another suggestion. They can still answer an offer, or take a free place.
 - A judge who declines a free place, or a book that would be handed to them, has declined that book, whoever it would come from. Any offer of it to them lapses, its page marks them "Declined", and the chair can't assign it even as the only way to fill it. Declining a swap, or declining to hand a book over, covers that one exchange.
 - A judge who has declined a book still finds it among those that need readers, and counts as free to read it where the plan says that too few judges are. Taking it ends their refusal of the book, and no refusal of a swap.
 - While the plan is settled, no book can be dropped or taken off a pile. Anything that leaves it incomplete reopens it, such as a reader's step back, a late entry or a new judge.
 - The panel can read the plan's history. It has names and titles as they were at the time, and no reasons.
+
+### Limits
+- A judge on the panel can set, change or clear a limit of 1 to 1,000,000 pages, on My pile. Everyone starts without one, and the history doesn't record it.
+- The panel sees a limit, with any pages over, in the plan's loads, on a book's page, on an exchange's card and on the judge's pile.
+- A judge can take any open book for themselves, whatever their limit, and so can a chair who has a seat. They can't take it as an exchange, and a draft keeps to the chair's own limit too.
+- Lowering a limit or correcting a page count is never refused for a limit, and takes no book away.
+- Limits don't change the even share, whether the plan is complete, or who counts as free where the plan says that too few judges are.
+- When nothing is suggested or on offer, the Exchanges screen blames limits if an exchange would be suggested without them.
+
+### The chair's draft
+- While places are open, the Plan screen offers the chair "Fill the rest". The draft changes nothing until it's accepted, and the same plan always gives the same draft.
+- A draft only adds readers. It aims first to fill places, then to join circles, and then to even the loads.
+- It leaves no place open that it could give to someone. Passing one of its new places to another judge who could be given it wouldn't make room to fill an open place, leave fewer circles, or bring those two loads closer without leaving more circles.
+- It shows each judge's new books and their load before and after, the map and the circles as they would be, and each book that would still lack readers. Each judge who is kept from such a book is named once: for a step back, or else a refusal, or else their limit.
+- The chair accepts it whole. That's refused if anything that it shows has changed, or if it fills nothing. If the change reached the chair's open screen, their next press is stopped once, so that they notice.
+- Accepting doesn't settle the plan. The history gets one entry, which says how many books each judge was given.
