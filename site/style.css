@@ -73,6 +73,9 @@ dialog.roomy textarea { min-height: 10rem; max-height: 40vh }
   box-shadow: 0 8px 20px -8px #0007;
 }
 .jacket strong { font-size: 1.3rem; line-height: 1.25 }
+/* The look spaces a row differently once it has a button, and only some of these do. */
+.panel > li { align-items: center; gap: .75rem }
+.panel > li > * { align-self: center; margin-block: 0 }
 .reason { display: block; font-style: italic; overflow-wrap: anywhere }
 
 @media (max-width: 44rem) {
