@@ -86,7 +86,7 @@ test "a refusal shows loads and links only while its exchange could be made" {
         expect tab.count(css("{card} .load-change")) == 0
         expect tab.has_text(css(card), "This exchange can't be made now")
       } else {
-        expect tab.texts(css("{card} .move p")) == ["Goes to cat, to read with ben"]
+        expect tab.texts(css("{card} .move p")) == ["Would go to cat, to read with ben"]
         expect tab.texts(css("{card} .load-change"))
           == ["ann: 300 → 200 pages", "cat: 700 → 800 pages"]
       }

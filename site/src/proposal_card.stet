@@ -29,7 +29,7 @@ pub view ProposalCard(proposal: Proposal, is_previewed: Bool, on.point) {
       }
     </div>
     for move in proposal.moves key move.book.id {
-      <MoveRow move={move} is_blocked={proposal.is_blocked}/>
+      <MoveRow move={move} lead_in={lead_in(proposal.stage, proposal.is_blocked)}/>
     }
     if proposal.stage is :declined(by, true) {
       <p class="muted">"{by} has declined this book, whoever it would come from."</p>
@@ -68,11 +68,17 @@ fn headline(proposal: Proposal) -> Text {
   }
 }
 
-view MoveRow(move: ShownMove, is_blocked: Bool) {
+table lead_in(stage: Stage, is_blocked: Bool) -> Str {
+  _               | true  => "Would have gone to "
+  :declined(_, _) | false => "Would go to "
+  _               | false => "Goes to "
+}
+
+view MoveRow(move: ShownMove, lead_in: Str) {
   <div class="move">
     <BookLink book={move.book} shows_pages={true}/>
     <p>
-      if is_blocked { "Would have gone to " } else { "Goes to " }
+      {lead_in}
       <strong>{move.taker.name}</strong>
       if not move.partners.is_empty() {
         ", to read with {move.partners.map(partner => copy partner.name).join(" and ")}"
