@@ -41,12 +41,15 @@ pub fn book_for_pile(db: State, user: User, book_id: Str, judge_id: Str) -> Book
   db.book(book_id)
 }
 
-// For what only a judge can say of a book, and only for themselves.
-pub fn book_to_judge(db: State, user: User, book_id: Str) -> Book {
+pub fn check_is_judge(db: State, user: User) {
   if not is_judge(db, user) {
     fail calls.forbidden("Only a judge on the panel can do that.")
   }
+}
 
+// For what only a judge can say of a book, and only for themselves.
+pub fn book_to_judge(db: State, user: User, book_id: Str) -> Book {
+  check_is_judge(db, user)
   db.book(book_id)
 }
 

@@ -8,11 +8,14 @@ import ./books { ListedBook }
 import ./entries
 import ./exchange { Exchange }
 import ./exchanges
+import ./judges
+import ./limits
 import ./offers
 import ./offers { Outcome }
 import ./overview
 import ./people { invited }
 import ./piles
+import ./plan { Limit }
 import ./step_backs
 
 pub data TestJudge { client: TestClient, id: Text }
@@ -43,6 +46,12 @@ pub fn TestJudge.drop_book(self, book_id: Str) { @client.send(Server.piles.remov
 
 pub fn TestJudge.step_back(self, book_id: Str) {
   @client.send(Server.step_backs.declare(book_id, "I know the author."))
+}
+
+pub fn TestJudge.limit(self) -> Limit? { @client.send(Server.judges.pile(@id)).limit }
+
+pub fn TestJudge.set_limit(self, limit: Limit?) {
+  _ = @client.send(Server.limits.set(Edit.of(@limit(), limit)))
 }
 
 // The names of a book's readers.

@@ -5,7 +5,7 @@ import ./access
 import ./books
 import ./books { Judge, ListedBook }
 import ./overview
-import ./plan { Plan }
+import ./plan { Limit, Plan }
 import ./state { State }
 
 pub data PileBook { book: ListedBook, is_finished: Bool }
@@ -22,6 +22,7 @@ pub data Pile {
   pages: Int,
   pages_finished: Int,
   even_share: Int,
+  limit: Limit?,
   partners: List<Partner>,
   stepped_back: List<ListedBook>,
   could_take: List<OpenBook>,
@@ -56,6 +57,7 @@ export query pile(user: User, db: State, id: Text) -> Pile {
     pages_finished: on_pile.filter(it => it.is_finished).sum(it => Int(it.book.details.pages)),
     books: on_pile,
     even_share: overview.even_share(plan),
+    limit: db.limits.get(id),
     partners: partners(db, plan, id),
     stepped_back: stepped_back.map((book_id, entry) => books.listed(db, user.id, book_id, entry)),
     could_take: if is_mine { open_books(db, plan, id) } else { [] },

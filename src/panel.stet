@@ -25,7 +25,7 @@ pub fn add_judge(edit db: State, id: Str, now: Moment) {
   if not db.seats.has(id) { db.seats.insert(id, state.Seat { since: now }) }
 }
 
-// Their step backs stay, in case they return.
+// Their step backs and their limit stay, in case they return.
 pub fn remove_judge(edit db: State, id: Str) {
   clear_pile(edit db.books, id)
   db.seats.remove(id)

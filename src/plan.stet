@@ -1,8 +1,12 @@
 // The reading plan as a plain value: its loads, its circles, and whether it's complete.
 import ./book { Book }
 
-// `judges` has the ids of those on the panel, in the order that they were seated. `books` is by id.
-pub data Plan { judges: List<Text>, books: Map<Text, Book> }
+// The most pages that a judge may be given.
+pub type Limit = Int where 1 <= it <= 1_000_000, "Enter a limit from 1 to 1,000,000 pages."
+
+// `judges` has the ids of those on the panel, in the order that they were seated. `books` is by id,
+// and `limits` is by judge.
+pub data Plan { judges: List<Text>, books: Map<Text, Book>, limits: Map<Text, Limit> = Map() }
 
 pub fn Plan.pile(self, judge: Str) -> Map<Text, Book> {
   @books.filter((_, entry) => entry.readers.has(judge))

@@ -8,6 +8,7 @@ import ./entries
 import ./exchanges
 import ./history
 import ./judges
+import ./limits
 import ./offers
 import ./overview
 import ./panel
@@ -34,6 +35,7 @@ pub fn add(edit router: backend.Router) {
   exchanges.add_routes(edit router)
   history.add_routes(edit router)
   judges.add_routes(edit router)
+  limits.add_routes(edit router)
   offers.add_routes(edit router)
   overview.add_routes(edit router)
   panel.add_routes(edit router)

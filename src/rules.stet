@@ -277,6 +277,10 @@ pub fn Change.changes_only_own_reasons(self) -> Bool {
   })
 }
 
+pub fn Change.changes_only_own_limit(self) -> Bool {
+  @after.limits.all_changes(@before.limits, (judge, _, _) => judge == @by)
+}
+
 // This takes two tests, since it can be broken by adding a reader or by removing a seat.
 pub fn readers_are_seated(before: State, after: State) -> Bool {
   new_readers_are_seated = after.books.all_changes(before.books, (_, was, now) => {

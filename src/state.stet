@@ -9,7 +9,7 @@ import ./book { Book }
 import ./exchange { Exchange, Place }
 import ./history
 import ./offers
-import ./plan { Plan }
+import ./plan { Limit, Plan }
 import ./roles { Role }
 import ./rules
 import ./settling
@@ -79,6 +79,9 @@ pub type State {
 
   // Why a judge stepped back, by the book's id and then the judge's.
   pub reasons: store.Table<(Text, Text), Private<Reason>> = store.Table(),
+
+  // By user id. This is apart from the seats, since a limit outlasts one.
+  pub limits: store.Table<Text, Limit> = store.Table(),
 }
 
 pub State is store.Tables
@@ -165,6 +168,7 @@ pub fn State.plan(self) -> Plan {
   Plan {
     judges: @judge_ids(),
     books: @books.all().to_map().filter((_, entry) => not entry.is_withdrawn),
+    limits: @limits.all().to_map().filter((id, _) => @seats.has(id)),
   }
 }
 
@@ -205,6 +209,7 @@ pub State is saved_state.Stored {
       offers: _,
       events: _,
       reasons: _,
+      limits: _,
     } = after
 
     change = rules.Change { before, after, by: tx.user_id }
@@ -315,6 +320,10 @@ pub State is saved_state.Stored {
       change.changes_only_own_reasons(),
     )
     proved require kept_reasons
+
+    kept_own_limit =
+      tx.keeps_rule("only a judge can change their limit", change.changes_only_own_limit())
+    proved require kept_own_limit
   }
 
   fn invariants(before: State, after: State, edit checks: saved_state.Checks) {

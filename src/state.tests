@@ -104,6 +104,16 @@ test "only a judge can say whether they've finished a book" {
   expect broken_rule(db, "chair", it => it.books.put("salt", ticked.without_reader("ann"))) == ""
 }
 
+test "only a judge can set, change or clear their limit" {
+  user: Text = each("chair", "ann", "bo")
+  expect is_allowed(user, it => it.limits.put("ann", 300)) == (user == "ann")
+
+  var db = example()
+  db.limits.put("ann", 300)
+  expect (broken_rule(db, user, it => it.limits.put("ann", 301)) == "") == (user == "ann")
+  expect (broken_rule(db, user, it => it.limits.remove("ann")) == "") == (user == "ann")
+}
+
 test "only judges on the panel hold places" {
   expect not is_allowed("chair", db => db.books.put("salt", Book {
     ..salt(),

@@ -5,19 +5,42 @@ import ../../src/judges { Pile, PileBook }
 import ../../src/piles
 import ./book_parts { BookLink, PileButtons, Places, cloth }
 import ./layout { Shell }
+import ./limit_form { LimitDialog }
 
 view PileScreen(id: Text) at "/judges/{id}" in Shell {
   live pile = await Server.judges.pile(id)
   live heading = if @pile.is_mine { "Your pile" } else { "{@pile.judge.name}'s pile" }
+  var is_setting_limit = false
 
   <title>{@heading}</title>
-  <h1>{@heading}</h1>
+  <header>
+    <h1>{@heading}</h1>
+    if @pile.is_mine {
+      <button on.click={@is_setting_limit = true}>
+        if @pile.limit is none { "Set a limit" } else { "Change your limit" }
+      </button>
+    }
+  </header>
+  if @is_setting_limit {
+    <LimitDialog limit={@pile.limit} on.close={@is_setting_limit = false}/>
+  }
   <dl class="stats">
     <div><dt>"Books"</dt><dd>{@pile.books.size.with_commas()}</dd></div>
     <div><dt>"Pages"</dt><dd>{@pile.pages.with_commas()}</dd><dd>{against_share(@pile)}</dd></div>
     <div>
       <dt>"Pages left to read"</dt><dd>{(@pile.pages - @pile.pages_finished).with_commas()}</dd>
     </div>
+    if @pile.limit is some(limit) {
+      <div class="pile-limit">
+        <dt>"Limit"</dt>
+        <dd>{limit.with_commas()}</dd>
+        if @pile.pages > limit {
+          <dd class="danger">"{(@pile.pages - limit).with_noun("page", "pages")} over"</dd>
+        } else {
+          <dd>"Room for {(limit - @pile.pages).with_noun("page", "pages")}"</dd>
+        }
+      </div>
+    }
   </dl>
   <div class="pile-columns">
     <div class="stack">

@@ -1,0 +1,79 @@
+import test_tabs { css }
+import server/scenarios { kill, start }
+import ./helpers { entry, split_prize }
+import ./main { play }
+import ./panel
+
+with scenarios, test_tabs
+
+test "a judge sets, changes and clears their limit on their own pile" {
+  play(() => {
+    it = split_prize()
+    tab = it.ann.client.open_tab("/judges/{it.ann.id}")
+    expect tab.count(css(".pile-limit")) == 0
+    tab.click("Set a limit")
+    tab.type("Most pages", "1,000,000")
+    tab.click("Save")
+    expect tab.texts(css(".pile-limit dd")) == ["1,000,000", "Room for 999,700 pages"]
+
+    tab.click("Change your limit")
+    tab.type("Most pages", "1")
+    tab.click("Save")
+    expect it.loads() == [300, 300, 700, 700]
+    for viewer in [copy it.chair, copy it.ben.client] {
+      other = viewer.open_tab("/judges/{it.ann.id}")
+      expect other.texts(css(".pile-limit dd")) == ["1", "299 pages over"]
+      expect other.count(css("main header button")) == 0
+    }
+
+    tab.click("Change your limit")
+    if each(true, false) {
+      tab.click("Clear it")
+    } else {
+      tab.type("Most pages", "")
+      tab.click("Save")
+    }
+
+    expect it.ann.limit() is none and tab.is_visible("Set a limit")
+  })
+}
+
+test "a limit is its judge's alone, and outlasts a correction, a lost seat and a restart" {
+  play(() => {
+    it = split_prize()
+    tab = it.ann.client.open_tab("/judges/{it.ann.id}")
+    tab.click("Set a limit")
+    for typed in ["0", "1000001"] {
+      tab.type("Most pages", typed)
+      tab.click("Save")
+      expect tab.is_visible("Enter a limit from 1 to 1,000,000 pages.") and it.ann.limit() is none
+    }
+
+    tab.type("Most pages", "300")
+    tab.click("Save")
+    expect it.chair.post_call(Server.limits.set(Edit.of(300, 900))).status() == 403
+    it.ben.set_limit(900)
+    expect it.ann.limit() == 300
+
+    it.change(it.salt, entry("Salt", pages: 150))
+    tab.reload()
+    expect tab.texts(css(".on-pile .book-title")) == ["Salt", "Tide"]
+    expect tab.texts(css(".pile-limit dd")) == ["300", "50 pages over"]
+
+    it.chair.send(Server.panel.unseat(it.ann.id))
+    it.chair.send(Server.panel.seat(it.ann.id))
+    kill()
+    start([])
+    expect it.ann.limit() == 300
+  })
+}
+
+test "a limit that's sent from an old screen doesn't undo a newer one" {
+  play(() => {
+    it = split_prize()
+    it.ann.set_limit(300)
+    expect it.ann.client.send(Server.limits.set(Edit.of(none, 900))) fails e
+      and e.code == "changed_elsewhere"
+    expect it.ann.limit() == 300
+  })
+}
