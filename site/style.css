@@ -104,6 +104,9 @@ dialog.roomy textarea { min-height: 10rem; max-height: 40vh }
 .loads .name { color: inherit; font-weight: 500; text-decoration: none; overflow-wrap: anywhere }
 .loads .name:hover { text-decoration: underline }
 .loads .figures, .loads small { color: var(--muted-foreground); font-size: .875em; font-variant-numeric: tabular-nums }
+.limit { color: var(--muted-foreground) }
+.limit strong { font-weight: 500 }
+.loads .limit { grid-column: 1 / -1 }
 .track { position: relative; grid-column: 1 / -1; height: .55rem; border-radius: 3px; background: var(--muted) }
 .track .bar { height: 100%; border-radius: inherit; background: var(--tint); transition: width .4s }
 .track .share { position: absolute; inset-block: -3px; width: 2px; margin-inline-start: -1px; background: var(--foreground) }
@@ -173,5 +176,5 @@ dialog.roomy textarea { min-height: 10rem; max-height: 40vh }
 .move p { color: var(--muted-foreground) }
 .move strong { color: var(--foreground); font-weight: 500 }
 .parties { display: grid; gap: .25rem; margin: 0; padding: .75rem 0 0; border-top: 1px solid var(--border); list-style: none; font-size: .9em }
-.parties li { display: flex; gap: .5rem; align-items: center; margin: 0 }
+.parties li { display: flex; flex-wrap: wrap; gap: 0 .5rem; align-items: center; margin: 0 }
 .parties li::before { content: ""; flex: none; width: .6rem; height: .6rem; border-radius: 50%; background: var(--tint) }

@@ -3,6 +3,7 @@ import fields
 import server/backend { User }
 import ./access
 import ./book { Book, Details }
+import ./plan { Limit }
 import ./state { Reason, State }
 
 pub data Judge { key id: Text, name: Text }
@@ -26,6 +27,7 @@ pub Judge is fields.Fields
 pub data PanelRow {
   judge: Judge,
   load: Int,
+  limit: Limit?,
   standing: Standing,
   has_declined: Bool,  // They've turned this book down, so it can't be assigned to them.
   reason: Reason?,     // This is only there for someone who may read it.
@@ -65,6 +67,7 @@ export query one(user: User, db: State, id: Text) -> BookPage {
   panel = plan.judges.map(judge_id => PanelRow {
     judge: judge(db, judge_id),
     load: plan.load(judge_id),
+    limit: db.limits.get(judge_id),
     standing: standing(entry, judge_id),
     has_declined: declined.has((judge_id, id)),
     reason: access.reason_for(db, user, id, judge_id),

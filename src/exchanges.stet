@@ -6,14 +6,21 @@ import ./books
 import ./books { Judge, ListedBook }
 import ./exchange { Exchange, Move, Place }
 import ./overview
-import ./plan { Plan }
+import ./plan { Limit, Plan }
 import ./state { Offer, State }
 import ./suggestions
 
 // `partners` would share the book with its taker.
 pub data ShownMove { book: ListedBook, giver: Judge?, taker: Judge, partners: List<Judge> }
 
-pub data Party { judge: Judge, circle: Int, pages_now: Int, pages_after: Int, has_agreed: Bool }
+pub data Party {
+  judge: Judge,
+  circle: Int,
+  pages_now: Int,
+  pages_after: Int,
+  limit: Limit?,
+  has_agreed: Bool,
+}
 
 // A refusal that `covers_book` holds whoever the book would come from.
 pub type Stage = suggested | offered(by: Text) | declined(by: Text, covers_book: Bool)
@@ -144,6 +151,7 @@ fn proposal(
       circle: overview.circle_number(circles, id),
       pages_now: plan.load(id),
       pages_after: afterward.load(id),
+      limit: db.limits.get(id),
       has_agreed: offer?.agreed.has(id) == true,
     }),
     choices: choices(user, exchange, offer),

@@ -1,8 +1,12 @@
+import calls { Seen }
 import test_tabs { css }
 import server/scenarios { kill, start }
 import ./helpers { entry, split_prize }
 import ./main { play }
+import ./offers
+import ./overview
 import ./panel
+import ./settling
 
 with scenarios, test_tabs
 
@@ -75,5 +79,41 @@ test "a limit that's sent from an old screen doesn't undo a newer one" {
     expect it.ann.client.send(Server.limits.set(Edit.of(none, 900))) fails e
       and e.code == "changed_elsewhere"
     expect it.ann.limit() == 300
+  })
+}
+
+test "the panel sees each limit, and any pages over, wherever loads are compared" {
+  play(() => {
+    it = split_prize()
+    it.ann.set_limit(1_000)
+    it.ben.set_limit(300)
+    it.cat.set_limit(500)
+    tab = it.dev.client.open_tab("/")
+    notes: List<Text> = ["Limit 1,000", "Limit 300", "Limit 500, 200 pages over"]
+    expect tab.texts(css(".loads .limit")) == notes
+    expect tab.has_text(css(".loads li", showing: "cat"), "200 pages over")
+    tab.visit("/books/{it.salt}")
+    expect tab.texts(css(".panel .limit")) == notes
+
+    // A card says how far over the exchange would leave them.
+    it.chair.send(Server.offers.propose(:swap(it.moss, it.cat.id, it.ann.id, it.tide)))
+    tab.visit("/exchanges")
+    expect tab.texts(css(".previewed .limit")) == ["Limit 500, 100 pages over", "Limit 1,000"]
+
+    it.chair.send(Server.panel.unseat(it.cat.id))
+    expect not it.chair.send(Server.overview.show()).limits.has(it.cat.id)
+  })
+}
+
+test "limits don't change the even share, or whether the plan is complete or can be settled" {
+  play(() => {
+    it = split_prize()
+    it.chair.send(Server.offers.make_now(it.salt_to_cat(it.ann)))
+    seen = Seen.of(it.chair.send(Server.overview.show()).judges)
+    it.cat.set_limit(1)
+    it.chair.send(Server.settling.settle(seen))
+    it.dev.set_limit(1)
+    shown = it.chair.send(Server.overview.show())
+    expect shown.even_share == 500 and shown.is_complete and shown.is_settled
   })
 }

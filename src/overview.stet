@@ -4,7 +4,7 @@ import ./access
 import ./book { Book }
 import ./books
 import ./books { Judge, ListedBook }
-import ./plan { Plan }
+import ./plan { Limit, Plan }
 import ./state { State }
 
 // Circles are numbered from 1, in the order of their first judges.
@@ -21,6 +21,7 @@ pub data Overview {
   places_left: Int,
   circle_count: Int,
   judges: List<JudgeLoad>,
+  limits: Map<Text, Limit>,  // By judge. Settling compares `judges`, and doesn't depend on these.
   links: List<Link>,
   even_share: Int,  // Each judge's pages, if every place were filled and the loads were equal.
   unfillable: List<ListedBook>,  // Too few judges are free to read these.
@@ -44,6 +45,7 @@ export query show(user: User, db: State) -> Overview {
     places_left: plan.books.map((_, entry) => entry.places_left()).sum(),
     circle_count: circles.size,
     judges: loads(db, plan),
+    limits: plan.limits,
     links: links(db, plan, circles),
     even_share: even_share(plan),
     unfillable: unfillable.map((id, entry) => books.listed(db, user.id, id, entry)),

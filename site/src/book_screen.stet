@@ -11,6 +11,7 @@ import ../../src/piles
 import ./book_forms { EditBookDialog }
 import ./book_parts { PileButtons, Places, cloth }
 import ./layout { Shell }
+import ./loads { LimitNote }
 
 view BookScreen(id: Text) at "/books/{id}" in Shell {
   live found = await Server.books.one(id)
@@ -82,6 +83,7 @@ view JudgeRow(row: PanelRow, book_id: Str, may_assign: Bool) {
     <div>
       <span class="name">{@judge.name}</span>
       <small>"{row.load.with_noun("page", "pages")} on their pile"</small>
+      <LimitNote limit={row.limit} pages={row.load}/>
       if row.reason is some(reason) and not reason.is_blank() { <q class="reason">{reason}</q> }
     </div>
     if row.has_declined { <span class="badge">"Declined"</span> }

@@ -8,7 +8,7 @@ import ../../src/exchange { Exchange }
 import ../../src/exchanges { Choice, Party, Proposal, ShownMove, Stage }
 import ../../src/offers
 import ./book_parts { BookLink }
-import ./loads { tint }
+import ./loads { LimitNote, tint }
 
 pub view ProposalCard(proposal: Proposal, is_previewed: Bool, on.point) {
   live decision = calls.deciding_on(proposal.editions)
@@ -92,6 +92,7 @@ view PartyLoad(party: Party) {
     <span class="load-change">
       "{party.judge.name}: {party.pages_now.with_commas()} → {party.pages_after.with_commas()} pages"
     </span>
+    <LimitNote limit={party.limit} pages={party.pages_after}/>
     if party.has_agreed {
       <span class="badge success"><Icon name={icons.check}/>"Agreed"</span>
     }
