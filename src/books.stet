@@ -30,6 +30,7 @@ pub data PanelRow {
   limit: Limit?,
   standing: Standing,
   has_declined: Bool,  // They've turned this book down, so it can't be assigned to them.
+  has_room: Bool,  // Their limit would let it be assigned to them.
   reason: Reason?,     // This is only there for someone who may read it.
 }
 
@@ -70,6 +71,7 @@ export query one(user: User, db: State, id: Text) -> BookPage {
     limit: db.limits.get(judge_id),
     standing: standing(entry, judge_id),
     has_declined: declined.has((judge_id, id)),
+    has_room: plan.has_room(judge_id, entry.details.pages),
     reason: access.reason_for(db, user, id, judge_id),
   })
 

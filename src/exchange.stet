@@ -192,7 +192,7 @@ fn after_move(take plan: Plan, move: Move) -> Plan? {
   plan
 }
 
-// This decides whether an exchange may be suggested, offered or made.
+// An exchange is only suggested, offered or made if this is true, and it `overloads` nobody.
 pub fn Exchange.joins_circles(self, plan: Plan) -> Bool {
   claim if result { @respects_step_backs(plan) }
   claim result
@@ -213,6 +213,13 @@ pub fn Exchange.joins_circles(self, plan: Plan) -> Bool {
   }
 
   afterward.circles().size < plan.circles().size
+}
+
+// A judge whose limit it would break, if it can be made and there is one.
+pub fn Exchange.overloads(self, plan: Plan) -> Text? {
+  if not @parties().any(judge => plan.limits.has(judge)) { return none }
+  afterward = try @made_on(plan)
+  copy @parties().first_where(judge => plan.breaks_limit(afterward, judge))
 }
 
 pub spec fn Exchange.respects_step_backs(self, plan: Plan) -> Bool {

@@ -1,11 +1,15 @@
 import calls { Seen }
+import tasks
 import test_tabs { css }
 import server/scenarios { kill, start }
-import ./helpers { entry, split_prize }
+import ./exchange { Exchange }
+import ./exchanges
+import ./helpers { entry, new_book, split_prize }
 import ./main { play }
 import ./offers
 import ./overview
 import ./panel
+import ./piles
 import ./settling
 
 with scenarios, test_tabs
@@ -115,5 +119,78 @@ test "limits don't change the even share, or whether the plan is complete or can
     it.dev.set_limit(1)
     shown = it.chair.send(Server.overview.show())
     expect shown.even_share == 500 and shown.is_complete and shown.is_settled
+  })
+}
+
+// ## What a limit stops
+
+test "the chair can assign a book up to a judge's limit, and only the judge can go over it" {
+  play(() => {
+    it = split_prize()
+    reed = new_book("Reed", pages: 500)
+    it.cat.set_limit(1_199)
+    it.dev.set_limit(1_200)
+    office = it.chair.open_tab("/books/{reed}")
+    expect office.has_text(css(".panel li", showing: "cat"), "No room")
+    expect not office.is_visible("Assign to cat")
+    expect it.chair.send(Server.piles.add(reed, it.cat.id)) fails e
+      and e.message == "That would leave cat over their limit."
+
+    office.click("Assign to dev")
+    it.cat.client.open_tab("/judges/{it.cat.id}").click("Take Reed")
+    expect it.loads() == [300, 300, 1_200, 1_200]
+  })
+}
+
+test "no exchange that breaks a limit is proposed or made, not even by its own judge" {
+  play(() => {
+    it = split_prize()
+    it.change(it.tide, entry("Tide", pages: 200, readers: 3))
+    it.cat.set_limit(799)
+    exchange: Exchange = match each(0, 1, 2) {
+      0 => it.salt_to_cat(it.ann)
+      1 => :free_place(it.tide, it.cat.id)
+      else => {
+        it.change(it.salt, entry("Salt", pages: 400))
+        :swap(it.moss, it.cat.id, it.ann.id, it.salt)
+      }
+    }
+
+    refusal = "That would leave cat over their limit."
+    expect it.cat.agree(exchange) fails e and e.message == refusal
+    expect it.chair.send(Server.offers.propose(exchange)) fails e and e.message == refusal
+    expect it.chair.send(Server.offers.make_now(exchange)) fails e and e.message == refusal
+    it.cat.set_limit(900)
+    it.chair.send(Server.offers.make_now(exchange))
+  })
+}
+
+test "an offer lapses when a lower limit, a longer book or a fuller pile would make it break one" {
+  play(() => {
+    it = split_prize()
+    _ = it.ann.agree(it.salt_to_cat(it.ann))
+    it.cat.set_limit(800)
+    expect it.chair.send(Server.exchanges.list()).offered.size == 1
+    match each(0, 1, 2) {
+      0 => it.cat.set_limit(799)
+      1 => it.change(it.salt, entry("Salt", pages: 101))
+      else => _ = new_book("Leaf", pages: 1, read_by: [copy it.cat])
+    }
+
+    it.cat.set_limit(none)
+    expect it.chair.send(Server.exchanges.list()).offered.is_empty()
+  })
+}
+
+test "two assignments at once can't both take the room that a limit leaves" {
+  play(() => {
+    simulate(only: [], () => {
+      it = split_prize()
+      ids = [new_book("Reed"), new_book("Sedge")]
+      it.ann.set_limit(499)
+      statuses =
+        tasks.map_index(2, i => it.chair.post_call(Server.piles.add(ids[i], it.ann.id)).status())
+      expect statuses.sorted() == [200, 400] and it.loads()[0] == 400
+    })
   })
 }

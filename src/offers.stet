@@ -101,6 +101,13 @@ fn check_is_open(db: State, exchange: Exchange) {
   }
 
   check_not_declined(db, exchange)
+  check_keeps_limits(db, exchange)
+}
+
+pub fn check_keeps_limits(db: State, exchange: Exchange) {
+  if db.limits.size() > 0 and exchange.overloads(db.plan()) is some(judge) {
+    fail calls.invalid("That would leave {db.name_of(judge)} over their limit.")
+  }
 }
 
 pub fn check_not_declined(db: State, exchange: Exchange) {
@@ -267,7 +274,9 @@ fn stands(offer: Offer, plan: Plan, declined: Set<Place>) -> Bool {
   match offer.declined_by {
     some(judge) =>
       plan.judges.has(judge) and not offer.exchange.moves_any(id => not plan.books.has(id))
-    none => offer.exchange.fills_one_of(declined) is none and offer.exchange.joins_circles(plan)
+    none => offer.exchange.fills_one_of(declined) is none
+      and offer.exchange.joins_circles(plan)
+      and offer.exchange.overloads(plan) is none
   }
 }
 

@@ -24,11 +24,13 @@ export mutation add(user: User, edit db: State, book_id: Text, judge_id: Text) {
     fail calls.invalid(explain(obstacle, who_has, entry.details.title))
   }
 
-  // A judge who takes a book that they had declined has reconsidered.
+  // A judge who takes a book that they had declined has reconsidered. Their limit only binds
+  // others.
   if access.owns_pile(user, judge_id) {
     offers.take_back_refusals(edit db.offers, (judge_id, book_id))
   } else {
     offers.check_not_declined(db, :free_place(book_id, judge_id))
+    offers.check_keeps_limits(db, :free_place(book_id, judge_id))
   }
 
   db.books.put(book_id, entry.with_reader(judge_id))

@@ -1,5 +1,5 @@
 // The reading plan as a plain value: its loads, its circles, and whether it's complete.
-import ./book { Book }
+import ./book { Book, Pages }
 
 // The most pages that a judge may be given.
 pub type Limit = Int where 1 <= it <= 1_000_000, "Enter a limit from 1 to 1,000,000 pages."
@@ -17,6 +17,18 @@ pub fn Plan.load(self, judge: Str) -> Int {
   @books
     .map((_, entry) => if entry.readers.has(judge) { Int(entry.details.pages) } else { 0 })
     .sum()
+}
+
+// Whether a book of this many pages would leave a judge within any limit that they have.
+pub fn Plan.has_room(self, judge: Str, pages: Pages) -> Bool {
+  limit = @limits.get(judge) else return true
+  @load(judge) + pages <= limit
+}
+
+// Whether going from this plan to `after` raises a judge's load, and leaves it above their limit.
+pub fn Plan.breaks_limit(self, after: Plan, judge: Str) -> Bool {
+  limit = @limits.get(judge) else return false
+  after.load(judge) > max(@load(judge), limit)
 }
 
 pub spec fn Plan.reads(self, judge: Text, book_id: Text) -> Bool {

@@ -2,6 +2,7 @@
 // the `where` on Book.
 import ./book { Book }
 import ./exchange { Exchange, Move, Place, same_changes_same_exchange }
+import ./plan { Plan }
 import ./state { Books, Offer, Offers, State }
 
 // A change to the saved data, and the id of the user who is making it.
@@ -69,13 +70,27 @@ pub fn is_agreed(offer: Offer, by: Str) -> Bool {
 
 // A judge who takes a free place that they had declined overrules nobody.
 pub fn Change.makes_nothing_declined(self) -> Bool {
-  nobody_gains = @after.books.all_changes(@before.books, (_, was, now) => {
-    readers(now).all(judge => readers(was).has(judge))
-  })
-
-  nobody_gains
+  @gives_nobody_a_book()
     or @changes_only_own_pile()
     or makes_no_refusal(@before.offers, @before.books, @after.books)
+}
+
+fn Change.gives_nobody_a_book(self) -> Bool {
+  @after.books.all_changes(@before.books, (_, was, now) => {
+    readers(now).all(judge => readers(was).has(judge))
+  })
+}
+
+// A corrected page count can still leave a judge over their limit, and so can their own choice.
+pub fn Change.gives_within_limits(self) -> Bool {
+  @before.limits.size() == 0
+    or @gives_nobody_a_book()
+    or @changes_only_own_pile()
+    or breaks_no_limit(@before.plan(), @after.plan())
+}
+
+fn breaks_no_limit(was: Plan, now: Plan) -> Bool {
+  was.limits.all((judge, _) => not was.breaks_limit(now, judge))
 }
 
 fn makes_no_refusal(offers: Offers, before: Books, after: Books) -> Bool {

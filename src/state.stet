@@ -324,6 +324,12 @@ pub State is saved_state.Stored {
     kept_own_limit =
       tx.keeps_rule("only a judge can change their limit", change.changes_only_own_limit())
     proved require kept_own_limit
+
+    kept_limits = tx.keeps_rule(
+      "nobody else can give a judge books that break their limit",
+      change.gives_within_limits(),
+    )
+    proved require kept_limits
   }
 
   fn invariants(before: State, after: State, edit checks: saved_state.Checks) {

@@ -282,6 +282,21 @@ test "nobody else can put a book on the pile of a judge who has declined it" {
   }
 }
 
+test "nobody else can give a judge books that break their limit" {
+  rule = "nobody else can give a judge books that break their limit"
+  var db =
+    with_offer(Offer { exchange: salt_for_moth, proposer_id: "ann", agreed: Set.of(["ann"]) })
+  db.limits.put("cy", each(1, 299, 300))
+  expect broken_rule(db, "chair", it => it.set_readers("salt", each("ann bo cy", "bo cy")))
+    == if db.limits.get("cy") == 300 { "" } else { rule }
+  expect broken_rule(db, "cy", it => it.set_readers("salt", "ann bo cy")) == ""
+  expect broken_rule(db, "cy", it => it.swap_salt_for_moth()) == ""
+
+  // Not even a judge's own agreement lets an exchange break it.
+  db.books.put("salt", Book { ..db.book("salt"), details: entry("salt", pages: 201, readers: 3) })
+  expect broken_rule(db, "cy", it => it.swap_salt_for_moth()) == rule
+}
+
 test "nobody is offered a book that they've declined" {
   var db = with_offer(declined(:free_place("salt", "cy"), "cy"))
   taker: Text = each("cy", "di")

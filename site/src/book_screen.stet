@@ -100,7 +100,9 @@ view JudgeRow(row: PanelRow, book_id: Str, may_assign: Bool) {
           </button>
         }
       }
-      :needs_readers => if may_assign and not row.has_declined {
+      :needs_readers if row.has_declined => {}
+      :needs_readers if not row.has_room => <span class="badge">"No room"</span>
+      :needs_readers => if may_assign {
         <button
           class="small"
           aria-label="Assign to {@judge.name}"
