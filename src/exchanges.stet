@@ -49,7 +49,8 @@ pub data Exchanges {
   suggested: List<Proposal>,
   declined: List<Proposal>,
   advice: Advice?,
-  is_all_declined: Bool,  // Some exchanges would help, but refusals rule out every one.
+  is_all_declined: Bool,    // Some exchanges would help, but refusals rule out every one.
+  is_held_by_limits: Bool,  // Some would be suggested, but each of those would break a limit.
 }
 
 const suggestions_shown = 6
@@ -94,12 +95,19 @@ export query list(user: User, db: State) -> Exchanges {
   refusals = offers.values().filter(it => it.declined_by is not none)
   offered = open.map(offer => proposal(db, user, plan, circles, offer.exchange, offer))
   prove every card in offered { card.respects_step_backs(db) }
-  found = suggestions.suggest(plan, Set.of(offers.keys()), declined, user.id, suggestions_shown)
+  known = Set.of(offers.keys())
+  found = suggestions.suggest(plan, known, declined, user.id, suggestions_shown)
   prove every exchange in found { not offers.has(exchange.key()) }
   is_stuck = found.is_empty() and offered.is_empty()
+  is_held_by_limits =
+    is_stuck and not plan.limits.is_empty() and suggestions.would_any_help(plan, known, declined)
   Exchanges {
     advice: if is_stuck { advice(db, user, plan, declined) } else { none },
-    is_all_declined: is_stuck and not refusals.is_empty() and suggestions.would_any_help(plan),
+    is_all_declined: is_stuck
+      and not is_held_by_limits
+      and not refusals.is_empty()
+      and suggestions.would_any_help(plan, Set(), Set()),
+    is_held_by_limits,
     offered: offered.sorted_by(it => not it.choices.any(choice => choice is :agree(_))),
     suggested: found.map(exchange => proposal(db, user, plan, circles, exchange, none)),
     declined: refusals.map(refusal => refusal_card(db, user, plan, circles, declined, refusal)),
@@ -173,8 +181,8 @@ fn refusal_card(
   claim if refusal.exchange.joins_circles(plan) returns helps { helps or result.is_blocked }
 
   exchange = refusal.exchange
-  is_ruled_out_anyway =
-    refusal.declined_place() is none and exchange.fills_one_of(declined) is not none
+  is_ruled_out_anyway = exchange.overloads(plan) is not none
+    or (refusal.declined_place() is none and exchange.fills_one_of(declined) is not none)
   would_help = exchange.made_on(plan) is some(afterward) and afterward.circles().size < circles.size
   if would_help and not is_ruled_out_anyway {
     return proposal(db, user, plan, circles, exchange, refusal)

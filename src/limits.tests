@@ -4,7 +4,7 @@ import test_tabs { css }
 import server/scenarios { kill, start }
 import ./exchange { Exchange }
 import ./exchanges
-import ./helpers { entry, new_book, split_prize }
+import ./helpers { entry, new_book, new_judge, split_prize }
 import ./main { play }
 import ./offers
 import ./overview
@@ -179,6 +179,49 @@ test "an offer lapses when a lower limit, a longer book or a fuller pile would m
 
     it.cat.set_limit(none)
     expect it.chair.send(Server.exchanges.list()).offered.is_empty()
+  })
+}
+
+test "a judge who is over their limit keeps their books, and can swap one for a shorter" {
+  play(() => {
+    it = split_prize()
+    salt_to_cat = it.salt_to_cat(it.ann)
+    _ = it.ann.agree(salt_to_cat)
+    it.cat.set_limit(500)
+    expect it.loads() == [300, 300, 700, 700]
+    expect it.chair.send(Server.offers.make_now(salt_to_cat)) fails e
+      and e.message.contains("limit")
+    for viewer in [copy it.chair, copy it.ann.client, copy it.cat.client] {
+      found = viewer.send(Server.exchanges.list())
+      cats = found.suggested.flat_map(card => card.parties.filter(p => p.judge.id == it.cat.id))
+      expect found.offered.is_empty() and not cats.is_empty()
+      expect cats.all(party => party.pages_after <= 700)
+    }
+
+    it.chair.send(Server.offers.make_now(:swap(it.moss, it.cat.id, it.ann.id, it.tide)))
+    expect it.loads() == [400, 300, 600, 700]
+  })
+}
+
+test "the screen says when limits leave no exchange, and only then" {
+  play(() => {
+    (ann, ben) = (new_judge("ann"), new_judge("ben"))
+    salt = new_book("Salt", read_by: [copy ann])
+    ben.set_limit(99)
+    expect ann.client.open_tab("/exchanges").texts(css(".empty")) == [
+      "The judges' limits leave no exchange to suggest. One would join these circles if a limit were raised.",
+    ]
+
+    ben.set_limit(100)
+    ben.decline(:free_place(salt, ben.id))
+    ben.set_limit(99)
+    tab = ann.client.open_tab("/exchanges")
+    expect tab.has_text(css(".empty"), "has been declined")
+    expect tab.has_text(css(".proposal"), "can't be made now")
+      and tab.count(css(".load-change")) == 0
+
+    ben.step_back(salt)
+    expect ann.client.open_tab("/exchanges").has_text(css(".empty"), "No exchange would join")
   })
 }
 

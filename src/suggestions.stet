@@ -4,7 +4,7 @@
 // Otherwise someone has to give a book up, which could split their own circle. So at least one book
 // in the exchange has to be *spare*: its giver stays connected to its other readers without it.
 import ./exchange { Exchange, Place }
-import ./plan { Plan }
+import ./plan { Limit, Plan }
 
 // A lower cost is better. Filling a free place comes first, since the plan needs that anyway. Next
 // is whatever leaves the loads most even, which is measured by the sum of their squares.
@@ -14,7 +14,8 @@ data Cost { moves_a_reader: Bool, strain: Int }
 Cost is Ordered
 
 // Returns up to `limit` exchanges, leaving out any whose key is in `known`, or that would fill a
-// `declined` place. Up to half are for `favored` if there are any, and those come first.
+// `declined` place or overload a judge. Up to half are for `favored` if there are any, and those
+// come first.
 pub fn suggest(
   plan: Plan,
   known: Set<Text>,
@@ -27,6 +28,7 @@ pub fn suggest(
     exchange.joins_circles(plan)
       and not known.has(exchange.key())
       and exchange.fills_one_of(declined) is none
+      and exchange.overloads(plan) is none
   }
 
   ranked = candidates(plan, known, declined).sorted_by(it => it.cost).map(it => copy it.exchange)
@@ -35,16 +37,21 @@ pub fn suggest(
 
   // The search isn't proved, so each of its answers is checked.
   shown.first_items(limit).filter(it => {
-    it.joins_circles(plan) and not known.has(it.key()) and it.fills_one_of(declined) is none
+    it.joins_circles(plan)
+      and not known.has(it.key())
+      and it.fills_one_of(declined) is none
+      and it.overloads(plan) is none
   })
 }
 
-// Whether any exchange would join two circles, if nobody had declined anything.
-pub fn would_any_help(plan: Plan) -> Bool { not suggest(plan, Set(), Set(), "", 1).is_empty() }
+// Whether any exchange would be suggested, if nobody had a limit.
+pub fn would_any_help(plan: Plan, known: Set<Text>, declined: Set<Place>) -> Bool {
+  not suggest(Plan { ..plan, limits: Map() }, known, declined, "", 1).is_empty()
+}
 
 // For when no exchange can join two circles: the shortest book that would, if judges from both read
 // it. One that nobody has taken comes first, since a full one needs the chair to add a place. But
-// naming one invites `viewer` to take it, so they mustn't have stepped back or declined it.
+// naming one invites `viewer` to take it, so they have to be willing to.
 pub fn book_to_bridge(plan: Plan, declined: Set<Place>, viewer: Text) -> Text? {
   claim if result is some(id) {
     plan.books.get(id) is some(entry)
@@ -67,7 +74,10 @@ pub fn book_to_bridge(plan: Plan, declined: Set<Place>, viewer: Text) -> Text? {
 }
 
 fn is_willing(plan: Plan, declined: Set<Place>, judge: Text, book_id: Text) -> Bool {
-  not plan.books[book_id].stepped_back.has(judge) and not declined.has((judge, book_id))
+  entry = plan.books[book_id]
+  not entry.stepped_back.has(judge)
+    and not declined.has((judge, book_id))
+    and (entry.readers.has(judge) or plan.has_room(judge, entry.details.pages))
 }
 
 // The best free place for each judge, and the best trade for each two who are in different circles.
@@ -91,7 +101,7 @@ fn candidates(plan: Plan, known: Set<Text>, declined: Set<Place>) -> List<Candid
 }
 
 // A judge, with the books that they could give up, and the ids of those that they've declined.
-data Trader { id: Text, load: Int, books: List<Tradable>, declined: Set<Text> }
+data Trader { id: Text, load: Int, limit: Limit?, books: List<Tradable>, declined: Set<Text> }
 data Tradable { id: Text, pages: Int, is_spare: Bool }
 
 fn Trader.new(plan: Plan, declined: Set<Place>, id: Str) -> Trader {
@@ -104,7 +114,13 @@ fn Trader.new(plan: Plan, declined: Set<Place>, id: Str) -> Trader {
   })
 
   own = declined.keys().filter(place => place.0 == id)
-  Trader { id, load: plan.load(id), books, declined: Set.of(own.map(place => copy place.1)) }
+  Trader {
+    id,
+    load: plan.load(id),
+    limit: copy plan.limits.get(id),
+    books,
+    declined: Set.of(own.map(place => copy place.1)),
+  }
 }
 
 // Imagine the judge gone. A book of theirs is spare if another of them leads to the same circle.
@@ -125,6 +141,12 @@ fn Trader.books_for(self, plan: Plan, taker: Trader) -> List<Tradable> {
   )
 }
 
+// Whether their limit lets this judge's load change by `pages`.
+fn Trader.can_bear(self, pages: Int) -> Bool {
+  most = @limit else return true
+  pages <= 0 or @load + pages <= most
+}
+
 // What it adds to the sum of the loads' squares, if this judge's load changes by `pages`.
 fn Trader.strain(self, pages: Int) -> Int { pages * (2 * @load + pages) }
 
@@ -132,7 +154,7 @@ fn best_free_place(plan: Plan, taker: Trader, circle: Set<Text>, known: Set<Text
   var best: Candidate? = none
   for id, entry in plan.books {
     if circle.has_all(entry.readers) or entry.obstacle_for(taker.id) is not none { continue }
-    if taker.declined.has(id) { continue }
+    if taker.declined.has(id) or not taker.can_bear(entry.details.pages) { continue }
     cost = Cost { moves_a_reader: false, strain: taker.strain(entry.details.pages) }
     consider(edit best, cost, known, () => :free_place(id, taker.id))
   }
@@ -143,7 +165,7 @@ fn best_free_place(plan: Plan, taker: Trader, circle: Set<Text>, known: Set<Text
 fn best_trade(plan: Plan, one: Trader, other: Trader, known: Set<Text>) -> Candidate? {
   (ones, others) = (one.books_for(plan, other), other.books_for(plan, one))
   var best: Candidate? = none
-  for given in ones.filter(it => it.is_spare) {
+  for given in ones.filter(it => it.is_spare and other.can_bear(it.pages)) {
     consider(
       edit best,
       trade_cost(one, other, given.pages),
@@ -152,7 +174,7 @@ fn best_trade(plan: Plan, one: Trader, other: Trader, known: Set<Text>) -> Candi
     )
   }
 
-  for given in others.filter(it => it.is_spare) {
+  for given in others.filter(it => it.is_spare and one.can_bear(it.pages)) {
     consider(
       edit best,
       trade_cost(other, one, given.pages),
@@ -164,7 +186,9 @@ fn best_trade(plan: Plan, one: Trader, other: Trader, known: Set<Text>) -> Candi
   for given in ones {
     for returned in others {
       if not given.is_spare and not returned.is_spare { continue }
-      cost = trade_cost(one, other, given.pages - returned.pages)
+      pages = given.pages - returned.pages
+      if not other.can_bear(pages) or not one.can_bear(-pages) { continue }
+      cost = trade_cost(one, other, pages)
       consider(edit best, cost, known, () => :swap(given.id, one.id, other.id, returned.id))
     }
   }

@@ -70,14 +70,24 @@ fn every_joining_key(plan: Plan, declined: Set<Place>) -> Set<Text> {
   }
 
   all.retain(it => declined.all(((judge, id)) => not it.adds(judge, id)))
+  all.retain(
+    it => it.made_on(plan) is some(afterward) and plan.limits.all((judge, most) => {
+      afterward.load(judge) <= most or afterward.load(judge) <= plan.load(judge)
+    })
+  )
   Set.of(all.filter(it => it.joins_circles(plan)).map(it => it.key()))
 }
 
 test "turning down each suggestion in turn brings up just the exchanges that join circles" (
   drawn: List<DrawnBook>,
   refusals: List<(DrawnJudge, u8)>,
+  rooms: List<(DrawnJudge, u8)>,
 ) {
-  plan = drawn_plan(drawn)
+  var plan = drawn_plan(drawn)
+  for (judge, room) in rooms.first_items(4) {
+    plan.limits[judge.name] = max(1, plan.load(judge.name) + Int(room) - 50)
+  }
+
   declined =
     Set.of(refusals.first_items(8).map(((judge, book)) => (Text(judge.name), "{book % 7}")))
   var known = Set<Text>()
@@ -119,4 +129,12 @@ test "a book isn't named as a bridge to someone who declined it, or if the other
   unread = test_plan("abc", [test_book("", pages: 10), test_book("", pages: 900)])
   expect book_to_bridge(unread, Set.of([("a", "0")]), "a") == "1"
   expect book_to_bridge(unread, Set.of([("a", "0")]), "b") == "0"
+}
+
+test "a book isn't named as a bridge if the other circle has no room for it" {
+  var pairs = test_plan("abcd", [test_book("ab", pages: 10), test_book("cd", pages: 900)])
+  pairs.limits = Map.of_pairs([("a", 1), ("b", 1), ("c", 909), ("d", 910)])
+  expect book_to_bridge(pairs, Set(), "a") == "0"
+  pairs.limits["d"] = 909
+  expect book_to_bridge(pairs, Set(), "a") is none
 }

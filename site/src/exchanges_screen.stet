@@ -66,7 +66,9 @@ view NothingToSuggest(circle_count: Int, found: Exchanges) {
       if circle_count <= 1 {
         "No exchange is needed, since no circle reads apart from the rest."
       } else {
-        if found.is_all_declined {
+        if found.is_held_by_limits {
+          "The judges' limits leave no exchange to suggest. One would join these circles if a limit were raised. "
+        } else if found.is_all_declined {
           "Every exchange that would join these circles has been declined. "
         } else {
           "No exchange would join these circles as the piles stand. "
@@ -80,7 +82,7 @@ view NothingToSuggest(circle_count: Int, found: Exchanges) {
             "One would if the chair asked for another reader on "
             <a href="/books/{book.id}">{book.details.title}</a> "."
           }
-          none => if not found.is_all_declined {
+          none => if not found.is_all_declined and not found.is_held_by_limits {
             "They need a book that judges from two circles are free to read together."
           }
         }
