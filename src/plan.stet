@@ -31,6 +31,10 @@ pub fn Plan.breaks_limit(self, after: Plan, judge: Str) -> Bool {
   after.load(judge) > max(@load(judge), limit)
 }
 
+pub fn Plan.keeps_limits(self, after: Plan) -> Bool {
+  @limits.all((judge, _) => not @breaks_limit(after, judge))
+}
+
 pub spec fn Plan.reads(self, judge: Text, book_id: Text) -> Bool {
   @books.get(book_id) is some(entry) and entry.readers.has(judge)
 }

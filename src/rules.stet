@@ -2,7 +2,6 @@
 // the `where` on Book.
 import ./book { Book }
 import ./exchange { Exchange, Move, Place, same_changes_same_exchange }
-import ./plan { Plan }
 import ./state { Books, Offer, Offers, State }
 
 // A change to the saved data, and the id of the user who is making it.
@@ -86,11 +85,7 @@ pub fn Change.gives_within_limits(self) -> Bool {
   @before.limits.size() == 0
     or @gives_nobody_a_book()
     or @changes_only_own_pile()
-    or breaks_no_limit(@before.plan(), @after.plan())
-}
-
-fn breaks_no_limit(was: Plan, now: Plan) -> Bool {
-  was.limits.all((judge, _) => not was.breaks_limit(now, judge))
+    or @before.plan().keeps_limits(@after.plan())
 }
 
 fn makes_no_refusal(offers: Offers, before: Books, after: Books) -> Bool {
