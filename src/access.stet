@@ -23,6 +23,12 @@ pub fn check_may_see_plan(db: State, user: User) {
   }
 }
 
+pub fn check_is_chair(user: User) {
+  claim succeeds == (user.role >= roles.Role.chair.rank())
+
+  if not is_chair(user) { fail calls.forbidden("Only the chair can see that.") }
+}
+
 pub fn plan_for(db: State, user: User) -> Plan {
   check_may_see_plan(db, user)
   db.plan()

@@ -101,7 +101,7 @@ const needs_seat =
 
 const needs_chair = """
   /_calls/people/* /_calls/panel/* /_calls/entries/* /_calls/offers/propose /_calls/offers/make_now
-  /_calls/settling/*
+  /_calls/settling/* /_calls/drafts/*
   """
 
 // This is called for each of two names, on one server.

@@ -68,7 +68,7 @@ pub fn loads(db: State, plan: Plan) -> List<JudgeLoad> {
   })
 }
 
-fn links(db: State, plan: Plan, circles: [Set<Text>]) -> List<Link> {
+pub fn links(db: State, plan: Plan, circles: [Set<Text>]) -> List<Link> {
   var links = List<Link>()
   for i, one in plan.judges {
     (pile, circle) = (plan.pile(one), circle_number(circles, one))

@@ -4,6 +4,8 @@ import server/backend { User }
 import server/private_rows { Private }
 import ./books
 import ./books { BookPage, ListedBook }
+import ./drafts
+import ./drafts { ShownDraft }
 import ./exchanges
 import ./exchanges { Exchanges }
 import ./history
@@ -21,6 +23,7 @@ import ./state { Reason, State }
 pub type Query =
   | book_list
   | book(id: Text)
+  | draft
   | exchanges
   | awaiting_me
   | recent_history
@@ -32,6 +35,7 @@ pub type Query =
 type Reply =
   | book_list(List<ListedBook>)
   | book(BookPage)
+  | draft(ShownDraft)
   | exchanges(Exchanges)
   | count(Int)
   | history(HistoryPage)
@@ -43,6 +47,7 @@ fn reply_to(user: User, db: State, asked: Query) -> Reply {
   match asked {
     :book_list => :book_list(books.list(user, db))
     :book(id) => :book(books.one(user, db, id))
+    :draft => :draft(drafts.show(user, db))
     :exchanges => :exchanges(exchanges.list(user, db))
     :awaiting_me => :count(exchanges.awaiting_me(user, db))
     :recent_history => :history(history.recent(user, db))

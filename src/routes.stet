@@ -4,6 +4,7 @@ import server/http
 import ./account
 import ./account_mail
 import ./books
+import ./drafts
 import ./entries
 import ./exchanges
 import ./history
@@ -31,6 +32,7 @@ pub fn config() -> http.Config {
 pub fn add(edit router: backend.Router) {
   account.add_routes(edit router)
   books.add_routes(edit router)
+  drafts.add_routes(edit router)
   entries.add_routes(edit router)
   exchanges.add_routes(edit router)
   history.add_routes(edit router)
