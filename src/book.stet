@@ -2,6 +2,7 @@
 must only panic explicitly
 
 import fields
+import json { Json }
 import unicode
 
 // A form shows the message that follows each `where`.
@@ -20,7 +21,7 @@ pub data Details { title: Title, author: Author, pages: Pages, readers_needed: R
 pub Details is fields.Fields
 
 // What a judge agrees to read. It's the same however many others are to read it.
-pub data Edition { title: Title, author: Author, pages: Pages }
+pub data Edition is Json { title: Title, author: Author, pages: Pages }
 
 pub fn Details.edition(self) -> Edition {
   Edition { title: @title, author: @author, pages: @pages }

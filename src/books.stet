@@ -1,12 +1,13 @@
 // The books, as the panel sees them.
 import fields
+import json { Json }
 import server/backend { User }
 import ./access
 import ./book { Book, Details }
 import ./plan { Limit }
 import ./state { Reason, State }
 
-pub data Judge { key id: Text, name: Text }
+pub data Judge is Json { key id: Text, name: Text }
 
 // How a book stands for one judge.
 pub type Standing = on_pile | needs_readers | covered | stepped_back

@@ -1,13 +1,29 @@
+import tasks
+import test_tabs { css }
 import server/scenarios { kill, start }
 import ./account { signed_in }
 import ./entries
-import ./helpers { Prize, new_book, new_judge, split_prize }
+import ./helpers { Prize, entry, new_book, new_judge, readers_of, split_prize }
+import ./judges
 import ./main { play }
+import ./offers
 import ./people
+import ./piles
 
-with scenarios
+with scenarios, test_tabs
 
-fn draft() -> ShownDraft { signed_in("chair").send(Server.drafts.show()) }
+fn draft() -> ShownDraft { signed_in("chair").send(Server.drafts.show()).shown }
+
+fn look() -> Seen<Text> {
+  Seen.of(signed_in("chair").send(Server.drafts.show()).fingerprint)
+}
+
+fn accept_as_seen(seen: Seen<Text>) { signed_in("chair").send(Server.drafts.accept(seen)) }
+
+// Newest first.
+fn events() -> List<Text> {
+  signed_in("chair").send(Server.history.list(none)).events.map(it => copy it.text)
+}
 
 // Such as "ben: Reed", for each new place.
 fn given(shown: ShownDraft) -> List<Text> {
@@ -23,21 +39,136 @@ fn reed_for_ben_and_dev(it: Prize) -> Text {
   reed
 }
 
-test "a draft joins two circles through a new book, and only the chair sees it" {
+test "a draft joins two circles through a new book, and only the chair sees or accepts it" {
   play(() => {
     it = split_prize()
     _ = new_book("Reed", pages: 500)
     expect given(draft()) == ["ann: Reed", "cat: Reed"] and draft().circle_count == 1
     expect it.loads() == [300, 300, 700, 700]
     expect it.ann.client.post_call(Server.drafts.show()).status() == 403
+    expect it.ann.client.post_call(Server.drafts.accept(look())).status() == 403
+
+    earlier = events()
+    accept_as_seen(look())
+    plan = it.chair.send(Server.overview.show())
+    expect plan.is_complete and not plan.is_settled and it.loads() == [800, 300, 1_200, 700]
+    expect events()[0] == "Chair accepted a draft, which gave 1 book to ann, 1 book to cat."
+    expect events()[1..] == earlier
   })
 }
 
 test "a draft respects step backs and limits, to the page" {
   play(() => {
     it = split_prize()
-    _ = reed_for_ben_and_dev(it)
+    reed = reed_for_ben_and_dev(it)
     expect given(draft()) == ["ben: Reed", "dev: Reed"]
+    accept_as_seen(look())
+    expect it.loads() == [300, 800, 700, 1_200]
+
+    it.ben.drop_book(reed)
+    it.dev.step_back(reed)
+    expect it.loads() == [300, 300, 700, 700]
+  })
+}
+
+test "a draft that a step back has changed is refused whole, and the new one can be accepted" {
+  play(() => {
+    it = split_prize()
+    reed = reed_for_ben_and_dev(it)
+    seen = look()
+    it.dev.step_back(reed)
+    expect accept_as_seen(seen) fails e and e.message.starts_with("The draft has changed")
+    expect readers_of(reed).is_empty() and given(draft()) == ["ben: Reed"]
+    accept_as_seen(look())
+    expect events()[0] == "Chair accepted a draft, which gave 1 book to ben."
+  })
+}
+
+test "a draft is refused if anything that it shows has changed, even with the same new readers" {
+  play(() => {
+    it = split_prize()
+    reed = reed_for_ben_and_dev(it)
+    seen = look()
+    match each(0..7) {
+      0 => it.change(reed, entry("Reed", pages: 499))
+      1 => it.change(reed, entry("Rush", pages: 500))
+      2 => it.change(reed, entry("Reed", pages: 500, readers: 3))
+      3 => it.change(it.salt, entry("Salt", pages: 101))
+      4 => it.change(it.salt, entry("Silt"))
+      5 => it.ben.set_limit(900)
+      else => it.ann.drop_book(it.salt)
+    }
+
+    expect accept_as_seen(seen) fails e and e.message.starts_with("The draft has changed")
+    expect readers_of(reed).is_empty()
+  })
+}
+
+test "a draft can still be accepted after a restart, or a change that it doesn't show" {
+  play(() => {
+    it = split_prize()
+    reed = reed_for_ben_and_dev(it)
+    seen = look()
+    it.ann.client.send(Server.piles.set_finished(it.salt, true))
+    it.cat.step_back(it.tide)
+    kill()
+    start([])
+    accept_as_seen(seen)
+    expect readers_of(reed) == ["ben", "dev"]
+    expect it.ann.client.send(Server.judges.pile(it.ann.id)).pages_finished == 100
+  })
+}
+
+test "a draft that fills nothing says who is kept from the book, and can't be accepted" {
+  play(() => {
+    it = split_prize()
+    reed = new_book("Reed", pages: 500, read_by: [copy it.ben])
+    it.ann.step_back(reed)
+    it.cat.decline(:free_place(reed, it.cat.id))
+    it.dev.set_limit(1_000)
+    expect given(draft()).is_empty()
+    expect draft().short_books == [
+      ShortBook {
+        id: reed,
+        edition: entry("Reed", pages: 500).edition(),
+        places_left: 1,
+        stepped_back: ["ann"],
+        declined: ["cat"],
+        lack_room: ["dev"],
+      },
+    ]
+    expect accept_as_seen(look()) fails e and e.message.contains("fills no place")
+    expect it.chair.send(Server.piles.add(reed, it.dev.id)) fails e and e.message.contains("limit")
+
+    it.dev.take_book(reed)
+    tab = it.ann.client.open_tab("/")
+    expect tab.texts(css(".loads .limit")) == ["Limit 1,000, 200 pages over"]
+    expect tab.is_visible("The plan is complete")
+  })
+}
+
+test "a draft that's accepted just as a judge acts is made whole, or not at all" {
+  play(() => {
+    simulate(only: [], () => {
+      it = split_prize()
+      reed = reed_for_ben_and_dev(it)
+      (seen, is_taking) = (look(), each(true, false))
+      is_accepted = tasks.map_index(3, i => {
+        reply = if i < 2 {
+          it.chair.post_call(Server.drafts.accept(seen))
+        } else if is_taking {
+          it.cat.client.post_call(Server.piles.add(reed, it.cat.id))
+        } else {
+          it.dev.client.post_call(Server.offers.decline(:free_place(reed, it.dev.id)))
+        }
+
+        reply.status() == 200
+      })
+
+      expect is_accepted.count(is_ok => is_ok) == 1
+      expect readers_of(reed).join(" ")
+        == if not is_accepted[2] { "ben dev" } else if is_taking { "cat" } else { "" }
+    })
   })
 }
 
@@ -63,7 +194,7 @@ test "a draft keeps to the limit of a chair who judges" {
     signed_in("chair").send(Server.people.set_role(ann.id, :chair))
     ann.set_limit(99)
     _ = new_book("Reed", readers: 1)
-    shown = ann.client.send(Server.drafts.show())
+    shown = ann.client.send(Server.drafts.show()).shown
     expect given(shown).is_empty() and shown.short_books.map(it => copy it.lack_room) == [["ann"]]
   })
 }

@@ -29,9 +29,18 @@ fn newest(db: State, user: User, cursor: Str, count: Int) -> HistoryPage {
 
 // One change makes one event, of a sentence or several.
 pub fn record(before: State, edit after: State, edit tx: Tx) {
+  if after.events.size() > before.events.size() { return }  // `record_draft` has made it.
   sentences = describe(Change { before, after, by: tx.user_id })
   if sentences.is_empty() { return }
   after.events.put(tx.new_id(), Event { at: tx.now, text: sentences.join(" ") })
+}
+
+// A change doesn't show whether its new readers came from a draft, so that mutation says so itself.
+// `given` has each judge's name, and their number of new books.
+pub fn record_draft(edit db: State, edit tx: Tx, given: [(Text, Int)]) {
+  shares = given.map(((name, count)) => "{count.with_noun("book", "books")} to {name}")
+  text = "{db.name_of(tx.user_id)} accepted a draft, which gave {shares.join(", ")}."
+  db.events.put(tx.new_id(), Event { at: tx.now, text })
 }
 
 fn describe(change: Change) -> List<Text> {

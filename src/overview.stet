@@ -1,4 +1,5 @@
 // The plan at a glance: what it lacks, everyone's load, and the links between judges.
+import json { Json }
 import server/backend { User }
 import ./access
 import ./book { Book }
@@ -8,10 +9,10 @@ import ./plan { Limit, Plan }
 import ./state { State }
 
 // Circles are numbered from 1, in the order of their first judges.
-pub data JudgeLoad { key id: Text, name: Text, circle: Int, book_count: Int, pages: Int }
+pub data JudgeLoad is Json { key id: Text, name: Text, circle: Int, book_count: Int, pages: Int }
 
 // Two judges, and the books that they share.
-pub data Link { one: Judge, other: Judge, circle: Int, titles: List<Text> }
+pub data Link is Json { one: Judge, other: Judge, circle: Int, titles: List<Text> }
 
 pub data Overview {
   is_complete: Bool,

@@ -5,7 +5,7 @@ import server/private_rows { Private }
 import ./books
 import ./books { BookPage, ListedBook }
 import ./drafts
-import ./drafts { ShownDraft }
+import ./drafts { Drafted }
 import ./exchanges
 import ./exchanges { Exchanges }
 import ./history
@@ -35,7 +35,7 @@ pub type Query =
 type Reply =
   | book_list(List<ListedBook>)
   | book(BookPage)
-  | draft(ShownDraft)
+  | draft(Drafted)
   | exchanges(Exchanges)
   | count(Int)
   | history(HistoryPage)
