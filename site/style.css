@@ -178,3 +178,20 @@ dialog.roomy textarea { min-height: 10rem; max-height: 40vh }
 .parties { display: grid; gap: .25rem; margin: 0; padding: .75rem 0 0; border-top: 1px solid var(--border); list-style: none; font-size: .9em }
 .parties li { display: flex; flex-wrap: wrap; gap: 0 .5rem; align-items: center; margin: 0 }
 .parties li::before { content: ""; flex: none; width: .6rem; height: .6rem; border-radius: 50%; background: var(--tint) }
+
+/* The chair's draft */
+.draft-columns { display: grid; grid-template-columns: repeat(auto-fit, minmax(min(26rem, 100%), 1fr)); gap: 1rem; align-items: start }
+.draft-piles, .new-books { margin: 0; padding: 0; list-style: none }
+.draft-piles > li { display: grid; grid-template-columns: minmax(0, 1fr) auto; gap: .15rem .75rem; align-items: baseline; margin: 0; padding-block: .7rem; border-top: 1px solid var(--border) }
+.draft-piles .name { font-weight: 500; overflow-wrap: anywhere }
+.draft-piles .name::before { content: ""; display: inline-block; width: .6rem; height: .6rem; margin-inline-end: .5rem; border-radius: 50%; background: var(--tint) }
+.draft-piles .load-change { font-variant-numeric: tabular-nums }
+.draft-piles > li > :is(.limit, p, details) { grid-column: 1 / -1; margin: 0 }
+.draft-piles details { padding: 0; border: 0 }
+.draft-piles summary { padding-block: .35rem; color: var(--primary-text) }
+.new-books { display: grid; grid-template-columns: repeat(auto-fill, minmax(13rem, 1fr)); gap: .5rem 1rem; padding-top: .5rem }
+.new-books li { margin: 0; overflow-wrap: anywhere }
+.new-books a, .short-books .book-title { color: inherit; text-decoration: none }
+.new-books a:hover, .short-books .book-title:hover { text-decoration: underline }
+td.kept { flex-basis: 100%; white-space: normal }
+.kept p { margin: 0; overflow-wrap: anywhere }

@@ -1,6 +1,6 @@
 import tasks
 import test_tabs { css }
-import server/scenarios { kill, start }
+import server/scenarios { becomes_true, kill, start, wait }
 import ./account { signed_in }
 import ./entries
 import ./helpers { Prize, entry, new_book, new_judge, readers_of, split_prize }
@@ -211,5 +211,92 @@ test "150 books are shared evenly among six judges in one circle, the same way a
     kill()
     start([])
     expect draft() == shown
+  })
+}
+
+// ## The screen
+
+test "the chair reads a draft and accepts it, even if the reply is lost" {
+  play(() => {
+    it = split_prize()
+    expect not it.chair.open_tab("/").is_visible("Fill the rest")
+    _ = reed_for_ben_and_dev(it)
+    expect not it.ann.client.open_tab("/").is_visible("Fill the rest")
+    expect it.ann.client.open_tab("/draft").texts(css("h1")) == ["Only the chair can see that."]
+
+    tab = it.chair.open_tab("/")
+    tab.click("Fill the rest")
+    tab.click("Leave it")
+    tab.click("Fill the rest")
+    expect tab.texts(css(".stats dd")) == ["2", "0", "1"]
+    expect tab.texts(css(".draft-piles .name")) == ["ann", "ben", "cat", "dev"]
+    expect tab.texts(css(".load-change"))
+      == ["300 → 300 pages", "300 → 800 pages", "700 → 700 pages", "700 → 1,200 pages"]
+    expect tab.texts(css(".limit")) == ["Limit 1,199", "Limit 1,200"]
+    expect tab.texts(css(".draft-piles > li:nth-child(even) .book-title")) == ["Reed", "Reed"]
+    expect tab.texts(css(".draft-piles > li:nth-child(odd) p")) == ["No new books", "No new books"]
+    expect tab.count(css(".island")) == 1
+      and tab.count(css(".tie[aria-label='ben and dev share Reed']")) == 1
+    expect it.loads() == [300, 300, 700, 700]
+
+    tab.set_network(each(:ok, :lost_reply(1)))
+    tab.click("Accept the draft")
+    wait(45s)
+    expect tab.is_visible("The plan is complete") and it.loads() == [300, 800, 700, 1_200]
+    expect events().count(text => text.contains("draft")) == 1
+  })
+}
+
+test "if the draft changes under the chair, their press is refused and they see the new one" {
+  play(() => {
+    it = split_prize()
+    reed = reed_for_ben_and_dev(it)
+    tab = it.chair.open_tab("/draft")
+    if each(true, false) {
+      it.dev.step_back(reed)
+      expect becomes_true(15s, () => tab.count(css(".new-books li")) == 1)
+      tab.click("Accept the draft")
+    } else {
+      tab.set_network(:late_request(5s))
+      tab.click("Accept the draft")
+      it.dev.step_back(reed)
+      tab.set_network(:ok)
+      wait(10s)
+    }
+
+    expect readers_of(reed).is_empty() and tab.screen().contains("changed")
+    expect tab.texts(css(".stats dd"))
+      == ["1", "1", "On 1 book, listed below", "2", "They would still read apart"]
+    tab.click("Accept the draft")
+    expect readers_of(reed) == ["ben"]
+  })
+}
+
+test "the screen says who is kept from each book, and offers nothing to accept if none is filled" {
+  play(() => {
+    it = split_prize()
+    reed = new_book("Reed", pages: 500, read_by: [copy it.ben])
+    it.ann.step_back(reed)
+    it.cat.decline(:free_place(reed, it.cat.id))
+    it.dev.set_limit(1_000)
+    everyone = [copy it.ann, copy it.ben, copy it.cat, copy it.dev]
+    _ = new_book("Sedge", pages: 10, readers: 7, read_by: everyone)
+
+    tab = it.chair.open_tab("/draft")
+    expect tab.is_disabled("Accept the draft")
+    expect tab.texts(css(".stats dd")) == ["0", "4", "On 2 books, listed below", "1"]
+    expect tab.texts(css(".short-books .book-title")) == ["Reed", "Sedge"]
+    expect tab.texts(css(".kept p")) == [
+      "Stepped back: ann",
+      "Declined: cat",
+      "No room in their limit: dev",
+      "Nobody, but it needs more readers than there are judges.",
+    ]
+  })
+}
+
+test "the screen opens with no judges and no books" {
+  play(() => {
+    expect signed_in("chair").open_tab("/draft").texts(css(".stats dd")) == ["0", "0", "0"]
   })
 }

@@ -6,6 +6,7 @@ import ./layout { Doorway, Layout }
 import ./account_screen
 import ./book_screen
 import ./books_screen
+import ./draft_screen
 import ./exchanges_screen
 import ./history_screen
 import ./people_screen

@@ -91,6 +91,8 @@ view Verdict(plan: Overview, is_chair: Bool) {
       <button class="primary" on.click={await Server.settling.settle(@decision.seen)}>
         <Icon name={icons.lock}/>"Settle the plan"
       </button>
+    } else if is_chair and plan.places_left > 0 {
+      <a class="button primary" href="/draft"><Icon name={icons.list_plus}/>"Fill the rest"</a>
     }
   </header>
 }
