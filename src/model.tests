@@ -3,6 +3,7 @@
 
 pub data ModelBook {
   needed: Int,
+  pages: Int,
   readers: Set<Text>,
   finished: Set<Text> = Set(),
   away: Set<Text> = Set(),
@@ -24,6 +25,7 @@ pub data Model {
   judges: Set<Text>,
   books: Map<Text, ModelBook>,
   offers: List<ModelOffer> = [],
+  limits: Map<Text, Int> = Map(),
   is_settled: Bool = false,
 }
 
@@ -78,14 +80,35 @@ pub fn Model.tidy(edit self) {
   @is_settled = @is_settled and @is_complete()
 }
 
+// ## Limits
+
+pub fn Model.load(self, judge: Str) -> Int {
+  @books.values().filter(book => book.readers.has(judge)).sum(book => book.pages)
+}
+
+pub fn Model.set_limit(edit self, judge: Str, limit: Int?) -> Bool {
+  if not @judges.has(judge) { return false }
+  @limits.swap_remove(judge)
+  if limit is some(pages) { @limits[judge] = pages }
+  true
+}
+
+pub fn Model.has_room(self, judge: Str, id: Str) -> Bool {
+  not @limits.has(judge) or @load(judge) + @books[id].pages <= @limits[judge]
+}
+
 // ## Piles
 
 pub fn Model.add(edit self, by: Str, judge: Str, id: Str) -> Bool {
   if @may_judge(judge, id) and @books[id].readers.has(judge) { return true }
-  if not @is_open(judge, id) or (@has_declined(judge, id) and by != judge) { return false }
+  if not @is_open(judge, id) or (by != judge and not @may_be_given(judge, id)) { return false }
   @offers.retain(offer => not offer.turns_down(judge, id))
   @books[id].readers.add(judge)
   true
+}
+
+pub fn Model.may_be_given(self, judge: Str, id: Str) -> Bool {
+  @is_open(judge, id) and not @has_declined(judge, id) and @has_room(judge, id)
 }
 
 pub fn Model.remove(edit self, judge: Str, id: Str) -> Bool {
@@ -134,8 +157,9 @@ pub fn Model.set_needed(edit self, id: Str, needed: Int) -> Bool {
 }
 
 // The chair changes a book's title, author or pages.
-pub fn Model.alter(edit self, id: Str) -> Bool {
+pub fn Model.alter(edit self, id: Str, pages: Int) -> Bool {
   if @books[id].is_withdrawn { return false }
+  @books[id].pages = pages
   for edit offer in @offers {
     if offer.passes.any(pass => pass.0 == id) { offer.agreed = Set() }
   }
@@ -157,7 +181,7 @@ pub fn Model.set_settled(edit self, is_settled: Bool) -> Bool {
 
 // ## Exchanges
 
-// Returns none if the exchange can't be made, or leaves no fewer circles.
+// Returns none if the exchange can't be made, breaks a limit, or leaves no fewer circles.
 pub fn Model.after(self, passes: Set<Pass>) -> Model? {
   var after = copy self
   for (id, giver, taker) in passes {
@@ -168,6 +192,10 @@ pub fn Model.after(self, passes: Set<Pass>) -> Model? {
 
     if not after.is_open(taker, id) { return none }
     after.books[id].readers.add(taker)
+  }
+
+  for judge, limit in @limits {
+    if after.load(judge) > @load(judge) and after.load(judge) > limit { return none }
   }
 
   if after.circle_count() < @circle_count() { after } else { none }

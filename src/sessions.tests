@@ -6,11 +6,13 @@ import ./account { signed_in }
 import ./book { Author, Details, Pages, ReaderCount, Title }
 import ./books
 import ./books { ListedBook }
+import ./drafts
 import ./entries
 import ./exchange { Exchange }
 import ./exchanges { Proposal }
 import ./helpers { TestJudge, as_shown }
 import ./judges
+import ./limits
 import ./main { play }
 import ./model
 import ./model { Model, ModelBook, Pass }
@@ -18,6 +20,7 @@ import ./offers { two_circles }
 import ./overview
 import ./panel
 import ./piles
+import ./plan { Limit }
 import ./settling
 import ./step_backs
 
@@ -34,6 +37,8 @@ type Act =
   | undo
   | finish
   | unfinish
+  | set_limit
+  | accept_draft
   | agree
   | decline
   | take_back
@@ -101,6 +106,18 @@ test "whatever follows a declined hand-over, the server agrees with a plain mode
   })
 }
 
+// Random steps seldom meet a limit, so this tries each act on a judge who has no room left.
+test "whatever follows a limit, the server agrees with a plain model" {
+  set_time_limit(2m)
+  play(() => {
+    var session = Session()
+    session.take_step(Step { act: :set_needed, judge: 3, book: 0 })
+    session.take_step(Step { act: :set_limit, judge: 2, book: 0 })
+    session.take_step(Step { act: each(Act.all), judge: 2, book: 0 })
+    session.take_step(Step { act: :accept_draft, judge: 0, book: 0 })
+  })
+}
+
 // `books` has each book as it was last seen in the running.
 data Session { chair: TestClient, judges: List<TestJudge>, books: List<ListedBook>, model: Model }
 
@@ -110,7 +127,8 @@ fn Session.new() -> Session {
   var model = Model { judges: Set.of(judges.map(judge => copy judge.id)), books: Map() }
   for i, id in [it.salt, it.fen, it.moth, it.ash] {
     readers = Set.of(judges[i / 2 * 2..][..2].map(judge => copy judge.id))
-    model.books[id] = ModelBook { needed: 2, readers }
+    pages = chair.send(Server.books.one(id)).book.details.pages
+    model.books[id] = ModelBook { needed: 2, pages, readers }
   }
 
   Session { books: chair.send(Server.books.list()), chair, judges, model }
@@ -151,6 +169,13 @@ fn Session.act(edit self, step: Step) -> (Int, Bool) {
         @model.set_finished(judge.id, id, is_finished),
       )
     }
+    :set_limit => {
+      // `book` chooses a limit that's just met, well over or under the load, or else none.
+      was = @model.limits.get(judge.id).map(pages => Limit(pages))
+      now = [0, 400, -100].get(step.book).map(room => Limit(max(1, @model.load(judge.id) + room)))
+      (client.post_call(Server.limits.set(Edit.of(was, now))), @model.set_limit(judge.id, now))
+    }
+    :accept_draft => return @accept_draft()
     :unseat => (chair.post_call(Server.panel.unseat(judge.id)), @model.set_seated(judge.id, false))
     :seat => (chair.post_call(Server.panel.seat(judge.id)), @model.set_seated(judge.id, true))
     :set_needed => {
@@ -159,8 +184,9 @@ fn Session.act(edit self, step: Step) -> (Int, Bool) {
       (chair.post_call(Server.entries.update(id, change)), @model.set_needed(id, readers_needed))
     }
     :set_title | :set_author | :set_pages => {
-      change = Edit.of(book.details, altered(book.details, step.act))
-      (chair.post_call(Server.entries.update(id, change)), @model.alter(id))
+      details = altered(book.details, step.act)
+      change = Edit.of(book.details, details)
+      (chair.post_call(Server.entries.update(id, change)), @model.alter(id, details.pages))
     }
     :withdraw =>
       (chair.post_call(Server.entries.withdraw(Seen.of(book))), @model.set_withdrawn(id, true))
@@ -180,6 +206,28 @@ fn Session.act(edit self, step: Step) -> (Int, Bool) {
   }
 
   (reply.status(), is_accepted)
+}
+
+// Ties are the server's to settle, so the model follows its draft, and checks each place in it.
+fn Session.accept_draft(edit self) -> (Int, Bool) {
+  draft = @chair.send(Server.drafts.show())
+  for pile in draft.shown.piles {
+    expect pile.pages_now == @model.load(pile.after.id)
+    for book in pile.new_books {
+      expect @model.may_be_given(pile.after.id, book.id)
+      expect @model.add("chair", pile.after.id, book.id)
+    }
+
+    expect pile.after.pages == @model.load(pile.after.id)
+  }
+
+  expect draft.shown.circle_count == @model.circle_count()
+  expect @model.books.all((id, _) => not @model.judges.any(judge => @model.may_be_given(judge, id)))
+  expect draft.shown.short_books.map(it => copy it.id)
+    == @model.books.filter((_, it) => not it.is_withdrawn and it.readers.size < it.needed).keys()
+
+  reply = @chair.post_call(Server.drafts.accept(Seen.of(draft.fingerprint)))
+  (reply.status(), draft.shown.piles.any(pile => not pile.new_books.is_empty()))
 }
 
 fn altered(take details: Details, act: Act) -> Details {
@@ -246,6 +294,7 @@ fn Session.check_plan(edit self) {
     expect book.places_left >= 0 and book.readers.all(reader => not expected.away.has(reader.id))
     for row in @chair.send(Server.books.one(book.id)).panel {
       expect row.has_declined == @model.has_declined(row.judge.id, book.id)
+      expect row.has_room == @model.has_room(row.judge.id, book.id)
     }
 
     for edit last_seen in @books {
@@ -254,6 +303,7 @@ fn Session.check_plan(edit self) {
   }
 
   expect Set.of(plan.judges.map(judge => copy judge.id)) == @model.judges
+  expect @model.judges.all(id => plan.limits.get(id) == @model.limits.get(id))
   expect plan.circle_count == @model.circle_count()
   expect plan.is_complete == @model.is_complete() and plan.is_settled == @model.is_settled
   expect plan.is_complete or not plan.is_settled
