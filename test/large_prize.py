@@ -1,8 +1,10 @@
 #!/usr/bin/env python3
 # Runs the built server on a far larger prize than most: 1,000 books, and 40 judges in four circles.
-# It makes the suggested exchanges until the plan is complete, and prints each route's slowest call.
+# It makes the suggested exchanges until the plan is complete. Then it empties the piles, and fills
+# them from a draft. It prints each route's slowest call.
 import json
 import os
+import re
 import subprocess
 import time
 import urllib.error
@@ -12,17 +14,20 @@ import uuid
 BOOKS, JUDGES, CIRCLES, READERS = 1000, 40, 4, 3
 MOST_REFUSALS = 100
 URL = os.environ["URL"]
-browser = urllib.request.build_opener(urllib.request.HTTPCookieProcessor())
+PASSWORD = "a-long-test-password"
+chair = urllib.request.build_opener(urllib.request.HTTPCookieProcessor())
 slowest = {}
 
 
-def call(route, **arguments):
+def call(route, browser=chair, is_refused=False, **arguments):
     headers = {"Content-Type": "application/json", "Origin": URL, "Idempotency-Key": str(uuid.uuid4())}
     request = urllib.request.Request(f"{URL}/_calls/{route}", json.dumps(arguments).encode(), headers)
     began = time.monotonic()
     try:
         reply = browser.open(request, timeout=60).read()
     except urllib.error.HTTPError as refusal:
+        if is_refused and refusal.code == 400:
+            return json.loads(refusal.read())
         raise SystemExit(f"{route} got {refusal.code}: {refusal.read()}")
     slowest[route] = max(slowest.get(route, 0), time.monotonic() - began)
     return json.loads(reply)
@@ -79,7 +84,38 @@ def join_circles():
     call("spreadsheet/as_csv")
 
 
-settings = {"ADMIN_EMAIL": "chair@example.com", "ADMIN_PASSWORD": "a-long-test-password", "SMTP": "log"}
+def set_limit(number, pages):
+    email = f"judge{number}@example.com"
+    code = re.search(re.escape(email) + r".*?/reset#(\w+)", open("server.log").read(), re.DOTALL)[1]
+    browser = urllib.request.build_opener(urllib.request.HTTPCookieProcessor())
+    call("reset/set_password", browser, code=code, password=PASSWORD)
+    call("account/sign_in", browser, email=email, password=PASSWORD)
+    for wrong in (0, 1_000_001):
+        assert "Enter a limit" in call("limits/set", browser, is_refused=True, change={"now": wrong})["message"]
+    call("limits/set", browser, change={"now": pages})
+
+
+def fill_from_a_draft():
+    for judge in call("overview/show")["judges"]:
+        call("panel/unseat", id=judge["id"])
+        call("panel/seat", id=judge["id"])
+    shown = call("drafts/show")["shown"]
+    loads = [pile["after"]["pages"] for pile in shown["piles"]]
+    assert shown["circle_count"] == 1 and not shown["short_books"] and max(loads) - min(loads) <= 120
+
+    # An even share is about 31,500 pages, so these leave places open.
+    for number in range(JUDGES):
+        set_limit(number, 10_000 + 900 * number)
+    draft = call("drafts/show")
+    call("drafts/accept", seen=draft["fingerprint"])
+    plan = call("overview/show")
+    assert plan["judges"] == [pile["after"] for pile in draft["shown"]["piles"]]
+    assert all(judge["pages"] <= plan["limits"][judge["id"]] for judge in plan["judges"])
+    assert plan["books_lacking_readers"] == len(draft["shown"]["short_books"]) > 0
+    assert slowest["drafts/show"] < 5
+
+
+settings = {"ADMIN_EMAIL": "chair@example.com", "ADMIN_PASSWORD": PASSWORD, "SMTP": "log"}
 server = subprocess.Popen([os.environ["PROGRAM"]], env=os.environ | settings, stderr=open("server.log", "w"))
 try:
     wait_for_server()
@@ -87,6 +123,7 @@ try:
     fill_piles()
     decline_the_most()
     join_circles()
+    fill_from_a_draft()
 finally:
     server.terminate()
     server.wait()
