@@ -61,23 +61,31 @@ pub fn book_to_bridge(plan: Plan, declined: Set<Place>, viewer: Text) -> Text? {
   }
 
   circles = plan.circles()
+  rooms = Map.of_pairs(plan.limits.map((judge, limit) => (copy judge, limit - plan.load(judge))))
   bridges = plan.books.filter((id, entry) => {
     could_share = entry.readers.is_empty()
       and entry.places_left() >= 2
-      and is_willing(plan, declined, viewer, id)
+      and is_willing(plan, declined, rooms, viewer, id)
     free_circles =
-      circles.count(circle => circle.any(judge => is_willing(plan, declined, judge, id)))
+      circles.count(circle => circle.any(judge => is_willing(plan, declined, rooms, judge, id)))
     (could_share or entry.places_left() == 0) and free_circles >= 2
   })
 
   copy bridges.keys().min_by(id => (not bridges[id].readers.is_empty(), bridges[id].details.pages))
 }
 
-fn is_willing(plan: Plan, declined: Set<Place>, judge: Text, book_id: Text) -> Bool {
+// `rooms` has the pages that are left within each limit.
+fn is_willing(
+  plan: Plan,
+  declined: Set<Place>,
+  rooms: Map<Text, Int>,
+  judge: Text,
+  book_id: Text,
+) -> Bool {
   entry = plan.books[book_id]
   not entry.stepped_back.has(judge)
     and not declined.has((judge, book_id))
-    and (entry.readers.has(judge) or plan.has_room(judge, entry.details.pages))
+    and (entry.readers.has(judge) or not rooms.has(judge) or entry.details.pages <= rooms[judge])
 }
 
 // The best free place for each judge, and the best trade for each two who are in different circles.
