@@ -11,8 +11,10 @@ import ./state { State }
 // Circles are numbered from 1, in the order of their first judges.
 pub data JudgeLoad is Json { key id: Text, name: Text, circle: Int, book_count: Int, pages: Int }
 
-// Two judges, and the books that they share.
-pub data Link is Json { one: Judge, other: Judge, circle: Int, titles: List<Text> }
+// Two judges, how many books they share, and the titles of the first few.
+pub data Link is Json { one: Judge, other: Judge, circle: Int, book_count: Int, titles: List<Text> }
+
+const titles_per_link = 4
 
 pub data Overview {
   is_complete: Bool,
@@ -76,7 +78,13 @@ pub fn links(db: State, plan: Plan, circles: [Set<Text>]) -> List<Link> {
     for other in plan.judges[i + 1..] {
       titles = titles_read_by(pile, other)
       if titles.is_empty() { continue }
-      links.push(Link { one: books.judge(db, one), other: books.judge(db, other), circle, titles })
+      links.push(Link {
+        one: books.judge(db, one),
+        other: books.judge(db, other),
+        circle,
+        book_count: titles.size,
+        titles: titles.first_items(titles_per_link).list(),
+      })
     }
   }
 

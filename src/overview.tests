@@ -111,4 +111,17 @@ test "the map has an island for each circle, and a line for each two judges who 
   })
 }
 
+test "a link counts all the books that two judges share, and names four" {
+  play(() => {
+    (ann, bo) = (new_judge("ann"), new_judge("bo"))
+    for title in ["A", "B", "C", "D", "E", "F"] {
+      _ = new_book(title, read_by: [copy ann, copy bo])
+    }
+
+    tab = ann.client.open_tab("/")
+    expect tab.texts(css(".tie text")) == ["6"]
+    expect tab.attribute(css(".tie"), "aria-label") == "ann and bo share A, B, C, D and 2 more"
+  })
+}
+
 fn dot(name: Str) -> Text { css(".dot[aria-label^='{name},'] circle") }

@@ -101,17 +101,18 @@ view LinkLine(link: Link, from: Point, to: Point, is_faint: Bool, shows_count: B
     aria-label={@words}
     data-tip={@words}
   >
-    <line x1={from.x} y1={from.y} x2={to.x} y2={to.y} stroke-width={1 + min(link.titles.size, 7)}/>
+    <line x1={from.x} y1={from.y} x2={to.x} y2={to.y} stroke-width={1 + min(link.book_count, 7)}/>
     if shows_count {
       <circle cx={@label.x} cy={@label.y} r="10"/>
-      <text x={@label.x} y={@label.y}>"{link.titles.size}"</text>
+      <text x={@label.x} y={@label.y}>"{link.book_count}"</text>
     }
   </g>
 }
 
 fn describe(link: Link) -> Text {
-  more = if link.titles.size > 4 { " and {link.titles.size - 4} more" } else { "" }
-  "{link.one.name} and {link.other.name} share {link.titles.first_items(4).join(", ")}{more}"
+  unnamed = link.book_count - link.titles.size
+  more = if unnamed > 0 { " and {unnamed} more" } else { "" }
+  "{link.one.name} and {link.other.name} share {link.titles.join(", ")}{more}"
 }
 
 // A name goes on the side of its dot that faces away from the links.
