@@ -31,7 +31,7 @@ pub data PanelRow {
   limit: Limit?,
   standing: Standing,
   has_declined: Bool,  // They've turned this book down, so it can't be assigned to them.
-  has_room: Bool,  // Their limit would let it be assigned to them.
+  has_room: Bool,      // Their limit would let it be assigned to them.
   reason: Reason?,     // This is only there for someone who may read it.
 }
 

@@ -10,9 +10,12 @@ import ./book { Book, Edition }
 import ./exchange { Place }
 import ./filling
 import ./history
+import ./offers
 import ./overview
 import ./overview { JudgeLoad, Link }
-import ./plan { Limit, Plan }
+import ./plan { Limit, Plan, same_piles_same_loads }
+import ./roles { Role }
+import ./rules
 import ./state { Books, State }
 
 pub data NewBook is Json { key id: Text, edition: Edition }
@@ -49,44 +52,145 @@ pub data Drafted { shown: ShownDraft, fingerprint: Text }
 
 // This takes a User and not Staff, so that src/privacy.stet can call it.
 export query show(user: User, db: State) -> Drafted {
+  claim if succeeds {
+    user.role >= Role.chair.rank() and identical(result, work_out(db).0)
+  }
+
   access.check_is_chair(user)
-  (plan, declined) = (db.plan(), db.declined_places())
-  shown = describe(db, plan, filling.fill(plan, declined), declined)
-  Drafted { fingerprint: fingerprint(shown), shown }
+  work_out(db).0
 }
 
 // `seen` has the draft's fingerprint.
 export mutation accept(_chair: Staff, edit db: State, edit tx: Tx, seen: Seen<Text>) {
-  (plan, declined) = (db.plan(), db.declined_places())
-  filled = filling.fill(plan, declined)
-  shown = describe(db, plan, filled, declined)
+  // It adds exactly the readers in the draft that has that fingerprint, and takes none away.
+  claim if succeeds and work_out(old db) returns (draft, _) {
+    seen.value == draft.fingerprint and every id: Text {
+      every judge: Text {
+        rules.reads(db.books, judge, id)
+          == (rules.reads(old db.books, judge, id) or draft.shown.gives(judge, id))
+      }
+    }
+  }
+
+  // Nothing else about a book changes.
+  claim if succeeds {
+    every id: Text {
+      match (old db.books.row(id), db.books.row(id)) {
+        (some(was), some(now)) => is_filled_in(old db, id, was, now)
+        (was, now) => was is none and now is none
+      }
+    }
+  }
+
+  claim if succeeds { rules.breaks_no_limit(old db, db) }
+  claim if succeeds { rules.respects_declined_books(old db, db.books) }
+  claim if succeeds {
+    rules.overrules_nobody(old db.offers, old db.books, db.books)
+  }
+
+  claim if fails { identical(db, old db) }
+  claim identical(db, State { ..old db, books: db.books, events: db.events })
+  claim db.books.has_same_origin(old db.books)
+
+  (draft, filled) = work_out(db)
   seen.check_unchanged(
-    fingerprint(shown),
+    draft.fingerprint,
     "The draft has changed since you saw it, so no pile was changed. Have another look.",
   )
 
-  given = shown.piles.filter(pile => not pile.new_books.is_empty())
-  if given.is_empty() {
-    fail calls.invalid("This draft fills no place, so it can't be accepted.")
-  }
+  given = draft.shown.piles.filter(pile => not pile.new_books.is_empty())
+  first =
+    given.first() else fail calls.invalid("This draft fills no place, so it can't be accepted.")
 
-  save_readers(edit db.books, plan, filled)
+  // A draft of just one place is an exchange too, and `State.rules` holds it to the same test.
+  (taker, book_id) = (first.after.id, first.new_books[0].id)
+  offers.check_not_declined(db, :free_place(book_id, taker))
+  save_readers(edit db.books, filled)
   history.record_draft(
     edit db,
     edit tx,
     given.map(it => (copy it.after.name, Int(it.new_books.size))),
   )
+
+  proof if db.plan() returns now { same_piles_same_loads(now, filled) }
+  prove draft.shown.gives(taker, book_id)
+  proof rules.only_a_free_place(taker, book_id, old db.books, db.books)
 }
 
-fn save_readers(edit books: Books, plan: Plan, filled: Plan) {
-  for id, entry in filled.books {
-    if not plan.books[id].readers.has_all(entry.readers) { books.put(id, entry) }
+// The book has only gained readers, who are on the panel and haven't stepped back or declined it.
+spec fn is_filled_in(db: State, id: Text, was: Book, now: Book) -> Bool {
+  filling.only_gains_readers(was, now) and every judge in now.readers {
+    was.readers.has(judge)
+      or (db.seats.row(judge) is not none
+        and not was.stepped_back.has(judge)
+        and not db.has_declined(judge, id))
   }
+}
+
+fn save_readers(edit books: Books, filled: Plan) {
+  claim books.has_same_origin(old books)
+  claim every id: Text {
+    identical(books.row(id), saved(old books.row(id), filled.books.get(id)))
+  }
+
+  for id, entry in filled.books {
+    invariant every other: Text {
+      identical(
+        books.row(other),
+        if _rest.has(other) {
+          old books.row(other)
+        } else {
+          saved(old books.row(other), filled.books.get(other))
+        },
+      )
+    }
+
+    if not rules.readers(books.get(id)).has_all(entry.readers) { books.put(id, entry) }
+  }
+}
+
+spec fn saved(was: Book?, drafted: Book?) -> Book? {
+  if rules.readers(was).has_all(rules.readers(drafted)) { was } else { drafted }
+}
+
+// Returns the draft, and the plan as it would leave it.
+fn work_out(db: State) -> (Drafted, Plan) {
+  claim result.0.fingerprint == fingerprint(result.0.shown)
+  claim every id: Text {
+    if result.1.books.get(id) is some(now) {
+      db.books.row(id) is some(was) and is_filled_in(db, id, was, now)
+    }
+  }
+
+  claim every id: Text {
+    every judge: Text {
+      result.0.shown.gives(judge, id)
+        == (result.1.reads(judge, id) and not rules.reads(db.books, judge, id))
+    }
+  }
+
+  (plan, declined) = (db.plan(), db.declined_places())
+  filled = filling.fill(plan, declined)
+  shown = describe(db, plan, filled, declined)
+  (Drafted { fingerprint: fingerprint(shown), shown }, filled)
 }
 
 fn fingerprint(shown: ShownDraft) -> Text { codec.hex(sha256.sha256(json.encode(shown))) }
 
+spec fn ShownDraft.gives(self, judge: Text, id: Text) -> Bool {
+  any pile in @piles {
+    pile.after.id == judge and any book in pile.new_books { book.id == id }
+  }
+}
+
 fn describe(db: State, plan: Plan, filled: Plan, declined: Set<Place>) -> ShownDraft {
+  claim every id: Text {
+    every judge: Text {
+      result.gives(judge, id)
+        == (filled.judges.has(judge) and filled.reads(judge, id) and not plan.reads(judge, id))
+    }
+  }
+
   circles = filled.circles()
   loads = overview.loads(db, filled)
   short = filled.books.filter((_, entry) => entry.places_left() > 0)
@@ -104,6 +208,11 @@ fn describe(db: State, plan: Plan, filled: Plan, declined: Set<Place>) -> ShownD
 }
 
 fn new_books(plan: Plan, filled: Plan, judge: Str) -> List<NewBook> {
+  claim every id: Text {
+    (any book in result { book.id == id })
+      == (filled.reads(judge, id) and not plan.reads(judge, id))
+  }
+
   given = filled.books.keys().filter(id => {
     filled.books[id].readers.has(judge) and not plan.books[id].readers.has(judge)
   })

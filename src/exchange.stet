@@ -1,6 +1,6 @@
 // A change to one or two piles that's meant to join two circles.
 import ./book { Book, Edition }
-import ./plan { Plan, same_piles_same_count }
+import ./plan { Plan, same_pile_same_load, same_piles_same_count, same_piles_same_loads }
 
 pub type Exchange =
   | free_place(book_id: Text, taker: Text)
@@ -180,6 +180,7 @@ pub fn Move.made_on(self, entry: Book) -> Book? {
 // The plan as it would be afterward, or none if either move can't be made.
 pub fn Exchange.made_on(self, plan: Plan) -> Plan? {
   claim if result is some(afterward) { @is_made(plan, afterward) and @respects_step_backs(plan) }
+  claim if result is some(afterward) { afterward.has_same_pages(plan) }
 
   halfway = try after_move(plan, @first_move())
   back = @return_move() else return halfway
@@ -215,11 +216,48 @@ pub fn Exchange.joins_circles(self, plan: Plan) -> Bool {
   afterward.circles().size < plan.circles().size
 }
 
-// A judge whose limit it would break, if it can be made and there is one.
+// A judge whose limit it would break, if there is one. This is for an exchange that can be made.
 pub fn Exchange.overloads(self, plan: Plan) -> Text? {
+  claim if result is none { @keeps_limits(plan) }
+
+  prove every after: Plan {
+    if @is_made(plan, after) and after.has_same_pages(plan) {
+      every judge: Text {
+        @parties().has(judge) or after.pages_of(judge) == plan.pages_of(judge)
+      }
+    }
+  } by {
+    moves_no_other_load(self, plan, after)
+  }
+
   if not @parties().any(judge => plan.limits.has(judge)) { return none }
-  afterward = try @made_on(plan)
+  afterward = @made_on(plan) else panic("each caller has found that it can be made")
+  prove every after: Plan {
+    if @is_made(plan, after) and after.has_same_pages(plan) {
+      every judge: Text { after.pages_of(judge) == afterward.pages_of(judge) }
+    }
+  } by {
+    same_piles_same_loads(after, afterward)
+  }
+
   copy @parties().first_where(judge => plan.breaks_limit(afterward, judge))
+}
+
+// However the exchange is made, it breaks no limit.
+pub spec fn Exchange.keeps_limits(self, plan: Plan) -> Bool {
+  every after: Plan {
+    if @is_made(plan, after) and after.has_same_pages(plan) { plan.is_within_limits(after) }
+  }
+}
+
+proof fn moves_no_other_load(exchange: Exchange, before: Plan, after: Plan) {
+  require exchange.is_made(before, after) and after.has_same_pages(before)
+
+  claim every judge: Text {
+    exchange.parties().has(judge) or after.pages_of(judge) == before.pages_of(judge)
+  } by {
+    if not exchange.parties().has(judge) { same_pile_same_load(after, before, judge) }
+  }
 }
 
 pub spec fn Exchange.respects_step_backs(self, plan: Plan) -> Bool {

@@ -78,6 +78,11 @@ export query list(user: User, db: State) -> Exchanges {
     }
   }
 
+  // No suggestion breaks a limit.
+  claim if succeeds and db.plan() returns saved {
+    every card in result.suggested { card.exchange.keeps_limits(saved) }
+  }
+
   // Nobody is advised to share a book that they couldn't take, or have declined.
   claim if succeeds and result.advice is some(:share_unread(shown)) {
     db.is_open_to(user.id, shown.id) and not db.has_declined(user.id, shown.id)
@@ -181,10 +186,10 @@ fn refusal_card(
   claim if refusal.exchange.joins_circles(plan) returns helps { helps or result.is_blocked }
 
   exchange = refusal.exchange
-  is_ruled_out_anyway = exchange.overloads(plan) is not none
-    or (refusal.declined_place() is none and exchange.fills_one_of(declined) is not none)
+  is_ruled_out_anyway =
+    refusal.declined_place() is none and exchange.fills_one_of(declined) is not none
   would_help = exchange.made_on(plan) is some(afterward) and afterward.circles().size < circles.size
-  if would_help and not is_ruled_out_anyway {
+  if would_help and not is_ruled_out_anyway and exchange.overloads(plan) is none {
     return proposal(db, user, plan, circles, exchange, refusal)
   }
 

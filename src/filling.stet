@@ -9,9 +9,13 @@ import ./plan { Limit, Plan }
 
 // The plan as the draft would leave it.
 pub fn fill(plan: Plan, declined: Set<Place>) -> Plan {
+  claim only_adds_readers(plan, result, declined) and plan.is_within_limits(result)
+
   // The search isn't proved, so its answer is checked.
   var filled = copy plan
   for (judge, id) in new_places(plan, declined) {
+    invariant only_adds_readers(plan, filled, declined)
+
     entry = filled.books[id]
     is_free = entry.obstacle_for(judge) is none and not declined.has((judge, id))
     if not is_free or not plan.judges.has(judge) {
@@ -23,6 +27,29 @@ pub fn fill(plan: Plan, declined: Set<Place>) -> Plan {
 
   if not plan.keeps_limits(filled) { panic("a draft breaks no limit") }
   filled
+}
+
+// Each new reader is on the panel, and hasn't stepped back from the book or declined it.
+pub spec fn only_adds_readers(plan: Plan, filled: Plan, declined: Set<Place>) -> Bool {
+  identical(filled.judges, plan.judges) and every id: Text {
+    match (plan.books.get(id), filled.books.get(id)) {
+      (some(was), some(now)) => only_gains_readers(was, now) and every judge in now.readers {
+        was.readers.has(judge)
+          or (plan.judges.has(judge)
+            and not was.stepped_back.has(judge)
+            and not declined.has((judge, id)))
+      }
+      (was, now) => was is none and now is none
+    }
+  }
+}
+
+pub spec fn only_gains_readers(was: Book, now: Book) -> Bool {
+  identical(now.details, was.details)
+    and identical(now.finished, was.finished)
+    and identical(now.stepped_back, was.stepped_back)
+    and now.is_withdrawn == was.is_withdrawn
+    and every judge in was.readers { now.readers.has(judge) }
 }
 
 // Giving out the longest books first leaves the loads more even, but the shortest first may fit

@@ -105,6 +105,8 @@ fn check_is_open(db: State, exchange: Exchange) {
 }
 
 pub fn check_keeps_limits(db: State, exchange: Exchange) {
+  claim if succeeds and db.plan() returns plan { exchange.keeps_limits(plan) }
+
   if db.limits.size() > 0 and exchange.overloads(db.plan()) is some(judge) {
     fail calls.invalid("That would leave {db.name_of(judge)} over their limit.")
   }
@@ -146,12 +148,13 @@ fn open_offer(db: State, exchange: Exchange, user_id: Str) -> Offer {
 }
 
 // An exchange happens whole, leaves fewer separate circles, isn't one that's been declined, gives
-// nobody a book that they've declined, and changes nothing but readers.
+// nobody a book that they've declined, breaks no limit, and changes nothing but readers.
 spec fn is_carried_out(exchange: Exchange, before: State, after: State) -> Bool {
   rules.is_made(exchange, before.books, after.books)
     and rules.has_fewer_circles(before, after)
     and rules.overrules_nobody(before.offers, before.books, after.books)
     and rules.respects_declined_books(before, after.books)
+    and rules.breaks_no_limit(before, after)
     and not before.is_settled
     and identical(after, State { ..before, books: after.books })
     and after.books.has_same_origin(before.books)
@@ -177,7 +180,7 @@ fn carry_out(edit db: State, exchange: Exchange) {
   if exchange.return_move() is some(back) { make_move(edit db, back) }
   proof rules.made_only_one(exchange, old db.books, db.books)
   prove if (old db).plan() returns was {
-    if db.plan() returns now { exchange.is_made(was, now) }
+    if db.plan() returns now { exchange.is_made(was, now) and now.has_same_pages(was) }
   }
 }
 
@@ -241,6 +244,14 @@ fn is_outdated(offer: Offer, before: Books, after: Books) -> Bool {
 pub fn drop_lapsed(edit db: State) {
   claim rules.offers_respect_step_backs(db.offers, db.books)
   claim rules.offers_no_declined_book(db)
+  claim if (old db).plan() returns plan {
+    every key: Text {
+      if db.offers.row(key) is some(kept) and kept.declined_by is none {
+        kept.exchange.keeps_limits(plan)
+      }
+    }
+  }
+
   claim every key: Text {
     if old db.offers.row(key) is some(was) and was.declined_by is some(judge) {
       (db.offers.row(key) is none) == rules.has_lost_seat_or_book(db, judge, was.exchange)

@@ -3,6 +3,7 @@ import calls
 import server/backend { User }
 import ./access
 import ./book { Obstacle }
+import ./exchange { Exchange }
 import ./offers
 import ./rules
 import ./state { State }
@@ -16,6 +17,8 @@ export mutation add(user: User, edit db: State, book_id: Text, judge_id: Text) {
   claim if succeeds and (old db).is_open_to(judge_id, book_id) {
     not db.has_declined(judge_id, book_id)
   }
+
+  claim if succeeds and judge_id != user.id { rules.breaks_no_limit(old db, db) }
 
   entry = access.book_for_pile(db, user, book_id, judge_id)
   if entry.readers.has(judge_id) { return }
@@ -38,6 +41,9 @@ export mutation add(user: User, edit db: State, book_id: Text, judge_id: Text) {
   // This shows the prover that no other declined exchange is made, for `State.rules`.
   proof rules.made_only_one(:free_place(book_id, judge_id), old db.books, db.books)
   prove judge_id == user.id or rules.overrules_nobody(old db.offers, old db.books, db.books)
+  prove if (old db).plan() returns was and db.plan() returns now {
+    Exchange.free_place(book_id, judge_id).is_made(was, now) and now.has_same_pages(was)
+  }
 }
 
 fn explain(obstacle: Obstacle, who_has: Str, title: Str) -> Text {

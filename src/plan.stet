@@ -14,6 +14,8 @@ pub fn Plan.pile(self, judge: Str) -> Map<Text, Book> {
 
 // The pages on a judge's pile.
 pub fn Plan.load(self, judge: Str) -> Int {
+  claim result == @pages_of(judge)
+
   @books
     .map((_, entry) => if entry.readers.has(judge) { Int(entry.details.pages) } else { 0 })
     .sum()
@@ -32,7 +34,63 @@ pub fn Plan.breaks_limit(self, after: Plan, judge: Str) -> Bool {
 }
 
 pub fn Plan.keeps_limits(self, after: Plan) -> Bool {
+  claim result == @is_within_limits(after)
+
   @limits.all((judge, _) => not @breaks_limit(after, judge))
+}
+
+// Each judge who has a limit ends up within it, or with no more pages than they had.
+pub spec fn Plan.is_within_limits(self, after: Plan) -> Bool {
+  every judge, limit in @limits {
+    after.pages_of(judge) <= limit or after.pages_of(judge) <= @pages_of(judge)
+  }
+}
+
+pub spec fn Plan.pages_of(self, judge: Text) -> Int {
+  @books.values().sum(entry => pages_for(entry, judge))
+}
+
+pub spec fn pages_for(entry: Book?, judge: Text) -> Int {
+  if entry is some(it) and it.readers.has(judge) { it.details.pages } else { 0 }
+}
+
+// A load doesn't depend on the order of the books, or on those that aren't on the pile.
+pub proof fn same_pile_same_load(one: Plan, other: Plan, judge: Text) {
+  require every id: Text {
+    pages_for(one.books.get(id), judge) == pages_for(other.books.get(id), judge)
+  }
+
+  claim one.pages_of(judge) == other.pages_of(judge)
+  decreases one.books.size + other.books.size
+
+  if one.books.size + other.books.size > 0 {
+    id = if one.books.size > 0 { one.books.key_at(0) } else { other.books.key_at(0) }
+    same_pile_same_load(without_book(one, id), without_book(other, id), judge)
+  }
+}
+
+spec fn without_book(plan: Plan, id: Text) -> Plan {
+  var rest = copy plan
+  if id.size <= Size.max_items() { rest.books.swap_remove(id) }
+  rest
+}
+
+// Whether the same books have the same page counts.
+pub spec fn Plan.has_same_pages(self, other: Plan) -> Bool {
+  every id: Text {
+    @books.get(id)?.details.pages == other.books.get(id)?.details.pages
+  }
+}
+
+pub proof fn same_piles_same_loads(one: Plan, other: Plan) {
+  require one.has_same_pages(other)
+  require every id: Text {
+    every judge: Text { one.reads(judge, id) == other.reads(judge, id) }
+  }
+
+  claim every judge: Text { one.pages_of(judge) == other.pages_of(judge) } by {
+    same_pile_same_load(one, other, judge)
+  }
 }
 
 pub spec fn Plan.reads(self, judge: Text, book_id: Text) -> Bool {

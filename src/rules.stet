@@ -174,6 +174,12 @@ pub spec fn has_fewer_circles(before: State, after: State) -> Bool {
   }
 }
 
+pub spec fn breaks_no_limit(before: State, after: State) -> Bool {
+  if before.plan() returns was {
+    if after.plan() returns now { was.is_within_limits(now) }
+  }
+}
+
 pub spec fn overrules_nobody(offers: Offers, before: Books, after: Books) -> Bool {
   every key: Text {
     if offers.row(key) is some(offer) and offer.declined_by is not none {
@@ -190,6 +196,25 @@ pub proof fn made_only_one(made: Exchange, before: Books, after: Books) {
     if is_made(other, before, after) { other.is_same_as(made) }
   } by {
     same_changes_same_exchange(other, made)
+  }
+}
+
+// If a judge gains a book and nobody loses one, the only exchange that it could be is that place.
+pub proof fn only_a_free_place(taker: Text, book_id: Text, before: Books, after: Books) {
+  require reads(after, taker, book_id) and not reads(before, taker, book_id)
+  require every id: Text {
+    every judge: Text {
+      if reads(before, judge, id) { reads(after, judge, id) }
+    }
+  }
+
+  claim every exchange: Exchange {
+    if is_made(exchange, before, after) { exchange == :free_place(book_id, taker) }
+  } by {
+    prove exchange.adds(taker, book_id)
+    prove if exchange.first_move().giver is some(giver) {
+      exchange.removes(giver, exchange.first_move().book_id)
+    }
   }
 }
 

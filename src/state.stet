@@ -165,6 +165,10 @@ pub fn State.plan(self) -> Plan {
     )
   }
 
+  claim every id: Text {
+    result.limits.get(id) == if @seats.row(id) is none { none } else { @limits.row(id) }
+  }
+
   Plan {
     judges: @judge_ids(),
     books: @books.all().to_map().filter((_, entry) => not entry.is_withdrawn),

@@ -28,7 +28,7 @@ pub fn suggest(
     exchange.joins_circles(plan)
       and not known.has(exchange.key())
       and exchange.fills_one_of(declined) is none
-      and exchange.overloads(plan) is none
+      and exchange.keeps_limits(plan)
   }
 
   ranked = candidates(plan, known, declined).sorted_by(it => it.cost).map(it => copy it.exchange)

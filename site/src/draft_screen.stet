@@ -1,6 +1,5 @@
 // The chair's draft for filling the open places, to accept whole or leave.
 import calls
-import icons { Icon }
 import router
 import extra/data_table { Column }
 import widgets/toasts
@@ -38,7 +37,9 @@ view DraftScreen() at "/draft" in Shell {
     </button>
   </header>
   <Totals shown={@shown} filled={@filled}/>
-  if @filled == 0 { <p class="alert">"This draft fills no place, so there's nothing to accept."</p> }
+  if @filled == 0 {
+    <p class="alert">"This draft fills no place, so there's nothing to accept."</p>
+  }
   if not @shown.piles.is_empty() {
     <div class="draft-columns">
       <div class="card stack">
@@ -67,7 +68,9 @@ view Totals(shown: ShownDraft, filled: Int) {
       <dt>"Still open"</dt>
       <dd>{@left_open.with_commas()}</dd>
       if @left_open > 0 {
-        <dd class="warning">"On {shown.short_books.size.with_noun("book", "books")}, listed below"</dd>
+        <dd class="warning">
+          "On {shown.short_books.size.with_noun("book", "books")}, listed below"
+        </dd>
       }
     </div>
     <div>
@@ -94,7 +97,9 @@ view NewBooks(pile: DraftPile, is_unfolded: Bool) {
           for book in pile.new_books.sorted_by(it => it.edition.title) {
             <li>
               <a class="book-title" href="/books/{book.id}">{book.edition.title}</a>
-              <small>"{book.edition.author} · {book.edition.pages.with_noun("page", "pages")}"</small>
+              <small>
+                "{book.edition.author} · {book.edition.pages.with_noun("page", "pages")}"
+              </small>
             </li>
           }
         </ul>

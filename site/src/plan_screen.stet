@@ -30,7 +30,12 @@ view PlanScreen() at "/" in Shell {
         </hgroup>
         <CircleMap judges={@plan.judges} links={@plan.links}/>
       </div>
-      <Loads judges={@plan.judges} limits={@plan.limits} even_share={@plan.even_share} my_id={@me.id}/>
+      <Loads
+        judges={@plan.judges}
+        limits={@plan.limits}
+        even_share={@plan.even_share}
+        my_id={@me.id}
+      />
     </div>
     <div class="card stack">
       <div class="row">
