@@ -2,6 +2,8 @@
 
 A reading plan for a book prize. The chair enters the books and says how many readers each needs. The judges build their own piles, and step back from books that they must stay away from. The app shows everyone's load, draws who reads with whom, and suggests exchanges that would join separate circles of judges, so that all their opinions can be compared. NOTES.md has its rules.
 
+A judge can set a limit on their pages, and the chair can fill the open places from a draft that keeps to every limit. The draft aims first to fill places, then to join circles, and then to even the loads. It isn't always the best possible. No single new place could be passed to another judge to improve it, but moving several at once might fill more places, join more circles or leave the loads closer.
+
 A book is known by its title and author, whatever their capitals, spacing, punctuation and accents on Latin letters, including those of ø, ł and đ. That's as far as matching goes. A subtitle, a book's earlier title, or a spelling such as "ae" for "æ" makes a new entry, with no warning, and the first entry's step backs don't apply to it.
 
 ## Starting it
@@ -29,17 +31,21 @@ These are `State.rules` and `State.invariants`, in src/state.stet.
 - No agreement outlasts a change to the title, author or pages of a book in its exchange.
 - No change makes a declined exchange, unless it's a judge taking a free place for themselves.
 - While a judge has declined a book, nobody else can put it on their pile, and no change leaves an offer that would.
+- Only a judge can set, change or clear their limit.
+- No change that gives someone a book raises a judge's load and leaves it above their limit, unless it changes only the pile of whoever is making it.
 - Someone who has 100 offers and refusals standing can't start another.
 - Only judges on the panel hold places.
 - Only the chair enters, edits or withdraws a book, changes the panel, or settles the plan.
 - A settled plan is complete, counting every seated judge and every book that's in the running.
 - A reader only leaves a book in a settled plan by stepping back, or when their seat or the book goes.
 
-These rules see one change at a time, and only what it saves. So they can't tell half of a swap by the chair from a hand-over, or a free place from a book that's simply taken. The claims below cover those for today's routes.
+These rules see one change at a time, and only what it saves. So they can't tell half of a swap by the chair from a hand-over, or a free place or a draft from a book that's simply taken. The claims below cover those for today's routes.
 
 ### For the routes that exist today
 - An exchange that the judges agree to, or that the chair makes, happens whole and leaves fewer circles. It takes no book from a judge who has finished it. It's made by the last of its judges to agree, and no sooner.
-- A judge can always step back from a book that's in the running, and is never refused a book that's open to them.
+- No assignment by the chair to another judge, no exchange and no accepted draft breaks a limit. No exchange that would is suggested, or left on offer after a change. Setting a limit changes no book.
+- Only the chair is sent a draft. Accepting one adds exactly the readers that it lists, takes no book off a pile, and changes nothing else about a book. None of those readers has stepped back from the book or declined it. It's only accepted if its fingerprint is the one that the chair sent, and a refusal changes nothing. The fingerprint is the SHA-256 of all that the draft shows, so this takes it that no two drafts have the same one.
+- A judge can always step back from a book that's in the running, and is never refused a book that's open to them, whatever their limit.
 - "These need readers" has only books that are open to that judge, so none that they've stepped back from. It's empty only if there are none. The table of books and a book's page mark a book as free to take exactly when it's open to that judge.
 - No exchange that's suggested or on offer gives a judge a book that they've stepped back from, and they're never advised to share one. A refusal of such an exchange shows no loads or links.
 - No suggestion gives a judge a book that they've declined, and they're never advised to share one. A book's page marks a judge as having declined it exactly when they have. Taking the book ends their refusal of it.
@@ -52,29 +58,34 @@ The last two cover the queries that src/privacy.stet lists, and say nothing of t
 These are in src/book.stet, plan.stet and exchange.stet.
 - A book is open to a judge exactly when they haven't stepped back from it, don't have it already, and it has a place left.
 - A plan is complete exactly when it has books, each has all its readers, and there's no way to split the judges into two groups that share no book.
+- A judge's load is the sum of the pages of the books on their pile.
 - Every judge is in exactly one circle, and no circle is empty. No book is read both inside a circle and outside it, and no circle could be split in two without parting a book's readers. The overview's count of circles is the count of those.
 
 ## What's checked as it runs
 - A book can't be saved with more readers than it needs, or with a reader who has stepped back. That's the `where` on its type, and a lemma fails if that's loosened.
-- The search for exchanges isn't proved. So each suggestion is checked on every call: it can be made, it leaves fewer circles, it isn't already on offer or declined, and it gives nobody a book that they've declined.
+- The search for exchanges isn't proved. So each suggestion is checked on every call: it can be made, it leaves fewer circles, it isn't already on offer or declined, it gives nobody a book that they've declined, and it breaks no limit.
+- Nor is the search for a draft. So each draft is checked on every call: it only fills open places, with judges who haven't stepped back or declined, and it breaks no limit. The claims above about drafts rest on that check.
 - No change gives an entry the title and author of another, or brings a withdrawn one back beside its twin. Which spellings count as the same is only tested.
 - Rows that another release saved are only checked against `State.invariants`, at a start. A start also drops any offer that has lapsed under today's rules.
 
 ## What's only tested
 - That every other fair request is accepted, such as an exchange that would help. src/sessions.tests compares generated sessions of a whole panel with a plain model of the rules.
 - That the search misses no exchange that would help, by comparing it with trying them all on generated plans, and that an exchange parts no judges who were connected. Its ranking is tested by examples.
+- That a draft leaves no place open that it could fill, and that passing one of its places on wouldn't help, by trying every pass on generated plans. That the same plan gives the same draft.
+- The rest of what a draft shows: its loads, its map, and who is kept from each book. That accepting it makes one entry in the history.
+- That a limit stops nothing else, such as a correction or a swap for a shorter book, and that it outlasts a seat. Whether the Exchanges screen blames limits or refusals.
 - That each route refuses visitors, and each mutation those who may not use it. That no reply gives away an email address, and no mutation's reply a reason.
 - Races for a last place or against a refusal, lost replies, screens that are out of date, and restarts.
 - That every refusal is listed and can be taken back, and that it shows loads just while its exchange could be made.
 - That an edit leaves its book's offers standing, and clears no other agreement. That an agreement is refused if it's sent from a screen that's older than the edit.
 - That the table of books leaves none out.
-- Loads, links, the history, pasted lists, the spreadsheet, and everything on the page.
-- A prize of 1,000 books and 40 judges, in test/large_prize.py.
+- Which loads and limits a screen is sent, links, the history, pasted lists, the spreadsheet, and everything on the page.
+- A prize of 1,000 books and 40 judges, in test/large_prize.py, including that its draft is sent within five seconds.
 
 ## Finding your way
-- src/book.stet, plan.stet, exchange.stet and suggestions.stet are the plan as plain values. Start there.
+- src/book.stet, plan.stet, exchange.stet, suggestions.stet and filling.stet are the plan as plain values. Start there.
 - src/state.stet and rules.stet have the saved data and its rules, and src/access.stet says who may see and do what. The other files in src/ export what the screens in site/src/ call.
-- The page uses Stet's look, data table, dialogs, menus, toasts, tooltips, avatars and icons. It leaves extra/zoomable, since the map fits a panel of judges at any width and a page's scroll shouldn't catch on it. It leaves the combobox too, since the chair needs to see every judge's load side by side when assigning a book.
+- The page uses Stet's look, data table, dialogs, menus, toasts, tooltips, avatars and icons. It leaves extra/zoomable, since the map fits a panel of judges at any width and a page's scroll shouldn't catch on it. It leaves the combobox too, since the chair needs to see every judge's load side by side when assigning a book. A draft's books that would lack readers are in a data table, but its new books are folded lists, since a phone has to show every judge's load before any titles.
 - A chair can make another chair, who can then demote or disable the first. One server holds one prize.
 
 ## Putting it online

@@ -27,8 +27,8 @@ export mutation add(user: User, edit db: State, book_id: Text, judge_id: Text) {
     fail calls.invalid(explain(obstacle, who_has, entry.details.title))
   }
 
-  // A judge who takes a book that they had declined has reconsidered. Their limit only binds
-  // others.
+  // A judge who takes a book that they had declined has reconsidered. And they may choose to go
+  // over their own limit.
   if access.owns_pile(user, judge_id) {
     offers.take_back_refusals(edit db.offers, (judge_id, book_id))
   } else {
