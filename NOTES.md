@@ -52,7 +52,7 @@
 
 ### Limits
 - A judge on the panel can set, change or clear a limit of 1 to 1,000,000 pages, on My pile. Everyone starts without one, and the history doesn't record it.
-- The panel sees a limit, with any pages over, in the plan's loads, on a book's page, on an exchange's card and on the judge's pile.
+- The panel sees a limit, with any pages over, in the plan's loads, on a book's page, on an exchange's card and on the judge's pile. A book's page marks a judge "No room" if only their limit keeps it from being assigned to them.
 - A judge can take any open book for themselves, whatever their limit, and so can a chair who has a seat. They can't take it as an exchange, and a draft keeps to the chair's own limit too.
 - Lowering a limit or correcting a page count is never refused for a limit, and takes no book away.
 - Limits don't change the even share, whether the plan is complete, or who counts as free where the plan says that too few judges are.
