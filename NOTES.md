@@ -1,10 +1,15 @@
 # Notes
 
+## Open questions
+The ticket for merging is silent on these, so each has an answer for now.
+- **Should a merge carry a step back over to the kept entry?** It doesn't, since nobody can step back for a judge. Nor can it leave one behind, since they would then be offered the same book. So the merge is refused until they've stepped back from the kept entry too. A judge who has lost their seat can't do that, so the chair has to keep the other entry, seat them again, or withdraw the duplicate as before.
+- **Should a judge who declined the duplicate count as having declined the kept entry?** They don't. Their refusal ends, as it does when a book is withdrawn, so the chair can then assign them the kept entry.
+
 ## Rules that must always hold
 ### Who may see and do what
 - A **visitor**, or someone who has joined and has **no seat** yet, sees nothing of the books, the judges or the plan.
 - A **judge** sees the books, everyone's pile, load and limit, the links and the exchanges. They take and drop books, step back from books, and answer the exchanges that involve them.
-- The **chair** sees all of that. Only the chair enters, edits and withdraws books, sets how many readers each needs, gives and takes away seats, and settles the plan. Only the chair sees or accepts a draft.
+- The **chair** sees all of that. Only the chair enters, edits, merges and withdraws books, sets how many readers each needs, gives and takes away seats, and settles the plan. Only the chair sees or accepts a draft.
 - The panel sees who has stepped back from which book. Only that judge and the chair can read why. Only the chair sees email addresses.
 
 ### The plan
@@ -21,6 +26,8 @@
 - No assignment by the chair, exchange or draft breaks a judge's limit, and only that judge can change it. A change breaks a limit if it raises that judge's load and leaves it above the limit.
 - An accepted draft adds exactly the readers that the chair was shown, and takes no book off any pile.
 - A draft never gives a judge a book that they've stepped back from or declined.
+- A merge happens whole or not at all, and changes no other book.
+- A merge never gets around a step back from either entry, never gives a judge a book that they've declined, and breaks no limit.
 - The plan is complete only when every book has its readers and shared books connect all the judges.
 - A plan that isn't complete is never settled.
 
@@ -65,3 +72,12 @@
 - It shows each judge's new books and their load before and after, the map and the circles as they would be, and each book that would still lack readers. Each judge who is kept from such a book is named once: for a step back, or else a refusal, or else their limit.
 - The chair accepts it whole. That's refused if anything that it shows has changed, or if it fills nothing. If the change reached the chair's open screen, their next press is stopped once, so that they notice.
 - Accepting doesn't settle the plan. The history gets one entry, which says how many books each judge was given.
+
+### Merging a book that was entered twice
+- On a book's page, the chair can merge it into any other book in the running, whatever their titles and authors. They first see both entries, who would read the kept one, and any reason that it can't be done.
+- The kept entry keeps its details and its readers, and gains the duplicate's readers with their Finished ticks. Someone who read both holds one place, which is finished if they had ticked either. That's the only way that a judge gets a tick without making it.
+- The duplicate is withdrawn. So the offers and refusals that name it end, and if it's entered again it has its step backs and no readers.
+- A merge is refused if the two have more readers between them than the kept entry needs, or if a judge who would gain the kept entry has stepped back from it, has declined it, or would have their limit broken. It's also refused if anyone, seated or not, has stepped back from the duplicate and not from the kept entry.
+- It's refused if either entry's details or readers have changed since the chair saw them. If the change reached the chair's open screen, their next press is stopped once, so that they notice. A tick that's made meanwhile stops nothing, and is carried over.
+- A settled plan needn't be reopened for a merge, and stays settled. Its books are full, so the duplicate's readers must all read the kept entry already.
+- The history gets one entry, which names both titles.
