@@ -34,7 +34,7 @@ test "a judge who has declined a free place is marked, and can't be assigned it"
     bo.client.send(Server.offers.decline(:free_place(salt, bo.id)))
 
     tab = signed_in("chair").open_tab("/books/{salt}")
-    expect tab.texts(css(".panel .badge")) == ["Reading", "Declined"]
+    expect tab.texts(css(".panel .status")) == ["Reading", "Declined"]
     expect tab.is_visible("Assign to cy") and not tab.is_visible("Assign to bo")
   })
 }

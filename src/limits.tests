@@ -132,6 +132,7 @@ test "the chair can assign a book up to a judge's limit, and only the judge can 
     it.dev.set_limit(1_200)
     office = it.chair.open_tab("/books/{reed}")
     expect office.has_text(css(".panel li", showing: "cat"), "No room")
+    expect office.texts(css(".panel .status")) == ["No room"]
     expect not office.is_visible("Assign to cat")
     expect it.chair.send(Server.piles.add(reed, it.cat.id)) fails e
       and e.message == "That would leave cat over their limit."

@@ -145,7 +145,7 @@ test "a judge who declines a book gets it from nobody else, but can take it" {
     }
 
     office = it.chair.open_tab("/books/{it.salt}")
-    expect office.texts(css(".panel .badge")) == ["Reading", "Reading", "Declined"]
+    expect office.texts(css(".panel .status")) == ["Reading", "Reading", "Declined"]
     office.click("Take ann off")
     expect office.has_text(css(".panel li", showing: "cat"), "Declined")
     expect office.is_visible("Assign to dev") and not office.is_visible("Assign to cat")

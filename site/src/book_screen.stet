@@ -75,6 +75,7 @@ view ChairButtons(book: ListedBook) {
   }
 }
 
+// Only what can be pressed has a box, so the labels aren't badges.
 view JudgeRow(row: PanelRow, book_id: Str, may_assign: Bool) {
   live judge = row.judge
 
@@ -86,13 +87,13 @@ view JudgeRow(row: PanelRow, book_id: Str, may_assign: Bool) {
       <LimitNote limit={row.limit} pages={row.load}/>
       if row.reason is some(reason) and not reason.is_blank() { <q class="reason">{reason}</q> }
     </div>
-    if row.has_declined { <span class="badge">"Declined"</span> }
+    if row.has_declined { <span class="status">"Declined"</span> }
     match row.standing {
       :on_pile => {
-        <span class="badge success">"Reading"</span>
+        <span class="status success">"Reading"</span>
         if may_assign {
           <button
-            class="small ghost"
+            class="small"
             aria-label="Take {@judge.name} off"
             on.click={await Server.piles.remove(book_id, @judge.id)}
           >
@@ -101,17 +102,17 @@ view JudgeRow(row: PanelRow, book_id: Str, may_assign: Bool) {
         }
       }
       :needs_readers if row.has_declined => {}
-      :needs_readers if not row.has_room => <span class="badge">"No room"</span>
+      :needs_readers if not row.has_room => <span class="status">"No room"</span>
       :needs_readers => if may_assign {
         <button
           class="small"
           aria-label="Assign to {@judge.name}"
           on.click={await Server.piles.add(book_id, @judge.id)}
         >
-          "Assign"
+          <Icon name={icons.plus}/>"Assign"
         </button>
       }
-      :stepped_back => <span class="badge">"Stepped back"</span>
+      :stepped_back => <span class="status">"Stepped back"</span>
       :covered => {}
     }
   </li>
