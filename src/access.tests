@@ -11,6 +11,7 @@ import ./step_backs
 import ./piles
 import ./entries
 import ./books
+import ./merges
 import ./offers
 import ./settling
 import ./overview
@@ -101,7 +102,7 @@ const needs_seat =
 
 const needs_chair = """
   /_calls/people/* /_calls/panel/* /_calls/entries/* /_calls/offers/propose /_calls/offers/make_now
-  /_calls/settling/* /_calls/drafts/*
+  /_calls/settling/* /_calls/drafts/* /_calls/merges/*
   """
 
 // This is called for each of two names, on one server.
@@ -140,6 +141,8 @@ fn use_the_plan(name: Str, chair: TestClient, judge: TestJudge) {
   own = new_book("own-{name}", readers: 1, read_by: [copy judge])
   judge.client.send(Server.piles.set_finished(own, true))
   judge.client.send(Server.piles.set_finished(own, false))
+  twice = chair.send(Server.merges.preview(new_book("twice-{name}"), own))
+  chair.send(Server.merges.merge(calls.Seen.of(twice.pair)))
 
   (one, two) = (new_judge("one-{name}"), new_judge("two-{name}"))
   shared = new_book(name, readers: 3, read_by: [copy one, copy two])

@@ -135,6 +135,22 @@ pub fn Book.without_step_back(self, judge: Str) -> Book {
   Book { ..self, stepped_back: without(@stepped_back, judge) }
 }
 
+// Someone who reads both holds one place, which is finished if they had ticked either.
+pub fn Book.with_readers_of(self, duplicate: Book) -> Book {
+  proved require @readers.union(duplicate.readers).size <= @details.readers_needed
+  proved require not @stepped_back.has_any(duplicate.readers)
+
+  Book {
+    ..self,
+    readers: @readers.union(duplicate.readers),
+    finished: @finished.union(duplicate.finished),
+  }
+}
+
+pub fn Book.withdrawn(self) -> Book {
+  Book { details: @details, stepped_back: @stepped_back, is_withdrawn: true }
+}
+
 fn adding(take judges: Set<Text>, judge: Str) -> Set<Text> {
   judges.add(judge)
   judges

@@ -76,11 +76,7 @@ export mutation withdraw(chair: Staff, edit db: State, seen: Seen<ListedBook>) {
   id = seen.value.id
   entry = db.book(id)
   seen.check_unchanged(books.listed(db, chair.id, id, entry))
-  db.books.put(id, Book {
-    details: entry.details,
-    stepped_back: entry.stepped_back,
-    is_withdrawn: true,
-  })
+  db.books.put(id, entry.withdrawn())
 }
 
 // If an earlier release saved several spellings of the book, the one that was typed comes first.

@@ -29,7 +29,7 @@ fn newest(db: State, user: User, cursor: Str, count: Int) -> HistoryPage {
 
 // One change makes one event, of a sentence or several.
 pub fn record(before: State, edit after: State, edit tx: Tx) {
-  if after.events.size() > before.events.size() { return }  // `record_draft` has made it.
+  if after.events.size() > before.events.size() { return }  // Its mutation has made it.
   sentences = describe(Change { before, after, by: tx.user_id })
   if sentences.is_empty() { return }
   after.events.put(tx.new_id(), Event { at: tx.now, text: sentences.join(" ") })
@@ -40,6 +40,12 @@ pub fn record(before: State, edit after: State, edit tx: Tx) {
 pub fn record_draft(edit db: State, edit tx: Tx, given: [(Text, Int)]) {
   shares = given.map(((name, count)) => "{count.with_noun("book", "books")} to {name}")
   text = "{db.name_of(tx.user_id)} accepted a draft, which gave {shares.join(", ")}."
+  db.events.put(tx.new_id(), Event { at: tx.now, text })
+}
+
+// Nor does it show where a duplicate went, if the kept entry gained nothing from it.
+pub fn record_merge(edit db: State, edit tx: Tx, duplicate_title: Str, kept_title: Str) {
+  text = "{db.name_of(tx.user_id)} merged “{duplicate_title}” into “{kept_title}”."
   db.events.put(tx.new_id(), Event { at: tx.now, text })
 }
 

@@ -12,6 +12,8 @@ import ./history
 import ./history { HistoryPage }
 import ./judges
 import ./judges { Pile }
+import ./merges
+import ./merges { Preview }
 import ./overview
 import ./overview { Overview }
 import ./roles { Role }
@@ -28,6 +30,7 @@ pub type Query =
   | awaiting_me
   | recent_history
   | history(before: Text?)
+  | merge(duplicate_id: Text, kept_id: Text)
   | pile(id: Text)
   | overview
   | spreadsheet
@@ -39,6 +42,7 @@ type Reply =
   | exchanges(Exchanges)
   | count(Int)
   | history(HistoryPage)
+  | merge(Preview)
   | pile(Pile)
   | overview(Overview)
   | spreadsheet(Text)
@@ -52,6 +56,7 @@ fn reply_to(user: User, db: State, asked: Query) -> Reply {
     :awaiting_me => :count(exchanges.awaiting_me(user, db))
     :recent_history => :history(history.recent(user, db))
     :history(before) => :history(history.list(user, db, before))
+    :merge(duplicate_id, kept_id) => :merge(merges.preview(user, db, duplicate_id, kept_id))
     :pile(id) => :pile(judges.pile(user, db, id))
     :overview => :overview(overview.show(user, db))
     :spreadsheet => :spreadsheet(spreadsheet.as_csv(user, db))

@@ -10,6 +10,7 @@ import ./exchanges
 import ./history
 import ./judges
 import ./limits
+import ./merges
 import ./offers
 import ./overview
 import ./panel
@@ -38,6 +39,7 @@ pub fn add(edit router: backend.Router) {
   history.add_routes(edit router)
   judges.add_routes(edit router)
   limits.add_routes(edit router)
+  merges.add_routes(edit router)
   offers.add_routes(edit router)
   overview.add_routes(edit router)
   panel.add_routes(edit router)

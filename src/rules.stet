@@ -299,10 +299,23 @@ pub fn Change.respects_earlier_step_backs(self) -> Bool {
   })
 }
 
-// A tick also goes when its judge leaves the book.
+// A tick also goes when its judge leaves the book, and moves with them in a merge.
 pub fn Change.changes_only_own_ticks(self) -> Bool {
   @after.books.all_changes(@before.books, (_, was, now) => {
-    readers(now).all(judge => judge == @by or finished(was).has(judge) == finished(now).has(judge))
+    readers(now).all(judge => {
+      judge == @by
+        or finished(was).has(judge) == finished(now).has(judge)
+        or (finished(now).has(judge)
+          and merges_tick(@before.books, @after.books, judge, readers(now)))
+    })
+  })
+}
+
+// Whether a book that this judge had finished is withdrawn, with all its readers in `kept_readers`.
+fn merges_tick(before: Books, after: Books, judge: Str, kept_readers: Set<Text>) -> Bool {
+  not after.all_changes(before, (_, was, now) => {
+    is_withdrawn = was?.is_withdrawn == false and now?.is_withdrawn == true
+    not (is_withdrawn and finished(was).has(judge) and kept_readers.has_all(readers(was)))
   })
 }
 

@@ -104,6 +104,29 @@ test "only a judge can say whether they've finished a book" {
   expect broken_rule(db, "chair", it => it.books.put("salt", ticked.without_reader("ann"))) == ""
 }
 
+test "a tick only moves to another book in a merge, and only if its judge had made it" {
+  var db = example()
+  fen = Book { details: entry("Fen"), readers: Set.of(["ann", "bo"]), finished: Set.of(["bo"]) }
+  db.books.put("fen", fen)
+  db.books.put("salt", salt().without_reader("ann"))
+  (rule, merged) =
+    ("only a judge can say whether they've finished a book", salt().with_readers_of(fen))
+  expect broken_rule(db, "chair", it => it.books.put("salt", merged)) == rule
+
+  kept = each(merged, merged.with_finished("ann", true), merged.without_reader("ann"))
+  expect broken_rule(db, "chair", it => {
+    it.books.put("salt", kept)
+    it.books.put("fen", fen.withdrawn())
+  }) == if kept == merged { "" } else { rule }
+
+  // Nor can a merge clear one.
+  db.books.put("salt", merged)
+  expect broken_rule(db, "chair", it => {
+    it.books.put("salt", merged.with_finished("bo", false))
+    it.books.put("fen", fen.withdrawn())
+  }) == rule
+}
+
 test "only a judge can set, change or clear their limit" {
   user: Text = each("chair", "ann", "bo")
   expect is_allowed(user, it => it.limits.put("ann", 300)) == (user == "ann")

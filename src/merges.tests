@@ -1,0 +1,324 @@
+import calls { Edit }
+import tasks
+import server/scenarios { TestClient, kill, start }
+import ./account { signed_in }
+import ./book { Pages, Title }
+import ./books { ListedBook }
+import ./entries
+import ./exchange { Exchange }
+import ./exchanges
+import ./helpers { TestJudge, new_book, new_judge, readers_of }
+import ./judges
+import ./main { play }
+import ./offers
+import ./overview
+import ./panel
+import ./piles
+import ./settling
+
+with scenarios
+
+// Salt has 300 pages, and Salt: A Novel has 320. Each needs two readers, and has none yet.
+data Twice {
+  chair: TestClient,
+  ann: TestJudge,
+  ben: TestJudge,
+  cat: TestJudge,
+  salt: Text,
+  novel: Text,
+}
+
+fn entered_twice() -> Twice {
+  (ann, ben, cat) = (new_judge("ann"), new_judge("ben"), new_judge("cat"))
+  (salt, novel) = (by_iris_vane("Salt", 300), by_iris_vane("Salt: A Novel", 320))
+  Twice { chair: signed_in("chair"), ann, ben, cat, salt, novel }
+}
+
+fn by_iris_vane(title: Title, pages: Pages) -> Text {
+  signed_in("chair").send(Server.entries.add(Details { title, author: "Iris Vane", pages }))
+}
+
+// Ann reads Salt, and Ben has finished Salt: A Novel.
+fn one_reader_each() -> Twice {
+  it = entered_twice()
+  it.ann.take_book(it.salt)
+  it.ben.take_book(it.novel)
+  finish(it.ben, it.novel)
+  it
+}
+
+fn finish(judge: TestJudge, id: Str) { judge.client.send(Server.piles.set_finished(id, true)) }
+
+// Such as "Salt, finished", for each book.
+fn pile_of(judge: TestJudge) -> List<Text> {
+  judge.client.send(Server.judges.pile(judge.id)).books.map(it => {
+    "{it.book.details.title}{if it.is_finished { ", finished" } else { "" }}"
+  })
+}
+
+fn load_of(judge: TestJudge) -> Int { judge.client.send(Server.judges.pile(judge.id)).pages }
+
+fn Twice.listed(self) -> List<ListedBook> { @chair.send(Server.books.list()) }
+fn Twice.overview(self) -> overview.Overview { @chair.send(Server.overview.show()) }
+
+// Newest first.
+fn Twice.events(self) -> List<Text> {
+  @chair.send(Server.history.list(none)).events.map(it => copy it.text)
+}
+
+fn Twice.look(self) -> Seen<Pair> {
+  Seen.of(@chair.send(Server.merges.preview(@novel, @salt)).pair)
+}
+
+fn Twice.merge(self) { @chair.send(Server.merges.merge(@look())) }
+
+fn Twice.change(self, id: Str, make_edit: fn(edit Details)) {
+  saved = @chair.send(Server.books.one(id)).book.details
+  var details = copy saved
+  make_edit(edit details)
+  _ = @chair.send(Server.entries.update(id, Edit.of(saved, details)))
+}
+
+// The preview and the merge give the same reason, and nothing changes.
+fn Twice.expect_refusal(self, why: Str) {
+  (listed, events) = (@listed(), @events())
+  expect @chair.send(Server.merges.preview(@novel, @salt)).refusal == why
+  expect @merge() fails e and e.message == why
+  expect @listed() == listed and @events() == events
+}
+
+// ## The ticket's cases
+
+test "the duplicate's readers move to the kept entry with their ticks, for good" {
+  play(() => {
+    it = one_reader_each()
+    events = it.events()
+    expect load_of(it.ben) == 320 and it.overview().circle_count == 3
+    it.merge()
+    if each(false, true) {
+      kill()
+      start([])
+    }
+
+    expect it.listed().map(book => copy book.details)
+      == [Details { title: "Salt", author: "Iris Vane", pages: 300, readers_needed: 2 }]
+    expect readers_of(it.salt) == ["ann", "ben"]
+    expect pile_of(it.ann) == ["Salt"] and pile_of(it.ben) == ["Salt, finished"]
+    expect load_of(it.ben) == 300 and it.overview().circle_count == 2
+    expect it.events()[0] == "Chair merged “Salt: A Novel” into “Salt”."
+    expect it.events()[1..] == events
+  })
+}
+
+test "someone who read both holds one place, which is finished if they had ticked either" {
+  play(() => {
+    it = entered_twice()
+    for id in [it.salt, it.novel] { it.ann.take_book(id) }
+    finish(it.ann, each(it.novel, it.salt))
+    expect load_of(it.ann) == 620
+    it.merge()
+    expect pile_of(it.ann) == ["Salt, finished"] and load_of(it.ann) == 300
+    expect it.listed().map(book => book.places_left) == [1]
+  })
+}
+
+test "a merge is refused until the kept entry needs all their readers" {
+  play(() => {
+    it = entered_twice()
+    for judge in [it.ann, it.ben] { judge.take_book(it.salt) }
+    it.cat.take_book(it.novel)
+    it.expect_refusal(
+      "They have 3 readers between them, and “Salt” only needs 2. Ask for more readers, or take someone off."
+    )
+
+    it.change(it.salt, details => details.readers_needed = 3)
+    it.merge()
+    expect readers_of(it.salt) == ["ann", "ben", "cat"]
+    expect it.overview().is_complete and not it.overview().is_settled
+  })
+}
+
+test "a merge is refused if either entry's details or readers have changed since it was seen" {
+  play(() => {
+    it = entered_twice()
+    it.ann.take_book(it.salt)
+    (seen, id) = (it.look(), each(it.novel, it.salt))
+    match each("readers", "title", "author", "pages", "needed") {
+      "readers" => it.ben.take_book(id)
+      "title" => it.change(id, details => details.title = "Brine")
+      "author" => it.change(id, details => details.author = "I. Vane")
+      "pages" => it.change(id, details => details.pages = 310)
+      else => it.change(id, details => details.readers_needed = 3)
+    }
+
+    listed = it.listed()
+    expect it.chair.send(Server.merges.merge(seen)) fails e and e.code == "changed_elsewhere"
+    expect it.listed() == listed and listed.size == 2
+  })
+}
+
+test "only the chair can merge, and only into another book that's in the running" {
+  play(() => {
+    it = entered_twice()
+    seen = it.look()
+    expect it.ann.client.send(Server.merges.merge(seen)) fails e and e.kind is :forbidden
+    Twice { ..it, novel: it.salt }.expect_refusal("A book can't be merged into itself.")
+
+    gone = it.chair.send(Server.books.one(each(it.salt, it.novel))).book
+    it.chair.send(Server.entries.withdraw(Seen.of(gone)))
+    expect it.chair.send(Server.merges.merge(seen)) fails e
+      and e.message == "That book isn't in the running."
+    expect it.listed().size == 1
+  })
+}
+
+test "a duplicate can be entered again, and then has no readers" {
+  play(() => {
+    it = one_reader_each()
+    it.merge()
+    expect readers_of(by_iris_vane("Salt: A Novel", 320)).is_empty()
+    expect readers_of(it.salt) == ["ann", "ben"]
+  })
+}
+
+// ## What a judge has said
+
+test "a merge gives nobody a book that they've stepped back from, under either title" {
+  play(() => {
+    it = one_reader_each()
+    if each(true, false) {
+      it.ben.step_back(it.salt)
+      it.expect_refusal("ben reads “Salt: A Novel”, but has stepped back from “Salt”.")
+    } else {
+      it.ann.step_back(it.novel)
+      it.expect_refusal("ann has stepped back from “Salt: A Novel”, but reads “Salt”.")
+    }
+  })
+}
+
+test "a step back from the duplicate is neither lost, nor made again for its judge" {
+  play(() => {
+    it = entered_twice()
+    it.ben.step_back(it.salt)
+    it.cat.step_back(it.novel)
+    if each(false, true) { it.chair.send(Server.panel.unseat(it.cat.id)) }
+    it.expect_refusal(
+      "cat has stepped back from “Salt: A Novel”, but not from “Salt”. Nobody can do that for them, so ask them to, or keep the other entry."
+    )
+
+    it.chair.send(Server.panel.seat(it.cat.id))
+    it.cat.step_back(it.salt)
+    it.merge()
+    for judge in [it.ben, it.cat] {
+      expect judge.take_book(it.salt) fails e and e.message.contains("stepped back")
+    }
+
+    expect it.cat.take_book(by_iris_vane("Salt: A Novel", 320)) fails e
+      and e.message.contains("stepped back")
+  })
+}
+
+test "a merge gives nobody a book that they've declined" {
+  play(() => {
+    it = one_reader_each()
+    exchange: Exchange =
+      each(:free_place(it.salt, it.ben.id), :hand_over(it.salt, it.ann.id, it.ben.id))
+    it.change(it.salt, details => details.readers_needed = 3)
+    it.cat.take_book(it.salt)
+    _ = new_book("Tide", read_by: [copy it.ann, copy it.cat])
+    it.ben.decline(exchange)
+    it.expect_refusal("ben has declined a place on “Salt”.")
+    it.ben.take_back(exchange)
+    it.merge()
+  })
+}
+
+test "the offers and refusals that name the duplicate end, and the others stay" {
+  play(() => {
+    it = one_reader_each()
+    tide = new_book("Tide", read_by: [copy it.ann])
+    for id in [it.novel, it.salt] { it.cat.decline(:free_place(id, it.cat.id)) }
+    it.chair.send(Server.offers.propose(:free_place(it.novel, it.ann.id)))
+    it.chair.send(Server.offers.propose(:free_place(tide, it.cat.id)))
+    it.merge()
+    expect it.cat.refusals() == [:free_place(it.salt, it.cat.id)]
+    expect it.chair.send(Server.exchanges.list()).offered.map(card => copy card.exchange)
+      == [:free_place(tide, it.cat.id)]
+  })
+}
+
+test "a merge may fill a judge's limit, or leave them no further over it, but can't break it" {
+  play(() => {
+    it = one_reader_each()
+    it.ann.set_limit(1)
+    it.ben.set_limit(329)
+    it.change(it.salt, details => details.pages = 330)
+    it.expect_refusal("“Salt” is longer, and would leave ben over their limit.")
+    if each(true, false) {
+      it.ben.set_limit(330)
+    } else {
+      it.ben.set_limit(1)
+      it.change(it.salt, details => details.pages = 320)
+    }
+
+    it.merge()
+    expect readers_of(it.salt) == ["ann", "ben"]
+  })
+}
+
+// ## The rest of the plan
+
+test "a settled plan stays settled, and no other book changes" {
+  play(() => {
+    it = entered_twice()
+    for judge in [it.ann, it.ben] {
+      for id in [it.salt, it.novel] { judge.take_book(id) }
+    }
+
+    _ = new_book("Tide", read_by: [copy it.ben, copy it.cat])
+    it.chair.send(Server.settling.settle(Seen.of(it.overview().judges)))
+    others = it.listed().filter(book => book.id != it.novel)
+    it.merge()
+    expect it.overview().is_settled and it.listed() == others
+    expect it.events()[0] == "Chair merged “Salt: A Novel” into “Salt”."
+  })
+}
+
+test "a tick that's made meanwhile is carried over, and the readers' order doesn't matter" {
+  play(() => {
+    it = entered_twice()
+    for judge in [it.ann, it.ben] { judge.take_book(it.novel) }
+    seen = it.look()
+    it.ann.drop_book(it.novel)
+    it.ann.take_book(it.novel)
+    finish(it.ben, it.novel)
+    it.chair.send(Server.merges.merge(seen))
+    expect pile_of(it.ann) == ["Salt"] and pile_of(it.ben) == ["Salt, finished"]
+  })
+}
+
+test "of a merge, its opposite and a judge who takes the last place, only one succeeds" {
+  play(() => {
+    simulate(only: [], () => {
+      it = one_reader_each()
+      (seen, opposite) = (it.look(), Twice { ..it, salt: it.novel, novel: it.salt }.look())
+      is_accepted = tasks.map_index(3, i => {
+        reply = match i {
+          0 => it.chair.post_call(Server.merges.merge(seen))
+          1 => it.chair.post_call(Server.merges.merge(opposite))
+          else => it.cat.client.post_call(Server.piles.add(it.novel, it.cat.id))
+        }
+
+        reply.status() == 200
+      })
+
+      expect is_accepted.count(is_ok => is_ok) == 1
+      shown = it.listed().map(book => "{book.details.title}: {readers_of(book.id).join(" ")}")
+      expect shown.join(", ") == match is_accepted.find(true) {
+        some(0) => "Salt: ann ben"
+        some(1) => "Salt: A Novel: ben ann"
+        else => "Salt: ann, Salt: A Novel: ben cat"
+      }
+    })
+  })
+}
