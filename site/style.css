@@ -83,6 +83,14 @@ dialog.roomy textarea { min-height: 10rem; max-height: 40vh }
   .jacket { display: none }
 }
 
+/* Merging */
+.merge { overflow-wrap: anywhere }
+.merge [role=listbox] { max-height: 45vh; overflow-y: auto }
+.merge [role=option] { padding-block: .35rem }
+.merge-entries { outline: none; display: grid; grid-template-columns: repeat(auto-fit, minmax(min(14rem, 100%), 1fr)); gap: .75rem }
+.merge-entries .card { --gap: .4rem; align-content: start }
+.merge-readers > li { align-items: center }
+
 /* The plan */
 .tint-0 { --tint: light-dark(#9c3445, #e58d99) }
 .tint-1 { --tint: light-dark(#1f6f78, #6cc3cc) }

@@ -1,6 +1,7 @@
 import calls { Edit }
 import tasks
-import server/scenarios { TestClient, kill, start }
+import test_tabs { BrowserTab, css }
+import server/scenarios { TestClient, becomes_true, kill, start }
 import ./account { signed_in }
 import ./book { Pages, Title }
 import ./books { ListedBook }
@@ -16,7 +17,7 @@ import ./panel
 import ./piles
 import ./settling
 
-with scenarios
+with scenarios, test_tabs
 
 // Salt has 300 pages, and Salt: A Novel has 320. Each needs two readers, and has none yet.
 data Twice {
@@ -320,5 +321,93 @@ test "of a merge, its opposite and a judge who takes the last place, only one su
         else => "Salt: ann, Salt: A Novel: ben cat"
       }
     })
+  })
+}
+
+// ## The page
+
+fn Twice.open_merge(self) -> BrowserTab {
+  tab = @chair.open_tab("/books/{@novel}")
+  tab.click("Merge into…")
+  tab.click(css("[role=option] .book-title", text: "Salt"))
+  tab
+}
+
+test "the chair picks from the other books, sees both entries and the readers, and merges" {
+  play(() => {
+    it = one_reader_each()
+    _ = new_book("Fen")
+    it.chair.send(
+      Server.entries.withdraw(Seen.of(it.chair.send(Server.books.one(new_book("Ash"))).book))
+    )
+    expect not it.ann.client.open_tab("/books/{it.novel}").is_visible("Merge into…")
+
+    tab = it.chair.open_tab("/books/{it.novel}")
+    tab.click("Merge into…")
+    expect tab.texts(css("[role=option] .book-title")) == ["Fen", "Salt"]
+    tab.press_in("The entry to keep", "enter")
+    expect tab.is_visible("Who would read “Fen”")
+    tab.click("Cancel")
+    tab.click("Merge into…")
+    tab.type("The entry to keep", "vane")
+    tab.click(css("[role=option]"))
+    expect tab.texts(css(".merge-entries .card > small")) == ["Leaves the plan", "Is kept"]
+    expect tab.texts(css(".merge-entries .book-title")) == ["Salt: A Novel", "Salt"]
+    expect tab.texts(css(".merge-entries .book-title + small"))
+      == ["Iris Vane · 320 pages", "Iris Vane · 300 pages"]
+    expect tab.texts(css(".merge-entries p"))
+      == ["Needs 2 readers. Read by ben.", "Needs 2 readers. Read by ann."]
+    expect tab.texts(css(".merge-readers .name")) == ["ann", "ben"]
+    expect tab.count(css(".merge-readers .status")) == 1
+    expect tab.has_text(css(".merge-readers li", showing: "ben"), "Finished")
+    expect it.listed().size == 3
+
+    tab.click("Merge them")
+    expect tab.address() == "/books/{it.salt}" and tab.count(css("dialog.merge")) == 0
+    expect tab.is_visible("2 of 2") and tab.is_visible("Merged into “Salt”.")
+  })
+}
+
+test "confirming is refused if a judge takes the duplicate while the chair is looking" {
+  play(() => {
+    it = entered_twice()
+    it.ann.take_book(it.salt)
+    tab = it.open_merge()
+    it.ben.take_book(it.novel)
+    if each(true, false) {
+      expect becomes_true(10s, () => tab.texts(css(".merge-readers .name")) == ["ann", "ben"])
+    }
+
+    tab.click("Merge them")
+    expect tab.has_text(css("dialog.merge"), "changed")
+    expect readers_of(it.salt) == ["ann"] and readers_of(it.novel) == ["ben"]
+    tab.click("Merge them")
+    expect readers_of(it.salt) == ["ann", "ben"]
+  })
+}
+
+test "the chair is told why a merge can't be made" {
+  play(() => {
+    it = one_reader_each()
+    it.cat.take_book(it.salt)
+    tab = it.open_merge()
+    expect tab.has_text(css("dialog .alert"), "3 readers between them, and “Salt” only needs 2.")
+    expect tab.is_disabled("Merge them")
+
+    it.chair.send(Server.entries.withdraw(Seen.of(it.chair.send(Server.books.one(it.salt)).book)))
+    expect becomes_true(10s, () => tab.is_visible("That book isn't in the running."))
+    tab.click("Pick another")
+    expect tab.is_visible("No other book is in the running.")
+  })
+}
+
+test "a merge whose reply is lost is made once, and leads to the kept entry" {
+  play(() => {
+    it = one_reader_each()
+    (tab, count) = (it.open_merge(), it.events().size)
+    tab.set_network(:lost_reply(1))
+    tab.click("Merge them")
+    expect becomes_true(30s, () => tab.address() == "/books/{it.salt}")
+    expect it.events().size == count + 1
   })
 }

@@ -12,6 +12,7 @@ import ./book_forms { EditBookDialog }
 import ./book_parts { PileButtons, Places, cloth }
 import ./layout { Shell }
 import ./loads { LimitNote }
+import ./merge_dialog { MergeDialog }
 
 view BookScreen(id: Text) at "/books/{id}" in Shell {
   live found = await Server.books.one(id)
@@ -49,9 +50,11 @@ view BookScreen(id: Text) at "/books/{id}" in Shell {
 view ChairButtons(book: ListedBook) {
   live decision = calls.deciding_on(book)
   var is_editing = false
+  var is_merging = false
 
   <div class="row end">
     <button class="small" on.click={@is_editing = true}><Icon name={icons.pencil}/>"Edit"</button>
+    <button class="small ghost" on.click={@is_merging = true}>"Merge into…"</button>
     <button
       class="small ghost"
       on.click={
@@ -72,6 +75,9 @@ view ChairButtons(book: ListedBook) {
   </div>
   if @is_editing {
     <EditBookDialog book={book} on.close={@is_editing = false}/>
+  }
+  if @is_merging {
+    <MergeDialog duplicate={book} on.close={@is_merging = false}/>
   }
 }
 
