@@ -173,6 +173,28 @@ pub fn Model.set_withdrawn(edit self, id: Str, is_withdrawn: Bool) -> Bool {
   true
 }
 
+pub fn Model.merge(edit self, duplicate_id: Str, kept_id: Str) -> Bool {
+  (duplicate, kept) = (copy @books[duplicate_id], copy @books[kept_id])
+  if duplicate_id == kept_id or duplicate.is_withdrawn or kept.is_withdrawn { return false }
+  if duplicate.away.any(judge => not kept.away.has(judge)) { return false }
+
+  // It's as if the chair withdrew the duplicate, and then assigned each of its readers by hand.
+  var after = copy self
+  _ = after.set_withdrawn(duplicate_id, true)
+  for judge in duplicate.readers {
+    if not kept.readers.has(judge) {
+      if not after.is_open(judge, kept_id) or @has_declined(judge, kept_id) { return false }
+      if kept.pages > duplicate.pages and not after.has_room(judge, kept_id) { return false }
+      after.books[kept_id].readers.add(judge)
+    }
+
+    if duplicate.finished.has(judge) { after.books[kept_id].finished.add(judge) }
+  }
+
+  @books = after.books
+  true
+}
+
 pub fn Model.set_settled(edit self, is_settled: Bool) -> Bool {
   if is_settled and not @is_complete() { return false }
   @is_settled = is_settled

@@ -14,6 +14,8 @@ import ./helpers { TestJudge, as_shown }
 import ./judges
 import ./limits
 import ./main { play }
+import ./merges
+import ./merges { Entry, Pair }
 import ./model
 import ./model { Model, ModelBook, Pass }
 import ./offers { two_circles }
@@ -53,6 +55,7 @@ type Act =
   | set_author
   | set_pages
   | withdraw
+  | merge  // `judge` chooses the entry to keep.
   | enter_again
   | settle
   | reopen
@@ -118,6 +121,19 @@ test "whatever follows a limit, the server agrees with a plain model" {
   })
 }
 
+// Random steps seldom leave room for a merge, so this makes room on Salt or Moth for the other's
+// readers, and tries each act first on one of those readers and either book.
+test "whatever comes before a merge, the server agrees with a plain model" {
+  set_time_limit(2m)
+  play(() => {
+    var session = Session()
+    (duplicate, kept): (Which, Which) = if each(true, false) { (0, 2) } else { (2, 0) }
+    session.take_step(Step { act: :set_needed, judge: 3, book: kept })
+    session.take_step(Step { act: each(Act.all), judge: duplicate, book: each(duplicate, kept) })
+    session.take_step(Step { act: :merge, judge: kept, book: duplicate })
+  })
+}
+
 // `books` has each book as it was last seen in the running.
 data Session { chair: TestClient, judges: List<TestJudge>, books: List<ListedBook>, model: Model }
 
@@ -137,6 +153,7 @@ fn Session.new() -> Session {
 fn Session.take_step(edit self, step: Step) {
   (status, is_accepted) = @act(step)
   is_withdrawn = @model.books[@books[step.book].id].is_withdrawn
+    or (step.act is :merge and @model.books[@books[step.judge].id].is_withdrawn)
   expect if is_accepted {
     status == 200
   } else {
@@ -190,6 +207,11 @@ fn Session.act(edit self, step: Step) -> (Int, Bool) {
     }
     :withdraw =>
       (chair.post_call(Server.entries.withdraw(Seen.of(book))), @model.set_withdrawn(id, true))
+    :merge => {
+      kept = copy @books[step.judge]
+      seen = Seen.of(Pair { duplicate: as_entry(book), kept: as_entry(kept) })
+      (chair.post_call(Server.merges.merge(seen)), @model.merge(id, kept.id))
+    }
     :enter_again =>
       (chair.post_call(Server.entries.add(book.details)), @model.set_withdrawn(id, false))
     :settle => {
@@ -206,6 +228,14 @@ fn Session.act(edit self, step: Step) -> (Int, Bool) {
   }
 
   (reply.status(), is_accepted)
+}
+
+fn as_entry(book: ListedBook) -> Entry {
+  Entry {
+    id: book.id,
+    details: book.details,
+    reader_ids: Set.of(book.readers.map(it => copy it.id)),
+  }
 }
 
 // Ties are the server's to settle, so the model follows its draft, and checks each place in it.
