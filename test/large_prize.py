@@ -1,7 +1,7 @@
 #!/usr/bin/env python3
 # Runs the built server on a far larger prize than most: 1,000 books, and 40 judges in four circles.
-# It makes the suggested exchanges until the plan is complete. Then it empties the piles, and fills
-# them from a draft. It prints each route's slowest call.
+# It makes the suggested exchanges until the plan is complete. Then it empties the piles, fills them
+# from a draft, and merges two books. It prints each route's slowest call.
 import json
 import os
 import re
@@ -115,6 +115,19 @@ def fill_from_a_draft():
     assert slowest["drafts/show"] < 5
 
 
+def merge_two_books():
+    """The longest book goes into the shortest, so that no limit is in the way."""
+    books = sorted((book for book in call("books/list") if book["readers"]), key=lambda book: book["details"]["pages"])
+    kept, duplicate = books[0], books[-1]
+    call("entries/update", id=kept["id"], change={"was": kept["details"], "now": kept["details"] | {"readers_needed": 99}})
+    others = [book for book in call("books/list") if book["id"] not in (kept["id"], duplicate["id"])]
+    preview = call("merges/preview", duplicate_id=duplicate["id"], kept_id=kept["id"])
+    call("merges/merge", seen=preview["pair"])
+    readers = call("books/one", id=kept["id"])["book"]["readers"]
+    assert {it["id"] for it in readers} == {it["id"] for it in kept["readers"] + duplicate["readers"]}
+    assert [book for book in call("books/list") if book["id"] != kept["id"]] == others
+
+
 settings = {"ADMIN_EMAIL": "chair@example.com", "ADMIN_PASSWORD": PASSWORD, "SMTP": "log"}
 server = subprocess.Popen([os.environ["PROGRAM"]], env=os.environ | settings, stderr=open("server.log", "w"))
 try:
@@ -124,6 +137,7 @@ try:
     decline_the_most()
     join_circles()
     fill_from_a_draft()
+    merge_two_books()
 finally:
     server.terminate()
     server.wait()
