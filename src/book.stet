@@ -135,10 +135,14 @@ pub fn Book.without_step_back(self, judge: Str) -> Book {
   Book { ..self, stepped_back: without(@stepped_back, judge) }
 }
 
+pub fn Book.can_take_readers_of(self, duplicate: Book) -> Bool {
+  @readers.union(duplicate.readers).size <= @details.readers_needed
+    and not @stepped_back.has_any(duplicate.readers)
+}
+
 // Someone who reads both holds one place, which is finished if they had ticked either.
 pub fn Book.with_readers_of(self, duplicate: Book) -> Book {
-  proved require @readers.union(duplicate.readers).size <= @details.readers_needed
-  proved require not @stepped_back.has_any(duplicate.readers)
+  proved require @can_take_readers_of(duplicate)
 
   Book {
     ..self,

@@ -28,6 +28,11 @@ export mutation add_list(
       }
     }
 
+    // And those that are entered have no readers, so no ticks.
+    invariant every id: Text {
+      identical(db.books.row(id), old db.books.row(id)) or db.books.row(id)?.readers.size == 0
+    }
+
     _ = enter(edit db, edit tx, details, "list")
   }
 

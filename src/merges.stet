@@ -6,6 +6,9 @@ import ./book { Book, Details }
 import ./books
 import ./books { Judge }
 import ./history
+import ./plan { Plan, same_piles_same_loads }
+import ./roles { Role }
+import ./rules
 import ./state { State }
 
 // A merge is refused if any of this has changed since the chair saw it.
@@ -19,6 +22,14 @@ pub data Preview { pair: Pair, readers: List<Reader>, refusal: Text? }
 
 // This takes a User and not Staff, so that src/privacy.stet can call it.
 export query preview(user: User, db: State, duplicate_id: Text, kept_id: Text) -> Preview {
+  claim if succeeds { user.role >= Role.chair.rank() }
+  claim if succeeds {
+    every judge: Text {
+      (any reader in result.readers { reader.judge.id == judge })
+        == (result.pair.duplicate.reader_ids.has(judge) or result.pair.kept.reader_ids.has(judge))
+    }
+  }
+
   access.check_is_chair(user)
   (duplicate, kept) = (db.book(duplicate_id), db.book(kept_id))
   Preview {
@@ -32,6 +43,41 @@ export query preview(user: User, db: State, duplicate_id: Text, kept_id: Text) -
 }
 
 export mutation merge(_chair: Staff, edit db: State, edit tx: Tx, seen: Seen<Pair>) {
+  // It happens whole, to both entries as the chair saw them, or else not at all.
+  claim if succeeds { is_merged(seen.value, old db, db) }
+  claim if fails { identical(db, old db) }
+
+  // No other book changes.
+  claim every id: Text {
+    id == seen.value.duplicate.id
+      or id == seen.value.kept.id
+      or identical(db.books.row(id), old db.books.row(id))
+  }
+
+  claim identical(db, State { ..old db, books: db.books, events: db.events })
+  claim db.books.has_same_origin(old db.books)
+
+  // Whoever had stepped back from the book, under either title, is still kept from it.
+  claim if succeeds {
+    every judge: Text {
+      if has_stepped_back(old db, judge, seen.value.duplicate.id)
+          or has_stepped_back(old db, judge, seen.value.kept.id) {
+        has_stepped_back(db, judge, seen.value.kept.id)
+          and not rules.reads(db.books, judge, seen.value.kept.id)
+      }
+    }
+  }
+
+  claim if succeeds { rules.respects_declined_books(old db, db.books) }
+  claim if succeeds { rules.breaks_no_limit(old db, db) }
+  claim if succeeds {
+    rules.overrules_nobody(old db.offers, old db.books, db.books)
+  }
+
+  claim if succeeds {
+    every judge in seen.value.duplicate.reader_ids { db.seats.row(judge) is not none }
+  }
+
   (duplicate_id, kept_id) = (seen.value.duplicate.id, seen.value.kept.id)
   seen.check_unchanged(
     pair(db, duplicate_id, kept_id),
@@ -40,9 +86,46 @@ export mutation merge(_chair: Staff, edit db: State, edit tx: Tx, seen: Seen<Pai
 
   if refusal(db, duplicate_id, kept_id) is some(why) { fail calls.invalid(why) }
   (duplicate, kept) = (db.book(duplicate_id), db.book(kept_id))
+  if not duplicate.readers.all(judge => db.seats.has(judge)) {
+    panic("only judges on the panel hold places")
+  }
+
   db.books.put(kept_id, kept.with_readers_of(duplicate))
   db.books.put(duplicate_id, duplicate.withdrawn())
   history.record_merge(edit db, edit tx, duplicate.details.title, kept.details.title)
+
+  proof rules.merge_is_no_exchange(duplicate_id, old db.books, db.books)
+  proof if (old db).plan() returns was and db.plan() returns now {
+    if merged(was, duplicate_id, kept_id) returns afterward {
+      same_piles_same_loads(now, afterward)
+    }
+  }
+}
+
+spec fn is_merged(seen: Pair, before: State, after: State) -> Bool {
+  before.books.row(seen.duplicate.id) is some(duplicate)
+    and before.books.row(seen.kept.id) is some(kept)
+    and after.books.row(seen.duplicate.id) is some(gone)
+    and after.books.row(seen.kept.id) is some(now)
+    and seen.duplicate.describes(duplicate)
+    and seen.kept.describes(kept)
+    and identical(now, Book { ..kept, readers: now.readers, finished: now.finished })
+    and identical(gone.details, duplicate.details)
+    and identical(gone.stepped_back, duplicate.stepped_back)
+    and gone.is_withdrawn
+    and gone.readers.is_empty()
+    and every judge: Text {
+      now.readers.has(judge) == (kept.readers.has(judge) or duplicate.readers.has(judge))
+        and now.finished.has(judge) == (kept.finished.has(judge) or duplicate.finished.has(judge))
+    }
+}
+
+spec fn Entry.describes(self, saved: Book) -> Bool {
+  not saved.is_withdrawn and @details == saved.details and @reader_ids == saved.readers
+}
+
+spec fn has_stepped_back(db: State, judge: Text, id: Text) -> Bool {
+  db.books.row(id) is some(saved) and saved.stepped_back.has(judge)
 }
 
 fn pair(db: State, duplicate_id: Str, kept_id: Str) -> Pair {
@@ -55,6 +138,15 @@ fn entry_of(db: State, id: Str) -> Entry {
 }
 
 fn refusal(db: State, duplicate_id: Text, kept_id: Text) -> Text? {
+  claim if succeeds and result is none {
+    may_merge(db, duplicate_id, kept_id) and keeps_limits(db, duplicate_id, kept_id)
+  }
+
+  // Nothing else stops a merge.
+  claim if succeeds and may_merge(db, duplicate_id, kept_id) {
+    (result is none) == keeps_limits(db, duplicate_id, kept_id)
+  }
+
   if duplicate_id == kept_id { return "A book can't be merged into itself." }
   (duplicate, kept) = (db.book(duplicate_id), db.book(kept_id))
   (duplicate_title, kept_title) = ("“{duplicate.details.title}”", "“{kept.details.title}”")
@@ -79,20 +171,49 @@ fn refusal(db: State, duplicate_id: Text, kept_id: Text) -> Text? {
 
   declined = db.declined_places()
   for judge in duplicate.readers {
+    invariant every other in duplicate.readers {
+      _rest.has(other) or kept.readers.has(other) or not db.has_declined(other, kept_id)
+    }
+
     if not kept.readers.has(judge) and declined.has((judge, kept_id)) {
       return "{db.name_of(judge)} has declined a place on {kept_title}."
     }
   }
 
   plan = db.plan()
-  var afterward = copy plan
-  afterward.books.swap_remove(duplicate_id)
-  afterward.books[kept_id] = kept.with_readers_of(duplicate)
-  for judge, _ in plan.limits {
-    if plan.breaks_limit(afterward, judge) {
-      return "{kept_title} is longer, and would leave {db.name_of(judge)} over their limit."
-    }
-  }
+  afterward = merged(plan, duplicate_id, kept_id)
+  if plan.keeps_limits(afterward) { return none }
+  over = plan.limits.keys().filter(judge => plan.breaks_limit(afterward, judge))
+  names = over.map(judge => db.name_of(judge)).join(" and ")
+  "{kept_title} is longer, and would leave {names} over their limit."
+}
 
-  none
+spec fn may_merge(db: State, duplicate_id: Text, kept_id: Text) -> Bool {
+  duplicate_id != kept_id
+    and db.books.row(duplicate_id) is some(duplicate)
+    and db.books.row(kept_id) is some(kept)
+    and kept.can_take_readers_of(duplicate)
+    and kept.stepped_back.has_all(duplicate.stepped_back)
+    and every judge in duplicate.readers {
+      kept.readers.has(judge) or not db.has_declined(judge, kept_id)
+    }
+}
+
+spec fn keeps_limits(db: State, duplicate_id: Text, kept_id: Text) -> Bool {
+  db.plan() returns _
+    and if db.plan() returns plan {
+      merged(plan, duplicate_id, kept_id) returns _
+        and if merged(plan, duplicate_id, kept_id) returns afterward {
+          plan.is_within_limits(afterward)
+        }
+    }
+}
+
+// The plan as a merge would leave it.
+fn merged(take plan: Plan, duplicate_id: Str, kept_id: Str) -> Plan {
+  duplicate = plan.books.swap_remove(duplicate_id) else panic("it's in the running")
+  kept = copy plan.books[kept_id]
+  if not kept.can_take_readers_of(duplicate) { panic("`refusal` has found room for them") }
+  plan.books[kept_id] = kept.with_readers_of(duplicate)
+  plan
 }

@@ -218,6 +218,27 @@ pub proof fn only_a_free_place(taker: Text, book_id: Text, before: Books, after:
   }
 }
 
+// In a merge, whoever gains the kept entry leaves the duplicate, which nobody gains. No exchange
+// does that, so a merge can't make a declined one.
+pub proof fn merge_is_no_exchange(duplicate_id: Text, before: Books, after: Books) {
+  require every judge: Text { not reads(after, judge, duplicate_id) }
+  require every id: Text {
+    every judge: Text {
+      if reads(after, judge, id) and not reads(before, judge, id) {
+        reads(before, judge, duplicate_id)
+      }
+    }
+  }
+
+  claim every exchange: Exchange { not is_made(exchange, before, after) } by {
+    if is_made(exchange, before, after) {
+      prove exchange.adds(exchange.first_move().taker, exchange.first_move().book_id)
+      prove exchange.removes(exchange.first_move().taker, duplicate_id)
+      prove exchange.return_move() is some(back) and exchange.adds(back.taker, duplicate_id)
+    }
+  }
+}
+
 pub spec fn reads(books: Books, judge: Text, id: Text) -> Bool {
   books.row(id) is some(entry) and entry.readers.has(judge)
 }
@@ -313,6 +334,16 @@ pub fn Change.changes_only_own_ticks(self) -> Bool {
 
 // Whether a book that this judge had finished is withdrawn, with all its readers in `kept_readers`.
 fn merges_tick(before: Books, after: Books, judge: Str, kept_readers: Set<Text>) -> Bool {
+  claim if after.has_same_origin(before) {
+    result == any id: Text {
+      before.row(id) is some(was)
+        and not was.is_withdrawn
+        and after.row(id)?.is_withdrawn == true
+        and was.finished.has(judge)
+        and kept_readers.has_all(was.readers)
+    }
+  }
+
   not after.all_changes(before, (_, was, now) => {
     is_withdrawn = was?.is_withdrawn == false and now?.is_withdrawn == true
     not (is_withdrawn and finished(was).has(judge) and kept_readers.has_all(readers(was)))
