@@ -6,6 +6,8 @@ A judge can set a limit on their pages, and the chair can fill the open places f
 
 A book is known by its title and author, whatever their capitals, spacing, punctuation and accents on Latin letters, including those of ø, ł and đ. That's as far as matching goes. A subtitle, a book's earlier title, or a spelling such as "ae" for "æ" makes a new entry, with no warning, and the first entry's step backs don't apply to it.
 
+The chair can mend that with "Merge into…" on the duplicate's page. Its readers move to the entry that's kept, with their Finished ticks, and it's withdrawn. A merge that would overfill the kept entry, or get around a step back, a limit or a judge's refusal of the kept entry, is refused with its reason.
+
 ## Starting it
 It's written in Stet, and needs Node 22.15 or later to run this way or to be tested.
 
@@ -24,7 +26,7 @@ The proofs are about calls that return, and take the store's library at its word
 These are `State.rules` and `State.invariants`, in src/state.stet.
 - Nobody can step back for a judge, undo it for them, or change their reason.
 - No change or open offer gives a judge a book that they've stepped back from. They have to undo that first.
-- While a judge has a book, only they can tick it as finished or clear the tick.
+- While a judge has a book, only they can tick it as finished or clear the tick. The one exception is for a merge: their tick on a book that's being withdrawn can pass to a book that has all of its readers.
 - A judge's pile is changed only by that judge, by the chair, or by an exchange that they agreed to. That exchange is then made whole, and no other pile changes with it.
 - A book only passes straight from one judge to another if that leaves fewer circles. The chair can still move any book in two steps, by taking its reader off and assigning the place.
 - Nobody can agree or decline for someone else. A refusal stays until its judge takes it back or loses their seat, or a book in it is withdrawn. So no judge can end another's, except by doing one of those as the chair.
@@ -35,7 +37,7 @@ These are `State.rules` and `State.invariants`, in src/state.stet.
 - No change that gives someone a book raises a judge's load and leaves it above their limit, unless it changes only the pile of whoever is making it.
 - Someone who has 100 offers and refusals standing can't start another.
 - Only judges on the panel hold places.
-- Only the chair enters, edits or withdraws a book, changes the panel, or settles the plan.
+- Only the chair enters, edits or withdraws a book, changes the panel, or settles the plan. So only the chair can merge, since that withdraws one.
 - A settled plan is complete, counting every seated judge and every book that's in the running.
 - A reader only leaves a book in a settled plan by stepping back, or when their seat or the book goes.
 
@@ -45,6 +47,8 @@ These rules see one change at a time, and only what it saves. So they can't tell
 - An exchange that the judges agree to, or that the chair makes, happens whole and leaves fewer circles. It takes no book from a judge who has finished it. It's made by the last of its judges to agree, and no sooner.
 - No assignment by the chair to another judge, no exchange and no accepted draft breaks a limit. No exchange that would is suggested, or left on offer after a change. Setting a limit changes no book.
 - Only the chair is sent a draft. Accepting one adds exactly the readers that it lists, takes no book off a pile, and changes nothing else about a book. None of those readers has stepped back from the book or declined it. It's only accepted if its fingerprint is the one that the chair sent, and a refusal changes nothing. The fingerprint is the SHA-256 of all that the draft shows, so this takes it that no two drafts have the same one.
+- A merge happens whole or not at all, and changes no other book. It's only made if both entries have the details and readers that the chair sent back. The kept entry then has the readers and ticks of both, and is otherwise the same, and the duplicate is withdrawn with its step backs and no readers.
+- After a merge, everyone who had stepped back from either entry is still kept from the one that's left. It gives nobody an entry that they've declined, and breaks no limit. Only the chair is sent its preview, which lists exactly the readers of the two entries.
 - A judge can always step back from a book that's in the running, and is never refused a book that's open to them, whatever their limit.
 - "These need readers" has only books that are open to that judge, so none that they've stepped back from. It's empty only if there are none. The table of books and a book's page mark a book as free to take exactly when it's open to that judge.
 - No exchange that's suggested or on offer gives a judge a book that they've stepped back from, and they're never advised to share one. A refusal of such an exchange shows no loads or links.
@@ -73,9 +77,10 @@ These are in src/book.stet, plan.stet and exchange.stet.
 - That the search misses no exchange that would help, by comparing it with trying them all on generated plans, and that an exchange parts no judges who were connected. Its ranking is tested by examples.
 - That a draft leaves no place open that it could fill, and that passing one of its places on wouldn't help, by trying every pass on generated plans. That the same plan gives the same draft.
 - The rest of what a draft shows: its loads, its map, and who is kept from each book. That accepting it makes one entry in the history.
+- That a merge makes one entry in the history, leaves a settled plan settled, and ends the offers that name the duplicate. The ticks that its preview shows, and the words of each refusal.
 - That a limit stops nothing else, such as a correction or a swap for a shorter book, and that it outlasts a seat. Whether the Exchanges screen blames limits or refusals.
 - That each route refuses visitors, and each mutation those who may not use it. That no reply gives away an email address, and no mutation's reply a reason.
-- Races for a last place or against a refusal, lost replies, screens that are out of date, and restarts.
+- Races for a last place or against a refusal or a merge, lost replies, screens that are out of date, and restarts.
 - That every refusal is listed and can be taken back, and that it shows loads just while its exchange could be made.
 - That an edit leaves its book's offers standing, and clears no other agreement. That an agreement is refused if it's sent from a screen that's older than the edit.
 - That the table of books leaves none out.
@@ -85,7 +90,7 @@ These are in src/book.stet, plan.stet and exchange.stet.
 ## Finding your way
 - src/book.stet, plan.stet, exchange.stet, suggestions.stet and filling.stet are the plan as plain values. Start there.
 - src/state.stet and rules.stet have the saved data and its rules, and src/access.stet says who may see and do what. The other files in src/ export what the screens in site/src/ call.
-- The page uses Stet's look, data table, dialogs, menus, toasts, tooltips, avatars and icons. It leaves extra/zoomable, since the map fits a panel of judges at any width and a page's scroll shouldn't catch on it. It leaves the combobox too, since the chair needs to see every judge's load side by side when assigning a book. A draft's books that would lack readers are in a data table, but its new books are folded lists, since a phone has to show every judge's load before any titles.
+- The page uses Stet's look, data table, dialogs, menus, toasts, tooltips, avatars and icons. It leaves extra/zoomable, since the map fits a panel of judges at any width and a page's scroll shouldn't catch on it. It uses the combobox to pick the entry to keep in a merge, but not to assign a book, where the chair needs to see every judge's load side by side. A draft's books that would lack readers are in a data table, but its new books are folded lists, since a phone has to show every judge's load before any titles.
 - A chair can make another chair, who can then demote or disable the first. One server holds one prize.
 
 ## Putting it online
