@@ -74,7 +74,7 @@ The ticket for merging is silent on these, so each has an answer for now.
 - Accepting doesn't settle the plan. The history gets one entry, which says how many books each judge was given.
 
 ### Merging a book that was entered twice
-- On a book's page, the chair can merge it into any other book in the running, whatever their titles and authors. They first see both entries, who would read the kept one, and any reason that it can't be done.
+- On a book's page, the chair can merge it into any other book in the running, whatever their titles and authors. The list shows the first 100 by title, and typing finds any other. They first see both entries, who would read the kept one, and any reason that it can't be done.
 - The kept entry keeps its details and its readers, and gains the duplicate's readers with their Finished ticks. Someone who read both holds one place, which is finished if they had ticked either. That's the only way that a judge gets a tick without making it.
 - The duplicate is withdrawn. So the offers and refusals that name it end, and if it's entered again it has its step backs and no readers.
 - A merge is refused if the two have more readers between them than the kept entry needs, or if a judge who would gain the kept entry has stepped back from it, has declined it, or would have their limit broken. It's also refused if anyone, seated or not, has stepped back from the duplicate and not from the kept entry.

@@ -86,7 +86,7 @@ dialog.roomy textarea { min-height: 10rem; max-height: 40vh }
 /* Merging */
 .merge { overflow-wrap: anywhere }
 .merge [role=listbox] { max-height: 45vh; overflow-y: auto }
-.merge [role=option] { padding-block: .35rem }
+.merge [role=option] { padding-block: .35rem; white-space: normal }
 .merge-entries { outline: none; display: grid; grid-template-columns: repeat(auto-fit, minmax(min(14rem, 100%), 1fr)); gap: .75rem }
 .merge-entries .card { --gap: .4rem; align-content: start }
 .merge-readers > li { align-items: center }
