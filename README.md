@@ -20,43 +20,47 @@ Open http://127.0.0.1:8081 and sign in with those, as the chair. Enter the books
     stet accept            # records the saved types, after they change
 
 ## What's proved
-The proofs are about calls that return, and take the store's library at its word.
+The proofs are about calls that return, and take the store's library at its word. They end at the server's reply, so what the page draws is only tested.
+
+A "book" below is one entry. Noticing that two entries are the same book is only tested, and a step back from one doesn't cover the other. A judge's "refusal" is an exchange or a book that they've declined. A change "breaks a limit" if it raises a judge's load and leaves it above their limit.
 
 ### For every mutation, including any that's added later
 These are `State.rules` and `State.invariants`, in src/state.stet.
 - Nobody can step back for a judge, undo it for them, or change their reason.
 - No change or open offer gives a judge a book that they've stepped back from. They have to undo that first.
-- While a judge has a book, only they can tick it as finished or clear the tick. The one exception is for a merge: their tick on a book that's being withdrawn can pass to a book that has all of its readers.
+- While a judge has a book, only they can tick it as finished or clear the tick. The one exception is for a merge: when a book is withdrawn, a judge's tick on it can pass to a book that all of its readers now read.
 - A judge's pile is changed only by that judge, by the chair, or by an exchange that they agreed to. That exchange is then made whole, and no other pile changes with it.
 - A book only passes straight from one judge to another if that leaves fewer circles. The chair can still move any book in two steps, by taking its reader off and assigning the place.
-- Nobody can agree or decline for someone else. A refusal stays until its judge takes it back or loses their seat, or a book in it is withdrawn. So no judge can end another's, except by doing one of those as the chair.
+- Nobody can agree or decline for someone else. A refusal stays until its judge takes it back, or the chair takes away their seat, or withdraws or merges away a book in it.
 - No agreement outlasts a change to the title, author or pages of a book in its exchange.
 - No change makes a declined exchange, unless it's a judge taking a free place for themselves.
 - While a judge has declined a book, nobody else can put it on their pile, and no change leaves an offer that would.
 - Only a judge can set, change or clear their limit.
-- No change that gives someone a book raises a judge's load and leaves it above their limit, unless it changes only the pile of whoever is making it.
-- Someone who has 100 offers and refusals standing can't start another.
+- Nobody else can give a judge a book that breaks their limit. Their own choice of book, or a corrected page count, can still put them over it.
+- Someone who has 100 offers and refusals standing can't start another. Counting them is only tested.
 - Only judges on the panel hold places.
 - Only the chair enters, edits or withdraws a book, changes the panel, or settles the plan. So only the chair can merge, since that withdraws one.
 - A settled plan is complete, counting every seated judge and every book that's in the running.
 - A reader only leaves a book in a settled plan by stepping back, or when their seat or the book goes.
 
-These rules see one change at a time, and only what it saves. So they can't tell half of a swap by the chair from a hand-over, or a free place or a draft from a book that's simply taken. The claims below cover those for today's routes.
+These rules see only what each change saves, and not what was asked for. So they don't show that the chair's swap is made whole, that an exchange for a free place joins circles, or that a draft adds what it showed. The claims below do, for today's routes.
 
 ### For the routes that exist today
-- An exchange that the judges agree to, or that the chair makes, happens whole and leaves fewer circles. It takes no book from a judge who has finished it. It's made by the last of its judges to agree, and no sooner.
+- An exchange that the judges agree to, or that the chair makes, happens whole and leaves fewer circles. It takes no book from a judge who has finished it. Unless the chair makes it, it's made when the last of its judges agrees, and no sooner.
 - No assignment by the chair to another judge, no exchange and no accepted draft breaks a limit. No exchange that would is suggested, or left on offer after a change. Setting a limit changes no book.
-- Only the chair is sent a draft. Accepting one adds exactly the readers that it lists, takes no book off a pile, and changes nothing else about a book. None of those readers has stepped back from the book or declined it. It's only accepted if its fingerprint is the one that the chair sent, and a refusal changes nothing. The fingerprint is the SHA-256 of all that the draft shows, so this takes it that no two drafts have the same one.
-- A merge happens whole or not at all, and changes no other book. It's only made if both entries have the details and readers that the chair sent back. The kept entry then has the readers and ticks of both, and is otherwise the same, and the duplicate is withdrawn with its step backs and no readers.
-- After a merge, everyone who had stepped back from either entry is still kept from the one that's left. It gives nobody an entry that they've declined, and breaks no limit. Only the chair is sent its preview, which lists exactly the readers of the two entries.
+- Only the chair is sent a draft. Accepting one adds exactly the readers that it lists, takes no book off a pile, and changes nothing else about a book. None of those readers has stepped back from the book or declined it. If it can't be accepted, nothing changes.
+- A draft is only accepted if it has the same fingerprint as the one that the chair saw. That a different draft gets a different fingerprint is only tested.
+- A merge happens whole or not at all, and changes no other book. It's only made if both entries still have the details and readers that the chair confirmed. The kept entry then has the readers and ticks of both, and is otherwise the same. The duplicate is withdrawn, with its step backs and no readers.
+- After a merge, everyone who had stepped back from either entry is still kept from the one that's left. The merge breaks no limit, and doesn't give the kept entry to anyone who has declined it. Someone who had declined only the duplicate can be given the kept entry afterward.
+- Only the chair is sent a merge's preview, which lists exactly the readers of the two entries that it shows. That those are the two that the chair picked is only tested.
 - A judge can always step back from a book that's in the running, and is never refused a book that's open to them, whatever their limit.
 - "These need readers" has only books that are open to that judge, so none that they've stepped back from. It's empty only if there are none. The table of books and a book's page mark a book as free to take exactly when it's open to that judge.
-- No exchange that's suggested or on offer gives a judge a book that they've stepped back from, and they're never advised to share one. A refusal of such an exchange shows no loads or links.
-- No suggestion gives a judge a book that they've declined, and they're never advised to share one. A book's page marks a judge as having declined it exactly when they have. Taking the book ends their refusal of it.
-- Someone who has no seat and isn't the chair gets the same refusal from each query about the plan, whatever the plan holds. They aren't told the prize's name.
-- Changing a judge's reason changes no reply or refusal from those queries, except to that judge and the chair. Stepping back saves the reason in one place, and just one function can read it there.
+- No exchange that's suggested or on offer gives a judge a book that they've stepped back from, and no suggestion gives them one that they've declined. Nor are they advised to take either kind. A declined exchange that a step back now rules out shows no loads or links.
+- A book's page marks a judge as having declined it exactly when they have. Taking the book ends their refusal of it.
+- Someone who has no seat and isn't the chair is turned away by each query about the plan, in the same words whatever the plan holds. They aren't told the prize's name.
+- Those queries give away nothing of a judge's reason for stepping back, except to that judge and the chair. Stepping back saves the reason in one place, and just one function can read it there.
 
-The last two cover the queries that src/privacy.stet lists, and say nothing of timing or of a mutation's reply. All of these end at the server's reply, and what the page draws from it is only tested.
+The last two cover the queries that src/privacy.stet lists, and say nothing of timing or of a mutation's reply.
 
 ### For the functions that decide
 These are in src/book.stet, plan.stet and exchange.stet.
@@ -67,7 +71,7 @@ These are in src/book.stet, plan.stet and exchange.stet.
 
 ## What's checked as it runs
 - A book can't be saved with more readers than it needs, or with a reader who has stepped back. That's the `where` on its type, and a lemma fails if that's loosened.
-- The search for exchanges isn't proved. So each suggestion is checked on every call: it can be made, it leaves fewer circles, it isn't already on offer or declined, it gives nobody a book that they've declined, and it breaks no limit.
+- The search for exchanges isn't proved. So each suggestion is checked on every call: it can be made, it leaves fewer circles, it isn't already on offer or declined, it gives nobody a book that they've declined, and it breaks no limit. The claims above about suggestions rest on that check.
 - Nor is the search for a draft. So each draft is checked on every call: it only fills open places, with judges who haven't stepped back or declined, and it breaks no limit. The claims above about drafts rest on that check.
 - No change gives an entry the title and author of another, or brings a withdrawn one back beside its twin. Which spellings count as the same is only tested.
 - Rows that another release saved are only checked against `State.invariants`, at a start. A start also drops any offer that has lapsed under today's rules.
