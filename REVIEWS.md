@@ -31,3 +31,38 @@ Each of these was seen, and breaks no written rule, but could hurt someone.
 - **A draft can blame limits for a place that could be filled.** Ann's limit is 600 and Ben's is 700, and books of 300, 300, 500 and 200 pages each need one reader. The draft leaves the last open, and says that neither has room, though Ann could read the first two and Ben the others. README.md warns of this.
 - **A pasted list's headings are skipped, and not checked.** Under "Title, Author, Year, Price", a book of 2026 that costs 18 is entered with 2,026 pages and 18 readers.
 - **A judge can take anyone's name.** Once Ann renames herself "Chair", the history records what she does as "Chair took “Yew”."
+
+## 2027-01-09, a second look at the same code
+The two bugs above are still open, and aren't repeated here.
+
+### What was tried
+- README.md's instructions for starting the app and putting it online, on a clean clone. Backups couldn't be tried, because of bug 1.
+- Data saved by three earlier versions, with twin spellings, offers and refusals, then opened, edited, merged and drafted by this one. Nothing was lost.
+- A data file cut short or damaged, and a second server on the same folder, each of which is refused with its reason. A changed ADMIN_EMAIL, an expired invitation, and 200 races of two chairs demoting each other.
+- In Chromium, with real mouse and key events: double clicks, a held Enter, ticks on a slow network, Back under an open dialog, another person signing in from a second tab, a chair demoted with a reason on screen, and a restart under an open page. Numbers such as "1,200" in forms, odd addresses for the table of books, and 1,000 books with 40 judges at desktop and phone widths.
+- About 40 more pasted lists and 27 more pairs of spellings. 600 small drafts with step backs, which all left as few circles as trying every way does. Drafts under tight limits, and one of 82,000 books, which took 1.2 seconds.
+
+### Bugs, worst first
+#### 1. The app can't be released, so it can't be put online as README.md says
+- **Input:** on a clean clone, run `stet release --verify --target x86_64-linux-gnu` and then `stet deploy docker`, as "Putting it online" says.
+- **Right answer:** out/ has the server, and the second command adds a Dockerfile and out/backup.
+- **What it did:** the release exited with 1, saying "FAILED: 9 errors. Nothing was built." Each error is "unproved", about the `where` on `Book`, at lines 114, 118, 125, 131, 135 and 148 of src/book.stet. `stet deploy docker` then said that out/ has no release. So there's nothing to ship, and no out/backup, which is the only way to back up that README.md allows.
+- A plain `stet release` fails in the same way, even just after `stet prove --thorough` has passed, so the gate doesn't show it. `stet build` and `stet run --watch` work. It isn't new: the release also fails, with 7 errors, at e16b166 and 5af2bd1.
+
+#### 2. The Exchanges screen overlooks an unread book that needs one reader
+This is minor, and ends once someone takes the book.
+- **Input:** four judges have empty piles. The only book is Solo, which needs one reader, and nobody has a limit, a step back or a refusal. The chair opens Exchanges.
+- **Right answer:** it names Solo, which would join two circles if the chair asked for another reader. NOTES.md says that the screen "names a book that could join two circles, if there is one".
+- **What it did:** it named none, and said "They need a book that judges from two circles are free to read together", though all four are free to read Solo. Once Solo was assigned, it said "One would if the chair asked for another reader on Solo."
+
+### For the owner to decide
+Each of these was seen, and breaks no written rule, but could hurt someone.
+- **Correcting a title frees the old one from its step backs** (README.md warns of this). Ann steps back from "Salt", and the chair edits it to "Salt: A Novel". "Salt" can then be entered again, and a draft gives it to Ann. The history says only "Chair edited “Salt: A Novel”", with no earlier title.
+- **Greek in capitals makes a second entry,** since Greek leaves its accents off capitals. Ann stepped back from a book by "Κώστας Ταχτσής", and was offered and drafted the same title by "Κώστας ΤΑΧΤΣΗΣ". "Hawaiʻi" and "Hawai'i", "Ёлка" and "Елка", and "Salt & Tide" and "Salt and Tide" make two entries as well.
+- **Taking a judge off the panel by mistake can't be undone.** Seated again, they have no pile, ticks or refusals, so the chair can assign them a book that they had declined. The history says "Ann left the panel", and not which books she lost.
+- **"Make chair" takes one press, asks nothing, and isn't in the history.** That person can at once read every judge's reason for stepping back, and can demote the first chair.
+- **A second invitation to one address renames the first judge.** The chair invited Eve and assigned her Yew, and then invited Fay with Eve's address by mistake. It succeeded, Yew's reader became "Fay", and the history said nothing.
+- **"Make it now" isn't stopped by an edit, as Agree is.** Salt went from 300 to 2,000 pages while the chair was being asked to confirm an offer, and it was still handed to Cat.
+- **Settling only checks the loads.** After the chair looked, Ann and Dev traded two books of 300 pages by dropping and taking them. Settling from the earlier view was accepted.
+- **A step back from an out-of-date dialog erases the reason.** Ann had the dialog open, and stepped back elsewhere with a reason. Pressing "Step back" in the first one left the reason blank, with no warning.
+- **The map names a judge by their first word.** "Dr Ann Lee" and "Dr Ben Ray" are both "Dr". With 40 judges in one circle, its names are too small to read on a phone.
