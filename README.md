@@ -15,9 +15,10 @@ It's written in Stet, and needs Node 22.15 or later to run this way or to be tes
 
 Open http://127.0.0.1:8081 and sign in with those, as the chair. Enter the books under Books, and invite the judges under People. `stet run` prints each mail in place of sending it. The server also starts with no settings, but then has no chair.
 
-    stet test --scripts    # runs the tests, including those of the built server
+    stet test --scripts    # runs the tests, including those of the built server and the release
     stet prove             # proves the claims
     stet accept            # records the saved types, after they change
+    slow/put_online.py     # tries "Putting it online", and a backup, on a clean clone
 
 ## What's proved
 The proofs are about calls that return, and take the store's library at its word. They end at the server's reply, so what the page draws is only tested.
@@ -92,7 +93,7 @@ These are in src/book.stet, plan.stet and exchange.stet.
 - A prize of 1,000 books and 40 judges, in test/large_prize.py, including that its draft is sent within five seconds.
 
 ## Finding your way
-- src/book.stet, plan.stet, exchange.stet, suggestions.stet and filling.stet are the plan as plain values. Start there.
+- src/details.stet, book.stet, plan.stet, exchange.stet, suggestions.stet and filling.stet are the plan as plain values. Start there.
 - src/state.stet and rules.stet have the saved data and its rules, and src/access.stet says who may see and do what. The other files in src/ export what the screens in site/src/ call.
 - The page uses Stet's look, data table, dialogs, menus, toasts, tooltips, avatars and icons. It leaves extra/zoomable, since the map fits a panel of judges at any width and a page's scroll shouldn't catch on it. It uses the combobox to pick the entry to keep in a merge, but not to assign a book, where the chair needs to see every judge's load side by side. A draft's books that would lack readers are in a data table, but its new books are folded lists, since a phone has to show every judge's load before any titles.
 - A chair can make another chair, who can then demote or disable the first. One server holds one prize.
@@ -102,7 +103,7 @@ Stet's pages are experimental.
 
 Anyone who can reach the app can create an account, though they see nothing of the plan until the chair gives them a seat. Calls aren't limited, and the history is kept for good. So anyone who joins could keep the server busy, and a judge with a script could in time fill it.
 
-For a hosting service, run `stet release --verify --target x86_64-linux-gnu` and then `stet deploy docker`, which adds a Dockerfile and out/backup. Ship everything in out/, and give it these settings. `stet doc DEPLOY BACKUPS` has the rest.
+For a hosting service, run `stet release --verify --target x86_64-linux-gnu` and then `stet deploy docker`, which adds a Dockerfile and out/backup. That takes a copy of Stet that has its tools stet-service-files and stet-backup. Ship everything in out/, and give it these settings. `stet doc DEPLOY BACKUPS` has the rest.
 - HOST=0.0.0.0 serves other machines, and PORT is 8080 by default. HOSTS lists the names that people call it by, separated by commas, such as notes.example.com or a router's nas.lan or nas.fritz.box. The server refuses any other, apart from an address or a local name such as localhost.
 - STET_BEHIND_PROXY=https says that a proxy in front of it handles TLS. With no proxy, as on a local network, set it to `none`. Passwords and cookies then travel unencrypted.
 - DATA is the folder that it saves in, which has to be on a disk that lasts. After the first start, set DATA_THERE=1, so that it won't start empty if that disk is missing. Back it up with `out/backup --from FOLDER --to NEW_FOLDER`, and never with cp.

@@ -1,7 +1,7 @@
 // A judge agrees to a book as they saw it.
 import test_tabs { css }
 import server/scenarios { becomes_true, wait }
-import ./book { Details }
+import ./details { Details }
 import ./exchange { Exchange }
 import ./helpers { entry, split_prize }
 import ./main { play }

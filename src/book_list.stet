@@ -2,7 +2,7 @@
 import calls
 import csv
 import unicode
-import ./book { Author, Details, Pages, ReaderCount, Title }
+import ./details { Author, Details, Pages, ReaderCount, Title }
 
 // Each line has a title, an author, a page count, and optionally its own number of readers.
 pub fn read(text: Str, usual_readers: ReaderCount) -> List<Details> {

@@ -3,7 +3,8 @@ import fields
 import json { Json }
 import server/backend { User }
 import ./access
-import ./book { Book, Details }
+import ./book { Book }
+import ./details { Details }
 import ./plan { Limit }
 import ./state { Reason, State }
 

@@ -6,7 +6,8 @@ import json { Json }
 import sha256
 import server/backend { Staff, Tx, User }
 import ./access
-import ./book { Book, Edition }
+import ./book { Book }
+import ./details { Edition }
 import ./exchange { Place }
 import ./filling
 import ./history

@@ -1,10 +1,11 @@
 // The chair enters, edits and withdraws books.
 import calls { Edit, Seen }
 import server/backend { Staff, Tx }
-import ./book { Book, Details, ReaderCount }
+import ./book { Book }
 import ./book_list
 import ./books
 import ./books { ListedBook }
+import ./details { Details, ReaderCount }
 import ./state { State }
 
 export mutation add(_chair: Staff, edit db: State, edit tx: Tx, details: Details) -> Text {

@@ -1,5 +1,6 @@
 // A change to one or two piles that's meant to join two circles.
-import ./book { Book, Edition }
+import ./book { Book }
+import ./details { Edition }
 import ./plan { Plan, same_pile_same_load, same_piles_same_count, same_piles_same_loads }
 
 pub type Exchange =

@@ -1,9 +1,9 @@
 // The exchanges as the panel sees them: those on offer, those suggested and those declined.
 import server/backend { User }
 import ./access
-import ./book { Edition }
 import ./books
 import ./books { Judge, ListedBook }
+import ./details { Edition }
 import ./exchange { Exchange, Move, Place }
 import ./overview
 import ./plan { Limit, Plan }

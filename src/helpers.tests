@@ -2,9 +2,9 @@
 import calls { Edit, Seen }
 import server/scenarios { TestClient }
 import ./account { signed_in }
-import ./book { Details, Edition, Pages, ReaderCount, Title }
 import ./books
 import ./books { ListedBook }
+import ./details { Details, Edition, Pages, ReaderCount, Title }
 import ./entries
 import ./exchange { Exchange }
 import ./exchanges

@@ -2,9 +2,10 @@
 import calls { Seen }
 import server/backend { Staff, Tx, User }
 import ./access
-import ./book { Book, Details }
+import ./book { Book }
 import ./books
 import ./books { Judge }
+import ./details { Details }
 import ./history
 import ./plan { Plan, same_piles_same_loads }
 import ./roles { Role }

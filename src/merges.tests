@@ -3,8 +3,8 @@ import tasks
 import test_tabs { BrowserTab, css }
 import server/scenarios { TestClient, becomes_true, kill, start }
 import ./account { signed_in }
-import ./book { Pages, Title }
 import ./books { ListedBook }
+import ./details { Pages, Title }
 import ./entries
 import ./exchange { Exchange }
 import ./exchanges

@@ -4,7 +4,8 @@
 import calls { Seen }
 import server/backend { Staff, Tx, User }
 import ./access
-import ./book { Book, Edition }
+import ./book { Book }
+import ./details { Edition }
 import ./exchange { Exchange, Move, Place }
 import ./plan { Plan }
 import ./rules

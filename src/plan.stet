@@ -1,5 +1,6 @@
 // The reading plan as a plain value: its loads, its circles, and whether it's complete.
-import ./book { Book, Pages }
+import ./book { Book }
+import ./details { Pages }
 
 // The most pages that a judge may be given.
 pub type Limit = Int where 1 <= it <= 1_000_000, "Enter a limit from 1 to 1,000,000 pages."

@@ -1,4 +1,4 @@
-import ./book { Details, ReaderCount }
+import ./details { Details, ReaderCount }
 
 // A book in a test. `readers` and `stepped_back` have a letter for each judge.
 pub fn test_book(

@@ -3,9 +3,9 @@
 import calls { Edit, Seen }
 import server/scenarios { TestClient, kill, start }
 import ./account { signed_in }
-import ./book { Author, Details, Pages, ReaderCount, Title }
 import ./books
 import ./books { ListedBook }
+import ./details { Author, Details, Pages, ReaderCount, Title }
 import ./drafts
 import ./entries
 import ./exchange { Exchange }

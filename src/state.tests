@@ -1,6 +1,6 @@
 // These tests break each rule on purpose. The mutations never do, so nothing else would notice if a
 // rule were weakened or removed.
-import ./book { Title }
+import ./details { Title }
 import ./helpers { entry }
 import ./panel
 

@@ -2,8 +2,8 @@
 import editing { Draft }
 import widgets/dialog
 import widgets/toasts
-import ../../src/book { Details }
 import ../../src/books { ListedBook }
+import ../../src/details { Details }
 import ../../src/entries
 import ./layout { Field }
 

@@ -6,9 +6,9 @@ import text_search
 import widgets/combobox
 import widgets/dialog
 import widgets/toasts
-import ../../src/book { Details }
 import ../../src/books
 import ../../src/books { ListedBook }
+import ../../src/details { Details }
 import ../../src/merges
 import ../../src/merges { Entry, Preview, Reader }
 

@@ -3,7 +3,7 @@ import calls { Seen }
 import icons { Icon }
 import widgets/dialog
 import widgets/toasts
-import ../../src/book { Edition }
+import ../../src/details { Edition }
 import ../../src/exchange { Exchange }
 import ../../src/exchanges { Choice, Party, Proposal, ShownMove, Stage }
 import ../../src/offers
