@@ -2,6 +2,7 @@ import test_tabs { css }
 import server/saved_state
 import server/scenarios { anonymous, kill, start }
 import ./account { joined, signed_in }
+import ./details { Author, Title }
 import ./helpers { entry, new_book, new_judge, readers_of }
 import ./main { play }
 import ./history
@@ -177,6 +178,48 @@ test "a book that's typed, pasted or edited without its accents is the same book
       title: "Cafe Nights: A Novel",
     })))
   })
+}
+
+test "spaces and punctuation count for nothing, whether they differ or are missing" {
+  play(() => {
+    for (first, second) in [
+      (written("Disgrace", "J.M. Coetzee"), written("Disgrace", "JM Coetzee")),
+      (written("Libra", "Don DeLillo"), written("Libra", "Don De Lillo")),
+      (written("三体", "刘 慈欣"), written("三体", "刘慈欣")),
+      (written("The Handmaid's Tale"), written("The Handmaids Tale")),
+      (written("10,000 Doors"), written("10000 Doors")),
+      (written("Now Here"), written("Nowhere")),
+    ] {
+      _ = signed_in("chair").send(Server.entries.add(first))
+      expect signed_in("chair").send(Server.entries.add(second)) fails e
+        and e.message == "“{second.title}” has been entered already."
+    }
+  })
+}
+
+test "matching goes no further than that" {
+  play(() => {
+    chair = signed_in("chair")
+    titles: List<Title> = ["?", "!", "Salt & Tide", "Salt and Tide", "Salt"]
+    for title in titles { _ = chair.send(Server.entries.add(written(title))) }
+
+    _ = chair.send(Server.entries.add(written("Salt Iris", "Vane")))
+    expect chair.send(Server.books.list()).size == 6
+  })
+}
+
+test "a step back still holds when its book is entered again without its full stops" {
+  play(() => {
+    (chair, ann, usa) = (signed_in("chair"), new_judge("ann"), new_book("U.S.A."))
+    ann.step_back(usa)
+    chair.send(Server.entries.withdraw(Seen.of(chair.send(Server.books.one(usa)).book)))
+    expect chair.send(Server.piles.add(new_book("USA"), ann.id)) fails e
+      and e.message == "ann has stepped back from “USA”."
+  })
+}
+
+fn written(title: Title, author: Author = "Iris Vane") -> Details {
+  Details { title, author, pages: 300 }
 }
 
 test "a book isn't withdrawn from a judge who took it after the chair looked" {
