@@ -20,8 +20,9 @@ table Word  | spelling: Str {
   japanese  | "雪"
 }
 
-// What a keyboard, a word processor or a web page may put between two words.
+// What a keyboard, a word processor or a web page may put between two words, or inside one.
 table Gap          | spelling: Str {
+  nothing          | ""
   space            | " "
   two_spaces       | "  "
   no_break_space   | "\u{a0}"
@@ -57,7 +58,7 @@ table accented(letter: Char) -> Str {
   else => ""
 }
 
-data Typing { gap: Gap, is_in_capitals: Bool, has_soft_hyphens: Bool, accent: u8? }
+data Typing { gap: Gap, inner_gap: Gap, is_in_capitals: Bool, has_soft_hyphens: Bool, accent: u8? }
 
 fn written(letter: Char, typing: Typing) -> Text {
   forms = accented(letter).words().list()
@@ -74,7 +75,8 @@ fn typed(words: [(Word, Typing)]) -> Text {
   var text = "The"
   for (word, typing) in words.first_items(6) {
     text.add(typing.gap.spelling)
-    for letter in word.spelling.chars {
+    for at, letter in word.spelling.chars.list() {
+      if at == 1 { text.add(typing.inner_gap.spelling) }
       text.add(written(letter, typing))
       if typing.has_soft_hyphens { text.add("\u{ad}") }
     }
@@ -98,16 +100,22 @@ test "the same words are the same book, however they're typed" (
   expect key(one, other) == key(other, one)
 }
 
-test "different words are a different book" (
+test "different letters are a different book" (
   ones: List<(Word, Typing)>,
   others: List<(Word, Typing)>,
 ) {
-  if ones.first_items(6).map(it => it.0) == others.first_items(6).map(it => it.0) { return }
+  if letters(ones) == letters(others) { return }
   expect key(typed(ones), "Ida") != key(typed(others), "Ida")
   expect key("Salt", typed(ones)) != key("Salt", typed(others))
 }
 
-expect key("Now Here", "Ida") != key("Nowhere", "Ida")
+fn letters(words: [(Word, Typing)]) -> Text {
+  words.first_items(6).map(it => it.0.spelling).join("")
+}
+
+expect key("Now Here", "Ida") == key("Nowhere", "Ida")
+expect key("ΟΔΟΣ ΜΟΥ", "Ida") == key("οδοσμου", "Ida")
+expect key("Salt", "Iris Vane") != key("Salt Iris", "Vane")
 expect key("?", "Ida") != key("!", "Ida")
 expect key("Émile's Café", "Zoë Núñez") == key("Emile's Cafe", "Zoe Nunez")
 
