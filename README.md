@@ -4,7 +4,7 @@ A reading plan for a book prize. The chair enters the books and says how many re
 
 A judge can set a limit on their pages, and the chair can fill the open places from a draft that keeps to every limit. The draft aims first to fill places, then to join circles, and then to even the loads. It isn't always the best possible. No single new place could be passed to another judge to improve it, but moving several at once might fill more places, join more circles or leave the loads closer.
 
-A book is known by its title and author, whatever their capitals, spacing, punctuation and accents on Latin letters, including those of ø, ł and đ. That's as far as matching goes. A subtitle, a book's earlier title, or a spelling such as "ae" for "æ" makes a new entry, with no warning, and the first entry's step backs don't apply to it.
+A book is known by its title and author, whatever their capitals and their accents on Latin letters, including those of ø, ł and đ. Spaces and punctuation count for nothing, whether they differ or are missing, so "J.M. Coetzee" is "JM Coetzee", and "Now Here" is "Nowhere". Titles and authors are compared separately, and one that's all punctuation keeps it, so "?" isn't "!". That's as far as matching goes. A subtitle, a book's earlier title, "and" for "&", or a spelling such as "ae" for "æ" makes a new entry, with no warning, and the first entry's step backs don't apply to it.
 
 The chair can mend that with "Merge into…" on the duplicate's page. Its readers move to the entry that's kept, with their Finished ticks, and it's withdrawn. A merge that would overfill the kept entry, or get around a step back, a limit or a judge's refusal of the kept entry, is refused with its reason.
 

@@ -28,15 +28,18 @@ pub fn Details.edition(self) -> Edition {
 }
 
 // Two entries that have the same key are the same book, however they were typed.
-pub fn Details.entry_key(self) -> (Text, Text) { (plain_words(@title), plain_words(@author)) }
+pub fn Details.entry_key(self) -> (Text, Text) { (plain_spelling(@title), plain_spelling(@author)) }
+
+pub fn Details.is_spelled_as(self, other: Details) -> Bool {
+  @title == other.title and @author == other.author
+}
 
 // Leaves out capitals, accents, punctuation, spacing and invisible characters, unless nothing else
 // is there.
-fn plain_words(name: Str) -> Text {
+fn plain_spelling(name: Str) -> Text {
   visible = unicode.name_key(unicode.split_where(name, unicode.is_default_ignorable).join(""))
-  unaccented = without_latin_accents(visible)
-  words = unicode.split_where(unaccented, is_between_words).filter(word => not word.is_empty())
-  if words.is_empty() { copy visible } else { words.join(" ") }
+  letters = unicode.split_where(without_latin_accents(visible), is_space_or_punctuation).join("")
+  if letters.is_empty() { copy visible } else { letters }
 }
 
 // In other scripts a mark is often part of the spelling, so it stays.
@@ -65,7 +68,7 @@ table plain_letter(letter: Char) -> Char {
   else       => letter
 }
 
-fn is_between_words(letter: Char) -> Bool {
+fn is_space_or_punctuation(letter: Char) -> Bool {
   // People type these for an apostrophe, though Unicode doesn't call them punctuation.
   if letter is 'ʼ' | '´' | '`' { return true }
 

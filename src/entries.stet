@@ -45,7 +45,10 @@ export mutation add_list(
 fn enter(edit db: State, edit tx: Tx, details: Details, field: Str) -> Text {
   // Any spelling that's in the running stands in the way. If none is, the most step backs win.
   alike = entries_like(db, details)
-  closest = alike.min_by(((_, entry)) => (entry.is_withdrawn, -entry.stepped_back.size))
+  closest = alike.min_by(((_, entry)) => {
+    (entry.is_withdrawn, -entry.stepped_back.size, not entry.details.is_spelled_as(details))
+  })
+
   id = copy closest?.0 else tx.new_id()
   earlier = db.books.get(id)
   if earlier?.is_withdrawn == false {
@@ -59,7 +62,7 @@ fn enter(edit db: State, edit tx: Tx, details: Details, field: Str) -> Text {
 export mutation update(_chair: Staff, edit db: State, id: Text, change: Edit<Details>) -> Details {
   entry = db.book(id)
   details = change.over(entry.details)
-  if find_entry(db, details) is some(other_id) and other_id != id {
+  if is_another_entry(db, id, details) {
     fail calls.invalid(
       "Another entry has that title and author, or had them before it was withdrawn.",
       field: "title",
@@ -85,15 +88,15 @@ export mutation withdraw(chair: Staff, edit db: State, seen: Seen<ListedBook>) {
   db.books.put(id, entry.withdrawn())
 }
 
-// If an earlier release saved several spellings of the book, the one that was typed comes first.
-fn entries_like(db: State, details: Details) -> List<(Text, Book)> {
-  alike = db.books.all_with_key(it => it.entry_key, details.entry_key()).to_list()
-  alike.sorted_by(((_, entry)) => {
-    (
-      entry.details.title != details.title or entry.details.author != details.author,
-      entry.is_withdrawn,
-    )
-  })
+// An earlier release may have saved several spellings of one book. Each can be respelled, though
+// not exactly as another is.
+fn is_another_entry(db: State, id: Str, details: Details) -> Bool {
+  closest = entries_like(db, details)
+    .min_by(((other_id, entry)) => { (not entry.details.is_spelled_as(details), other_id != id) })
+
+  closest is some((other_id, _)) and other_id != id
 }
 
-fn find_entry(db: State, details: Details) -> Text? { copy entries_like(db, details).first()?.0 }
+fn entries_like(db: State, details: Details) -> List<(Text, Book)> {
+  db.books.all_with_key(it => it.entry_key, details.entry_key()).to_list()
+}

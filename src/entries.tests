@@ -40,12 +40,15 @@ test "a book can't be entered twice, however it's typed" {
   })
 }
 
-test "two spellings of a book that are already saved can each still be found" {
+test "two spellings of a book that are already saved can each be edited, but not into the other" {
   var db = State {}
-  db.books.insert("1", Book { details: entry("Ann's") })
-  db.books.insert("2", Book { details: entry("Ann’s") })
-  expect find_entry(db, entry("Ann's")) == "1" and find_entry(db, entry("Ann’s")) == "2"
-  expect find_entry(db, entry("ANN`S")) == "1" and find_entry(db, entry("Ann")) is none
+  db.books.insert("1", Book { details: entry("U.S.A.") })
+  db.books.insert("2", Book { details: entry("USA") })
+  id: Text = each("1", "2", "3")
+  expect is_another_entry(db, id, entry("U.S.A.", pages: 7)) == (id != "1")
+  expect is_another_entry(db, id, entry("USA", pages: 7)) == (id != "2")
+  expect is_another_entry(db, id, entry("U.S.A")) == (id == "3")
+  expect not is_another_entry(db, id, entry("US"))
 }
 
 // An earlier release saved both spellings, and the chair has withdrawn the plain one.
@@ -70,7 +73,8 @@ test "a withdrawn spelling can't come back beside the one that's in the running"
 test "of two withdrawn spellings, the one with the step backs returns, and can be edited" {
   var db = with_twins(true), tx = saved_state.fake_tx("chair", Moment.epoch())
   id = enter(edit db, edit tx, entry("Cafe"), "title")
-  expect db.book(id).stepped_back.has("ann") and find_entry(db, entry("Cafe", pages: 7)) == id
+  expect db.book(id).stepped_back.has("ann")
+    and not is_another_entry(db, id, entry("Cafe", pages: 7))
 }
 
 test "only the chair can enter a book" {

@@ -8,7 +8,7 @@ import ./details { Pages, Title }
 import ./entries
 import ./exchange { Exchange }
 import ./exchanges
-import ./helpers { TestJudge, new_book, new_judge, readers_of }
+import ./helpers { TestJudge, entry, new_book, new_judge, readers_of }
 import ./judges
 import ./main { play }
 import ./offers
@@ -180,6 +180,15 @@ test "a duplicate can be entered again, and then has no readers" {
     expect readers_of(by_iris_vane("Salt: A Novel", 320)).is_empty()
     expect readers_of(it.salt) == ["ann", "ben"]
   })
+}
+
+test "two spellings that an earlier release saved can be merged" {
+  var db = State {}
+  db.books.insert("1", Book { details: entry("U.S.A."), readers: Set.of(["ben"]) })
+  db.books.insert("2", Book { details: entry("USA"), readers: Set.of(["cat"]) })
+  expect refusal(db, "1", "2") is none
+  expect merged(db.plan(), "1", "2").books.values().map(it => copy it.readers)
+    == [Set.of(["ben", "cat"])]
 }
 
 // ## What a judge has said
