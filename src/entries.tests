@@ -77,6 +77,18 @@ test "of two withdrawn spellings, the one with the step backs returns, and can b
     and not is_another_entry(db, id, entry("Cafe", pages: 7))
 }
 
+test "a withdrawn spelling doesn't lose its step backs to another that has more" {
+  var db = State {}, tx = saved_state.fake_tx("chair", Moment.epoch())
+  db.books.insert("1", withdrawn("U.S.A.", ["ann", "cat"]))
+  db.books.insert("2", withdrawn("USA", ["ben"]))
+  id = enter(edit db, edit tx, entry("USA"), "title")
+  expect db.book(id).stepped_back.has("ben")
+}
+
+fn withdrawn(title: Title, stepped_back: [Text]) -> Book {
+  Book { details: entry(title), stepped_back: Set.of(stepped_back), is_withdrawn: true }
+}
+
 test "only the chair can enter a book" {
   play(() => {
     expect joined("ann").send(Server.entries.add(entry("Salt"))) fails e and e.kind is :forbidden
