@@ -85,6 +85,38 @@ test "a withdrawn spelling doesn't lose its step backs to another that has more"
   expect db.book(id).stepped_back.has("ben")
 }
 
+type Who = ann | ben | cat
+
+// "usa" is neither spelling, so it has to have the step backs of both, or else be refused.
+test "a book comes back with the step backs of the spelling typed, and of both if one has them" (
+  one: Set<Who>,
+  other: Set<Who>,
+) {
+  dotted = withdrawn("U.S.A.", one.map(who => Text(who.name)))
+  plain = withdrawn("USA", other.map(who => Text(who.name)))
+  var db = State {}, tx = saved_state.fake_tx("chair", Moment.epoch())
+  db.books.insert("1", dotted)
+  db.books.insert("2", plain)
+
+  title: Title = each("U.S.A.", "USA", "usa")
+  has_both = one.has_all(other) or other.has_all(one)
+  if title == "usa" and not has_both {
+    expect enter(edit db, edit tx, entry(title), "title") fails e
+      and e.message.ends_with("Enter it as “U.S.A.” by A. Writer, or as “USA” by A. Writer.")
+    return
+  }
+
+  id = enter(edit db, edit tx, entry(title), "title")
+  expect db.book(id).stepped_back
+    == if has_both {
+      dotted.stepped_back.union(plain.stepped_back)
+    } else if title == "USA" {
+      plain.stepped_back
+    } else {
+      dotted.stepped_back
+    }
+}
+
 fn withdrawn(title: Title, stepped_back: [Text]) -> Book {
   Book { details: entry(title), stepped_back: Set.of(stepped_back), is_withdrawn: true }
 }
