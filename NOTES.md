@@ -40,7 +40,7 @@ The ticket for merging is silent on these, so each has an answer for now.
 - A judge needn't confirm that they have no conflicts before being assigned books. The chair can fill an invited judge's pile at once, and a later step back takes the book off it.
 - A judge who loses their seat, or whose account is disabled, gives up their places and their refusals. Their step backs and their limit wait for their return.
 - A title and an author can be entered once, in any of the spellings that README.md counts as the same. A withdrawn book leaves every pile, and brings its step backs if it's entered again.
-- Two spellings of one book that are already saved stay two books, each with its own step backs. They can be merged, and each can be edited, though not to the other's exact spelling. Neither can be entered again while the other is in the running. If both are withdrawn, the one with more step backs returns.
+- Two spellings of one book that are already saved stay two books, each with its own step backs. They can be merged, and each can be edited, though not to the other's exact spelling. Neither can be entered again while the other is in the running. If both are withdrawn, the one that has the step backs of both returns. If neither has, the one that's typed exactly returns, and any other spelling is refused.
 - The chair can't ask for fewer readers than a book has, without first taking one off.
 - A pasted list is entered whole or not at all. A page count such as 1,024 is refused if its comma would split it into two cells.
 - An even share is the pages of all the reading places, divided among the judges and rounded up. It's a guide and not a limit.

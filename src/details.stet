@@ -27,6 +27,8 @@ pub fn Details.edition(self) -> Edition {
   Edition { title: @title, author: @author, pages: @pages }
 }
 
+pub fn Details.title_and_author(self) -> Text { "“{@title}” by {@author}" }
+
 // Two entries that have the same key are the same book, however they were typed.
 pub fn Details.entry_key(self) -> (Text, Text) { (plain_spelling(@title), plain_spelling(@author)) }
 

@@ -43,13 +43,7 @@ export mutation add_list(
 // A withdrawn book that's entered again comes back with its step backs. `field` is where the form
 // shows a refusal.
 fn enter(edit db: State, edit tx: Tx, details: Details, field: Str) -> Text {
-  // Any spelling that's in the running stands in the way. If none is, the most step backs win.
-  alike = entries_like(db, details)
-  closest = alike.min_by(((_, entry)) => {
-    (entry.is_withdrawn, -entry.stepped_back.size, not entry.details.is_spelled_as(details))
-  })
-
-  id = copy closest?.0 else tx.new_id()
+  id = earlier_entry(db, details, field) else tx.new_id()
   earlier = db.books.get(id)
   if earlier?.is_withdrawn == false {
     fail calls.invalid("“{details.title}” has been entered already.", field: field)
@@ -57,6 +51,35 @@ fn enter(edit db: State, edit tx: Tx, details: Details, field: Str) -> Text {
 
   db.books.put(id, Book { details, stepped_back: earlier?.stepped_back else Set() })
   id
+}
+
+// If an earlier release saved several spellings, this is one that's in the running, or else one
+// that has all their step backs, or else the one that was typed.
+fn earlier_entry(db: State, details: Details, field: Str) -> Text? {
+  alike = entries_like(db, details)
+  (id, closest) = try alike.min_by(((_, entry)) => {
+    (
+      entry.is_withdrawn,
+      not has_step_backs_of(entry, alike),
+      not entry.details.is_spelled_as(details),
+    )
+  })
+
+  if closest.is_withdrawn
+      and not has_step_backs_of(closest, alike)
+      and not closest.details.is_spelled_as(details) {
+    spellings = alike.map(((_, entry)) => entry.details.title_and_author()).join(", or as ")
+    fail calls.invalid(
+      "“{details.title}” was withdrawn under several spellings, with different step backs. Enter it as {spellings}.",
+      field: field,
+    )
+  }
+
+  id
+}
+
+fn has_step_backs_of(entry: Book, others: [(Text, Book)]) -> Bool {
+  others.all(((_, other)) => entry.stepped_back.has_all(other.stepped_back))
 }
 
 export mutation update(_chair: Staff, edit db: State, id: Text, change: Edit<Details>) -> Details {
@@ -91,9 +114,8 @@ export mutation withdraw(chair: Staff, edit db: State, seen: Seen<ListedBook>) {
 // An earlier release may have saved several spellings of one book. Each can be respelled, though
 // not exactly as another is.
 fn is_another_entry(db: State, id: Str, details: Details) -> Bool {
-  closest = entries_like(db, details)
-    .min_by(((other_id, entry)) => { (not entry.details.is_spelled_as(details), other_id != id) })
-
+  alike = entries_like(db, details)
+  closest = alike.min_by(((key, entry)) => (not entry.details.is_spelled_as(details), key != id))
   closest is some((other_id, _)) and other_id != id
 }
 
