@@ -73,6 +73,10 @@ fn Twice.look(self) -> Seen<Pair> {
 
 fn Twice.merge(self) { @chair.send(Server.merges.merge(@look())) }
 
+fn Twice.withdraw(self, id: Str) {
+  @chair.send(Server.entries.withdraw(Seen.of(@chair.send(Server.books.one(id)).book)))
+}
+
 fn Twice.change(self, id: Str, make_edit: fn(edit Details)) {
   saved = @chair.send(Server.books.one(id)).book.details
   var details = copy saved
@@ -179,6 +183,27 @@ test "a duplicate can be entered again, and then has no readers" {
     it.merge()
     expect readers_of(by_iris_vane("Salt: A Novel", 320)).is_empty()
     expect readers_of(it.salt) == ["ann", "ben"]
+  })
+}
+
+// ## Entering the duplicate again
+
+test "a book that was merged away is refused, alone or in a list, naming the entry that was kept" {
+  play(() => {
+    it = one_reader_each()
+    it.merge()
+    it.ann.step_back(it.salt)
+    if each(false, true) { it.withdraw(it.salt) }
+    kill()
+    start([])
+
+    listed = it.listed()
+    expect by_iris_vane("salt - a novel", 320) fails e
+      and e.message == "“salt - a novel” was merged into “Salt” by Iris Vane."
+    pasted = "Tide, Iris Vane, 200\nSalt: A Novel, Iris Vane, 320"
+    expect it.chair.send(Server.entries.add_list(pasted, 2)) fails e
+      and e.message.starts_with("“Salt: A Novel” was merged into “Salt” by Iris Vane.")
+    expect it.listed() == listed
   })
 }
 
