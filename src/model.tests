@@ -8,6 +8,7 @@ pub data ModelBook {
   finished: Set<Text> = Set(),
   away: Set<Text> = Set(),
   is_withdrawn: Bool = false,
+  is_merged_away: Bool = false,
 }
 
 // An exchange is a set of these. `giver` is "" for a free place.
@@ -168,7 +169,7 @@ pub fn Model.alter(edit self, id: Str, pages: Int) -> Bool {
 }
 
 pub fn Model.set_withdrawn(edit self, id: Str, is_withdrawn: Bool) -> Bool {
-  if @books[id].is_withdrawn == is_withdrawn { return false }
+  if @books[id].is_withdrawn == is_withdrawn or @books[id].is_merged_away { return false }
   @books[id] = ModelBook { ..@books[id], readers: Set(), finished: Set(), is_withdrawn }
   true
 }
@@ -192,6 +193,7 @@ pub fn Model.merge(edit self, duplicate_id: Str, kept_id: Str) -> Bool {
   }
 
   @books = after.books
+  @books[duplicate_id].is_merged_away = true
   true
 }
 

@@ -57,6 +57,7 @@ type Act =
   | withdraw
   | merge  // `judge` chooses the entry to keep.
   | enter_again
+  | paste_again
   | settle
   | reopen
   | restart
@@ -131,6 +132,18 @@ test "whatever comes before a merge, the server agrees with a plain model" {
     session.take_step(Step { act: :set_needed, judge: 3, book: kept })
     session.take_step(Step { act: each(Act.all), judge: duplicate, book: each(duplicate, kept) })
     session.take_step(Step { act: :merge, judge: kept, book: duplicate })
+  })
+}
+
+// Salt is merged into Moth, and then each act is tried on either, before Salt is entered again.
+test "whatever follows a merge, the server agrees with a plain model" {
+  set_time_limit(2m)
+  play(() => {
+    var session = Session()
+    session.take_step(Step { act: :set_needed, judge: 3, book: 2 })
+    session.take_step(Step { act: :merge, judge: 2, book: 0 })
+    session.take_step(Step { act: each(Act.all), judge: 1, book: each(0, 2) })
+    session.take_step(Step { act: :enter_again, judge: 0, book: 0 })
   })
 }
 
@@ -214,6 +227,13 @@ fn Session.act(edit self, step: Step) -> (Int, Bool) {
     }
     :enter_again =>
       (chair.post_call(Server.entries.add(book.details)), @model.set_withdrawn(id, false))
+    :paste_again => {
+      Details { title, author, pages, readers_needed } = book.details
+      (
+        chair.post_call(Server.entries.add_list("{title}\t{author}\t{pages}", readers_needed)),
+        @model.set_withdrawn(id, false),
+      )
+    }
     :settle => {
       loads = chair.send(Server.overview.show()).judges
       (chair.post_call(Server.settling.settle(Seen.of(loads))), @model.set_settled(true))
