@@ -76,7 +76,10 @@ The ticket for merging is silent on these, so each has an answer for now.
 ### Merging a book that was entered twice
 - On a book's page, the chair can merge it into any other book in the running, whatever their titles and authors. The list shows the first 100 by title, and typing finds any other. They first see both entries, who would read the kept one, and any reason that it can't be done.
 - The kept entry keeps its details and its readers, and gains the duplicate's readers with their Finished ticks. Someone who read both holds one place, which is finished if they had ticked either. That's the only way that a judge gets a tick without making it.
-- The duplicate is withdrawn. So the offers and refusals that name it end, and if it's entered again it has its step backs and no readers.
+- The duplicate is withdrawn. So the offers and refusals that name it end.
+- Its title and author are then refused, alone or in a pasted list, in words that name the kept entry as it is now, even if that's withdrawn. If that was merged in its turn, they name where it went too. Merges that an earlier release made aren't remembered.
+- When entering one book, the chair can confirm that it's a different book. It then has its step backs and no readers, and is an ordinary entry.
+- If two saved spellings of one book are merged, both still count as the kept entry's. So either is refused as entered already, or brings the kept entry back if it's withdrawn.
 - A merge is refused if the two have more readers between them than the kept entry needs, or if a judge who would gain the kept entry has stepped back from it, has declined it, or would have their limit broken. It's also refused if anyone, seated or not, has stepped back from the duplicate and not from the kept entry.
 - It's refused if either entry's details or readers have changed since the chair saw them. If the change reached the chair's open screen, their next press is stopped once, so that they notice. A tick that's made meanwhile stops nothing, and is carried over.
 - A settled plan needn't be reopened for a merge, and stays settled. Its books are full, so the duplicate's readers must all read the kept entry already.

@@ -1,6 +1,7 @@
 // The chair enters, edits and withdraws books.
 import calls { Edit, Seen }
 import server/backend { Staff, Tx }
+import server/store
 import ./book { Book }
 import ./book_list
 import ./books
@@ -10,6 +11,21 @@ import ./state { State }
 
 export mutation add(_chair: Staff, edit db: State, edit tx: Tx, details: Details) -> Text {
   enter(edit db, edit tx, details, "title")
+}
+
+// For a title and author that were merged away, once the chair has confirmed that it was a mistake.
+export mutation add_different(
+  _chair: Staff,
+  edit db: State,
+  edit tx: Tx,
+  details: Details,
+) -> Text {
+  forget_merges(edit db.merged_into, entries_like(db, details))
+  enter(edit db, edit tx, details, "title")
+}
+
+fn forget_merges(edit merged_into: store.Table<Text, Text>, entries: [(Text, Book)]) {
+  for (id, _) in entries { merged_into.remove(id) }
 }
 
 // Enters all of the books or none, and returns how many there were.
@@ -43,20 +59,38 @@ export mutation add_list(
 // A withdrawn book that's entered again comes back with its step backs. `field` is where the form
 // shows a refusal.
 fn enter(edit db: State, edit tx: Tx, details: Details, field: Str) -> Text {
-  id = earlier_entry(db, details, field) else tx.new_id()
+  alike = entries_like(db, details)
+  unmerged = alike.filter(((id, _)) => not db.merged_into.has(id))
+  id = earlier_entry(unmerged, details, field) else tx.new_id()
   earlier = db.books.get(id)
   if earlier?.is_withdrawn == false {
     fail calls.invalid("“{details.title}” has been entered already.", field: field)
   }
 
+  for (alike_id, _) in alike { check_not_merged_away(db, alike_id, details, field) }
   db.books.put(id, Book { details, stepped_back: earlier?.stepped_back else Set() })
   id
 }
 
+// The entry that was kept may have been merged in its turn, so this names each one. If the last is
+// another spelling of the same book, that's the one to bring back, and there's nothing to confirm.
+fn check_not_merged_away(db: State, id: Str, details: Details, field: Str) {
+  var kept = List<Details>(), last_id = Text(id)
+  while db.merged_into.get(last_id) is some(kept_id) {
+    kept.push(db.books.get(kept_id)?.details else panic("a book's row is never removed"))
+    last_id = kept_id
+  }
+
+  if kept.last() is some(last) and last.entry_key() != details.entry_key() {
+    names = kept.map(it => it.title_and_author()).join(", and that into ")
+    fail calls.invalid("“{details.title}” was merged into {names}.", field: field)
+      .with_code("merged_away")
+  }
+}
+
 // If an earlier release saved several spellings, this is one that's in the running, or else one
 // that has all their step backs, or else the one that was typed.
-fn earlier_entry(db: State, details: Details, field: Str) -> Text? {
-  alike = entries_like(db, details)
+fn earlier_entry(alike: [(Text, Book)], details: Details, field: Str) -> Text? {
   (id, closest) = try alike.min_by(((_, entry)) => {
     (
       entry.is_withdrawn,

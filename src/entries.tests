@@ -85,6 +85,24 @@ test "a withdrawn spelling doesn't lose its step backs to another that has more"
   expect db.book(id).stepped_back.has("ben")
 }
 
+test "of two spellings that were merged, the kept one returns, with nothing to confirm" {
+  var db = State {}, tx = saved_state.fake_tx("chair", Moment.epoch())
+  db.books.insert("1", withdrawn("U.S.A.", ["ann"]))
+  db.books.insert("2", withdrawn("USA", ["ben"]))
+  db.merged_into.insert("1", "2")
+  expect enter(edit db, edit tx, entry(each("U.S.A.", "USA", "usa")), "title") == "2"
+}
+
+test "a spelling that was merged into another book can't return as its withdrawn twin" {
+  var db = State {}, tx = saved_state.fake_tx("chair", Moment.epoch())
+  db.books.insert("1", withdrawn("U.S.A.", []))
+  db.books.insert("2", withdrawn("USA", []))
+  db.books.insert("3", Book { details: entry("America") })
+  db.merged_into.insert("1", "3")
+  expect enter(edit db, edit tx, entry(each("U.S.A.", "USA")), "title") fails e
+    and e.code == "merged_away"
+}
+
 type Who = ann | ben | cat
 
 // "usa" is neither spelling, so it has to have the step backs of both, or else be refused.

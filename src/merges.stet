@@ -55,8 +55,21 @@ export mutation merge(_chair: Staff, edit db: State, edit tx: Tx, seen: Seen<Pai
       or identical(db.books.row(id), old db.books.row(id))
   }
 
-  claim identical(db, State { ..old db, books: db.books, events: db.events })
+  claim identical(db, State {
+    ..old db,
+    books: db.books,
+    merged_into: db.merged_into,
+    events: db.events,
+  })
+
   claim db.books.has_same_origin(old db.books)
+
+  // It's remembered, and no other merge is forgotten.
+  claim if succeeds {
+    db.merged_into.row(seen.value.duplicate.id) == seen.value.kept.id
+  }
+
+  claim db.merged_into.differs_only_at(old db.merged_into, seen.value.duplicate.id)
 
   // Whoever had stepped back from the book, under either title, is still kept from it.
   claim if succeeds {
@@ -93,6 +106,7 @@ export mutation merge(_chair: Staff, edit db: State, edit tx: Tx, seen: Seen<Pai
 
   db.books.put(kept_id, kept.with_readers_of(duplicate))
   db.books.put(duplicate_id, duplicate.withdrawn())
+  db.merged_into.put(duplicate_id, kept_id)
   history.record_merge(edit db, edit tx, duplicate.details.title, kept.details.title)
 
   proof rules.merge_is_no_exchange(duplicate_id, old db.books, db.books)

@@ -73,6 +73,10 @@ fn Twice.look(self) -> Seen<Pair> {
 
 fn Twice.merge(self) { @chair.send(Server.merges.merge(@look())) }
 
+fn Twice.enter_as_different(self, title: Title) -> Text {
+  @chair.send(Server.entries.add_different(Details { title, author: "Iris Vane", pages: 320 }))
+}
+
 fn Twice.withdraw(self, id: Str) {
   @chair.send(Server.entries.withdraw(Seen.of(@chair.send(Server.books.one(id)).book)))
 }
@@ -177,15 +181,6 @@ test "only the chair can merge, and only into another book that's in the running
   })
 }
 
-test "a duplicate can be entered again, and then has no readers" {
-  play(() => {
-    it = one_reader_each()
-    it.merge()
-    expect readers_of(by_iris_vane("Salt: A Novel", 320)).is_empty()
-    expect readers_of(it.salt) == ["ann", "ben"]
-  })
-}
-
 // ## Entering the duplicate again
 
 test "a book that was merged away is refused, alone or in a list, naming the entry that was kept" {
@@ -202,8 +197,42 @@ test "a book that was merged away is refused, alone or in a list, naming the ent
       and e.message == "“salt - a novel” was merged into “Salt” by Iris Vane."
     pasted = "Tide, Iris Vane, 200\nSalt: A Novel, Iris Vane, 320"
     expect it.chair.send(Server.entries.add_list(pasted, 2)) fails e
-      and e.message.starts_with("“Salt: A Novel” was merged into “Salt” by Iris Vane.")
+      and e.message == "“Salt: A Novel” was merged into “Salt” by Iris Vane."
     expect it.listed() == listed
+  })
+}
+
+test "once the chair confirms that it's a different book, it's an ordinary entry" {
+  play(() => {
+    it = one_reader_each()
+    it.merge()
+    it.ann.step_back(it.salt)
+    salt = it.chair.send(Server.books.one(it.salt))
+
+    page = it.chair.send(Server.books.one(it.enter_as_different("Salt: A Novel")))
+    expect page.panel.map(row => row.standing) == [:needs_readers, :needs_readers, :needs_readers]
+    expect it.chair.send(Server.books.one(it.salt)) == salt
+    expect it.enter_as_different(each("Salt", "Salt: A Novel")) fails e
+      and e.message.ends_with("has been entered already.")
+
+    it.withdraw(page.book.id)
+    expect by_iris_vane("Salt: A Novel", 320) == page.book.id
+  })
+}
+
+test "if the kept entry has been renamed or merged in its turn, the refusal follows it" {
+  play(() => {
+    it = entered_twice()
+    it.merge()
+    it.change(it.salt, details => details.title = "Sea Salt")
+    Twice { ..it, novel: it.salt, salt: by_iris_vane("Brine", 300) }.merge()
+    expect by_iris_vane("Salt: A Novel", 320) fails e
+      and e.message
+        == "“Salt: A Novel” was merged into “Sea Salt” by Iris Vane, and that into “Brine” by Iris Vane."
+
+    _ = it.enter_as_different("Sea Salt")
+    expect by_iris_vane("Salt: A Novel", 320) fails e
+      and e.message == "“Salt: A Novel” was merged into “Sea Salt” by Iris Vane."
   })
 }
 
@@ -248,7 +277,7 @@ test "a step back from the duplicate is neither lost, nor made again for its jud
       expect judge.take_book(it.salt) fails e and e.message.contains("stepped back")
     }
 
-    expect it.cat.take_book(by_iris_vane("Salt: A Novel", 320)) fails e
+    expect it.cat.take_book(it.enter_as_different("Salt: A Novel")) fails e
       and e.message.contains("stepped back")
   })
 }

@@ -197,6 +197,11 @@ pub fn Model.merge(edit self, duplicate_id: Str, kept_id: Str) -> Bool {
   true
 }
 
+pub fn Model.enter_as_different(edit self, id: Str) -> Bool {
+  @books[id].is_merged_away = false
+  @set_withdrawn(id, false)
+}
+
 pub fn Model.set_settled(edit self, is_settled: Bool) -> Bool {
   if is_settled and not @is_complete() { return false }
   @is_settled = is_settled

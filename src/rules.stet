@@ -19,7 +19,7 @@ pub fn Change.keeps_panel(self) -> Bool {
 pub fn Change.keeps_entries(self) -> Bool {
   @after.books.all_changes(@before.books, (_, was, now) => {
     was?.details == now?.details and was?.is_withdrawn == now?.is_withdrawn
-  })
+  }) and @after.merged_into.all_changes(@before.merged_into, (_, _, _) => false)
 }
 
 // A second entry for a book would be a way around its step backs.
@@ -36,6 +36,19 @@ pub fn Change.enters_no_book_twice(self) -> Bool {
     if was?.is_withdrawn != true or entry.is_withdrawn { return true }
     alike = @after.books.all_with_key(it => it.entry_key, entry.details.entry_key())
     alike.values().count(it => not it.is_withdrawn) == 1
+  })
+}
+
+// A merge has to be forgotten on purpose before its duplicate can return. And since it's into a
+// book that's in the running, no chain of merges goes round in a circle.
+pub fn Change.keeps_merges_withdrawn(self) -> Bool {
+  none_returns = @after.books.all_changes(@before.books, (id, _, _) => {
+    not (@after.merged_into.has(id) and @after.is_in_running(id))
+  })
+
+  none_returns and @after.merged_into.all_changes(@before.merged_into, (id, _, now) => {
+    kept_id = now else return true
+    not @after.is_in_running(id) and @after.is_in_running(kept_id)
   })
 }
 

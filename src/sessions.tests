@@ -58,6 +58,7 @@ type Act =
   | merge  // `judge` chooses the entry to keep.
   | enter_again
   | paste_again
+  | enter_as_different
   | settle
   | reopen
   | restart
@@ -234,6 +235,8 @@ fn Session.act(edit self, step: Step) -> (Int, Bool) {
         @model.set_withdrawn(id, false),
       )
     }
+    :enter_as_different =>
+      (chair.post_call(Server.entries.add_different(book.details)), @model.enter_as_different(id))
     :settle => {
       loads = chair.send(Server.overview.show()).judges
       (chair.post_call(Server.settling.settle(Seen.of(loads))), @model.set_settled(true))

@@ -82,6 +82,9 @@ pub type State {
 
   // By user id. This is apart from the seats, since a limit outlasts one.
   pub limits: store.Table<Text, Limit> = store.Table(),
+
+  // The id of the entry that was kept, by the id of each duplicate that's still merged away.
+  pub merged_into: store.Table<Text, Text> = store.Table(),
 }
 
 pub State is store.Tables
@@ -214,6 +217,7 @@ pub State is saved_state.Stored {
       events: _,
       reasons: _,
       limits: _,
+      merged_into: _,
     } = after
 
     change = rules.Change { before, after, by: tx.user_id }
@@ -238,6 +242,7 @@ pub State is saved_state.Stored {
     proved require kept_entries
 
     tx.guard_rule("no book is entered twice", change.enters_no_book_twice())
+    tx.guard_rule("a book that was merged away stays withdrawn", change.keeps_merges_withdrawn())
 
     kept_settling = tx.keeps_rule(
       "only the chair can settle the plan",

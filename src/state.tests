@@ -63,6 +63,22 @@ test "twins that are already saved can be edited, but a withdrawn one can't retu
   })) == if twin.is_withdrawn { "no book is entered twice" } else { "" }
 }
 
+test "a book that was merged away only returns if the chair has that merge forgotten" {
+  rule = "a book that was merged away stays withdrawn"
+  var db = example()
+  db.books.insert("fen", Book { details: entry("Fen"), is_withdrawn: true })
+  expect broken_rule(db, "chair", it => it.merged_into.put("fen", "salt")) == ""
+  expect broken_rule(db, "chair", it => it.merged_into.put(each("salt", "fen"), "fen")) == rule
+
+  db.merged_into.put("fen", "salt")
+  expect broken_rule(db, "ann", it => it.merged_into.remove("fen")).starts_with("only the chair")
+  expect broken_rule(db, "chair", it => it.books.put("fen", Book { details: entry("Fen") })) == rule
+  expect broken_rule(db, "chair", it => {
+    it.merged_into.remove("fen")
+    it.books.put("fen", Book { details: entry("Fen") })
+  }) == ""
+}
+
 test "only the chair can name the prize or change the panel" {
   user: Text = each("chair", "ann")
   expect is_allowed(user, db => db.prize_name = "The Ann Prize") == (user == "chair")
