@@ -6,7 +6,7 @@ A judge can set a limit on their pages, and the chair can fill the open places f
 
 A book is known by its title and author, whatever their capitals and their accents on Latin letters, including those of ø, ł and đ. Spaces and punctuation count for nothing, whether they differ or are missing, so "J.M. Coetzee" is "JM Coetzee", and "Now Here" is "Nowhere". Titles and authors are compared separately, and one that's all punctuation keeps it, so "?" isn't "!". That's as far as matching goes. A subtitle, a book's earlier title, "and" for "&", or a spelling such as "ae" for "æ" makes a new entry, with no warning, and the first entry's step backs don't apply to it.
 
-The chair can mend that with "Merge into…" on the duplicate's page. Its readers move to the entry that's kept, with their Finished ticks, and it's withdrawn. A merge that would overfill the kept entry, or get around a step back, a limit or a judge's refusal of the kept entry, is refused with its reason.
+The chair can mend that with "Merge into…" on the duplicate's page. Its readers move to the entry that's kept, with their Finished ticks, and it's withdrawn. A merge that would overfill the kept entry, or get around a step back, a limit or a judge's refusal of the kept entry, is refused with its reason. The duplicate's title and author can't then be entered again, unless the chair adds that one book and confirms that it's a different one.
 
 ## Starting it
 It's written in Stet, and needs Node 22.15 or later to run this way or to be tested.

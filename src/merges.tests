@@ -474,3 +474,38 @@ test "a merge whose reply is lost is made once, and leads to the kept entry" {
     expect it.events().size == count + 1
   })
 }
+
+test "the chair is asked before a merged book is entered again, but not for a list" {
+  play(() => {
+    it = one_reader_each()
+    it.merge()
+    refusal = "“Salt: A Novel” was merged into “Salt” by Iris Vane."
+    tab = it.chair.open_tab("/books")
+    tab.click("Paste a list")
+    tab.type("Your list", "Salt: A Novel, Iris Vane, 320")
+    tab.click("Add them all")
+    expect tab.is_visible("{refusal} If it's a different book, add it by itself.")
+    tab.click("Cancel")
+
+    tab.click("Add a book")
+    tab.type("Title", "Salt: A Novel")
+    tab.type("Author", "Iris Vane")
+    tab.type("Pages", "320")
+    tab.click("Add to the list")
+    expect tab.is_visible("Is this a different book?") and tab.is_focused("Cancel")
+    tab.click("Cancel")
+    expect tab.is_visible(refusal) and it.listed().size == 1
+
+    tab.click("Add to the list")
+    tab.click("It's a different book")
+    expect tab.is_visible("Added “Salt: A Novel”.") and tab.value("Title") == ""
+    expect it.listed().size == 2
+
+    tab.type("Title", "Salt")
+    tab.type("Author", "Iris Vane")
+    tab.type("Pages", "300")
+    tab.click("Add to the list")
+    expect tab.is_visible("“Salt” has been entered already.")
+    expect not tab.is_visible("Is this a different book?")
+  })
+}

@@ -1,4 +1,5 @@
 // The chair's forms for a book's details.
+import calls { CallError }
 import editing { Draft }
 import widgets/dialog
 import widgets/toasts
@@ -12,7 +13,11 @@ pub view NewBookDialog(on.close) {
   var draft = Draft<Details>.blank()
 
   fn add(details: Details) {
-    _ = await Server.entries.add(details)
+    _ = await Server.entries.add(details) catch refusal {
+      if refusal.code != "merged_away" or not await is_different_book(refusal) { fail refusal }
+      await Server.entries.add_different(details)
+    }
+
     toasts.show("Added “{details.title}”.", kind: :success)
     @draft = Draft<Details>.blank()
     @draft.readers_needed.set(details.readers_needed)
@@ -31,12 +36,25 @@ pub view NewBookDialog(on.close) {
   </dialog.Dialog>
 }
 
+fn is_different_book(refusal: CallError) -> Bool {
+  await dialog.confirm(
+    "Is this a different book?",
+    "{refusal.message} If you enter it anyway, a step back from that entry won't cover it.",
+    accept: "It's a different book",
+    is_destructive: true,
+  )
+}
+
 pub view BookListDialog(on.close) {
   <dialog.Dialog aria-label="A list of books" class="roomy" on.close={on.close()}>
     <h2>"A list of books"</h2>
     <form
       on.submit={
-        count = await Server.entries.add_list(form)
+        count = await Server.entries.add_list(form) catch refusal {
+          if refusal.code != "merged_away" { fail refusal }
+          fail CallError { ..refusal, message: "{refusal.message} If it's a different book, add it by itself." }
+        }
+
         toasts.show("Added {count.with_noun("book", "books")}.", kind: :success)
         on.close()
       }
