@@ -5,6 +5,7 @@ import server/scenarios { TestClient, becomes_true, kill, start }
 import ./account { signed_in }
 import ./books { ListedBook }
 import ./details { Pages, Title }
+import ./drafts
 import ./entries
 import ./exchange { Exchange }
 import ./exchanges
@@ -294,6 +295,44 @@ test "a merge gives nobody a book that they've declined" {
     it.expect_refusal("ben has declined a place on “Salt”.")
     it.ben.take_back(exchange)
     it.merge()
+  })
+}
+
+// Ben reads the duplicate, and Ann has declined it.
+fn declined_by_ann() -> Twice {
+  it = entered_twice()
+  it.ben.take_book(it.novel)
+  it.ann.decline(:free_place(it.novel, it.ann.id))
+  it
+}
+
+test "a judge who had declined the duplicate has declined the kept entry, until they reconsider" {
+  play(() => {
+    it = declined_by_ann()
+    it.merge()
+    page = it.chair.open_tab("/books/{it.salt}")
+    expect page.has_text(css("li", showing: "ann"), "Declined")
+    expect it.chair.send(Server.piles.add(it.salt, it.ann.id)) fails e
+      and e.message == "ann has declined a place on “Salt”."
+    drafted = it.chair.send(Server.drafts.show()).shown.piles
+    expect drafted.filter(pile => not pile.new_books.is_empty()).map(pile => copy pile.after.name)
+      == ["cat"]
+
+    refusal = Exchange.free_place(it.salt, it.ann.id)
+    expect it.ann.refusals() == [refusal]
+    expect it.chair.send(Server.offers.take_back(refusal)) fails e and e.kind is :forbidden
+    it.ann.client.open_tab("/exchanges").click("Reconsider")
+    it.chair.send(Server.piles.add(it.salt, it.ann.id))
+  })
+}
+
+test "a judge who reads the kept entry has no refusal of it" {
+  play(() => {
+    it = declined_by_ann()
+    it.ann.take_book(it.salt)
+    it.merge()
+    expect readers_of(it.salt) == ["ann", "ben"]
+    expect it.chair.send(Server.exchanges.list()).declined.is_empty()
   })
 }
 
