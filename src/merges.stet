@@ -82,6 +82,16 @@ export mutation merge(_chair: Staff, edit db: State, edit tx: Tx, seen: Seen<Pai
     }
   }
 
+  // Whoever had declined it, under either title, still has or else reads it. Nobody else has.
+  claim if succeeds {
+    every judge: Text {
+      db.has_declined(judge, seen.value.kept.id)
+        == ((old db).has_declined(judge, seen.value.kept.id)
+          or ((old db).has_declined(judge, seen.value.duplicate.id)
+            and not rules.reads(db.books, judge, seen.value.kept.id)))
+    }
+  }
+
   claim if succeeds { rules.respects_declined_books(old db, db.books) }
   claim if succeeds { rules.breaks_no_limit(old db, db) }
   claim if succeeds {

@@ -194,6 +194,14 @@ pub fn Model.merge(edit self, duplicate_id: Str, kept_id: Str) -> Bool {
 
   @books = after.books
   @books[duplicate_id].is_merged_away = true
+  for judge in copy @judges {
+    if @books[kept_id].readers.has(judge) or @has_declined(judge, kept_id) { continue }
+    if @has_declined(judge, duplicate_id) {
+      passes: List<Pass> = [(kept_id, "", judge)]
+      _ = @save(ModelOffer { passes: Set.of(passes), proposer: judge, decliner: judge })
+    }
+  }
+
   true
 }
 

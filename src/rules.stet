@@ -310,6 +310,19 @@ pub fn Change.changes_only_own_refusals(self) -> Bool {
   })
 }
 
+pub fn Change.merges_lose_no_refusal(self) -> Bool {
+  @after.merged_into.all_changes(@before.merged_into, (duplicate_id, _, now) => {
+    kept_id = now else return true
+    (declined, kept_readers) = (@after.declined_places(), readers(@after.books.get(kept_id)))
+    @before.declined_places().all(((judge, id)) => {
+      id != duplicate_id
+        or not @after.seats.has(judge)
+        or kept_readers.has(judge)
+        or declined.has((judge, kept_id))
+    })
+  })
+}
+
 pub fn has_lost_seat_or_book(db: State, judge: Str, exchange: Exchange) -> Bool {
   not db.seats.has(judge) or exchange.moves_any(id => not db.is_in_running(id))
 }

@@ -136,6 +136,28 @@ test "whatever comes before a merge, the server agrees with a plain model" {
   })
 }
 
+// Cy declines each kind of exchange for Salt, or Ann declines to give it up. Each act is then tried
+// on Cy and Fen, before Salt is merged into Fen.
+test "whatever comes between a refusal and a merge, the server agrees with a plain model" {
+  set_time_limit(5m)
+  play(() => {
+    var session = Session()
+    for book in [Which(0), 1] { session.take_step(Step { act: :set_needed, judge: 2, book }) }
+    (ann, cy, salt) = (copy session.judges[0], copy session.judges[2], copy session.books[0].id)
+    (decliner, exchange): (TestJudge, Exchange) = match each(0..4) {
+      0 => (cy, :free_place(salt, cy.id))
+      1 => (cy, :hand_over(salt, ann.id, cy.id))
+      2 => (ann, :hand_over(salt, ann.id, cy.id))
+      else => (cy, :swap(salt, ann.id, cy.id, session.books[2].id))
+    }
+
+    decliner.decline(exchange)
+    expect session.model.decline(decliner.id, passes_of(exchange))
+    session.take_step(Step { act: each(Act.all), judge: 2, book: 1 })
+    session.take_step(Step { act: :merge, judge: 1, book: 0 })
+  })
+}
+
 // Salt is merged into Moth, and then each act is tried on either, before Salt is entered again.
 test "whatever follows a merge, the server agrees with a plain model" {
   set_time_limit(2m)

@@ -284,6 +284,12 @@ pub State is saved_state.Stored {
     )
     proved require kept_refusals
 
+    kept_through_merge = tx.keeps_rule(
+      "a merge loses no judge's refusal of a book that they don't read",
+      change.merges_lose_no_refusal(),
+    )
+    proved require kept_through_merge
+
     kept_declined = tx.keeps_rule(
       "not even the chair can make a declined exchange",
       change.makes_nothing_declined(),

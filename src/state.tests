@@ -398,6 +398,20 @@ test "a refusal goes with its judge's seat or a book in it, and not when the exc
   }) == if id == "fen" { rule } else { "" }
 }
 
+test "a merge loses no judge's refusal of a book that they don't read" {
+  db = with_offer(declined(each(:free_place("salt", "cy"), :hand_over("salt", "ann", "cy")), "cy"))
+  expect broken_rule(db, "chair", it => it.merge_salt_into("fen"))
+    == "a merge loses no judge's refusal of a book that they don't read"
+  expect broken_rule(db, "chair", it => it.merge_salt_into("moth")) == ""
+}
+
+// This moves no readers, and carries no refusal over.
+fn State.merge_salt_into(edit self, kept_id: Str) {
+  @books.put("salt", (@books.get("salt") else panic("a book")).withdrawn())
+  @merged_into.put("salt", kept_id)
+  offers.drop_lapsed(edit self)
+}
+
 test "nobody can add an offer once they have 100, or in someone else's name" {
   var db = two_circles()
   offer = Offer { exchange: salt_for_moth, proposer_id: "ann" }
