@@ -3,7 +3,6 @@
 ## Open questions
 The ticket for merging is silent on these, so each has an answer for now.
 - **Should a merge carry a step back over to the kept entry?** It doesn't, since nobody can step back for a judge. Nor can it leave one behind, since they would then be offered the same book. So the merge is refused until they've stepped back from the kept entry too. A judge who has lost their seat can't do that, so the chair has to keep the other entry, seat them again, or withdraw the duplicate as before.
-- **Should a judge who declined the duplicate count as having declined the kept entry?** They don't. Their refusal ends, as it does when a book is withdrawn, so the chair can then assign them the kept entry.
 
 ## Rules that must always hold
 ### Who may see and do what
@@ -20,7 +19,7 @@ The ticket for merging is silent on these, so each has an answer for now.
 - A judge's pile is changed only by that judge, by the chair, or by an exchange that the judge agreed to.
 - An exchange happens whole or not at all, and only if it leaves fewer separate circles.
 - Nobody can agree or decline for another judge, and nobody can make an exchange while a judge's refusal of it stands.
-- No judge can end another judge's refusal. It lasts until its judge takes it back or loses their seat, or a book in it is withdrawn.
+- No judge can end another judge's refusal. It lasts until its judge takes it back or loses their seat, or a book in it is withdrawn. A merge can carry it over, as below.
 - While a judge has declined a book, nobody else can put it on their pile, and no exchange that gives it to them is suggested, proposed or made.
 - A judge's agreement never counts once a book in that exchange has had its title, author or pages changed.
 - No assignment by the chair, exchange or draft breaks a judge's limit, and only that judge can change it. A change breaks a limit if it raises that judge's load and leaves it above the limit.
@@ -28,6 +27,7 @@ The ticket for merging is silent on these, so each has an answer for now.
 - A draft never gives a judge a book that they've stepped back from or declined.
 - A merge happens whole or not at all, and changes no other book.
 - A merge never gets around a step back from either entry, never gives a judge a book that they've declined, and breaks no limit.
+- A merge neither loses a judge's refusal of a book that they don't read, nor makes one for a judge who had none.
 - The plan is complete only when every book has its readers and shared books connect all the judges.
 - A plan that isn't complete is never settled.
 
@@ -76,7 +76,8 @@ The ticket for merging is silent on these, so each has an answer for now.
 ### Merging a book that was entered twice
 - On a book's page, the chair can merge it into any other book in the running, whatever their titles and authors. The list shows the first 100 by title, and typing finds any other. They first see both entries, who would read the kept one, and any reason that it can't be done.
 - The kept entry keeps its details and its readers, and gains the duplicate's readers with their Finished ticks. Someone who read both holds one place, which is finished if they had ticked either. That's the only way that a judge gets a tick without making it.
-- The duplicate is withdrawn. So the offers and refusals that name it end.
+- A judge who had declined the duplicate has then declined the kept entry, unless they read it. That's their own refusal, which is listed as one of a free place and ends as any other does. If they had declined both, they keep just the kept entry's.
+- The duplicate is withdrawn. So the offers that name it end, and so do refusals to swap it or hand it over.
 - Its title and author are then refused, alone or in a pasted list, in words that name the kept entry as it is now, even if that's withdrawn. If that was merged in its turn, they name where it went too. Merges that an earlier release made aren't remembered.
 - When entering one book, the chair can confirm that it's a different book. It then has its step backs and no readers, and is an ordinary entry.
 - If two saved spellings of one book are merged, both still count as the kept entry's. So either is refused as entered already, or brings the kept entry back if it's withdrawn.

@@ -336,6 +336,24 @@ test "a judge who reads the kept entry has no refusal of it" {
   })
 }
 
+test "a refusal that's carried over ends an offer to its judge, and no other judge's refusal" {
+  play(() => {
+    it = entered_twice()
+    for id in [it.novel, it.salt] {
+      it.change(id, details => details.readers_needed = 3)
+      for judge in [it.ben, it.cat] { judge.take_book(id) }
+    }
+
+    it.ann.decline(:hand_over(it.novel, it.ben.id, it.ann.id))
+    it.ben.decline(:hand_over(it.salt, it.ben.id, it.ann.id))
+    it.chair.send(Server.offers.propose(:free_place(it.salt, it.ann.id)))
+    it.merge()
+    expect it.ann.refusals() == [:free_place(it.salt, it.ann.id)]
+    expect it.ben.refusals() == [:hand_over(it.salt, it.ben.id, it.ann.id)]
+    expect it.chair.send(Server.exchanges.list()).offered.is_empty()
+  })
+}
+
 test "the offers and refusals that name the duplicate end, and the others stay" {
   play(() => {
     it = one_reader_each()
@@ -422,6 +440,27 @@ test "of a merge, its opposite and a judge who takes the last place, only one su
         some(1) => "Salt: A Novel: ben ann"
         else => "Salt: ann, Salt: A Novel: ben cat"
       }
+    })
+  })
+}
+
+test "a refusal that races a merge is either carried over or refused" {
+  play(() => {
+    simulate(only: [], () => {
+      it = entered_twice()
+      it.ben.take_book(it.novel)
+      seen = it.look()
+      statuses = tasks.map_index(2, i => {
+        if i == 0 {
+          return it.chair.post_call(Server.merges.merge(seen)).status()
+        }
+
+        it.ann.client.post_call(Server.offers.decline(:free_place(it.novel, it.ann.id))).status()
+      })
+
+      expect statuses is [200, 200 | 400]
+      expect it.ann.refusals()
+        == if statuses[1] == 200 { [:free_place(it.salt, it.ann.id)] } else { [] }
     })
   })
 }

@@ -215,6 +215,36 @@ pub fn take_back_refusals(edit offers: Offers, place: Place) {
   }
 }
 
+// A merge saves this for a judge who had declined the duplicate, whoever that would have come from.
+pub fn refusal_of(book_id: Text, judge: Text) -> Offer {
+  Offer { exchange: :free_place(book_id, judge), proposer_id: judge, declined_by: judge }
+}
+
+// None of these judges has declined the book yet. An offer of its free place becomes their refusal.
+pub fn add_refusals(edit offers: Offers, book_id: Text, judges: Set<Text>) {
+  claim every judge in judges {
+    identical(
+      offers.row(Exchange.free_place(book_id, judge).key()),
+      some(refusal_of(book_id, judge)),
+    )
+  }
+
+  claim every key: Text {
+    identical(offers.row(key), old offers.row(key))
+      or (old offers.row(key)?.declined_by is none
+        and offers.row(key) is some(new)
+        and new.declined_by is some(judge)
+        and identical(new, refusal_of(book_id, judge))
+        and judges.has(judge))
+  }
+
+  for judge in judges {
+    key = Exchange.free_place(book_id, judge).key()
+    if offers.get(key)?.declined_by is not none { panic("no two exchanges have the same key") }
+    offers.put(key, refusal_of(book_id, judge))
+  }
+}
+
 // This ends every change, so judges are asked again about a book that's been edited.
 pub fn clear_outdated_agreements(edit offers: Offers, before: Books, after: Books) {
   claim rules.keeps_no_outdated_agreement(offers, before, after)

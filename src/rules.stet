@@ -303,11 +303,21 @@ fn is_altered(was: Book?, now: Book?) -> Bool {
 pub fn Change.changes_only_own_refusals(self) -> Bool {
   @after.offers.all_changes(@before.offers, (_, was, now) => {
     if was?.declined_by == now?.declined_by and was?.exchange == now?.exchange { return true }
-    if now?.declined_by is some(judge) and judge != @by { return false }
+    if now?.declined_by is some(judge) and judge != @by and not @carries_over(now) { return false }
     earlier = was else return true
     decliner = earlier.declined_by else return true
     decliner == @by or has_lost_seat_or_book(@after, decliner, earlier.exchange)
   })
+}
+
+// Whether this is a judge's refusal of a book, who had declined one that's now merged into it.
+fn Change.carries_over(self, offer: Offer?) -> Bool {
+  refusal = offer else return false
+  :free_place(kept_id, judge) = refusal.exchange else return false
+  refusal.declined_by == judge
+    and not @after.merged_into.all_changes(@before.merged_into, (id, _, now) => {
+      not (now == kept_id and @before.declined_places().has((judge, id)))
+    })
 }
 
 pub fn Change.merges_lose_no_refusal(self) -> Bool {
@@ -327,9 +337,13 @@ pub fn has_lost_seat_or_book(db: State, judge: Str, exchange: Exchange) -> Bool 
   not db.seats.has(judge) or exchange.moves_any(id => not db.is_in_running(id))
 }
 
+// A refusal that's carried over takes the place of the duplicate's, so it isn't one more.
 pub fn Change.adds_offers_within_limit(self) -> Bool {
   @after.offers.all_changes(@before.offers, (_, was, now) => {
-    was is not none or now is none or (now?.proposer_id == @by and @before.may_add_offer(@by))
+    was is not none
+      or now is none
+      or (now?.proposer_id == @by and @before.may_add_offer(@by))
+      or @carries_over(now)
   })
 }
 

@@ -405,6 +405,21 @@ test "a merge loses no judge's refusal of a book that they don't read" {
   expect broken_rule(db, "chair", it => it.merge_salt_into("moth")) == ""
 }
 
+test "a merge only makes a refusal of the kept entry, for a judge who had declined the duplicate" {
+  exchange: Exchange = each(:hand_over("salt", "ann", "cy"), salt_for_moth)
+  (decliner, judge, id): (Text, Text, Text) =
+    (each("ann", "cy"), each("ann", "cy", "di"), each("moth", "ash"))
+  (db, refusal) = (with_offer(declined(exchange, decliner)), offers.refusal_of(id, judge))
+  is_theirs = exchange != salt_for_moth and decliner == "cy" and judge == "cy" and id == "moth"
+  rule = "nobody can decline for a judge, or take their refusal back"
+  expect broken_rule(db, "chair", it => {
+    it.offers.put("new", refusal)
+    it.merge_salt_into("moth")
+  }) == if is_theirs { "" } else { rule }
+
+  expect broken_rule(db, "chair", it => it.offers.put("new", refusal)) == rule
+}
+
 // This moves no readers, and carries no refusal over.
 fn State.merge_salt_into(edit self, kept_id: Str) {
   @books.put("salt", (@books.get("salt") else panic("a book")).withdrawn())

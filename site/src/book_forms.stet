@@ -52,7 +52,10 @@ pub view BookListDialog(on.close) {
       on.submit={
         count = await Server.entries.add_list(form) catch refusal {
           if refusal.code != "merged_away" { fail refusal }
-          fail CallError { ..refusal, message: "{refusal.message} If it's a different book, add it by itself." }
+          fail CallError {
+            ..refusal,
+            message: "{refusal.message} If it's a different book, add it by itself.",
+          }
         }
 
         toasts.show("Added {count.with_noun("book", "books")}.", kind: :success)

@@ -108,7 +108,9 @@ view Confirmation(preview: Preview, on.back, on.close) {
     if preview.refusal is some(why) {
       <p class="alert danger" role="alert">"These can't be merged. {why}"</p>
     } else {
-      <p class="muted">"Any offer or refusal of the entry that leaves will end."</p>
+      <p class="muted">
+        "Anyone who has declined the entry that leaves will have declined the one that's kept, unless they read it. Its other offers and refusals will end."
+      </p>
     }
     <footer>
       <button type="button" class="ghost" on.click={on.close()}>"Cancel"</button>
