@@ -283,6 +283,20 @@ test "a step back from the duplicate is neither lost, nor made again for its jud
   })
 }
 
+test "the chair isn't told to ask a judge who has no seat, and can keep the other entry" {
+  play(() => {
+    it = entered_twice()
+    it.cat.step_back(it.novel)
+    it.chair.send(Server.panel.unseat(it.cat.id))
+    it.expect_refusal(
+      "cat has stepped back from “Salt: A Novel”, but not from “Salt”, and has no seat. Keep the other entry, or seat them again so that they can step back from this one too."
+    )
+
+    Twice { ..it, novel: it.salt, salt: it.novel }.merge()
+    expect it.listed().map(book => copy book.id) == [it.novel]
+  })
+}
+
 test "a merge gives nobody a book that they've declined" {
   play(() => {
     it = one_reader_each()
