@@ -15,8 +15,10 @@ import ./main { play }
 import ./offers
 import ./overview
 import ./panel
+import ./people
 import ./piles
 import ./settling
+import ./step_backs
 
 with scenarios, test_tabs
 
@@ -266,19 +268,33 @@ test "a step back from the duplicate is neither lost, nor made again for its jud
     it = entered_twice()
     it.ben.step_back(it.salt)
     it.cat.step_back(it.novel)
-    if each(false, true) { it.chair.send(Server.panel.unseat(it.cat.id)) }
+    match each("seated", "unseated", "disabled") {
+      "unseated" => it.chair.send(Server.panel.unseat(it.cat.id))
+      "disabled" => it.chair.send(Server.people.set_disabled(it.cat.id, true))
+      else => {}
+    }
+
+    // The chair is only told to ask someone who can do it.
+    can_step_back = it.cat.client.post_call(Server.step_backs.declare(it.novel, "")).status() == 200
     it.expect_refusal(
-      "cat has stepped back from “Salt: A Novel”, but not from “Salt”. Nobody can do that for them, so ask them to, or keep the other entry."
+      "cat has stepped back from “Salt: A Novel”, but not from “Salt”"
+        + if can_step_back {
+          ". Nobody can do that for them, so ask them to, or keep the other entry."
+        } else {
+          ", and has no seat. Keep the other entry, or seat them again so that they can step back from this one too."
+        }
     )
 
+    it.chair.send(Server.people.set_disabled(it.cat.id, false))
     it.chair.send(Server.panel.seat(it.cat.id))
-    it.cat.step_back(it.salt)
+    cat = TestJudge { ..it.cat, client: signed_in("cat") }
+    cat.step_back(it.salt)
     it.merge()
-    for judge in [it.ben, it.cat] {
+    for judge in [it.ben, cat] {
       expect judge.take_book(it.salt) fails e and e.message.contains("stepped back")
     }
 
-    expect it.cat.take_book(it.enter_as_different("Salt: A Novel")) fails e
+    expect cat.take_book(it.enter_as_different("Salt: A Novel")) fails e
       and e.message.contains("stepped back")
   })
 }
