@@ -1,9 +1,5 @@
 # Notes
 
-## Open questions
-The ticket for merging is silent on these, so each has an answer for now.
-- **Should a merge carry a step back over to the kept entry?** It doesn't, since nobody can step back for a judge. Nor can it leave one behind, since they would then be offered the same book. So the merge is refused until they've stepped back from the kept entry too. A judge who has lost their seat can't do that, so the chair has to keep the other entry, seat them again, or withdraw the duplicate as before.
-
 ## Rules that must always hold
 ### Who may see and do what
 - A **visitor**, or someone who has joined and has **no seat** yet, sees nothing of the books, the judges or the plan.
@@ -81,7 +77,7 @@ The ticket for merging is silent on these, so each has an answer for now.
 - Its title and author are then refused, alone or in a pasted list, in words that name the kept entry as it is now, even if that's withdrawn. If that was merged in its turn, they name where it went too. Merges that an earlier release made aren't remembered.
 - When entering one book, the chair can confirm that it's a different book. It then has its step backs and no readers, and is an ordinary entry.
 - If two saved spellings of one book are merged, both still count as the kept entry's. So either is refused as entered already, or brings the kept entry back if it's withdrawn.
-- A merge is refused if the two have more readers between them than the kept entry needs, or if a judge who would gain the kept entry has stepped back from it, has declined it, or would have their limit broken. It's also refused if anyone, seated or not, has stepped back from the duplicate and not from the kept entry.
+- A merge is refused if the two have more readers between them than the kept entry needs, or if a judge who would gain the kept entry has stepped back from it, has declined it, or would have their limit broken. It's also refused if anyone, seated or not, has stepped back from the duplicate and not from the kept entry, since a step back doesn't carry over. The chair is then told to keep the other entry, or else to ask that judge, or to seat them again if they have no seat.
 - It's refused if either entry's details or readers have changed since the chair saw them. If the change reached the chair's open screen, their next press is stopped once, so that they notice. A tick that's made meanwhile stops nothing, and is carried over.
 - A settled plan needn't be reopened for a merge, and stays settled. Its books are full, so the duplicate's readers must all read the kept entry already.
 - The history gets one entry, which names both titles.

@@ -212,6 +212,10 @@ fn refusal(db: State, duplicate_id: Text, kept_id: Text) -> Text? {
     if kept.stepped_back.has(judge) { continue }
     has_stepped_back = "{db.name_of(judge)} has stepped back from {duplicate_title}"
     if kept.readers.has(judge) { return "{has_stepped_back}, but reads {kept_title}." }
+    if not db.seats.has(judge) {
+      return "{has_stepped_back}, but not from {kept_title}, and has no seat. Keep the other entry, or seat them again so that they can step back from this one too."
+    }
+
     return "{has_stepped_back}, but not from {kept_title}. Nobody can do that for them, so ask them to, or keep the other entry."
   }
 
