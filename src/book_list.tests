@@ -36,6 +36,29 @@ test "a first line that has a page count isn't dropped as a heading" {
   expect summary("Title\tIda\t1,024\nFen\tRosa\t90") == ["Title|Ida|1024|2", "Fen|Rosa|90|2"]
 }
 
+const columns_wanted = "Line 1 needs the headings Title, Author, Pages and Readers, in that order. Readers can be left out."
+
+test "headings have to name the columns that are read" {
+  expect read("Title, Author, Year, Price\nYew, Iris Vane, 2026, 18", 2) fails e
+    and e.message == columns_wanted
+  expect summary("TITLE, Author(s), Page count, Readers needed\nYew, Iris Vane, 250, 3")
+    == ["Yew|Iris Vane|250|3"]
+}
+
+test "a lone carriage return ends a line" {
+  expect summary("Salt, Iris Vane, 300\rTide, Iris Vane, 200\rMoss, Iris Vane, 100")
+    == ["Salt|Iris Vane|300|2", "Tide|Iris Vane|200|2", "Moss|Iris Vane|100|2"]
+}
+
+test "empty cells at the end of a line are ignored" {
+  expect summary("Elm\tIris Vane\t300\t\t") == ["Elm|Iris Vane|300|2"]
+}
+
+test "a row that has a publisher is told where its page count goes" {
+  expect read(each("Fen\tIris Vane\tFaber\t300", "Fen, Iris Vane, Faber, 300"), 2) fails e
+    and e.message == "Line 1 needs a page count from 1 to 10,000, after the title and the author."
+}
+
 test "any text is either read or refused" (text: Text) {
   _ = read(text, 2) catch _ { return }
 }
