@@ -80,6 +80,14 @@ table Style | separator: Str {
   roomy     | " , "
 }
 
+table Ending | spelling: Str {
+  unix       | "\n"
+  windows    | "\r\n"
+  old_mac    | "\r"
+}
+
+type EmptyCells = Int where 0 <= it <= 3
+
 data DrawnLine {
   title: Name,
   author: Name,
@@ -88,6 +96,8 @@ data DrawnLine {
   style: Style,
   always_quotes: Bool,
   groups_digits: Bool,
+  empty_cells: EmptyCells,
+  ending: Ending,
 }
 
 fn DrawnLine.cell(self, name: Name) -> Text {
@@ -100,7 +110,11 @@ fn DrawnLine.written(self) -> Text {
   pages: Text = if @groups_digits { @pages.with_commas() } else { "{@pages}" }
   var row: List<Text> = [@cell(@title), @cell(@author), pages]
   if @readers is some(count) { row.push("{count}") }
-  row.join(@style.separator)
+  @joined(row)
+}
+
+fn DrawnLine.joined(self, row: [Text]) -> Text {
+  row.join(@style.separator) + @style.separator.repeat(@empty_cells) + @ending.spelling
 }
 
 test "a list is read as it was meant, unless a comma splits a page count" (
@@ -109,7 +123,7 @@ test "a list is read as it was meant, unless a comma splits a page count" (
 ) {
   var lines: List<DrawnLine> = [first]
   lines.extend(rest.first_items(2))
-  pasted = lines.map(line => line.written()).join("\n")
+  pasted = lines.map(line => line.written()).join("")
   if lines.find_where(it => it.groups_digits and it.pages > 999 and it.style != :sheet)
       is some(at) {
     expect summary(pasted) fails e and e.message.starts_with("Line {at + 1} needs")
@@ -117,6 +131,47 @@ test "a list is read as it was meant, unless a comma splits a page count" (
     expect summary(pasted)
       == lines.map(it => "{it.title.spelling}|{it.author.spelling}|{it.pages}|{it.readers else 2}")
   }
+}
+
+test "a line of empty cells is a blank line, even above the headings" (line: DrawnLine) {
+  empty = line.joined(["", ""])
+  expect summary("{empty}Title,Author,Pages\n{empty}Yew,Ida,250") == ["Yew|Ida|250|2"]
+  expect read("{empty}{empty}Yew", 2) fails e and e.message.starts_with("Line 3 ")
+}
+
+// `column` is where each belongs, or 0 if it's of no use.
+table Heading | spelling: Str    | column: Int {
+  author      | "Author"         | 2
+  authors     | "BOOK'S AUTHORS" | 2
+  pages       | "No. of pages"   | 3
+  page_count  | "PAGE COUNT"     | 3
+  readers     | "readers"        | 4
+  needed      | "Readers needed" | 4
+  year        | "Year"           | 0
+  price       | "Price"          | 0
+}
+
+test "no column is read as anything but what its heading says" (
+  line: DrawnLine,
+  drawn: List<Heading>,
+) {
+  // Random headings are seldom right, so the first few may be given.
+  var headings: List<Heading> = [:author, :pages, :readers]
+  headings.truncate(each(0..=2))
+  headings.extend(drawn.first_items(3 - headings.size))
+  pasted = line.joined([Text("Title")] + headings.map(it => Text(it.spelling))) + "Yew,Ida,250,3"
+  if headings.map(it => it.column) == [2, 3, 4][..headings.size] {
+    expect summary(pasted) == ["Yew|Ida|250|3"]
+  } else {
+    expect read(pasted, 2) fails e and e.message == columns_wanted
+  }
+}
+
+test "a refusal only blames a comma in a page count if there is one" (style: Style) {
+  (third, fourth) = (each("Faber", "", "0", "1", "300", "2026"), each("024", "100", "300"))
+  row: List<Text> = ["Fen", "Ida", third, fourth]
+  expect read(row.join(style.separator), 2) fails e
+    and e.message.contains("no comma") == (style is :tight and third is "1" | "300" | "2026")
 }
 
 test "a comma in a page count is only accepted before its last three digits, and in one cell" {
