@@ -39,6 +39,8 @@
 - Two spellings of one book that are already saved stay two books, each with its own step backs. They can be merged, and each can be edited, though not to the other's exact spelling. Neither can be entered again while the other is in the running. If both are withdrawn, the one that has the step backs of both returns. If neither has, the one that's typed exactly returns, and any other spelling is refused.
 - The chair can't ask for fewer readers than a book has, without first taking one off.
 - A pasted list is entered whole or not at all. A page count such as 1,024 is refused if its comma would split it into two cells.
+- A list's lines end at a line feed, a carriage return or both. Empty cells at the end of a line are ignored, so a line of them is blank.
+- A list's first line is its headings if it begins with the cell "Title" and has no digit in its third. Any second, third and fourth heading must contain "author", "page" and "reader", whatever their capitals, or the list is refused.
 - An even share is the pages of all the reading places, divided among the judges and rounded up. It's a guide and not a limit.
 - An exchange is a free place, a book handed over, or a swap. Free places are suggested first, and then whatever leaves the loads most even. Up to six are shown, beginning with up to three of the viewer's own.
 - When no exchange is left to suggest, the screen names a book that could join two circles, if there is one. It counts only on judges whose limits have room for it, and only names an unread one to someone who has room and hasn't stepped back from it or declined it.

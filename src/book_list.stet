@@ -7,15 +7,16 @@ import ./details { Author, Details, Pages, ReaderCount, Title }
 // Each line has a title, an author, a page count, and optionally its own number of readers.
 pub fn read(text: Str, usual_readers: ReaderCount) -> List<Details> {
   var books = List<Details>(), is_first = true
-  for index, line in text.lines() {
-    if line.is_blank() { continue }
+  for index, line in text.replace("\r\n", "\n").replace("\r", "\n").lines() {
     row = cells(line)
+    if row.is_empty() { continue }
     is_heading = is_first and names_columns(row)
     is_first = false
-    if is_heading { continue }
-    books.push(read_row(row, usual_readers) catch problem {
+    {
+      if is_heading { check_headings(row) } else { books.push(read_row(line, row, usual_readers)) }
+    } catch problem {
       fail calls.invalid("Line {index + 1} {problem.words}.", field: "list")
-    })
+    }
   }
 
   if books.is_empty() {
@@ -30,10 +31,21 @@ fn names_columns(row: [Text]) -> Bool {
   unicode.name_key(row[0]) == "title" and not (row.get(2) else "").bytes.any(it => it.is_digit())
 }
 
+fn check_headings(row: [Text]) {
+  for at, word in ["author", "page", "reader"] {
+    if row.get(at + 1) is some(heading) and not unicode.name_key(heading).contains(word) {
+      fail Problem.headings
+    }
+  }
+}
+
 // A spreadsheet puts tabs between its cells, and leaves a title's quotes and commas as they are.
+// Empty cells at the end are left out, so a blank line has none.
 fn cells(line: Str) -> List<Text> {
   untrimmed = if line.has('\t') { split(line, '\t') } else { comma_cells(line) }
-  untrimmed.map(cell => Text(unicode.trim(cell)))
+  var row = untrimmed.map(cell => Text(unicode.trim(cell)))
+  while row.last() == "" { _ = row.pop() }
+  row
 }
 
 fn comma_cells(line: Str) -> List<Text> {
@@ -47,6 +59,7 @@ fn split(line: Str, separator: Ascii) -> List<Text> {
 }
 
 table Problem | words: Str {
+  headings    | "needs the headings Title, Author, Pages and Readers, in that order. Readers can be left out"
   shape       | "needs a title, an author and a page count. If a title has a comma, put it in quotes"
   title       | "needs a title of up to 200 characters"
   author      | "needs an author of up to 200 characters"
@@ -55,23 +68,23 @@ table Problem | words: Str {
   readers     | "needs a number of readers from 1 to 99, or none"
 }
 
-fn read_row(row: [Text], usual_readers: ReaderCount) -> Details {
+fn read_row(line: Str, row: [Text], usual_readers: ReaderCount) -> Details {
   if row.size < 3 or row.size > 4 { fail Problem.shape }
-  readers = row.get(3) else ""
-
-  // Between commas, 1,024 would be one page for 24 readers.
-  if readers.size == 3 and readers.parse_digits(10) is not none { fail Problem.split_pages }
-
-  Details {
+  details = Details {
     title: Title.of(row[0]) else fail Problem.title,
     author: Author.of(row[1]) else fail Problem.author,
     pages: Pages.of(whole_number(row[2]) else fail Problem.pages) else fail Problem.pages,
-    readers_needed: if readers.is_empty() {
-      usual_readers
-    } else {
-      ReaderCount.of(readers.to_int() else fail Problem.readers) else fail Problem.readers
-    },
+    readers_needed: usual_readers,
   }
+
+  // Between commas, 1,024 would be one page for 24 readers.
+  readers = row.get(3) else return details
+  if readers.size == 3 and readers.parse_digits(10) is not none {
+    fail if line.contains("{row[2]},{readers}") { Problem.split_pages } else { Problem.readers }
+  }
+
+  count = readers.to_int() else fail Problem.readers
+  Details { ..details, readers_needed: ReaderCount.of(count) else fail Problem.readers }
 }
 
 // A spreadsheet may write a long book's pages as 1,024. Any other comma could be a decimal one.

@@ -308,6 +308,11 @@ test "a pasted list is entered whole, or not at all" with test_tabs {
     expect tab.is_visible("“salt” has been entered already.")
     expect chair.send(Server.books.list()).is_empty()
 
+    tab.type("Your list", "Title, Author, Year, Price\nYew, Iris Vane, 2026, 18")
+    tab.click("Add them all")
+    expect tab.has_text(css("dialog"), "needs the headings Title, Author, Pages and Readers")
+    expect chair.send(Server.books.list()).is_empty()
+
     tab.type("Your list", "Salt, Ida Marsh, 412\nFen, Rosa Quill, 90, 1")
     tab.click("Add them all")
     expect tab.texts(css("tbody .count")) == ["0 of 1", "0 of 3"]
