@@ -25,6 +25,10 @@ export mutation add_different(
 }
 
 fn forget_merges(edit merged_into: store.Table<Text, Text>, entries: [(Text, Book)]) {
+  claim every id: Text {
+    merged_into.row(id) is none or merged_into.row(id) == old merged_into.row(id)
+  }
+
   for (id, _) in entries { merged_into.remove(id) }
 }
 

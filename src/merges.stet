@@ -65,6 +65,8 @@ export mutation merge(_chair: Staff, edit db: State, edit tx: Tx, seen: Seen<Pai
   })
 
   claim db.books.has_same_origin(old db.books)
+    and db.offers.has_same_origin(old db.offers)
+    and db.merged_into.has_same_origin(old db.merged_into)
 
   // It's remembered, and no other merge is forgotten.
   claim if succeeds {
@@ -94,16 +96,7 @@ export mutation merge(_chair: Staff, edit db: State, edit tx: Tx, seen: Seen<Pai
     }
   }
 
-  // No refusal is overwritten, and the only new ones are those.
-  claim every key: Text {
-    identical(db.offers.row(key), old db.offers.row(key))
-      or (old db.offers.row(key)?.declined_by is none
-        and db.offers.row(key) is some(new)
-        and new.declined_by is some(judge)
-        and identical(new, offers.refusal_of(seen.value.kept.id, judge))
-        and (old db).has_declined(judge, seen.value.duplicate.id))
-  }
-
+  claim offers.only_carries_over(old db, db.offers, seen.value.duplicate.id, seen.value.kept.id)
   claim if succeeds { rules.respects_declined_books(old db, db.books) }
   claim if succeeds { rules.breaks_no_limit(old db, db) }
   claim if succeeds {
@@ -126,9 +119,8 @@ export mutation merge(_chair: Staff, edit db: State, edit tx: Tx, seen: Seen<Pai
     panic("only judges on the panel hold places")
   }
 
-  decliners = decliners_of_only(db, duplicate_id, kept_id)
   whole = kept.with_readers_of(duplicate)
-  offers.add_refusals(edit db.offers, kept_id, decliners.difference(whole.readers))
+  offers.carry_refusals_over(edit db, duplicate_id, kept_id, whole.readers)
   db.books.put(kept_id, whole)
   db.books.put(duplicate_id, duplicate.withdrawn())
   db.merged_into.put(duplicate_id, kept_id)
@@ -166,17 +158,6 @@ spec fn Entry.describes(self, saved: Book) -> Bool {
 
 spec fn has_stepped_back(db: State, judge: Text, id: Text) -> Bool {
   db.books.row(id) is some(saved) and saved.stepped_back.has(judge)
-}
-
-// Those who have declined one book, and not the other.
-fn decliners_of_only(db: State, id: Text, other_id: Text) -> Set<Text> {
-  claim every judge: Text {
-    result.has(judge) == (db.has_declined(judge, id) and not db.has_declined(judge, other_id))
-  }
-
-  declined = db.declined_places()
-  judges = Set.of(declined.keys().map(place => copy place.0))
-  judges.filter(judge => declined.has((judge, id)) and not declined.has((judge, other_id)))
 }
 
 fn pair(db: State, duplicate_id: Str, kept_id: Str) -> Pair {

@@ -220,8 +220,55 @@ pub fn refusal_of(book_id: Text, judge: Text) -> Offer {
   Offer { exchange: :free_place(book_id, judge), proposer_id: judge, declined_by: judge }
 }
 
+pub fn carry_refusals_over(edit db: State, duplicate_id: Text, kept_id: Text, readers: Set<Text>) {
+  claim identical(db, State { ..old db, offers: db.offers })
+  claim db.offers.has_same_origin(old db.offers)
+  claim every judge: Text {
+    db.has_declined(judge, kept_id)
+      == ((old db).has_declined(judge, kept_id)
+        or ((old db).has_declined(judge, duplicate_id) and not readers.has(judge)))
+  }
+
+  claim only_carries_over(old db, db.offers, duplicate_id, kept_id)
+
+  declined = db.declined_places()
+  judges = Set.of(declined.keys().map(place => copy place.0)).filter(judge => {
+    declined.has((judge, duplicate_id))
+      and not declined.has((judge, kept_id))
+      and not readers.has(judge)
+  })
+
+  prove every judge: Text {
+    judges.has(judge)
+      == (declined.has((judge, duplicate_id))
+        and not declined.has((judge, kept_id))
+        and not readers.has(judge))
+  }
+
+  add_refusals(edit db.offers, kept_id, judges)
+}
+
+// Whether no refusal is overwritten, and all that's new is refusals of the kept entry by judges who
+// had declined the duplicate.
+pub spec fn only_carries_over(
+  before: State,
+  after: Offers,
+  duplicate_id: Text,
+  kept_id: Text,
+) -> Bool {
+  every key: Text {
+    identical(after.row(key), before.offers.row(key))
+      or (before.offers.row(key)?.declined_by is none
+        and after.row(key) is some(new)
+        and new.declined_by is some(judge)
+        and identical(new, refusal_of(kept_id, judge))
+        and before.has_declined(judge, duplicate_id))
+  }
+}
+
 // None of these judges has declined the book yet. An offer of its free place becomes their refusal.
-pub fn add_refusals(edit offers: Offers, book_id: Text, judges: Set<Text>) {
+fn add_refusals(edit offers: Offers, book_id: Text, judges: Set<Text>) {
+  claim offers.has_same_origin(old offers)
   claim every judge in judges {
     identical(
       offers.row(Exchange.free_place(book_id, judge).key()),
@@ -286,6 +333,14 @@ pub fn drop_lapsed(edit db: State) {
   claim every key: Text {
     if old db.offers.row(key) is some(was) and was.declined_by is some(judge) {
       (db.offers.row(key) is none) == rules.has_lost_seat_or_book(db, judge, was.exchange)
+    }
+  }
+
+  claim every place: Place {
+    if (old db).has_declined(place.0, place.1)
+        and db.seats.row(place.0) is not none
+        and db.books.row(place.1)?.is_withdrawn == false {
+      db.has_declined(place.0, place.1)
     }
   }
 

@@ -314,22 +314,39 @@ pub fn Change.changes_only_own_refusals(self) -> Bool {
 fn Change.carries_over(self, offer: Offer?) -> Bool {
   refusal = offer else return false
   :free_place(kept_id, judge) = refusal.exchange else return false
-  refusal.declined_by == judge
-    and not @after.merged_into.all_changes(@before.merged_into, (id, _, now) => {
-      not (now == kept_id and @before.declined_places().has((judge, id)))
-    })
+  refusal.declined_by == judge and @had_declined_duplicate(judge, kept_id)
+}
+
+fn Change.had_declined_duplicate(self, judge: Text, kept_id: Text) -> Bool {
+  claim result == any id: Text { @before.has_declined(judge, id) and @merges(id, kept_id) }
+
+  @before.declined_places().any(place => place.0 == judge and @merges(place.1, kept_id))
+}
+
+fn Change.merges(self, duplicate_id: Text, kept_id: Text) -> Bool {
+  @before.is_in_running(duplicate_id) and @after.merged_into.get(duplicate_id) == kept_id
 }
 
 pub fn Change.merges_lose_no_refusal(self) -> Bool {
   @after.merged_into.all_changes(@before.merged_into, (duplicate_id, _, now) => {
     kept_id = now else return true
-    (declined, kept_readers) = (@after.declined_places(), readers(@after.books.get(kept_id)))
-    @before.declined_places().all(((judge, id)) => {
-      id != duplicate_id
-        or not @after.seats.has(judge)
-        or kept_readers.has(judge)
-        or declined.has((judge, kept_id))
-    })
+    keeps_refusals(@before, @after, duplicate_id, kept_id)
+  })
+}
+
+fn keeps_refusals(before: State, after: State, duplicate_id: Text, kept_id: Text) -> Bool {
+  claim result == every judge: Text {
+    if before.has_declined(judge, duplicate_id) and after.seats.row(judge) is not none {
+      reads(after.books, judge, kept_id) or after.has_declined(judge, kept_id)
+    }
+  }
+
+  (declined, kept_readers) = (after.declined_places(), readers(after.books.get(kept_id)))
+  before.declined_places().all(((judge, id)) => {
+    id != duplicate_id
+      or not after.seats.has(judge)
+      or kept_readers.has(judge)
+      or declined.has((judge, kept_id))
   })
 }
 
