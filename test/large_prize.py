@@ -1,7 +1,7 @@
 #!/usr/bin/env python3
 # Runs the built server on a far larger prize than most: 1,000 books, and 40 judges in four circles.
 # It makes the suggested exchanges until the plan is complete. Then it empties the piles, fills them
-# from a draft, and merges two books. It prints each route's slowest call.
+# from a draft, merges two books and enters the duplicate again. It prints each route's slowest call.
 import json
 import os
 import re
@@ -126,6 +126,13 @@ def merge_two_books():
     readers = call("books/one", id=kept["id"])["book"]["readers"]
     assert {it["id"] for it in readers} == {it["id"] for it in kept["readers"] + duplicate["readers"]}
     assert [book for book in call("books/list") if book["id"] != kept["id"]] == others
+
+    details = duplicate["details"]
+    lines = [f"Late {number}, A. Writer, 100,," for number in range(BOOKS)] + [f"{details['title']}, AWriter, 100"]
+    assert kept["details"]["title"] in call("entries/add_list", is_refused=True, list="\r".join(lines), readers=2)["message"]
+    assert call("entries/add", is_refused=True, details=details)["code"] == "merged_away"
+    assert call("entries/add_different", details=details) == duplicate["id"]
+    assert len(call("books/list")) == BOOKS
 
 
 settings = {"ADMIN_EMAIL": "chair@example.com", "ADMIN_PASSWORD": PASSWORD, "SMTP": "log"}
