@@ -78,7 +78,7 @@
 - The duplicate is withdrawn. So the offers that name it end, and so do refusals to swap it or hand it over.
 - Its title and author are then refused, alone or in a pasted list, in words that name the kept entry as it is now, even if that's withdrawn. If that was merged in its turn, they name where it went too. Merges that an earlier release made aren't remembered.
 - When entering one book, the chair can confirm that it's a different book. It then has its step backs and no readers, and is an ordinary entry.
-- If two saved spellings of one book are merged, both still count as the kept entry's. So either is refused as entered already, or brings the kept entry back if it's withdrawn.
+- If two saved spellings of one book are merged, only the duplicate's exact spelling counts as merged away, and any other is the kept entry. The chair can't confirm it as a different book while the kept entry is in the running.
 - A merge is refused if the two have more readers between them than the kept entry needs, or if a judge who would gain the kept entry has stepped back from it, has declined it, or would have their limit broken. It's also refused if anyone, seated or not, has stepped back from the duplicate and not from the kept entry, since a step back doesn't carry over. The chair is then told to keep the other entry, or else to ask that judge, or to seat them again if they have no seat.
 - It's refused if either entry's details or readers have changed since the chair saw them. If the change reached the chair's open screen, their next press is stopped once, so that they notice. A tick that's made meanwhile stops nothing, and is carried over.
 - A settled plan needn't be reopened for a merge, and stays settled. Its books are full, so the duplicate's readers must all read the kept entry already.

@@ -67,29 +67,34 @@ fn enter(edit db: State, edit tx: Tx, details: Details, field: Str) -> Text {
   unmerged = alike.filter(((id, _)) => not db.merged_into.has(id))
   id = earlier_entry(unmerged, details, field) else tx.new_id()
   earlier = db.books.get(id)
+  merges = alike.filter_map(((key, entry)) => where_merged(db, key, entry.details, details))
   if earlier?.is_withdrawn == false {
-    fail calls.invalid("“{details.title}” has been entered already.", field: field)
+    also = merges.first().map(kept => " It was merged into {kept}.") else ""
+    fail calls.invalid("“{details.title}” has been entered already.{also}", field: field)
   }
 
-  for (alike_id, _) in alike { check_not_merged_away(db, alike_id, details, field) }
+  if merges.first() is some(kept) {
+    fail calls.invalid("“{details.title}” was merged into {kept}.", field: field)
+      .with_code("merged_away")
+  }
+
   db.books.put(id, Book { details, stepped_back: earlier?.stepped_back else Set() })
   id
 }
 
-// The entry that was kept may have been merged in its turn, so this names each one. If the last is
-// another spelling of the same book, that's the one to bring back, and there's nothing to confirm.
-fn check_not_merged_away(db: State, id: Str, details: Details, field: Str) {
+// Names the entry that this one was merged into, and each that that was merged into in its turn.
+fn where_merged(db: State, id: Str, saved: Details, typed: Details) -> Text? {
   var kept = List<Details>(), last_id = Text(id)
   while db.merged_into.get(last_id) is some(kept_id) {
     kept.push(db.books.get(kept_id)?.details else panic("a book's row is never removed"))
     last_id = kept_id
   }
 
-  if kept.last() is some(last) and last.entry_key() != details.entry_key() {
-    names = kept.map(it => it.title_and_author()).join(", and that into ")
-    fail calls.invalid("“{details.title}” was merged into {names}.", field: field)
-      .with_code("merged_away")
-  }
+  // If it went into another spelling of the same book, only its own spelling was merged away.
+  last = try kept.last()
+  is_own_spelling = saved.is_spelled_as(typed) and not last.is_spelled_as(typed)
+  if last.entry_key() == typed.entry_key() and not is_own_spelling { return none }
+  kept.map(it => it.title_and_author()).join(", and that into ")
 }
 
 // If an earlier release saved several spellings, this is one that's in the running, or else one

@@ -85,12 +85,19 @@ test "a withdrawn spelling doesn't lose its step backs to another that has more"
   expect db.book(id).stepped_back.has("ben")
 }
 
-test "of two spellings that were merged, the kept one returns, with nothing to confirm" {
+test "of two spellings that were merged, the duplicate's is refused, and the kept one returns" {
   var db = State {}, tx = saved_state.fake_tx("chair", Moment.epoch())
   db.books.insert("1", withdrawn("U.S.A.", ["ann"]))
   db.books.insert("2", withdrawn("USA", ["ben"]))
   db.merged_into.insert("1", "2")
-  expect enter(edit db, edit tx, entry(each("U.S.A.", "USA", "usa")), "title") == "2"
+  expect enter(edit db, edit tx, entry("U.S.A."), "title") fails e
+    and e.message == "“U.S.A.” was merged into “USA” by A. Writer."
+  expect enter(edit db, edit tx, entry(each("USA", "usa")), "title") == "2"
+
+  // There's nothing to confirm while the kept one is in the running.
+  expect enter(edit db, edit tx, entry("U.S.A."), "title") fails e
+    and e.message.starts_with("“U.S.A.” has been entered already. It was merged into “")
+    and e.code is none
 }
 
 test "a spelling that was merged into another book can't return as its withdrawn twin" {
