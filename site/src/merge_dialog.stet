@@ -109,7 +109,7 @@ view Confirmation(preview: Preview, on.back, on.close) {
       <p class="alert danger" role="alert">"These can't be merged. {why}"</p>
     } else {
       <p class="muted">
-        "Anyone who has declined the entry that leaves will have declined the one that's kept, unless they read it. Its other offers and refusals will end."
+        "Anyone who has declined the entry that leaves will have declined the one that's kept, unless they read it. Any other offer or refusal of the one that leaves will end."
       </p>
     }
     <footer>
