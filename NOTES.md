@@ -14,8 +14,8 @@
 - Only judges on the panel hold places.
 - A judge's pile is changed only by that judge, by the chair, or by an exchange that the judge agreed to.
 - An exchange happens whole or not at all, and only if it leaves fewer separate circles.
-- Nobody can agree or decline for another judge, and nobody can make an exchange while a judge's refusal of it stands.
-- No judge can end another judge's refusal. It lasts until its judge takes it back or loses their seat, or a book in it is withdrawn. A merge can carry it over, as below.
+- Nobody can agree or decline for another judge, though a merge carries a judge's own refusal over. Nobody can make an exchange while a judge's refusal of it stands.
+- No judge can end another judge's refusal. It lasts until its judge takes it back or loses their seat, or a book in it is withdrawn.
 - While a judge has declined a book, nobody else can put it on their pile, and no exchange that gives it to them is suggested, proposed or made.
 - A judge's agreement never counts once a book in that exchange has had its title, author or pages changed.
 - No assignment by the chair, exchange or draft breaks a judge's limit, and only that judge can change it. A change breaks a limit if it raises that judge's load and leaves it above the limit.

@@ -6,7 +6,7 @@ A judge can set a limit on their pages, and the chair can fill the open places f
 
 A book is known by its title and author, whatever their capitals and their accents on Latin letters, including those of ø, ł and đ. Spaces and punctuation count for nothing, whether they differ or are missing, so "J.M. Coetzee" is "JM Coetzee", and "Now Here" is "Nowhere". Titles and authors are compared separately, and one that's all punctuation keeps it, so "?" isn't "!". That's as far as matching goes. A subtitle, a book's earlier title, "and" for "&", or a spelling such as "ae" for "æ" makes a new entry, with no warning, and the first entry's step backs don't apply to it.
 
-The chair can mend that with "Merge into…" on the duplicate's page. Its readers move to the entry that's kept, with their Finished ticks, and it's withdrawn. A merge that would overfill the kept entry, or get around a step back, a limit or a judge's refusal of the kept entry, is refused with its reason. The duplicate's title and author can't then be entered again, unless the chair adds that one book and confirms that it's a different one.
+The chair can mend that with "Merge into…" on the duplicate's page. Its readers move to the entry that's kept, with their Finished ticks, and it's withdrawn. A judge who had declined it has then declined the kept entry, unless they read that. A merge that would overfill the kept entry, or get around a step back, a limit or a judge's refusal of the kept entry, is refused with its reason. The duplicate's title and author can't then be entered again, unless the chair adds that one book and confirms that it's a different one.
 
 ## Starting it
 It's written in Stet, and needs Node 22.15 or later to run this way or to be tested.
@@ -32,15 +32,16 @@ These are `State.rules` and `State.invariants`, in src/state.stet.
 - While a judge has a book, only they can tick it as finished or clear the tick. The one exception is for a merge: when a book is withdrawn, a judge's tick on it can pass to a book that all of its readers now read.
 - A judge's pile is changed only by that judge, by the chair, or by an exchange that they agreed to. That exchange is then made whole, and no other pile changes with it.
 - A book only passes straight from one judge to another if that leaves fewer circles. The chair can still move any book in two steps, by taking its reader off and assigning the place.
-- Nobody can agree or decline for someone else. A refusal stays until its judge takes it back, or the chair takes away their seat, or withdraws or merges away a book in it.
+- Nobody can agree or decline for someone else. A refusal stays until its judge takes it back, or the chair takes away their seat, or withdraws or merges away a book in it. The one exception is that a merge can give a judge who had declined the duplicate a refusal of the kept entry.
+- After any change that records a merge, each seated judge who had declined the duplicate either reads the kept entry or has declined it.
 - No agreement outlasts a change to the title, author or pages of a book in its exchange.
 - No change makes a declined exchange, unless it's a judge taking a free place for themselves.
 - While a judge has declined a book, nobody else can put it on their pile, and no change leaves an offer that would.
 - Only a judge can set, change or clear their limit.
 - Nobody else can give a judge a book that breaks their limit. Their own choice of book, or a corrected page count, can still put them over it.
-- Someone who has 100 offers and refusals standing can't start another. Counting them is only tested.
+- Someone who has 100 offers and refusals standing can't start another, though a merge can still carry one over. Counting them is only tested.
 - Only judges on the panel hold places.
-- Only the chair enters, edits or withdraws a book, changes the panel, or settles the plan. So only the chair can merge, since that withdraws one.
+- Only the chair enters, edits or withdraws a book, changes the panel, or settles the plan. So only the chair can merge, since that withdraws one, and only the chair can have a merge forgotten.
 - A settled plan is complete, counting every seated judge and every book that's in the running.
 - A reader only leaves a book in a settled plan by stepping back, or when their seat or the book goes.
 
@@ -51,8 +52,9 @@ These rules see only what each change saves, and not what was asked for. So they
 - No assignment by the chair to another judge, no exchange and no accepted draft breaks a limit. No exchange that would is suggested, or left on offer after a change. Setting a limit changes no book.
 - Only the chair is sent a draft. Accepting one adds exactly the readers that it lists, takes no book off a pile, and changes nothing else about a book. None of those readers has stepped back from the book or declined it. If it can't be accepted, nothing changes.
 - A draft is only accepted if it has the same fingerprint as the one that the chair saw. That a different draft gets a different fingerprint is only tested.
-- A merge happens whole or not at all, and changes no other book. It's only made if both entries still have the details and readers that the chair confirmed. The kept entry then has the readers and ticks of both, and is otherwise the same. The duplicate is withdrawn, with its step backs and no readers.
-- After a merge, everyone who had stepped back from either entry is still kept from the one that's left. The merge breaks no limit, and doesn't give the kept entry to anyone who has declined it. Someone who had declined only the duplicate can be given the kept entry afterward.
+- A merge happens whole or not at all, and changes no other book. It's only made if both entries still have the details and readers that the chair confirmed. The kept entry then has the readers and ticks of both, and is otherwise the same. The duplicate is withdrawn, with its step backs and no readers, and where it went is recorded.
+- After a merge, everyone who had stepped back from either entry is still kept from the one that's left. The merge breaks no limit, and doesn't give the kept entry to anyone who has declined it.
+- A merge adds a refusal of the kept entry for just those who had declined the duplicate and don't read the kept entry. It makes no other refusal, and overwrites none.
 - Only the chair is sent a merge's preview, which lists exactly the readers of the two entries that it shows. That those are the two that the chair picked is only tested.
 - A judge can always step back from a book that's in the running, and is never refused a book that's open to them, whatever their limit.
 - "These need readers" has only books that are open to that judge, so none that they've stepped back from. It's empty only if there are none. The table of books and a book's page mark a book as free to take exactly when it's open to that judge.
@@ -75,6 +77,7 @@ These are in src/book.stet, plan.stet and exchange.stet.
 - The search for exchanges isn't proved. So each suggestion is checked on every call: it can be made, it leaves fewer circles, it isn't already on offer or declined, it gives nobody a book that they've declined, and it breaks no limit. The claims above about suggestions rest on that check.
 - Nor is the search for a draft. So each draft is checked on every call: it only fills open places, with judges who haven't stepped back or declined, and it breaks no limit. The claims above about drafts rest on that check.
 - No change gives an entry the title and author of another, or brings a withdrawn one back beside its twin. Which spellings count as the same is only tested.
+- No change brings back an entry that was merged away while its merge is on record. That only the chair's confirming clears the record, and that its title and author can't be entered as a new book, are only tested.
 - Rows that another release saved are only checked against `State.invariants`, at a start. A start also drops any offer that has lapsed under today's rules.
 
 ## What's only tested
@@ -82,7 +85,7 @@ These are in src/book.stet, plan.stet and exchange.stet.
 - That the search misses no exchange that would help, by comparing it with trying them all on generated plans, and that an exchange parts no judges who were connected. Its ranking is tested by examples.
 - That a draft leaves no place open that it could fill, and that passing one of its places on wouldn't help, by trying every pass on generated plans. That the same plan gives the same draft.
 - The rest of what a draft shows: its loads, its map, and who is kept from each book. That accepting it makes one entry in the history.
-- That a merge makes one entry in the history, leaves a settled plan settled, and ends the offers that name the duplicate. The ticks that its preview shows, and the words of each refusal.
+- That a merge makes one entry in the history, leaves a settled plan settled, and ends the offers that name the duplicate. That a refusal which it carries over is listed, and ends like any other. The ticks that its preview shows, and the words of each refusal.
 - That a limit stops nothing else, such as a correction or a swap for a shorter book, and that it outlasts a seat. Whether the Exchanges screen blames limits or refusals.
 - That each route refuses visitors, and each mutation those who may not use it. That no reply gives away an email address, and no mutation's reply a reason.
 - Races for a last place or against a refusal or a merge, lost replies, screens that are out of date, and restarts.
@@ -90,6 +93,7 @@ These are in src/book.stet, plan.stet and exchange.stet.
 - That an edit leaves its book's offers standing, and clears no other agreement. That an agreement is refused if it's sent from a screen that's older than the edit.
 - That the table of books leaves none out.
 - Which loads and limits a screen is sent, links, the history, pasted lists, the spreadsheet, and everything on the page.
+- That the app can be released, in test/release.sh. slow/put_online.py also tries the released server, and the deploy and a backup if Stet has the tools for them. Those two haven't been run yet.
 - A prize of 1,000 books and 40 judges, in test/large_prize.py, including that its draft is sent within five seconds.
 
 ## Finding your way
