@@ -302,6 +302,12 @@ pub fn clear_outdated_agreements(edit offers: Offers, before: Books, after: Book
     )
   }
 
+  claim every key: Text {
+    if old offers.row(key)?.declined_place() is some(place) {
+      offers.row(key) is some(now) and now.declined_place() == some(place)
+    }
+  }
+
   for (key, offer) in offers.all().to_list() {
     if is_outdated(offer, before, after) { offers.put(key, Offer { ..offer, agreed: Set() }) }
   }
@@ -336,11 +342,11 @@ pub fn drop_lapsed(edit db: State) {
     }
   }
 
-  claim every place: Place {
-    if (old db).has_declined(place.0, place.1)
+  claim every key: Text {
+    if old db.offers.row(key)?.declined_place() is some(place)
         and db.seats.row(place.0) is not none
         and db.books.row(place.1)?.is_withdrawn == false {
-      db.has_declined(place.0, place.1)
+      db.offers.row(key) is some(now) and now.declined_place() == some(place)
     }
   }
 

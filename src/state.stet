@@ -198,12 +198,6 @@ pub State is saved_state.Stored {
 
   fn add_to_change(before: State, edit after: State, edit tx: saved_state.Tx) {
     offers.clear_outdated_agreements(edit after.offers, before.books, after.books)
-
-    // The rule about merges needs to know that no refusal has gone so far.
-    prove every place: Place {
-      after.has_declined(place.0, place.1) == (old after).has_declined(place.0, place.1)
-    }
-
     offers.drop_lapsed(edit after)
     settling.reopen_if_incomplete(edit after)
     history.record(before, edit after, edit tx)
