@@ -1,5 +1,8 @@
 # Notes
 
+## Open questions
+- **Should a book that was withdrawn under two saved spellings return with the step backs of both?** It only does if one of them has them all, since nobody can step back for a judge. Otherwise they stay two books, so the spelling that's entered can be offered to someone who stepped back from just the other.
+
 ## Rules that must always hold
 ### Who may see and do what
 - A **visitor**, or someone who has joined and has **no seat** yet, sees nothing of the books, the judges or the plan.
