@@ -1,8 +1,5 @@
 # Notes
 
-## Open questions
-- **Should a book that was withdrawn under two saved spellings return with the step backs of both?** It only does if one of them has them all, since nobody can step back for a judge. Otherwise they stay two books, so the spelling that's entered can be offered to someone who stepped back from just the other.
-
 ## Rules that must always hold
 ### Who may see and do what
 - A **visitor**, or someone who has joined and has **no seat** yet, sees nothing of the books, the judges or the plan.
@@ -46,7 +43,7 @@
 - A list's first line is its headings if it begins with the cell "Title" and has no digit in its third. Any second, third and fourth heading must contain "author", "page" and "reader", whatever their capitals, or the list is refused.
 - An even share is the pages of all the reading places, divided among the judges and rounded up. It's a guide and not a limit.
 - An exchange is a free place, a book handed over, or a swap. Free places are suggested first, and then whatever leaves the loads most even. Up to six are shown, beginning with up to three of the viewer's own.
-- When no exchange is left to suggest, the screen names a book that could join two circles, if there is one. It counts only on judges whose limits have room for it, and only names an unread one to someone who has room and hasn't stepped back from it or declined it.
+- When nothing is suggested or on offer, the Exchanges screen names a book that judges from two circles could share, if there's an unread one that needs at least two readers, or else a full one. It names no unread book that needs just one reader. It counts only on judges who haven't stepped back from the book or declined it, and who read it or have room for it, and only names an unread one to such a person.
 - No exchange takes a book from a judge who has ticked it as finished. Leaving a book clears that tick.
 - An offer lapses as soon as it can't be made, would break a limit, or would no longer join two circles. A refusal doesn't, and its exchange isn't suggested again.
 - After an edit to a book's title, author or pages, the offers that would move it stay, and wait for each of their judges again. Changing only its number of readers clears no agreement, and no edit ends a refusal.

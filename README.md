@@ -8,6 +8,8 @@ A book is known by its title and author, whatever their capitals and their accen
 
 The chair can mend that with "Merge into…" on the duplicate's page. Its readers move to the entry that's kept, with their Finished ticks, and it's withdrawn. A judge who had declined it has then declined the kept entry, unless they read that. A merge that would overfill the kept entry, or get around a step back, a limit or a judge's refusal of the kept entry, is refused with its reason. The duplicate's title and author can't then be entered again, unless the chair adds that one book and confirms that it's a different one.
 
+An earlier release may have saved two spellings of one book. If both are withdrawn, they don't pool their step backs, so the one that returns can be offered to a judge who stepped back from just the other.
+
 ## Starting it
 It's written in Stet, and needs Node 22.15 or later to run this way or to be tested.
 
