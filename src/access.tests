@@ -3,7 +3,7 @@ import server/scenarios { TestClient, anonymous }
 import server/two_worlds
 import ./account { joined, signed_in }
 import ./exchange { Exchange }
-import ./helpers { TestJudge, as_shown, new_book, new_judge, split_prize }
+import ./helpers { TestJudge, as_shown, new_book, new_judge, split_prize, withdraw_book }
 import ./main { play }
 import ./people { invited }
 import ./panel
@@ -61,7 +61,7 @@ test "only the chair can tell what a member's email address is" with scenarios {
       () => chair.post_call(Server.people.invite("Ann", "amy@example.com")),
     )
 
-    bo.client.send(Server.piles.set_finished(salt, true))
+    bo.set_finished(salt, true)
     _ = bo.client.post_call(Server.entries.add_list("Fen, A. Writer, 100", 1))
     _ = bo.client.post_call(
       Server.settling.settle(calls.Seen.of(bo.client.send(Server.overview.show()).judges))
@@ -135,12 +135,11 @@ fn set_up_users(name: Str) -> Customer {
 // The test can't make up these calls by itself, so it's shown one of each that works.
 fn use_the_plan(name: Str, chair: TestClient, judge: TestJudge) {
   _ = chair.send(Server.entries.add_list("listed-{name}, A. Writer, 100", 1))
-  withdrawn = chair.send(Server.books.one(new_book("old-{name}"))).book
-  chair.send(Server.entries.withdraw(calls.Seen.of(withdrawn)))
+  withdraw_book(new_book("old-{name}"))
 
   own = new_book("own-{name}", readers: 1, read_by: [copy judge])
-  judge.client.send(Server.piles.set_finished(own, true))
-  judge.client.send(Server.piles.set_finished(own, false))
+  judge.set_finished(own, true)
+  judge.set_finished(own, false)
   twice = chair.send(Server.merges.preview(new_book("twice-{name}"), own))
   chair.send(Server.merges.merge(calls.Seen.of(twice.pair)))
 
@@ -153,8 +152,8 @@ fn use_the_plan(name: Str, chair: TestClient, judge: TestJudge) {
     :swap(shared, one.id, judge.id, own),
   ]
   for exchange in exchanges {
-    judge.client.send(Server.offers.decline(exchange))
-    judge.client.send(Server.offers.take_back(exchange))
+    judge.decline(exchange)
+    judge.take_back(exchange)
     chair.send(Server.offers.propose(exchange))
     if exchange is not :free_place(_, _) { _ = judge.agree(exchange) }
   }

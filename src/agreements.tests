@@ -1,9 +1,9 @@
 // A judge agrees to a book as they saw it.
 import test_tabs { css }
 import server/scenarios { becomes_true, wait }
-import ./details { Details }
+import ./details { Title }
 import ./exchange { Exchange }
-import ./helpers { entry, split_prize }
+import ./helpers { edit_book, entry, split_prize }
 import ./main { play }
 import ./offers
 
@@ -14,7 +14,7 @@ test "an offer waits for both judges again once its book's pages change" {
     it = split_prize()
     from_ann = it.salt_to_cat(it.ann)
     _ = it.cat.agree(from_ann)
-    it.change(it.salt, entry("Salt", pages: 900))
+    edit_book(it.salt, pages: 900)
 
     cats = it.cat.client.open_tab("/exchanges")
     expect cats.is_visible("Proposed by cat") and not cats.is_visible("Agreed")
@@ -29,7 +29,7 @@ test "an agreement outlasts a change to the number of readers, or a save that ch
     it = split_prize()
     from_ann = it.salt_to_cat(it.ann)
     _ = it.cat.agree(from_ann)
-    it.change(it.salt, entry("Salt", readers: each(3, 2)))
+    edit_book(it.salt, readers: each(3, 2))
     expect it.ann.agree(from_ann) is :made and it.loads() == [200, 300, 800, 700]
   })
 }
@@ -42,17 +42,19 @@ test "an edit to either book in a swap clears its agreement, and no other offer'
     _ = (it.cat.agree(swap), it.dev.agree(tide_to_dev))
 
     // Changing it back doesn't bring the agreement back.
-    (id, saved) = if each(true, false) {
-      (it.salt, entry("Salt"))
+    (id, title): (Text, Title) = if each(true, false) {
+      (it.salt, "Salt")
     } else {
-      (it.moss, entry("Moss", pages: 300))
+      (it.moss, "Moss")
     }
 
-    it.change(
-      id,
-      each(Details { ..saved, title: "Brine" }, Details { ..saved, author: "Ida Marsh" }),
-    )
-    it.change(id, saved)
+    if each(true, false) {
+      edit_book(id, title: "Brine")
+    } else {
+      edit_book(id, author: "Ida Marsh")
+    }
+
+    edit_book(id, title: title, author: entry(title).author)
     expect it.ann.agree(swap) is :waiting and it.ben.agree(tide_to_dev) is :made
   })
 }
@@ -60,16 +62,10 @@ test "an edit to either book in a swap clears its agreement, and no other offer'
 test "no edit ends a refusal" {
   play(() => {
     it = split_prize()
-    it.change(it.salt, entry("Salt", readers: 3))
+    edit_book(it.salt, readers: 3)
     free_place = Exchange.free_place(it.salt, it.cat.id)
     it.cat.decline(free_place)
-    it.change(it.salt, Details {
-      title: "Brine",
-      author: "Ida Marsh",
-      pages: 900,
-      readers_needed: 2,
-    })
-
+    edit_book(it.salt, title: "Brine", author: "Ida Marsh", pages: 900, readers: 2)
     expect it.cat.refusals() == [free_place]
   })
 }
@@ -82,7 +78,7 @@ test "an agreement that arrives after its book was edited doesn't count" {
     cats = it.cat.client.open_tab("/exchanges")
     cats.set_network(:late_request(2s))
     cats.click("Agree")
-    it.change(it.salt, entry("Salt", pages: 900))
+    edit_book(it.salt, pages: 900)
     cats.set_network(:ok)
     wait(10s)
     expect it.ann.agree(from_ann) is :waiting
@@ -100,7 +96,7 @@ test "a judge whose screen changed under them is stopped once, unless only the r
     _ = it.ann.agree(it.salt_to_cat(it.ann))
     cats = it.cat.client.open_tab("/exchanges")
     is_longer = each(true, false)
-    it.change(it.salt, entry("Salt", pages: if is_longer { 900 } else { 100 }, readers: 3))
+    edit_book(it.salt, pages: if is_longer { 900 } else { 100 }, readers: 3)
     wait(15s)
     cats.click("Agree")
     if is_longer {

@@ -3,8 +3,6 @@ import server/scenarios
 import ./account { signed_in }
 import ./helpers { new_book, new_judge, readers_of }
 import ./main { play }
-import ./offers
-import ./step_backs
 
 with scenarios, test_tabs
 
@@ -31,7 +29,7 @@ test "a judge who has declined a free place is marked, and can't be assigned it"
   play(() => {
     (ann, bo, _) = (new_judge("ann"), new_judge("bo"), new_judge("cy"))
     salt = new_book("Salt", read_by: [ann])
-    bo.client.send(Server.offers.decline(:free_place(salt, bo.id)))
+    bo.decline(:free_place(salt, bo.id))
 
     tab = signed_in("chair").open_tab("/books/{salt}")
     expect tab.texts(css(".panel .status")) == ["Reading", "Declined"]
@@ -52,7 +50,7 @@ test "the panel sees who stepped back, and only that judge and the chair see why
     expect anns.is_visible("I edited it.") and chairs.is_visible("I edited it.")
     expect bos.is_visible("Stepped back") and not bos.received_text().contains("edited")
 
-    ann.client.send(Server.step_backs.undo(salt))
+    ann.undo_step_back(salt)
     chairs.reload()
     expect not chairs.is_visible("I edited it.")
   })

@@ -3,7 +3,7 @@ import test_tabs { css }
 import server/scenarios { becomes_true, kill, start, wait }
 import ./account { signed_in }
 import ./entries
-import ./helpers { Prize, entry, new_book, new_judge, readers_of, split_prize }
+import ./helpers { Prize, edit_book, entry, events, new_book, new_judge, readers_of, split_prize }
 import ./judges
 import ./main { play }
 import ./offers
@@ -19,11 +19,6 @@ fn look() -> Seen<Text> {
 }
 
 fn accept_as_seen(seen: Seen<Text>) { signed_in("chair").send(Server.drafts.accept(seen)) }
-
-// Newest first.
-fn events() -> List<Text> {
-  signed_in("chair").send(Server.history.list(none)).events.map(it => copy it.text)
-}
 
 // Such as "ben: Reed", for each new place.
 fn given(shown: ShownDraft) -> List<Text> {
@@ -90,11 +85,11 @@ test "a draft is refused if anything that it shows has changed, even with the sa
     reed = reed_for_ben_and_dev(it)
     seen = look()
     match each(0..7) {
-      0 => it.change(reed, entry("Reed", pages: 499))
-      1 => it.change(reed, entry("Rush", pages: 500))
-      2 => it.change(reed, entry("Reed", pages: 500, readers: 3))
-      3 => it.change(it.salt, entry("Salt", pages: 101))
-      4 => it.change(it.salt, entry("Silt"))
+      0 => edit_book(reed, pages: 499)
+      1 => edit_book(reed, title: "Rush")
+      2 => edit_book(reed, readers: 3)
+      3 => edit_book(it.salt, pages: 101)
+      4 => edit_book(it.salt, title: "Silt")
       5 => it.ben.set_limit(900)
       else => it.ann.drop_book(it.salt)
     }
@@ -109,7 +104,7 @@ test "a draft can still be accepted after a restart, or a change that it doesn't
     it = split_prize()
     reed = reed_for_ben_and_dev(it)
     seen = look()
-    it.ann.client.send(Server.piles.set_finished(it.salt, true))
+    it.ann.set_finished(it.salt, true)
     it.cat.step_back(it.tide)
     kill()
     start([])

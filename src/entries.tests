@@ -3,7 +3,7 @@ import server/saved_state
 import server/scenarios { anonymous, kill, start }
 import ./account { joined, signed_in }
 import ./details { Author, Title }
-import ./helpers { entry, new_book, new_judge, readers_of }
+import ./helpers { entry, new_book, new_judge, readers_of, withdraw_book }
 import ./main { play }
 import ./history
 import ./judges
@@ -214,7 +214,7 @@ test "a step back still holds when its book is entered again with a curly apostr
   play(() => {
     (chair, ann, tale) = (signed_in("chair"), new_judge("ann"), new_book("The Miller's Tale"))
     ann.step_back(tale)
-    chair.send(Server.entries.withdraw(Seen.of(chair.send(Server.books.one(tale)).book)))
+    withdraw_book(tale)
 
     again = new_book("The Miller’s Tale")
     expect ann.client.send(Server.judges.pile(ann.id)).could_take.is_empty()
@@ -243,7 +243,7 @@ test "a book that's typed, pasted or edited without its accents is the same book
     expect chair.send(Server.entries.update(salt, Edit.of(entry("Salt"), plain))) fails e
       and e.message.contains("Another entry")
 
-    chair.send(Server.entries.withdraw(Seen.of(chair.send(Server.books.one(cafe)).book)))
+    withdraw_book(cafe)
     again = chair.send(Server.entries.add(plain))
     expect ann.take_book(again) fails e and e.message.contains("stepped back")
     ann.take_book(chair.send(Server.entries.add(Details {
@@ -285,7 +285,7 @@ test "a step back still holds when its book is entered again without its full st
   play(() => {
     (chair, ann, usa) = (signed_in("chair"), new_judge("ann"), new_book("U.S.A."))
     ann.step_back(usa)
-    chair.send(Server.entries.withdraw(Seen.of(chair.send(Server.books.one(usa)).book)))
+    withdraw_book(usa)
     expect chair.send(Server.piles.add(new_book("USA"), ann.id)) fails e
       and e.message == "ann has stepped back from “USA”."
   })

@@ -39,7 +39,7 @@ test "a limit is spent on several short books, and not on one long one" {
   expect readers(fill(plan, Set())) == ["", "a", "a", "a"]
 }
 
-// ## The ticket's four tests, tried the slow way on generated plans
+// ## Generated plans, where every pass is tried the slow way
 
 test "a draft only adds readers who may be given the book, and no one pass would improve it" (
   seed: u64,

@@ -1,13 +1,14 @@
-// What the scenes use to set up a prize.
+// What the scenes share. A scene only spells a call out if it races it, or sends an old screen's.
 import calls { Edit, Seen }
 import server/scenarios { TestClient }
 import ./account { signed_in }
 import ./books
 import ./books { ListedBook }
-import ./details { Details, Edition, Pages, ReaderCount, Title }
+import ./details { Author, Details, Edition, Pages, ReaderCount, Title }
 import ./entries
 import ./exchange { Exchange }
 import ./exchanges
+import ./history
 import ./judges
 import ./limits
 import ./offers
@@ -16,7 +17,10 @@ import ./overview
 import ./people { invited }
 import ./piles
 import ./plan { Limit }
+import ./settling
 import ./step_backs
+
+// ## What a judge does
 
 pub data TestJudge { client: TestClient, id: Text }
 
@@ -24,6 +28,53 @@ pub fn new_judge(name: Str) -> TestJudge {
   (client, id) = invited(name)
   TestJudge { client, id }
 }
+
+pub fn TestJudge.take_book(self, book_id: Str) { @client.send(Server.piles.add(book_id, @id)) }
+pub fn TestJudge.drop_book(self, book_id: Str) { @client.send(Server.piles.remove(book_id, @id)) }
+
+pub fn TestJudge.set_finished(self, book_id: Str, is_finished: Bool) {
+  @client.send(Server.piles.set_finished(book_id, is_finished))
+}
+
+pub fn TestJudge.step_back(self, book_id: Str) {
+  @client.send(Server.step_backs.declare(book_id, "I know the author."))
+}
+
+pub fn TestJudge.undo_step_back(self, book_id: Str) {
+  @client.send(Server.step_backs.undo(book_id))
+}
+
+pub fn TestJudge.limit(self) -> Limit? { @client.send(Server.judges.pile(@id)).limit }
+
+pub fn TestJudge.set_limit(self, limit: Limit?) {
+  _ = @client.send(Server.limits.set(Edit.of(@limit(), limit)))
+}
+
+pub fn TestJudge.agree(self, exchange: Exchange) -> Outcome {
+  @client.send(Server.offers.agree(exchange, as_shown(@client.send(Server.books.list()), exchange)))
+}
+
+// The books in an exchange, for someone who is agreeing to it.
+pub fn as_shown(listed: [ListedBook], exchange: Exchange) -> Seen<List<Edition>> {
+  Seen.of(exchange.moves().map(move => {
+    shown = listed.first_where(it => it.id == move.book_id) else panic("not listed")
+    shown.details.edition()
+  }))
+}
+
+pub fn TestJudge.decline(self, exchange: Exchange) { @client.send(Server.offers.decline(exchange)) }
+
+pub fn TestJudge.take_back(self, exchange: Exchange) {
+  @client.send(Server.offers.take_back(exchange))
+}
+
+// The refusals that this judge is shown, and may take back.
+pub fn TestJudge.refusals(self) -> List<Exchange> {
+  declined = @client.send(Server.exchanges.list()).declined
+  declined.filter(it => it.choices == [:take_back]).map(it => copy it.exchange)
+}
+
+// ## What the chair does and sees
 
 pub fn entry(title: Title, pages: Pages = 100, readers: ReaderCount = 2) -> Details {
   Details { title, author: "A. Writer", pages, readers_needed: readers }
@@ -41,17 +92,34 @@ pub fn new_book(
   id
 }
 
-pub fn TestJudge.take_book(self, book_id: Str) { @client.send(Server.piles.add(book_id, @id)) }
-pub fn TestJudge.drop_book(self, book_id: Str) { @client.send(Server.piles.remove(book_id, @id)) }
+// Whatever isn't given stays as it was.
+pub fn edit_book(
+  id: Str,
+  title: Title? = none,
+  author: Author? = none,
+  pages: Pages? = none,
+  readers: ReaderCount? = none,
+) {
+  chair = signed_in("chair")
+  saved = chair.send(Server.books.one(id)).book.details
+  edited = Details {
+    title: title else saved.title,
+    author: author else saved.author,
+    pages: pages else saved.pages,
+    readers_needed: readers else saved.readers_needed,
+  }
 
-pub fn TestJudge.step_back(self, book_id: Str) {
-  @client.send(Server.step_backs.declare(book_id, "I know the author."))
+  _ = chair.send(Server.entries.update(id, Edit.of(saved, edited)))
 }
 
-pub fn TestJudge.limit(self) -> Limit? { @client.send(Server.judges.pile(@id)).limit }
+pub fn withdraw_book(id: Str) {
+  chair = signed_in("chair")
+  chair.send(Server.entries.withdraw(Seen.of(chair.send(Server.books.one(id)).book)))
+}
 
-pub fn TestJudge.set_limit(self, limit: Limit?) {
-  _ = @client.send(Server.limits.set(Edit.of(@limit(), limit)))
+pub fn settle_plan() {
+  chair = signed_in("chair")
+  chair.send(Server.settling.settle(Seen.of(chair.send(Server.overview.show()).judges)))
 }
 
 // The names of a book's readers.
@@ -60,6 +128,13 @@ pub fn readers_of(book_id: Str) -> List<Text> {
   listed = everything.first_where(it => it.id == book_id) else panic("not listed")
   listed.readers.map(reader => copy reader.name)
 }
+
+// The history's entries, newest first.
+pub fn events() -> List<Text> {
+  signed_in("chair").send(Server.history.list(none)).events.map(it => copy it.text)
+}
+
+// ## A prize in two circles
 
 // Ann and Ben read Salt and Tide, and Cat and Dev read Moss and Fern.
 pub data Prize {
@@ -90,37 +165,4 @@ pub fn Prize.salt_to_cat(self, giver: TestJudge) -> Exchange {
 // Ann's, Ben's, Cat's and Dev's.
 pub fn Prize.loads(self) -> List<Int> {
   @chair.send(Server.overview.show()).judges.sorted_by(it => it.name).map(it => it.pages)
-}
-
-pub fn Prize.change(self, book_id: Str, details: Details) {
-  saved = @chair.send(Server.books.one(book_id)).book.details
-  _ = @chair.send(Server.entries.update(book_id, Edit.of(saved, details)))
-}
-
-pub fn Prize.withdraw(self, book_id: Str) {
-  @chair.send(Server.entries.withdraw(Seen.of(@chair.send(Server.books.one(book_id)).book)))
-}
-
-pub fn TestJudge.agree(self, exchange: Exchange) -> Outcome {
-  @client.send(Server.offers.agree(exchange, as_shown(@client.send(Server.books.list()), exchange)))
-}
-
-// The books in an exchange, for someone who is agreeing to it.
-pub fn as_shown(listed: [ListedBook], exchange: Exchange) -> Seen<List<Edition>> {
-  Seen.of(exchange.moves().map(move => {
-    shown = listed.first_where(it => it.id == move.book_id) else panic("not listed")
-    shown.details.edition()
-  }))
-}
-
-pub fn TestJudge.decline(self, exchange: Exchange) { @client.send(Server.offers.decline(exchange)) }
-
-pub fn TestJudge.take_back(self, exchange: Exchange) {
-  @client.send(Server.offers.take_back(exchange))
-}
-
-// The refusals that this judge is shown, and may take back.
-pub fn TestJudge.refusals(self) -> List<Exchange> {
-  declined = @client.send(Server.exchanges.list()).declined
-  declined.filter(it => it.choices == [:take_back]).map(it => copy it.exchange)
 }

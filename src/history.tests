@@ -2,16 +2,12 @@ import calls { Edit, Seen }
 import test_tabs { css }
 import server/scenarios
 import ./account { signed_in }
-import ./helpers { entry, new_book, new_judge }
+import ./helpers { edit_book, entry, new_book, new_judge, settle_plan, withdraw_book }
 import ./main { play }
 import ./offers { two_circles }
 import ./piles
-import ./settling
-import ./step_backs
 import ./entries
 import ./panel
-import ./overview
-import ./books
 
 with scenarios, test_tabs
 
@@ -19,16 +15,16 @@ test "the history says who did what to each pile, and never why someone stepped 
   play(() => {
     (chair, ann) = (signed_in("chair"), new_judge("ann"))
     salt = new_book("Salt", readers: 1, read_by: [copy ann])
-    ann.client.send(Server.piles.set_finished(salt, true))
-    chair.send(Server.settling.settle(Seen.of(chair.send(Server.overview.show()).judges)))
+    ann.set_finished(salt, true)
+    settle_plan()
     ann.step_back(salt)
-    ann.client.send(Server.step_backs.undo(salt))
+    ann.undo_step_back(salt)
     chair.send(Server.piles.add(salt, ann.id))
     chair.send(Server.piles.remove(salt, ann.id))
     ann.take_book(salt)
     ann.drop_book(salt)
-    _ = chair.send(Server.entries.update(salt, Edit.of(entry("Salt", readers: 1), entry("Salt"))))
-    chair.send(Server.entries.withdraw(Seen.of(chair.send(Server.books.one(salt)).book)))
+    edit_book(salt, readers: 2)
+    withdraw_book(salt)
     chair.send(Server.panel.unseat(ann.id))
 
     expect chair.open_tab("/history").texts(css(".events p")).reversed() == [

@@ -3,7 +3,6 @@ import server/scenarios
 import ./account { signed_in }
 import ./helpers { new_book, new_judge }
 import ./main { play }
-import ./piles
 
 with scenarios, test_tabs
 
@@ -53,9 +52,8 @@ test "only a book's reader can finish it, and dropping it clears that" {
   play(() => {
     (ann, bo) = (new_judge("ann"), new_judge("bo"))
     salt = new_book("Salt", read_by: [copy ann])
-    expect bo.client.send(Server.piles.set_finished(salt, true)) fails e
-      and e.message == "“Salt” isn't on your pile."
-    ann.client.send(Server.piles.set_finished(salt, true))
+    expect bo.set_finished(salt, true) fails e and e.message == "“Salt” isn't on your pile."
+    ann.set_finished(salt, true)
     ann.drop_book(salt)
     ann.take_book(salt)
     expect signed_in("chair").send(Server.judges.pile(ann.id)).pages_finished == 0

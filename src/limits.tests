@@ -4,7 +4,7 @@ import test_tabs { css }
 import server/scenarios { kill, start }
 import ./exchange { Exchange }
 import ./exchanges
-import ./helpers { entry, new_book, new_judge, split_prize }
+import ./helpers { edit_book, new_book, new_judge, split_prize }
 import ./main { play }
 import ./offers
 import ./overview
@@ -63,7 +63,7 @@ test "a limit is its judge's alone, and outlasts a correction, a lost seat and a
     it.ben.set_limit(900)
     expect it.ann.limit() == 300
 
-    it.change(it.salt, entry("Salt", pages: 150))
+    edit_book(it.salt, pages: 150)
     tab.reload()
     expect tab.texts(css(".on-pile .book-title")) == ["Salt", "Tide"]
     expect tab.texts(css(".pile-limit dd")) == ["300", "50 pages over"]
@@ -146,13 +146,13 @@ test "the chair can assign a book up to a judge's limit, and only the judge can 
 test "no exchange that breaks a limit is proposed or made, not even by its own judge" {
   play(() => {
     it = split_prize()
-    it.change(it.tide, entry("Tide", pages: 200, readers: 3))
+    edit_book(it.tide, readers: 3)
     it.cat.set_limit(799)
     exchange: Exchange = match each(0, 1, 2) {
       0 => it.salt_to_cat(it.ann)
       1 => :free_place(it.tide, it.cat.id)
       else => {
-        it.change(it.salt, entry("Salt", pages: 400))
+        edit_book(it.salt, pages: 400)
         :swap(it.moss, it.cat.id, it.ann.id, it.salt)
       }
     }
@@ -174,7 +174,7 @@ test "an offer lapses when a lower limit, a longer book or a fuller pile would m
     expect it.chair.send(Server.exchanges.list()).offered.size == 1
     match each(0, 1, 2) {
       0 => it.cat.set_limit(799)
-      1 => it.change(it.salt, entry("Salt", pages: 101))
+      1 => edit_book(it.salt, pages: 101)
       else => _ = new_book("Leaf", pages: 1, read_by: [copy it.cat])
     }
 

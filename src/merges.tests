@@ -9,7 +9,9 @@ import ./drafts
 import ./entries
 import ./exchange { Exchange }
 import ./exchanges
-import ./helpers { TestJudge, entry, new_book, new_judge, readers_of }
+import ./helpers {
+  TestJudge, edit_book, entry, events, new_book, new_judge, readers_of, settle_plan, withdraw_book,
+}
 import ./judges
 import ./main { play }
 import ./offers
@@ -17,7 +19,6 @@ import ./overview
 import ./panel
 import ./people
 import ./piles
-import ./settling
 import ./step_backs
 
 with scenarios, test_tabs
@@ -47,11 +48,9 @@ fn one_reader_each() -> Twice {
   it = entered_twice()
   it.ann.take_book(it.salt)
   it.ben.take_book(it.novel)
-  finish(it.ben, it.novel)
+  it.ben.set_finished(it.novel, true)
   it
 }
-
-fn finish(judge: TestJudge, id: Str) { judge.client.send(Server.piles.set_finished(id, true)) }
 
 // Such as "Salt, finished", for each book.
 fn pile_of(judge: TestJudge) -> List<Text> {
@@ -65,11 +64,6 @@ fn load_of(judge: TestJudge) -> Int { judge.client.send(Server.judges.pile(judge
 fn Twice.listed(self) -> List<ListedBook> { @chair.send(Server.books.list()) }
 fn Twice.overview(self) -> overview.Overview { @chair.send(Server.overview.show()) }
 
-// Newest first.
-fn Twice.events(self) -> List<Text> {
-  @chair.send(Server.history.list(none)).events.map(it => copy it.text)
-}
-
 fn Twice.look(self) -> Seen<Pair> {
   Seen.of(@chair.send(Server.merges.preview(@novel, @salt)).pair)
 }
@@ -80,31 +74,20 @@ fn Twice.enter_as_different(self, title: Title) -> Text {
   @chair.send(Server.entries.add_different(Details { title, author: "Iris Vane", pages: 320 }))
 }
 
-fn Twice.withdraw(self, id: Str) {
-  @chair.send(Server.entries.withdraw(Seen.of(@chair.send(Server.books.one(id)).book)))
-}
-
-fn Twice.change(self, id: Str, make_edit: fn(edit Details)) {
-  saved = @chair.send(Server.books.one(id)).book.details
-  var details = copy saved
-  make_edit(edit details)
-  _ = @chair.send(Server.entries.update(id, Edit.of(saved, details)))
-}
-
 // The preview and the merge give the same reason, and nothing changes.
 fn Twice.expect_refusal(self, why: Str) {
-  (listed, events) = (@listed(), @events())
+  (listed, earlier) = (@listed(), events())
   expect @chair.send(Server.merges.preview(@novel, @salt)).refusal == why
   expect @merge() fails e and e.message == why
-  expect @listed() == listed and @events() == events
+  expect @listed() == listed and events() == earlier
 }
 
-// ## The ticket's cases
+// ## Making a merge
 
 test "the duplicate's readers move to the kept entry with their ticks, for good" {
   play(() => {
     it = one_reader_each()
-    events = it.events()
+    earlier = events()
     expect load_of(it.ben) == 320 and it.overview().circle_count == 3
     it.merge()
     if each(false, true) {
@@ -117,8 +100,8 @@ test "the duplicate's readers move to the kept entry with their ticks, for good"
     expect readers_of(it.salt) == ["ann", "ben"]
     expect pile_of(it.ann) == ["Salt"] and pile_of(it.ben) == ["Salt, finished"]
     expect load_of(it.ben) == 300 and it.overview().circle_count == 2
-    expect it.events()[0] == "Chair merged “Salt: A Novel” into “Salt”."
-    expect it.events()[1..] == events
+    expect events()[0] == "Chair merged “Salt: A Novel” into “Salt”."
+    expect events()[1..] == earlier
   })
 }
 
@@ -126,7 +109,7 @@ test "someone who read both holds one place, which is finished if they had ticke
   play(() => {
     it = entered_twice()
     for id in [it.salt, it.novel] { it.ann.take_book(id) }
-    finish(it.ann, each(it.novel, it.salt))
+    it.ann.set_finished(each(it.novel, it.salt), true)
     expect load_of(it.ann) == 620
     it.merge()
     expect pile_of(it.ann) == ["Salt, finished"] and load_of(it.ann) == 300
@@ -143,7 +126,7 @@ test "a merge is refused until the kept entry needs all their readers" {
       "They have 3 readers between them, and “Salt” only needs 2. Ask for more readers, or take someone off."
     )
 
-    it.change(it.salt, details => details.readers_needed = 3)
+    edit_book(it.salt, readers: 3)
     it.merge()
     expect readers_of(it.salt) == ["ann", "ben", "cat"]
     expect it.overview().is_complete and not it.overview().is_settled
@@ -157,10 +140,10 @@ test "a merge is refused if either entry's details or readers have changed since
     (seen, id) = (it.look(), each(it.novel, it.salt))
     match each("readers", "title", "author", "pages", "needed") {
       "readers" => it.ben.take_book(id)
-      "title" => it.change(id, details => details.title = "Brine")
-      "author" => it.change(id, details => details.author = "I. Vane")
-      "pages" => it.change(id, details => details.pages = 310)
-      else => it.change(id, details => details.readers_needed = 3)
+      "title" => edit_book(id, title: "Brine")
+      "author" => edit_book(id, author: "I. Vane")
+      "pages" => edit_book(id, pages: 310)
+      else => edit_book(id, readers: 3)
     }
 
     listed = it.listed()
@@ -176,8 +159,7 @@ test "only the chair can merge, and only into another book that's in the running
     expect it.ann.client.send(Server.merges.merge(seen)) fails e and e.kind is :forbidden
     Twice { ..it, novel: it.salt }.expect_refusal("A book can't be merged into itself.")
 
-    gone = it.chair.send(Server.books.one(each(it.salt, it.novel))).book
-    it.chair.send(Server.entries.withdraw(Seen.of(gone)))
+    withdraw_book(each(it.salt, it.novel))
     expect it.chair.send(Server.merges.merge(seen)) fails e
       and e.message == "That book isn't in the running."
     expect it.listed().size == 1
@@ -191,7 +173,7 @@ test "a book that was merged away is refused, alone or in a list, naming the ent
     it = one_reader_each()
     it.merge()
     it.ann.step_back(it.salt)
-    if each(false, true) { it.withdraw(it.salt) }
+    if each(false, true) { withdraw_book(it.salt) }
     kill()
     start([])
 
@@ -218,7 +200,7 @@ test "once the chair confirms that it's a different book, it's an ordinary entry
     expect it.enter_as_different(each("Salt", "Salt: A Novel")) fails e
       and e.message.ends_with("has been entered already.")
 
-    it.withdraw(page.book.id)
+    withdraw_book(page.book.id)
     expect by_iris_vane("Salt: A Novel", 320) == page.book.id
   })
 }
@@ -227,7 +209,7 @@ test "if the kept entry has been renamed or merged in its turn, the refusal foll
   play(() => {
     it = entered_twice()
     it.merge()
-    it.change(it.salt, details => details.title = "Sea Salt")
+    edit_book(it.salt, title: "Sea Salt")
     Twice { ..it, novel: it.salt, salt: by_iris_vane("Brine", 300) }.merge()
     expect by_iris_vane("Salt: A Novel", 320) fails e
       and e.message
@@ -318,7 +300,7 @@ test "a merge gives nobody a book that they've declined" {
     it = one_reader_each()
     exchange: Exchange =
       each(:free_place(it.salt, it.ben.id), :hand_over(it.salt, it.ann.id, it.ben.id))
-    it.change(it.salt, details => details.readers_needed = 3)
+    edit_book(it.salt, readers: 3)
     it.cat.take_book(it.salt)
     _ = new_book("Tide", read_by: [copy it.ann, copy it.cat])
     it.ben.decline(exchange)
@@ -370,7 +352,7 @@ test "a refusal that's carried over ends an offer to its judge, and no other jud
   play(() => {
     it = entered_twice()
     for id in [it.novel, it.salt] {
-      it.change(id, details => details.readers_needed = 3)
+      edit_book(id, readers: 3)
       for judge in [it.ben, it.cat] { judge.take_book(id) }
     }
 
@@ -403,13 +385,13 @@ test "a merge may fill a judge's limit, or leave them no further over it, but ca
     it = one_reader_each()
     it.ann.set_limit(1)
     it.ben.set_limit(329)
-    it.change(it.salt, details => details.pages = 330)
+    edit_book(it.salt, pages: 330)
     it.expect_refusal("“Salt” is longer, and would leave ben over their limit.")
     if each(true, false) {
       it.ben.set_limit(330)
     } else {
       it.ben.set_limit(1)
-      it.change(it.salt, details => details.pages = 320)
+      edit_book(it.salt, pages: 320)
     }
 
     it.merge()
@@ -427,11 +409,11 @@ test "a settled plan stays settled, and no other book changes" {
     }
 
     _ = new_book("Tide", read_by: [copy it.ben, copy it.cat])
-    it.chair.send(Server.settling.settle(Seen.of(it.overview().judges)))
+    settle_plan()
     others = it.listed().filter(book => book.id != it.novel)
     it.merge()
     expect it.overview().is_settled and it.listed() == others
-    expect it.events()[0] == "Chair merged “Salt: A Novel” into “Salt”."
+    expect events()[0] == "Chair merged “Salt: A Novel” into “Salt”."
   })
 }
 
@@ -442,7 +424,7 @@ test "a tick that's made meanwhile is carried over, and the readers' order doesn
     seen = it.look()
     it.ann.drop_book(it.novel)
     it.ann.take_book(it.novel)
-    finish(it.ben, it.novel)
+    it.ben.set_finished(it.novel, true)
     it.chair.send(Server.merges.merge(seen))
     expect pile_of(it.ann) == ["Salt"] and pile_of(it.ben) == ["Salt, finished"]
   })
@@ -508,9 +490,7 @@ test "the chair picks from the other books, sees both entries and the readers, a
   play(() => {
     it = one_reader_each()
     _ = new_book("Fen")
-    it.chair.send(
-      Server.entries.withdraw(Seen.of(it.chair.send(Server.books.one(new_book("Ash"))).book))
-    )
+    withdraw_book(new_book("Ash"))
     expect not it.ann.client.open_tab("/books/{it.novel}").is_visible("Merge into…")
 
     tab = it.chair.open_tab("/books/{it.novel}")
@@ -565,7 +545,7 @@ test "the chair is told why a merge can't be made" {
     expect tab.has_text(css("dialog .alert"), "3 readers between them, and “Salt” only needs 2.")
     expect tab.is_disabled("Merge them")
 
-    it.chair.send(Server.entries.withdraw(Seen.of(it.chair.send(Server.books.one(it.salt)).book)))
+    withdraw_book(it.salt)
     expect becomes_true(10s, () => tab.is_visible("That book isn't in the running."))
     tab.click("Pick another")
     expect tab.is_visible("No other book is in the running.")
@@ -575,11 +555,11 @@ test "the chair is told why a merge can't be made" {
 test "a merge whose reply is lost is made once, and leads to the kept entry" {
   play(() => {
     it = one_reader_each()
-    (tab, count) = (it.open_merge(), it.events().size)
+    (tab, count) = (it.open_merge(), events().size)
     tab.set_network(:lost_reply(1))
     tab.click("Merge them")
     expect becomes_true(30s, () => tab.address() == "/books/{it.salt}")
-    expect it.events().size == count + 1
+    expect events().size == count + 1
   })
 }
 

@@ -6,7 +6,6 @@ import ./helpers { TestJudge, as_shown, new_book, new_judge, readers_of }
 import ./main { play }
 import ./panel
 import ./piles
-import ./step_backs
 import ./overview
 
 with scenarios
@@ -65,7 +64,7 @@ test "nobody answers for another judge, and the chair's proposal is no answer" {
       expect outsider.send(Server.offers.decline(it.swap())) fails e and e.kind is :forbidden
     }
 
-    expect it.ann.client.send(Server.offers.take_back(it.swap())) fails e and e.kind is :forbidden
+    expect it.ann.take_back(it.swap()) fails e and e.kind is :forbidden
     expect it.ann.agree(it.swap()) is :waiting and it.is_unchanged()
   })
 }
@@ -74,14 +73,14 @@ test "a declined exchange stays declined until that judge takes it back" {
   play(() => {
     (it, chair) = (two_circles(), signed_in("chair"))
     _ = it.ann.agree(it.swap())
-    it.cy.client.send(Server.offers.decline(it.swap()))
+    it.cy.decline(it.swap())
     expect it.ann.agree(it.swap()) fails e and e.message == "cy has declined that exchange."
     expect chair.send(Server.offers.make_now(it.swap())) fails e and e.message.contains("declined")
     for other in [copy it.ann.client, chair] {
       expect other.send(Server.offers.take_back(it.swap())) fails e and e.kind is :forbidden
     }
 
-    it.cy.client.send(Server.offers.take_back(it.swap()))
+    it.cy.take_back(it.swap())
     expect it.cy.agree(it.swap()) is :waiting
   })
 }
@@ -90,7 +89,7 @@ test "the chair can't assign a free place that its judge has declined, until the
   play(() => {
     (chair, ann, bo, cy) = (signed_in("chair"), new_judge("ann"), new_judge("bo"), new_judge("cy"))
     (salt, fen) = (new_book("Salt", readers: 3, read_by: [ann]), new_book("Fen"))
-    bo.client.send(Server.offers.decline(:free_place(salt, bo.id)))
+    bo.decline(:free_place(salt, bo.id))
     expect chair.send(Server.piles.add(salt, bo.id)) fails e
       and e.message == "bo has declined a place on “Salt”."
 
@@ -100,7 +99,7 @@ test "the chair can't assign a free place that its judge has declined, until the
     expect readers_of(salt) == ["ann", "cy"]
 
     if each(true, false) {
-      bo.client.send(Server.offers.take_back(:free_place(salt, bo.id)))
+      bo.take_back(:free_place(salt, bo.id))
       chair.send(Server.piles.add(salt, bo.id))
     } else {
       bo.take_book(salt)
@@ -134,7 +133,7 @@ test "an offer that's been taken back no longer counts as agreement" {
   play(() => {
     it = two_circles()
     _ = it.ann.agree(it.swap())
-    it.ann.client.send(Server.offers.take_back(it.swap()))
+    it.ann.take_back(it.swap())
     expect it.cy.agree(it.swap()) is :waiting and it.is_unchanged()
   })
 }
@@ -149,7 +148,7 @@ test "stepping back ends an offer of that book, and undoing it doesn't revive th
       and e.message.contains("no longer applies")
     expect chair.send(Server.offers.make_now(it.swap())) fails e
       and e.message.contains("no longer applies")
-    it.ann.client.send(Server.step_backs.undo(it.moth))
+    it.ann.undo_step_back(it.moth)
     expect it.cy.agree(it.swap()) is :waiting and it.is_unchanged()
   })
 }
@@ -159,7 +158,7 @@ test "an offer lapses if its book is finished, its judge leaves, or the circles 
     (it, chair) = (two_circles(), signed_in("chair"))
     _ = it.ann.agree(it.swap())
     match each(0, 1, 2) {
-      0 => it.ann.client.send(Server.piles.set_finished(it.salt, true))
+      0 => it.ann.set_finished(it.salt, true)
       1 => chair.send(Server.panel.unseat(it.ann.id))
       else => _ = new_book("Bridge", read_by: [copy it.bo, copy it.di])
     }
@@ -227,17 +226,17 @@ test "a judge can have 100 offers and refusals standing, and can then still answ
     swaps =
       anns.flat_map(given => cys.map(returned => Exchange.swap(given, ann.id, cy.id, returned)))
     for swap in swaps[..50] { _ = ann.agree(swap) }
-    for swap in swaps[50..100] { ann.client.send(Server.offers.decline(swap)) }
+    for swap in swaps[50..100] { ann.decline(swap) }
 
     expect ann.agree(swaps[100]) fails e and e.message.contains("100 offers and refusals")
-    expect ann.client.send(Server.offers.decline(swaps[100])) fails e and e.kind is :invalid
-    ann.client.send(Server.offers.take_back(swaps[0]))
+    expect ann.decline(swaps[100]) fails e and e.kind is :invalid
+    ann.take_back(swaps[0])
     expect ann.agree(swaps[100]) is :waiting
 
     // Nobody else is held up, and she can answer them or take a free place.
     signed_in("chair").send(Server.offers.propose(swaps[101]))
     expect ann.agree(swaps[101]) is :waiting and cy.agree(swaps[102]) is :waiting
-    ann.client.send(Server.offers.decline(swaps[102]))
+    ann.decline(swaps[102])
     expect ann.agree(:free_place(cys[0], ann.id)) is :made
   })
 }

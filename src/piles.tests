@@ -73,7 +73,7 @@ test "stepping back frees a place, and nobody can give it back until the judge u
     expect ann.take_book(salt) fails e and e.message == "You have stepped back from “Salt”."
     expect chair.send(Server.piles.add(salt, ann.id)) fails e
       and e.message == "ann has stepped back from “Salt”."
-    ann.client.send(Server.step_backs.undo(salt))
+    ann.undo_step_back(salt)
     ann.take_book(salt)
   })
 }

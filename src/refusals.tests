@@ -6,16 +6,14 @@ import server/scenarios { kill, start }
 import server/store
 import ./exchange { Exchange }
 import ./exchanges
-import ./helpers { new_book, new_judge, readers_of, split_prize }
+import ./helpers { new_book, new_judge, readers_of, settle_plan, split_prize, withdraw_book }
 import ./main { play }
 import ./offers
 import ./overview
 import ./panel
 import ./people
 import ./piles
-import ./settling
 import ./state { Offer, Offers }
-import ./step_backs
 
 with scenarios, test_tabs
 
@@ -25,9 +23,7 @@ test "a refusal outlasts a tick that's cleared, and a restart" {
     from_ann = it.salt_to_cat(it.ann)
     _ = it.ann.agree(from_ann)
     it.cat.decline(from_ann)
-    for is_finished in [true, false] {
-      it.ann.client.send(Server.piles.set_finished(it.salt, is_finished))
-    }
+    for is_finished in [true, false] { it.ann.set_finished(it.salt, is_finished) }
 
     kill()
     start([])
@@ -49,7 +45,7 @@ test "declining to hand a book over outlasts its taker's step back, and covers j
     it.cat.step_back(it.salt)
     expect it.ann.refusals() == [copy from_ann]
 
-    it.cat.client.send(Server.step_backs.undo(it.salt))
+    it.cat.undo_step_back(it.salt)
     expect it.chair.send(Server.offers.make_now(from_ann)) fails e
       and e.message == "ann has declined that exchange."
     it.chair.send(Server.offers.make_now(it.salt_to_cat(it.ben)))
@@ -63,7 +59,7 @@ test "a judge can find a refusal in a settled plan, and take it back" {
     it.cat.decline(it.salt_to_cat(it.ann))
     tide_to_dev = Exchange.hand_over(it.tide, it.ann.id, it.dev.id)
     expect it.ann.agree(tide_to_dev) is :waiting and it.dev.agree(tide_to_dev) is :made
-    it.chair.send(Server.settling.settle(Seen.of(it.chair.send(Server.overview.show()).judges)))
+    settle_plan()
 
     tab = it.cat.client.open_tab("/exchanges")
     expect tab.is_visible("Declined by cat") and tab.count(css(".load-change")) == 0
@@ -77,7 +73,7 @@ test "a refusal shows loads and links only while its exchange could be made" {
     it = split_prize()
     it.cat.decline(it.salt_to_cat(it.ann))
     for is_finished in [true, false] {
-      it.ann.client.send(Server.piles.set_finished(it.salt, is_finished))
+      it.ann.set_finished(it.salt, is_finished)
       tab = it.cat.client.open_tab("/exchanges")
       card = ".proposal:last-of-type"
       expect tab.texts(css("{card} h3")) == ["ann hands a book to cat"]
@@ -101,8 +97,8 @@ test "a refusal ends for good when its judge loses their seat, or either book is
     match each(0, 1, 2, 3) {
       0 => it.chair.send(Server.panel.unseat(it.cat.id))
       1 => it.chair.send(Server.people.set_disabled(it.cat.id, true))
-      2 => it.withdraw(it.salt)
-      else => it.withdraw(it.moss)
+      2 => withdraw_book(it.salt)
+      else => withdraw_book(it.moss)
     }
 
     expect it.chair.send(Server.exchanges.list()).declined.is_empty()
@@ -186,7 +182,7 @@ test "a declined book stays declined when its giver leaves, until it's withdrawn
       and e.message.contains("has declined")
     expect it.cat.refusals() == [it.salt_to_cat(it.ann)]
 
-    it.withdraw(it.salt)
+    withdraw_book(it.salt)
     it.chair.send(Server.piles.add(new_book("Salt"), it.cat.id))
     expect readers_of(it.salt) == ["cat"]
   })

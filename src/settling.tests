@@ -1,17 +1,13 @@
 import test_tabs
 import server/scenarios { TestClient, becomes_true }
 import ./account { signed_in }
-import ./helpers { new_book, new_judge }
+import ./helpers { new_book, new_judge, settle_plan }
 import ./main { play }
 import ./offers { two_circles }
 import ./panel
 import ./piles
 
 with scenarios
-
-fn look_and_settle(chair: TestClient) {
-  chair.send(Server.settling.settle(Seen.of(chair.send(Server.overview.show()).judges)))
-}
 
 test "the chair settles a complete plan, and no book can be dropped until it's reopened"
     with test_tabs {
@@ -40,7 +36,7 @@ test "the chair settles a complete plan, and no book can be dropped until it's r
 test "a plan that's covered but not connected can't be settled" {
   play(() => {
     _ = two_circles()
-    expect look_and_settle(signed_in("chair")) fails e and e.message.contains("isn't complete")
+    expect settle_plan() fails e and e.message.contains("isn't complete")
   })
 }
 
@@ -59,9 +55,9 @@ test "whatever leaves a settled plan incomplete reopens it, and nothing else doe
     (chair, ann, bo) = (signed_in("chair"), new_judge("ann"), new_judge("bo"))
     salt = new_book("Salt", read_by: [copy ann, copy bo])
     fen = new_book("Fen", readers: 1, read_by: [copy bo])
-    look_and_settle(chair)
+    settle_plan()
     ann.step_back(fen)
-    ann.client.send(Server.piles.set_finished(salt, true))
+    ann.set_finished(salt, true)
     expect ann.client.send(Server.overview.show()).is_settled
 
     match each(0, 1, 2, 3) {

@@ -2,14 +2,13 @@ import test_tabs
 import server/scenarios
 import ./helpers { new_book, new_judge }
 import ./main { play }
-import ./piles
 
 test "the plan downloads as a spreadsheet, in which no title can run as a formula"
     with scenarios, test_tabs {
   play(() => {
     (ann, bo) = (new_judge("ann"), new_judge("bo"))
     salt = new_book("Salt, Again", pages: 412, read_by: [copy ann, copy bo])
-    bo.client.send(Server.piles.set_finished(salt, true))
+    bo.set_finished(salt, true)
     bo.step_back(new_book("=1+1", readers: 1))
 
     tab = ann.client.open_tab("/books")
