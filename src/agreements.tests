@@ -37,7 +37,7 @@ test "an agreement outlasts a change to the number of readers, or a save that ch
 test "an edit to either book in a swap clears its agreement, and no other offer's" {
   play(() => {
     it = split_prize()
-    swap = Exchange.swap(it.salt, it.ann.id, it.cat.id, it.moss)
+    swap = it.salt_for_moss()
     tide_to_dev = Exchange.hand_over(it.tide, it.ben.id, it.dev.id)
     _ = (it.cat.agree(swap), it.dev.agree(tide_to_dev))
 

@@ -75,6 +75,9 @@ pub fn TestJudge.refusals(self) -> List<Exchange> {
 }
 
 // ## What the chair does and sees
+//
+// Each of these signs the chair in afresh. An account has at most 20 sessions, so a client that a
+// scene holds on to can be signed out by a long run of them.
 
 pub fn entry(title: Title, pages: Pages = 100, readers: ReaderCount = 2) -> Details {
   Details { title, author: "A. Writer", pages, readers_needed: readers }
@@ -149,18 +152,24 @@ pub data Prize {
   fern: Text,
 }
 
-pub fn split_prize() -> Prize {
+// With these, every judge has 700 pages, so the best exchanges are swaps.
+pub const even_pages: List<Pages> = [500, 200, 480, 220]
+
+// `pages` has Salt's, Tide's, Moss's and Fern's.
+pub fn split_prize(pages: [Pages] = [100, 200, 300, 400]) -> Prize {
   (ann, ben, cat, dev) = (new_judge("ann"), new_judge("ben"), new_judge("cat"), new_judge("dev"))
-  salt = new_book("Salt", pages: 100, read_by: [copy ann, copy ben])
-  tide = new_book("Tide", pages: 200, read_by: [copy ann, copy ben])
-  moss = new_book("Moss", pages: 300, read_by: [copy cat, copy dev])
-  fern = new_book("Fern", pages: 400, read_by: [copy cat, copy dev])
+  salt = new_book("Salt", pages: pages[0], read_by: [copy ann, copy ben])
+  tide = new_book("Tide", pages: pages[1], read_by: [copy ann, copy ben])
+  moss = new_book("Moss", pages: pages[2], read_by: [copy cat, copy dev])
+  fern = new_book("Fern", pages: pages[3], read_by: [copy cat, copy dev])
   Prize { chair: signed_in("chair"), ann, ben, cat, dev, salt, tide, moss, fern }
 }
 
 pub fn Prize.salt_to_cat(self, giver: TestJudge) -> Exchange {
   :hand_over(@salt, giver.id, @cat.id)
 }
+
+pub fn Prize.salt_for_moss(self) -> Exchange { :swap(@salt, @ann.id, @cat.id, @moss) }
 
 // Ann's, Ben's, Cat's and Dev's.
 pub fn Prize.loads(self) -> List<Int> {

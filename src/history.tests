@@ -2,9 +2,9 @@ import calls { Edit, Seen }
 import test_tabs { css }
 import server/scenarios
 import ./account { signed_in }
-import ./helpers { edit_book, entry, new_book, new_judge, settle_plan, withdraw_book }
+import ./helpers { edit_book, entry, new_book, new_judge, settle_plan, split_prize, withdraw_book }
 import ./main { play }
-import ./offers { two_circles }
+import ./offers
 import ./piles
 import ./entries
 import ./panel
@@ -47,11 +47,11 @@ test "the history says who did what to each pile, and never why someone stepped 
 
 test "the plan shows the latest changes, with a swap as one" {
   play(() => {
-    it = two_circles()
-    signed_in("chair").send(Server.offers.make_now(it.swap()))
-    latest = it.bo.client.open_tab("/").texts(css(".events p"))
+    it = split_prize()
+    it.chair.send(Server.offers.make_now(it.salt_for_moss()))
+    latest = it.ben.client.open_tab("/").texts(css(".events p"))
     expect latest.size == 5
-    expect latest[0] == "“Salt” passed from ann to cy. “Moth” passed from cy to ann."
+    expect latest[0] == "“Salt” passed from ann to cat. “Moss” passed from cat to ann."
   })
 }
 

@@ -93,7 +93,7 @@ test "a refusal shows loads and links only while its exchange could be made" {
 test "a refusal ends for good when its judge loses their seat, or either book is withdrawn" {
   play(() => {
     it = split_prize()
-    it.cat.decline(:swap(it.salt, it.ann.id, it.cat.id, it.moss))
+    it.cat.decline(it.salt_for_moss())
     match each(0, 1, 2, 3) {
       0 => it.chair.send(Server.panel.unseat(it.cat.id))
       1 => it.chair.send(Server.people.set_disabled(it.cat.id, true))
@@ -191,7 +191,7 @@ test "a declined book stays declined when its giver leaves, until it's withdrawn
 test "declining a swap covers just that swap, and taking its book doesn't end the refusal" {
   play(() => {
     it = split_prize()
-    swap = Exchange.swap(it.salt, it.ann.id, it.cat.id, it.moss)
+    swap = it.salt_for_moss()
     it.cat.decline(swap)
     it.ben.drop_book(it.salt)
     taker = if each(true, false) { copy it.chair } else { copy it.cat.client }

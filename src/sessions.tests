@@ -2,7 +2,6 @@
 // plain model, which have to agree on whether it's accepted, and on all that the panel then sees.
 import calls { Edit, Seen }
 import server/scenarios { TestClient, kill, start }
-import ./account { signed_in }
 import ./books
 import ./books { ListedBook }
 import ./details { Author, Details, Pages, ReaderCount, Title }
@@ -10,7 +9,7 @@ import ./drafts
 import ./entries
 import ./exchange { Exchange }
 import ./exchanges { Proposal }
-import ./helpers { TestJudge, as_shown }
+import ./helpers { TestJudge, as_shown, even_pages, split_prize }
 import ./judges
 import ./limits
 import ./main { play }
@@ -18,7 +17,7 @@ import ./merges
 import ./merges { Entry, Pair }
 import ./model
 import ./model { Model, ModelBook, Pass }
-import ./offers { two_circles }
+import ./offers
 import ./overview
 import ./panel
 import ./piles
@@ -95,14 +94,14 @@ test "whatever follows an agreement or a refusal, the server agrees with a plain
   })
 }
 
-// The first suggestion is a swap or a free place, so this starts from a hand-over of Salt to Cy.
+// The first suggestion is a swap or a free place, so this starts from a hand-over of Salt to Cat.
 test "whatever follows a declined hand-over, the server agrees with a plain model" {
   set_time_limit(2m)
   play(() => {
     var session = Session()
-    (ann, cy) = (copy session.judges[0], copy session.judges[2])
-    exchange = Exchange.hand_over(session.books[0].id, ann.id, cy.id)
-    decliner = if each(true, false) { copy cy } else { ann }
+    (ann, cat) = (copy session.judges[0], copy session.judges[2])
+    exchange = Exchange.hand_over(session.books[0].id, ann.id, cat.id)
+    decliner = if each(true, false) { copy cat } else { ann }
     decliner.decline(exchange)
     expect session.model.decline(decliner.id, passes_of(exchange))
 
@@ -123,7 +122,7 @@ test "whatever follows a limit, the server agrees with a plain model" {
   })
 }
 
-// Random steps seldom leave room for a merge, so this makes room on Salt or Moth for the other's
+// Random steps seldom leave room for a merge, so this makes room on Salt or Moss for the other's
 // readers, and tries each act first on one of those readers and either book.
 test "whatever comes before a merge, the server agrees with a plain model" {
   set_time_limit(2m)
@@ -136,19 +135,19 @@ test "whatever comes before a merge, the server agrees with a plain model" {
   })
 }
 
-// Cy declines each kind of exchange for Salt, or Ann declines to give it up. Each act is then tried
-// on Cy and Fen, before Salt is merged into Fen.
+// Cat declines each kind of exchange for Salt, or Ann declines to give it up. Each act is then
+// tried on Cat and Tide, before Salt is merged into Tide.
 test "whatever comes between a refusal and a merge, the server agrees with a plain model" {
   set_time_limit(5m)
   play(() => {
     var session = Session()
     for book in [Which(0), 1] { session.take_step(Step { act: :set_needed, judge: 2, book }) }
-    (ann, cy, salt) = (copy session.judges[0], copy session.judges[2], copy session.books[0].id)
+    (ann, cat, salt) = (copy session.judges[0], copy session.judges[2], copy session.books[0].id)
     (decliner, exchange): (TestJudge, Exchange) = match each(0..4) {
-      0 => (cy, :free_place(salt, cy.id))
-      1 => (cy, :hand_over(salt, ann.id, cy.id))
-      2 => (ann, :hand_over(salt, ann.id, cy.id))
-      else => (cy, :swap(salt, ann.id, cy.id, session.books[2].id))
+      0 => (cat, :free_place(salt, cat.id))
+      1 => (cat, :hand_over(salt, ann.id, cat.id))
+      2 => (ann, :hand_over(salt, ann.id, cat.id))
+      else => (cat, :swap(salt, ann.id, cat.id, session.books[2].id))
     }
 
     decliner.decline(exchange)
@@ -158,7 +157,7 @@ test "whatever comes between a refusal and a merge, the server agrees with a pla
   })
 }
 
-// Salt is merged into Moth, and then each act is tried on either, before Salt is entered again.
+// Salt is merged into Moss, and then each act is tried on either, before Salt is entered again.
 test "whatever follows a merge, the server agrees with a plain model" {
   set_time_limit(2m)
   play(() => {
@@ -174,10 +173,11 @@ test "whatever follows a merge, the server agrees with a plain model" {
 data Session { chair: TestClient, judges: List<TestJudge>, books: List<ListedBook>, model: Model }
 
 fn Session.new() -> Session {
-  (it, chair) = (two_circles(), signed_in("chair"))
-  judges: List<TestJudge> = [copy it.ann, copy it.bo, copy it.cy, copy it.di]
+  it = split_prize(pages: even_pages)
+  chair = it.chair
+  judges: List<TestJudge> = [copy it.ann, copy it.ben, copy it.cat, copy it.dev]
   var model = Model { judges: Set.of(judges.map(judge => copy judge.id)), books: Map() }
-  for i, id in [it.salt, it.fen, it.moth, it.ash] {
+  for i, id in [it.salt, it.tide, it.moss, it.fern] {
     readers = Set.of(judges[i / 2 * 2..][..2].map(judge => copy judge.id))
     pages = chair.send(Server.books.one(id)).book.details.pages
     model.books[id] = ModelBook { needed: 2, pages, readers }

@@ -1,9 +1,8 @@
 import test_tabs
 import server/scenarios { TestClient, becomes_true }
 import ./account { signed_in }
-import ./helpers { new_book, new_judge, settle_plan }
+import ./helpers { new_book, new_judge, settle_plan, split_prize }
 import ./main { play }
-import ./offers { two_circles }
 import ./panel
 import ./piles
 
@@ -35,7 +34,7 @@ test "the chair settles a complete plan, and no book can be dropped until it's r
 
 test "a plan that's covered but not connected can't be settled" {
   play(() => {
-    _ = two_circles()
+    _ = split_prize()
     expect settle_plan() fails e and e.message.contains("isn't complete")
   })
 }

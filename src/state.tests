@@ -7,12 +7,12 @@ import ./panel
 const seat = Seat { since: Moment.epoch() }
 
 fn salt() -> Book {
-  Book { details: entry("Salt"), readers: Set.of(["ann"]), stepped_back: Set.of(["cy"]) }
+  Book { details: entry("Salt"), readers: Set.of(["ann"]), stepped_back: Set.of(["cat"]) }
 }
 
 fn example() -> State {
   var example = State {}
-  for id in ["ann", "bo", "cy"] { example.seats.insert(id, seat) }
+  for id in ["ann", "ben", "cat"] { example.seats.insert(id, seat) }
   example.books.insert("salt", salt())
   example
 }
@@ -33,7 +33,7 @@ fn broken_rule(before: State, user_id: Str, make_edit: fn(edit State)) -> Text {
 
 test "only the chair can set someone else's name" {
   expect is_allowed(each("ann", "chair"), db => db.names.put("ann", "Ann"))
-  expect not is_allowed("bo", db => db.names.put("ann", "Ann"))
+  expect not is_allowed("ben", db => db.names.put("ann", "Ann"))
 }
 
 test "only the chair can enter, edit or withdraw a book" {
@@ -48,9 +48,9 @@ test "only the chair can enter, edit or withdraw a book" {
 
 test "no book is entered twice, as a new entry or by an edit" {
   var db = example()
-  db.books.insert("fen", Book { details: entry("Fen") })
+  db.books.insert("tide", Book { details: entry("Tide") })
   twin = Book { details: entry("“SALT”") }
-  expect broken_rule(db, "chair", it => it.books.put(each("new", "fen"), twin))
+  expect broken_rule(db, "chair", it => it.books.put(each("new", "tide"), twin))
     == "no book is entered twice"
 }
 
@@ -66,16 +66,17 @@ test "twins that are already saved can be edited, but a withdrawn one can't retu
 test "a book that was merged away only returns if the chair has that merge forgotten" {
   rule = "a book that was merged away stays withdrawn"
   var db = example()
-  db.books.insert("fen", Book { details: entry("Fen"), is_withdrawn: true })
-  expect broken_rule(db, "chair", it => it.merged_into.put("fen", "salt")) == ""
-  expect broken_rule(db, "chair", it => it.merged_into.put(each("salt", "fen"), "fen")) == rule
+  db.books.insert("tide", Book { details: entry("Tide"), is_withdrawn: true })
+  expect broken_rule(db, "chair", it => it.merged_into.put("tide", "salt")) == ""
+  expect broken_rule(db, "chair", it => it.merged_into.put(each("salt", "tide"), "tide")) == rule
 
-  db.merged_into.put("fen", "salt")
-  expect broken_rule(db, "ann", it => it.merged_into.remove("fen")).starts_with("only the chair")
-  expect broken_rule(db, "chair", it => it.books.put("fen", Book { details: entry("Fen") })) == rule
+  db.merged_into.put("tide", "salt")
+  expect broken_rule(db, "ann", it => it.merged_into.remove("tide")).starts_with("only the chair")
+  expect broken_rule(db, "chair", it => it.books.put("tide", Book { details: entry("Tide") }))
+    == rule
   expect broken_rule(db, "chair", it => {
-    it.merged_into.remove("fen")
-    it.books.put("fen", Book { details: entry("Fen") })
+    it.merged_into.remove("tide")
+    it.books.put("tide", Book { details: entry("Tide") })
   }) == ""
 }
 
@@ -83,34 +84,36 @@ test "only the chair can name the prize or change the panel" {
   user: Text = each("chair", "ann")
   expect is_allowed(user, db => db.prize_name = "The Ann Prize") == (user == "chair")
   expect is_allowed(user, db => db.seats.put("eve", seat)) == (user == "chair")
-  expect is_allowed(user, db => db.seats.remove("cy")) == (user == "chair")
+  expect is_allowed(user, db => db.seats.remove("cat")) == (user == "chair")
 }
 
 test "a pile is changed only by its judge or the chair" {
-  user: Text = each("chair", "ann", "bo", "cy")
+  user: Text = each("chair", "ann", "ben", "cat")
   (taken, put_back) =
-    (Book { ..salt(), readers: Set.of(["ann", "bo"]) }, Book { ..salt(), readers: Set() })
-  expect is_allowed(user, db => db.books.put("salt", taken)) == (user is "bo" | "chair")
+    (Book { ..salt(), readers: Set.of(["ann", "ben"]) }, Book { ..salt(), readers: Set() })
+  expect is_allowed(user, db => db.books.put("salt", taken)) == (user is "ben" | "chair")
   expect is_allowed(user, db => db.books.put("salt", put_back)) == (user is "ann" | "chair")
 }
 
 test "nobody can step back for a judge, or undo it for them" {
-  user: Text = each("chair", "bo", "cy")
-  expect is_allowed(user, db => db.books.put("salt", salt().with_step_back("bo"))) == (user == "bo")
-  expect is_allowed(user, db => db.books.put("salt", salt().without_step_back("cy")))
-    == (user == "cy")
-  expect is_allowed(user, db => db.reasons.put(("salt", "cy"), Private("cy", ""))) == (user == "cy")
+  user: Text = each("chair", "ben", "cat")
+  expect is_allowed(user, db => db.books.put("salt", salt().with_step_back("ben")))
+    == (user == "ben")
+  expect is_allowed(user, db => db.books.put("salt", salt().without_step_back("cat")))
+    == (user == "cat")
+  expect is_allowed(user, db => db.reasons.put(("salt", "cat"), Private("cat", "")))
+    == (user == "cat")
   expect not is_allowed("chair", db => db.books.remove("salt"))
 }
 
 test "a judge has to undo their step back before they get the book" {
-  taken = salt().without_step_back("cy").with_reader("cy")
-  expect broken_rule(example(), "cy", db => db.books.put("salt", taken))
+  taken = salt().without_step_back("cat").with_reader("cat")
+  expect broken_rule(example(), "cat", db => db.books.put("salt", taken))
     == "nobody gets a book that they had stepped back from"
 }
 
 test "only a judge can say whether they've finished a book" {
-  user: Text = each("chair", "ann", "bo")
+  user: Text = each("chair", "ann", "ben")
   ticked = salt().with_finished("ann", true)
   expect is_allowed(user, it => it.books.put("salt", ticked)) == (user == "ann")
 
@@ -122,29 +125,29 @@ test "only a judge can say whether they've finished a book" {
 
 test "a tick only moves to another book in a merge, and only if its judge had made it" {
   var db = example()
-  fen = Book { details: entry("Fen"), readers: Set.of(["ann", "bo"]), finished: Set.of(["bo"]) }
-  db.books.put("fen", fen)
+  tide = Book { details: entry("Tide"), readers: Set.of(["ann", "ben"]), finished: Set.of(["ben"]) }
+  db.books.put("tide", tide)
   db.books.put("salt", salt().without_reader("ann"))
   (rule, merged) =
-    ("only a judge can say whether they've finished a book", salt().with_readers_of(fen))
+    ("only a judge can say whether they've finished a book", salt().with_readers_of(tide))
   expect broken_rule(db, "chair", it => it.books.put("salt", merged)) == rule
 
   kept = each(merged, merged.with_finished("ann", true), merged.without_reader("ann"))
   expect broken_rule(db, "chair", it => {
     it.books.put("salt", kept)
-    it.books.put("fen", fen.withdrawn())
+    it.books.put("tide", tide.withdrawn())
   }) == if kept == merged { "" } else { rule }
 
   // Nor can a merge clear one.
   db.books.put("salt", merged)
   expect broken_rule(db, "chair", it => {
-    it.books.put("salt", merged.with_finished("bo", false))
-    it.books.put("fen", fen.withdrawn())
+    it.books.put("salt", merged.with_finished("ben", false))
+    it.books.put("tide", tide.withdrawn())
   }) == rule
 }
 
 test "only a judge can set, change or clear their limit" {
-  user: Text = each("chair", "ann", "bo")
+  user: Text = each("chair", "ann", "ben")
   expect is_allowed(user, it => it.limits.put("ann", 300)) == (user == "ann")
 
   var db = example()
@@ -163,44 +166,49 @@ test "only judges on the panel hold places" {
 }
 
 test "an exchange can only move the books that its judges agreed to" {
-  handed_over = Book { ..salt(), readers: Set.of(["bo"]) }
-  expect not is_allowed("bo", db => db.books.put("salt", handed_over))
+  handed_over = Book { ..salt(), readers: Set.of(["ben"]) }
+  expect not is_allowed("ben", db => db.books.put("salt", handed_over))
 
   var before = example()
   before.offers.put("1", Offer {
-    exchange: :hand_over("salt", "ann", "bo"),
+    exchange: :hand_over("salt", "ann", "ben"),
     proposer_id: "ann",
     agreed: Set.of(["ann"]),
   })
 
-  before.books.put("fen", Book { ..salt(), details: entry("Fen") })
+  before.books.put("tide", Book { ..salt(), details: entry("Tide") })
   var after = copy before
-  id: Text = each("salt", "fen")
+  id: Text = each("salt", "tide")
   after.books.put(id, handed_over)
-  expect rules.Change { before, after, by: "bo" }.changes_piles_by_consent() == (id == "salt")
+  expect rules.Change { before, after, by: "ben" }.changes_piles_by_consent() == (id == "salt")
 }
 
 test "nobody can agree to an exchange for another judge" {
-  user: Text = each("chair", "ann", "bo")
-  offer = Offer { exchange: :free_place("salt", "bo"), proposer_id: "bo", agreed: Set.of(["bo"]) }
-  expect is_allowed(user, db => db.offers.put("1", offer)) == (user == "bo")
+  user: Text = each("chair", "ann", "ben")
+  offer = Offer {
+    exchange: :free_place("salt", "ben"),
+    proposer_id: "ben",
+    agreed: Set.of(["ben"]),
+  }
+
+  expect is_allowed(user, db => db.offers.put("1", offer)) == (user == "ben")
 }
 
 test "a judge's agreement can't be carried over to another exchange" {
-  offer = Offer { exchange: salt_for_moth, proposer_id: "ann", agreed: Set.of(["ann"]) }
-  other = Offer { ..offer, exchange: :hand_over("salt", "ann", "cy") }
+  offer = Offer { exchange: salt_for_moss, proposer_id: "ann", agreed: Set.of(["ann"]) }
+  other = Offer { ..offer, exchange: :hand_over("salt", "ann", "cat") }
   expect broken_rule(
     with_offer(offer),
-    each("chair", "cy"),
-    it => it.offers.put(salt_for_moth.key(), other),
+    each("chair", "cat"),
+    it => it.offers.put(salt_for_moss.key(), other),
   ) == "nobody can agree to an exchange for another judge"
 }
 
 test "no agreement outlasts a change to its book's title, author or pages" {
   before =
-    with_offer(Offer { exchange: salt_for_moth, proposer_id: "ann", agreed: Set.of(["ann"]) })
+    with_offer(Offer { exchange: salt_for_moss, proposer_id: "ann", agreed: Set.of(["ann"]) })
   (id, field): (Text, Text) =
-    (each("salt", "moth", "fen"), each("title", "author", "pages", "readers"))
+    (each("salt", "moss", "tide"), each("title", "author", "pages", "readers"))
   was = before.book(id)
   var details = copy was.details, after = copy before
   match field {
@@ -212,20 +220,20 @@ test "no agreement outlasts a change to its book's title, author or pages" {
 
   after.books.put(id, Book { ..was, details })
   expect rules.keeps_no_outdated_agreement(after.offers, before.books, after.books)
-    == (id == "fen" or field == "readers")
+    == (id == "tide" or field == "readers")
 }
 
 test "nobody is offered a book that they've stepped back from" {
   var db = example()
-  taker: Text = each("bo", "cy")
+  taker: Text = each("ben", "cat")
   db.offers.put("1", Offer { exchange: :hand_over("salt", "ann", taker), proposer_id: "chair" })
-  expect rules.offers_respect_step_backs(db.offers, db.books) == (taker == "bo")
+  expect rules.offers_respect_step_backs(db.offers, db.books) == (taker == "ben")
 }
 
 test "only the chair can settle a complete plan" {
   var before = State {}
   before.seats.insert("ann", seat)
-  before.books.insert("fen", Book { details: entry("Fen", readers: 1), readers: Set.of(["ann"]) })
+  before.books.insert("tide", Book { details: entry("Tide", readers: 1), readers: Set.of(["ann"]) })
   role: Role = each(:chair, :member)
 
   var after = State { ..copy before, is_settled: true }
@@ -236,13 +244,14 @@ test "only the chair can settle a complete plan" {
 
 // ## Exchanges
 
-// Ann and Bo read Salt and Fen, and Cy and Di read Moth and Ash. Each book has a place left.
-fn two_circles() -> State {
+// The piles of `split_prize` as plain rows, since no server would save what these tests try. Each
+// id is a name, and each book has a place left.
+fn split_state() -> State {
   var db = State {}
-  for id in ["ann", "bo", "cy", "di"] { db.seats.insert(id, seat) }
-  for id in ["salt", "fen", "moth", "ash"] {
+  for id in ["ann", "ben", "cat", "dev"] { db.seats.insert(id, seat) }
+  for id in ["salt", "tide", "moss", "fern"] {
     db.books.insert(id, Book { details: entry(Title.of(id) else panic("a title"), readers: 3) })
-    db.set_readers(id, if id is "salt" | "fen" { "ann bo" } else { "cy di" })
+    db.set_readers(id, if id is "salt" | "tide" { "ann ben" } else { "cat dev" })
   }
 
   db
@@ -253,42 +262,42 @@ fn State.set_readers(edit self, id: Str, names: Str) {
   @books.put(id, Book { ..was, readers: Set.of(names.words().list().map(name => Text(name))) })
 }
 
-fn State.swap_salt_for_moth(edit self) {
-  @set_readers("salt", "cy bo")
-  @set_readers("moth", "ann di")
+fn State.swap_salt_for_moss(edit self) {
+  @set_readers("salt", "cat ben")
+  @set_readers("moss", "ann dev")
 }
 
-const salt_for_moth = Exchange.swap("salt", "ann", "cy", "moth")
+const salt_for_moss = Exchange.swap("salt", "ann", "cat", "moss")
 
 fn with_offer(offer: Offer) -> State {
-  var db = two_circles()
+  var db = split_state()
   db.offers.put(offer.exchange.key(), offer)
   db
 }
 
 test "a judge's agreement allows the whole swap, and neither half of it nor any more" {
-  db = with_offer(Offer { exchange: salt_for_moth, proposer_id: "ann", agreed: Set.of(["ann"]) })
-  expect broken_rule(db, "cy", it => it.swap_salt_for_moth()) == ""
+  db = with_offer(Offer { exchange: salt_for_moss, proposer_id: "ann", agreed: Set.of(["ann"]) })
+  expect broken_rule(db, "cat", it => it.swap_salt_for_moss()) == ""
 
   rule = "a whole exchange that they agreed to"
-  expect broken_rule(db, "bo", it => it.swap_salt_for_moth()).ends_with(rule)
-  expect broken_rule(two_circles(), "cy", it => it.swap_salt_for_moth()).ends_with(rule)
-  expect broken_rule(db, "cy", it => it.set_readers("salt", "cy bo")).ends_with(rule)
-  expect broken_rule(db, "cy", it => it.set_readers("moth", "ann di")).ends_with(rule)
-  expect broken_rule(db, "cy", it => it.set_readers("salt", "bo")).ends_with(rule)
-  expect broken_rule(db, "cy", it => {
-    it.swap_salt_for_moth()
-    it.set_readers("fen", each("bo", "ann bo di"))
+  expect broken_rule(db, "ben", it => it.swap_salt_for_moss()).ends_with(rule)
+  expect broken_rule(split_state(), "cat", it => it.swap_salt_for_moss()).ends_with(rule)
+  expect broken_rule(db, "cat", it => it.set_readers("salt", "cat ben")).ends_with(rule)
+  expect broken_rule(db, "cat", it => it.set_readers("moss", "ann dev")).ends_with(rule)
+  expect broken_rule(db, "cat", it => it.set_readers("salt", "ben")).ends_with(rule)
+  expect broken_rule(db, "cat", it => {
+    it.swap_salt_for_moss()
+    it.set_readers("tide", each("ben", "ann ben dev"))
   }).ends_with(rule)
 }
 
 test "not even the chair can pass a book between judges unless that leaves fewer circles" {
-  var db = two_circles()
-  expect broken_rule(db, "chair", it => it.swap_salt_for_moth()) == ""
+  var db = split_state()
+  expect broken_rule(db, "chair", it => it.swap_salt_for_moss()) == ""
 
   // With no other books, the swap only makes two other circles.
-  for id in ["fen", "ash"] { db.set_readers(id, "") }
-  expect broken_rule(db, "chair", it => it.swap_salt_for_moth()).ends_with("leaves fewer circles")
+  for id in ["tide", "fern"] { db.set_readers(id, "") }
+  expect broken_rule(db, "chair", it => it.swap_salt_for_moss()).ends_with("leaves fewer circles")
 }
 
 fn declined(exchange: Exchange, judge: Str) -> Offer {
@@ -297,124 +306,135 @@ fn declined(exchange: Exchange, judge: Str) -> Offer {
 
 test "not even the chair can make a declined exchange" {
   rule = "not even the chair can make a declined exchange"
-  no_place = with_offer(declined(:free_place("salt", "cy"), "cy"))
-  expect broken_rule(no_place, "chair", it => it.set_readers("salt", "ann bo cy")) == rule
-  expect broken_rule(no_place, "cy", it => it.set_readers("salt", "ann bo cy")) == ""
-  expect broken_rule(no_place, "chair", it => it.set_readers("salt", "ann bo di")) == ""
+  no_place = with_offer(declined(:free_place("salt", "cat"), "cat"))
+  expect broken_rule(no_place, "chair", it => it.set_readers("salt", "ann ben cat")) == rule
+  expect broken_rule(no_place, "cat", it => it.set_readers("salt", "ann ben cat")) == ""
+  expect broken_rule(no_place, "chair", it => it.set_readers("salt", "ann ben dev")) == ""
 
-  no_swap = with_offer(declined(each(salt_for_moth, :swap("moth", "cy", "ann", "salt")), "cy"))
-  expect broken_rule(no_swap, "chair", it => it.swap_salt_for_moth()) == rule
-  expect broken_rule(no_swap, "chair", it => it.set_readers("salt", "cy bo")) == ""
+  no_swap = with_offer(declined(each(salt_for_moss, :swap("moss", "cat", "ann", "salt")), "cat"))
+  expect broken_rule(no_swap, "chair", it => it.swap_salt_for_moss()) == rule
+  expect broken_rule(no_swap, "chair", it => it.set_readers("salt", "cat ben")) == ""
 }
 
 test "nobody else can put a book on the pile of a judge who has declined it" {
   rule = "nobody else can put a book on the pile of a judge who has declined it"
-  from_ann = Exchange.hand_over("salt", "ann", "cy")
-  db = with_offer(declined(from_ann, "cy"))
-  expect broken_rule(db, "chair", it => it.set_readers("salt", each("ann bo cy", "ann cy"))) == rule
-  expect broken_rule(db, "chair", it => it.swap_salt_for_moth()) == rule
-  expect broken_rule(db, "cy", it => it.set_readers("salt", "ann bo cy")) == ""
-  expect broken_rule(db, "chair", it => it.set_readers("fen", "ann bo cy")) == ""
+  from_ann = Exchange.hand_over("salt", "ann", "cat")
+  db = with_offer(declined(from_ann, "cat"))
+  expect broken_rule(db, "chair", it => it.set_readers("salt", each("ann ben cat", "ann cat")))
+    == rule
+  expect broken_rule(db, "chair", it => it.swap_salt_for_moss()) == rule
+  expect broken_rule(db, "cat", it => it.set_readers("salt", "ann ben cat")) == ""
+  expect broken_rule(db, "chair", it => it.set_readers("tide", "ann ben cat")) == ""
 
-  for narrow in [declined(from_ann, "ann"), declined(salt_for_moth, "cy")] {
-    expect broken_rule(with_offer(narrow), "chair", it => it.set_readers("salt", "ann bo cy")) == ""
+  for narrow in [declined(from_ann, "ann"), declined(salt_for_moss, "cat")] {
+    expect broken_rule(with_offer(narrow), "chair", it => it.set_readers("salt", "ann ben cat"))
+      == ""
   }
 }
 
 test "nobody else can give a judge books that break their limit" {
   rule = "nobody else can give a judge books that break their limit"
   var db =
-    with_offer(Offer { exchange: salt_for_moth, proposer_id: "ann", agreed: Set.of(["ann"]) })
-  db.limits.put("cy", each(1, 299, 300))
-  expect broken_rule(db, "chair", it => it.set_readers("salt", each("ann bo cy", "bo cy")))
-    == if db.limits.get("cy") == 300 { "" } else { rule }
-  expect broken_rule(db, "cy", it => it.set_readers("salt", "ann bo cy")) == ""
-  expect broken_rule(db, "cy", it => it.swap_salt_for_moth()) == ""
+    with_offer(Offer { exchange: salt_for_moss, proposer_id: "ann", agreed: Set.of(["ann"]) })
+  db.limits.put("cat", each(1, 299, 300))
+  expect broken_rule(db, "chair", it => it.set_readers("salt", each("ann ben cat", "ben cat")))
+    == if db.limits.get("cat") == 300 { "" } else { rule }
+  expect broken_rule(db, "cat", it => it.set_readers("salt", "ann ben cat")) == ""
+  expect broken_rule(db, "cat", it => it.swap_salt_for_moss()) == ""
 
   // Not even a judge's own agreement lets an exchange break it.
   db.books.put("salt", Book { ..db.book("salt"), details: entry("salt", pages: 201, readers: 3) })
-  expect broken_rule(db, "cy", it => it.swap_salt_for_moth()) == rule
+  expect broken_rule(db, "cat", it => it.swap_salt_for_moss()) == rule
 }
 
 test "nobody is offered a book that they've declined" {
-  var db = with_offer(declined(:free_place("salt", "cy"), "cy"))
-  taker: Text = each("cy", "di")
+  var db = with_offer(declined(:free_place("salt", "cat"), "cat"))
+  taker: Text = each("cat", "dev")
   exchange: Exchange = each(
-    :hand_over("salt", "bo", taker),
-    :swap("salt", "bo", taker, "moth"),
-    :swap("moth", taker, "bo", "salt"),
+    :hand_over("salt", "ben", taker),
+    :swap("salt", "ben", taker, "moss"),
+    :swap("moss", taker, "ben", "salt"),
   )
 
   db.offers.put(exchange.key(), Offer { exchange, proposer_id: "chair" })
-  expect rules.offers_no_declined_book(db) == (taker == "di")
+  expect rules.offers_no_declined_book(db) == (taker == "dev")
 }
 
 test "an earlier release's offer of a declined book lapses, and the refusal stays" {
-  from_ann = Exchange.hand_over("salt", "ann", "cy")
-  var db = with_offer(declined(from_ann, "cy"))
-  db.offers.put("from bo", Offer { exchange: :hand_over("salt", "bo", "cy"), proposer_id: "bo" })
+  from_ann = Exchange.hand_over("salt", "ann", "cat")
+  var db = with_offer(declined(from_ann, "cat"))
+  db.offers.put("from ben", Offer {
+    exchange: :hand_over("salt", "ben", "cat"),
+    proposer_id: "ben",
+  })
+
   expect broken_rule(db, "", it => offers.drop_lapsed(edit it)) == ""
   offers.drop_lapsed(edit db)
   expect db.offers.all().keys() == [from_ann.key()]
 }
 
 test "nobody can decline for a judge, or take their refusal back" {
-  (key, refusal) = (salt_for_moth.key(), declined(salt_for_moth, "cy"))
-  user: Text = each("chair", "ann", "cy")
-  rule = if user == "cy" {
+  (key, refusal) = (salt_for_moss.key(), declined(salt_for_moss, "cat"))
+  user: Text = each("chair", "ann", "cat")
+  rule = if user == "cat" {
     ""
   } else {
     "nobody can decline for a judge, or take their refusal back"
   }
 
-  expect broken_rule(two_circles(), user, it => it.offers.put(key, refusal)) == rule
+  expect broken_rule(split_state(), user, it => it.offers.put(key, refusal)) == rule
 
   db = with_offer(refusal)
   expect broken_rule(db, user, it => it.offers.remove(key)) == rule
   expect broken_rule(db, user, it => it.offers.put(key, Offer { ..refusal, declined_by: none }))
     == rule
-  expect broken_rule(db, user, it => it.offers.put(key, declined(:free_place("fen", "cy"), "cy")))
-    == rule
+  expect broken_rule(
+    db,
+    user,
+    it => it.offers.put(key, declined(:free_place("tide", "cat"), "cat")),
+  ) == rule
 }
 
 test "a refusal goes with its judge's seat or a book in it, and not when the exchange is blocked" {
-  (key, db) = (salt_for_moth.key(), with_offer(declined(salt_for_moth, "cy")))
+  (key, db) = (salt_for_moss.key(), with_offer(declined(salt_for_moss, "cat")))
   rule = "nobody can decline for a judge, or take their refusal back"
   expect broken_rule(db, "ann", it => {
     it.books.put("salt", (it.books.get("salt") else panic("a book")).with_step_back("ann"))
     it.offers.remove(key)
   }) == rule
 
-  leaver: Text = each("ann", "cy")
+  leaver: Text = each("ann", "cat")
   expect broken_rule(db, "chair", it => {
     panel.remove_judge(edit it, leaver)
     it.offers.remove(key)
-  }) == if leaver == "cy" { "" } else { rule }
+  }) == if leaver == "cat" { "" } else { rule }
 
-  id: Text = each("salt", "moth", "fen")
+  id: Text = each("salt", "moss", "tide")
   expect broken_rule(db, "chair", it => {
     it.books.put(id, Book { details: entry("Gone"), is_withdrawn: true })
     it.offers.remove(key)
-  }) == if id == "fen" { rule } else { "" }
+  }) == if id == "tide" { rule } else { "" }
 }
 
 test "a merge loses no judge's refusal of a book that they don't read" {
-  db = with_offer(declined(each(:free_place("salt", "cy"), :hand_over("salt", "ann", "cy")), "cy"))
-  expect broken_rule(db, "chair", it => it.merge_salt_into("fen"))
+  db = with_offer(
+    declined(each(:free_place("salt", "cat"), :hand_over("salt", "ann", "cat")), "cat")
+  )
+  expect broken_rule(db, "chair", it => it.merge_salt_into("tide"))
     == "a merge loses no judge's refusal of a book that they don't read"
-  expect broken_rule(db, "chair", it => it.merge_salt_into("moth")) == ""
+  expect broken_rule(db, "chair", it => it.merge_salt_into("moss")) == ""
 }
 
 test "a merge only makes a refusal of the kept entry, for a judge who had declined the duplicate" {
-  exchange: Exchange = each(:hand_over("salt", "ann", "cy"), salt_for_moth)
+  exchange: Exchange = each(:hand_over("salt", "ann", "cat"), salt_for_moss)
   (decliner, judge, id): (Text, Text, Text) =
-    (each("ann", "cy"), each("ann", "cy", "di"), each("moth", "ash"))
+    (each("ann", "cat"), each("ann", "cat", "dev"), each("moss", "fern"))
   (db, refusal) = (with_offer(declined(exchange, decliner)), offers.refusal_of(id, judge))
-  is_theirs = exchange != salt_for_moth and decliner == "cy" and judge == "cy" and id == "moth"
+  is_theirs = exchange != salt_for_moss and decliner == "cat" and judge == "cat" and id == "moss"
   rule = "nobody can decline for a judge, or take their refusal back"
   expect broken_rule(db, "chair", it => {
     it.offers.put("new", refusal)
-    it.merge_salt_into("moth")
+    it.merge_salt_into("moss")
   }) == if is_theirs { "" } else { rule }
 
   expect broken_rule(db, "chair", it => it.offers.put("new", refusal)) == rule
@@ -428,13 +448,13 @@ fn State.merge_salt_into(edit self, kept_id: Str) {
 }
 
 test "nobody can add an offer once they have 100, or in someone else's name" {
-  var db = two_circles()
-  offer = Offer { exchange: salt_for_moth, proposer_id: "ann" }
+  var db = split_state()
+  offer = Offer { exchange: salt_for_moss, proposer_id: "ann" }
   for i in 0..99 { db.offers.put("{i}", offer) }
   expect broken_rule(db, "ann", it => it.offers.put("new", offer)) == ""
   expect broken_rule(db, "chair", it => it.offers.put("new", offer)) == "nobody can pile up offers"
 
-  db.offers.put("99", Offer { ..offer, proposer_id: "cy", declined_by: "ann" })
+  db.offers.put("99", Offer { ..offer, proposer_id: "cat", declined_by: "ann" })
   expect broken_rule(db, "ann", it => it.offers.put("new", offer)) == "nobody can pile up offers"
 }
 
