@@ -3,7 +3,7 @@ import test_tabs { css }
 import server/scenarios { becomes_true, wait }
 import ./details { Title }
 import ./exchange { Exchange }
-import ./helpers { edit_book, entry, split_prize }
+import ./helpers { edit_book, split_prize }
 import ./main { play }
 import ./offers
 
@@ -54,7 +54,7 @@ test "an edit to either book in a swap clears its agreement, and no other offer'
       edit_book(id, author: "Ida Marsh")
     }
 
-    edit_book(id, title: title, author: entry(title).author)
+    edit_book(id, title: title, author: "Iris Vane")
     expect it.ann.agree(swap) is :waiting and it.ben.agree(tide_to_dev) is :made
   })
 }

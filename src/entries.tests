@@ -36,7 +36,7 @@ test "a book can't be entered twice, however it's typed" {
     _ = chair.send(Server.entries.add(entry("Salt")))
     expect chair.send(Server.entries.add(entry(" SALT "))) fails e
       and e.message.contains("has been entered already")
-    _ = chair.send(Server.entries.add(Details { ..entry("Salt"), author: "Another Writer" }))
+    _ = chair.send(Server.entries.add(entry("Salt", author: "Another Writer")))
   })
 }
 
@@ -91,7 +91,7 @@ test "of two spellings that were merged, the duplicate's is refused, and the kep
   db.books.insert("2", withdrawn("USA", ["ben"]))
   db.merged_into.insert("1", "2")
   expect enter(edit db, edit tx, entry("U.S.A."), "title") fails e
-    and e.message == "“U.S.A.” was merged into “USA” by A. Writer."
+    and e.message == "“U.S.A.” was merged into “USA” by Iris Vane."
   expect enter(edit db, edit tx, entry(each("USA", "usa")), "title") == "2"
 
   // There's nothing to confirm while the kept one is in the running.
@@ -127,7 +127,7 @@ test "a book comes back with the step backs of the spelling typed, and of both i
   has_both = one.has_all(other) or other.has_all(one)
   if title == "usa" and not has_both {
     expect enter(edit db, edit tx, entry(title), "title") fails e
-      and e.message.ends_with("Enter it as “U.S.A.” by A. Writer, or as “USA” by A. Writer.")
+      and e.message.ends_with("Enter it as “U.S.A.” by Iris Vane, or as “USA” by Iris Vane.")
     return
   }
 
@@ -176,7 +176,7 @@ test "the chair can't ask for fewer readers than a book has" with test_tabs {
     tab.type("Readers needed", "3")
     tab.type("Pages", "412")
     tab.click("Save")
-    expect tab.is_visible("A. Writer · 412 pages") and tab.is_visible("2 of 3")
+    expect tab.is_visible("Iris Vane · 412 pages") and tab.is_visible("2 of 3")
   })
 }
 
@@ -256,12 +256,12 @@ test "a book that's typed, pasted or edited without its accents is the same book
 test "spaces and punctuation count for nothing, whether they differ or are missing" {
   play(() => {
     for (first, second) in [
-      (written("Disgrace", "J.M. Coetzee"), written("Disgrace", "JM Coetzee")),
-      (written("Libra", "Don DeLillo"), written("Libra", "Don De Lillo")),
-      (written("三体", "刘 慈欣"), written("三体", "刘慈欣")),
-      (written("The Handmaid's Tale"), written("The Handmaids Tale")),
-      (written("10,000 Doors"), written("10000 Doors")),
-      (written("Now Here"), written("Nowhere")),
+      (entry("Disgrace", author: "J.M. Coetzee"), entry("Disgrace", author: "JM Coetzee")),
+      (entry("Libra", author: "Don DeLillo"), entry("Libra", author: "Don De Lillo")),
+      (entry("三体", author: "刘 慈欣"), entry("三体", author: "刘慈欣")),
+      (entry("The Handmaid's Tale"), entry("The Handmaids Tale")),
+      (entry("10,000 Doors"), entry("10000 Doors")),
+      (entry("Now Here"), entry("Nowhere")),
     ] {
       _ = signed_in("chair").send(Server.entries.add(first))
       expect signed_in("chair").send(Server.entries.add(second)) fails e
@@ -274,9 +274,9 @@ test "matching goes no further than that" {
   play(() => {
     chair = signed_in("chair")
     titles: List<Title> = ["?", "!", "Salt & Tide", "Salt and Tide", "Salt"]
-    for title in titles { _ = chair.send(Server.entries.add(written(title))) }
+    for title in titles { _ = chair.send(Server.entries.add(entry(title))) }
 
-    _ = chair.send(Server.entries.add(written("Salt Iris", "Vane")))
+    _ = chair.send(Server.entries.add(entry("Salt Iris", author: "Vane")))
     expect chair.send(Server.books.list()).size == 6
   })
 }
@@ -289,10 +289,6 @@ test "a step back still holds when its book is entered again without its full st
     expect chair.send(Server.piles.add(new_book("USA"), ann.id)) fails e
       and e.message == "ann has stepped back from “USA”."
   })
-}
-
-fn written(title: Title, author: Author = "Iris Vane") -> Details {
-  Details { title, author, pages: 300 }
 }
 
 test "a book isn't withdrawn from a judge who took it after the chair looked" {

@@ -79,8 +79,13 @@ pub fn TestJudge.refusals(self) -> List<Exchange> {
 // Each of these signs the chair in afresh. An account has at most 20 sessions, so a client that a
 // scene holds on to can be signed out by a long run of them.
 
-pub fn entry(title: Title, pages: Pages = 100, readers: ReaderCount = 2) -> Details {
-  Details { title, author: "A. Writer", pages, readers_needed: readers }
+pub fn entry(
+  title: Title,
+  pages: Pages = 100,
+  readers: ReaderCount = 2,
+  author: Author = "Iris Vane",
+) -> Details {
+  Details { title, author, pages, readers_needed: readers }
 }
 
 // Enters a book, has the judges in `read_by` take it, and returns its id.

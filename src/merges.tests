@@ -35,12 +35,8 @@ data Twice {
 
 fn entered_twice() -> Twice {
   (ann, ben, cat) = (new_judge("ann"), new_judge("ben"), new_judge("cat"))
-  (salt, novel) = (by_iris_vane("Salt", 300), by_iris_vane("Salt: A Novel", 320))
+  (salt, novel) = (new_book("Salt", pages: 300), new_book("Salt: A Novel", pages: 320))
   Twice { chair: signed_in("chair"), ann, ben, cat, salt, novel }
-}
-
-fn by_iris_vane(title: Title, pages: Pages) -> Text {
-  signed_in("chair").send(Server.entries.add(Details { title, author: "Iris Vane", pages }))
 }
 
 // Ann reads Salt, and Ben has finished Salt: A Novel.
@@ -71,7 +67,7 @@ fn Twice.look(self) -> Seen<Pair> {
 fn Twice.merge(self) { @chair.send(Server.merges.merge(@look())) }
 
 fn Twice.enter_as_different(self, title: Title) -> Text {
-  @chair.send(Server.entries.add_different(Details { title, author: "Iris Vane", pages: 320 }))
+  @chair.send(Server.entries.add_different(entry(title, pages: 320)))
 }
 
 // The preview and the merge give the same reason, and nothing changes.
@@ -178,7 +174,7 @@ test "a book that was merged away is refused, alone or in a list, naming the ent
     start([])
 
     listed = it.listed()
-    expect by_iris_vane("salt - a novel", 320) fails e
+    expect new_book("salt - a novel", pages: 320) fails e
       and e.message == "“salt - a novel” was merged into “Salt” by Iris Vane."
     pasted = "Tide, Iris Vane, 200\nSalt: A Novel, Iris Vane, 320"
     expect it.chair.send(Server.entries.add_list(pasted, 2)) fails e
@@ -201,7 +197,7 @@ test "once the chair confirms that it's a different book, it's an ordinary entry
       and e.message.ends_with("has been entered already.")
 
     withdraw_book(page.book.id)
-    expect by_iris_vane("Salt: A Novel", 320) == page.book.id
+    expect new_book("Salt: A Novel", pages: 320) == page.book.id
   })
 }
 
@@ -210,13 +206,13 @@ test "if the kept entry has been renamed or merged in its turn, the refusal foll
     it = entered_twice()
     it.merge()
     edit_book(it.salt, title: "Sea Salt")
-    Twice { ..it, novel: it.salt, salt: by_iris_vane("Brine", 300) }.merge()
-    expect by_iris_vane("Salt: A Novel", 320) fails e
+    Twice { ..it, novel: it.salt, salt: new_book("Brine", pages: 300) }.merge()
+    expect new_book("Salt: A Novel", pages: 320) fails e
       and e.message
         == "“Salt: A Novel” was merged into “Sea Salt” by Iris Vane, and that into “Brine” by Iris Vane."
 
     _ = it.enter_as_different("Sea Salt")
-    expect by_iris_vane("Salt: A Novel", 320) fails e
+    expect new_book("Salt: A Novel", pages: 320) fails e
       and e.message == "“Salt: A Novel” was merged into “Sea Salt” by Iris Vane."
   })
 }
@@ -489,7 +485,7 @@ fn Twice.open_merge(self) -> BrowserTab {
 test "the chair picks from the other books, sees both entries and the readers, and merges" {
   play(() => {
     it = one_reader_each()
-    _ = new_book("Fen")
+    _ = it.chair.send(Server.entries.add(entry("Fen", author: "Rosa Quill")))
     withdraw_book(new_book("Ash"))
     expect not it.ann.client.open_tab("/books/{it.novel}").is_visible("Merge into…")
 

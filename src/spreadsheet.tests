@@ -15,8 +15,8 @@ test "the plan downloads as a spreadsheet, in which no title can run as a formul
     tab.click("Download")
     expect tab.downloads()[0].text().replace("\u{feff}", "").lines() == [
       "Title,Author,Pages,Readers needed,ann,bo",
-      "\"Salt, Again\",A. Writer,412,2,Reading,Finished",
-      `"'=1+1","A. Writer","100","1","","Stepped back"`,
+      "\"Salt, Again\",Iris Vane,412,2,Reading,Finished",
+      `"'=1+1","Iris Vane","100","1","","Stepped back"`,
     ]
   })
 }
