@@ -1,9 +1,9 @@
 import test_tabs { css }
 import server/saved_state
-import server/scenarios { anonymous, kill, start }
+import server/scenarios { TestClient, anonymous, kill, start }
 import ./account { joined, signed_in }
 import ./details { Author, Title }
-import ./helpers { entry, new_book, new_judge, readers_of, withdraw_book }
+import ./helpers { entry, events, new_book, new_judge, readers_of, withdraw_book }
 import ./main { play }
 import ./history
 import ./judges
@@ -208,6 +208,31 @@ test "a withdrawn book leaves every pile, and brings its step backs if it return
     expect readers_of(again).is_empty()
     expect bo.take_book(again) fails e and e.message.contains("stepped back")
   })
+}
+
+test "a book that returns has its new details, and the reasons for its step backs" {
+  play(() => {
+    (chair, ann, ben) = (signed_in("chair"), new_judge("ann"), new_judge("ben"))
+    salt = new_book("Salt", pages: 300)
+    ann.step_back(salt, reason: "my sister")
+    withdraw_book(salt)
+
+    again = new_book("SALT", pages: 320, readers: 3)
+    expect chair.send(Server.books.list()).map(it => copy it.details)
+      == [entry("SALT", pages: 320, readers: 3)]
+    expect anns_row(ben.client, again).standing is :stepped_back
+    expect anns_row(ben.client, again).reason is none
+    for viewer in [ann.client, chair] { expect anns_row(viewer, again).reason == "my sister" }
+
+    earlier = events()
+    ann.step_back(again, reason: "I edited it")
+    expect anns_row(chair, again).reason == "I edited it" and events() == earlier
+  })
+}
+
+fn anns_row(viewer: TestClient, book_id: Str) -> books.PanelRow {
+  panel = viewer.send(Server.books.one(book_id)).panel
+  copy (panel.first_where(row => row.judge.name == "ann") else panic("not listed"))
 }
 
 test "a step back still holds when its book is entered again with a curly apostrophe" {

@@ -1,7 +1,9 @@
 import test_tabs { css, role }
 import server/scenarios { becomes_true, wait }
+import ./account { signed_in }
 import ./helpers { even_pages, new_book, new_judge, readers_of, split_prize }
 import ./main { play }
+import ./piles
 
 with scenarios, test_tabs
 
@@ -111,6 +113,22 @@ test "when no exchange would help, the screen says what would" {
     expect becomes_true(15s, () => tab.is_visible("ann takes a free place"))
     tab.click("Take it")
     expect readers_of(moss) == ["cat", "ann"]
+  })
+}
+
+test "a book that needs one reader is only named once it has one" {
+  play(() => {
+    (ann, _, _) = (new_judge("ann"), new_judge("ben"), new_judge("cat"))
+    (chair, solo) = (signed_in("chair"), new_book("Solo", pages: 300, readers: 1))
+    tab = chair.open_tab("/exchanges")
+    expect tab.count(css(".proposal")) == 0
+    expect tab.texts(css(".empty")) == [
+      "No exchange would join these circles as the piles stand. They need a book that judges from two circles are free to read together.",
+    ]
+
+    chair.send(Server.piles.add(solo, ann.id))
+    tab.reload()
+    expect tab.has_text(css(".empty"), "One would if the chair asked for another reader on Solo.")
   })
 }
 

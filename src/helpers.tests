@@ -18,6 +18,7 @@ import ./people { invited }
 import ./piles
 import ./plan { Limit }
 import ./settling
+import ./state { Reason }
 import ./step_backs
 
 // ## What a judge does
@@ -36,8 +37,8 @@ pub fn TestJudge.set_finished(self, book_id: Str, is_finished: Bool) {
   @client.send(Server.piles.set_finished(book_id, is_finished))
 }
 
-pub fn TestJudge.step_back(self, book_id: Str) {
-  @client.send(Server.step_backs.declare(book_id, "I know the author."))
+pub fn TestJudge.step_back(self, book_id: Str, reason: Reason = "I know the author.") {
+  @client.send(Server.step_backs.declare(book_id, reason))
 }
 
 pub fn TestJudge.undo_step_back(self, book_id: Str) {

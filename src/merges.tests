@@ -183,6 +183,36 @@ test "a book that was merged away is refused, alone or in a list, naming the ent
   })
 }
 
+test "no book can be edited to have the title and author of one that was merged away" {
+  play(() => {
+    (it, moss) = (entered_twice(), new_book("Moss", pages: 300))
+    it.merge()
+    listed = it.listed()
+    why = "Another entry has that title and author, or had them before it was withdrawn."
+    expect edit_book(it.salt, title: "Salt: A Novel") fails e and e.message == why
+    expect edit_book(moss, title: "salt - a novel") fails e and e.message == why
+    expect it.listed() == listed
+  })
+}
+
+test "a book that was merged away only reopens a settled plan once the chair confirms it" {
+  play(() => {
+    it = entered_twice()
+    edit_book(it.salt, readers: 3)
+    it.merge()
+    for judge in [it.ann, it.ben, it.cat] { judge.take_book(it.salt) }
+    settle_plan()
+
+    earlier = events()
+    expect new_book("Salt: A Novel", pages: 300) fails e and e.code == "merged_away"
+    expect it.overview().is_settled and events() == earlier
+
+    _ = it.enter_as_different("Salt: A Novel")
+    expect not it.overview().is_settled
+    expect events()[0] == "Chair entered “Salt: A Novel”. The plan was reopened."
+  })
+}
+
 test "once the chair confirms that it's a different book, it's an ordinary entry" {
   play(() => {
     it = one_reader_each()
@@ -334,6 +364,23 @@ test "a judge who had declined the duplicate has declined the kept entry, until 
   })
 }
 
+test "a refusal follows its book through two merges, and ends with its judge's seat" {
+  play(() => {
+    it = declined_by_ann()
+    elm = new_book("Elm", pages: 300)
+    it.merge()
+    Twice { ..it, novel: it.salt, salt: elm }.merge()
+    expect readers_of(elm) == ["ben"]
+    expect it.chair.send(Server.exchanges.list()).declined.size == 1
+    expect it.chair.send(Server.piles.add(elm, it.ann.id)) fails e
+      and e.message == "ann has declined a place on “Elm”."
+
+    it.chair.send(Server.panel.unseat(it.ann.id))
+    it.chair.send(Server.panel.seat(it.ann.id))
+    it.chair.send(Server.piles.add(elm, it.ann.id))
+  })
+}
+
 test "a judge who reads the kept entry has no refusal of it" {
   play(() => {
     it = declined_by_ann()
@@ -390,6 +437,35 @@ test "a merge may fill a judge's limit, or leave them no further over it, but ca
       edit_book(it.salt, pages: 320)
     }
 
+    it.merge()
+    expect readers_of(it.salt) == ["ann", "ben"]
+  })
+}
+
+test "a merge is refused for a step back, then its readers, then a refusal, and then a limit" {
+  play(() => {
+    it = one_reader_each()
+    edit_book(it.novel, pages: 300)
+    free_place = Exchange.free_place(it.salt, it.ben.id)
+    it.ben.decline(free_place)
+    it.ben.set_limit(300)
+    it.cat.step_back(it.novel)
+    edit_book(it.salt, pages: 400, readers: 1)
+
+    it.expect_refusal(
+      "cat has stepped back from “Salt: A Novel”, but not from “Salt”. Nobody can do that for them, so ask them to, or keep the other entry."
+    )
+
+    it.cat.step_back(it.salt)
+    it.expect_refusal(
+      "They have 2 readers between them, and “Salt” only needs 1. Ask for more readers, or take someone off."
+    )
+
+    edit_book(it.salt, readers: 2)
+    it.expect_refusal("ben has declined a place on “Salt”.")
+    it.ben.take_back(free_place)
+    it.expect_refusal("“Salt” is longer, and would leave ben over their limit.")
+    it.ben.set_limit(400)
     it.merge()
     expect readers_of(it.salt) == ["ann", "ben"]
   })
