@@ -2,6 +2,7 @@ import test_tabs { css }
 import server/saved_state
 import server/scenarios { TestClient, anonymous, kill, start }
 import ./account { joined, signed_in }
+import ./admission { is_another_entry }
 import ./details { Author, Title }
 import ./helpers { entry, events, new_book, new_judge, readers_of, withdraw_book }
 import ./main { play }
@@ -38,112 +39,6 @@ test "a book can't be entered twice, however it's typed" {
       and e.message.contains("has been entered already")
     _ = chair.send(Server.entries.add(entry("Salt", author: "Another Writer")))
   })
-}
-
-test "two spellings of a book that are already saved can each be edited, but not into the other" {
-  var db = State {}
-  db.books.insert("1", Book { details: entry("U.S.A.") })
-  db.books.insert("2", Book { details: entry("USA") })
-  id: Text = each("1", "2", "3")
-  expect is_another_entry(db, id, entry("U.S.A.", pages: 7)) == (id != "1")
-  expect is_another_entry(db, id, entry("USA", pages: 7)) == (id != "2")
-  expect is_another_entry(db, id, entry("U.S.A")) == (id == "3")
-  expect not is_another_entry(db, id, entry("US"))
-}
-
-// An earlier release saved both spellings, and the chair has withdrawn the plain one.
-fn with_twins(is_accented_withdrawn: Bool) -> State {
-  var db = State {}
-  db.books.insert("1", Book { details: entry("Cafe"), is_withdrawn: true })
-  db.books.insert("2", Book {
-    details: entry("Café"),
-    stepped_back: Set.of(["ann"]),
-    is_withdrawn: is_accented_withdrawn,
-  })
-
-  db
-}
-
-test "a withdrawn spelling can't come back beside the one that's in the running" {
-  var db = with_twins(false), tx = saved_state.fake_tx("chair", Moment.epoch())
-  expect enter(edit db, edit tx, entry("Cafe"), "title") fails e
-    and e.message.contains("entered already")
-}
-
-test "of two withdrawn spellings, the one with the step backs returns, and can be edited" {
-  var db = with_twins(true), tx = saved_state.fake_tx("chair", Moment.epoch())
-  id = enter(edit db, edit tx, entry("Cafe"), "title")
-  expect db.book(id).stepped_back.has("ann")
-    and not is_another_entry(db, id, entry("Cafe", pages: 7))
-}
-
-test "a withdrawn spelling doesn't lose its step backs to another that has more" {
-  var db = State {}, tx = saved_state.fake_tx("chair", Moment.epoch())
-  db.books.insert("1", withdrawn("U.S.A.", ["ann", "cat"]))
-  db.books.insert("2", withdrawn("USA", ["ben"]))
-  id = enter(edit db, edit tx, entry("USA"), "title")
-  expect db.book(id).stepped_back.has("ben")
-}
-
-test "of two spellings that were merged, the duplicate's is refused, and the kept one returns" {
-  var db = State {}, tx = saved_state.fake_tx("chair", Moment.epoch())
-  db.books.insert("1", withdrawn("U.S.A.", ["ann"]))
-  db.books.insert("2", withdrawn("USA", ["ben"]))
-  db.merged_into.insert("1", "2")
-  expect enter(edit db, edit tx, entry("U.S.A."), "title") fails e
-    and e.message == "“U.S.A.” was merged into “USA” by Iris Vane."
-  expect enter(edit db, edit tx, entry(each("USA", "usa")), "title") == "2"
-
-  // There's nothing to confirm while the kept one is in the running.
-  expect enter(edit db, edit tx, entry("U.S.A."), "title") fails e
-    and e.message.starts_with("“U.S.A.” has been entered already. It was merged into “")
-    and e.code is none
-}
-
-test "a spelling that was merged into another book can't return as its withdrawn twin" {
-  var db = State {}, tx = saved_state.fake_tx("chair", Moment.epoch())
-  db.books.insert("1", withdrawn("U.S.A.", []))
-  db.books.insert("2", withdrawn("USA", []))
-  db.books.insert("3", Book { details: entry("America") })
-  db.merged_into.insert("1", "3")
-  expect enter(edit db, edit tx, entry(each("U.S.A.", "USA")), "title") fails e
-    and e.code == "merged_away"
-}
-
-type Who = ann | ben | cat
-
-// "usa" is neither spelling, so it has to have the step backs of both, or else be refused.
-test "a book comes back with the step backs of the spelling typed, and of both if one has them" (
-  one: Set<Who>,
-  other: Set<Who>,
-) {
-  dotted = withdrawn("U.S.A.", one.map(who => Text(who.name)))
-  plain = withdrawn("USA", other.map(who => Text(who.name)))
-  var db = State {}, tx = saved_state.fake_tx("chair", Moment.epoch())
-  db.books.insert("1", dotted)
-  db.books.insert("2", plain)
-
-  title: Title = each("U.S.A.", "USA", "usa")
-  has_both = one.has_all(other) or other.has_all(one)
-  if title == "usa" and not has_both {
-    expect enter(edit db, edit tx, entry(title), "title") fails e
-      and e.message.ends_with("Enter it as “U.S.A.” by Iris Vane, or as “USA” by Iris Vane.")
-    return
-  }
-
-  id = enter(edit db, edit tx, entry(title), "title")
-  expect db.book(id).stepped_back
-    == if has_both {
-      dotted.stepped_back.union(plain.stepped_back)
-    } else if title == "USA" {
-      plain.stepped_back
-    } else {
-      dotted.stepped_back
-    }
-}
-
-fn withdrawn(title: Title, stepped_back: [Text]) -> Book {
-  Book { details: entry(title), stepped_back: Set.of(stepped_back), is_withdrawn: true }
 }
 
 test "only the chair can enter a book" {
@@ -346,4 +241,124 @@ test "a pasted list is entered whole, or not at all" with test_tabs {
     expect tab.texts(css("tbody .count")) == ["0 of 1", "0 of 3"]
     expect chair.send(Server.history.recent()).events[0].text == "Chair entered 2 books."
   })
+}
+
+// ## Twins: several spellings of one book, which an earlier release saved
+
+test "two spellings of a book that are already saved can each be edited, but not into the other" {
+  var db = State {}
+  db.books.insert("1", Book { details: entry("U.S.A.") })
+  db.books.insert("2", Book { details: entry("USA") })
+  id: Text = each("1", "2", "3")
+  expect is_another_entry(db, id, entry("U.S.A.", pages: 7)) == (id != "1")
+  expect is_another_entry(db, id, entry("USA", pages: 7)) == (id != "2")
+  expect is_another_entry(db, id, entry("U.S.A")) == (id == "3")
+  expect not is_another_entry(db, id, entry("US"))
+}
+
+// An earlier release saved both spellings, and the chair has withdrawn the plain one.
+fn with_twins(is_accented_withdrawn: Bool) -> State {
+  var db = State {}
+  db.books.insert("1", Book { details: entry("Cafe"), is_withdrawn: true })
+  db.books.insert("2", Book {
+    details: entry("Café"),
+    stepped_back: Set.of(["ann"]),
+    is_withdrawn: is_accented_withdrawn,
+  })
+
+  db
+}
+
+test "a withdrawn spelling can't come back beside the one that's in the running" {
+  var db = with_twins(false), tx = saved_state.fake_tx("chair", Moment.epoch())
+  expect enter(edit db, edit tx, entry("Cafe"), "title") fails e
+    and e.message.contains("entered already")
+}
+
+test "of two withdrawn spellings, the one with the step backs returns, and can be edited" {
+  var db = with_twins(true), tx = saved_state.fake_tx("chair", Moment.epoch())
+  id = enter(edit db, edit tx, entry("Cafe"), "title")
+  expect db.book(id).stepped_back.has("ann")
+    and not is_another_entry(db, id, entry("Cafe", pages: 7))
+}
+
+test "a withdrawn spelling doesn't lose its step backs to another that has more" {
+  var db = State {}, tx = saved_state.fake_tx("chair", Moment.epoch())
+  db.books.insert("1", withdrawn("U.S.A.", ["ann", "cat"]))
+  db.books.insert("2", withdrawn("USA", ["ben"]))
+  id = enter(edit db, edit tx, entry("USA"), "title")
+  expect db.book(id).stepped_back.has("ben")
+}
+
+test "of two spellings that were merged, the duplicate's is refused, and the kept one returns" {
+  var db = State {}, tx = saved_state.fake_tx("chair", Moment.epoch())
+  db.books.insert("1", withdrawn("U.S.A.", ["ann"]))
+  db.books.insert("2", withdrawn("USA", ["ben"]))
+  db.merged_into.insert("1", "2")
+  expect enter(edit db, edit tx, entry("U.S.A."), "title") fails e
+    and e.message == "“U.S.A.” was merged into “USA” by Iris Vane."
+  expect enter(edit db, edit tx, entry(each("USA", "usa")), "title") == "2"
+
+  // There's nothing to confirm while the kept one is in the running.
+  expect enter(edit db, edit tx, entry("U.S.A."), "title") fails e
+    and e.message.starts_with("“U.S.A.” has been entered already. It was merged into “")
+    and e.code is none
+}
+
+test "a spelling that was merged into another book can't return as its withdrawn twin" {
+  var db = State {}, tx = saved_state.fake_tx("chair", Moment.epoch())
+  db.books.insert("1", withdrawn("U.S.A.", []))
+  db.books.insert("2", withdrawn("USA", []))
+  db.books.insert("3", Book { details: entry("America") })
+  db.merged_into.insert("1", "3")
+  expect enter(edit db, edit tx, entry(each("U.S.A.", "USA")), "title") fails e
+    and e.code == "merged_away"
+}
+
+test "the chair is asked which twin they mean, before being told that a third was merged away" {
+  var db = State {}, tx = saved_state.fake_tx("chair", Moment.epoch())
+  db.books.insert("1", withdrawn("U.S.A.", ["ann"]))
+  db.books.insert("2", withdrawn("USA", ["ben"]))
+  db.books.insert("3", withdrawn("U S A", []))
+  db.books.insert("4", Book { details: entry("America") })
+  db.merged_into.insert("3", "4")
+  expect enter(edit db, edit tx, entry("usa"), "title") fails e
+    and e.message.ends_with("Enter it as “U.S.A.” by Iris Vane, or as “USA” by Iris Vane.")
+  expect enter(edit db, edit tx, entry("USA"), "title") fails e and e.code == "merged_away"
+}
+
+type Who = ann | ben | cat
+
+// "usa" is neither spelling, so it has to have the step backs of both, or else be refused.
+test "a book comes back with the step backs of the spelling typed, and of both if one has them" (
+  one: Set<Who>,
+  other: Set<Who>,
+) {
+  dotted = withdrawn("U.S.A.", one.map(who => Text(who.name)))
+  plain = withdrawn("USA", other.map(who => Text(who.name)))
+  var db = State {}, tx = saved_state.fake_tx("chair", Moment.epoch())
+  db.books.insert("1", dotted)
+  db.books.insert("2", plain)
+
+  title: Title = each("U.S.A.", "USA", "usa")
+  has_both = one.has_all(other) or other.has_all(one)
+  if title == "usa" and not has_both {
+    expect enter(edit db, edit tx, entry(title), "title") fails e
+      and e.message.ends_with("Enter it as “U.S.A.” by Iris Vane, or as “USA” by Iris Vane.")
+    return
+  }
+
+  id = enter(edit db, edit tx, entry(title), "title")
+  expect db.book(id).stepped_back
+    == if has_both {
+      dotted.stepped_back.union(plain.stepped_back)
+    } else if title == "USA" {
+      plain.stepped_back
+    } else {
+      dotted.stepped_back
+    }
+}
+
+fn withdrawn(title: Title, stepped_back: [Text]) -> Book {
+  Book { details: entry(title), stepped_back: Set.of(stepped_back), is_withdrawn: true }
 }
