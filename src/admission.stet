@@ -8,7 +8,7 @@ pub type Trail = List<Details>
 
 pub type Verdict =
   | new_book
-  | returns(id: Text)  // It was withdrawn, and comes back with its step backs.
+  | returns(id: Text)       // It was withdrawn, and comes back with its step backs.
   | entered_already(Trail)  // The trail is empty, unless another spelling of it was merged.
   | merged_away(Trail)
   | unclear(spellings: List<Details>)  // It could be any of several, which were all withdrawn.
@@ -82,7 +82,12 @@ fn twin_to_return(twins: [(Text, Book)], typed: Details) -> Text? {
     twins.all(((_, other)) => twin.stepped_back.has_all(other.stepped_back))
   })
 
-  choices = if with_all.is_empty() { spelled_as(twins, typed) } else { closest_in_spelling(with_all, typed) }
+  choices = if with_all.is_empty() {
+    spelled_as(twins, typed)
+  } else {
+    closest_in_spelling(with_all, typed)
+  }
+
   choices.first().map(((id, _)) => copy id)
 }
 

@@ -11,10 +11,10 @@ import ./details { Edition }
 import ./exchange { Place }
 import ./filling
 import ./history
-import ./offers
 import ./overview
 import ./overview { JudgeLoad, Link }
 import ./plan { Limit, Plan, same_piles_same_loads }
+import ./refusals
 import ./roles { Role }
 import ./rules
 import ./state { Books, State }
@@ -105,7 +105,7 @@ export mutation accept(_chair: Staff, edit db: State, edit tx: Tx, seen: Seen<Te
 
   // A draft of just one place is an exchange too, and `State.rules` holds it to the same test.
   (taker, book_id) = (first.after.id, first.new_books[0].id)
-  offers.check_not_declined(db, :free_place(book_id, taker))
+  refusals.check_not_declined(db, :free_place(book_id, taker))
   save_readers(edit db.books, filled)
   history.record_draft(
     edit db,

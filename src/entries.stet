@@ -2,7 +2,6 @@
 import calls { Edit, Seen }
 import server/backend { Staff, Tx }
 import server/store
-import ./admission
 import ./admission { Trail }
 import ./book { Book }
 import ./book_list

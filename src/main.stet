@@ -14,11 +14,11 @@ import server/private_rows
 import server/rules
 import server/saved_state
 import ./access
-import ./offers
 import ./people
 import ./privacy
 import ./routes
 import ./state { database }
+import ./upkeep
 
 // Only access.reason_for can look inside a judge's reason for stepping back.
 claim never uses private_rows.read_as except [access.reason_for]
@@ -35,7 +35,7 @@ fn main() {
     people.add_first_chair()
 
     // An earlier release may have saved an offer of a book that its taker had declined.
-    database.change(rules.no_caller(), (db, _) => offers.drop_lapsed(edit db))
+    database.change(rules.no_caller(), (db, _) => upkeep.drop_lapsed(edit db))
 
     // Up to four cores serve requests. They share what's provided above, and each has its own
     // copy of anything that's created inside this call (stet doc SERVICE.cores).

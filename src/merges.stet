@@ -7,8 +7,8 @@ import ./books
 import ./books { Judge }
 import ./details { Details }
 import ./history
-import ./offers
 import ./plan { Plan, same_piles_same_loads }
+import ./refusals
 import ./roles { Role }
 import ./rules
 import ./state { State }
@@ -96,7 +96,7 @@ export mutation merge(_chair: Staff, edit db: State, edit tx: Tx, seen: Seen<Pai
     }
   }
 
-  claim offers.only_carries_over(old db, db.offers, seen.value.duplicate.id, seen.value.kept.id)
+  claim refusals.only_carries_over(old db, db.offers, seen.value.duplicate.id, seen.value.kept.id)
   claim if succeeds { rules.respects_declined_books(old db, db.books) }
   claim if succeeds { rules.breaks_no_limit(old db, db) }
   claim if succeeds {
@@ -120,7 +120,7 @@ export mutation merge(_chair: Staff, edit db: State, edit tx: Tx, seen: Seen<Pai
   }
 
   whole = kept.with_readers_of(duplicate)
-  offers.carry_refusals_over(edit db, duplicate_id, kept_id, whole.readers)
+  refusals.carry_over(edit db, duplicate_id, kept_id, whole.readers)
   db.books.put(kept_id, whole)
   db.books.put(duplicate_id, duplicate.withdrawn())
   db.merged_into.put(duplicate_id, kept_id)

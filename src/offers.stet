@@ -6,10 +6,11 @@ import server/backend { Staff, Tx, User }
 import ./access
 import ./book { Book }
 import ./details { Edition }
-import ./exchange { Exchange, Move, Place }
-import ./plan { Plan }
+import ./exchange { Exchange, Move }
+import ./limits
+import ./refusals
 import ./rules
-import ./state { Books, Offer, Offers, State, max_offers_each }
+import ./state { Offer, State, max_offers_each }
 
 pub type Outcome = made | waiting
 
@@ -101,27 +102,8 @@ fn check_is_open(db: State, exchange: Exchange) {
     fail calls.invalid("The piles have changed, and that exchange no longer applies.")
   }
 
-  check_not_declined(db, exchange)
-  check_keeps_limits(db, exchange)
-}
-
-pub fn check_keeps_limits(db: State, exchange: Exchange) {
-  claim if succeeds and db.plan() returns plan { exchange.keeps_limits(plan) }
-
-  if db.limits.size() > 0 and exchange.overloads(db.plan()) is some(judge) {
-    fail calls.invalid("That would leave {db.name_of(judge)} over their limit.")
-  }
-}
-
-pub fn check_not_declined(db: State, exchange: Exchange) {
-  if exchange.fills_one_of(db.declined_places()) is some((judge, book_id)) {
-    title = db.book(book_id).details.title
-    fail calls.invalid("{db.name_of(judge)} has declined a place on “{title}”.")
-  }
-
-  if db.decliner_of(exchange) is some(judge) {
-    fail calls.invalid("{db.name_of(judge)} has declined that exchange.")
-  }
+  refusals.check_not_declined(db, exchange)
+  limits.check_not_broken(db, exchange)
 }
 
 fn check_is_as_seen(db: State, exchange: Exchange, seen: Seen<List<Edition>>) {
@@ -199,219 +181,4 @@ fn make_move(edit db: State, move: Move) {
   if not db.seats.has(move.taker) { panic("`check_is_open` has found each taker on the panel") }
   moved = move.made_on(db.book(move.book_id)) else panic("`check_is_open` has tried each move")
   db.books.put(move.book_id, moved)
-}
-
-// An earlier release may have saved several refusals of one book, so this looks at them all.
-pub fn take_back_refusals(edit offers: Offers, place: Place) {
-  claim every key: Text {
-    identical(
-      offers.row(key),
-      if old offers.row(key)?.declined_place() == some(place) { none } else { old offers.row(key) },
-    )
-  }
-
-  for key in offers.all().keys() {
-    if offers.get(key)?.declined_place() == some(place) { offers.remove(key) }
-  }
-}
-
-// A merge saves this for a judge who had declined the duplicate, whoever that would have come from.
-pub fn refusal_of(book_id: Text, judge: Text) -> Offer {
-  Offer { exchange: :free_place(book_id, judge), proposer_id: judge, declined_by: judge }
-}
-
-pub fn carry_refusals_over(edit db: State, duplicate_id: Text, kept_id: Text, readers: Set<Text>) {
-  claim identical(db, State { ..old db, offers: db.offers })
-  claim db.offers.has_same_origin(old db.offers)
-  claim every judge: Text {
-    db.has_declined(judge, kept_id)
-      == ((old db).has_declined(judge, kept_id)
-        or ((old db).has_declined(judge, duplicate_id) and not readers.has(judge)))
-  }
-
-  claim only_carries_over(old db, db.offers, duplicate_id, kept_id)
-
-  declined = db.declined_places()
-  judges = Set.of(declined.keys().map(place => copy place.0)).filter(judge => {
-    declined.has((judge, duplicate_id))
-      and not declined.has((judge, kept_id))
-      and not readers.has(judge)
-  })
-
-  prove every judge: Text {
-    judges.has(judge)
-      == (declined.has((judge, duplicate_id))
-        and not declined.has((judge, kept_id))
-        and not readers.has(judge))
-  }
-
-  add_refusals(edit db.offers, kept_id, judges)
-}
-
-// Whether no refusal is overwritten, and all that's new is refusals of the kept entry by judges who
-// had declined the duplicate.
-pub spec fn only_carries_over(
-  before: State,
-  after: Offers,
-  duplicate_id: Text,
-  kept_id: Text,
-) -> Bool {
-  every key: Text {
-    identical(after.row(key), before.offers.row(key))
-      or (before.offers.row(key)?.declined_by is none
-        and after.row(key) is some(new)
-        and new.declined_by is some(judge)
-        and identical(new, refusal_of(kept_id, judge))
-        and before.has_declined(judge, duplicate_id))
-  }
-}
-
-// None of these judges has declined the book yet. An offer of its free place becomes their refusal.
-fn add_refusals(edit offers: Offers, book_id: Text, judges: Set<Text>) {
-  claim offers.has_same_origin(old offers)
-  claim every judge in judges {
-    identical(
-      offers.row(Exchange.free_place(book_id, judge).key()),
-      some(refusal_of(book_id, judge)),
-    )
-  }
-
-  claim every key: Text {
-    identical(offers.row(key), old offers.row(key))
-      or (old offers.row(key)?.declined_by is none
-        and offers.row(key) is some(new)
-        and new.declined_by is some(judge)
-        and identical(new, refusal_of(book_id, judge))
-        and judges.has(judge))
-  }
-
-  for judge in judges {
-    key = Exchange.free_place(book_id, judge).key()
-    if offers.get(key)?.declined_by is not none { panic("no two exchanges have the same key") }
-    offers.put(key, refusal_of(book_id, judge))
-  }
-}
-
-// This ends every change, so judges are asked again about a book that's been edited.
-pub fn clear_outdated_agreements(edit offers: Offers, before: Books, after: Books) {
-  claim rules.keeps_no_outdated_agreement(offers, before, after)
-  claim every key: Text {
-    identical(
-      offers.row(key),
-      (old offers.row(key)).map(was => brought_up_to_date(was, before, after)),
-    )
-  }
-
-  claim every key: Text {
-    if old offers.row(key)?.declined_place() is some(place) {
-      offers.row(key) is some(now) and now.declined_place() == some(place)
-    }
-  }
-
-  for (key, offer) in offers.all().to_list() {
-    if is_outdated(offer, before, after) { offers.put(key, Offer { ..offer, agreed: Set() }) }
-  }
-}
-
-spec fn brought_up_to_date(offer: Offer, before: Books, after: Books) -> Offer {
-  if is_outdated(offer, before, after) { Offer { ..offer, agreed: Set() } } else { offer }
-}
-
-fn is_outdated(offer: Offer, before: Books, after: Books) -> Bool {
-  not offer.agreed.is_empty()
-    and offer.exchange.moves_any(
-      id => before.get(id)?.details.edition() != after.get(id)?.details.edition()
-    )
-}
-
-// This ends every change, so an offer goes as soon as it's made, or can't be, or wouldn't help.
-pub fn drop_lapsed(edit db: State) {
-  claim rules.offers_respect_step_backs(db.offers, db.books)
-  claim rules.offers_no_declined_book(db)
-  claim if (old db).plan() returns plan {
-    every key: Text {
-      if db.offers.row(key) is some(kept) and kept.declined_by is none {
-        kept.exchange.keeps_limits(plan)
-      }
-    }
-  }
-
-  claim every key: Text {
-    if old db.offers.row(key) is some(was) and was.declined_by is some(judge) {
-      (db.offers.row(key) is none) == rules.has_lost_seat_or_book(db, judge, was.exchange)
-    }
-  }
-
-  claim every key: Text {
-    if old db.offers.row(key)?.declined_place() is some(place)
-        and db.seats.row(place.0) is not none
-        and db.books.row(place.1)?.is_withdrawn == false {
-      db.offers.row(key) is some(now) and now.declined_place() == some(place)
-    }
-  }
-
-  if db.offers.size() == 0 { return }
-  declined = db.declined_places()
-  keep_standing(edit db.offers, db.plan(), declined)
-  prove every place: Place {
-    if db.has_declined(place.0, place.1) { declined.has(place) }
-  }
-
-  prove every key: Text {
-    if db.offers.row(key) is some(kept) and kept.declined_by is none {
-      kept.exchange.fills_one_of(declined) is none
-    }
-  }
-
-  prove every key: Text {
-    if db.offers.row(key) is some(kept) and kept.declined_by is none {
-      rules.may_make(db.books, kept.exchange)
-    }
-  }
-}
-
-// A refusal doesn't depend on the piles, since then other judges could end it.
-fn stands(offer: Offer, plan: Plan, declined: Set<Place>) -> Bool {
-  claim if result and offer.declined_by is none { offer.exchange.respects_step_backs(plan) }
-
-  match offer.declined_by {
-    some(judge) =>
-      plan.judges.has(judge) and not offer.exchange.moves_any(id => not plan.books.has(id))
-    none => offer.exchange.fills_one_of(declined) is none
-      and offer.exchange.joins_circles(plan)
-      and offer.exchange.overloads(plan) is none
-  }
-}
-
-// This is apart from `drop_lapsed` so that the prover can see that only offers change.
-fn keep_standing(edit offers: Offers, plan: Plan, declined: Set<Place>) {
-  claim every key: Text {
-    if offers.row(key) is some(kept) { identical(old offers.row(key), some(kept)) }
-  }
-
-  claim every key: Text {
-    if old offers.row(key) is some(was) {
-      (offers.row(key) is not none) == stands(was, plan, declined)
-    }
-  }
-
-  keys = offers.all().keys()
-  for done, key in keys {
-    invariant every other: Text {
-      offers.row(other) is none or identical(offers.row(other), old offers.row(other))
-    }
-
-    invariant every other: Text {
-      if old offers.row(other) is some(was) and offers.row(other) is none {
-        not stands(was, plan, declined)
-      }
-    }
-
-    invariant every i in 0..done {
-      if offers.row(keys[i]) is some(kept) { stands(kept, plan, declined) }
-    }
-
-    offer = offers.get(key) else continue
-    if not stands(offer, plan, declined) { offers.remove(key) }
-  }
 }

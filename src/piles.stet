@@ -4,7 +4,8 @@ import server/backend { User }
 import ./access
 import ./book { Obstacle }
 import ./exchange { Exchange }
-import ./offers
+import ./limits
+import ./refusals
 import ./rules
 import ./state { State }
 
@@ -30,10 +31,10 @@ export mutation add(user: User, edit db: State, book_id: Text, judge_id: Text) {
   // A judge who takes a book that they had declined has reconsidered. And they may choose to go
   // over their own limit.
   if access.owns_pile(user, judge_id) {
-    offers.take_back_refusals(edit db.offers, (judge_id, book_id))
+    refusals.take_back_all(edit db.offers, (judge_id, book_id))
   } else {
-    offers.check_not_declined(db, :free_place(book_id, judge_id))
-    offers.check_keeps_limits(db, :free_place(book_id, judge_id))
+    refusals.check_not_declined(db, :free_place(book_id, judge_id))
+    limits.check_not_broken(db, :free_place(book_id, judge_id))
   }
 
   db.books.put(book_id, entry.with_reader(judge_id))

@@ -222,7 +222,7 @@ test "taking a book ends each of its judge's saved refusals of it, and no others
     saved.put(key, Offer { exchange, proposer_id: judge, declined_by: judge })
   }
 
-  offers.take_back_refusals(edit saved, ("cat", "salt"))
+  take_back_all(edit saved, ("cat", "salt"))
   expect saved.all().keys() == ["giver's", "tide"]
 }
 

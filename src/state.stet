@@ -8,11 +8,11 @@ import server/store
 import ./book { Book }
 import ./exchange { Exchange, Place }
 import ./history
-import ./offers
 import ./plan { Limit, Plan }
 import ./roles { Role }
 import ./rules
 import ./settling
+import ./upkeep
 
 // A form shows the message that follows each `where`.
 pub type UserName = Text
@@ -197,8 +197,8 @@ pub State is saved_state.Stored {
   staff_role = Role.chair.rank()  // The lowest rank for an export that takes `Staff`.
 
   fn add_to_change(before: State, edit after: State, edit tx: saved_state.Tx) {
-    offers.clear_outdated_agreements(edit after.offers, before.books, after.books)
-    offers.drop_lapsed(edit after)
+    upkeep.clear_outdated_agreements(edit after.offers, before.books, after.books)
+    upkeep.drop_lapsed(edit after)
     settling.reopen_if_incomplete(edit after)
     history.record(before, edit after, edit tx)
   }

@@ -3,6 +3,7 @@
 import ./details { Title }
 import ./helpers { entry }
 import ./panel
+import ./refusals
 
 const seat = Seat { since: Moment.epoch() }
 
@@ -368,8 +369,8 @@ test "an earlier release's offer of a declined book lapses, and the refusal stay
     proposer_id: "ben",
   })
 
-  expect broken_rule(db, "", it => offers.drop_lapsed(edit it)) == ""
-  offers.drop_lapsed(edit db)
+  expect broken_rule(db, "", it => upkeep.drop_lapsed(edit it)) == ""
+  upkeep.drop_lapsed(edit db)
   expect db.offers.all().keys() == [from_ann.key()]
 }
 
@@ -429,7 +430,7 @@ test "a merge only makes a refusal of the kept entry, for a judge who had declin
   exchange: Exchange = each(:hand_over("salt", "ann", "cat"), salt_for_moss)
   (decliner, judge, id): (Text, Text, Text) =
     (each("ann", "cat"), each("ann", "cat", "dev"), each("moss", "fern"))
-  (db, refusal) = (with_offer(declined(exchange, decliner)), offers.refusal_of(id, judge))
+  (db, refusal) = (with_offer(declined(exchange, decliner)), refusals.refusal_of(id, judge))
   is_theirs = exchange != salt_for_moss and decliner == "cat" and judge == "cat" and id == "moss"
   rule = "nobody can decline for a judge, or take their refusal back"
   expect broken_rule(db, "chair", it => {
@@ -444,7 +445,7 @@ test "a merge only makes a refusal of the kept entry, for a judge who had declin
 fn State.merge_salt_into(edit self, kept_id: Str) {
   @books.put("salt", (@books.get("salt") else panic("a book")).withdrawn())
   @merged_into.put("salt", kept_id)
-  offers.drop_lapsed(edit self)
+  upkeep.drop_lapsed(edit self)
 }
 
 test "nobody can add an offer once they have 100, or in someone else's name" {
