@@ -19,7 +19,8 @@ pub data Entry { id: Text, details: Details, reader_ids: Set<Text> }
 
 pub data Reader { judge: Judge, is_finished: Bool }
 
-// `readers` would read the kept entry, and `refusal` says why the merge can't be made.
+// `readers` would read the kept entry. `refusal` is a Blocker in words, and not a judge's refusal.
+// It has that name in the route's reply.
 pub data Preview { pair: Pair, readers: List<Reader>, refusal: Text? }
 
 // This takes a User and not Staff, so that src/privacy.stet can call it.
@@ -40,11 +41,13 @@ export query preview(user: User, db: State, duplicate_id: Text, kept_id: Text) -
       judge: books.judge(db, id),
       is_finished: kept.finished.has(id) or duplicate.finished.has(id),
     }),
-    refusal: refusal(db, duplicate_id, kept_id),
+    refusal: first_blocker(db, duplicate_id, kept_id).map(it => explain(it, db, duplicate, kept)),
   }
 }
 
 export mutation merge(_chair: Staff, edit db: State, edit tx: Tx, seen: Seen<Pair>) {
+  // ## What the chair and the judges are promised
+
   // It happens whole, to both entries as the chair saw them, or else not at all.
   claim if succeeds { is_merged(seen.value, old db, db) }
   claim if fails { identical(db, old db) }
@@ -55,18 +58,6 @@ export mutation merge(_chair: Staff, edit db: State, edit tx: Tx, seen: Seen<Pai
       or id == seen.value.kept.id
       or identical(db.books.row(id), old db.books.row(id))
   }
-
-  claim identical(db, State {
-    ..old db,
-    books: db.books,
-    merged_into: db.merged_into,
-    offers: db.offers,
-    events: db.events,
-  })
-
-  claim db.books.has_same_origin(old db.books)
-    and db.offers.has_same_origin(old db.offers)
-    and db.merged_into.has_same_origin(old db.merged_into)
 
   // It's remembered, and no other merge is forgotten.
   claim if succeeds {
@@ -86,7 +77,8 @@ export mutation merge(_chair: Staff, edit db: State, edit tx: Tx, seen: Seen<Pai
     }
   }
 
-  // Whoever had declined it, under either title, still has or else reads it. Nobody else has.
+  // Whoever had declined it, under either title, still has or else reads it. Nobody else has, and
+  // no other refusal is made or overwritten.
   claim if succeeds {
     every judge: Text {
       db.has_declined(judge, seen.value.kept.id)
@@ -97,8 +89,27 @@ export mutation merge(_chair: Staff, edit db: State, edit tx: Tx, seen: Seen<Pai
   }
 
   claim refusals.only_carries_over(old db, db.offers, seen.value.duplicate.id, seen.value.kept.id)
+
+  // Nobody is given a book that they've declined, or that breaks their limit.
   claim if succeeds { rules.respects_declined_books(old db, db.books) }
   claim if succeeds { rules.breaks_no_limit(old db, db) }
+
+  // ## What only helps to prove `State.rules` and `State.invariants`
+
+  // It edits just four tables, and replaces none that the rules compare row by row.
+  claim identical(db, State {
+    ..old db,
+    books: db.books,
+    merged_into: db.merged_into,
+    offers: db.offers,
+    events: db.events,
+  })
+
+  claim db.books.has_same_origin(old db.books)
+    and db.offers.has_same_origin(old db.offers)
+    and db.merged_into.has_same_origin(old db.merged_into)
+
+  // It can't be mistaken for a declined exchange, and the readers that it moves are seated.
   claim if succeeds {
     rules.overrules_nobody(old db.offers, old db.books, db.books)
   }
@@ -113,8 +124,11 @@ export mutation merge(_chair: Staff, edit db: State, edit tx: Tx, seen: Seen<Pai
     "One of these entries has changed since you saw it, so nothing was merged. Have another look.",
   )
 
-  if refusal(db, duplicate_id, kept_id) is some(why) { fail calls.invalid(why) }
   (duplicate, kept) = (db.book(duplicate_id), db.book(kept_id))
+  if first_blocker(db, duplicate_id, kept_id) is some(blocker) {
+    fail calls.invalid(explain(blocker, db, duplicate, kept))
+  }
+
   if not duplicate.readers.all(judge => db.seats.has(judge)) {
     panic("only judges on the panel hold places")
   }
@@ -169,7 +183,18 @@ fn entry_of(db: State, id: Str) -> Entry {
   Entry { id, details: saved.details, reader_ids: saved.readers }
 }
 
-fn refusal(db: State, duplicate_id: Text, kept_id: Text) -> Text? {
+// ## What stops a merge
+
+type Blocker =
+  | same_entry
+  | reader_stepped_back(judge: Text)  // They read the duplicate, but can't read the kept entry.
+  | step_back_lost(judge: Text)       // They've stepped back from just the duplicate.
+  | too_many_readers(count: Int)
+  | declined(judge: Text)  // They would gain the kept entry, which they've declined.
+  | over_limit(judges: List<Text>)
+
+// The chair is told of one at a time, in the order above.
+fn first_blocker(db: State, duplicate_id: Text, kept_id: Text) -> Blocker? {
   claim if succeeds and result is none {
     may_merge(db, duplicate_id, kept_id) and keeps_limits(db, duplicate_id, kept_id)
   }
@@ -179,31 +204,19 @@ fn refusal(db: State, duplicate_id: Text, kept_id: Text) -> Text? {
     (result is none) == keeps_limits(db, duplicate_id, kept_id)
   }
 
-  if duplicate_id == kept_id { return "A book can't be merged into itself." }
+  if duplicate_id == kept_id { return :same_entry }
   (duplicate, kept) = (db.book(duplicate_id), db.book(kept_id))
-  (duplicate_title, kept_title) = ("“{duplicate.details.title}”", "“{kept.details.title}”")
   for judge in duplicate.readers {
-    if kept.stepped_back.has(judge) {
-      return "{db.name_of(judge)} reads {duplicate_title}, but has stepped back from {kept_title}."
-    }
+    if kept.stepped_back.has(judge) { return :reader_stepped_back(judge) }
   }
 
   // The chair can neither make a step back for a judge, nor get around one by dropping its entry.
   for judge in duplicate.stepped_back {
-    if kept.stepped_back.has(judge) { continue }
-    has_stepped_back = "{db.name_of(judge)} has stepped back from {duplicate_title}"
-    if kept.readers.has(judge) { return "{has_stepped_back}, but reads {kept_title}." }
-    if not db.seats.has(judge) {
-      return "{has_stepped_back}, but not from {kept_title}, and has no seat. Keep the other entry, or seat them again so that they can step back from this one too."
-    }
-
-    return "{has_stepped_back}, but not from {kept_title}. Nobody can do that for them, so ask them to, or keep the other entry."
+    if not kept.stepped_back.has(judge) { return :step_back_lost(judge) }
   }
 
-  (count, needed) = (kept.readers.union(duplicate.readers).size, kept.details.readers_needed)
-  if count > needed {
-    return "They have {count} readers between them, and {kept_title} only needs {needed}. Ask for more readers, or take someone off."
-  }
+  count = kept.readers.union(duplicate.readers).size
+  if count > kept.details.readers_needed { return :too_many_readers(count) }
 
   declined = db.declined_places()
   for judge in duplicate.readers {
@@ -211,17 +224,32 @@ fn refusal(db: State, duplicate_id: Text, kept_id: Text) -> Text? {
       _rest.has(other) or kept.readers.has(other) or not db.has_declined(other, kept_id)
     }
 
-    if not kept.readers.has(judge) and declined.has((judge, kept_id)) {
-      return "{db.name_of(judge)} has declined a place on {kept_title}."
-    }
+    if not kept.readers.has(judge) and declined.has((judge, kept_id)) { return :declined(judge) }
   }
 
   plan = db.plan()
   afterward = merged(plan, duplicate_id, kept_id)
   if plan.keeps_limits(afterward) { return none }
-  over = plan.limits.keys().filter(judge => plan.breaks_limit(afterward, judge))
-  names = over.map(judge => db.name_of(judge)).join(" and ")
-  "{kept_title} is longer, and would leave {names} over their limit."
+  :over_limit(plan.limits.keys().filter(judge => plan.breaks_limit(afterward, judge)))
+}
+
+fn explain(blocker: Blocker, db: State, duplicate: Book, kept: Book) -> Text {
+  (duplicate_title, kept_title) = ("“{duplicate.details.title}”", "“{kept.details.title}”")
+  match blocker {
+    :same_entry => "A book can't be merged into itself."
+    :reader_stepped_back(judge) =>
+      "{db.name_of(judge)} reads {duplicate_title}, but has stepped back from {kept_title}."
+    :step_back_lost(judge) if kept.readers.has(judge) =>
+      "{db.name_of(judge)} has stepped back from {duplicate_title}, but reads {kept_title}."
+    :step_back_lost(judge) if not db.seats.has(judge) => "{db.name_of(judge)} has stepped back from {duplicate_title}, but not from {kept_title}, and has no seat. Keep the other entry, or seat them again so that they can step back from this one too."
+    :step_back_lost(judge) => "{db.name_of(judge)} has stepped back from {duplicate_title}, but not from {kept_title}. Nobody can do that for them, so ask them to, or keep the other entry."
+    :too_many_readers(count) => "They have {count} readers between them, and {kept_title} only needs {kept.details.readers_needed}. Ask for more readers, or take someone off."
+    :declined(judge) => "{db.name_of(judge)} has declined a place on {kept_title}."
+    :over_limit(judges) => {
+      names = judges.map(judge => db.name_of(judge)).join(" and ")
+      "{kept_title} is longer, and would leave {names} over their limit."
+    }
+  }
 }
 
 spec fn may_merge(db: State, duplicate_id: Text, kept_id: Text) -> Bool {
@@ -249,7 +277,7 @@ spec fn keeps_limits(db: State, duplicate_id: Text, kept_id: Text) -> Bool {
 fn merged(take plan: Plan, duplicate_id: Str, kept_id: Str) -> Plan {
   duplicate = plan.books.swap_remove(duplicate_id) else panic("it's in the running")
   kept = copy plan.books[kept_id]
-  if not kept.can_take_readers_of(duplicate) { panic("`refusal` has found room for them") }
+  if not kept.can_take_readers_of(duplicate) { panic("`first_blocker` has found room for them") }
   plan.books[kept_id] = kept.with_readers_of(duplicate)
   plan
 }

@@ -71,7 +71,7 @@ fn Twice.enter_as_different(self, title: Title) -> Text {
 }
 
 // The preview and the merge give the same reason, and nothing changes.
-fn Twice.expect_refusal(self, why: Str) {
+fn Twice.expect_blocked(self, why: Str) {
   (listed, earlier) = (@listed(), events())
   expect @chair.send(Server.merges.preview(@novel, @salt)).refusal == why
   expect @merge() fails e and e.message == why
@@ -118,7 +118,7 @@ test "a merge is refused until the kept entry needs all their readers" {
     it = entered_twice()
     for judge in [it.ann, it.ben] { judge.take_book(it.salt) }
     it.cat.take_book(it.novel)
-    it.expect_refusal(
+    it.expect_blocked(
       "They have 3 readers between them, and “Salt” only needs 2. Ask for more readers, or take someone off."
     )
 
@@ -153,7 +153,7 @@ test "only the chair can merge, and only into another book that's in the running
     it = entered_twice()
     seen = it.look()
     expect it.ann.client.send(Server.merges.merge(seen)) fails e and e.kind is :forbidden
-    Twice { ..it, novel: it.salt }.expect_refusal("A book can't be merged into itself.")
+    Twice { ..it, novel: it.salt }.expect_blocked("A book can't be merged into itself.")
 
     withdraw_book(each(it.salt, it.novel))
     expect it.chair.send(Server.merges.merge(seen)) fails e
@@ -231,7 +231,7 @@ test "once the chair confirms that it's a different book, it's an ordinary entry
   })
 }
 
-test "if the kept entry has been renamed or merged in its turn, the refusal follows it" {
+test "if the kept entry has been renamed or merged in its turn, the message follows it" {
   play(() => {
     it = entered_twice()
     it.merge()
@@ -251,7 +251,7 @@ test "two spellings that an earlier release saved can be merged" {
   var db = State {}
   db.books.insert("1", Book { details: entry("U.S.A."), readers: Set.of(["ben"]) })
   db.books.insert("2", Book { details: entry("USA"), readers: Set.of(["cat"]) })
-  expect refusal(db, "1", "2") is none
+  expect first_blocker(db, "1", "2") is none
   expect merged(db.plan(), "1", "2").books.values().map(it => copy it.readers)
     == [Set.of(["ben", "cat"])]
 }
@@ -263,10 +263,10 @@ test "a merge gives nobody a book that they've stepped back from, under either t
     it = one_reader_each()
     if each(true, false) {
       it.ben.step_back(it.salt)
-      it.expect_refusal("ben reads “Salt: A Novel”, but has stepped back from “Salt”.")
+      it.expect_blocked("ben reads “Salt: A Novel”, but has stepped back from “Salt”.")
     } else {
       it.ann.step_back(it.novel)
-      it.expect_refusal("ann has stepped back from “Salt: A Novel”, but reads “Salt”.")
+      it.expect_blocked("ann has stepped back from “Salt: A Novel”, but reads “Salt”.")
     }
   })
 }
@@ -284,7 +284,7 @@ test "a step back from the duplicate is neither lost, nor made again for its jud
 
     // The chair is only told to ask someone who can do it.
     can_step_back = it.cat.client.post_call(Server.step_backs.declare(it.novel, "")).status() == 200
-    it.expect_refusal(
+    it.expect_blocked(
       "cat has stepped back from “Salt: A Novel”, but not from “Salt”"
         + if can_step_back {
           ". Nobody can do that for them, so ask them to, or keep the other entry."
@@ -312,7 +312,7 @@ test "the chair isn't told to ask a judge who has no seat, and can keep the othe
     it = entered_twice()
     it.cat.step_back(it.novel)
     it.chair.send(Server.panel.unseat(it.cat.id))
-    it.expect_refusal(
+    it.expect_blocked(
       "cat has stepped back from “Salt: A Novel”, but not from “Salt”, and has no seat. Keep the other entry, or seat them again so that they can step back from this one too."
     )
 
@@ -330,7 +330,7 @@ test "a merge gives nobody a book that they've declined" {
     it.cat.take_book(it.salt)
     _ = new_book("Tide", read_by: [copy it.ann, copy it.cat])
     it.ben.decline(exchange)
-    it.expect_refusal("ben has declined a place on “Salt”.")
+    it.expect_blocked("ben has declined a place on “Salt”.")
     it.ben.take_back(exchange)
     it.merge()
   })
@@ -429,7 +429,7 @@ test "a merge may fill a judge's limit, or leave them no further over it, but ca
     it.ann.set_limit(1)
     it.ben.set_limit(329)
     edit_book(it.salt, pages: 330)
-    it.expect_refusal("“Salt” is longer, and would leave ben over their limit.")
+    it.expect_blocked("“Salt” is longer, and would leave ben over their limit.")
     if each(true, false) {
       it.ben.set_limit(330)
     } else {
@@ -452,19 +452,19 @@ test "a merge is refused for a step back, then its readers, then a refusal, and 
     it.cat.step_back(it.novel)
     edit_book(it.salt, pages: 400, readers: 1)
 
-    it.expect_refusal(
+    it.expect_blocked(
       "cat has stepped back from “Salt: A Novel”, but not from “Salt”. Nobody can do that for them, so ask them to, or keep the other entry."
     )
 
     it.cat.step_back(it.salt)
-    it.expect_refusal(
+    it.expect_blocked(
       "They have 2 readers between them, and “Salt” only needs 1. Ask for more readers, or take someone off."
     )
 
     edit_book(it.salt, readers: 2)
-    it.expect_refusal("ben has declined a place on “Salt”.")
+    it.expect_blocked("ben has declined a place on “Salt”.")
     it.ben.take_back(free_place)
-    it.expect_refusal("“Salt” is longer, and would leave ben over their limit.")
+    it.expect_blocked("“Salt” is longer, and would leave ben over their limit.")
     it.ben.set_limit(400)
     it.merge()
     expect readers_of(it.salt) == ["ann", "ben"]
@@ -639,12 +639,12 @@ test "the chair is asked before a merged book is entered again, but not for a li
   play(() => {
     it = one_reader_each()
     it.merge()
-    refusal = "“Salt: A Novel” was merged into “Salt” by Iris Vane."
+    why = "“Salt: A Novel” was merged into “Salt” by Iris Vane."
     tab = it.chair.open_tab("/books")
     tab.click("Paste a list")
     tab.type("Your list", "Salt: A Novel, Iris Vane, 320")
     tab.click("Add them all")
-    expect tab.is_visible("{refusal} If it's a different book, add it by itself.")
+    expect tab.is_visible("{why} If it's a different book, add it by itself.")
     tab.click("Cancel")
 
     tab.click("Add a book")
@@ -654,7 +654,7 @@ test "the chair is asked before a merged book is entered again, but not for a li
     tab.click("Add to the list")
     expect tab.is_visible("Is this a different book?") and tab.is_focused("Cancel")
     tab.click("Cancel")
-    expect tab.is_visible(refusal) and it.listed().size == 1
+    expect tab.is_visible(why) and it.listed().size == 1
 
     tab.click("Add to the list")
     tab.click("It's a different book")
