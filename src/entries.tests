@@ -156,10 +156,10 @@ test "a book that's typed, pasted or edited without its accents is the same book
     ann.step_back(cafe)
 
     plain = Details { title: "Cafe Nights", author: "Zoe Nunez", pages: 100 }
-    refusal = "“Cafe Nights” has been entered already."
-    expect chair.send(Server.entries.add(plain)) fails e and e.message == refusal
+    why = "“Cafe Nights” has been entered already."
+    expect chair.send(Server.entries.add(plain)) fails e and e.message == why
     expect chair.send(Server.entries.add_list("Cafe Nights, Zoe Nunez, 100", 2)) fails e
-      and e.message == refusal
+      and e.message == why
     expect chair.send(Server.entries.update(salt, Edit.of(entry("Salt"), plain))) fails e
       and e.message.contains("Another entry")
 

@@ -78,10 +78,10 @@ data Search {
   loads: List<Int>,
   limits: List<Limit?>,
   shared: List<List<Int>>,  // How many books each two judges share.
-  books: List<OpenBook>,
+  books: List<BookToFill>,
 }
 
-data OpenBook {
+data BookToFill {
   id: Text,
   pages: Int,
   places_left: Int,
@@ -101,7 +101,7 @@ fn Search.new(plan: Plan, declined: Set<Place>, ids: [Text]) -> Search {
 
   books = ids.map(id => {
     entry = plan.books[id]
-    OpenBook {
+    BookToFill {
       id,
       pages: entry.details.pages,
       places_left: entry.places_left(),
@@ -209,7 +209,7 @@ fn Search.linked_to(self, book: Int) -> List<Bool> {
   linked
 }
 
-fn OpenBook.readers(self) -> List<Int> { @old_readers + @new_readers }
+fn BookToFill.readers(self) -> List<Int> { @old_readers + @new_readers }
 
 fn Search.give(edit self, book: Int, judge: Int) {
   @tally(book, judge, 1)

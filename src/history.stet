@@ -43,7 +43,7 @@ pub fn record_draft(edit db: State, edit tx: Tx, given: [(Text, Int)]) {
   db.events.put(tx.new_id(), Event { at: tx.now, text })
 }
 
-// Nor does it show where a duplicate went, if the kept entry gained nothing from it.
+// `describe` goes book by book, and would report a merge as a withdrawal and an assignment.
 pub fn record_merge(edit db: State, edit tx: Tx, duplicate_title: Str, kept_title: Str) {
   text = "{db.name_of(tx.user_id)} merged “{duplicate_title}” into “{kept_title}”."
   db.events.put(tx.new_id(), Event { at: tx.now, text })

@@ -157,10 +157,10 @@ test "no exchange that breaks a limit is proposed or made, not even by its own j
       }
     }
 
-    refusal = "That would leave cat over their limit."
-    expect it.cat.agree(exchange) fails e and e.message == refusal
-    expect it.chair.send(Server.offers.propose(exchange)) fails e and e.message == refusal
-    expect it.chair.send(Server.offers.make_now(exchange)) fails e and e.message == refusal
+    why = "That would leave cat over their limit."
+    expect it.cat.agree(exchange) fails e and e.message == why
+    expect it.chair.send(Server.offers.propose(exchange)) fails e and e.message == why
+    expect it.chair.send(Server.offers.make_now(exchange)) fails e and e.message == why
     it.cat.set_limit(900)
     it.chair.send(Server.offers.make_now(exchange))
   })

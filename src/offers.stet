@@ -58,7 +58,7 @@ export mutation agree(
     return :made
   }
 
-  check_has_room(db, exchange, user.id)
+  check_may_add_offer(db, exchange, user.id)
   db.offers.put(exchange.key(), offer)
   :waiting
 }
@@ -67,13 +67,13 @@ export mutation agree(
 export mutation decline(user: User, edit db: State, exchange: Exchange) {
   access.check_is_party(db, user, exchange)
   offer = open_offer(db, exchange, user.id)
-  check_has_room(db, exchange, user.id)
+  check_may_add_offer(db, exchange, user.id)
   db.offers.put(exchange.key(), Offer { ..offer, agreed: Set(), declined_by: user.id })
 }
 
 export mutation propose(_chair: Staff, edit db: State, edit tx: Tx, exchange: Exchange) {
   offer = open_offer(db, exchange, tx.user_id)
-  check_has_room(db, exchange, tx.user_id)
+  check_may_add_offer(db, exchange, tx.user_id)
   db.offers.put(exchange.key(), offer)
 }
 
@@ -113,8 +113,8 @@ fn check_is_as_seen(db: State, exchange: Exchange, seen: Seen<List<Edition>>) {
   )
 }
 
-// Answering an offer that's already saved takes no room.
-fn check_has_room(db: State, exchange: Exchange, user_id: Str) {
+// Answering an offer that's already saved adds none.
+fn check_may_add_offer(db: State, exchange: Exchange, user_id: Str) {
   if not db.offers.has(exchange.key()) and not db.may_add_offer(user_id) {
     fail calls.invalid(
       "You have {max_offers_each} offers and refusals standing. Take some back first."

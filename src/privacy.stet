@@ -69,7 +69,7 @@ fn outcome<T, E>(ask: fn() -> T fails E) -> Outcome<T, E> {
   :replied(ask() catch failure { return :refused(failure) })
 }
 
-// Someone who has no seat, and isn't the chair, gets the same refusal whatever the plan holds.
+// Someone who has no seat, and isn't the chair, is turned away alike whatever the plan holds.
 pub fn outsider_learns_nothing(
   user: User,
   db: State,
@@ -87,7 +87,7 @@ pub fn outsider_learns_nothing(
   proof_only(one is :refused(_) and identical(one, other))
 }
 
-// Changing a judge's reason makes no difference to any reply or refusal, unless it's for that judge
+// Changing a judge's reason makes no difference to any reply or error, unless it's for that judge
 // or the chair.
 pub fn reason_changes_no_reply(
   user: User,

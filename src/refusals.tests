@@ -165,11 +165,11 @@ test "no exchange that gives a judge a book that they've declined is proposed or
       else => :swap(it.moss, it.cat.id, it.ben.id, it.salt)
     }
 
-    refusal = "cat has declined a place on “Salt”."
-    expect it.ben.agree(exchange) fails e and e.message == refusal
-    expect it.cat.agree(exchange) fails e and e.message == refusal
-    expect it.chair.send(Server.offers.propose(exchange)) fails e and e.message == refusal
-    expect it.chair.send(Server.offers.make_now(exchange)) fails e and e.message == refusal
+    why = "cat has declined a place on “Salt”."
+    expect it.ben.agree(exchange) fails e and e.message == why
+    expect it.cat.agree(exchange) fails e and e.message == why
+    expect it.chair.send(Server.offers.propose(exchange)) fails e and e.message == why
+    expect it.chair.send(Server.offers.make_now(exchange)) fails e and e.message == why
   })
 }
 

@@ -158,7 +158,7 @@ fn is_altered(was: Book?, now: Book?) -> Bool {
 }
 
 // A refusal that's carried over takes the place of the duplicate's, so it isn't one more.
-pub fn Change.adds_offers_within_limit(self) -> Bool {
+pub fn Change.keeps_offers_few(self) -> Bool {
   @after.offers.all_changes(@before.offers, (_, was, now) => {
     was is not none
       or now is none
@@ -192,10 +192,10 @@ pub fn has_lost_seat_or_book(db: State, judge: Str, exchange: Exchange) -> Bool 
 pub fn Change.makes_nothing_declined(self) -> Bool {
   @gives_nobody_a_book()
     or @changes_only_own_pile()
-    or makes_no_refusal(@before.offers, @before.books, @after.books)
+    or makes_no_declined_exchange(@before.offers, @before.books, @after.books)
 }
 
-fn makes_no_refusal(offers: Offers, before: Books, after: Books) -> Bool {
+fn makes_no_declined_exchange(offers: Offers, before: Books, after: Books) -> Bool {
   claim if after.has_same_origin(before) { result == overrules_nobody(offers, before, after) }
 
   offers.all().values().all(offer => {

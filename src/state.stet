@@ -309,7 +309,7 @@ pub State is saved_state.Stored {
     )
     proved require kept_unoffered
 
-    kept_few_offers = tx.keeps_rule("nobody can pile up offers", change.adds_offers_within_limit())
+    kept_few_offers = tx.keeps_rule("nobody can pile up offers", change.keeps_offers_few())
     proved require kept_few_offers
 
     kept_step_backs = tx.keeps_rule(

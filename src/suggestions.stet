@@ -13,15 +13,15 @@ data Cost { moves_a_reader: Bool, strain: Int }
 
 Cost is Ordered
 
-// Returns up to `limit` exchanges, leaving out any whose key is in `known`, or that would fill a
-// `declined` place or overload a judge. Up to half are for `favored` if there are any, and those
+// Returns up to `max_count` exchanges, leaving out any whose key is in `known`, or that would fill
+// a `declined` place or overload a judge. Up to half are for `favored` if there are any, and those
 // come first.
 pub fn suggest(
   plan: Plan,
   known: Set<Text>,
   declined: Set<Place>,
   favored: Str,
-  limit: Size,
+  max_count: Size,
 ) -> List<Exchange> {
   claim every exchange in result { exchange.respects_step_backs(plan) }
   claim every exchange in result {
@@ -32,11 +32,11 @@ pub fn suggest(
   }
 
   ranked = candidates(plan, known, declined).sorted_by(it => it.cost).map(it => copy it.exchange)
-  own = ranked.filter(it => it.parties().has(favored)).first_items(limit / 2).list()
+  own = ranked.filter(it => it.parties().has(favored)).first_items(max_count / 2).list()
   shown = own + ranked.filter(it => not own.has(it))
 
   // The search isn't proved, so each of its answers is checked.
-  shown.first_items(limit).filter(it => {
+  shown.first_items(max_count).filter(it => {
     it.joins_circles(plan)
       and not known.has(it.key())
       and it.fills_one_of(declined) is none

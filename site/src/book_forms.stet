@@ -13,8 +13,8 @@ pub view NewBookDialog(on.close) {
   var draft = Draft<Details>.blank()
 
   fn add(details: Details) {
-    _ = await Server.entries.add(details) catch refusal {
-      if refusal.code != "merged_away" or not await is_different_book(refusal) { fail refusal }
+    _ = await Server.entries.add(details) catch failure {
+      if failure.code != "merged_away" or not await is_different_book(failure) { fail failure }
       await Server.entries.add_different(details)
     }
 
@@ -36,10 +36,10 @@ pub view NewBookDialog(on.close) {
   </dialog.Dialog>
 }
 
-fn is_different_book(refusal: CallError) -> Bool {
+fn is_different_book(failure: CallError) -> Bool {
   await dialog.confirm(
     "Is this a different book?",
-    "{refusal.message} If you enter it anyway, a step back from that entry won't cover it.",
+    "{failure.message} If you enter it anyway, a step back from that entry won't cover it.",
     accept: "It's a different book",
     is_destructive: true,
   )
@@ -50,11 +50,11 @@ pub view BookListDialog(on.close) {
     <h2>"A list of books"</h2>
     <form
       on.submit={
-        count = await Server.entries.add_list(form) catch refusal {
-          if refusal.code != "merged_away" { fail refusal }
+        count = await Server.entries.add_list(form) catch failure {
+          if failure.code != "merged_away" { fail failure }
           fail CallError {
-            ..refusal,
-            message: "{refusal.message} If it's a different book, add it by itself.",
+            ..failure,
+            message: "{failure.message} If it's a different book, add it by itself.",
           }
         }
 

@@ -35,7 +35,7 @@ pub view Places(book: ListedBook) {
 }
 
 // What's free may be out of date by the time a button is pressed. The server decides, and its
-// refusal is shown.
+// answer is shown.
 pub view PileButtons(book: ListedBook, my_id: Str) {
   live title = book.details.title
 
