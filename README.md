@@ -34,7 +34,7 @@ The prize is saved, so it's still there when you start the server again.
 
 **If a book gets in twice anyway,** the chair presses "Merge into…" on the duplicate's page. Its readers move to the entry that's kept, with their Finished ticks, and it's withdrawn. Its title and author can't then be entered again, unless the chair adds that one book and confirms that it's a different one.
 
-NOTES.md has the exact rules.
+NOTES.md has the finer rules.
 
 ## What's proved, and what's only tested
 A proof covers everything that anyone could ask of the server, while a test only tries examples. These are proved:

@@ -1,4 +1,4 @@
-// A slow, plain version of the rules in NOTES.md, for the generated sessions in sessions.tests. It
+// A slow, plain version of the written rules, for the generated sessions in sessions.tests. It
 // calls none of the server's code, so that one slip can't be in both.
 
 pub data ModelBook {
